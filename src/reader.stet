@@ -1,0 +1,66 @@
+// Walks through STEP text a token at a time, and says where it isn't what's expected.
+
+must only panic explicitly
+
+import ./tokens { Kind, Token }
+
+// A run of the model's bytes.
+pub data Span { start: Size, end: Size }
+
+pub fn Span.of(self, text: [u8]) -> [u8] {
+  text.slice(@start, @end) else panic("a span is used with the text that it was read from")
+}
+
+// Returns the line that a position is on, counted from 1.
+pub fn line_at(text: [u8], position: Size) -> Int {
+  Span { start: 0, end: position }.of(text).count(byte => byte == '\n') + 1
+}
+
+// `is_cut_short` is set if the text ended where more was expected.
+pub data SyntaxError { line: Int, expected: Text, is_cut_short: Bool }
+
+SyntaxError is Shown {
+  fn text(self) -> Text {
+    "line {@line}: expected {@expected}{if @is_cut_short { ", but the model ends" } else { "" }}"
+  }
+}
+
+// `token` is the next one to be read, and `position` is the end of the one before it.
+pub type Reader { pub readonly text: [u8], pub readonly token: Token, pub readonly position: Size }
+  where token.start <= token.end <= text.size
+
+pub fn Reader.new(text: [u8], position: Size) -> Reader {
+  if position > text.size { panic("a reader starts inside its text") }
+  Reader { text, token: tokens.next(text, position), position }
+}
+
+pub fn Reader.advance(edit self) {
+  @position = @token.end
+  @token = tokens.next(@text, @token.end)
+}
+
+// Passes over the next token if it's of this kind.
+pub fn Reader.accept(edit self, kind: Kind) -> Bool {
+  if @token.kind != kind { return false }
+  @advance()
+  true
+}
+
+// Passes over the next token, which has to be of this kind.
+pub fn Reader.consume(edit self, kind: Kind, expected: Str) {
+  if not @accept(kind) { fail @error(expected) }
+}
+
+// Reads a record's number, such as #12.
+pub fn Reader.number(edit self) -> Int {
+  :reference = @token.kind else fail @error("a record's number")
+  digits = Span { start: @token.start + 1, end: @token.end }.of(@text)
+  number = digits.parse_digits(10) else fail @error("a record's number below 2^63")
+  @advance()
+  number
+}
+
+pub fn Reader.error(self, expected: Str) -> SyntaxError {
+  line = line_at(@text, @token.start)
+  SyntaxError { line, expected, is_cut_short: @token.kind is :end_of_text }
+}
