@@ -51,6 +51,20 @@ pub fn Reader.consume(edit self, kind: Kind, expected: Str) {
   if not @accept(kind) { fail @error(expected) }
 }
 
+// Returns the token that follows the next one.
+pub fn Reader.peek(self) -> Token { tokens.next(@text, @token.end) }
+
+pub fn Reader.is_at(self, keyword: Str) -> Bool {
+  @token.kind is :keyword and @text[@token.start..@token.end].equals_no_case_ascii(keyword)
+}
+
+// Passes over a keyword and a semicolon, such as `ENDSEC;`.
+pub fn Reader.consume_statement(edit self, keyword: Str) {
+  if not @is_at(keyword) { fail @error(keyword) }
+  @advance()
+  @consume(:semicolon, "';'")
+}
+
 // Reads a record's number, such as #12.
 pub fn Reader.number(edit self) -> Int {
   :reference = @token.kind else fail @error("a record's number")

@@ -1,0 +1,110 @@
+// Checks a whole model, and indexes it. The values stay in the text, and only the records that a
+// lift needs are read a second time.
+
+must only panic explicitly
+
+import ./outline { Outline }
+import ./reader { Reader, Span, SyntaxError, line_at }
+
+pub data DuplicateRecord { number: Int, line: Int }
+
+pub type ModelError = syntax(SyntaxError) | duplicate(DuplicateRecord)
+
+ModelError is Shown {
+  fn text(self) -> Text {
+    match self {
+      :syntax(error) => "{error}"
+      :duplicate(record) => "line {record.line}: there's already a record #{record.number}"
+    }
+  }
+}
+
+// Where in the text a record starts.
+data Place { number: Int, start: Size }
+
+// A DATA section. Its records lie between its heading and `end`.
+pub data Section { heading: Span, end: Size }
+
+// A parsed model, which has its own copy of the text.
+pub type Model {
+  pub readonly text: List<u8> = [],
+  pub readonly header: Span = Span { start: 0, end: 0 },
+  pub readonly sections: List<Section> = [],
+  places: List<Place> = [],  // In order of number.
+}
+
+// A reference to a record that isn't there is let through. Real models have them, and they do no
+// harm until a lift needs that record.
+pub fn Model.new(text: [u8]) -> Model fails ModelError {
+  var model = Model {}
+  model.read_file(text) catch SyntaxError(error) { fail :syntax(error) }
+
+  model.places.sort_by_int(place => place.number)
+  for i in 1..model.places.size {
+    Place { number, start } = model.places[i]
+    if number == model.places[i - 1].number {
+      fail :duplicate(DuplicateRecord { number, line: line_at(text, start) })
+    }
+  }
+
+  model.text = copy text
+  model
+}
+
+pub fn Model.record_count(self) -> Size { @places.size }
+
+// Returns where the record with this number starts.
+pub fn Model.start_of(self, number: Int) -> Size? {
+  place = try @places.get(@places.partition_point(place => place.number < number))
+  if place.number == number { place.start } else { none }
+}
+
+const byte_order_mark: [u8; 3] = [0xEF, 0xBB, 0xBF]
+
+fn Model.read_file(edit self, text: [u8]) {
+  var reader = Reader.new(text, if text.starts_with(byte_order_mark) { 3 } else { 0 })
+  var outline = Outline.new()
+
+  start = reader.token.start
+  reader.consume_statement("ISO-10303-21")
+  reader.consume_statement("HEADER")
+  while not reader.is_at("ENDSEC") { read_heading(edit reader, edit outline) }
+  reader.consume_statement("ENDSEC")
+  @header = Span { start, end: reader.position }
+
+  loop {
+    @read_section(edit reader, edit outline)
+    if not reader.is_at("DATA") { break }
+  }
+
+  // Without this, a download that was cut short could pass for a whole model. What comes after it,
+  // such as padding or a signature, is no part of the model.
+  reader.consume_statement("END-ISO-10303-21")
+}
+
+fn Model.read_section(edit self, edit reader: Reader, edit outline: Outline) {
+  start = reader.token.start
+  if reader.is_at("DATA") and reader.peek().kind is :open {
+    read_heading(edit reader, edit outline)
+  } else {
+    reader.consume_statement("DATA")
+  }
+
+  heading = Span { start, end: reader.position }
+  while not reader.is_at("ENDSEC") {
+    place = Place { start: reader.token.start, number: reader.number() }
+    reader.consume(:equals, "'='")
+    outline.fill(edit reader)
+    @places.push(place)
+  }
+
+  reader.consume_statement("ENDSEC")
+  @sections.push(Section { heading, end: reader.position })
+}
+
+// An extract copies headings as they are, so a reference in one would be left dangling.
+fn read_heading(edit reader: Reader, edit outline: Outline) {
+  before = reader
+  outline.fill(edit reader)
+  if not outline.references.is_empty() { fail before.error("a heading without references") }
+}
