@@ -5,6 +5,7 @@ must only panic explicitly
 
 import ./outline { Outline }
 import ./reader { Reader, Span, SyntaxError, line_at }
+import ./record { Record, parts_of }
 
 pub data DuplicateRecord { number: Int, line: Int }
 
@@ -57,6 +58,20 @@ pub fn Model.record_count(self) -> Size { @places.size }
 pub fn Model.start_of(self, number: Int) -> Size? {
   place = try @places.get(@places.partition_point(place => place.number < number))
   if place.number == number { place.start } else { none }
+}
+
+pub fn Model.record(self, number: Int) -> Record? {
+  claim if result is some(record) { record.number == number }
+
+  start = try @start_of(number)
+  var reader = Reader.new(@text, start), outline = Outline.new()
+  reader.advance()  // The number.
+  after_number = reader.position
+  reader.advance()  // The equals sign.
+  outline.fill(edit reader) catch _ { panic("a record that was parsed once parses again") }
+
+  body = Span { start: after_number, end: reader.position }
+  Record { number, start, parts: parts_of(outline, body) }
 }
 
 const byte_order_mark: [u8; 3] = [0xEF, 0xBB, 0xBF]

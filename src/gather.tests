@@ -1,0 +1,31 @@
+import ./samples { file_of }
+
+fn gathered(records: [Str], pieces: [Int]) -> List<Int> {
+  gather(Model.new(file_of(records)), pieces).map(record => record.number).sorted()
+}
+
+test "a piece brings what it depends on, however deep, and nothing that only points at it" {
+  records: List<Str> = [
+    "#1=BEAM('#5',#2);",
+    "#2=SHAPE(((#3)),SET((#4)));",
+    "#3=POINT();",
+    "#4=(A()B(#6));",
+    "#5=BEAM('other',#2,#1);",
+    "#6=UNIT();",
+  ]
+  expect gathered(records, [1]) == [1, 2, 3, 4, 6]
+}
+
+test "a record is taken once, despite cycles and repeats" {
+  expect gathered(["#1=A(#1,#2,#2);", "#2=B(#1);"], [2, 1, 2]) == [1, 2]
+}
+
+test "a dangling reference stops only the lifts that need it" {
+  records: List<Str> = ["#1=A(#2);", "#2=B(#404);", "#3=C();"]
+  expect gathered(records, [3]) == [3]
+  expect gathered(records, [1]) fails LiftError.dangling(DanglingReference { from: 2, to: 404 })
+}
+
+test "a piece that isn't in the model is refused" {
+  expect gathered(["#1=A();"], [1, 2]) fails LiftError.unknown_record(2)
+}
