@@ -2,3 +2,30 @@
 
 // A panic would take the viewer's model with it.
 must only panic explicitly
+
+import ./src/gather { LiftError, gather }
+import ./src/model { Model, ModelError }
+import ./src/renumber { renumber }
+import ./src/writer { write_file }
+
+// `text` is a whole STEP file. Its record #n was the model's record `sources[n - 1]`.
+pub data Extract { text: List<u8>, sources: List<Int> }
+
+// Parses a model. It keeps a copy of the text, so the caller's can be freed.
+export fn parse_model(text: [u8]) -> Model fails ModelError { Model.new(text) }
+
+// Writes the extract for a lift, whose pieces are given by their records' numbers.
+export fn extract(model: Model, pieces: [Int]) -> Extract fails LiftError {
+  var records = gather(model, pieces)
+  records.sort_by_int(record => record.start)
+  Extract {
+    text: write_file(model, renumber(records)),
+    sources: records.map(record => record.number),
+  }
+}
+
+// Says what's wrong with a model, for a person to read.
+export fn describe_model_error(error: ModelError) -> Text { "{error}" }
+
+// Says why a lift was refused, for a person to read.
+export fn describe_lift_error(error: LiftError) -> Text { "{error}" }

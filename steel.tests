@@ -1,0 +1,37 @@
+import ./src/samples { closing, file_of, opening }
+
+fn cut(text: Str, pieces: [Int]) -> Text {
+  extract(parse_model(text), pieces).text.into_text() else panic("the sample is UTF-8")
+}
+
+test "an extract is renumbered from 1, in the model's order" {
+  text = file_of(["#90=POINT(0.);", "#15=OTHER(#90);", "#40=BEAM(#090,(#7,#90));", "#7=A(#40);"])
+  expect cut(text, [40]) == file_of(["#1=POINT(0.);", "#2=BEAM(#1,(#3,#1));", "#3=A(#2);"])
+  expect extract(parse_model(text), [40]).sources == [90, 40, 7]
+}
+
+test "everything in a record but its references keeps its text" {
+  values = each(
+    "1.10,-0.,+1.500E-03,007,123456789012345678901234567890.000000000000000001",
+    `'2O2Fr$t4X7Zf8NOew3FLOH','bolt #50','12'' 6"','\X2\00E4\X0\\S\''`,
+    `IFCLENGTHMEASURE( 2.50 ) /* was #50 */ ,.T.,"0FF",$,*`,
+    "'two\r\nlines',\r\n  ((1.,2.),())",
+  )
+  text = file_of(["#50 = Beam({values},#60) ;", "#60=A();"])
+  expect cut(text, [50]) == file_of(["#1 = Beam({values},#2) ;", "#2=A();"])
+}
+
+test "text that isn't UTF-8 is kept too" {
+  model = parse_model(concat([opening, "#5=A('Tr", [0xE4], "ger');\n", closing]))
+  expect extract(model, [5]).text == concat([opening, "#1=A('Tr", [0xE4], "ger');\n", closing])
+}
+
+test "a record stays in its section" {
+  between = "ENDSEC;\nDATA('steel',('IFC4'));\n"
+  text = "{opening}#8=A();\n#9=B();\n{between}#5=C(#9);\n{closing}"
+  expect cut(text, [5]) == "{opening}#1=B();\n{between}#2=C(#1);\n{closing}"
+}
+
+test "a lift of nothing is a file with no records" {
+  expect cut(file_of(["#1=A();"]), []) == file_of([])
+}
