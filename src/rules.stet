@@ -1,0 +1,81 @@
+// The supplied table, which says which records are relationships. Each line is a rule, such as
+//
+//     IFCSTYLEDITEM  members=1  follow=2  # A comment.
+
+must only panic explicitly
+
+// An attribute's place in its record, counted from 1, as a schema's documentation does.
+pub type Position = Int where it >= 1
+
+// A relationship is taken once each of its `members` attributes points at something in the
+// extract, and those are trimmed. Its other references are followed, but it may only have a list of
+// them where `follow` says so.
+pub data Rule { members: List<Position> = [], follow: List<Position> = [] }
+
+pub fn Rule.positions(self) -> List<Position> { @members + @follow }
+
+pub data TableError { line: Int, reason: Text }
+
+TableError is Shown {
+  fn text(self) -> Text { "line {@line} of the table: {@reason}" }
+}
+
+// The keys are entities' names, in upper case.
+pub type Table { rules: Map<List<u8>, Rule> }
+
+pub fn Table.new(text: [u8]) -> Table fails TableError {
+  var rules = Map<List<u8>, Rule>()
+  for index, row in text.split('\n').list() {
+    line = index + 1
+    words = row.cut('#').0.words().list()
+    [entity, ..] = words else continue
+    if not is_name(entity) {
+      fail TableError { line, reason: "expected an entity's name" }
+    }
+
+    if rules.put(entity.upper_ascii(), parse_rule(words[1..], line)) is not none {
+      fail TableError { line, reason: "there's already a rule for {entity.utf8_lossy()}" }
+    }
+  }
+
+  Table { rules }
+}
+
+pub fn Table.rule_for(self, entity: [u8]) -> read Rule? {
+  // This runs for each of the model's records, whose names are nearly always in upper case already.
+  if entity.any(c => c is 'a'..='z') {
+    @rules.get(entity.upper_ascii())
+  } else {
+    @rules.get(entity)
+  }
+}
+
+fn is_name(word: [u8]) -> Bool {
+  word.all(c => c.is_letter() or c.is_digit() or c is '_' | '-' | '!')
+}
+
+fn parse_rule(settings: [[u8]], line: Int) -> Rule fails TableError {
+  var rule = Rule {}
+  for setting in settings {
+    (name, value) = setting.cut('=')
+    match (name.utf8(), parse_positions(value else "")) {
+      (some("members"), some(positions)) => rule.members.append(positions)
+      (some("follow"), some(positions)) => rule.follow.append(positions)
+      else => fail TableError { line, reason: "can't read {setting.utf8_lossy()}" }
+    }
+  }
+
+  positions = rule.positions()
+  if rule.members.is_empty() { fail TableError { line, reason: "a rule needs members=" } }
+  if Set.of(positions).size != positions.size {
+    fail TableError { line, reason: "an attribute is named twice" }
+  }
+
+  rule
+}
+
+fn parse_positions(text: [u8]) -> List<Position>? {
+  var positions = List<Position>()
+  for digits in text.split(',') { positions.push(try Position.of(try digits.parse_digits(10))) }
+  positions
+}

@@ -1,0 +1,26 @@
+test "a table has a rule on each line, and ignores case in names" {
+  rules =
+    Table.new("# Joints\r\n\r\n  IfcJoins\tmembers=6,7 # Both ends\r\nSTYLE follow=2 members=1")
+  expect rules.rule_for(each("IFCJOINS", "ifcjoins")) == Rule { members: [6, 7] }
+  expect rules.rule_for("STYLE") == Rule { members: [1], follow: [2] }
+  expect rules.rule_for("IFC") is none
+}
+
+test "a table may be empty" { expect Table.new("").rule_for("A") is none }
+
+fn complaint(text: Str) -> Text {
+  _ = Table.new(text) catch error { return "{error}" }
+  "none"
+}
+
+test complaint {
+  "members=1"                => "line 1 of the table: expected an entity's name"
+  "\nA"                      => "line 2 of the table: a rule needs members="
+  "A follow=1"               => "line 1 of the table: a rule needs members="
+  "A members"                => "line 1 of the table: can't read members"
+  "A members=0"              => "line 1 of the table: can't read members=0"
+  "A members=1,"             => "line 1 of the table: can't read members=1,"
+  "A member=1"               => "line 1 of the table: can't read member=1"
+  "A members=1 follow=1"     => "line 1 of the table: an attribute is named twice"
+  "A members=1\na members=2" => "line 2 of the table: there's already a rule for a"
+}
