@@ -6,13 +6,18 @@ must only panic explicitly
 import ./src/gather { LiftError, gather }
 import ./src/model { Model, ModelError }
 import ./src/renumber { renumber }
+import ./src/rules { Table, TableError }
 import ./src/writer { write_file }
 
 // `text` is a whole STEP file. Its record #n was the model's record `sources[n - 1]`.
 pub data Extract { text: List<u8>, sources: List<Int> }
 
-// Parses a model. It keeps a copy of the text, so the caller's can be freed.
-export fn parse_model(text: [u8]) -> Model fails ModelError { Model.new(text) }
+// Parses a table of relationships.
+export fn parse_table(text: [u8]) -> Table fails TableError { Table.new(text) }
+
+// Parses a model, and indexes the relationships that the table names. It keeps a copy of both, so
+// the caller's can be freed.
+export fn parse_model(text: [u8], rules: Table) -> Model fails ModelError { Model.new(text, rules) }
 
 // Writes the extract for a lift, whose pieces are given by their records' numbers.
 export fn extract(model: Model, pieces: [Int]) -> Extract fails LiftError {
@@ -23,6 +28,9 @@ export fn extract(model: Model, pieces: [Int]) -> Extract fails LiftError {
     sources: records.map(record => record.number),
   }
 }
+
+// Says what's wrong with a table, for a person to read.
+export fn describe_table_error(error: TableError) -> Text { "{error}" }
 
 // Says what's wrong with a model, for a person to read.
 export fn describe_model_error(error: ModelError) -> Text { "{error}" }

@@ -1,13 +1,15 @@
 import ./src/samples { closing, file_of, opening }
 
+fn parse(text: [u8]) -> Model { parse_model(text, parse_table("")) }
+
 fn cut(text: Str, pieces: [Int]) -> Text {
-  extract(parse_model(text), pieces).text.into_text() else panic("the sample is UTF-8")
+  extract(parse(text), pieces).text.into_text() else panic("the sample is UTF-8")
 }
 
 test "an extract is renumbered from 1, in the model's order" {
   text = file_of(["#90=POINT(0.);", "#15=OTHER(#90);", "#40=BEAM(#090,(#7,#90));", "#7=A(#40);"])
   expect cut(text, [40]) == file_of(["#1=POINT(0.);", "#2=BEAM(#1,(#3,#1));", "#3=A(#2);"])
-  expect extract(parse_model(text), [40]).sources == [90, 40, 7]
+  expect extract(parse(text), [40]).sources == [90, 40, 7]
 }
 
 test "everything in a record but its references keeps its text" {
@@ -22,7 +24,7 @@ test "everything in a record but its references keeps its text" {
 }
 
 test "text that isn't UTF-8 is kept too" {
-  model = parse_model(concat([opening, "#5=A('Tr", [0xE4], "ger');\n", closing]))
+  model = parse(concat([opening, "#5=A('Tr", [0xE4], "ger');\n", closing]))
   expect extract(model, [5]).text == concat([opening, "#1=A('Tr", [0xE4], "ger');\n", closing])
 }
 

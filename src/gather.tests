@@ -1,7 +1,8 @@
+import ./rules { Table }
 import ./samples { file_of }
 
 fn gathered(records: [Str], pieces: [Int]) -> List<Int> {
-  gather(Model.new(file_of(records)), pieces).map(record => record.number).sorted()
+  gather(Model.new(file_of(records), Table.new("")), pieces).map(record => record.number).sorted()
 }
 
 test "a piece brings what it depends on, however deep, and nothing that only points at it" {

@@ -3,19 +3,24 @@
 
 must only panic explicitly
 
+import ./mentions { Mention, Mentions, add_mentions, misfit }
 import ./outline { Outline }
 import ./reader { Reader, Span, SyntaxError, line_at }
 import ./record { Record, parts_of }
+import ./rules { Rule, Table }
 
 pub data DuplicateRecord { number: Int, line: Int }
+pub data Misfit { number: Int, line: Int, reason: Text }
 
-pub type ModelError = syntax(SyntaxError) | duplicate(DuplicateRecord)
+pub type ModelError = syntax(SyntaxError) | duplicate(DuplicateRecord) | misfit(Misfit)
 
 ModelError is Shown {
   fn text(self) -> Text {
     match self {
       :syntax(error) => "{error}"
       :duplicate(record) => "line {record.line}: there's already a record #{record.number}"
+      :misfit(record) =>
+        "line {record.line}: the table doesn't fit #{record.number}: {record.reason}"
     }
   }
 }
@@ -26,30 +31,38 @@ data Place { number: Int, start: Size }
 // A DATA section. Its records lie between its heading and `end`.
 pub data Section { heading: Span, end: Size }
 
-// A parsed model, which has its own copy of the text.
+// A parsed model, which has its own copy of the text and the table.
 pub type Model {
-  pub readonly text: List<u8> = [],
-  pub readonly header: Span = Span { start: 0, end: 0 },
-  pub readonly sections: List<Section> = [],
-  places: List<Place> = [],  // In order of number.
+  pub readonly text: List<u8>,
+  pub readonly header: Span,
+  pub readonly sections: List<Section>,
+  pub readonly members: Mentions,
+  rules: Table,
+  places: List<Place>,  // In order of number.
+}
+
+// What one pass over the text finds, in the order that it's written.
+type Survey {
+  header: Span,
+  sections: List<Section> = [],
+  places: List<Place> = [],
+  members: List<Mention> = [],
 }
 
 // A reference to a record that isn't there is let through. Real models have them, and they do no
 // harm until a lift needs that record.
-pub fn Model.new(text: [u8]) -> Model fails ModelError {
-  var model = Model {}
-  model.read_file(text) catch SyntaxError(error) { fail :syntax(error) }
-
-  model.places.sort_by_int(place => place.number)
-  for i in 1..model.places.size {
-    Place { number, start } = model.places[i]
-    if number == model.places[i - 1].number {
+pub fn Model.new(text: [u8], rules: Table) -> Model fails ModelError {
+  var survey = read_file(text, rules) catch SyntaxError(error) { fail :syntax(error) }
+  survey.places.sort_by_int(place => place.number)
+  for i in 1..survey.places.size {
+    Place { number, start } = survey.places[i]
+    if number == survey.places[i - 1].number {
       fail :duplicate(DuplicateRecord { number, line: line_at(text, start) })
     }
   }
 
-  model.text = copy text
-  model
+  Survey { header, sections, places, members } = take survey
+  Model { header, sections, places, members: Mentions.new(members), rules, text: copy text }
 }
 
 pub fn Model.record_count(self) -> Size { @places.size }
@@ -76,7 +89,7 @@ pub fn Model.record(self, number: Int) -> Record? {
 
 const byte_order_mark: [u8; 3] = [0xEF, 0xBB, 0xBF]
 
-fn Model.read_file(edit self, text: [u8]) {
+fn read_file(text: [u8], rules: Table) -> Survey {
   var reader = Reader.new(text, if text.starts_with(byte_order_mark) { 3 } else { 0 })
   var outline = Outline.new()
 
@@ -85,19 +98,20 @@ fn Model.read_file(edit self, text: [u8]) {
   reader.consume_statement("HEADER")
   while not reader.is_at("ENDSEC") { read_heading(edit reader, edit outline) }
   reader.consume_statement("ENDSEC")
-  @header = Span { start, end: reader.position }
 
+  var survey = Survey { header: Span { start, end: reader.position } }
   loop {
-    @read_section(edit reader, edit outline)
+    survey.read_section(edit reader, edit outline, rules)
     if not reader.is_at("DATA") { break }
   }
 
   // Without this, a download that was cut short could pass for a whole model. What comes after it,
   // such as padding or a signature, is no part of the model.
   reader.consume_statement("END-ISO-10303-21")
+  survey
 }
 
-fn Model.read_section(edit self, edit reader: Reader, edit outline: Outline) {
+fn Survey.read_section(edit self, edit reader: Reader, edit outline: Outline, rules: Table) {
   start = reader.token.start
   if reader.is_at("DATA") and reader.peek().kind is :open {
     read_heading(edit reader, edit outline)
@@ -110,11 +124,30 @@ fn Model.read_section(edit self, edit reader: Reader, edit outline: Outline) {
     place = Place { start: reader.token.start, number: reader.number() }
     reader.consume(:equals, "'='")
     outline.fill(edit reader)
-    @places.push(place)
+    @add_record(place, outline, reader.text, rules)
   }
 
   reader.consume_statement("ENDSEC")
   @sections.push(Section { heading, end: reader.position })
+}
+
+fn Survey.add_record(edit self, place: Place, outline: Outline, text: [u8], rules: Table) {
+  @places.push(place)
+  rule = rule_of(outline, text, rules) else return
+  if misfit(rule, outline) is some(reason) {
+    fail ModelError.misfit(Misfit {
+      number: place.number,
+      line: line_at(text, place.start),
+      reason,
+    })
+  }
+
+  add_mentions(edit @members, place.number, outline, rule.members)
+}
+
+// Returns none if the record isn't a relationship.
+fn rule_of(outline: Outline, text: [u8], rules: Table) -> read Rule? {
+  rules.rule_for((try outline.entity).of(text))
 }
 
 // An extract copies headings as they are, so a reference in one would be left dangling.

@@ -1,8 +1,12 @@
 import ./samples { closing, file_of, opening }
 
+fn parse(text: [u8]) -> Model {
+  Model.new(text, Table.new("GROUP members=2\nSTYLE members=1 follow=2"))
+}
+
 test "records are found by number, in whatever order they were written" {
   text = file_of(["#30=A(#7);", "#7 = B('#8=C();');", "/* #9=D(); */ #9000000000=E();"])
-  model = Model.new(text)
+  model = parse(text)
   expect model.record_count() == 3
   for number in [7, 30, 9000000000] {
     expect model.start_of(number) is some(start) and text.bytes[start..].starts_with("#{number}")
@@ -14,11 +18,11 @@ test "records are found by number, in whatever order they were written" {
 test "harmless departures from the standard are accepted" {
   text = file_of(["#1=A(#404);"])
   variant = each("\u{FEFF}" + text, text + "\u{1A}", text.lower_ascii(), text.replace("\n", "\r\n"))
-  expect Model.new(variant).record_count() == 1
+  expect parse(variant).record_count() == 1
 }
 
 test "a model may have several sections, and they may be empty" {
-  model = Model.new("{opening}ENDSEC;DATA('steel',('IFC4'));#1=A();{closing}")
+  model = parse("{opening}ENDSEC;DATA('steel',('IFC4'));#1=A();{closing}")
   headings = model.sections.map(section => section.heading.of(model.text).utf8_lossy())
   expect headings == ["DATA;", "DATA('steel',('IFC4'));"]
   expect model.record_count() == 1
@@ -26,11 +30,34 @@ test "a model may have several sections, and they may be empty" {
 
 test "a model that's cut short anywhere is refused" {
   text = file_of(["#1=A('x',(#2,1.5));", "#2=(B()C(.T.));"]).trim_end()
-  for size in 0..text.size { expect Model.new(text.bytes[..size]) fails :syntax(_) }
+  for size in 0..text.size { expect parse(text.bytes[..size]) fails :syntax(_) }
+}
+
+test "a record's relationships are found by its number" {
+  model = parse(file_of(["#1=GROUP(#9,(#8,#7));", "#2=OTHER($,#7);", "#3=Style(#7,(#8));"]))
+  expect model.members.of(7) == [
+    Mention { target: 7, relationship: 1, position: 2 },
+    Mention { target: 7, relationship: 3, position: 1 },
+  ]
+  expect model.members.of(8).size == 1 and model.members.of(9).is_empty()
+}
+
+fn misfit_of(record: Str) -> Text {
+  complaint(file_of([record])).trim_prefix("line 6: the table doesn't fit #1: ")
+}
+
+test misfit_of {
+  "#1=GROUP((1,2),$);"     => "none"
+  "#1=GROUP(#2);"          => "it has no attribute 2"
+  "#1=STYLE(#2);"          => "it has no attribute 2"
+  "#1=GROUP($,'a');"       => "attribute 2 isn't a reference or a list of references"
+  "#1=GROUP($,(#2,1.5));"  => "attribute 2 isn't a reference or a list of references"
+  "#1=GROUP((#2,#3),#4);"  => "attribute 1 lists records, and isn't in members= or follow="
+  "#1=GROUP(SET((#2)),$);" => "attribute 1 lists records, and isn't in members= or follow="
 }
 
 fn complaint(text: Str) -> Text {
-  _ = Model.new(text) catch error { return "{error}" }
+  _ = parse(text) catch error { return "{error}" }
   "none"
 }
 

@@ -12,7 +12,7 @@ pub type Position = Int where it >= 1
 // them where `follow` says so.
 pub data Rule { members: List<Position> = [], follow: List<Position> = [] }
 
-pub fn Rule.positions(self) -> List<Position> { @members + @follow }
+pub fn Rule.last_position(self) -> Int { max(@members.max() else 0, @follow.max() else 0) }
 
 pub data TableError { line: Int, reason: Text }
 
@@ -65,7 +65,7 @@ fn parse_rule(settings: [[u8]], line: Int) -> Rule fails TableError {
     }
   }
 
-  positions = rule.positions()
+  positions = rule.members + rule.follow
   if rule.members.is_empty() { fail TableError { line, reason: "a rule needs members=" } }
   if Set.of(positions).size != positions.size {
     fail TableError { line, reason: "an attribute is named twice" }
