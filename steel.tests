@@ -1,6 +1,12 @@
 import ./src/samples { closing, file_of, opening }
 
-fn parse(text: [u8]) -> Model { parse_model(text, parse_table("")) }
+const sample_table = """
+  GROUP members=1
+  JOINT members=1,2
+  STYLE members=1 follow=2
+  """
+
+fn parse(text: [u8]) -> Model { parse_model(text, parse_table(sample_table)) }
 
 fn cut(text: Str, pieces: [Int]) -> Text {
   extract(parse(text), pieces).text.into_text() else panic("the sample is UTF-8")
@@ -36,4 +42,54 @@ test "a record stays in its section" {
 
 test "a lift of nothing is a file with no records" {
   expect cut(file_of(["#1=A();"]), []) == file_of([])
+}
+
+test "a shared relationship is trimmed to the lift, and keeps its order" {
+  text = file_of([
+    "#10=BEAM('a');",
+    "#20=BEAM('b');",
+    "#30=BEAM('c');",
+    "#40=GROUP( (#30, /* b */ #20, #404, #10) ,#50,1.50);",
+    "#50=STOREY();",
+    "#60=GROUP((#20),#50,1.50);",
+    "#70=NOT_IN_THE_TABLE((#10));",
+  ])
+  expect cut(text, [10, 30])
+    == file_of(["#1=BEAM('a');", "#2=BEAM('c');", "#3=GROUP( (#2,#1) ,#4,1.50);", "#4=STOREY();"])
+}
+
+test "what a relationship needs brings its own relationships, trimmed in the same way" {
+  text = file_of([
+    "#1=BEAM();",
+    "#2=STOREY('ours');",
+    "#3=STOREY('theirs');",
+    "#4=BUILDING();",
+    "#5=GROUP((#2,#3),#4);",
+    "#6=GROUP((#1),#2);",
+  ])
+  expect extract(parse(text), [1]).sources == [1, 2, 4, 5, 6]
+}
+
+test "a joint comes only if the lift has both of its ends" {
+  model = parse(file_of([
+    "#1=BEAM();",
+    "#2=BEAM();",
+    "#3=BEAM();",
+    "#4=JOINT(#1,#2);",
+    "#5=JOINT(#2,(#3));",
+    "#6=JOINT(#2,$);",
+  ]))
+  expect extract(model, [2]).sources == [2]
+  expect extract(model, [1, 2]).sources == [1, 2, 4]
+  expect extract(model, [3, 2]).sources == [2, 3, 5]
+}
+
+test "a relationship's list is followed where the table says so" {
+  text = file_of(["#1=SOLID();", "#2=RED();", "#3=MATT();", "#4=STYLE(#1,(#2,#3));"])
+  expect cut(text, [1]) == text
+}
+
+test "a relationship that a piece depends on is still trimmed, even to nothing" {
+  text = file_of(["#1=BEAM(#2,#3);", "#2=GROUP((#4));", "#3=GROUP(#4);", "#4=BEAM();"])
+  expect cut(text, [1]) == file_of(["#1=BEAM(#2,#3);", "#2=GROUP(());", "#3=GROUP($);"])
 }

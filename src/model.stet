@@ -84,7 +84,8 @@ pub fn Model.record(self, number: Int) -> Record? {
   outline.fill(edit reader) catch _ { panic("a record that was parsed once parses again") }
 
   body = Span { start: after_number, end: reader.position }
-  Record { number, start, parts: parts_of(outline, body) }
+  ends = rule_of(outline, @text, @rules)?.members else []
+  Record { number, start, parts: parts_of(outline, body, ends) }
 }
 
 const byte_order_mark: [u8; 3] = [0xEF, 0xBB, 0xBF]

@@ -4,21 +4,40 @@ must only panic explicitly
 
 import ./outline { Outline }
 import ./reader { Span }
+import ./rules { Position }
 
 pub type Part =
-  | text(Span)  // Bytes of the model that hold no reference.
-  | need(Int)   // A reference to a record that this one depends on.
+  | text(Span)          // Bytes of the model that hold no reference.
+  | need(Int)           // A reference to a record that this one depends on.
+  | member(Int?)        // One end of a relationship, which is a reference or $.
+  | members(List<Int>)  // One end of a relationship, which is a list of references.
 
 // `start` is where it stands in the model. Its parts are all that follows its number.
 pub data Record { number: Int, start: Size, parts: List<Part> }
 
-// Cuts a record's body at its references.
-pub fn parts_of(outline: Outline, body: Span) -> List<Part> {
+// Cuts a record's body at its references. `ends` are the positions of a relationship's members.
+pub fn parts_of(outline: Outline, body: Span, ends: [Position]) -> List<Part> {
   var parts = List<Part>(), done = body.start
-  for reference in outline.references {
-    parts.push(:text(Span { start: done, end: reference.span.start }))
-    parts.push(:need(reference.number))
-    done = reference.span.end
+  for index, attribute in outline.attributes {
+    references = outline.references_in(attribute)
+    if ends.has(index + 1) {
+      numbers = references.map(reference => reference.number)
+      parts.push(:text(Span { start: done, end: attribute.span.start }))
+      parts.push(
+        if attribute.shape is :reference_list {
+          :members(numbers)
+        } else {
+          :member(numbers.first())
+        }
+      )
+      done = attribute.span.end
+    } else {
+      for reference in references {
+        parts.push(:text(Span { start: done, end: reference.span.start }))
+        parts.push(:need(reference.number))
+        done = reference.span.end
+      }
+    }
   }
 
   parts.push(:text(Span { start: done, end: body.end }))

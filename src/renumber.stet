@@ -1,4 +1,4 @@
-// Gives an extract's records the numbers from 1 up.
+// Gives an extract's records the numbers from 1 up, and trims its relationships to them.
 
 must only panic explicitly
 
@@ -19,5 +19,8 @@ fn renumber_part(part: Part, new_numbers: Map<Int, Int>) -> Part {
   match part {
     :text(_) => part
     :need(number) => :need(new_numbers.get(number) else panic("what a record needs was gathered"))
+    :member(none) => part
+    :member(some(number)) => :member(new_numbers.get(number))
+    :members(numbers) => :members(numbers.filter_map(number => new_numbers.get(number)))
   }
 }

@@ -28,7 +28,17 @@ pub fn write_file(model: Model, records: [Record]) -> List<u8> {
 fn write_part(edit out: List<u8>, part: Part, text: [u8]) {
   match part {
     :text(span) => out.extend(span.of(text))
-    :need(number) => write_reference(edit out, number)
+    :need(number) | :member(some(number)) => write_reference(edit out, number)
+    :member(none) => out.push('$')
+    :members(numbers) => {
+      out.push('(')
+      for index, number in numbers {
+        if index > 0 { out.push(',') }
+        write_reference(edit out, number)
+      }
+
+      out.push(')')
+    }
   }
 }
 
