@@ -3,7 +3,9 @@
 // A panic would take the viewer's model with it.
 must only panic explicitly
 
-import ./src/gather { LiftError, gather }
+import ./src/choose { Piece, numbers_of }
+import ./src/gather { gather }
+import ./src/lift_error { LiftError }
 import ./src/model { Model, ModelError }
 import ./src/renumber { renumber }
 import ./src/rules { Table, TableError }
@@ -19,9 +21,9 @@ export fn parse_table(text: [u8]) -> Table fails TableError { Table.new(text) }
 // the caller's can be freed.
 export fn parse_model(text: [u8], rules: Table) -> Model fails ModelError { Model.new(text, rules) }
 
-// Writes the extract for a lift, whose pieces are given by their records' numbers.
-export fn extract(model: Model, pieces: [Int]) -> Extract fails LiftError {
-  var records = gather(model, pieces)
+// Writes the extract for a lift.
+export fn extract(model: Model, pieces: [Piece]) -> Extract fails LiftError {
+  var records = gather(model, numbers_of(model, pieces))
   records.sort_by_int(record => record.start)
   Extract {
     text: write_file(model, renumber(records)),

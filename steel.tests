@@ -8,14 +8,18 @@ const sample_table = """
 
 fn parse(text: [u8]) -> Model { parse_model(text, parse_table(sample_table)) }
 
+fn lift(model: Model, numbers: [Int]) -> Extract {
+  extract(model, numbers.map(number => Piece.number(number)))
+}
+
 fn cut(text: Str, pieces: [Int]) -> Text {
-  extract(parse(text), pieces).text.into_text() else panic("the sample is UTF-8")
+  lift(parse(text), pieces).text.into_text() else panic("the sample is UTF-8")
 }
 
 test "an extract is renumbered from 1, in the model's order" {
   text = file_of(["#90=POINT(0.);", "#15=OTHER(#90);", "#40=BEAM(#090,(#7,#90));", "#7=A(#40);"])
   expect cut(text, [40]) == file_of(["#1=POINT(0.);", "#2=BEAM(#1,(#3,#1));", "#3=A(#2);"])
-  expect extract(parse(text), [40]).sources == [90, 40, 7]
+  expect lift(parse(text), [40]).sources == [90, 40, 7]
 }
 
 test "everything in a record but its references keeps its text" {
@@ -31,7 +35,7 @@ test "everything in a record but its references keeps its text" {
 
 test "text that isn't UTF-8 is kept too" {
   model = parse(concat([opening, "#5=A('Tr", [0xE4], "ger');\n", closing]))
-  expect extract(model, [5]).text == concat([opening, "#1=A('Tr", [0xE4], "ger');\n", closing])
+  expect lift(model, [5]).text == concat([opening, "#1=A('Tr", [0xE4], "ger');\n", closing])
 }
 
 test "a record stays in its section" {
@@ -67,7 +71,7 @@ test "what a relationship needs brings its own relationships, trimmed in the sam
     "#5=GROUP((#2,#3),#4);",
     "#6=GROUP((#1),#2);",
   ])
-  expect extract(parse(text), [1]).sources == [1, 2, 4, 5, 6]
+  expect lift(parse(text), [1]).sources == [1, 2, 4, 5, 6]
 }
 
 test "a joint comes only if the lift has both of its ends" {
@@ -79,9 +83,9 @@ test "a joint comes only if the lift has both of its ends" {
     "#5=JOINT(#2,(#3));",
     "#6=JOINT(#2,$);",
   ]))
-  expect extract(model, [2]).sources == [2]
-  expect extract(model, [1, 2]).sources == [1, 2, 4]
-  expect extract(model, [3, 2]).sources == [2, 3, 5]
+  expect lift(model, [2]).sources == [2]
+  expect lift(model, [1, 2]).sources == [1, 2, 4]
+  expect lift(model, [3, 2]).sources == [2, 3, 5]
 }
 
 test "a relationship's list is followed where the table says so" {
@@ -92,4 +96,9 @@ test "a relationship's list is followed where the table says so" {
 test "a relationship that a piece depends on is still trimmed, even to nothing" {
   text = file_of(["#1=BEAM(#2,#3);", "#2=GROUP((#4));", "#3=GROUP(#4);", "#4=BEAM();"])
   expect cut(text, [1]) == file_of(["#1=BEAM(#2,#3);", "#2=GROUP(());", "#3=GROUP($);"])
+}
+
+test "a piece can be chosen by its permanent identifier" {
+  model = parse(file_of(["#5=BEAM('a');", "#6=BEAM('b');"]))
+  expect extract(model, [:id(['b'])]).text == file_of(["#1=BEAM('b');"]).bytes
 }

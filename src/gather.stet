@@ -2,22 +2,10 @@
 
 must only panic explicitly
 
+import ./lift_error { DanglingReference, LiftError }
 import ./model { Model }
 import ./record { Record }
 import ./rules { Position }
-
-pub data DanglingReference { from: Int, to: Int }
-
-pub type LiftError = unknown_record(Int) | dangling(DanglingReference)
-
-LiftError is Shown {
-  fn text(self) -> Text {
-    match self {
-      :unknown_record(number) => "the model has no record #{number}"
-      :dangling(reference) => "#{reference.from} needs #{reference.to}, which isn't in the model"
-    }
-  }
-}
 
 // Returns the pieces, all that they depend on, and the relationships that point at any of those,
 // in the order that they were found. A relationship's members are never followed.

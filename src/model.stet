@@ -28,6 +28,9 @@ ModelError is Shown {
 // Where in the text a record starts.
 data Place { number: Int, start: Size }
 
+// A record's first attribute, if that's a string. The span leaves out the quotes.
+pub data Label { number: Int, span: Span }
+
 // A DATA section. Its records lie between its heading and `end`.
 pub data Section { heading: Span, end: Size }
 
@@ -36,6 +39,7 @@ pub type Model {
   pub readonly text: List<u8>,
   pub readonly header: Span,
   pub readonly sections: List<Section>,
+  pub readonly labels: List<Label>,
   pub readonly members: Mentions,
   rules: Table,
   places: List<Place>,  // In order of number.
@@ -46,6 +50,7 @@ type Survey {
   header: Span,
   sections: List<Section> = [],
   places: List<Place> = [],
+  labels: List<Label> = [],
   members: List<Mention> = [],
 }
 
@@ -61,8 +66,8 @@ pub fn Model.new(text: [u8], rules: Table) -> Model fails ModelError {
     }
   }
 
-  Survey { header, sections, places, members } = take survey
-  Model { header, sections, places, members: Mentions.new(members), rules, text: copy text }
+  Survey { header, sections, places, labels, members } = take survey
+  Model { header, sections, places, labels, members: Mentions.new(members), rules, text: copy text }
 }
 
 pub fn Model.record_count(self) -> Size { @places.size }
@@ -134,6 +139,8 @@ fn Survey.read_section(edit self, edit reader: Reader, edit outline: Outline, ru
 
 fn Survey.add_record(edit self, place: Place, outline: Outline, text: [u8], rules: Table) {
   @places.push(place)
+  if outline.label() is some(span) { @labels.push(Label { number: place.number, span }) }
+
   rule = rule_of(outline, text, rules) else return
   if misfit(rule, outline) is some(reason) {
     fail ModelError.misfit(Misfit {

@@ -27,6 +27,13 @@ pub fn Outline.references_in(self, attribute: Attribute) -> [Reference] {
     else panic("an attribute is used with its own outline")
 }
 
+// Returns what's between the quotes, if this is a simple record whose first attribute is a string.
+pub fn Outline.label(self) -> Span? {
+  first = try @attributes.first()
+  if @entity is none or first.shape is not :string { return none }
+  Span { start: first.span.start + 1, end: first.span.end - 1 }
+}
+
 // Reads what follows a record's `=`, up to and including its semicolon.
 pub fn Outline.fill(edit self, edit reader: Reader) {
   @attributes.clear()

@@ -1,0 +1,38 @@
+// Works out which records a lift's pieces are.
+
+must only panic explicitly
+
+import ./lift_error { AmbiguousId, LiftError }
+import ./model { Model }
+
+// A piece is named by its record's number, or by its permanent identifier. That's the string in a
+// record's first attribute, such as an IFC GlobalId, exactly as it's written between the quotes.
+pub type Piece = number(Int) | id(List<u8>)
+
+// Returns each piece's number.
+pub fn numbers_of(model: Model, pieces: [Piece]) -> List<Int> fails LiftError {
+  owners = owners_of_ids(model, pieces)
+  pieces.map(piece => match piece {
+    :number(number) => number
+    :id(id) => owners.get(id) else fail LiftError.unknown_id(id.utf8_lossy())
+  })
+}
+
+// Finds all of a lift's identifiers in one pass over the model's.
+fn owners_of_ids(model: Model, pieces: [Piece]) -> Map<List<u8>, Int> fails LiftError {
+  var wanted = Set<List<u8>>(), owners = Map<List<u8>, Int>()
+  for piece in pieces {
+    if piece is :id(id) { wanted.add(id) }
+  }
+
+  if wanted.is_empty() { return owners }
+  for label in model.labels {
+    id = label.span.of(model.text)
+    if wanted.has(id) and owners.put(copy id, label.number) is some(first) {
+      // Copying a piece in a careless tool does this, and a guess could send up the wrong beam.
+      fail :ambiguous_id(AmbiguousId { id: id.utf8_lossy(), first, second: label.number })
+    }
+  }
+
+  owners
+}

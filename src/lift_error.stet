@@ -1,0 +1,23 @@
+// The reasons that a lift can be refused.
+
+pub data DanglingReference { from: Int, to: Int }
+
+// `first` and `second` are the first two records that have the identifier.
+pub data AmbiguousId { id: Text, first: Int, second: Int }
+
+pub type LiftError =
+  | unknown_record(Int)
+  | unknown_id(Text)
+  | ambiguous_id(AmbiguousId)
+  | dangling(DanglingReference)
+
+LiftError is Shown {
+  fn text(self) -> Text {
+    match self {
+      :unknown_record(number) => "the model has no record #{number}"
+      :unknown_id(id) => "the model has no piece '{id}'"
+      :ambiguous_id(both) => "both #{both.first} and #{both.second} are '{both.id}'"
+      :dangling(reference) => "#{reference.from} needs #{reference.to}, which isn't in the model"
+    }
+  }
+}
