@@ -3,7 +3,7 @@
 // A panic would take the viewer's model with it.
 must only panic explicitly
 
-import ./src/choose { Piece, numbers_of }
+import ./src/choose { Piece, numbers_of, with_parts }
 import ./src/gather { gather }
 import ./src/lift_error { LiftError }
 import ./src/model { Model, ModelError }
@@ -23,7 +23,7 @@ export fn parse_model(text: [u8], rules: Table) -> Model fails ModelError { Mode
 
 // Writes the extract for a lift.
 export fn extract(model: Model, pieces: [Piece]) -> Extract fails LiftError {
-  var records = gather(model, numbers_of(model, pieces))
+  var records = gather(model, with_parts(model, numbers_of(model, pieces)))
   records.sort_by_int(record => record.start)
   Extract {
     text: write_file(model, renumber(records)),

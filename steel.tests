@@ -1,8 +1,10 @@
+import ./src/lift_error { DanglingReference }
 import ./src/samples { closing, file_of, opening }
 
 const sample_table = """
   GROUP members=1
   JOINT members=1,2
+  PARTS members=2 whole=1
   STYLE members=1 follow=2
   """
 
@@ -101,4 +103,29 @@ test "a relationship that a piece depends on is still trimmed, even to nothing" 
 test "a piece can be chosen by its permanent identifier" {
   model = parse(file_of(["#5=BEAM('a');", "#6=BEAM('b');"]))
   expect extract(model, [:id(['b'])]).text == file_of(["#1=BEAM('b');"]).bytes
+}
+
+fn truss() -> Model {
+  parse(file_of([
+    "#1=TRUSS();",
+    "#2=CHORD();",
+    "#3=BRACE();",
+    "#4=PLATE();",
+    "#5=PARTS(#1,(#2,#3));",
+    "#6=PARTS(#2,(#4));",
+  ]))
+}
+
+test "an assembly brings its parts, and theirs" {
+  expect lift(truss(), [1]).sources == [1, 2, 3, 4, 5, 6]
+}
+
+test "a part brings the assemblies that it's in, but not their other parts" {
+  expect lift(truss(), [4]).sources == [1, 2, 4, 5, 6]
+  expect lift(truss(), [3]).sources == [1, 3, 5]
+}
+
+test "an assembly that has lost a part is refused" {
+  model = parse(file_of(["#1=TRUSS();", "#2=PARTS(#1,(#1,#404));"]))
+  expect lift(model, [1]) fails :dangling(DanglingReference { from: 2, to: 404 })
 }

@@ -2,7 +2,7 @@
 
 must only panic explicitly
 
-import ./lift_error { AmbiguousId, LiftError }
+import ./lift_error { AmbiguousId, DanglingReference, LiftError }
 import ./model { Model }
 
 // A piece is named by its record's number, or by its permanent identifier. That's the string in a
@@ -16,6 +16,24 @@ pub fn numbers_of(model: Model, pieces: [Piece]) -> List<Int> fails LiftError {
     :number(number) => number
     :id(id) => owners.get(id) else fail LiftError.unknown_id(id.utf8_lossy())
   })
+}
+
+// Adds the parts of each piece that's an assembly, and their parts in turn. This comes before
+// anything is gathered, so an assembly that's only in the extract for one beam's sake adds nothing.
+pub fn with_parts(model: Model, pieces: [Int]) -> List<Int> fails LiftError {
+  var chosen = Set.of(pieces), waiting = chosen.keys()
+  while waiting.pop() is some(piece) {
+    for mention in model.wholes.of(piece) {
+      from = mention.relationship
+      relationship = model.record(from) else panic("a mention comes from a record")
+      for to in relationship.members() {
+        if model.start_of(to) is none { fail :dangling(DanglingReference { from, to }) }
+        if chosen.add(to) { waiting.push(to) }
+      }
+    }
+  }
+
+  chosen.keys()
 }
 
 // Finds all of a lift's identifiers in one pass over the model's.

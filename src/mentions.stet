@@ -48,6 +48,10 @@ pub fn misfit(rule: Rule, outline: Outline) -> Text? {
       if attribute.shape is :string | :other {
         return "attribute {position} isn't a reference or a list of references"
       }
+    } else if rule.whole.has(position) {
+      if attribute.shape is not (:reference | :unset) {
+        return "attribute {position} isn't a reference"
+      }
     } else if attribute.shape is not :reference and not rule.follow.has(position) {
       if not outline.references_in(attribute).is_empty() {
         return "attribute {position} lists records, and isn't in members= or follow="

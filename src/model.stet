@@ -41,6 +41,7 @@ pub type Model {
   pub readonly sections: List<Section>,
   pub readonly labels: List<Label>,
   pub readonly members: Mentions,
+  pub readonly wholes: Mentions,
   rules: Table,
   places: List<Place>,  // In order of number.
 }
@@ -52,6 +53,7 @@ type Survey {
   places: List<Place> = [],
   labels: List<Label> = [],
   members: List<Mention> = [],
+  wholes: List<Mention> = [],
 }
 
 // A reference to a record that isn't there is let through. Real models have them, and they do no
@@ -66,8 +68,16 @@ pub fn Model.new(text: [u8], rules: Table) -> Model fails ModelError {
     }
   }
 
-  Survey { header, sections, places, labels, members } = take survey
-  Model { header, sections, places, labels, members: Mentions.new(members), rules, text: copy text }
+  Model {
+    text: copy text,
+    header: survey.header,
+    sections: take survey.sections,
+    labels: take survey.labels,
+    members: Mentions.new(take survey.members),
+    wholes: Mentions.new(take survey.wholes),
+    rules,
+    places: take survey.places,
+  }
 }
 
 pub fn Model.record_count(self) -> Size { @places.size }
@@ -151,6 +161,7 @@ fn Survey.add_record(edit self, place: Place, outline: Outline, text: [u8], rule
   }
 
   add_mentions(edit @members, place.number, outline, rule.members)
+  add_mentions(edit @wholes, place.number, outline, rule.whole)
 }
 
 // Returns none if the record isn't a relationship.

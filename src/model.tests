@@ -1,7 +1,7 @@
 import ./samples { closing, file_of, opening }
 
 fn parse(text: [u8]) -> Model {
-  Model.new(text, Table.new("GROUP members=2\nSTYLE members=1 follow=2"))
+  Model.new(text, Table.new("GROUP members=2\nSTYLE members=1 follow=2\nPARTS members=2 whole=1"))
 }
 
 test "records are found by number, in whatever order they were written" {
@@ -52,6 +52,7 @@ test misfit_of {
   "#1=STYLE(#2);"          => "it has no attribute 2"
   "#1=GROUP($,'a');"       => "attribute 2 isn't a reference or a list of references"
   "#1=GROUP($,(#2,1.5));"  => "attribute 2 isn't a reference or a list of references"
+  "#1=PARTS((#2),#3);"     => "attribute 1 isn't a reference"
   "#1=GROUP((#2,#3),#4);"  => "attribute 1 lists records, and isn't in members= or follow="
   "#1=GROUP(SET((#2)),$);" => "attribute 1 lists records, and isn't in members= or follow="
 }

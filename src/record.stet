@@ -15,6 +15,20 @@ pub type Part =
 // `start` is where it stands in the model. Its parts are all that follows its number.
 pub data Record { number: Int, start: Size, parts: List<Part> }
 
+// Returns the members at every end of a relationship.
+pub fn Record.members(self) -> List<Int> {
+  var all = List<Int>()
+  for part in @parts {
+    match part {
+      :member(some(number)) => all.push(number)
+      :members(numbers) => all.extend(numbers)
+      :text(_) | :need(_) | :member(none) => {}
+    }
+  }
+
+  all
+}
+
 // Cuts a record's body at its references. `ends` are the positions of a relationship's members.
 pub fn parts_of(outline: Outline, body: Span, ends: [Position]) -> List<Part> {
   var parts = List<Part>(), done = body.start

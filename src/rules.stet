@@ -10,9 +10,16 @@ pub type Position = Int where it >= 1
 // A relationship is taken once each of its `members` attributes points at something in the
 // extract, and those are trimmed. Its other references are followed, but it may only have a list of
 // them where `follow` says so.
-pub data Rule { members: List<Position> = [], follow: List<Position> = [] }
+// If the record at `whole` is a chosen piece, the relationship's members are chosen too.
+pub data Rule {
+  members: List<Position> = [],
+  follow: List<Position> = [],
+  whole: List<Position> = [],
+}
 
-pub fn Rule.last_position(self) -> Int { max(@members.max() else 0, @follow.max() else 0) }
+pub fn Rule.last_position(self) -> Int {
+  max(@members.max() else 0, max(@follow.max() else 0, @whole.max() else 0))
+}
 
 pub data TableError { line: Int, reason: Text }
 
@@ -61,11 +68,12 @@ fn parse_rule(settings: [[u8]], line: Int) -> Rule fails TableError {
     match (name.utf8(), parse_positions(value else "")) {
       (some("members"), some(positions)) => rule.members.append(positions)
       (some("follow"), some(positions)) => rule.follow.append(positions)
+      (some("whole"), some(positions)) => rule.whole.append(positions)
       else => fail TableError { line, reason: "can't read {setting.utf8_lossy()}" }
     }
   }
 
-  positions = rule.members + rule.follow
+  positions = rule.members + rule.follow + rule.whole
   if rule.members.is_empty() { fail TableError { line, reason: "a rule needs members=" } }
   if Set.of(positions).size != positions.size {
     fail TableError { line, reason: "an attribute is named twice" }

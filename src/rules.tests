@@ -6,6 +6,10 @@ test "a table has a rule on each line, and ignores case in names" {
   expect rules.rule_for("IFC") is none
 }
 
+test "a rule may name the attribute that holds an assembly" {
+  expect Table.new("A members=6 whole=5").rule_for("A") == Rule { members: [6], whole: [5] }
+}
+
 test "a table may be empty" { expect Table.new("").rule_for("A") is none }
 
 fn complaint(text: Str) -> Text {
