@@ -1,0 +1,39 @@
+# The relationships that a steel extract needs, in IFC2X3, IFC4 and IFC4X3. README.md explains the
+# settings. A subtype needs a line of its own, since the library doesn't know the schema.
+
+# Where a piece stands. These lead up to the project, which has the units.
+IFCRELCONTAINEDINSPATIALSTRUCTURE    members=5
+IFCRELREFERENCEDINSPATIALSTRUCTURE   members=5
+IFCRELAGGREGATES                     members=6  whole=5
+IFCRELNESTS                          members=6  whole=5
+IFCRELASSIGNSTOGROUP                 members=5
+IFCRELDECLARES                       members=6
+IFCMAPCONVERSION                     members=1
+
+# What it is.
+IFCRELDEFINESBYTYPE                  members=5
+IFCRELDEFINESBYPROPERTIES            members=5  follow=6
+IFCRELASSOCIATESMATERIAL             members=5
+IFCRELASSOCIATESCLASSIFICATION       members=5
+IFCRELASSOCIATESDOCUMENT             members=5
+IFCRELASSOCIATESPROFILEPROPERTIES    members=5
+
+# Its holes, cuts and additions.
+IFCRELVOIDSELEMENT                   members=5
+IFCRELPROJECTSELEMENT                members=5
+IFCRELADHERESTOELEMENT               members=5  follow=6
+
+# Its joints. Both sides are members, or a joint would lead from beam to beam through the stadium.
+IFCRELCONNECTSELEMENTS               members=6,7
+IFCRELCONNECTSPATHELEMENTS           members=6,7
+IFCRELCONNECTSWITHREALIZINGELEMENTS  members=6,7,8
+
+# How it's drawn.
+IFCSTYLEDITEM                        members=1  follow=2
+IFCINDEXEDCOLOURMAP                  members=1
+IFCMATERIALDEFINITIONREPRESENTATION  members=4  follow=3
+IFCPRESENTATIONLAYERASSIGNMENT       members=3
+IFCPRESENTATIONLAYERWITHSTYLE        members=3  follow=8
+
+# A piece that's placed on a grid only names two axes, and it's the grid that says where they are.
+IFCGRID                              members=8,9  follow=10

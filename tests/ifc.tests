@@ -1,0 +1,47 @@
+// Lifts from the sample model, with the table that comes with the library.
+
+import ../steel { Extract, extract, parse_model, parse_table }
+import ../src/choose { Piece }
+import ../src/samples { file_of }
+
+const ifc_table: [u8] = embed "../tables/ifc.txt"
+const stand: [u8] = embed "../examples/stand.ifc"
+const lift_b1: [u8] = embed "../examples/lift-b1.ifc"  // This was worked out by hand.
+
+const b1 = "1Beam$0000000000000001"
+const b2 = "1Beam$0000000000000002"
+
+fn lift(text: [u8], ids: [Str]) -> Extract {
+  extract(parse_model(text, parse_table(ifc_table)), ids.map(id => Piece.id(copy id.bytes)))
+}
+
+test "one beam comes with its units, storey, material, properties, hole and color" {
+  expect lift(stand, [b1]).text == lift_b1
+}
+
+test "an extract is a model too, and the same lift takes all of it" {
+  expect lift(lift_b1, [b1]).text == lift_b1
+}
+
+test "two beams keep the joint between them, but not the one to the truss" {
+  sources = lift(stand, [b2, b1]).sources
+  expect sources.has(540) and not sources.has(541) and not sources.has(310)
+}
+
+test "a truss brings its members and the roof, but no beam and no other storey" {
+  sources = lift(stand, ["2Truss0000000000000001"]).sources
+  expect sources == [10, 11, 12, 13, 14, 15, 20, 21, 23, 30, 300, 310, 320, 500, 501, 502, 511, 520]
+}
+
+test "a piece on a grid brings the grid, with just its own axes" {
+  text = file_of([
+    "#1=IFCCOLUMN('c',$,$,$,$,#2,$,$,$);",
+    "#2=IFCGRIDPLACEMENT(#3,$);",
+    "#3=IFCVIRTUALGRIDINTERSECTION((#4,#5),(0.,0.));",
+    "#4=IFCGRIDAXIS('A',$,.T.);",
+    "#5=IFCGRIDAXIS('1',$,.T.);",
+    "#6=IFCGRIDAXIS('2',$,.T.);",
+    "#7=IFCGRID('g',$,$,$,$,$,$,(#4),(#5,#6),$,$);",
+  ])
+  expect lift(text, ["c"]).sources == [1, 2, 3, 4, 5, 7]
+}
