@@ -1,0 +1,87 @@
+// Tests the C++ interface. It runs in the package's folder.
+#include "steel.hpp"
+
+#include <thread>
+
+#include "check.hpp"
+
+namespace {
+
+const std::string table = contents("tables/ifc.txt");
+const std::string stand = contents("examples/stand.ifc");
+const std::string lift_b1 = contents("examples/lift-b1.ifc");
+const std::string b1 = "1Beam$0000000000000001";
+
+template <class Exception, class Action>
+std::string thrown(Action action) {
+  try {
+    action();
+  } catch (const Exception &exception) {
+    return exception.what();
+  }
+  return "";
+}
+
+void pieces_are_chosen_by_id_or_number() {
+  steel::Model model(stand, table);
+  steel::Extract extract = model.extract({b1});
+  CHECK(extract.text == lift_b1);
+  CHECK(extract.sources.size() == 33 && extract.sources[12] == 100);
+  CHECK(model.extract({100}).text == lift_b1);
+  CHECK(model.extract({}).sources.empty());
+}
+
+void a_model_outlives_its_text_and_can_be_moved() {
+  steel::Model first{std::string(stand), std::string(table)};
+  steel::Model second(lift_b1, {});
+  second = std::move(first);
+  CHECK(second.extract({b1}).text == lift_b1);
+  CHECK(thrown<std::logic_error>([&] { first.extract({b1}); }) == "this model was moved from");
+}
+
+void refusals_say_why() {
+  using steel::LiftError, steel::Model, steel::ModelError, steel::TableError;
+  CHECK(thrown<TableError>([] { Model(stand, "\nA"); }) ==
+        "line 2 of the table: a rule needs members=");
+  CHECK(thrown<ModelError>([] { Model({}, table); }) ==
+        "line 1: expected ISO-10303-21, but the model ends");
+  CHECK(thrown<ModelError>([] { Model(stand, "IFCRELASSOCIATESMATERIAL members=6"); }) ==
+        "line 54: the table doesn't fit #520: "
+        "attribute 5 lists records, and isn't in members= or follow=");
+
+  Model model("ISO-10303-21;HEADER;ENDSEC;DATA;#1=A('a',#9);#2=A('a');ENDSEC;END-ISO-10303-21;", "");
+  CHECK(thrown<LiftError>([&] { model.extract({-1}); }) == "the model has no record #-1");
+  CHECK(thrown<LiftError>([&] { model.extract({"\xFF"}); }) == "the model has no piece '\uFFFD'");
+  CHECK(thrown<LiftError>([&] { model.extract({"a"}); }) == "both #1 and #2 are 'a'");
+  CHECK(thrown<LiftError>([&] { model.extract({1}); }) == "#1 needs #9, which isn't in the model");
+  CHECK(model.extract({2}).sources.size() == 1);
+}
+
+void running_out_of_memory_is_survived() {
+  CHECK(!thrown<std::bad_alloc>([] { steel::Model(stand, table, 1000); }).empty());
+
+  steel::Model model(stand, table);
+  CHECK(!thrown<std::bad_alloc>([&] { model.extract({b1}, 1000); }).empty());
+  CHECK(model.extract({b1}).text == lift_b1);
+}
+
+void threads_share_a_model() {
+  const steel::Model model(stand, table);
+  std::vector<std::thread> threads;
+  for (std::int64_t piece : {100, 200, 300, 310}) {
+    threads.emplace_back([&model, piece, alone = model.extract({piece}).text] {
+      for (int round = 0; round < 200; round++) CHECK(model.extract({piece}).text == alone);
+    });
+  }
+  for (std::thread &thread : threads) thread.join();
+}
+
+}  // namespace
+
+int main() {
+  pieces_are_chosen_by_id_or_number();
+  a_model_outlives_its_text_and_can_be_moved();
+  refusals_say_why();
+  running_out_of_memory_is_survived();
+  threads_share_a_model();
+}
