@@ -15,3 +15,28 @@ compile() {
 
 compile steel_test
 "$out/steel_test"
+
+compile lift
+for piece in '1Beam$0000000000000001' '#100'; do
+  "$out/lift" examples/stand.ifc tables/ifc.txt "$piece" > "$out/extract"
+  cmp "$out/extract" examples/lift-b1.ifc
+done
+
+# Takes the exit code and the message that are expected, and then the caller's arguments.
+refuses() {
+  expected="$1 $2"
+  shift 2
+  code=0
+  "$out/lift" "$@" > "$out/extract" 2> "$out/message" || code=$?
+  found="$code $(cat "$out/message")"
+  if [ "$found" != "$expected" ] || [ -s "$out/extract" ]; then
+    echo "expected \"$expected\" and no extract, but found \"$found\"" >&2
+    exit 1
+  fi
+}
+
+refuses 2 'usage: lift MODEL TABLE PIECE... > EXTRACT' examples/stand.ifc tables/ifc.txt
+refuses 1 "lift: the model has no piece 'B9'" examples/stand.ifc tables/ifc.txt '#100' B9
+refuses 1 "lift: #10x isn't a record's number" examples/stand.ifc tables/ifc.txt '#10x'
+refuses 1 'lift: nowhere.ifc: No such file or directory' nowhere.ifc tables/ifc.txt '#100'
+refuses 1 'lift: tables: Is a directory' examples/stand.ifc tables '#100'
