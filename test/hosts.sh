@@ -40,3 +40,6 @@ refuses 1 "lift: the model has no piece 'B9'" examples/stand.ifc tables/ifc.txt 
 refuses 1 "lift: #10x isn't a record's number" examples/stand.ifc tables/ifc.txt '#10x'
 refuses 1 'lift: nowhere.ifc: No such file or directory' nowhere.ifc tables/ifc.txt '#100'
 refuses 1 'lift: tables: Is a directory' examples/stand.ifc tables '#100'
+
+compile stadium_test
+"$out/stadium_test" 200000
