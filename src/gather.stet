@@ -4,14 +4,38 @@ must only panic explicitly
 
 import ./lift_error { DanglingReference, LiftError }
 import ./model { Model }
-import ./record { Record }
+import ./record { Part, Record, has_needs_of, has_no_repeats, has_number, is_self_contained }
 import ./rules { Position }
 
 // Returns the pieces, all that they depend on, and the relationships that point at any of those,
 // in the order that they were found. A relationship's members are never followed.
 pub fn gather(model: Model, pieces: [Int]) -> List<Record> fails LiftError {
+  claim if succeeds {
+    every piece in pieces { has_number(result, piece) }
+  }
+
+  claim if succeeds { is_self_contained(result) and has_no_repeats(result) }
+  claim if succeeds {
+    every record in result { model.record(record.number) == record }
+  }
+
+  claim if succeeds { all_belong(result, pieces) }
+
+  // The harm: a beam that wasn't chosen never comes just because a relationship lists it.
+  claim if succeeds {
+    every record in result {
+      pieces.has(record.number)
+        or (any part in record.parts { is_end(part) })
+        or any other in result { other.parts.has(:need(record.number)) }
+    }
+  }
+
   var kept = Kept {}
-  for piece in pieces {
+  for at, piece in pieces {
+    invariant every i in 0..at { kept.numbers.has(pieces[i]) }
+    invariant every record in kept.records { pieces.has(record.number) }
+    invariant every record in kept.records { model.record(record.number) == record }
+
     if not kept.has(piece) {
       kept.add(model.record(piece) else fail :unknown_record(piece))
     }
@@ -19,6 +43,12 @@ pub fn gather(model: Model, pieces: [Int]) -> List<Record> fails LiftError {
 
   var done = 0, reached_ends = Set<(Int, Position)>()
   while done < kept.records.size {
+    invariant 0 <= done <= kept.records.size
+    invariant every piece in pieces { kept.numbers.has(piece) }
+    invariant all_belong(kept.records, pieces)
+    invariant every i in 0..done { has_needs_of(kept.records, kept.records[i]) }
+    invariant every record in kept.records { model.record(record.number) == record }
+
     record = copy kept.records[done]
     kept.add_needs(model, record)
     kept.add_relationships(model, record.number, edit reached_ends)
@@ -28,17 +58,63 @@ pub fn gather(model: Model, pieces: [Int]) -> List<Record> fails LiftError {
   kept.records
 }
 
+// Each record is a piece, or is called for by those before it. So none can justify itself.
+spec fn all_belong(records: [Record], pieces: [Int]) -> Bool {
+  every i in 0..records.size {
+    pieces.has(records[i].number) or is_called_for(records[i], records[..i])
+  }
+}
+
+spec fn is_called_for(record: Record, earlier: [Record]) -> Bool {
+  (any other in earlier { other.parts.has(:need(record.number)) }) or points_into(record, earlier)
+}
+
+spec fn is_end(part: Part) -> Bool { part is :member(_) | :members(_) }
+
+// Whether it's a relationship that has a member among the records at each of its ends.
+spec fn points_into(relationship: Record, records: [Record]) -> Bool {
+  (any part in relationship.parts { is_end(part) }) and every part in relationship.parts {
+    match part {
+      :text(_) | :need(_) => true
+      :member(member) => member is some(number) and has_number(records, number)
+      :members(numbers) => any number in numbers { has_number(records, number) }
+    }
+  }
+}
+
+// `after` has the same records as `before`, and then more of the model's that are called for.
+spec fn extends(after: [Record], before: [Record], model: Model) -> Bool {
+  after.size >= before.size
+    and (every i in 0..before.size { after[i] == before[i] })
+    and (every i in before.size..after.size { model.record(after[i].number) == after[i] })
+    and (every i in before.size..after.size { is_called_for(after[i], after[..i]) })
+}
+
 type Kept { records: List<Record> = [], numbers: Set<Int> = Set() }
+  claim every number: Int { @numbers.has(number) == has_number(@records, number) }
+  claim has_no_repeats(@records)
 
 fn Kept.has(self, number: Int) -> Bool { @numbers.has(number) }
 
 fn Kept.add(edit self, take record: Record) {
+  proved require not @numbers.has(record.number)
+  claim @records == old @records + [record]
+
   @numbers.add(record.number)
   @records.push(record)
 }
 
 fn Kept.add_needs(edit self, model: Model, record: Record) fails LiftError {
-  for part in record.parts {
+  proved require @records.has(record)
+  claim extends(@records, old @records, model)
+  claim if succeeds { has_needs_of(@records, record) }
+
+  for at, part in record.parts {
+    invariant extends(@records, old @records, model)
+    invariant every i in 0..at {
+      if record.parts[i] is :need(to) { @numbers.has(to) }
+    }
+
     if part is :need(to) and not @has(to) {
       @add(model.record(to) else fail :dangling(DanglingReference { from: record.number, to }))
     }
@@ -53,7 +129,11 @@ fn Kept.add_relationships(
   target: Int,
   edit reached_ends: Set<(Int, Position)>,
 ) {
+  claim extends(@records, old @records, model)
+
   for mention in model.members.of(target) {
+    invariant extends(@records, old @records, model)
+
     if @has(mention.relationship) { continue }
     if not reached_ends.add((mention.relationship, mention.position)) { continue }
 
@@ -64,7 +144,10 @@ fn Kept.add_relationships(
 
 // A joint between two beams has two ends, and so it's left out unless the lift has both.
 fn Kept.reaches_every_end(self, relationship: Record) -> Bool {
-  relationship.parts.all(part => match part {
+  claim result == points_into(relationship, @records)
+
+  has_ends = relationship.parts.any(part => part is :member(_) | :members(_))
+  has_ends and relationship.parts.all(part => match part {
     :text(_) | :need(_) => true
     :member(member) => member is some(number) and @has(number)
     :members(numbers) => numbers.any(number => @has(number))

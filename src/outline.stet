@@ -31,6 +31,7 @@ pub fn Outline.references_in(self, attribute: Attribute) -> [Reference] {
 pub fn Outline.label(self) -> Span? {
   first = try @attributes.first()
   if @entity is none or first.shape is not :string { return none }
+  if first.span.end <= first.span.start { panic("a string has its quotes") }
   Span { start: first.span.start + 1, end: first.span.end - 1 }
 }
 

@@ -15,6 +15,26 @@ pub type Part =
 // `start` is where it stands in the model. Its parts are all that follows its number.
 pub data Record { number: Int, start: Size, parts: List<Part> }
 
+pub spec fn has_number(records: [Record], number: Int) -> Bool {
+  any record in records { record.number == number }
+}
+
+pub spec fn has_no_repeats(records: [Record]) -> Bool {
+  every i in 0..records.size {
+    every j in 0..i { records[i].number != records[j].number }
+  }
+}
+
+pub spec fn has_needs_of(records: [Record], record: Record) -> Bool {
+  every part in record.parts {
+    if part is :need(number) { has_number(records, number) }
+  }
+}
+
+pub spec fn is_self_contained(records: [Record]) -> Bool {
+  every record in records { has_needs_of(records, record) }
+}
+
 // Returns the members at every end of a relationship.
 pub fn Record.members(self) -> List<Int> {
   var all = List<Int>()
