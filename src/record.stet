@@ -35,6 +35,21 @@ pub spec fn is_self_contained(records: [Record]) -> Bool {
   every record in records { has_needs_of(records, record) }
 }
 
+// Whether each reference in these records is to a number from 1 to their count.
+pub spec fn resolves_within(records: [Record]) -> Bool {
+  every record in records {
+    every part in record.parts { refers_up_to(part, records.size) }
+  }
+}
+
+pub spec fn refers_up_to(part: Part, last: Int) -> Bool {
+  match part {
+    :text(_) | :member(none) => true
+    :need(number) | :member(some(number)) => 1 <= number <= last
+    :members(numbers) => every number in numbers { 1 <= number <= last }
+  }
+}
+
 // Returns the members at every end of a relationship.
 pub fn Record.members(self) -> List<Int> {
   var all = List<Int>()

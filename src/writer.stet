@@ -3,10 +3,12 @@
 must only panic explicitly
 
 import ./model { Model }
-import ./record { Part, Record }
+import ./record { Part, Record, resolves_within }
 
 // The records have been renumbered, and are in the order that the model has them.
 pub fn write_file(model: Model, records: [Record]) -> List<u8> {
+  proved require resolves_within(records)
+
   var out = List<u8>(), written = 0
   write_line(edit out, model.header.of(model.text))
   for section in model.sections {
