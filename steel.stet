@@ -23,6 +23,12 @@ export fn parse_model(text: [u8], rules: Table) -> Model fails ModelError { Mode
 
 // Writes the extract for a lift.
 export fn extract(model: Model, pieces: [Piece]) -> Extract fails LiftError {
+  claim if succeeds {
+    every piece in pieces {
+      if piece is :number(number) { result.sources.has(number) }
+    }
+  }
+
   var records = gather(model, with_parts(model, numbers_of(model, pieces)))
   records.sort_by_int(record => record.start)
   Extract {

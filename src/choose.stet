@@ -11,6 +11,12 @@ pub type Piece = number(Int) | id(List<u8>)
 
 // Returns each piece's number.
 pub fn numbers_of(model: Model, pieces: [Piece]) -> List<Int> fails LiftError {
+  claim if succeeds {
+    every piece in pieces {
+      if piece is :number(number) { result.has(number) }
+    }
+  }
+
   owners = owners_of_ids(model, pieces)
   pieces.map(piece => match piece {
     :number(number) => number
@@ -21,12 +27,22 @@ pub fn numbers_of(model: Model, pieces: [Piece]) -> List<Int> fails LiftError {
 // Adds the parts of each piece that's an assembly, and their parts in turn. This comes before
 // anything is gathered, so an assembly that's only in the extract for one beam's sake adds nothing.
 pub fn with_parts(model: Model, pieces: [Int]) -> List<Int> fails LiftError {
+  claim if succeeds {
+    every piece in pieces { result.has(piece) }
+  }
+
   var chosen = Set.of(pieces), waiting = chosen.keys()
   while waiting.pop() is some(piece) {
+    invariant every first in pieces { chosen.has(first) }
+
     for mention in model.wholes.of(piece) {
+      invariant every first in pieces { chosen.has(first) }
+
       from = mention.relationship
       relationship = model.record(from) else panic("a mention comes from a record")
       for to in relationship.members() {
+        invariant every first in pieces { chosen.has(first) }
+
         if model.start_of(to) is none { fail :dangling(DanglingReference { from, to }) }
         if chosen.add(to) { waiting.push(to) }
       }
