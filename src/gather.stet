@@ -44,10 +44,12 @@ pub fn gather(model: Model, pieces: [Int]) -> List<Record> fails LiftError {
   var done = 0, reached_ends = Set<(Int, Position)>()
   while done < kept.records.size {
     invariant 0 <= done <= kept.records.size
-    invariant every piece in pieces { kept.numbers.has(piece) }
-    invariant all_belong(kept.records, pieces)
+
+    // The list is its own queue. The records before `done` have all that they need.
     invariant every i in 0..done { has_needs_of(kept.records, kept.records[i]) }
-    invariant every record in kept.records { model.record(record.number) == record }
+
+    // Records are only added at the end, so the earlier ones keep their reasons.
+    invariant all_belong(kept.records, pieces)
 
     record = copy kept.records[done]
     kept.add_needs(model, record)
@@ -132,8 +134,6 @@ fn Kept.add_relationships(
   claim extends(@records, old @records, model)
 
   for mention in model.members.of(target) {
-    invariant extends(@records, old @records, model)
-
     if @has(mention.relationship) { continue }
     if not reached_ends.add((mention.relationship, mention.position)) { continue }
 

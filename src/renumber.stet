@@ -14,25 +14,17 @@ pub fn renumber(records: [Record]) -> List<Record> {
   claim every i in 0..records.size { is_same_record(records[i], result[i], records) }
 
   var new_numbers = Map<Int, Int>()
-  for position, record in records {
-    invariant is_numbering_of(records[..position], new_numbers)
-
-    new_numbers[record.number] = position + 1
-  }
+  for position, record in records { new_numbers[record.number] = position + 1 }
 
   var renumbered = List<Record>()
   for position, record in records {
     invariant renumbered.size == position
     invariant every i in 0..position { is_same_record(records[i], renumbered[i], records) }
-    invariant every done in renumbered {
-      every part in done.parts { refers_up_to(part, records.size) }
-    }
 
     var parts = List<Part>()
     for at, part in record.parts {
       invariant parts.size == at
       invariant every i in 0..at { means_the_same(record.parts[i], parts[i], records) }
-      invariant every done in parts { refers_up_to(done, records.size) }
 
       parts.push(renumber_part(part, new_numbers, proof_only(records)))
     }
