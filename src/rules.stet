@@ -32,7 +32,7 @@ pub type Table { rules: Map<List<u8>, Rule> }
 
 pub fn Table.new(text: [u8]) -> Table fails TableError {
   var rules = Map<List<u8>, Rule>()
-  for index, row in text.split('\n').list() {
+  for index, row in (text.strip_prefix("\u{FEFF}") else text).split('\n').list() {
     line = index + 1
     words = row.cut('#').0.words().list()
     [entity, ..] = words else continue

@@ -10,6 +10,10 @@ test "a rule may name the attribute that holds an assembly" {
   expect Table.new("A members=6 whole=5").rule_for("A") == Rule { members: [6], whole: [5] }
 }
 
+test "a table may begin with a byte order mark, as Windows editors write" {
+  expect Table.new("\u{FEFF}A members=1").rule_for("A") == Rule { members: [1] }
+}
+
 test "a table may be empty" { expect Table.new("").rule_for("A") is none }
 
 fn complaint(text: Str) -> Text {
