@@ -17,3 +17,21 @@
 4. Measurements and permanent piece identifiers keep their original text exactly.
 5. If the model is cut short, or a piece is missing or ambiguous, I'm told so. I never get a guess
    or a partial extract, and the viewer doesn't crash.
+
+## Other rules
+- Records keep the model's order and their DATA section, whatever order the pieces are given in.
+- The header is copied as it is, including the model's file name. So is all of a record but its
+  references, even its spacing and comments. Comments between records, or inside a trimmed list, go.
+- A relationship that's chosen, or that another record depends on, is always included and still
+  trimmed. That can leave it with `()` or `$`, even where the schema wants a member.
+- A reference to a missing record only stops the lifts that need it. A missing member is trimmed
+  like any other, but an assembly that has lost a part is refused.
+- A lift of no pieces is a file with no records. A piece that's given twice counts once.
+- Identifiers are compared byte for byte as they're written, with no escapes decoded. Entity names
+  and section keywords ignore case.
+- A rule matches one entity's name, and not its subtypes. A complex record, such as `(A(1)B(2))`,
+  matches no rule and has no identifier, so all of its references are followed.
+- As in the standard, the quote in `\S\'` doesn't end a string. Other stray backslashes, bytes that
+  aren't ASCII, a byte order mark and anything after `END-ISO-10303-21;` are accepted.
+- A model is refused if it has a reference in its header, a record's number of 2^63 or more, or the
+  third edition's ANCHOR and REFERENCE sections or `@` values.

@@ -9,8 +9,7 @@ pub type Position = Int where it >= 1
 
 // A relationship is taken once each of its `members` attributes points at something in the
 // extract, and those are trimmed. Its other references are followed, but it may only have a list of
-// them where `follow` says so.
-// If the record at `whole` is a chosen piece, the relationship's members are chosen too.
+// them where `follow` says so. If the record at `whole` is a chosen piece, so are the members.
 pub data Rule {
   members: List<Position> = [],
   follow: List<Position> = [],
