@@ -63,9 +63,9 @@ These hold for every extract that's returned, of the records as the parser reads
 - It has each piece that was chosen by number, and all that its records depend on, each just once.
 - Each reference leads to a record in the extract, and to the one that it led to in the model.
 - A relationship keeps exactly those of its members that are in the extract, in their order.
-- Each record is there because it's a chosen piece or a part of one, or another depends on it, or
-  it's a relationship that has a member in the extract at each end. Being listed as a member is
-  never a reason.
+- Each record is there because it was found to be a piece, or another depends on it, or it's a
+  relationship that has a member in the extract at each end. Beyond finding the pieces, which is only
+  tested, being listed as a member is never a reason.
 - Renumbering and trimming leave the text between the references alone.
 
 ## What's only tested
