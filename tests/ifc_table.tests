@@ -1,0 +1,94 @@
+// Tries each rule of tables/ifc.txt on a record that's laid out as the IFC schema has it.
+
+import ../steel { Extract, extract, parse_model, parse_table }
+import ../src/choose { Piece }
+import ../src/samples { file_of }
+
+const ifc_table: Str = embed "../tables/ifc.txt"
+
+// A reference's number says what it is to the relationship. Each end has one of `ours`, and if it's
+// a list then also `theirs`, which stands for the rest of the stadium.
+const ours = [11, 12, 13]
+const needed = [21, 22, 23, 24]
+const whole = 31
+const theirs = 41
+const relationship = 50
+
+const layouts: List<Text> = [
+  "IFCRELCONTAINEDINSPATIALSTRUCTURE('id',#21,$,$,(#11,#41),#22)",
+  "IFCRELREFERENCEDINSPATIALSTRUCTURE('id',#21,$,$,(#11,#41),#22)",
+  "IFCRELAGGREGATES('id',#21,$,$,#31,(#11,#41))",
+  "IFCRELNESTS('id',#21,$,$,#31,(#11,#41))",
+  "IFCRELASSIGNSTOGROUP('id',#21,$,$,(#11,#41),.PRODUCT.,#22)",
+  "IFCRELDECLARES('id',#21,$,$,#22,(#11,#41))",
+  "IFCMAPCONVERSION(#11,#21,3458715.92,5439966.65,113.7,0.27,0.96,$)",
+  "IFCRELDEFINESBYTYPE('id',#21,$,$,(#11,#41),#22)",
+  "IFCRELDEFINESBYPROPERTIES('id',#21,$,$,(#11,#41),#22)",
+  "IFCRELDEFINESBYPROPERTIES('id',#21,$,$,(#11,#41),IFCPROPERTYSETDEFINITIONSET((#22,#23)))",
+  "IFCRELASSOCIATESMATERIAL('id',#21,$,$,(#11,#41),#22)",
+  "IFCRELASSOCIATESCLASSIFICATION('id',#21,$,$,(#11,#41),#22)",
+  "IFCRELASSOCIATESDOCUMENT('id',#21,$,$,(#11,#41),#22)",
+  "IFCRELASSOCIATESPROFILEPROPERTIES('id',#21,$,$,(#11,#41),#22,#23,#24)",
+  "IFCRELVOIDSELEMENT('id',#21,$,$,#11,#22)",
+  "IFCRELPROJECTSELEMENT('id',#21,$,$,#11,#22)",
+  "IFCRELADHERESTOELEMENT('id',#21,$,$,#11,(#22,#23))",
+  "IFCRELCONNECTSELEMENTS('id',#21,$,$,#22,#11,#12)",
+  "IFCRELCONNECTSPATHELEMENTS('id',#21,$,$,#22,#11,#12,(1,2),(),.ATSTART.,.ATEND.)",
+  "IFCRELCONNECTSWITHREALIZINGELEMENTS('id',#21,$,$,#22,#11,#12,(#13,#41),'Bolted')",
+  "IFCSTYLEDITEM(#11,(#21,#22),$)",
+  "IFCINDEXEDCOLOURMAP(#11,0.5,#21,(1,1,2))",
+  "IFCMATERIALDEFINITIONREPRESENTATION($,$,(#21,#22),#11)",
+  "IFCPRESENTATIONLAYERASSIGNMENT('Steel',$,(#11,#41),$)",
+  "IFCPRESENTATIONLAYERWITHSTYLE('Steel',$,(#11,#41),$,.T.,.F.,.F.,(#21,#22))",
+  "IFCGRID('id',#21,$,$,$,#22,#23,(#11,#41),(#12,#41),(#24),.TRIANGULAR.)",
+]
+
+// Returns those of the numbers that a layout refers to.
+fn used(layout: Str, numbers: [Int]) -> List<Int> {
+  numbers.filter(number => layout.contains("#{number}"))
+}
+
+fn others() -> List<Int> { copy ours[..] + needed + [whole, theirs] }
+
+// Writes a file that has a record for each of the numbers, and then the layout.
+fn file_with(layout: Str, numbers: [Int]) -> Text {
+  lines = numbers.map(number => "#{number}=A();") + ["#{relationship}={layout};"]
+  file_of(lines.map(line => line[..]))
+}
+
+fn lift(layout: Str, pieces: [Int]) -> Extract {
+  model = parse_model(file_with(layout, others()), parse_table(ifc_table))
+  extract(model, pieces.map(number => Piece.number(number)))
+}
+
+test "the layouts are of just the entities that the table has" {
+  entities = ifc_table.lines().filter_map(line => line.cut('#').0.words().first())
+  expect Set.of(entities.map(name => copy name))
+    == Set.of(layouts.map(layout => copy layout.cut('(').0))
+}
+
+test "a relationship comes trimmed, with what it needs, once the lift has each of its ends" {
+  layout = each(layouts)
+  kept = used(layout, others()).filter(number => number != theirs)
+  var expected = file_with(layout.replace(",#{theirs}", ""), kept)
+  for at, number in kept + [relationship] { expected = expected.replace("#{number}", "#{at + 1}") }
+
+  expect lift(layout, used(layout, ours)).text.utf8_lossy() == expected
+}
+
+test "a relationship brings nothing if the lift lacks any one of its ends" {
+  layout = each(layouts)
+  for absent in used(layout, ours) {
+    pieces = used(layout, ours).filter(number => number != absent) + used(layout, needed)
+    expect lift(layout, pieces).sources == pieces
+  }
+}
+
+test "only an assembly brings a relationship's members" {
+  layout = each(layouts)
+  if layout.contains("#{whole}") {
+    expect lift(layout, [whole]).sources == used(layout, others()) + [relationship]
+  }
+
+  expect lift(layout, needed).sources == needed
+}
