@@ -4,74 +4,25 @@
 import random
 import ../steel { extract, parse_model, parse_table }
 import ../src/choose { Piece }
-import ../src/samples { file_of }
+import ../src/lift_error { LiftError }
+import ./models { Chunk, End, File, Item, Section, ids, missing_number, pick, random_file, rules }
 
-const rules =
-  "GROUP members=2\nJOINT members=2,3\nPARTS members=3 whole=2\nSTYLE members=2 follow=3"
-
-table Entity | title: Str | ends: [Int] {
-  thing      | "THING"    | []
-  group      | "GROUP"    | [1]
-  joint      | "JOINT"    | [1, 2]
-  parts      | "PARTS"    | [2]
-  style      | "STYLE"    | [1]
+fn needs_of(item: Item) -> List<Int> {
+  item.chunks.filter_map(chunk => if chunk is :need(number, _) { number } else { none })
 }
 
-// `one` holds a single reference, or none for a $.
-type Value = literal(Text) | one(List<Int>) | many(List<Int>)
-data Item { number: Int, entity: Entity, values: List<Value> }
-
-const literals: List<Text> = ["-0.", "1.50E+03", "'#3'", `'a''\S\''`, "(M(2.0),/*#1*/.T.)", "*"]
-const missing_number = 404
-
-fn Value.targets(self) -> List<Int> {
-  match self {
-    :literal(_) => []
-    :one(numbers) | :many(numbers) => numbers
-  }
+fn ends_of(item: Item) -> List<List<Int>> {
+  item.chunks.filter_map(chunk => if chunk is :end(end) { end.numbers } else { none })
 }
 
-fn random_value(edit rng: random.Rng, numbers: [Int], may_be_list: Bool) -> Value {
-  is_list = may_be_list and rng.below(2) == 0
-  var targets = List<Int>()
-  for _ in 0..if is_list { rng.below(4) } else { min(rng.below(4), 1) } {
-    targets.push(if rng.below(60) == 0 { missing_number } else { numbers[rng.below(numbers.size)] })
-  }
-
-  if is_list { :many(targets) } else { :one(targets) }
-}
-
-fn random_model(edit rng: random.Rng) -> List<Item> {
-  var numbers = List.filled_by(rng.below(24) + 1, i => i * 7), items = List<Item>()
-  rng.shuffle(edit numbers)
-  for number in numbers {
-    entity = if rng.below(2) == 0 { Entity.thing } else { Entity.all[rng.below(5)] }
-    literal = Value.literal(literals[rng.below(literals.size)])
-    is_leaf = entity is :thing and rng.below(3) > 0
-    second = random_value(edit rng, numbers, entity is not :parts)
-    third = random_value(edit rng, numbers, entity is not :group)
-    items.push(Item {
-      number,
-      entity,
-      values: if is_leaf { [literal] } else { [literal, second, third] },
-    })
-  }
-
-  items
-}
-
-fn print(items: [Item]) -> Text {
-  lines = items.map(item => {
-    values = item.values.map(value => match value {
-      :literal(text) => copy text
-      :one(numbers) => if numbers.first() is some(number) { "#{number}" } else { "$" }
-      :many(numbers) => "({numbers.map(number => "#{number}").join(",")})"
-    })
-
-    "#{item.number}={item.entity.title}({values.join(",")});"
+// Returns every record that answers to a piece's name.
+fn records_named(items: [Item], piece: Piece) -> List<Int> {
+  named = items.filter(item => match piece {
+    :number(number) => item.number == number
+    :id(id) => item.id is some(text) and text.bytes == id
   })
 
-  file_of(lines.map(line => line[..]))
+  named.map(item => item.number)
 }
 
 // Goes over the whole model again and again, until nothing more belongs in the lift.
@@ -79,64 +30,137 @@ fn plain_lift(items: [Item], pieces: [Int]) -> Set<Int> {
   var lift = Set.of(pieces)
   for _ in items {
     for item in items {
-      if item.entity is :parts and item.values[1].targets().any(whole => lift.has(whole)) {
-        lift.extend(item.values[2].targets())
-      }
+      if item.whole is some(whole) and lift.has(whole) { lift.extend(ends_of(item).flatten()) }
     }
   }
 
   loop {
     size = lift.size
     for item in items {
-      ends = item.entity.ends
-      if not ends.is_empty() and ends.all(end => item.values[end].targets().any(n => lift.has(n))) {
+      ends = ends_of(item)
+      if not ends.is_empty() and ends.all(end => end.any(n => lift.has(n))) {
         lift.add(item.number)
       }
 
-      for index, value in item.values {
-        if lift.has(item.number) and not ends.has(index) { lift.extend(value.targets()) }
-      }
+      if lift.has(item.number) { lift.extend(needs_of(item)) }
     }
 
     if lift.size == size { return lift }
   }
 }
 
-fn plain_extract(items: [Item], sources: [Int]) -> List<Item> {
-  var out = List<Item>()
-  for item in items {
-    position = sources.find(item.number) else continue
-    values = item.values.map(value => {
-      numbers = value.targets().filter_map(number => sources.find(number).map(at => at + 1))
-      match value {
-        :literal(_) => value
-        :one(_) => Value.one(numbers)
-        :many(_) => Value.many(numbers)
-      }
+fn plain_extract(file: File, sources: [Int]) -> File {
+  sections = file.sections.map(section => {
+    items = section.items.filter_map(item => Item {
+      number: (try sources.find(item.number)) + 1,
+      before: "",
+      chunks: item.chunks.map(chunk => Chunk.text(plain_text(chunk, sources))),
     })
 
-    out.push(Item { number: position + 1, entity: item.entity, values })
+    Section { heading: section.heading, items }
+  })
+
+  File { header: file.header, sections }
+}
+
+fn plain_text(chunk: Chunk, sources: [Int]) -> Text {
+  match chunk {
+    :text(text) => text
+    :need(number, _) => references_to([number], sources)[0]
+    :end(end) if end.is_list => "({references_to(end.numbers, sources).join(",")})"
+    :end(end) => references_to(end.numbers, sources).first() else "$"
+  }
+}
+
+fn references_to(numbers: [Int], sources: [Int]) -> List<Text> {
+  numbers.filter_map(number => sources.find(number).map(at => "#{at + 1}"))
+}
+
+fn random_piece(edit rng: random.Rng, items: [Item]) -> Piece {
+  item = items[rng.below(items.size)]
+  match rng.below(40) {
+    0 => :number(missing_number)
+    1..=3 => :id(pick(edit rng, ids).into_bytes())
+    4..=21 if item.id is some(id) => :id(copy id.bytes)
+    else => :number(item.number)
+  }
+}
+
+// A lift may have several faults, and the library can name any of them.
+fn is_true_of(error: LiftError, items: [Item], pieces: [Piece], lift: Set<Int>) -> Bool {
+  match error {
+    :unknown_record(number) =>
+      pieces.has(:number(number)) and records_named(items, :number(number)).is_empty()
+    :unknown_id(id) =>
+      pieces.has(:id(copy id.bytes)) and records_named(items, :id(copy id.bytes)).is_empty()
+    :ambiguous_id(both) => pieces.has(:id(copy both.id.bytes))
+      and records_named(items, :id(copy both.id.bytes)).starts_with([both.first, both.second])
+    :dangling(reference) => reference.to == missing_number
+      and lift.has(missing_number)
+      and items.any(item => item.number == reference.from and lacks_a_record(item, lift))
+  }
+}
+
+fn lacks_a_record(item: Item, lift: Set<Int>) -> Bool {
+  is_assembly = item.whole is some(whole) and lift.has(whole)
+  (lift.has(item.number) and needs_of(item).has(missing_number))
+    or (is_assembly and ends_of(item).flatten().has(missing_number))
+}
+
+// Compares one random lift, and returns what it exercised.
+fn compare_a_lift(edit rng: random.Rng) -> List<Text> {
+  file = random_file(edit rng)
+  items = file.items()
+  pieces = List.filled_by(rng.below(3) + 1, _ => random_piece(edit rng, items))
+  model = parse_model(file.text(), parse_table(rules))
+
+  named = pieces.map(piece => records_named(items, piece))
+  lift = plain_lift(items, named.flatten())
+  is_good = named.all(numbers => numbers.size == 1) and not lift.has(missing_number)
+  found = extract(model, pieces) catch error {
+    expect not is_good and is_true_of(error, items, pieces, lift)
+    return [
+      match error {
+        :unknown_record(_) => "unknown record"
+        :unknown_id(_) => "unknown id"
+        :ambiguous_id(_) => "ambiguous id"
+        :dangling(_) => "dangling"
+      },
+    ]
   }
 
-  out
+  sources = items.map(item => item.number).filter(number => lift.has(number))
+  expect is_good and found.sources == sources
+  expect found.text.utf8_lossy() == plain_extract(file, sources).text()
+
+  var seen = List<Text>()
+  if pieces.any(piece => piece is :id(_)) { seen.push("by id") }
+  if file.sections.count(section => section.items.any(item => lift.has(item.number))) > 1 {
+    seen.push("several sections")
+  }
+
+  for item in items {
+    ends = ends_of(item)
+    reached = ends.count(end => end.any(number => lift.has(number)))
+    if ends.size == 3 and reached == 3 { seen.push("three ends") }
+    if ends.size == 3 and not lift.has(item.number) and reached == 2 { seen.push("two of three") }
+    if lift.has(item.number) and not ends.flatten().all(n => lift.has(n)) { seen.push("trimmed") }
+    if item.whole is some(whole) and named.flatten().has(whole) { seen.push("assembly") }
+  }
+
+  seen
 }
 
 test "the library agrees with the plain version" (seed: Int) {
   var rng = random.new(seed)
-  for _ in 0..20 {
-    items = random_model(edit rng)
-    pieces = List.filled_by(rng.below(3) + 1, _ => items[rng.below(items.size)].number)
-    model = parse_model(print(items), parse_table(rules))
-    chosen = pieces.map(number => Piece.number(number))
+  for _ in 0..20 { _ = compare_a_lift(edit rng) }
+}
 
-    lift = plain_lift(items, pieces)
-    if lift.has(missing_number) {
-      expect extract(model, chosen) fails :dangling(_)
-    } else {
-      sources = items.map(item => item.number).filter(number => lift.has(number))
-      found = extract(model, chosen)
-      expect found.sources == sources
-      expect found.text.utf8_lossy() == print(plain_extract(items, sources))
-    }
+test "the random lifts often reach each case that matters" {
+  var rng = random.new(1), counts = Map<Text, Int>()
+  for _ in 0..1000 {
+    for case in Set.of(compare_a_lift(edit rng)) { counts.increment(case) }
   }
+
+  expect counts.size == 10 and counts.all((_, count) => count >= 20)
 }
