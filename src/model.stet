@@ -8,6 +8,7 @@ import ./outline { Outline }
 import ./reader { Reader, Span, SyntaxError, line_at }
 import ./record { Record, parts_of }
 import ./rules { Rule, Table }
+import ./tokens
 
 pub data DuplicateRecord { number: Int, line: Int }
 pub data Misfit { number: Int, line: Int, reason: Text }
@@ -43,8 +44,13 @@ pub type Model {
   pub readonly members: Mentions,
   pub readonly wholes: Mentions,
   rules: Table,
-  places: List<Place>,  // In order of number.
+  places: List<Place>,
 }
+  claim @places.strictly_sorted((a, b) => a.number < b.number)
+  claim every place in @places { outline_at(@text, place.start) is not none }
+  claim every place in @places { is_in(@sections, place.start) }
+  claim are_labels_of(@text, @places, @labels)
+  claim @labels.all_distinct(label => label.number)
 
 // What one pass over the text finds, in the order that it's written.
 type Survey {
@@ -56,12 +62,48 @@ type Survey {
   wholes: List<Mention> = [],
 }
 
+// The labels are those of all the records at these places, and of no others.
+spec fn are_labels_of(text: [u8], places: [Place], labels: [Label]) -> Bool {
+  (every label in labels {
+    any place in places {
+      place.number == label.number and label_at(text, place.start) == label.span
+    }
+  })
+    and every place in places {
+      if label_at(text, place.start) is some(span) {
+        labels.has(Label { number: place.number, span })
+      }
+    }
+}
+
+pub spec fn is_in(sections: [Section], start: Int) -> Bool {
+  any section in sections { start < section.end }
+}
+
+spec fn label_at(text: [u8], start: Size) -> Span? { (try outline_at(text, start)).label() }
+
+spec fn Survey.is_of(self, text: [u8]) -> Bool {
+  (every place in @places { outline_at(text, place.start) is not none })
+    and are_labels_of(text, @places, @labels)
+    and if @places.all_distinct(place => place.number) {
+      @labels.all_distinct(label => label.number)
+    }
+}
+
+spec fn Survey.is_in_sections(self) -> Bool {
+  every place in @places { is_in(@sections, place.start) }
+}
+
 // A reference to a record that isn't there is let through. Real models have them, and they do no
 // harm until a lift needs that record.
 pub fn Model.new(text: [u8], rules: Table) -> Model fails ModelError {
   var survey = read_file(text, rules) catch SyntaxError(error) { fail :syntax(error) }
   survey.places.sort_by_int(place => place.number)
   for i in 1..survey.places.size {
+    invariant every j in 1..min(i, survey.places.size) {
+      survey.places[j - 1].number < survey.places[j].number
+    }
+
     Place { number, start } = survey.places[i]
     if number == survey.places[i - 1].number {
       fail :duplicate(DuplicateRecord { number, line: line_at(text, start) })
@@ -84,28 +126,52 @@ pub fn Model.record_count(self) -> Size { @places.size }
 
 // Returns where the record with this number starts.
 pub fn Model.start_of(self, number: Int) -> Size? {
+  claim every start: Size { (result == start) == @places.has(Place { number, start }) }
+
   place = try @places.get(@places.partition_point(place => place.number < number))
   if place.number == number { place.start } else { none }
+}
+
+// Whether this is the text between the quotes of a record's first attribute.
+pub spec fn Model.has_id(self, number: Int, id: [u8]) -> Bool {
+  @start_of(number) is some(start)
+    and label_at(@text, start) is some(span)
+    and @text.slice(span.start, span.end) == id
+}
+
+// Looking through the labels finds each record that has an identifier, and finds it once.
+pub proof fn Model.labels_are_ids(self) {
+  claim @labels.all_distinct(label => label.number)
+  claim every number: Int, id: List<u8> {
+    @has_id(number, id) == any label in @labels {
+      label.number == number and @text.slice(label.span.start, label.span.end) == id
+    }
+  }
 }
 
 pub fn Model.record(self, number: Int) -> Record? {
   claim if result is some(record) { record.number == number }
 
   start = try @start_of(number)
-  var reader = Reader.new(@text, start), outline = Outline.new()
-  reader.advance()  // The number.
-  after_number = reader.position
-  reader.advance()  // The equals sign.
-  outline.fill(edit reader) catch _ { panic("a record that was parsed once parses again") }
-
-  body = Span { start: after_number, end: reader.position }
+  outline = outline_at(@text, start) else panic("a record that was parsed once parses again")
+  body = Span { start: Reader.new(@text, start).token.end, end: outline.end }
   ends = rule_of(outline, @text, @rules)?.members else []
   Record { number, start, parts: parts_of(outline, body, ends) }
+}
+
+// Reads the record whose number starts here.
+fn outline_at(text: [u8], start: Size) -> Outline? {
+  var reader = Reader.new(text, start)
+  reader.advance()  // The number.
+  reader.advance()  // The equals sign.
+  Outline.of(reader)
 }
 
 const byte_order_mark: [u8; 3] = [0xEF, 0xBB, 0xBF]
 
 fn read_file(text: [u8], rules: Table) -> Survey {
+  claim if succeeds { result.is_of(text) and result.is_in_sections() }
+
   var reader = Reader.new(text, if text.starts_with(byte_order_mark) { 3 } else { 0 })
   var outline = Outline.new()
 
@@ -117,6 +183,9 @@ fn read_file(text: [u8], rules: Table) -> Survey {
 
   var survey = Survey { header: Span { start, end: reader.position } }
   loop {
+    invariant reader.text == text
+    invariant survey.is_of(text) and survey.is_in_sections()
+
     survey.read_section(edit reader, edit outline, rules)
     if not reader.is_at("DATA") { break }
   }
@@ -128,6 +197,10 @@ fn read_file(text: [u8], rules: Table) -> Survey {
 }
 
 fn Survey.read_section(edit self, edit reader: Reader, edit outline: Outline, rules: Table) {
+  proved require @is_of(reader.text) and @is_in_sections()
+  claim reader.text == old reader.text
+  claim if succeeds { @is_of(reader.text) and @is_in_sections() }
+
   start = reader.token.start
   if reader.is_at("DATA") and reader.peek().kind is :open {
     read_heading(edit reader, edit outline)
@@ -137,8 +210,17 @@ fn Survey.read_section(edit self, edit reader: Reader, edit outline: Outline, ru
 
   heading = Span { start, end: reader.position }
   while not reader.is_at("ENDSEC") {
+    invariant reader.text == old reader.text
+    invariant @is_of(reader.text)
+    invariant every place in @places {
+      place.start < reader.position or is_in(@sections, place.start)
+    }
+
+    proof tokens.reads_again(reader.text, reader.position)
     place = Place { start: reader.token.start, number: reader.number() }
     reader.consume(:equals, "'='")
+    prove reader.position == tokens.next(reader.text, tokens.next(reader.text, place.start).end).end
+    prove outline_at(reader.text, place.start) == Outline.of(reader)
     outline.fill(edit reader)
     @add_record(place, outline, reader.text, rules)
   }
@@ -148,6 +230,10 @@ fn Survey.read_section(edit self, edit reader: Reader, edit outline: Outline, ru
 }
 
 fn Survey.add_record(edit self, place: Place, outline: Outline, text: [u8], rules: Table) {
+  proved require @is_of(text) and outline_at(text, place.start) == outline
+  claim if succeeds { @is_of(text) }
+  claim @places == old @places + [place] and @sections == old @sections
+
   @places.push(place)
   if outline.label() is some(span) { @labels.push(Label { number: place.number, span }) }
 

@@ -18,9 +18,17 @@ pub type Outline {
   pub readonly entity: Span? = none,
   pub readonly attributes: List<Attribute> = [],
   pub readonly references: List<Reference> = [],
+  pub readonly end: Size = 0,  // Just after the semicolon.
 }
 
 pub fn Outline.new() -> Outline { Outline {} }
+
+// Reads a record into an outline of its own, or returns none if it's malformed.
+pub fn Outline.of(from: Reader) -> Outline? {
+  var outline = Outline.new(), reader = from
+  outline.read_record(edit reader) catch _ { return none }
+  outline
+}
 
 pub fn Outline.references_in(self, attribute: Attribute) -> [Reference] {
   @references.slice(attribute.first_reference, attribute.end_reference)
@@ -37,10 +45,21 @@ pub fn Outline.label(self) -> Span? {
 
 // Reads what follows a record's `=`, up to and including its semicolon.
 pub fn Outline.fill(edit self, edit reader: Reader) {
+  // Nothing is left over from the record before.
+  claim if succeeds { Outline.of(old reader) == self }
+  claim reader.position >= old reader.position
+
+  @entity = none
   @attributes.clear()
   @references.clear()
+  @end = 0
+  @read_record(edit reader)
+}
+
+fn Outline.read_record(edit self, edit reader: Reader) {
+  claim reader.position >= old reader.position
+
   if reader.accept(:open) {
-    @entity = none
     @read_entity(edit reader)
     while not reader.accept(:close) { @read_entity(edit reader) }
   } else {
@@ -49,9 +68,12 @@ pub fn Outline.fill(edit self, edit reader: Reader) {
   }
 
   reader.consume(:semicolon, "';'")
+  @end = reader.position
 }
 
 fn Outline.read_entity(edit self, edit reader: Reader) {
+  claim reader.position >= old reader.position
+
   reader.consume(:keyword, "an entity's name")
   reader.consume(:open, "'('")
   if reader.accept(:close) { return }
@@ -66,6 +88,8 @@ fn Outline.read_entity(edit self, edit reader: Reader) {
 
 // This counts parentheses and doesn't recurse, so no nesting can overflow the viewer's stack.
 fn read_attribute(edit reader: Reader, edit references: List<Reference>) -> Attribute {
+  claim reader.position >= old reader.position
+
   start = reader.token.start
   first_reference = references.size
   var shape: Shape = match reader.token.kind {

@@ -28,6 +28,8 @@ SyntaxError is Shown {
 // `token` is the next one to be read, and `position` is the end of the one before it.
 pub type Reader { pub readonly text: [u8], pub readonly token: Token, pub readonly position: Size }
   where token.start <= token.end <= text.size
+  claim @position <= @text.size and @token == tokens.next(@text, @position)
+  claim every method { @position >= old @position }
 
 pub fn Reader.new(text: [u8], position: Size) -> Reader {
   if position > text.size { panic("a reader starts inside its text") }
@@ -48,6 +50,8 @@ pub fn Reader.accept(edit self, kind: Kind) -> Bool {
 
 // Passes over the next token, which has to be of this kind.
 pub fn Reader.consume(edit self, kind: Kind, expected: Str) {
+  claim if succeeds { old @token.kind == kind and @position == old @token.end }
+
   if not @accept(kind) { fail @error(expected) }
 }
 
@@ -67,6 +71,8 @@ pub fn Reader.consume_statement(edit self, keyword: Str) {
 
 // Reads a record's number, such as #12.
 pub fn Reader.number(edit self) -> Int {
+  claim if succeeds { @position == old @token.end and old @token.start < @position }
+
   :reference = @token.kind else fail @error("a record's number")
   digits = Span { start: @token.start + 1, end: @token.end }.of(@text)
   number = digits.parse_digits(10) else fail @error("a record's number below 2^63")

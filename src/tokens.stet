@@ -31,6 +31,7 @@ pub fn next(text: [u8], from: Size) -> Token {
   require from <= text.size
   claim from <= result.start <= result.end <= text.size
   claim result.kind is :end_of_text or result.start < result.end
+  claim result.start == skip_blanks(text, from)
 
   start = skip_blanks(text, from)
   if start == text.size { return Token { kind: :end_of_text, start, end: start } }
@@ -61,10 +62,18 @@ pub fn next(text: [u8], from: Size) -> Token {
   }
 }
 
+// A token reads the same from its own start as it did from the blanks before it.
+pub proof fn reads_again(text: [u8], from: Size) {
+  require from <= text.size
+  claim next(text, next(text, from).start) == next(text, from)
+}
+
 // Stops at a comment that's never closed, which then reads as an invalid token.
 fn skip_blanks(text: [u8], from: Size) -> Size {
   require from <= text.size
   claim from <= result <= text.size
+  claim not is_blank_at(text, result)
+  claim is_blank_at(text, from) or result == from
 
   var at = from
   while at < text.size {
@@ -79,6 +88,14 @@ fn skip_blanks(text: [u8], from: Size) -> Size {
   }
 
   at
+}
+
+spec fn is_blank_at(text: [u8], at: Size) -> Bool {
+  at < text.size
+    and (text[at].is_space()
+      or (text[at] == '/'
+        and text.get(at + 1) == '*'
+        and text[at + 2..].find_bytes("*/") is not none))
 }
 
 // Returns the end of a run of one or more bytes of the set.
