@@ -6,6 +6,7 @@ must only panic explicitly
 import ./src/choose { Piece, numbers_of, with_parts }
 import ./src/gather { gather }
 import ./src/lift_error { LiftError }
+import ./src/meaning { names }
 import ./src/model { Model, ModelError }
 import ./src/renumber { renumber }
 import ./src/rules { Table, TableError }
@@ -25,7 +26,7 @@ export fn parse_model(text: [u8], rules: Table) -> Model fails ModelError { Mode
 export fn extract(model: Model, pieces: [Piece]) -> Extract fails LiftError {
   claim if succeeds {
     every piece in pieces {
-      if piece is :number(number) { result.sources.has(number) }
+      any number in result.sources { names(model, piece, number) }
     }
   }
 
