@@ -154,7 +154,7 @@ pub fn Model.record(self, number: Int) -> Record? {
 
   start = try @start_of(number)
   outline = outline_at(@text, start) else panic("a record that was parsed once parses again")
-  body = Span { start: Reader.new(@text, start).token.end, end: outline.end }
+  body = Span { start: Reader.new(@text, start).token.end, end: outline.span.end }
   ends = rule_of(outline, @text, @rules)?.members else []
   Record { number, start, parts: parts_of(outline, body, ends) }
 }
@@ -163,8 +163,22 @@ pub fn Model.record(self, number: Int) -> Record? {
 fn outline_at(text: [u8], start: Size) -> Outline? {
   var reader = Reader.new(text, start)
   reader.advance()  // The number.
-  reader.advance()  // The equals sign.
-  Outline.of(reader)
+  if reader.accept(:equals) { Outline.of(reader) } else { none }
+}
+
+spec fn is_outline_at(text: [u8], start: Size, outline: Outline) -> Bool {
+  outline_at(text, start) is some(found) and found == outline
+}
+
+// `reader` has just passed the number at `start`, and the equals sign.
+proof fn parses_again(reader: Reader, start: Size, outline: Outline) {
+  require start <= reader.text.size and outline.is_read_from(reader)
+
+  spec equals = tokens.next(reader.text, tokens.next(reader.text, start).end)
+
+  require equals.kind is :equals and equals.end == reader.position
+
+  claim is_outline_at(reader.text, start, outline)
 }
 
 const byte_order_mark: [u8; 3] = [0xEF, 0xBB, 0xBF]
@@ -219,9 +233,9 @@ fn Survey.read_section(edit self, edit reader: Reader, edit outline: Outline, ru
     proof tokens.reads_again(reader.text, reader.position)
     place = Place { start: reader.token.start, number: reader.number() }
     reader.consume(:equals, "'='")
-    prove reader.position == tokens.next(reader.text, tokens.next(reader.text, place.start).end).end
-    prove outline_at(reader.text, place.start) == Outline.of(reader)
+    spec after_equals = reader
     outline.fill(edit reader)
+    proof parses_again(after_equals, place.start, outline)
     @add_record(place, outline, reader.text, rules)
   }
 
@@ -230,7 +244,7 @@ fn Survey.read_section(edit self, edit reader: Reader, edit outline: Outline, ru
 }
 
 fn Survey.add_record(edit self, place: Place, outline: Outline, text: [u8], rules: Table) {
-  proved require @is_of(text) and outline_at(text, place.start) == outline
+  proved require @is_of(text) and is_outline_at(text, place.start, outline)
   claim if succeeds { @is_of(text) }
   claim @places == old @places + [place] and @sections == old @sections
 

@@ -2,7 +2,8 @@
 
 must only panic explicitly
 
-import ./reader { Reader, Span }
+import ./reader { Reader, Span, is_reference }
+import ./tokens { has_none }
 
 // A `reference_list` is a flat list that holds nothing else, and may be empty.
 pub type Shape = unset | string | reference | reference_list | other
@@ -18,16 +19,73 @@ pub type Outline {
   pub readonly entity: Span? = none,
   pub readonly attributes: List<Attribute> = [],
   pub readonly references: List<Reference> = [],
-  pub readonly end: Size = 0,  // Just after the semicolon.
+  pub readonly span: Span = Span { start: 0, end: 0 },  // Up to and including the semicolon.
+}
+
+// Whether the outline has each reference in its span of the text, in the attribute that holds it.
+pub spec fn Outline.is_of(self, text: [u8]) -> Bool { @is_read_up_to(text, @span.end) }
+
+spec fn Outline.is_read_up_to(self, text: [u8], position: Size) -> Bool {
+  @attributes.size <= position
+    and @references.size <= position
+    and has_none(text, @end_of(@attributes.size), position, :reference)
+    and every i, attribute in @attributes {
+      has_none(text, @end_of(i), attribute.span.start, :reference)
+        and is_attribute(text, attribute, @references)
+    }
+}
+
+// Where the first `count` attributes end.
+pub spec fn Outline.end_of(self, count: Int) -> Size {
+  if 0 < count <= @attributes.size { @attributes[count - 1].span.end } else { @span.start }
+}
+
+pub spec fn is_attribute(text: [u8], attribute: Attribute, all: [Reference]) -> Bool {
+  all.slice(attribute.first_reference, attribute.end_reference) is some(references)
+    and are_references_in(text, attribute.span, references)
+    and has_shape(text, attribute.span, attribute.shape, references.size)
+}
+
+spec fn has_shape(text: [u8], span: Span, shape: Shape, reference_count: Int) -> Bool {
+  match shape {
+    :unset => has_none(text, span.start, span.end, :value) and reference_count == 0
+    :reference => has_none(text, span.start, span.end, :value) and reference_count == 1
+    :reference_list => has_none(text, span.start, span.end, :value)
+    :string | :other => true
+  }
+}
+
+// Whether these are all of the references in a span, in their order.
+pub spec fn are_references_in(text: [u8], span: Span, references: [Reference]) -> Bool {
+  has_none(text, end_of(references, references.size, span.start), span.end, :reference)
+    and every i, reference in references {
+      has_none(text, end_of(references, i, span.start), reference.span.start, :reference)
+        and is_reference(text, reference.span, reference.number)
+    }
+}
+
+// Where the first `count` references end.
+pub spec fn end_of(references: [Reference], count: Int, start: Size) -> Size {
+  if 0 < count <= references.size { references[count - 1].span.end } else { start }
 }
 
 pub fn Outline.new() -> Outline { Outline {} }
 
 // Reads a record into an outline of its own, or returns none if it's malformed.
 pub fn Outline.of(from: Reader) -> Outline? {
+  claim never panics
+  claim terminates
+  claim if result is some(outline) {
+    outline.is_of(from.text) and outline.span.start == from.position
+  }
+
   var outline = Outline.new(), reader = from
   outline.read_record(edit reader) catch _ { return none }
   outline
+}
+
+pub spec fn Outline.is_read_from(self, reader: Reader) -> Bool {
+  Outline.of(reader) is some(outline) and outline == self
 }
 
 pub fn Outline.references_in(self, attribute: Attribute) -> [Reference] {
@@ -46,39 +104,54 @@ pub fn Outline.label(self) -> Span? {
 // Reads what follows a record's `=`, up to and including its semicolon.
 pub fn Outline.fill(edit self, edit reader: Reader) {
   // Nothing is left over from the record before.
-  claim if succeeds { Outline.of(old reader) == self }
+  claim if succeeds { @is_read_from(old reader) }
   claim reader.position >= old reader.position
 
   @entity = none
   @attributes.clear()
   @references.clear()
-  @end = 0
+  @span = Span { start: 0, end: 0 }
   @read_record(edit reader)
 }
 
 fn Outline.read_record(edit self, edit reader: Reader) {
+  proved require @attributes.is_empty() and @references.is_empty()
   claim reader.position >= old reader.position
+  claim if succeeds { @is_of(reader.text) and @span.start == old reader.position }
 
+  @span.start = reader.position
   if reader.accept(:open) {
     @read_entity(edit reader)
-    while not reader.accept(:close) { @read_entity(edit reader) }
+    while not reader.accept(:close) {
+      decreases reader.text.size - reader.position
+      invariant @is_read_up_to(reader.text, reader.position) and @span.start == old reader.position
+
+      @read_entity(edit reader)
+    }
   } else {
     @entity = Span { start: reader.token.start, end: reader.token.end }
     @read_entity(edit reader)
   }
 
   reader.consume(:semicolon, "';'")
-  @end = reader.position
+  @span.end = reader.position
 }
 
 fn Outline.read_entity(edit self, edit reader: Reader) {
+  proved require @is_read_up_to(reader.text, reader.position)
   claim reader.position >= old reader.position
+  claim if succeeds {
+    @is_read_up_to(reader.text, reader.position) and reader.position > old reader.position
+  }
 
   reader.consume(:keyword, "an entity's name")
   reader.consume(:open, "'('")
   if reader.accept(:close) { return }
 
   loop {
+    decreases reader.text.size - reader.position
+    invariant @is_read_up_to(reader.text, reader.position)
+
     @attributes.push(read_attribute(edit reader, edit @references))
     if not reader.accept(:comma) { break }
   }
@@ -88,8 +161,20 @@ fn Outline.read_entity(edit self, edit reader: Reader) {
 
 // This counts parentheses and doesn't recurse, so no nesting can overflow the viewer's stack.
 fn read_attribute(edit reader: Reader, edit references: List<Reference>) -> Attribute {
-  claim reader.position >= old reader.position
+  proved require references.size <= reader.position
+  claim if succeeds {
+    references.size <= reader.position and reader.position > old reader.position
+  }
 
+  claim reader.position >= old reader.position
+  claim (old references).is_prefix_of(references)
+  claim if succeeds {
+    has_none(reader.text, old reader.position, result.span.start, :reference)
+      and result.span.end == reader.position
+      and is_attribute(reader.text, result, references)
+  }
+
+  proof reader.blanks_hold_nothing()
   start = reader.token.start
   first_reference = references.size
   var shape: Shape = match reader.token.kind {
@@ -100,8 +185,27 @@ fn read_attribute(edit reader: Reader, edit references: List<Reference>) -> Attr
     else => :other
   }
 
+  spec first_shape = shape
   var depth = 0
   loop {
+    decreases reader.text.size - reader.position
+    invariant depth <= reader.position and references.size <= reader.position
+    invariant (old references).is_prefix_of(references)
+    invariant depth >= 0 and (depth == 0) == (reader.position == old reader.position)
+    invariant if depth == 0 {
+      references.size == first_reference and identical(reader, old reader)
+    }
+
+    invariant if depth == 0 { shape == first_shape } else { shape is :reference_list | :other }
+    invariant if depth > 0 {
+      are_references_in(
+        reader.text,
+        Span { start, end: reader.position },
+        references[first_reference..],
+      ) and has_shape(reader.text, Span { start, end: reader.position }, shape, 0)
+    }
+
+    proof reader.blanks_hold_nothing()
     if depth > 0 and reader.token.kind is not :reference { shape = :other }
     match reader.token.kind {
       :string | :number | :enumeration | :binary | :unset | :derived => reader.advance()
@@ -120,7 +224,24 @@ fn read_attribute(edit reader: Reader, edit references: List<Reference>) -> Attr
       else => fail reader.error("a value")
     }
 
-    while depth > 0 and reader.accept(:close) { depth -= 1 }
+    while depth > 0 and reader.accept(:close) {
+      invariant depth >= 0 and reader.position > old reader.position
+      invariant depth == 0 or shape is :reference_list | :other
+      invariant are_references_in(
+        reader.text,
+        Span { start, end: reader.position },
+        references[first_reference..],
+      )
+      invariant has_shape(
+        reader.text,
+        Span { start, end: reader.position },
+        shape,
+        references.size - first_reference,
+      )
+
+      depth -= 1
+    }
+
     if depth == 0 { break }
     reader.consume(:comma, "',' or ')'")
   }

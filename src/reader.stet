@@ -2,17 +2,25 @@
 
 must only panic explicitly
 
-import ./tokens { Kind, Token }
+import ./tokens { Class, Kind, Token, class_of, has_none }
 
 // A run of the model's bytes.
 pub data Span { start: Size, end: Size }
 
-pub fn Span.of(self, text: [u8]) -> [u8] {
+pub inline fn Span.of(self, text: [u8]) -> [u8] {
   text.slice(@start, @end) else panic("a span is used with the text that it was read from")
 }
 
+// Whether these bytes are one token, which is # and this number.
+pub spec fn is_reference(text: [u8], span: Span, number: Int) -> Bool {
+  span.start < span.end <= text.size
+    and tokens.next(text, span.start)
+      == Token { kind: :reference, start: span.start, end: span.end }
+    and text[span.start + 1..span.end].parse_digits(10) == number
+}
+
 // Returns the line that a position is on, counted from 1.
-pub fn line_at(text: [u8], position: Size) -> Int {
+pub inline fn line_at(text: [u8], position: Size) -> Int {
   Span { start: 0, end: position }.of(text).count(byte => byte == '\n') + 1
 }
 
@@ -36,13 +44,32 @@ pub fn Reader.new(text: [u8], position: Size) -> Reader {
   Reader { text, token: tokens.next(text, position), position }
 }
 
+// Only blanks come before the next token.
+pub proof fn Reader.blanks_hold_nothing(self) {
+  claim tokens.next(@text, @token.start) == @token
+  claim every class: Class { has_none(@text, @position, @token.start, class) }
+
+  tokens.reads_again(@text, @position)
+}
+
+spec fn Reader.has_passed(self, before: Reader) -> Bool {
+  @text == before.text and @position == before.token.end and every class: Class {
+    class_of(before.token.kind) == class or has_none(@text, before.position, @position, class)
+  }
+}
+
 pub fn Reader.advance(edit self) {
+  claim @has_passed(old self)
+
   @position = @token.end
   @token = tokens.next(@text, @token.end)
 }
 
 // Passes over the next token if it's of this kind.
 pub fn Reader.accept(edit self, kind: Kind) -> Bool {
+  claim result == (old @token.kind == kind)
+  claim if result { @has_passed(old self) } else { identical(self, old self) }
+
   if @token.kind != kind { return false }
   @advance()
   true
@@ -50,7 +77,7 @@ pub fn Reader.accept(edit self, kind: Kind) -> Bool {
 
 // Passes over the next token, which has to be of this kind.
 pub fn Reader.consume(edit self, kind: Kind, expected: Str) {
-  claim if succeeds { old @token.kind == kind and @position == old @token.end }
+  claim if succeeds { old @token.kind == kind and @has_passed(old self) }
 
   if not @accept(kind) { fail @error(expected) }
 }
@@ -71,7 +98,12 @@ pub fn Reader.consume_statement(edit self, keyword: Str) {
 
 // Reads a record's number, such as #12.
 pub fn Reader.number(edit self) -> Int {
-  claim if succeeds { @position == old @token.end and old @token.start < @position }
+  claim if succeeds { @has_passed(old self) }
+  claim if succeeds {
+    is_reference(@text, Span { start: old @token.start, end: @position }, result)
+  }
+
+  proof @blanks_hold_nothing()
 
   :reference = @token.kind else fail @error("a record's number")
   digits = Span { start: @token.start + 1, end: @token.end }.of(@text)

@@ -32,6 +32,8 @@ pub fn next(text: [u8], from: Size) -> Token {
   claim from <= result.start <= result.end <= text.size
   claim result.kind is :end_of_text or result.start < result.end
   claim result.start == skip_blanks(text, from)
+  claim never panics
+  claim terminates
 
   start = skip_blanks(text, from)
   if start == text.size { return Token { kind: :end_of_text, start, end: start } }
@@ -66,6 +68,32 @@ pub fn next(text: [u8], from: Size) -> Token {
 pub proof fn reads_again(text: [u8], from: Size) {
   require from <= text.size
   claim next(text, next(text, from).start) == next(text, from)
+}
+
+// Measurements and identifiers are values, and so is all else that isn't a reference or
+// punctuation.
+pub spec type Class = reference | value | punctuation
+
+pub spec fn class_of(kind: Kind) -> Class {
+  match kind {
+    :reference => :reference
+    :unset | :open | :close | :comma | :equals | :semicolon | :end_of_text => :punctuation
+    :keyword | :string | :number | :enumeration | :binary | :derived | :invalid => :value
+  }
+}
+
+// How many tokens of a class there are from here to the end of the text.
+pub spec fn count_from(text: [u8], from: Size, class: Class) -> Int {
+  require from <= text.size
+  decreases text.size - from
+
+  token = next(text, from)
+  if token.kind is :end_of_text { return 0 }
+  count_from(text, token.end, class) + if class_of(token.kind) == class { 1 } else { 0 }
+}
+
+pub spec fn has_none(text: [u8], from: Size, to: Size, class: Class) -> Bool {
+  from <= to <= text.size and count_from(text, from, class) == count_from(text, to, class)
 }
 
 // Stops at a comment that's never closed, which then reads as an invalid token.
