@@ -38,6 +38,8 @@ pub fn add_mentions(
 // Says why a rule doesn't fit a relationship, if it doesn't. A rule that's off by one attribute
 // would otherwise lose the relationship, or follow its list to every piece in the stadium.
 pub fn misfit(rule: Rule, outline: Outline) -> Text? {
+  claim if result is none { outline.can_have_ends(rule.members) }
+
   if rule.last_position() > outline.attributes.size {
     return "it has no attribute {rule.last_position()}"
   }

@@ -5,10 +5,10 @@ must only panic explicitly
 
 import ./mentions { Mention, Mentions, add_mentions, misfit }
 import ./outline { Outline }
-import ./reader { Reader, Span, SyntaxError, line_at }
-import ./record { Record, parts_of }
+import ./reader { Reader, Span, SyntaxError, is_reference, line_at }
+import ./record { Record, covers, parts_of }
 import ./rules { Rule, Table }
-import ./tokens
+import ./tokens { has_none }
 
 pub data DuplicateRecord { number: Int, line: Int }
 pub data Misfit { number: Int, line: Int, reason: Text }
@@ -47,7 +47,7 @@ pub type Model {
   places: List<Place>,
 }
   claim @places.strictly_sorted((a, b) => a.number < b.number)
-  claim every place in @places { outline_at(@text, place.start) is not none }
+  claim every place in @places { is_record_at(@text, @rules, place) }
   claim every place in @places { is_in(@sections, place.start) }
   claim are_labels_of(@text, @places, @labels)
   claim @labels.all_distinct(label => label.number)
@@ -60,6 +60,22 @@ type Survey {
   labels: List<Label> = [],
   members: List<Mention> = [],
   wholes: List<Mention> = [],
+}
+
+// Whether a record with this number starts here, and fits the table.
+spec fn is_record_at(text: [u8], rules: Table, place: Place) -> Bool {
+  has_number_at(text, place)
+    and outline_at(text, place.start) is some(outline)
+    and if rule_of(outline, text, rules) is some(rule) { outline.can_have_ends(rule.members) }
+}
+
+spec fn has_number_at(text: [u8], place: Place) -> Bool {
+  place.start <= text.size
+    and is_reference(
+      text,
+      Span { start: place.start, end: tokens.next(text, place.start).end },
+      place.number,
+    )
 }
 
 // The labels are those of all the records at these places, and of no others.
@@ -82,8 +98,8 @@ pub spec fn is_in(sections: [Section], start: Int) -> Bool {
 
 spec fn label_at(text: [u8], start: Size) -> Span? { (try outline_at(text, start)).label() }
 
-spec fn Survey.is_of(self, text: [u8]) -> Bool {
-  (every place in @places { outline_at(text, place.start) is not none })
+spec fn Survey.is_of(self, text: [u8], rules: Table) -> Bool {
+  (every place in @places { is_record_at(text, rules, place) })
     and are_labels_of(text, @places, @labels)
     and if @places.all_distinct(place => place.number) {
       @labels.all_distinct(label => label.number)
@@ -149,18 +165,36 @@ pub proof fn Model.labels_are_ids(self) {
   }
 }
 
+// Whether a record's number and parts account for its text, from its # to its semicolon.
+pub spec fn Model.is_all_of(self, record: Record) -> Bool {
+  record.start <= @text.size
+    and outline_at(@text, record.start) is some(outline)
+    and has_number_at(@text, Place { number: record.number, start: record.start })
+    and covers(record.parts, @text, Span {
+      start: tokens.next(@text, record.start).end,
+      end: outline.span.end,
+    })
+}
+
 pub fn Model.record(self, number: Int) -> Record? {
   claim if result is some(record) { record.number == number }
+  claim if result is some(record) { @is_all_of(record) }
 
   start = try @start_of(number)
   outline = outline_at(@text, start) else panic("a record that was parsed once parses again")
   body = Span { start: Reader.new(@text, start).token.end, end: outline.span.end }
   ends = rule_of(outline, @text, @rules)?.members else []
-  Record { number, start, parts: parts_of(outline, body, ends) }
+  Record { number, start, parts: parts_of(outline, body, ends, proof_only(@text)) }
 }
 
 // Reads the record whose number starts here.
 fn outline_at(text: [u8], start: Size) -> Outline? {
+  claim if result is some(outline) {
+    start <= text.size
+      and outline.is_of(text)
+      and has_none(text, tokens.next(text, start).end, outline.span.start, :reference)
+  }
+
   var reader = Reader.new(text, start)
   reader.advance()  // The number.
   if reader.accept(:equals) { Outline.of(reader) } else { none }
@@ -184,7 +218,7 @@ proof fn parses_again(reader: Reader, start: Size, outline: Outline) {
 const byte_order_mark: [u8; 3] = [0xEF, 0xBB, 0xBF]
 
 fn read_file(text: [u8], rules: Table) -> Survey {
-  claim if succeeds { result.is_of(text) and result.is_in_sections() }
+  claim if succeeds { result.is_of(text, rules) and result.is_in_sections() }
 
   var reader = Reader.new(text, if text.starts_with(byte_order_mark) { 3 } else { 0 })
   var outline = Outline.new()
@@ -198,7 +232,7 @@ fn read_file(text: [u8], rules: Table) -> Survey {
   var survey = Survey { header: Span { start, end: reader.position } }
   loop {
     invariant reader.text == text
-    invariant survey.is_of(text) and survey.is_in_sections()
+    invariant survey.is_of(text, rules) and survey.is_in_sections()
 
     survey.read_section(edit reader, edit outline, rules)
     if not reader.is_at("DATA") { break }
@@ -211,9 +245,9 @@ fn read_file(text: [u8], rules: Table) -> Survey {
 }
 
 fn Survey.read_section(edit self, edit reader: Reader, edit outline: Outline, rules: Table) {
-  proved require @is_of(reader.text) and @is_in_sections()
+  proved require @is_of(reader.text, rules) and @is_in_sections()
   claim reader.text == old reader.text
-  claim if succeeds { @is_of(reader.text) and @is_in_sections() }
+  claim if succeeds { @is_of(reader.text, rules) and @is_in_sections() }
 
   start = reader.token.start
   if reader.is_at("DATA") and reader.peek().kind is :open {
@@ -225,7 +259,7 @@ fn Survey.read_section(edit self, edit reader: Reader, edit outline: Outline, ru
   heading = Span { start, end: reader.position }
   while not reader.is_at("ENDSEC") {
     invariant reader.text == old reader.text
-    invariant @is_of(reader.text)
+    invariant @is_of(reader.text, rules)
     invariant every place in @places {
       place.start < reader.position or is_in(@sections, place.start)
     }
@@ -244,8 +278,10 @@ fn Survey.read_section(edit self, edit reader: Reader, edit outline: Outline, ru
 }
 
 fn Survey.add_record(edit self, place: Place, outline: Outline, text: [u8], rules: Table) {
-  proved require @is_of(text) and is_outline_at(text, place.start, outline)
-  claim if succeeds { @is_of(text) }
+  proved require @is_of(text, rules)
+    and is_outline_at(text, place.start, outline)
+    and has_number_at(text, place)
+  claim if succeeds { @is_of(text, rules) }
   claim @places == old @places + [place] and @sections == old @sections
 
   @places.push(place)

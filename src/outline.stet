@@ -3,7 +3,7 @@
 must only panic explicitly
 
 import ./reader { Reader, Span, is_reference }
-import ./tokens { has_none }
+import ./tokens { count_from, has_none }
 
 // A `reference_list` is a flat list that holds nothing else, and may be empty.
 pub type Shape = unset | string | reference | reference_list | other
@@ -25,18 +25,26 @@ pub type Outline {
 // Whether the outline has each reference in its span of the text, in the attribute that holds it.
 pub spec fn Outline.is_of(self, text: [u8]) -> Bool { @is_read_up_to(text, @span.end) }
 
+// Whether it has an attribute at each of these positions, which holds nothing but references.
+pub spec fn Outline.can_have_ends(self, positions: [Int]) -> Bool {
+  every position in positions {
+    1 <= position <= @attributes.size
+      and @attributes[position - 1].shape is :unset | :reference | :reference_list
+  }
+}
+
 spec fn Outline.is_read_up_to(self, text: [u8], position: Size) -> Bool {
   @attributes.size <= position
     and @references.size <= position
-    and has_none(text, @end_of(@attributes.size), position, :reference)
+    and has_none(text, @end_of_attributes(@attributes.size), position, :reference)
     and every i, attribute in @attributes {
-      has_none(text, @end_of(i), attribute.span.start, :reference)
+      has_none(text, @end_of_attributes(i), attribute.span.start, :reference)
         and is_attribute(text, attribute, @references)
     }
 }
 
 // Where the first `count` attributes end.
-pub spec fn Outline.end_of(self, count: Int) -> Size {
+pub spec fn Outline.end_of_attributes(self, count: Int) -> Size {
   if 0 < count <= @attributes.size { @attributes[count - 1].span.end } else { @span.start }
 }
 
@@ -62,6 +70,21 @@ pub spec fn are_references_in(text: [u8], span: Span, references: [Reference]) -
       has_none(text, end_of(references, i, span.start), reference.span.start, :reference)
         and is_reference(text, reference.span, reference.number)
     }
+}
+
+pub proof fn references_are_counted(text: [u8], span: Span, references: [Reference]) {
+  require are_references_in(text, span, references)
+  claim span.start <= span.end <= text.size
+  claim count_from(text, span.start, :reference)
+    == count_from(text, span.end, :reference) + references.size
+
+  if references.last() is some(last) {
+    references_are_counted(
+      text,
+      Span { start: span.start, end: last.span.start },
+      references[..references.size - 1],
+    )
+  }
 }
 
 // Where the first `count` references end.

@@ -2,9 +2,10 @@
 
 must only panic explicitly
 
-import ./outline { Outline }
-import ./reader { Span }
+import ./outline { Outline, end_of, references_are_counted }
+import ./reader { Span, is_reference }
 import ./rules { Position }
+import ./tokens { count_from, has_none }
 
 pub type Part =
   | text(Span)          // Bytes of the model that hold no reference.
@@ -64,24 +65,87 @@ pub fn Record.members(self) -> List<Int> {
   all
 }
 
+// Whether the parts account for each byte of the body. Text that holds no reference comes first and
+// last, and each other part stands for just the bytes that lie between two such texts.
+pub spec fn covers(parts: [Part], text: [u8], body: Span) -> Bool {
+  parts.size % 2 == 1
+    and (parts[0] is :text(first) and first.start == body.start)
+    and (parts[parts.size - 1] is :text(last) and last.end == body.end)
+    and every i in 0..parts.size {
+      if i % 2 == 0 {
+        parts[i] is :text(span) and has_none(text, span.start, span.end, :reference)
+      } else {
+        parts[i - 1] is :text(before)
+          and parts[i + 1] is :text(after)
+          and stands_for(parts[i], text, Span { start: before.end, end: after.start })
+      }
+    }
+}
+
+// An extract writes these bytes anew, so they mustn't hold a measurement or an identifier.
+spec fn stands_for(part: Part, text: [u8], span: Span) -> Bool {
+  match part {
+    :text(_) => false
+    :need(number) => is_reference(text, span, number)
+    :member(_) | :members(_) => has_none(text, span.start, span.end, :value)
+      and count_from(text, span.start, :reference) - count_from(text, span.end, :reference)
+        == members_of(part).size
+  }
+}
+
+pub spec fn members_of(part: Part) -> [Int] {
+  match part {
+    :text(_) | :need(_) | :member(none) => []
+    :member(some(number)) => [number]
+    :members(numbers) => numbers
+  }
+}
+
 // Cuts a record's body at its references. `ends` are the positions of a relationship's members.
-pub fn parts_of(outline: Outline, body: Span, ends: [Position]) -> List<Part> {
+pub fn parts_of(
+  outline: Outline,
+  body: Span,
+  ends: [Position],
+  text: ProofOnly<[u8]>,
+) -> List<Part> {
+  proved require text.size <= Size.max_items()
+  proved require outline.is_of(text) and outline.can_have_ends(ends)
+  proved require has_none(text, body.start, outline.span.start, :reference)
+    and body.end == outline.span.end
+  claim covers(result, text, body)
+
   var parts = List<Part>(), done = body.start
   for index, attribute in outline.attributes {
+    invariant has_none(text, done, outline.end_of_attributes(index), :reference)
+    invariant covers_up_to(parts, text, body.start, done)
+
     references = outline.references_in(attribute)
     if ends.has(index + 1) {
       numbers = references.map(reference => reference.number)
+      end: Part = if attribute.shape is :reference_list {
+        :members(numbers)
+      } else {
+        :member(numbers.first())
+      }
+
+      proof references_are_counted(text, attribute.span, references)
+      proof covers_one_more(parts, text, body.start, done, end, attribute.span)
       parts.push(:text(Span { start: done, end: attribute.span.start }))
-      parts.push(
-        if attribute.shape is :reference_list {
-          :members(numbers)
-        } else {
-          :member(numbers.first())
-        }
-      )
+      parts.push(end)
       done = attribute.span.end
     } else {
-      for reference in references {
+      for at, reference in references {
+        invariant has_none(text, done, end_of(references, at, attribute.span.start), :reference)
+        invariant covers_up_to(parts, text, body.start, done)
+
+        proof covers_one_more(
+          parts,
+          text,
+          body.start,
+          done,
+          :need(reference.number),
+          reference.span,
+        )
         parts.push(:text(Span { start: done, end: reference.span.start }))
         parts.push(:need(reference.number))
         done = reference.span.end
@@ -91,4 +155,27 @@ pub fn parts_of(outline: Outline, body: Span, ends: [Position]) -> List<Part> {
 
   parts.push(:text(Span { start: done, end: body.end }))
   parts
+}
+
+// Whether the parts only lack their last text, which starts at `done`.
+spec fn covers_up_to(parts: [Part], text: [u8], start: Size, done: Size) -> Bool {
+  covers(parts + [:text(Span { start: done, end: done })], text, Span { start, end: done })
+}
+
+proof fn covers_one_more(
+  parts: [Part],
+  text: [u8],
+  start: Size,
+  done: Size,
+  part: Part,
+  span: Span,
+) {
+  require covers_up_to(parts, text, start, done)
+  require has_none(text, done, span.start, :reference) and stands_for(part, text, span)
+  claim covers_up_to(
+    parts + [:text(Span { start: done, end: span.start }), part],
+    text,
+    start,
+    span.end,
+  )
 }
