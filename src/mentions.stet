@@ -9,13 +9,21 @@ import ./rules { Position, Rule }
 pub data Mention { target: Int, relationship: Int, position: Position }
 
 pub type Mentions { by_target: List<Mention> }
+  claim @by_target.sorted((a, b) => a.target < b.target)
+
+pub spec fn Mentions.all(self) -> [Mention] { @by_target }
 
 pub fn Mentions.new(take all: List<Mention>) -> Mentions {
+  claim every mention: Mention { result.all().has(mention) == (old all).has(mention) }
+
   all.sort_by_int(mention => mention.target)
   Mentions { by_target: all }
 }
 
 pub fn Mentions.of(self, target: Int) -> [Mention] {
+  claim every mention in result { mention.target == target and @all().has(mention) }
+  claim every mention in @all() { mention.target != target or result.has(mention) }
+
   rest = @by_target[@by_target.partition_point(mention => mention.target < target)..]
   rest[..rest.find_where(mention => mention.target != target) else rest.size]
 }
@@ -27,12 +35,39 @@ pub fn add_mentions(
   outline: Outline,
   positions: [Position],
 ) {
-  for position in positions {
+  claim every mention: Mention {
+    all.has(mention)
+      == ((old all).has(mention) or is_made_by(mention, relationship, outline, positions))
+  }
+
+  for index, position in positions {
+    invariant every mention: Mention {
+      all.has(mention)
+        == ((old all).has(mention)
+          or is_made_by(mention, relationship, outline, positions[..index]))
+    }
+
+    spec before = all
     attribute = outline.attributes.get(position - 1) else panic("the rule fits the relationship")
-    for reference in outline.references_in(attribute) {
+    for at, reference in outline.references_in(attribute) {
+      invariant all
+        == before + outline.targets(position)[..at]
+          .map(target => Mention { target, relationship, position })
+
       all.push(Mention { target: reference.number, relationship, position })
     }
   }
+}
+
+pub spec fn is_made_by(
+  mention: Mention,
+  relationship: Int,
+  outline: Outline,
+  positions: [Position],
+) -> Bool {
+  mention.relationship == relationship
+    and positions.has(mention.position)
+    and outline.targets(mention.position).has(mention.target)
 }
 
 // Says why a rule doesn't fit a relationship, if it doesn't. A rule that's off by one attribute

@@ -3,11 +3,11 @@
 
 must only panic explicitly
 
-import ./mentions { Mention, Mentions, add_mentions, misfit }
+import ./mentions { Mention, Mentions, add_mentions, is_made_by, misfit }
 import ./outline { Outline }
 import ./reader { Reader, Span, SyntaxError, is_reference, line_at }
 import ./record { Record, covers, parts_of }
-import ./rules { Rule, Table }
+import ./rules { Position, Rule, Table }
 import ./tokens { has_none }
 
 pub data DuplicateRecord { number: Int, line: Int }
@@ -51,6 +51,8 @@ pub type Model {
   claim every place in @places { is_in(@sections, place.start) }
   claim are_labels_of(@text, @places, @labels)
   claim @labels.all_distinct(label => label.number)
+  claim are_mentions_of(@text, @rules, @places, :member, @members.all())
+  claim are_mentions_of(@text, @rules, @places, :whole, @wholes.all())
 
 // What one pass over the text finds, in the order that it's written.
 type Survey {
@@ -92,6 +94,36 @@ spec fn are_labels_of(text: [u8], places: [Place], labels: [Label]) -> Bool {
     }
 }
 
+pub spec type Role = member | whole
+
+// The mentions are all those that the records at these places make in one role, and no others.
+spec fn are_mentions_of(
+  text: [u8],
+  rules: Table,
+  places: [Place],
+  role: Role,
+  mentions: [Mention],
+) -> Bool {
+  (every mention in mentions {
+    any place in places { makes(text, rules, place, role, mention) }
+  })
+    and every place in places {
+      every mention: Mention {
+        if makes(text, rules, place, role, mention) { mentions.has(mention) }
+      }
+    }
+}
+
+spec fn makes(text: [u8], rules: Table, place: Place, role: Role, mention: Mention) -> Bool {
+  outline_at(text, place.start) is some(outline)
+    and is_made_by(mention, place.number, outline, positions_of(outline, text, rules, role))
+}
+
+spec fn positions_of(outline: Outline, text: [u8], rules: Table, role: Role) -> [Position] {
+  rule = rule_of(outline, text, rules) else return []
+  if role is :member { rule.members } else { rule.whole }
+}
+
 pub spec fn is_in(sections: [Section], start: Int) -> Bool {
   any section in sections { start < section.end }
 }
@@ -101,6 +133,8 @@ spec fn label_at(text: [u8], start: Size) -> Span? { (try outline_at(text, start
 spec fn Survey.is_of(self, text: [u8], rules: Table) -> Bool {
   (every place in @places { is_record_at(text, rules, place) })
     and are_labels_of(text, @places, @labels)
+    and are_mentions_of(text, rules, @places, :member, @members)
+    and are_mentions_of(text, rules, @places, :whole, @wholes)
     and if @places.all_distinct(place => place.number) {
       @labels.all_distinct(label => label.number)
     }
@@ -163,6 +197,29 @@ pub proof fn Model.labels_are_ids(self) {
       label.number == number and @text.slice(label.span.start, label.span.end) == id
     }
   }
+}
+
+// The attributes that the table gives this role, in the record with this number.
+pub spec fn Model.positions(self, number: Int, role: Role) -> [Position] {
+  outline = @outline(number) else return []
+  positions_of(outline, @text, @rules, role)
+}
+
+// The numbers that one attribute of a record refers to.
+pub spec fn Model.targets(self, number: Int, position: Int) -> [Int] {
+  outline = @outline(number) else return []
+  outline.targets(position)
+}
+
+spec fn Model.outline(self, number: Int) -> Outline? { outline_at(@text, try @start_of(number)) }
+
+// The index has a mention just if a relationship makes it.
+pub proof fn Model.is_indexed(self, mention: Mention) {
+  spec is_target = @targets(mention.relationship, mention.position).has(mention.target)
+  claim @members.all().has(mention)
+    == (is_target and @positions(mention.relationship, :member).has(mention.position))
+  claim @wholes.all().has(mention)
+    == (is_target and @positions(mention.relationship, :whole).has(mention.position))
 }
 
 // Whether a record's number and parts account for its text, from its # to its semicolon.

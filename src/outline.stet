@@ -25,6 +25,14 @@ pub type Outline {
 // Whether the outline has each reference in its span of the text, in the attribute that holds it.
 pub spec fn Outline.is_of(self, text: [u8]) -> Bool { @is_read_up_to(text, @span.end) }
 
+// The numbers that the attribute at this position refers to.
+pub spec fn Outline.targets(self, position: Int) -> [Int] {
+  if not (1 <= position <= @attributes.size) { return [] }
+  attribute = @attributes[position - 1]
+  references = @references.slice(attribute.first_reference, attribute.end_reference) else return []
+  references.map(reference => reference.number)
+}
+
 // Whether it has an attribute at each of these positions, which holds nothing but references.
 pub spec fn Outline.can_have_ends(self, positions: [Int]) -> Bool {
   every position in positions {
