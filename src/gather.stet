@@ -4,7 +4,7 @@ must only panic explicitly
 
 import ./lift_error { DanglingReference, LiftError }
 import ./model { Model }
-import ./record { Part, Record, has_needs_of, has_no_repeats, has_number, is_self_contained }
+import ./record { Record, has_needs_of, has_no_repeats, has_number, is_end, is_self_contained }
 import ./rules { Position }
 
 // Returns the pieces, all that they depend on, and the relationships that point at any of those,
@@ -70,8 +70,6 @@ spec fn all_belong(records: [Record], pieces: [Int]) -> Bool {
 spec fn is_called_for(record: Record, earlier: [Record]) -> Bool {
   (any other in earlier { other.parts.has(:need(record.number)) }) or points_into(record, earlier)
 }
-
-spec fn is_end(part: Part) -> Bool { part is :member(_) | :members(_) }
 
 // Whether it's a relationship that has a member among the records at each of its ends.
 spec fn points_into(relationship: Record, records: [Record]) -> Bool {

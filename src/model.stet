@@ -6,7 +6,7 @@ must only panic explicitly
 import ./mentions { Mention, Mentions, add_mentions, is_made_by, misfit }
 import ./outline { Outline }
 import ./reader { Reader, Span, SyntaxError, is_reference, line_at }
-import ./record { Record, covers, parts_of }
+import ./record { Record, covers, is_end, members_of, parts_of }
 import ./rules { Position, Rule, Table }
 import ./tokens { has_none }
 
@@ -233,9 +233,35 @@ pub spec fn Model.is_all_of(self, record: Record) -> Bool {
     })
 }
 
+// A record depends on all that it refers to, other than a relationship's members.
+pub spec fn Model.depends_on(self, from: Int, to: Int) -> Bool {
+  any position: Position {
+    not @positions(from, :member).has(position) and @targets(from, position).has(to)
+  }
+}
+
+// Whether a record's needs are what it depends on, and its ends are those that the table names.
+pub spec fn Model.follows_table(self, record: Record) -> Bool {
+  ends = @positions(record.number, :member)
+  (every to: Int {
+    record.parts.has(:need(to)) == @depends_on(record.number, to)
+  })
+    and (every part in record.parts {
+      if is_end(part) {
+        any end in ends { members_of(part) == @targets(record.number, end) }
+      }
+    })
+    and every end in ends {
+      any part in record.parts {
+        is_end(part) and members_of(part) == @targets(record.number, end)
+      }
+    }
+}
+
 pub fn Model.record(self, number: Int) -> Record? {
+  claim (result is not none) == (@start_of(number) is not none)
   claim if result is some(record) { record.number == number }
-  claim if result is some(record) { @is_all_of(record) }
+  claim if result is some(record) { @is_all_of(record) and @follows_table(record) }
 
   start = try @start_of(number)
   outline = outline_at(@text, start) else panic("a record that was parsed once parses again")

@@ -53,6 +53,10 @@ pub spec fn refers_up_to(part: Part, last: Int) -> Bool {
 
 // Returns the members at every end of a relationship.
 pub fn Record.members(self) -> List<Int> {
+  claim every number: Int {
+    result.has(number) == any part in @parts { members_of(part).has(number) }
+  }
+
   var all = List<Int>()
   for part in @parts {
     match part {
@@ -93,6 +97,35 @@ spec fn stands_for(part: Part, text: [u8], span: Span) -> Bool {
   }
 }
 
+pub spec fn is_end(part: Part) -> Bool { part is :member(_) | :members(_) }
+
+// Whether a part is right for one of a record's first `count` attributes.
+pub spec fn comes_from(part: Part, outline: Outline, ends: [Position], count: Int) -> Bool {
+  part is :text(_) or any position in 1..count + 1 {
+    if part is :need(to) {
+      not ends.has(position) and outline.targets(position).has(to)
+    } else {
+      ends.has(position) and members_of(part) == outline.targets(position)
+    }
+  }
+}
+
+// Whether an attribute is among the parts: as an end if the table says so, and otherwise as needs.
+pub spec fn has_attribute(
+  parts: [Part],
+  outline: Outline,
+  ends: [Position],
+  position: Int,
+) -> Bool {
+  if ends.has(position) {
+    any part in parts {
+      is_end(part) and members_of(part) == outline.targets(position)
+    }
+  } else {
+    every to in outline.targets(position) { parts.has(:need(to)) }
+  }
+}
+
 pub spec fn members_of(part: Part) -> [Int] {
   match part {
     :text(_) | :need(_) | :member(none) => []
@@ -113,11 +146,17 @@ pub fn parts_of(
   proved require has_none(text, body.start, outline.span.start, :reference)
     and body.end == outline.span.end
   claim covers(result, text, body)
+  claim every part in result { comes_from(part, outline, ends, outline.attributes.size) }
+  claim every position in 1..outline.attributes.size + 1 {
+    has_attribute(result, outline, ends, position)
+  }
 
   var parts = List<Part>(), done = body.start
   for index, attribute in outline.attributes {
     invariant has_none(text, done, outline.end_of_attributes(index), :reference)
     invariant covers_up_to(parts, text, body.start, done)
+    invariant every part in parts { comes_from(part, outline, ends, outline.attributes.size) }
+    invariant every position in 1..index + 1 { has_attribute(parts, outline, ends, position) }
 
     references = outline.references_in(attribute)
     if ends.has(index + 1) {
@@ -128,6 +167,7 @@ pub fn parts_of(
         :member(numbers.first())
       }
 
+      prove members_of(end) == outline.targets(index + 1)
       proof references_are_counted(text, attribute.span, references)
       proof covers_one_more(parts, text, body.start, done, end, attribute.span)
       parts.push(:text(Span { start: done, end: attribute.span.start }))
@@ -137,7 +177,11 @@ pub fn parts_of(
       for at, reference in references {
         invariant has_none(text, done, end_of(references, at, attribute.span.start), :reference)
         invariant covers_up_to(parts, text, body.start, done)
+        invariant every part in parts { comes_from(part, outline, ends, outline.attributes.size) }
+        invariant every position in 1..index + 1 { has_attribute(parts, outline, ends, position) }
+        invariant every i in 0..at { parts.has(:need(references[i].number)) }
 
+        prove outline.targets(index + 1)[at] == reference.number
         proof covers_one_more(
           parts,
           text,
