@@ -3,7 +3,7 @@
 must only panic explicitly
 
 import ./lift_error { AmbiguousId, DanglingReference, LiftError }
-import ./meaning { names }
+import ./meaning { has_its_parts, includes, is_part_of, names, points_at }
 import ./model { Label, Model }
 
 // A piece is named by its record's number, or by its permanent identifier. That's the string in a
@@ -32,29 +32,105 @@ pub fn numbers_of(model: Model, pieces: [Piece]) -> List<Int> fails LiftError {
 // Adds the parts of each piece that's an assembly, and their parts in turn. This comes before
 // anything is gathered, so an assembly that's only in the extract for one beam's sake adds nothing.
 pub fn with_parts(model: Model, pieces: [Int]) -> List<Int> fails LiftError {
+  claim if succeeds { includes(result, pieces) and has_its_parts(model, result) }
   claim if succeeds {
-    every piece in pieces { result.has(piece) }
+    every number in result { comes_with(model, pieces, number) }
+  }
+
+  claim if fails {
+    any number: Int {
+      comes_with(model, pieces, number) and model.start_of(number) is none
+    }
   }
 
   var chosen = Set.of(pieces), waiting = chosen.keys()
   while waiting.pop() is some(piece) {
     invariant every first in pieces { chosen.has(first) }
-
-    for mention in model.wholes.of(piece) {
-      invariant every first in pieces { chosen.has(first) }
-
-      from = mention.relationship
-      relationship = model.record(from) else panic("a mention comes from a record")
-      for to in relationship.members() {
-        invariant every first in pieces { chosen.has(first) }
-
-        if model.start_of(to) is none { fail :dangling(DanglingReference { from, to }) }
-        if chosen.add(to) { waiting.push(to) }
+    invariant every number in chosen { comes_with(model, pieces, number) }
+    invariant every number in waiting { chosen.has(number) }
+    invariant every whole in chosen {
+      waiting.has(whole) or every part: Int {
+        if is_part_of(model, part, whole) { chosen.has(part) }
       }
     }
+
+    prove every part: Int {
+      if is_part_of(model, part, piece) { comes_with(model, pieces, part) }
+    }
+
+    add_parts(model, piece, edit chosen, edit waiting)
   }
 
   chosen.keys()
+}
+
+// Whether no list can have the pieces, and the parts of all that it has, without this record.
+pub spec fn comes_with(model: Model, pieces: [Int], number: Int) -> Bool {
+  every all: List<Int> {
+    if includes(all, pieces) and has_its_parts(model, all) { all.has(number) }
+  }
+}
+
+// Chooses an assembly's own parts, and queues those that are new.
+fn add_parts(model: Model, whole: Int, edit chosen: Set<Int>, edit waiting: List<Int>)
+    fails LiftError {
+  claim if succeeds {
+    every number: Int {
+      chosen.has(number) == ((old chosen).has(number) or is_part_of(model, number, whole))
+    }
+  }
+
+  claim every number: Int {
+    waiting.has(number)
+      == ((old waiting).has(number) or (chosen.has(number) and not (old chosen).has(number)))
+  }
+
+  claim if fails {
+    any part: Int {
+      is_part_of(model, part, whole) and model.start_of(part) is none
+    }
+  }
+
+  mentions = model.wholes.of(whole)
+  proof model.is_indexed()
+  for index, mention in mentions {
+    invariant every number in old chosen { chosen.has(number) }
+    invariant every number in chosen {
+      (old chosen).has(number) or is_part_of(model, number, whole)
+    }
+
+    invariant every number: Int {
+      waiting.has(number)
+        == ((old waiting).has(number) or (chosen.has(number) and not (old chosen).has(number)))
+    }
+
+    invariant every i in 0..index {
+      every part: Int {
+        if points_at(model, mentions[i].relationship, :member, part) { chosen.has(part) }
+      }
+    }
+
+    from = mention.relationship
+    relationship = model.record(from) else panic("a mention comes from a record")
+    parts = relationship.members()
+    prove points_at(model, from, :whole, whole)
+    prove every part: Int { parts.has(part) == points_at(model, from, :member, part) }
+    spec before = chosen
+    for at, to in parts {
+      invariant every number: Int {
+        chosen.has(number) == (before.has(number) or parts[..at].has(number))
+      }
+
+      invariant every number: Int {
+        waiting.has(number)
+          == ((old waiting).has(number) or (chosen.has(number) and not (old chosen).has(number)))
+      }
+
+      prove is_part_of(model, to, whole)
+      if model.start_of(to) is none { fail :dangling(DanglingReference { from, to }) }
+      if chosen.add(to) { waiting.push(to) }
+    }
+  }
 }
 
 // Finds all of a lift's identifiers in one pass over the model's.

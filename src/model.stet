@@ -213,13 +213,23 @@ pub spec fn Model.targets(self, number: Int, position: Int) -> [Int] {
 
 spec fn Model.outline(self, number: Int) -> Outline? { outline_at(@text, try @start_of(number)) }
 
-// The index has a mention just if a relationship makes it.
-pub proof fn Model.is_indexed(self, mention: Mention) {
-  spec is_target = @targets(mention.relationship, mention.position).has(mention.target)
-  claim @members.all().has(mention)
-    == (is_target and @positions(mention.relationship, :member).has(mention.position))
-  claim @wholes.all().has(mention)
-    == (is_target and @positions(mention.relationship, :whole).has(mention.position))
+// The indexes have a mention just if a relationship makes it.
+pub proof fn Model.is_indexed(self) {
+  claim @are_all_mentions(@members.all(), :member) and @are_all_mentions(@wholes.all(), :whole)
+}
+
+pub spec fn Model.are_all_mentions(self, mentions: [Mention], role: Role) -> Bool {
+  (every mention in mentions {
+    @positions(mention.relationship, role).has(mention.position)
+      and @targets(mention.relationship, mention.position).has(mention.target)
+  })
+    and every relationship: Int {
+      every position in @positions(relationship, role) {
+        every target in @targets(relationship, position) {
+          mentions.has(Mention { target, relationship, position })
+        }
+      }
+    }
 }
 
 // Whether a record's number and parts account for its text, from its # to its semicolon.
