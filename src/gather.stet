@@ -3,8 +3,13 @@
 must only panic explicitly
 
 import ./lift_error { DanglingReference, LiftError }
+import ./meaning { is_closed, points_into }
+import ./mentions { Mention }
 import ./model { Model }
-import ./record { Record, has_needs_of, has_no_repeats, has_number, is_end, is_self_contained }
+import ./record {
+  Record, has_needs_of, has_no_repeats, has_number, is_end, is_self_contained, members_of,
+  numbers_in,
+}
 import ./rules { Position }
 
 // Returns the pieces, all that they depend on, and the relationships that point at any of those,
@@ -20,6 +25,7 @@ pub fn gather(model: Model, pieces: [Int]) -> List<Record> fails LiftError {
   }
 
   claim if succeeds { all_belong(result, pieces) }
+  claim if succeeds { is_closed(model, numbers_in(result)) }
 
   // The harm: a beam that wasn't chosen never comes just because a relationship lists it.
   claim if succeeds {
@@ -34,7 +40,9 @@ pub fn gather(model: Model, pieces: [Int]) -> List<Record> fails LiftError {
   for at, piece in pieces {
     invariant every i in 0..at { kept.numbers.has(pieces[i]) }
     invariant every record in kept.records { pieces.has(record.number) }
-    invariant every record in kept.records { model.record(record.number) == record }
+    invariant every record in kept.records {
+      model.record(record.number) == record and model.follows_table(record)
+    }
 
     if not kept.has(piece) {
       kept.add(model.record(piece) else fail :unknown_record(piece))
@@ -51,10 +59,26 @@ pub fn gather(model: Model, pieces: [Int]) -> List<Record> fails LiftError {
     // Records are only added at the end, so the earlier ones keep their reasons.
     invariant all_belong(kept.records, pieces)
 
+    invariant every record in kept.records {
+      model.record(record.number) == record and model.follows_table(record)
+    }
+
+    invariant are_reached(model, reached_ends, kept.records)
+    invariant every i in 0..done {
+      is_seen(model, kept.records[i].number, reached_ends, kept.records)
+    }
+
     record = copy kept.records[done]
     kept.add_needs(model, record)
     kept.add_relationships(model, record.number, edit reached_ends)
     done += 1
+  }
+
+  proof model.is_indexed()
+  prove every relationship: Int {
+    if points_into(model, relationship, numbers_in(kept.records)) {
+      has_number(kept.records, relationship)
+    }
   }
 
   kept.records
@@ -68,11 +92,12 @@ spec fn all_belong(records: [Record], pieces: [Int]) -> Bool {
 }
 
 spec fn is_called_for(record: Record, earlier: [Record]) -> Bool {
-  (any other in earlier { other.parts.has(:need(record.number)) }) or points_into(record, earlier)
+  (any other in earlier { other.parts.has(:need(record.number)) })
+    or has_each_end_in(record, earlier)
 }
 
 // Whether it's a relationship that has a member among the records at each of its ends.
-spec fn points_into(relationship: Record, records: [Record]) -> Bool {
+spec fn has_each_end_in(relationship: Record, records: [Record]) -> Bool {
   (any part in relationship.parts { is_end(part) }) and every part in relationship.parts {
     match part {
       :text(_) | :need(_) => true
@@ -86,8 +111,52 @@ spec fn points_into(relationship: Record, records: [Record]) -> Bool {
 spec fn extends(after: [Record], before: [Record], model: Model) -> Bool {
   after.size >= before.size
     and (every i in 0..before.size { after[i] == before[i] })
-    and (every i in before.size..after.size { model.record(after[i].number) == after[i] })
+    and (every i in before.size..after.size {
+      model.record(after[i].number) == after[i] and model.follows_table(after[i])
+    })
     and (every i in before.size..after.size { is_called_for(after[i], after[..i]) })
+}
+
+// Each of these ends has a member among the records, and a relationship is among the records once
+// all of its ends are here.
+spec fn are_reached(model: Model, ends: Set<(Int, Position)>, records: [Record]) -> Bool {
+  (every end in ends {
+    any target in model.targets(end.0, end.1) { has_number(records, target) }
+  })
+    and every relationship: Int {
+      has_number(records, relationship) or not has_all_ends(model, relationship, ends)
+    }
+}
+
+spec fn has_all_ends(model: Model, relationship: Int, ends: Set<(Int, Position)>) -> Bool {
+  positions = model.positions(relationship, :member)
+  positions.size > 0 and every position in positions { ends.has((relationship, position)) }
+}
+
+// Each relationship that points at the target is among the records, or else that end is noted.
+spec fn is_seen(model: Model, target: Int, ends: Set<(Int, Position)>, records: [Record]) -> Bool {
+  every mention in model.members.all() {
+    if mention.target == target { is_noted(mention, ends, records) }
+  }
+}
+
+spec fn is_noted(mention: Mention, ends: Set<(Int, Position)>, records: [Record]) -> Bool {
+  has_number(records, mention.relationship) or ends.has((mention.relationship, mention.position))
+}
+
+// A record's parts say the same as the table does about whether it points into some records.
+proof fn ends_agree(model: Model, relationship: Record, records: [Record]) {
+  require model.follows_table(relationship)
+  claim has_each_end_in(relationship, records)
+    == points_into(model, relationship.number, numbers_in(records))
+
+  prove every part in relationship.parts {
+    (any target in members_of(part) { has_number(records, target) }) == match part {
+      :text(_) | :need(_) => false
+      :member(member) => member is some(number) and has_number(records, number)
+      :members(numbers) => any number in numbers { has_number(records, number) }
+    }
+  }
 }
 
 type Kept { records: List<Record> = [], numbers: Set<Int> = Set() }
@@ -129,20 +198,38 @@ fn Kept.add_relationships(
   target: Int,
   edit reached_ends: Set<(Int, Position)>,
 ) {
+  proved require has_number(@records, target) and are_reached(model, reached_ends, @records)
   claim extends(@records, old @records, model)
+  claim every end in old reached_ends { reached_ends.has(end) }
+  claim are_reached(model, reached_ends, @records)
+  claim is_seen(model, target, reached_ends, @records)
 
-  for mention in model.members.of(target) {
+  proof model.is_indexed()
+  mentions = model.members.of(target)
+  for at, mention in mentions {
+    invariant extends(@records, old @records, model)
+    invariant every end in old reached_ends { reached_ends.has(end) }
+    invariant are_reached(model, reached_ends, @records)
+    invariant every i in 0..at { is_noted(mentions[i], reached_ends, @records) }
+
+    prove model.targets(mention.relationship, mention.position).has(target)
+      and has_number(@records, target)
     if @has(mention.relationship) { continue }
     if not reached_ends.add((mention.relationship, mention.position)) { continue }
 
     relationship = model.record(mention.relationship) else panic("a mention comes from a record")
+    proof ends_agree(model, relationship, @records)
+    prove if has_all_ends(model, mention.relationship, reached_ends) {
+      points_into(model, mention.relationship, numbers_in(@records))
+    }
+
     if @reaches_every_end(relationship) { @add(relationship) }
   }
 }
 
 // A joint between two beams has two ends, and so it's left out unless the lift has both.
 fn Kept.reaches_every_end(self, relationship: Record) -> Bool {
-  claim result == points_into(relationship, @records)
+  claim result == has_each_end_in(relationship, @records)
 
   has_ends = relationship.parts.any(part => part is :member(_) | :members(_))
   has_ends and relationship.parts.all(part => match part {

@@ -38,3 +38,23 @@ pub spec fn is_part_of(model: Model, part: Int, whole: Int) -> Bool {
     points_at(model, relationship, :whole, whole) and points_at(model, relationship, :member, part)
   }
 }
+
+// Whether these records have all that they depend on, and each relationship that points into them.
+pub spec fn is_closed(model: Model, numbers: [Int]) -> Bool {
+  (every from in numbers {
+    every to: Int {
+      if model.depends_on(from, to) { numbers.has(to) }
+    }
+  })
+    and every relationship: Int {
+      if points_into(model, relationship, numbers) { numbers.has(relationship) }
+    }
+}
+
+// Whether it's a relationship that has one of these records at each of its ends.
+pub spec fn points_into(model: Model, relationship: Int, numbers: [Int]) -> Bool {
+  ends = model.positions(relationship, :member)
+  ends.size > 0 and every end in ends {
+    any target in model.targets(relationship, end) { numbers.has(target) }
+  }
+}

@@ -20,6 +20,12 @@ pub spec fn has_number(records: [Record], number: Int) -> Bool {
   any record in records { record.number == number }
 }
 
+pub spec fn numbers_in(records: [Record]) -> [Int] {
+  claim every number: Int { result.has(number) == has_number(records, number) }
+
+  records.map(record => record.number)
+}
+
 pub spec fn has_no_repeats(records: [Record]) -> Bool {
   every i in 0..records.size {
     every j in 0..i { records[i].number != records[j].number }
