@@ -3,10 +3,10 @@
 // A panic would take the viewer's model with it.
 must only panic explicitly
 
-import ./src/choose { Piece, numbers_of, with_parts }
-import ./src/gather { gather }
+import ./src/choose { Piece }
+import ./src/lift { records_of }
 import ./src/lift_error { LiftError }
-import ./src/meaning { names }
+import ./src/meaning { has_pieces, is_closed, is_impossible, is_in_lift }
 import ./src/model { Model, ModelError }
 import ./src/renumber { renumber }
 import ./src/rules { Table, TableError }
@@ -24,14 +24,18 @@ export fn parse_model(text: [u8], rules: Table) -> Model fails ModelError { Mode
 
 // Writes the extract for a lift.
 export fn extract(model: Model, pieces: [Piece]) -> Extract fails LiftError {
+  claim fails == is_impossible(model, pieces)
   claim if succeeds {
-    every piece in pieces {
-      any number in result.sources { names(model, piece, number) }
+    has_pieces(model, pieces, result.sources) and is_closed(model, result.sources)
+  }
+
+  claim if succeeds {
+    every number: Int {
+      result.sources.has(number) == is_in_lift(model, pieces, number)
     }
   }
 
-  var records = gather(model, with_parts(model, numbers_of(model, pieces)))
-  records.sort_by_int(record => record.start)
+  records = records_of(model, pieces)
   Extract {
     text: write_file(model, renumber(records)),
     sources: records.map(record => record.number),

@@ -3,7 +3,7 @@
 must only panic explicitly
 
 import ./lift_error { DanglingReference, LiftError }
-import ./meaning { is_closed, points_into }
+import ./meaning { includes, is_closed, points_into }
 import ./mentions { Mention }
 import ./model { Model }
 import ./record {
@@ -26,6 +26,15 @@ pub fn gather(model: Model, pieces: [Int]) -> List<Record> fails LiftError {
 
   claim if succeeds { all_belong(result, pieces) }
   claim if succeeds { is_closed(model, numbers_in(result)) }
+  claim if succeeds {
+    every record in result { is_needed(model, pieces, record.number) }
+  }
+
+  claim if fails {
+    any number: Int {
+      is_needed(model, pieces, number) and model.start_of(number) is none
+    }
+  }
 
   // The harm: a beam that wasn't chosen never comes just because a relationship lists it.
   claim if succeeds {
@@ -44,6 +53,7 @@ pub fn gather(model: Model, pieces: [Int]) -> List<Record> fails LiftError {
       model.record(record.number) == record and model.follows_table(record)
     }
 
+    prove is_needed(model, pieces, piece)
     if not kept.has(piece) {
       kept.add(model.record(piece) else fail :unknown_record(piece))
     }
@@ -69,11 +79,17 @@ pub fn gather(model: Model, pieces: [Int]) -> List<Record> fails LiftError {
     }
 
     record = copy kept.records[done]
+    proof are_all_needed(model, pieces, kept.records)
+    prove every to: Int {
+      if model.depends_on(record.number, to) { is_needed(model, pieces, to) }
+    }
+
     kept.add_needs(model, record)
     kept.add_relationships(model, record.number, edit reached_ends)
     done += 1
   }
 
+  proof are_all_needed(model, pieces, kept.records)
   proof model.is_indexed()
   prove every relationship: Int {
     if points_into(model, relationship, numbers_in(kept.records)) {
@@ -82,6 +98,30 @@ pub fn gather(model: Model, pieces: [Int]) -> List<Record> fails LiftError {
   }
 
   kept.records
+}
+
+// Whether no list that has the pieces can be closed without this record.
+pub spec fn is_needed(model: Model, pieces: [Int], number: Int) -> Bool {
+  every all: List<Int> {
+    if includes(all, pieces) and is_closed(model, all) { all.has(number) }
+  }
+}
+
+proof fn are_all_needed(model: Model, pieces: [Int], records: [Record]) {
+  require all_belong(records, pieces) and every record in records { model.follows_table(record) }
+  claim every record in records { is_needed(model, pieces, record.number) }
+
+  if records.last() is some(last) {
+    earlier = records[..records.size - 1]
+    are_all_needed(model, pieces, earlier)
+    ends_agree(model, last, earlier)
+    prove every all: List<Int> {
+      if includes(all, pieces) and is_closed(model, all) { all.has(last.number) }
+    } by {
+      prove includes(all, numbers_in(earlier))
+      prove if has_each_end_in(last, earlier) { points_into(model, last.number, all) }
+    }
+  }
 }
 
 // Each record is a piece, or is called for by those before it. So none can justify itself.
@@ -177,6 +217,9 @@ fn Kept.add_needs(edit self, model: Model, record: Record) fails LiftError {
   proved require @records.has(record)
   claim extends(@records, old @records, model)
   claim if succeeds { has_needs_of(@records, record) }
+  claim if fails {
+    any to: Int { record.parts.has(:need(to)) and model.start_of(to) is none }
+  }
 
   for at, part in record.parts {
     invariant extends(@records, old @records, model)

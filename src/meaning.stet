@@ -4,6 +4,43 @@
 import ./choose { Piece }
 import ./model { Model, Role }
 
+// A record is in a lift just if there's no way to leave it out, and still have what was chosen, all
+// that the lift depends on, and each relationship that points into it.
+pub spec fn is_in_lift(model: Model, pieces: [Piece], number: Int) -> Bool {
+  every lift: List<Int> {
+    if has_all_chosen(model, pieces, lift) and is_closed(model, lift) { lift.has(number) }
+  }
+}
+
+pub spec fn has_all_chosen(model: Model, pieces: [Piece], numbers: [Int]) -> Bool {
+  every number: Int {
+    if is_chosen(model, pieces, number) { numbers.has(number) }
+  }
+}
+
+// In the same way, what's chosen is the pieces, their parts, the parts of those, and no more.
+pub spec fn is_chosen(model: Model, pieces: [Piece], number: Int) -> Bool {
+  every chosen: List<Int> {
+    if has_pieces(model, pieces, chosen) and has_its_parts(model, chosen) { chosen.has(number) }
+  }
+}
+
+pub spec fn has_pieces(model: Model, pieces: [Piece], numbers: [Int]) -> Bool {
+  every piece in pieces {
+    any number in numbers { names(model, piece, number) }
+  }
+}
+
+// A lift can't be made if a name fits no record or several, or the model lacks one of its records.
+pub spec fn is_impossible(model: Model, pieces: [Piece]) -> Bool {
+  (any piece in pieces {
+    every number: Int { not names(model, piece, number) }
+  })
+    or any number: Int {
+      is_in_lift(model, pieces, number) and model.start_of(number) is none
+    }
+}
+
 // An identifier only names a record if no other record has it.
 pub spec fn names(model: Model, piece: Piece, number: Int) -> Bool {
   match piece {
@@ -49,6 +86,11 @@ pub spec fn is_closed(model: Model, numbers: [Int]) -> Bool {
     and every relationship: Int {
       if points_into(model, relationship, numbers) { numbers.has(relationship) }
     }
+}
+
+pub proof fn order_is_ignored(model: Model, before: [Int], after: [Int]) {
+  require is_closed(model, before) and includes(before, after) and includes(after, before)
+  claim is_closed(model, after)
 }
 
 // Whether it's a relationship that has one of these records at each of its ends.
