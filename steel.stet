@@ -4,11 +4,12 @@
 must only panic explicitly
 
 import ./src/choose { Piece }
+import ./src/layout { section_of, text_of }
 import ./src/lift { records_of }
 import ./src/lift_error { LiftError }
 import ./src/meaning { has_pieces, is_closed, is_impossible, is_in_lift }
 import ./src/model { Model, ModelError }
-import ./src/renumber { renumber }
+import ./src/renumber { prints_as_promised, renumber }
 import ./src/rules { Table, TableError }
 import ./src/writer { write_file }
 
@@ -35,11 +36,21 @@ export fn extract(model: Model, pieces: [Piece]) -> Extract fails LiftError {
     }
   }
 
-  records = records_of(model, pieces)
-  Extract {
-    text: write_file(model, renumber(records)),
-    sources: records.map(record => record.number),
+  claim if succeeds { result.text == text_of(model, result.sources) }
+  claim if succeeds { result.sources.all_distinct(number => number) }
+  claim if succeeds {
+    every number in result.sources {
+      section_of(model, number) < model.sections.size
+        and model.record(number) is some(record)
+        and model.is_all_of(record)
+        and model.follows_table(record)
+    }
   }
+
+  records = records_of(model, pieces)
+  renumbered = renumber(records)
+  proof prints_as_promised(model, records, renumbered)
+  Extract { text: write_file(model, renumbered), sources: records.map(record => record.number) }
 }
 
 // Says what's wrong with a table, for a person to read.

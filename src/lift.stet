@@ -27,7 +27,12 @@ pub fn records_of(model: Model, pieces: [Piece]) -> List<Record> fails LiftError
 
   claim if succeeds { is_self_contained(result) and has_no_repeats(result) }
   claim if succeeds {
-    every record in result { model.record(record.number) == record }
+    every record in result {
+      model.record(record.number) == record
+        and model.start_of(record.number) == record.start
+        and model.is_all_of(record)
+        and model.follows_table(record)
+    }
   }
 
   claim if succeeds { result.sorted((a, b) => a.start < b.start) }

@@ -177,6 +177,7 @@ pub fn Model.record_count(self) -> Size { @places.size }
 // Returns where the record with this number starts.
 pub fn Model.start_of(self, number: Int) -> Size? {
   claim every start: Size { (result == start) == @places.has(Place { number, start }) }
+  claim if result is some(start) { is_in(@sections, start) }
 
   place = try @places.get(@places.partition_point(place => place.number < number))
   if place.number == number { place.start } else { none }
@@ -270,7 +271,10 @@ pub spec fn Model.follows_table(self, record: Record) -> Bool {
 
 pub fn Model.record(self, number: Int) -> Record? {
   claim (result is not none) == (@start_of(number) is not none)
-  claim if result is some(record) { record.number == number }
+  claim if result is some(record) {
+    record.number == number and @start_of(number) == record.start
+  }
+
   claim if result is some(record) { @is_all_of(record) and @follows_table(record) }
 
   start = try @start_of(number)
