@@ -21,7 +21,11 @@ export fn parse_table(text: [u8]) -> Table fails TableError { Table.new(text) }
 
 // Parses a model, and indexes the relationships that the table names. It keeps a copy of both, so
 // the caller's can be freed.
-export fn parse_model(text: [u8], rules: Table) -> Model fails ModelError { Model.new(text, rules) }
+export fn parse_model(text: [u8], rules: Table) -> Model fails ModelError {
+  claim if succeeds { result.is_of(text, rules) and result.has_plain_headings() }
+
+  Model.new(text, rules)
+}
 
 // Writes the extract for a lift.
 export fn extract(model: Model, pieces: [Piece]) -> Extract fails LiftError {

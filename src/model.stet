@@ -49,6 +49,7 @@ pub type Model {
   claim @places.strictly_sorted((a, b) => a.number < b.number)
   claim every place in @places { is_record_at(@text, @rules, place) }
   claim every place in @places { is_in(@sections, place.start) }
+  claim are_plain(@text, @header, @sections)
   claim are_labels_of(@text, @places, @labels)
   claim @labels.all_distinct(label => label.number)
   claim are_mentions_of(@text, @rules, @places, :member, @members.all())
@@ -132,6 +133,7 @@ spec fn label_at(text: [u8], start: Size) -> Span? { (try outline_at(text, start
 
 spec fn Survey.is_of(self, text: [u8], rules: Table) -> Bool {
   (every place in @places { is_record_at(text, rules, place) })
+    and are_plain(text, @header, @sections)
     and are_labels_of(text, @places, @labels)
     and are_mentions_of(text, rules, @places, :member, @members)
     and are_mentions_of(text, rules, @places, :whole, @wholes)
@@ -147,6 +149,8 @@ spec fn Survey.is_in_sections(self) -> Bool {
 // A reference to a record that isn't there is let through. Real models have them, and they do no
 // harm until a lift needs that record.
 pub fn Model.new(text: [u8], rules: Table) -> Model fails ModelError {
+  claim if succeeds { result.is_of(text, rules) }
+
   var survey = read_file(text, rules) catch SyntaxError(error) { fail :syntax(error) }
   survey.places.sort_by_int(place => place.number)
   for i in 1..survey.places.size {
@@ -169,6 +173,19 @@ pub fn Model.new(text: [u8], rules: Table) -> Model fails ModelError {
     wholes: Mentions.new(take survey.wholes),
     rules,
     places: take survey.places,
+  }
+}
+
+pub spec fn Model.is_of(self, text: [u8], rules: Table) -> Bool {
+  @text == text and identical(@rules, rules)
+}
+
+// An extract copies the header and the sections' headings, which have no reference to renumber.
+pub spec fn Model.has_plain_headings(self) -> Bool { are_plain(@text, @header, @sections) }
+
+spec fn are_plain(text: [u8], header: Span, sections: [Section]) -> Bool {
+  has_none(text, header.start, header.end, :reference) and every section in sections {
+    has_none(text, section.heading.start, section.heading.end, :reference)
   }
 }
 
@@ -320,10 +337,16 @@ fn read_file(text: [u8], rules: Table) -> Survey {
   var reader = Reader.new(text, if text.starts_with(byte_order_mark) { 3 } else { 0 })
   var outline = Outline.new()
 
+  proof reader.blanks_hold_nothing()
   start = reader.token.start
   reader.consume_statement("ISO-10303-21")
   reader.consume_statement("HEADER")
-  while not reader.is_at("ENDSEC") { read_heading(edit reader, edit outline) }
+  while not reader.is_at("ENDSEC") {
+    invariant has_none(text, start, reader.position, :reference)
+
+    read_heading(edit reader, edit outline)
+  }
+
   reader.consume_statement("ENDSEC")
 
   var survey = Survey { header: Span { start, end: reader.position } }
@@ -346,6 +369,7 @@ fn Survey.read_section(edit self, edit reader: Reader, edit outline: Outline, ru
   claim reader.text == old reader.text
   claim if succeeds { @is_of(reader.text, rules) and @is_in_sections() }
 
+  proof reader.blanks_hold_nothing()
   start = reader.token.start
   if reader.is_at("DATA") and reader.peek().kind is :open {
     read_heading(edit reader, edit outline)
@@ -404,6 +428,12 @@ fn rule_of(outline: Outline, text: [u8], rules: Table) -> read Rule? {
 
 // An extract copies headings as they are, so a reference in one would be left dangling.
 fn read_heading(edit reader: Reader, edit outline: Outline) {
+  claim if succeeds {
+    has_none(reader.text, old reader.position, reader.position, :reference)
+  }
+
+  claim if succeeds { reader.position >= old reader.token.end }
+
   before = reader
   outline.fill(edit reader)
   if not outline.references.is_empty() { fail before.error("a heading without references") }

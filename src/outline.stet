@@ -136,6 +136,11 @@ pub fn Outline.label(self) -> Span? {
 pub fn Outline.fill(edit self, edit reader: Reader) {
   // Nothing is left over from the record before.
   claim if succeeds { @is_read_from(old reader) }
+  claim if succeeds { reader.position >= old reader.token.end }
+  claim if succeeds and @references.is_empty() {
+    has_none(reader.text, old reader.position, reader.position, :reference)
+  }
+
   claim reader.position >= old reader.position
 
   @entity = none
@@ -143,12 +148,20 @@ pub fn Outline.fill(edit self, edit reader: Reader) {
   @references.clear()
   @span = Span { start: 0, end: 0 }
   @read_record(edit reader)
+  prove every count in 0..@attributes.size + 1 {
+    if @references.is_empty() {
+      has_none(reader.text, @span.start, @end_of_attributes(count), :reference)
+    }
+  }
 }
 
 fn Outline.read_record(edit self, edit reader: Reader) {
   proved require @attributes.is_empty() and @references.is_empty()
   claim reader.position >= old reader.position
   claim if succeeds { @is_of(reader.text) and @span.start == old reader.position }
+  claim if succeeds {
+    @span.end == reader.position and reader.position >= old reader.token.end
+  }
 
   @span.start = reader.position
   if reader.accept(:open) {
