@@ -7,7 +7,7 @@ import ./src/choose { Piece }
 import ./src/layout { section_of, text_of }
 import ./src/lift { records_of }
 import ./src/lift_error { LiftError }
-import ./src/meaning { has_pieces, is_closed, is_impossible, is_in_lift }
+import ./src/meaning { has_a_reason, has_pieces, is_closed, is_impossible, is_in_lift }
 import ./src/model { Model, ModelError }
 import ./src/renumber { prints_as_promised, renumber }
 import ./src/rules { Table, TableError }
@@ -38,6 +38,11 @@ export fn extract(model: Model, pieces: [Piece]) -> Extract fails LiftError {
     every number: Int {
       result.sources.has(number) == is_in_lift(model, pieces, number)
     }
+  }
+
+  // The harm: a beam never comes just because a relationship lists it.
+  claim if succeeds {
+    every number in result.sources { has_a_reason(model, pieces, result.sources, number) }
   }
 
   claim if succeeds { result.text == text_of(model, result.sources) }

@@ -37,6 +37,12 @@ pub fn with_parts(model: Model, pieces: [Int]) -> List<Int> fails LiftError {
     every number in result { comes_with(model, pieces, number) }
   }
 
+  claim if succeeds {
+    every number in result {
+      pieces.has(number) or any whole in result { is_part_of(model, number, whole) }
+    }
+  }
+
   claim if fails {
     any number: Int {
       comes_with(model, pieces, number) and model.start_of(number) is none
@@ -47,6 +53,10 @@ pub fn with_parts(model: Model, pieces: [Int]) -> List<Int> fails LiftError {
   while waiting.pop() is some(piece) {
     invariant every first in pieces { chosen.has(first) }
     invariant every number in chosen { comes_with(model, pieces, number) }
+    invariant every number in chosen {
+      pieces.has(number) or any whole in chosen { is_part_of(model, number, whole) }
+    }
+
     invariant every number in waiting { chosen.has(number) }
     invariant every whole in chosen {
       waiting.has(whole) or every part: Int {

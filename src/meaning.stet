@@ -41,6 +41,17 @@ pub spec fn is_impossible(model: Model, pieces: [Piece]) -> Bool {
     }
 }
 
+// A record was named, or is a part of a chosen assembly, or is a relationship, or something in the
+// lift depends on it. This is stated apart from `is_in_lift`, to catch a mistake in that.
+pub spec fn has_a_reason(model: Model, pieces: [Piece], lift: [Int], number: Int) -> Bool {
+  (any piece in pieces { names(model, piece, number) })
+    or (any whole in lift {
+      is_chosen(model, pieces, whole) and is_part_of(model, number, whole)
+    })
+    or model.positions(number, :member).size > 0
+    or any other in lift { model.depends_on(other, number) }
+}
+
 // An identifier only names a record if no other record has it.
 pub spec fn names(model: Model, piece: Piece, number: Int) -> Bool {
   match piece {
@@ -86,11 +97,6 @@ pub spec fn is_closed(model: Model, numbers: [Int]) -> Bool {
     and every relationship: Int {
       if points_into(model, relationship, numbers) { numbers.has(relationship) }
     }
-}
-
-pub proof fn order_is_ignored(model: Model, before: [Int], after: [Int]) {
-  require is_closed(model, before) and includes(before, after) and includes(after, before)
-  claim is_closed(model, after)
 }
 
 // Whether it's a relationship that has one of these records at each of its ends.
