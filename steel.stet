@@ -17,11 +17,16 @@ import ./src/writer { write_file }
 pub data Extract { text: List<u8>, sources: List<Int> }
 
 // Parses a table of relationships.
-export fn parse_table(text: [u8]) -> Table fails TableError { Table.new(text) }
+export fn parse_table(text: [u8]) -> Table fails TableError {
+  claim terminates
+
+  Table.new(text)
+}
 
 // Parses a model, and indexes the relationships that the table names. It keeps a copy of both, so
 // the caller's can be freed.
 export fn parse_model(text: [u8], rules: Table) -> Model fails ModelError {
+  claim terminates
   claim if succeeds { result.is_of(text, rules) and result.has_plain_headings() }
 
   Model.new(text, rules)
@@ -29,6 +34,7 @@ export fn parse_model(text: [u8], rules: Table) -> Model fails ModelError {
 
 // Writes the extract for a lift.
 export fn extract(model: Model, pieces: [Piece]) -> Extract fails LiftError {
+  claim terminates
   claim fails == is_impossible(model, pieces)
   claim if succeeds {
     has_pieces(model, pieces, result.sources) and is_closed(model, result.sources)

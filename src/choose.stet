@@ -51,6 +51,7 @@ pub fn with_parts(model: Model, pieces: [Int]) -> List<Int> fails LiftError {
 
   var chosen = Set.of(pieces), waiting = chosen.keys()
   while waiting.pop() is some(piece) {
+    decreases model.count_outside(chosen) + waiting.size
     invariant every first in pieces { chosen.has(first) }
     invariant every number in chosen { comes_with(model, pieces, number) }
     invariant every number in chosen {
@@ -101,9 +102,14 @@ fn add_parts(model: Model, whole: Int, edit chosen: Set<Int>, edit waiting: List
     }
   }
 
+  claim model.count_outside(chosen) + waiting.size
+    <= model.count_outside(old chosen) + old waiting.size
+
   mentions = model.wholes.of(whole)
   proof model.is_indexed()
   for index, mention in mentions {
+    invariant model.count_outside(chosen) + waiting.size
+      <= model.count_outside(old chosen) + old waiting.size
     invariant every number in old chosen { chosen.has(number) }
     invariant every number in chosen {
       (old chosen).has(number) or is_part_of(model, number, whole)
@@ -127,6 +133,8 @@ fn add_parts(model: Model, whole: Int, edit chosen: Set<Int>, edit waiting: List
     prove every part: Int { parts.has(part) == points_at(model, from, :member, part) }
     spec before = chosen
     for at, to in parts {
+      invariant model.count_outside(chosen) + waiting.size
+        <= model.count_outside(old chosen) + old waiting.size
       invariant every number: Int {
         chosen.has(number) == (before.has(number) or parts[..at].has(number))
       }
@@ -138,7 +146,11 @@ fn add_parts(model: Model, whole: Int, edit chosen: Set<Int>, edit waiting: List
 
       prove is_part_of(model, to, whole)
       if model.start_of(to) is none { fail :dangling(DanglingReference { from, to }) }
-      if chosen.add(to) { waiting.push(to) }
+      spec without = chosen
+      if chosen.add(to) {
+        proof model.one_fewer_outside(without, chosen, to)
+        waiting.push(to)
+      }
     }
   }
 }

@@ -61,6 +61,7 @@ pub fn gather(model: Model, pieces: [Int]) -> List<Record> fails LiftError {
 
   var done = 0, reached_ends = Set<(Int, Position)>()
   while done < kept.records.size {
+    decreases model.record_count() - done
     invariant 0 <= done <= kept.records.size
 
     // The list is its own queue. The records before `done` have all that they need.
@@ -84,6 +85,7 @@ pub fn gather(model: Model, pieces: [Int]) -> List<Record> fails LiftError {
       if model.depends_on(record.number, to) { is_needed(model, pieces, to) }
     }
 
+    proof model.has_room_for(kept.records)
     kept.add_needs(model, record)
     kept.add_relationships(model, record.number, edit reached_ends)
     done += 1

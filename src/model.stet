@@ -6,7 +6,7 @@ must only panic explicitly
 import ./mentions { Mention, Mentions, add_mentions, is_made_by, misfit }
 import ./outline { Outline }
 import ./reader { Reader, Span, SyntaxError, is_reference, line_at }
-import ./record { Record, covers, is_end, members_of, parts_of }
+import ./record { Record, covers, has_no_repeats, is_end, members_of, parts_of }
 import ./rules { Position, Rule, Table }
 import ./tokens { has_none }
 
@@ -191,6 +191,27 @@ spec fn are_plain(text: [u8], header: Span, sections: [Section]) -> Bool {
 
 pub fn Model.record_count(self) -> Size { @places.size }
 
+// How many of the model's records aren't among these, which shows that a search ends.
+pub spec fn Model.count_outside(self, numbers: Set<Int>) -> Int {
+  claim result >= 0
+
+  @places.count(place => not numbers.has(place.number))
+}
+
+pub proof fn Model.has_room_for(self, records: [Record]) {
+  require has_no_repeats(records)
+    and every record in records { @start_of(record.number) is not none }
+  claim records.size <= @record_count()
+
+  pigeonhole(records, record => record.number, @places.map(place => place.number))
+}
+
+pub proof fn Model.one_fewer_outside(self, before: Set<Int>, after: Set<Int>, number: Int) {
+  require @start_of(number) is not none and not before.has(number)
+  require every other: Int { after.has(other) == (before.has(other) or other == number) }
+  claim @count_outside(after) < @count_outside(before)
+}
+
 // Returns where the record with this number starts.
 pub fn Model.start_of(self, number: Int) -> Size? {
   claim every start: Size { (result == start) == @places.has(Place { number, start }) }
@@ -342,6 +363,7 @@ fn read_file(text: [u8], rules: Table) -> Survey {
   reader.consume_statement("ISO-10303-21")
   reader.consume_statement("HEADER")
   while not reader.is_at("ENDSEC") {
+    decreases text.size - reader.position
     invariant has_none(text, start, reader.position, :reference)
 
     read_heading(edit reader, edit outline)
@@ -351,6 +373,7 @@ fn read_file(text: [u8], rules: Table) -> Survey {
 
   var survey = Survey { header: Span { start, end: reader.position } }
   loop {
+    decreases text.size - reader.position
     invariant reader.text == text
     invariant survey.is_of(text, rules) and survey.is_in_sections()
 
@@ -367,6 +390,7 @@ fn read_file(text: [u8], rules: Table) -> Survey {
 fn Survey.read_section(edit self, edit reader: Reader, edit outline: Outline, rules: Table) {
   proved require @is_of(reader.text, rules) and @is_in_sections()
   claim reader.text == old reader.text
+  claim if succeeds { reader.position > old reader.position }
   claim if succeeds { @is_of(reader.text, rules) and @is_in_sections() }
 
   proof reader.blanks_hold_nothing()
@@ -379,7 +403,8 @@ fn Survey.read_section(edit self, edit reader: Reader, edit outline: Outline, ru
 
   heading = Span { start, end: reader.position }
   while not reader.is_at("ENDSEC") {
-    invariant reader.text == old reader.text
+    decreases reader.text.size - reader.position
+    invariant reader.text == old reader.text and reader.position > old reader.position
     invariant @is_of(reader.text, rules)
     invariant every place in @places {
       place.start < reader.position or is_in(@sections, place.start)
@@ -432,7 +457,7 @@ fn read_heading(edit reader: Reader, edit outline: Outline) {
     has_none(reader.text, old reader.position, reader.position, :reference)
   }
 
-  claim if succeeds { reader.position >= old reader.token.end }
+  claim if succeeds { reader.position > old reader.token.start }
 
   before = reader
   outline.fill(edit reader)

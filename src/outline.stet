@@ -136,7 +136,7 @@ pub fn Outline.label(self) -> Span? {
 pub fn Outline.fill(edit self, edit reader: Reader) {
   // Nothing is left over from the record before.
   claim if succeeds { @is_read_from(old reader) }
-  claim if succeeds { reader.position >= old reader.token.end }
+  claim if succeeds { reader.position > old reader.token.start }
   claim if succeeds and @references.is_empty() {
     has_none(reader.text, old reader.position, reader.position, :reference)
   }
@@ -160,7 +160,7 @@ fn Outline.read_record(edit self, edit reader: Reader) {
   claim reader.position >= old reader.position
   claim if succeeds { @is_of(reader.text) and @span.start == old reader.position }
   claim if succeeds {
-    @span.end == reader.position and reader.position >= old reader.token.end
+    @span.end == reader.position and reader.position > old reader.token.start
   }
 
   @span.start = reader.position

@@ -92,7 +92,7 @@ pub fn Reader.is_at(self, keyword: Str) -> Bool {
 // Passes over a keyword and a semicolon, such as `ENDSEC;`.
 pub fn Reader.consume_statement(edit self, keyword: Str) {
   claim if succeeds {
-    has_none(@text, old @position, @position, :reference) and @position >= old @token.end
+    has_none(@text, old @position, @position, :reference) and @position > old @token.start
   }
 
   if not @is_at(keyword) { fail @error(keyword) }
