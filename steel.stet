@@ -18,6 +18,7 @@ pub data Extract { text: List<u8>, sources: List<Int> }
 
 // Parses a table of relationships.
 export fn parse_table(text: [u8]) -> Table fails TableError {
+  claim never panics
   claim terminates
 
   Table.new(text)
@@ -26,6 +27,7 @@ export fn parse_table(text: [u8]) -> Table fails TableError {
 // Parses a model, and indexes the relationships that the table names. It keeps a copy of both, so
 // the caller's can be freed.
 export fn parse_model(text: [u8], rules: Table) -> Model fails ModelError {
+  claim never panics
   claim terminates
   claim if succeeds { result.is_of(text, rules) and result.has_plain_headings() }
 
@@ -34,6 +36,7 @@ export fn parse_model(text: [u8], rules: Table) -> Model fails ModelError {
 
 // Writes the extract for a lift.
 export fn extract(model: Model, pieces: [Piece]) -> Extract fails LiftError {
+  claim never panics
   claim terminates
   claim fails == is_impossible(model, pieces)
   claim if succeeds {

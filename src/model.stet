@@ -231,6 +231,7 @@ pub spec fn Model.has_id(self, number: Int, id: [u8]) -> Bool {
 // Looking through the labels finds each record that has an identifier, and finds it once.
 pub proof fn Model.labels_are_ids(self) {
   claim @labels.all_distinct(label => label.number)
+  claim every label in @labels { label.span.start <= label.span.end <= @text.size }
   claim every number: Int, id: List<u8> {
     @has_id(number, id) == any label in @labels {
       label.number == number and @text.slice(label.span.start, label.span.end) == id
@@ -308,6 +309,7 @@ pub spec fn Model.follows_table(self, record: Record) -> Bool {
 }
 
 pub fn Model.record(self, number: Int) -> Record? {
+  claim never panics
   claim (result is not none) == (@start_of(number) is not none)
   claim if result is some(record) {
     record.number == number and @start_of(number) == record.start
@@ -316,6 +318,9 @@ pub fn Model.record(self, number: Int) -> Record? {
   claim if result is some(record) { @is_all_of(record) and @follows_table(record) }
 
   start = try @start_of(number)
+  prove @places.has(Place { number, start })
+  prove is_record_at(@text, @rules, Place { number, start })
+  prove outline_at(@text, start) is not none
   outline = outline_at(@text, start) else panic("a record that was parsed once parses again")
   body = Span { start: Reader.new(@text, start).token.end, end: outline.span.end }
   ends = rule_of(outline, @text, @rules)?.members else []
@@ -324,12 +329,15 @@ pub fn Model.record(self, number: Int) -> Record? {
 
 // Reads the record whose number starts here.
 fn outline_at(text: [u8], start: Size) -> Outline? {
+  claim never panics
+  claim terminates
   claim if result is some(outline) {
     start <= text.size
       and outline.is_of(text)
       and has_none(text, tokens.next(text, start).end, outline.span.start, :reference)
   }
 
+  if start > text.size { return none }
   var reader = Reader.new(text, start)
   reader.advance()  // The number.
   if reader.accept(:equals) { Outline.of(reader) } else { none }
@@ -425,9 +433,11 @@ fn Survey.read_section(edit self, edit reader: Reader, edit outline: Outline, ru
 
 fn Survey.add_record(edit self, place: Place, outline: Outline, text: [u8], rules: Table) {
   proved require @is_of(text, rules)
+    and outline.is_of(text)
     and is_outline_at(text, place.start, outline)
     and has_number_at(text, place)
   claim if succeeds { @is_of(text, rules) }
+  claim never panics
   claim @places == old @places + [place] and @sections == old @sections
 
   @places.push(place)
@@ -447,7 +457,7 @@ fn Survey.add_record(edit self, place: Place, outline: Outline, text: [u8], rule
 }
 
 // Returns none if the record isn't a relationship.
-fn rule_of(outline: Outline, text: [u8], rules: Table) -> read Rule? {
+inline fn rule_of(outline: Outline, text: [u8], rules: Table) -> read Rule? {
   rules.rule_for((try outline.entity).of(text))
 }
 

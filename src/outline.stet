@@ -42,7 +42,8 @@ pub spec fn Outline.can_have_ends(self, positions: [Int]) -> Bool {
 }
 
 spec fn Outline.is_read_up_to(self, text: [u8], position: Size) -> Bool {
-  @attributes.size <= position
+  (if @entity is some(name) { name.start <= name.end <= text.size })
+    and @attributes.size <= position
     and @references.size <= position
     and has_none(text, @end_of_attributes(@attributes.size), position, :reference)
     and every i, attribute in @attributes {
@@ -67,7 +68,8 @@ spec fn has_shape(text: [u8], span: Span, shape: Shape, reference_count: Int) ->
     :unset => has_none(text, span.start, span.end, :value) and reference_count == 0
     :reference => has_none(text, span.start, span.end, :value) and reference_count == 1
     :reference_list => has_none(text, span.start, span.end, :value)
-    :string | :other => true
+    :string => span.end - span.start >= 2
+    :other => true
   }
 }
 
@@ -119,13 +121,13 @@ pub spec fn Outline.is_read_from(self, reader: Reader) -> Bool {
   Outline.of(reader) is some(outline) and outline == self
 }
 
-pub fn Outline.references_in(self, attribute: Attribute) -> [Reference] {
+pub inline fn Outline.references_in(self, attribute: Attribute) -> [Reference] {
   @references.slice(attribute.first_reference, attribute.end_reference)
     else panic("an attribute is used with its own outline")
 }
 
 // Returns what's between the quotes, if this is a simple record whose first attribute is a string.
-pub fn Outline.label(self) -> Span? {
+pub inline fn Outline.label(self) -> Span? {
   first = try @attributes.first()
   if @entity is none or first.shape is not :string { return none }
   if first.span.end <= first.span.start { panic("a string has its quotes") }
@@ -136,6 +138,7 @@ pub fn Outline.label(self) -> Span? {
 pub fn Outline.fill(edit self, edit reader: Reader) {
   // Nothing is left over from the record before.
   claim if succeeds { @is_read_from(old reader) }
+  claim if succeeds { @is_of(reader.text) }
   claim if succeeds { reader.position > old reader.token.start }
   claim if succeeds and @references.is_empty() {
     has_none(reader.text, old reader.position, reader.position, :reference)
@@ -156,7 +159,7 @@ pub fn Outline.fill(edit self, edit reader: Reader) {
 }
 
 fn Outline.read_record(edit self, edit reader: Reader) {
-  proved require @attributes.is_empty() and @references.is_empty()
+  proved require @entity is none and @attributes.is_empty() and @references.is_empty()
   claim reader.position >= old reader.position
   claim if succeeds { @is_of(reader.text) and @span.start == old reader.position }
   claim if succeeds {

@@ -4,7 +4,7 @@ must only panic explicitly
 
 import ./layout { part_text, record_text, reference_to }
 import ./model { Model }
-import ./writer { printed, printed_record, printed_reference }
+import ./writer { is_within, printed, printed_record, printed_reference }
 import ./record {
   Part, Record, numbers_in, has_no_repeats, has_number, is_self_contained, refers_up_to,
   resolves_within,
@@ -59,6 +59,8 @@ pub proof fn prints_as_promised(model: Model, records: [Record], renumbered: [Re
   require every record in records { model.record(record.number) == record }
   require renumbered.size == records.size
   require every i in 0..records.size { is_same_record(records[i], renumbered[i], records) }
+  require every record in records { model.is_all_of(record) }
+  claim every record in renumbered { is_within(model, record) }
   claim numbers_in(renumbered) == numbers_in(records)
   claim every i, record in renumbered {
     printed_record(model, i + 1, record) == record_text(model, numbers_in(records), record.number)

@@ -31,6 +31,7 @@ pub fn next(text: [u8], from: Size) -> Token {
   require from <= text.size
   claim from <= result.start <= result.end <= text.size
   claim result.kind is :end_of_text or result.start < result.end
+  claim if result.kind is :string { result.end - result.start >= 2 }
   claim result.start == skip_blanks(text, from)
   claim never panics
   claim terminates

@@ -15,7 +15,9 @@ pub fn write_file(model: Model, records: [Record]) -> List<u8> {
     printed_record(model, i + 1, record) == record_text(model, numbers_in(records), record.number)
   }
 
+  proved require every record in records { is_within(model, record) }
   spec sources = numbers_in(records)
+  claim never panics
   claim result == text_of(model, sources)
 
   var out = List<u8>(), written = 0
@@ -54,6 +56,12 @@ pub fn write_file(model: Model, records: [Record]) -> List<u8> {
   out
 }
 
+pub spec fn is_within(model: Model, record: Record) -> Bool {
+  every part in record.parts {
+    if part is :text(span) { span.start <= span.end <= model.text.size }
+  }
+}
+
 pub spec fn printed_record(model: Model, number: Int, record: Record) -> [u8] {
   printed_reference(number) + record.parts.flat_map(part => printed(model, part)) + "\n"
 }
@@ -82,6 +90,8 @@ proof fn section_is_a_run(model: Model, sources: [Int], index: Int, first: Int, 
 }
 
 fn write_record(edit out: List<u8>, number: Int, record: Record, model: Model) {
+  proved require is_within(model, record)
+  claim never panics
   claim out == old out + printed_record(model, number, record)
 
   write_reference(edit out, number)
@@ -98,6 +108,8 @@ fn write_record(edit out: List<u8>, number: Int, record: Record, model: Model) {
 }
 
 fn write_part(edit out: List<u8>, part: Part, model: Model) {
+  proved require if part is :text(span) { span.start <= span.end <= model.text.size }
+  claim never panics
   claim out == old out + printed(model, part)
 
   match part {
