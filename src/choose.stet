@@ -69,7 +69,14 @@ pub fn with_parts(model: Model, pieces: [Int]) -> List<Int> fails LiftError {
       if is_part_of(model, part, piece) { comes_with(model, pieces, part) }
     }
 
+    spec before = chosen
     add_parts(model, piece, edit chosen, edit waiting)
+
+    // Nothing is ever taken out, so each record keeps its reason.
+    prove chosen.has(piece) and every number in before { chosen.has(number) }
+    prove every number in before {
+      pieces.has(number) or any whole in chosen { is_part_of(model, number, whole) }
+    }
   }
 
   chosen.keys()
@@ -108,16 +115,9 @@ fn add_parts(model: Model, whole: Int, edit chosen: Set<Int>, edit waiting: List
   mentions = model.wholes.of(whole)
   proof model.is_indexed()
   for index, mention in mentions {
-    invariant model.count_outside(chosen) + waiting.size
-      <= model.count_outside(old chosen) + old waiting.size
     invariant every number in old chosen { chosen.has(number) }
     invariant every number in chosen {
       (old chosen).has(number) or is_part_of(model, number, whole)
-    }
-
-    invariant every number: Int {
-      waiting.has(number)
-        == ((old waiting).has(number) or (chosen.has(number) and not (old chosen).has(number)))
     }
 
     invariant every i in 0..index {
@@ -131,20 +131,7 @@ fn add_parts(model: Model, whole: Int, edit chosen: Set<Int>, edit waiting: List
     parts = relationship.members()
     prove points_at(model, from, :whole, whole)
     prove every part: Int { parts.has(part) == points_at(model, from, :member, part) }
-    spec before = chosen
-    for at, to in parts {
-      invariant model.count_outside(chosen) + waiting.size
-        <= model.count_outside(old chosen) + old waiting.size
-      invariant every number: Int {
-        chosen.has(number) == (before.has(number) or parts[..at].has(number))
-      }
-
-      invariant every number: Int {
-        waiting.has(number)
-          == ((old waiting).has(number) or (chosen.has(number) and not (old chosen).has(number)))
-      }
-
-      prove is_part_of(model, to, whole)
+    for to in parts {
       if model.start_of(to) is none { fail :dangling(DanglingReference { from, to }) }
       spec without = chosen
       if chosen.add(to) {
@@ -196,7 +183,6 @@ fn owners_of_ids(model: Model, pieces: [Piece]) -> Map<List<u8>, Int> fails Lift
     id = label.span.of(model.text)
     if wanted.has(id) and owners.put(copy id, label.number) is some(first) {
       prove model.has_id(first, id) and model.has_id(label.number, id) and first != label.number
-      prove pieces.has(:id(id))
 
       // Copying a piece in a careless tool does this, and a guess could send up the wrong beam.
       fail :ambiguous_id(AmbiguousId { id: id.utf8_lossy(), first, second: label.number })

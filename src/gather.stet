@@ -60,6 +60,7 @@ pub fn gather(model: Model, pieces: [Int]) -> List<Record> fails LiftError {
   }
 
   var done = 0, reached_ends = Set<(Int, Position)>()
+  proof none_are_reached(model, reached_ends, kept.records)
   while done < kept.records.size {
     decreases model.record_count() - done
     invariant 0 <= done <= kept.records.size
@@ -86,7 +87,9 @@ pub fn gather(model: Model, pieces: [Int]) -> List<Record> fails LiftError {
     }
 
     proof model.has_room_for(kept.records)
+    spec before = kept.records
     kept.add_needs(model, record)
+    proof stay_reached(model, reached_ends, before, kept.records)
     kept.add_relationships(model, record.number, edit reached_ends)
     done += 1
   }
@@ -170,6 +173,26 @@ spec fn are_reached(model: Model, ends: Set<(Int, Position)>, records: [Record])
     }
 }
 
+proof fn none_are_reached(model: Model, ends: Set<(Int, Position)>, records: [Record]) {
+  require ends.is_empty()
+  claim are_reached(model, ends, records)
+
+  prove every relationship: Int { not has_all_ends(model, relationship, ends) } by {
+    prove if model.positions(relationship, :member).first() is some(first) {
+      not ends.has((relationship, first))
+    }
+  }
+}
+
+proof fn stay_reached(model: Model, ends: Set<(Int, Position)>, before: [Record], after: [Record]) {
+  require are_reached(model, ends, before) and extends(after, before, model)
+  claim are_reached(model, ends, after)
+
+  prove every number: Int {
+    if has_number(before, number) { has_number(after, number) }
+  }
+}
+
 spec fn has_all_ends(model: Model, relationship: Int, ends: Set<(Int, Position)>) -> Bool {
   positions = model.positions(relationship, :member)
   positions.size > 0 and every position in positions { ends.has((relationship, position)) }
@@ -197,6 +220,15 @@ proof fn ends_agree(model: Model, relationship: Record, records: [Record]) {
       :text(_) | :need(_) => false
       :member(member) => member is some(number) and has_number(records, number)
       :members(numbers) => any number in numbers { has_number(records, number) }
+    }
+  }
+
+  // So both come down to whether each end's members meet the records.
+  prove if points_into(model, relationship.number, numbers_in(records)) {
+    every part in relationship.parts {
+      if is_end(part) {
+        any target in members_of(part) { has_number(records, target) }
+      }
     }
   }
 }
@@ -249,11 +281,8 @@ fn Kept.add_relationships(
   claim are_reached(model, reached_ends, @records)
   claim is_seen(model, target, reached_ends, @records)
 
-  proof model.is_indexed()
   mentions = model.members.of(target)
   for at, mention in mentions {
-    invariant extends(@records, old @records, model)
-    invariant every end in old reached_ends { reached_ends.has(end) }
     invariant are_reached(model, reached_ends, @records)
     invariant every i in 0..at { is_noted(mentions[i], reached_ends, @records) }
 

@@ -28,7 +28,6 @@ pub fn records_of(model: Model, pieces: [Piece]) -> List<Record> fails LiftError
   chosen = with_parts(model, named)
   proof choice_gives_lift(model, pieces, named, chosen)
   var records = gather(model, chosen)
-  prove every record in records { is_read_from(model, record) }
   proof gathered_are_sources(model, pieces, chosen, records)
 
   spec unsorted = records

@@ -383,7 +383,6 @@ fn read_file(text: [u8], rules: Table) -> Survey {
   loop {
     decreases text.size - reader.position
     invariant reader.text == text
-    invariant survey.is_of(text, rules) and survey.is_in_sections()
 
     survey.read_section(edit reader, edit outline, rules)
     if not reader.is_at("DATA") { break }

@@ -171,7 +171,6 @@ fn Outline.read_record(edit self, edit reader: Reader) {
     @read_entity(edit reader)
     while not reader.accept(:close) {
       decreases reader.text.size - reader.position
-      invariant @is_read_up_to(reader.text, reader.position) and @span.start == old reader.position
 
       @read_entity(edit reader)
     }

@@ -28,7 +28,6 @@ pub fn renumber(records: [Record]) -> List<Record> {
     var parts = List<Part>()
     for at, part in record.parts {
       invariant parts.size == at
-      invariant every i in 0..at { means_the_same(record.parts[i], parts[i], records) }
 
       parts.push(renumber_part(part, new_numbers, proof_only(records)))
     }
@@ -92,11 +91,6 @@ proof fn part_prints_as_promised(model: Model, before: Part, after: Part, record
 
   if before is :members(was) and after is :members(now) {
     kept = was.filter(number => sources.has(number))
-    prove kept == was.filter(n => has_number(records, n))
-    prove now.map(n => source_of(n, records)) == kept.map(n => some(n))
-    prove now.size == kept.size
-    prove every i in 0..now.size { now.map(n => source_of(n, records))[i] == kept[i] }
-    prove every i in 0..now.size { printed_reference(now[i]) == reference_to(sources, kept[i]) }
     prove now.map(number => printed_reference(number))
       == kept.map(number => reference_to(sources, number))
   }

@@ -82,7 +82,6 @@ proof fn section_is_a_run(model: Model, sources: [Int], index: Int, first: Int, 
   require every i, number in sources { (section_of(model, number) == index) == (first <= i < end) }
   claim sources.filter(number => section_of(model, number) == index) == sources[first..end]
 
-  prove sources == sources[..first] + sources[first..end] + sources[end..]
   prove sources[..first].filter(number => section_of(model, number) == index).is_empty()
   prove sources[end..].filter(number => section_of(model, number) == index).is_empty()
   prove sources[first..end].filter(number => section_of(model, number) == index)
