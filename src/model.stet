@@ -3,6 +3,8 @@
 
 must only panic explicitly
 
+part proofs/model
+
 import ./mentions { Mention, Mentions, add_mentions, is_made_by, misfit }
 import ./outline { Outline }
 import ./reader { Reader, Span, SyntaxError, is_reference, line_at }
@@ -65,86 +67,8 @@ type Survey {
   wholes: List<Mention> = [],
 }
 
-// Whether a record with this number starts here, and fits the table.
-spec fn is_record_at(text: [u8], rules: Table, place: Place) -> Bool {
-  has_number_at(text, place)
-    and outline_at(text, place.start) is some(outline)
-    and if rule_of(outline, text, rules) is some(rule) { outline.can_have_ends(rule.members) }
-}
-
-spec fn has_number_at(text: [u8], place: Place) -> Bool {
-  place.start <= text.size
-    and is_reference(
-      text,
-      Span { start: place.start, end: tokens.next(text, place.start).end },
-      place.number,
-    )
-}
-
-// The labels are those of all the records at these places, and of no others.
-spec fn are_labels_of(text: [u8], places: [Place], labels: [Label]) -> Bool {
-  (every label in labels {
-    any place in places {
-      place.number == label.number and label_at(text, place.start) == label.span
-    }
-  })
-    and every place in places {
-      if label_at(text, place.start) is some(span) {
-        labels.has(Label { number: place.number, span })
-      }
-    }
-}
-
+// What a rule says an attribute is: one of its `members`, or its `whole`.
 pub spec type Role = member | whole
-
-// The mentions are all those that the records at these places make in one role, and no others.
-spec fn are_mentions_of(
-  text: [u8],
-  rules: Table,
-  places: [Place],
-  role: Role,
-  mentions: [Mention],
-) -> Bool {
-  (every mention in mentions {
-    any place in places { makes(text, rules, place, role, mention) }
-  })
-    and every place in places {
-      every mention: Mention {
-        if makes(text, rules, place, role, mention) { mentions.has(mention) }
-      }
-    }
-}
-
-spec fn makes(text: [u8], rules: Table, place: Place, role: Role, mention: Mention) -> Bool {
-  outline_at(text, place.start) is some(outline)
-    and is_made_by(mention, place.number, outline, positions_of(outline, text, rules, role))
-}
-
-spec fn positions_of(outline: Outline, text: [u8], rules: Table, role: Role) -> [Position] {
-  rule = rule_of(outline, text, rules) else return []
-  if role is :member { rule.members } else { rule.whole }
-}
-
-pub spec fn is_in(sections: [Section], start: Int) -> Bool {
-  any section in sections { start < section.end }
-}
-
-spec fn label_at(text: [u8], start: Size) -> Span? { (try outline_at(text, start)).label() }
-
-spec fn Survey.is_of(self, text: [u8], rules: Table) -> Bool {
-  (every place in @places { is_record_at(text, rules, place) })
-    and are_plain(text, @header, @sections)
-    and are_labels_of(text, @places, @labels)
-    and are_mentions_of(text, rules, @places, :member, @members)
-    and are_mentions_of(text, rules, @places, :whole, @wholes)
-    and if @places.all_distinct(place => place.number) {
-      @labels.all_distinct(label => label.number)
-    }
-}
-
-spec fn Survey.is_in_sections(self) -> Bool {
-  every place in @places { is_in(@sections, place.start) }
-}
 
 // A reference to a record that isn't there is let through. Real models have them, and they do no
 // harm until a lift needs that record.
@@ -176,6 +100,7 @@ pub fn Model.new(text: [u8], rules: Table) -> Model fails ModelError {
   }
 }
 
+// Whether it was made from just this text and this table.
 pub spec fn Model.is_of(self, text: [u8], rules: Table) -> Bool {
   @text == text and identical(@rules, rules)
 }
@@ -183,34 +108,7 @@ pub spec fn Model.is_of(self, text: [u8], rules: Table) -> Bool {
 // An extract copies the header and the sections' headings, which have no reference to renumber.
 pub spec fn Model.has_plain_headings(self) -> Bool { are_plain(@text, @header, @sections) }
 
-spec fn are_plain(text: [u8], header: Span, sections: [Section]) -> Bool {
-  has_none(text, header.start, header.end, :reference) and every section in sections {
-    has_none(text, section.heading.start, section.heading.end, :reference)
-  }
-}
-
 pub fn Model.record_count(self) -> Size { @places.size }
-
-// How many of the model's records aren't among these, which shows that a search ends.
-pub spec fn Model.count_outside(self, numbers: Set<Int>) -> Int {
-  claim result >= 0
-
-  @places.count(place => not numbers.has(place.number))
-}
-
-pub proof fn Model.has_room_for(self, records: [Record]) {
-  require has_no_repeats(records)
-    and every record in records { @start_of(record.number) is not none }
-  claim records.size <= @record_count()
-
-  pigeonhole(records, record => record.number, @places.map(place => place.number))
-}
-
-pub proof fn Model.one_fewer_outside(self, before: Set<Int>, after: Set<Int>, number: Int) {
-  require @start_of(number) is not none and not before.has(number)
-  require every other: Int { after.has(other) == (before.has(other) or other == number) }
-  claim @count_outside(after) < @count_outside(before)
-}
 
 // Returns where the record with this number starts.
 pub fn Model.start_of(self, number: Int) -> Size? {
@@ -228,17 +126,6 @@ pub spec fn Model.has_id(self, number: Int, id: [u8]) -> Bool {
     and @text.slice(span.start, span.end) == id
 }
 
-// Looking through the labels finds each record that has an identifier, and finds it once.
-pub proof fn Model.labels_are_ids(self) {
-  claim @labels.all_distinct(label => label.number)
-  claim every label in @labels { label.span.start <= label.span.end <= @text.size }
-  claim every number: Int, id: List<u8> {
-    @has_id(number, id) == any label in @labels {
-      label.number == number and @text.slice(label.span.start, label.span.end) == id
-    }
-  }
-}
-
 // The attributes that the table gives this role, in the record with this number.
 pub spec fn Model.positions(self, number: Int, role: Role) -> [Position] {
   outline = @outline(number) else return []
@@ -249,27 +136,6 @@ pub spec fn Model.positions(self, number: Int, role: Role) -> [Position] {
 pub spec fn Model.targets(self, number: Int, position: Int) -> [Int] {
   outline = @outline(number) else return []
   outline.targets(position)
-}
-
-spec fn Model.outline(self, number: Int) -> Outline? { outline_at(@text, try @start_of(number)) }
-
-// The indexes have a mention just if a relationship makes it.
-pub proof fn Model.is_indexed(self) {
-  claim @are_all_mentions(@members.all(), :member) and @are_all_mentions(@wholes.all(), :whole)
-}
-
-pub spec fn Model.are_all_mentions(self, mentions: [Mention], role: Role) -> Bool {
-  (every mention in mentions {
-    @positions(mention.relationship, role).has(mention.position)
-      and @targets(mention.relationship, mention.position).has(mention.target)
-  })
-    and every relationship: Int {
-      every position in @positions(relationship, role) {
-        every target in @targets(relationship, position) {
-          mentions.has(Mention { target, relationship, position })
-        }
-      }
-    }
 }
 
 // Whether a record's number and parts account for its text, from its # to its semicolon.
@@ -341,21 +207,6 @@ fn outline_at(text: [u8], start: Size) -> Outline? {
   var reader = Reader.new(text, start)
   reader.advance()  // The number.
   if reader.accept(:equals) { Outline.of(reader) } else { none }
-}
-
-spec fn is_outline_at(text: [u8], start: Size, outline: Outline) -> Bool {
-  outline_at(text, start) is some(found) and found == outline
-}
-
-// `reader` has just passed the number at `start`, and the equals sign.
-proof fn parses_again(reader: Reader, start: Size, outline: Outline) {
-  require start <= reader.text.size and outline.is_read_from(reader)
-
-  spec equals = tokens.next(reader.text, tokens.next(reader.text, start).end)
-
-  require equals.kind is :equals and equals.end == reader.position
-
-  claim is_outline_at(reader.text, start, outline)
 }
 
 const byte_order_mark: [u8; 3] = [0xEF, 0xBB, 0xBF]

@@ -105,9 +105,9 @@ spec fn stands_for(part: Part, text: [u8], span: Span) -> Bool {
 
 pub spec fn is_end(part: Part) -> Bool { part is :member(_) | :members(_) }
 
-// Whether a part is right for one of a record's first `count` attributes.
-pub spec fn comes_from(part: Part, outline: Outline, ends: [Position], count: Int) -> Bool {
-  part is :text(_) or any position in 1..count + 1 {
+// Whether a part is text, or is right for one of the record's attributes.
+pub spec fn comes_from(part: Part, outline: Outline, ends: [Position]) -> Bool {
+  part is :text(_) or any position in 1..outline.attributes.size + 1 {
     if part is :need(to) {
       not ends.has(position) and outline.targets(position).has(to)
     } else {
@@ -152,7 +152,7 @@ pub fn parts_of(
   proved require has_none(text, body.start, outline.span.start, :reference)
     and body.end == outline.span.end
   claim covers(result, text, body)
-  claim every part in result { comes_from(part, outline, ends, outline.attributes.size) }
+  claim every part in result { comes_from(part, outline, ends) }
   claim every position in 1..outline.attributes.size + 1 {
     has_attribute(result, outline, ends, position)
   }
@@ -161,7 +161,7 @@ pub fn parts_of(
   for index, attribute in outline.attributes {
     invariant has_none(text, done, outline.end_of_attributes(index), :reference)
     invariant covers_up_to(parts, text, body.start, done)
-    invariant every part in parts { comes_from(part, outline, ends, outline.attributes.size) }
+    invariant every part in parts { comes_from(part, outline, ends) }
     invariant every position in 1..index + 1 { has_attribute(parts, outline, ends, position) }
 
     references = outline.references_in(attribute)
@@ -183,7 +183,7 @@ pub fn parts_of(
       for at, reference in references {
         invariant has_none(text, done, end_of(references, at, attribute.span.start), :reference)
         invariant covers_up_to(parts, text, body.start, done)
-        invariant every part in parts { comes_from(part, outline, ends, outline.attributes.size) }
+        invariant every part in parts { comes_from(part, outline, ends) }
         invariant every position in 1..index + 1 { has_attribute(parts, outline, ends, position) }
         invariant every i in 0..at { parts.has(:need(references[i].number)) }
 

@@ -1,0 +1,87 @@
+// Lemmas that lead from each stage's claims to the meaning of a lift.
+
+part of lift
+
+spec fn are_named(model: Model, pieces: [Piece], named: [Int]) -> Bool {
+  named.size == pieces.size and every i, piece in pieces { names(model, piece, named[i]) }
+}
+
+proof fn names_give_choice(model: Model, pieces: [Piece], named: [Int]) {
+  require are_named(model, pieces, named)
+  claim every all: List<Int> { has_pieces(model, pieces, all) == includes(all, named) }
+  claim every number: Int {
+    is_chosen(model, pieces, number) == comes_with(model, named, number)
+  }
+
+  claim every number: Int {
+    if comes_with(model, named, number) { is_in_lift(model, pieces, number) }
+  }
+}
+
+// `chosen` is all that's chosen, and each of them was named or is a part of another.
+spec fn is_choice(model: Model, pieces: [Piece], chosen: [Int]) -> Bool {
+  has_pieces(model, pieces, chosen)
+    and (every number: Int { chosen.has(number) == is_chosen(model, pieces, number) })
+    and (every number: Int {
+      is_in_lift(model, pieces, number) == is_needed(model, chosen, number)
+    })
+    and every number in chosen {
+      (any piece in pieces { names(model, piece, number) })
+        or any whole in chosen { is_part_of(model, number, whole) }
+    }
+}
+
+proof fn choice_gives_lift(model: Model, pieces: [Piece], named: [Int], chosen: List<Int>) {
+  require are_named(model, pieces, named)
+    and includes(chosen, named)
+    and has_its_parts(model, chosen)
+  require every number in chosen { comes_with(model, named, number) }
+  require every number in chosen {
+    named.has(number) or any whole in chosen { is_part_of(model, number, whole) }
+  }
+
+  require chosen.size <= Size.max_items()
+    and every number in chosen { Int.min_value() <= number <= Int.max_value() }
+  claim is_choice(model, pieces, chosen)
+
+  names_give_choice(model, pieces, named)
+  prove every number: Int { chosen.has(number) == is_chosen(model, pieces, number) }
+  prove every all: List<Int> { has_all_chosen(model, pieces, all) == includes(all, chosen) }
+}
+
+proof fn gathered_are_sources(model: Model, pieces: [Piece], chosen: [Int], records: [Record]) {
+  spec numbers = numbers_in(records)
+
+  require records.size <= Size.max_items()
+  require is_choice(model, pieces, chosen)
+    and includes(numbers, chosen)
+    and is_closed(model, numbers)
+  require every record in records {
+    model.follows_table(record) and is_needed(model, chosen, record.number)
+  }
+
+  require every record in records {
+    chosen.has(record.number)
+      or (any part in record.parts { is_end(part) })
+      or any other in records { other.parts.has(:need(record.number)) }
+  }
+
+  claim are_sources(model, pieces, numbers)
+
+  prove every record in records { has_a_reason(model, pieces, numbers, record.number) } by {
+    prove if chosen.has(record.number) { has_a_reason(model, pieces, numbers, record.number) }
+    prove every other in records {
+      if other.parts.has(:need(record.number)) {
+        model.depends_on(other.number, record.number) and numbers.has(other.number)
+      }
+    }
+  }
+}
+
+proof fn order_is_ignored(model: Model, pieces: [Piece], before: [Int], after: [Int]) {
+  require are_sources(model, pieces, before) and includes(before, after) and includes(after, before)
+  claim are_sources(model, pieces, after)
+
+  prove is_closed(model, after)
+  prove every number in before { has_a_reason(model, pieces, after, number) }
+}
