@@ -21,7 +21,8 @@
 ## Other rules
 - Records keep the model's order and their DATA section, whatever order the pieces are given in.
 - The header is copied as it is, including the model's file name. So is all of a record but its
-  references, even its spacing and comments. Comments between records, or inside a trimmed list, go.
+  references, even its spacing and comments. Comments between records, or inside a trimmed list, go,
+  and so does whatever is before the header or after the end.
 - A relationship that's chosen, or that another record depends on, is always included and still
   trimmed. That can leave it with `()` or `$`, even where the schema wants a member.
 - A reference to a missing record only stops the lifts that need it. A missing member is trimmed

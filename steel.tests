@@ -40,6 +40,11 @@ test "text that isn't UTF-8 is kept too" {
   expect lift(model, [5]).text == concat([opening, "#1=A('Tr", [0xE4], "ger');\n", closing])
 }
 
+test "nothing that stands before the header or after the end is copied" {
+  text = file_of(["#1=A();"])
+  expect cut("\u{FEFF}/* #1 */\n{text}#2=B(#1);", [1]) == text
+}
+
 test "a record stays in its section" {
   between = "ENDSEC;\nDATA('steel',('IFC4'));\n"
   text = "{opening}#8=A();\n#9=B();\n{between}#5=C(#9);\n{closing}"

@@ -57,6 +57,10 @@ test misfit_of {
   "#1=GROUP(SET((#2)),$);" => "attribute 1 lists records, and isn't in members= or follow="
 }
 
+test "a rule doesn't fit a record that's too short to have its whole" {
+  expect Model.new(file_of(["#1=A(#2);"]), Table.new("A members=1 whole=2")) fails :misfit(_)
+}
+
 fn complaint(text: Str) -> Text {
   _ = parse(text) catch error { return "{error}" }
   "none"
@@ -65,6 +69,7 @@ fn complaint(text: Str) -> Text {
 test complaint {
   ""                                        => "line 1: expected ISO-10303-21, but the model ends"
   "<ifcXML>"                                => "line 1: expected ISO-10303-21"
+  "ISO-10303-210;"                          => "line 1: expected ISO-10303-21"
   file_of(["#2=A();", "#1=B();", "#02=C();"]) => "line 8: there's already a record #2"
   file_of(["#1 A();"])                      => "line 6: expected '='"
   file_of(["A();"])                         => "line 6: expected a record's number"

@@ -10,6 +10,14 @@ test "a rule may name the attribute that holds an assembly" {
   expect Table.new("A members=6 whole=5").rule_for("A") == Rule { members: [6], whole: [5] }
 }
 
+test "a setting that's given twice names both of its attributes" {
+  expect Table.new("A members=6 members=7").rule_for("A") == Rule { members: [6, 7] }
+}
+
+test "a rule may be for a vendor's own entity" {
+  expect Table.new("!Acme_Joint-2 members=1").rule_for("!ACME_JOINT-2") == Rule { members: [1] }
+}
+
 test "a table may begin with a byte order mark, as Windows editors write" {
   expect Table.new("\u{FEFF}A members=1").rule_for("A") == Rule { members: [1] }
 }
@@ -30,5 +38,6 @@ test complaint {
   "A members=1,"             => "line 1 of the table: can't read members=1,"
   "A member=1"               => "line 1 of the table: can't read member=1"
   "A members=1 follow=1"     => "line 1 of the table: an attribute is named twice"
+  "A members=1 whole=1"      => "line 1 of the table: an attribute is named twice"
   "A members=1\na members=2" => "line 2 of the table: there's already a rule for a"
 }

@@ -6,6 +6,7 @@ fn first(text: Str) -> (Kind, Text) {
 test first {
   "IFCBEAM("          => (:keyword, "IFCBEAM")
   "!Vendor_1("        => (:keyword, "!Vendor_1")
+  "_PRIVATE("         => (:keyword, "_PRIVATE")
   "END-ISO-10303-21;" => (:keyword, "END-ISO-10303-21")
   "#012,"             => (:reference, "#012")
   "12)"               => (:number, "12")
@@ -30,7 +31,10 @@ test "a string ends at its closing quote, whatever it holds" {
     "'Träger\nB1'",
     `'\S\' 12'`,
     `'\X2\00E4\X0\\S\''`,
+    `'\X2\S\'`,
+    `'\X4\S\'`,
     `'\PA\\S\''`,
+    `'\PI\\S\''`,
     `'\X\E4\S\''`,
     `'C:\\S\\'`,
     `'C:\models\'`,
