@@ -5,7 +5,7 @@ must only panic explicitly
 part proofs/outline
 
 import ./reader { Reader, Span, is_reference }
-import ./tokens { count_from, has_none }
+import ./tokens { has_none }
 
 // A `reference_list` is a flat list that holds nothing else, and may be empty.
 pub type Shape = unset | string | reference | reference_list | other

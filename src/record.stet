@@ -2,10 +2,10 @@
 
 must only panic explicitly
 
-import ./outline { Outline, end_of, references_are_counted }
+import ./outline { Outline, Reference, are_references_in, end_of }
 import ./reader { Span, is_reference }
 import ./rules { Position }
-import ./tokens { count_from, has_none }
+import ./tokens { has_none }
 
 pub type Part =
   | text(Span)          // Bytes of the model that hold no reference.
@@ -92,14 +92,17 @@ pub spec fn covers(parts: [Part], text: [u8], body: Span) -> Bool {
     }
 }
 
-// An extract writes these bytes anew, so they mustn't hold a measurement or an identifier.
+// An extract writes these bytes anew, so they mustn't hold a measurement or an identifier. The
+// part has just the references that they do, in their order.
 spec fn stands_for(part: Part, text: [u8], span: Span) -> Bool {
   match part {
     :text(_) => false
     :need(number) => is_reference(text, span, number)
     :member(_) | :members(_) => has_none(text, span.start, span.end, :value)
-      and count_from(text, span.start, :reference) - count_from(text, span.end, :reference)
-        == members_of(part).size
+      and any references: List<Reference> {
+        are_references_in(text, span, references)
+          and references.map(reference => reference.number) == members_of(part)
+      }
   }
 }
 
@@ -174,7 +177,7 @@ pub fn parts_of(
       }
 
       prove members_of(end) == outline.targets(index + 1)
-      proof references_are_counted(text, attribute.span, references)
+      prove are_references_in(text, attribute.span, references)
       proof covers_one_more(parts, text, body.start, done, end, attribute.span)
       parts.push(:text(Span { start: done, end: attribute.span.start }))
       parts.push(end)

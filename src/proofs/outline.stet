@@ -1,4 +1,4 @@
-// What an outline holds while it's read, and a lemma about it.
+// What an outline holds while it's read.
 
 part of outline
 
@@ -41,21 +41,6 @@ pub spec fn are_references_in(text: [u8], span: Span, references: [Reference]) -
       has_none(text, end_of(references, i, span.start), reference.span.start, :reference)
         and is_reference(text, reference.span, reference.number)
     }
-}
-
-pub proof fn references_are_counted(text: [u8], span: Span, references: [Reference]) {
-  require are_references_in(text, span, references)
-  claim span.start <= span.end <= text.size
-  claim count_from(text, span.start, :reference)
-    == count_from(text, span.end, :reference) + references.size
-
-  if references.last() is some(last) {
-    references_are_counted(
-      text,
-      Span { start: span.start, end: last.span.start },
-      references[..references.size - 1],
-    )
-  }
 }
 
 // Where the first `count` references end.
