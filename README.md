@@ -59,24 +59,41 @@ The library trusts the table to know its schema. If a joint had `members=6` alon
 would be followed, from beam to beam.
 
 ## What's proved
-These hold for every extract that's returned, of the records as the parser reads them:
-- It has each piece that was chosen by number, and all that its records depend on, each just once.
-- Each reference leads to a record in the extract, and to the one that it led to in the model.
-- A relationship keeps exactly those of its members that are in the extract, in their order.
-- Each record is there because it was found to be a piece, or another depends on it, or it's a
-  relationship that has a member in the extract at each end. Beyond finding the pieces, which is only
-  tested, being listed as a member is never a reason.
-- Renumbering and trimming leave the text between the references alone.
+The claims are on the exports in [steel.stet](steel.stet), so they run from the pieces that you name
+to the text and `sources` that you get. [src/meaning.stet](src/meaning.stet) defines a lift, and
+[src/layout.stet](src/layout.stet) its text. They hold of the records and the table as the parser
+reads them:
+- **The right pieces.** The extract has each piece that you named. One that's named by identifier is
+  the only record that has it. An assembly brings its parts, and theirs.
+- **All that they need.** It has all that its records depend on, and every relationship in the table
+  that has a member in the extract at each end. Each record is there once.
+- **Nothing else.** No record could be left out without breaking those two rules. In particular,
+  being listed as a member is never a reason, except for the parts of an assembly that's chosen.
+- **Every reference resolves,** to the record that it meant in the model. A relationship keeps
+  exactly those of its members that are in the extract, in their order. The text that's copied, in
+  the header, the headings and the records, holds no reference.
+- **Exact text.** Each record is the model's, byte for byte, but for its number, its references and
+  its lists of members. What's written anew holds no measurement, identifier or other value.
+- **A lift is refused just when it can't be made:** a name fits no record or several, or the lift
+  needs a record that the model lacks.
+- **Parsing and extracting always end, and never panic,** whatever the input. They can still run out
+  of memory.
 
 ## What's only tested
-- Parsing, which includes telling a reference from text and a member from a dependency, and printing.
-  So it's tests that show that measurements and identifiers arrive byte for byte.
-- Finding a piece by its identifier, and finding an assembly's parts.
-- That *every* relationship that points into the lift is found, that a good lift isn't refused, and
-  that each call ends.
-- The C++ wrapper and caller, and the IFC table. The test models are written by hand or generated,
-  and none came from a real exporter.
+The proofs stop at the parser. They show that the model's indexes agree with what it reads, and that
+it misses no reference in a record that it has read. These are only tested:
+- Where a string, a comment or another token ends, and what kind it is. The claims use the same
+  tokenizer as the code to tell a reference from a value.
+- That the parser finds every record, and where each attribute, record, section and header ends. That
+  includes taking an identifier from the first attribute, and telling a list from one reference.
+- That a good model is accepted, and that one that's malformed, cut short or has a number twice is
+  refused.
+- Reading the table, finding a record's rule by its entity, and refusing a rule that doesn't fit.
+- That records keep the model's order, what each refusal says, and how long a call takes.
+- The C++ wrapper and caller.
+- The IFC table. Each rule is tried on a record in IFC's layout, but those were written from memory
+  of the schema, as the table was. No test model came from a real exporter.
 
-The tests compare the library with a plain version on random models, and test/hosts.sh runs a stadium
-of 200,000 beams through it from C++. A few internal assumptions, such as that a record parses the
-same way twice, are checked at run time, and one that failed would throw `std::logic_error`.
+The tests compare the library with a plain version on random models, which have identifiers, several
+sections, comments, nested values, complex records and relationships with up to three ends. They also
+damage such models, and test/hosts.sh runs a stadium of 200,000 beams through the library from C++.
