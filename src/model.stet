@@ -233,7 +233,6 @@ fn read_file(text: [u8], rules: Table) -> Survey {
   var survey = Survey { header: Span { start, end: reader.position } }
   loop {
     decreases text.size - reader.position
-    invariant reader.text == text
 
     survey.read_section(edit reader, edit outline, rules)
     if not reader.is_at("DATA") { break }

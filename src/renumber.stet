@@ -28,9 +28,7 @@ pub fn renumber(records: [Record]) -> List<Record> {
     invariant every i in 0..position { is_same_record(records[i], renumbered[i], records) }
 
     var parts = List<Part>()
-    for at, part in record.parts {
-      invariant parts.size == at
-
+    for part in record.parts {
       parts.push(renumber_part(part, new_numbers, proof_only(records)))
     }
 

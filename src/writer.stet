@@ -83,7 +83,6 @@ proof fn section_is_a_run(model: Model, sources: [Int], index: Int, first: Int, 
   claim sources.filter(number => section_of(model, number) == index) == sources[first..end]
 
   prove sources[..first].filter(number => section_of(model, number) == index).is_empty()
-  prove sources[end..].filter(number => section_of(model, number) == index).is_empty()
   prove sources[first..end].filter(number => section_of(model, number) == index)
     == sources[first..end]
 }

@@ -54,10 +54,6 @@ proof fn none_are_reached(model: Model, ends: Set<(Int, Position)>, records: [Re
 proof fn stay_reached(model: Model, ends: Set<(Int, Position)>, before: [Record], after: [Record]) {
   require are_reached(model, ends, before) and extends(after, before, model)
   claim are_reached(model, ends, after)
-
-  prove every number: Int {
-    if has_number(before, number) { has_number(after, number) }
-  }
 }
 
 spec fn has_all_ends(model: Model, relationship: Int, ends: Set<(Int, Position)>) -> Bool {
