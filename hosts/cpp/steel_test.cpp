@@ -31,6 +31,12 @@ void pieces_are_chosen_by_id_or_number() {
   CHECK(model.extract({}).sources.empty());
 }
 
+void a_size_t_names_a_piece() {
+  steel::Model model(stand, table);
+  std::size_t b2 = 200;
+  CHECK(model.extract({b2, b1}).sources == model.extract({200, b1}).sources);
+}
+
 void a_model_outlives_its_text_and_can_be_moved() {
   steel::Model first{std::string(stand), std::string(table)};
   steel::Model second(lift_b1, {});
@@ -80,6 +86,7 @@ void threads_share_a_model() {
 
 int main() {
   pieces_are_chosen_by_id_or_number();
+  a_size_t_names_a_piece();
   a_model_outlives_its_text_and_can_be_moved();
   refusals_say_why();
   running_out_of_memory_is_survived();
