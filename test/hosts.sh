@@ -16,6 +16,18 @@ compile() {
 compile steel_test
 "$out/steel_test"
 
+# Whatever else could be taken for a count of pieces has to be refused by the compiler.
+for type in double 'std::atomic<std::size_t>'; do
+  printf '#include <atomic>\n#include "steel.hpp"\n%s\n' \
+    "void f(const steel::Model &model, $type &number) { model.extract({number, 1}); }" \
+    > "$out/misuse.cpp"
+  if c++ -std=c++17 -fsyntax-only -I"$out" -Ihosts/cpp "$out/misuse.cpp" 2> "$out/message"; then
+    echo "a $type was taken for a count of pieces" >&2
+    exit 1
+  fi
+  grep -q "a record's number is an integer" "$out/message"
+done
+
 compile lift
 for piece in '1Beam$0000000000000001' '#100'; do
   "$out/lift" examples/stand.ifc tables/ifc.txt "$piece" > "$out/extract"

@@ -1,6 +1,7 @@
 // Tests the C++ interface. It runs in the package's folder.
 #include "steel.hpp"
 
+#include <limits>
 #include <thread>
 
 #include "check.hpp"
@@ -35,6 +36,28 @@ void a_size_t_names_a_piece() {
   steel::Model model(stand, table);
   std::size_t b2 = 200;
   CHECK(model.extract({b2, b1}).sources == model.extract({200, b1}).sources);
+}
+
+// Braces that begin with a number are a list of pieces, whatever type the viewer keeps it in.
+template <class Number>
+void numbers_are_pieces(const steel::Model &model) {
+  const Number b1_number = 100, hole = 110;
+  CHECK(model.extract({b1_number}).text == lift_b1);
+  CHECK(model.extract({b1_number, hole}).text == lift_b1);
+  CHECK(model.extract({b1_number, 200}).text == model.extract({100, 200}).text);
+  CHECK(model.extract({200, b1_number}).text == model.extract({100, 200}).text);
+  CHECK(model.extract(std::vector<steel::Piece>{b1_number, 200}).text ==
+        model.extract({100, 200}).text);
+
+  const Number largest = std::numeric_limits<Number>::max();
+  CHECK(thrown<steel::LiftError>([&] { model.extract({largest, b1}); }) ==
+        "the model has no record #" + std::to_string(largest));
+}
+
+template <class... Numbers>
+void numbers_of_each_type_are_pieces() {
+  const steel::Model model(stand, table);
+  (numbers_are_pieces<Numbers>(model), ...);
 }
 
 void a_model_outlives_its_text_and_can_be_moved() {
@@ -87,6 +110,8 @@ void threads_share_a_model() {
 int main() {
   pieces_are_chosen_by_id_or_number();
   a_size_t_names_a_piece();
+  numbers_of_each_type_are_pieces<signed char, unsigned char, short, unsigned short, int, unsigned,
+                                  long, unsigned long, long long, unsigned long long>();
   a_model_outlives_its_text_and_can_be_moved();
   refusals_say_why();
   running_out_of_memory_is_survived();
