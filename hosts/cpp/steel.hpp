@@ -8,6 +8,7 @@
 #include <stdexcept>
 #include <string>
 #include <string_view>
+#include <type_traits>
 #include <variant>
 #include <vector>
 
@@ -26,7 +27,18 @@ struct ModelError : Error { using Error::Error; };
 struct LiftError : Error { using Error::Error; };
 
 // A record's number, or a permanent identifier such as an IFC GlobalId.
-using Piece = std::variant<std::int64_t, std::string>;
+struct Piece : std::variant<std::int64_t, std::string> {
+  using variant::variant;
+
+  // This matches whatever could be a count and isn't a variant already, such as a size_t. Without
+  // it, C++ would read `{number, id}` as a vector of `number` copies of `id`.
+  template <class Number, std::enable_if_t<std::is_convertible_v<Number, std::size_t> &&
+                                           !std::is_constructible_v<variant, Number>, int> = 0>
+  Piece(Number &&number) : variant(static_cast<std::int64_t>(number)) {
+    static_assert(std::is_unsigned_v<std::decay_t<Number>>, "a record's number is an integer");
+    if (number > INT64_MAX) throw LiftError("the model has no record #" + std::to_string(number));
+  }
+};
 
 struct Extract {
   std::string text;                   // A whole STEP file.
