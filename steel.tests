@@ -134,3 +134,8 @@ test "an assembly that has lost a part is refused" {
   model = parse(file_of(["#1=TRUSS();", "#2=PARTS(#1,(#1,#404));"]))
   expect lift(model, [1]) fails :dangling(DanglingReference { from: 2, to: 404 })
 }
+
+test "a piece that isn't in the model is named as missing, though a relationship lists its parts" {
+  model = parse(file_of(["#1=PARTS(#404,(#405));"]))
+  expect lift(model, [404]) fails :unknown_record(404)
+}
