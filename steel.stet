@@ -7,7 +7,9 @@ import ./src/choose { Piece }
 import ./src/layout { section_of, text_of }
 import ./src/lift { records_of }
 import ./src/lift_error { LiftError }
-import ./src/meaning { has_a_reason, has_pieces, is_closed, is_impossible, is_in_lift }
+import ./src/meaning {
+  are_all_there, has_a_reason, has_pieces, is_closed, is_impossible, is_in_lift,
+}
 import ./src/model { Model, ModelError }
 import ./src/renumber { prints_as_promised, renumber }
 import ./src/rules { Table, TableError }
@@ -39,6 +41,13 @@ export fn extract(model: Model, pieces: [Piece]) -> Extract fails LiftError {
   claim never panics
   claim terminates
   claim fails == is_impossible(model, pieces)
+
+  // The model is only blamed once all of the pieces are found, and a piece only if it's missing.
+  claim if fails :dangling(_) { are_all_there(model, pieces) }
+  claim if fails :unknown_record(number) {
+    pieces.has(:number(number)) and model.start_of(number) is none
+  }
+
   claim if succeeds {
     has_pieces(model, pieces, result.sources) and is_closed(model, result.sources)
   }

@@ -31,6 +31,14 @@ pub spec fn has_pieces(model: Model, pieces: [Piece], numbers: [Int]) -> Bool {
   }
 }
 
+pub spec fn are_all_there(model: Model, pieces: [Piece]) -> Bool {
+  every piece in pieces {
+    any number: Int {
+      names(model, piece, number) and model.start_of(number) is not none
+    }
+  }
+}
+
 // A lift can't be made if a name fits no record or several, or the model lacks one of its records.
 pub spec fn is_impossible(model: Model, pieces: [Piece]) -> Bool {
   (any piece in pieces {
