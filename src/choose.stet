@@ -16,14 +16,25 @@ pub fn numbers_of(model: Model, pieces: [Piece]) -> List<Int> fails LiftError {
     result.size == pieces.size and every i, piece in pieces { names(model, piece, result[i]) }
   }
 
+  claim if succeeds {
+    every number in result { model.start_of(number) is not none }
+  }
+
   claim if fails {
     any piece in pieces {
-      every number: Int { not names(model, piece, number) }
+      (every number: Int { not names(model, piece, number) })
+        or (piece is :number(number) and model.start_of(number) is none)
     }
+  }
+
+  claim never fails :dangling(_)
+  claim if fails :unknown_record(number) {
+    pieces.has(:number(number)) and model.start_of(number) is none
   }
 
   owners = owners_of_ids(model, pieces)
   pieces.map(piece => match piece {
+    :number(number) if model.start_of(number) is none => fail LiftError.unknown_record(number)
     :number(number) => number
     :id(id) => owners.get(id) else fail LiftError.unknown_id(id.utf8_lossy())
   })
@@ -32,6 +43,11 @@ pub fn numbers_of(model: Model, pieces: [Piece]) -> List<Int> fails LiftError {
 // Adds the parts of each piece that's an assembly, and their parts in turn. This comes before
 // anything is gathered, so an assembly that's only in the extract for one beam's sake adds nothing.
 pub fn with_parts(model: Model, pieces: [Int]) -> List<Int> fails LiftError {
+  claim never fails :unknown_record(_)
+  claim if succeeds {
+    every number in result { pieces.has(number) or model.start_of(number) is not none }
+  }
+
   claim if succeeds { includes(result, pieces) and has_its_parts(model, result) }
   claim if succeeds {
     every number in result { comes_with(model, pieces, number) }
@@ -58,6 +74,7 @@ pub fn with_parts(model: Model, pieces: [Int]) -> List<Int> fails LiftError {
       pieces.has(number) or any whole in chosen { is_part_of(model, number, whole) }
     }
 
+    invariant every number in chosen { pieces.has(number) or model.start_of(number) is not none }
     invariant every number in waiting { chosen.has(number) }
     invariant every whole in chosen {
       waiting.has(whole) or every part: Int {
@@ -98,6 +115,11 @@ fn add_parts(model: Model, whole: Int, edit chosen: Set<Int>, edit waiting: List
     }
   }
 
+  claim every number in chosen {
+    (old chosen).has(number) or model.start_of(number) is not none
+  }
+
+  claim never fails :unknown_record(_)
   claim every number: Int {
     waiting.has(number)
       == ((old waiting).has(number) or (chosen.has(number) and not (old chosen).has(number)))
@@ -157,6 +179,8 @@ fn owners_of_ids(model: Model, pieces: [Piece]) -> Map<List<u8>, Int> fails Lift
       every number: Int { not names(model, piece, number) }
     }
   }
+
+  claim if fails { fails :ambiguous_id(_) }
 
   proof model.labels_are_ids()
   var wanted = Set<List<u8>>(), owners = Map<List<u8>, Int>()

@@ -21,6 +21,10 @@ test "pieces are named by number or by identifier, in which case matters" {
   expect numbers_of(beams(), pieces) == [2, 3, 1, 2]
 }
 
+test "a piece that isn't in the model is refused" {
+  expect numbers_of(beams(), [:number(1), :number(8)]) fails LiftError.unknown_record(8)
+}
+
 test "only a simple record's whole first attribute is its identifier" {
   id = each("B1", "3vB2", "'3vB2$a'", "complex", "")
   expect numbers_of(beams(), [by_id(id)]) fails :unknown_id(_)

@@ -17,6 +17,8 @@ import ./rules { Position }
 // Returns the pieces, all that they depend on, and the relationships that point at any of those,
 // in the order that they were found. A relationship's members are never followed.
 pub fn gather(model: Model, pieces: [Int]) -> List<Record> fails LiftError {
+  proved require every piece in pieces { model.start_of(piece) is not none }
+  claim never fails :unknown_record(_)
   claim if succeeds {
     every piece in pieces { has_number(result, piece) }
   }
@@ -57,7 +59,7 @@ pub fn gather(model: Model, pieces: [Int]) -> List<Record> fails LiftError {
 
     prove is_needed(model, pieces, piece)
     if not kept.has(piece) {
-      kept.add(model.record(piece) else fail :unknown_record(piece))
+      kept.add(model.record(piece) else panic("each piece has been found"))
     }
   }
 
@@ -155,6 +157,7 @@ fn Kept.add_needs(edit self, model: Model, record: Record) fails LiftError {
   proved require @records.has(record)
   claim extends(@records, old @records, model)
   claim if succeeds { has_needs_of(@records, record) }
+  claim never fails :unknown_record(_)
   claim if fails {
     any to: Int { record.parts.has(:need(to)) and model.start_of(to) is none }
   }

@@ -26,7 +26,3 @@ test "a dangling reference stops only the lifts that need it" {
   expect gathered(records, [3]) == [3]
   expect gathered(records, [1]) fails LiftError.dangling(DanglingReference { from: 2, to: 404 })
 }
-
-test "a piece that isn't in the model is refused" {
-  expect gathered(["#1=A();"], [1, 2]) fails LiftError.unknown_record(2)
-}

@@ -8,8 +8,8 @@ import ./choose { Piece, comes_with, numbers_of, with_parts }
 import ./gather { gather, is_needed }
 import ./lift_error { LiftError }
 import ./meaning {
-  has_a_reason, has_all_chosen, has_its_parts, has_pieces, includes, is_chosen, is_closed,
-  is_impossible, is_in_lift, is_part_of, names,
+  are_all_there, has_a_reason, has_all_chosen, has_its_parts, has_pieces, includes, is_chosen,
+  is_closed, is_impossible, is_in_lift, is_part_of, names,
 }
 import ./model { Model }
 import ./record { Record, has_no_repeats, has_number, is_end, is_self_contained, numbers_in }
@@ -17,6 +17,11 @@ import ./record { Record, has_no_repeats, has_number, is_end, is_self_contained,
 // Returns a lift's records, in the order that the model has them.
 pub fn records_of(model: Model, pieces: [Piece]) -> List<Record> fails LiftError {
   claim fails == is_impossible(model, pieces)
+  claim if fails :dangling(_) { are_all_there(model, pieces) }
+  claim if fails :unknown_record(number) {
+    pieces.has(:number(number)) and model.start_of(number) is none
+  }
+
   claim if succeeds { are_sources(model, pieces, numbers_in(result)) }
   claim if succeeds { is_self_contained(result) and has_no_repeats(result) }
   claim if succeeds {
