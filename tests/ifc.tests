@@ -45,3 +45,17 @@ test "a piece on a grid brings the grid, with just its own axes" {
   ])
   expect lift(text, ["c"]).sources == [1, 2, 3, 4, 5, 7]
 }
+
+test "a piece on a triangular grid's V and W axes brings the grid" {
+  text = file_of([
+    "#1=IFCCOLUMN('c',$,$,$,$,#2,$,$,$);",
+    "#2=IFCGRIDPLACEMENT(#3,$);",
+    "#3=IFCVIRTUALGRIDINTERSECTION((#5,#6),(0.,0.));",
+    "#4=IFCGRIDAXIS('U',$,.T.);",
+    "#5=IFCGRIDAXIS('V',$,.T.);",
+    "#6=IFCGRIDAXIS('W',$,.T.);",
+    "#7=IFCGRID('g',$,$,$,$,#8,$,(#4),(#5),(#6),.TRIANGULAR.);",
+    "#8=IFCLOCALPLACEMENT($,$);",
+  ])
+  expect lift(text, ["c"]).sources == [1, 2, 3, 5, 6, 7, 8]
+}
