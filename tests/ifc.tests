@@ -59,3 +59,22 @@ test "a piece on a triangular grid's V and W axes brings the grid" {
   ])
   expect lift(text, ["c"]).sources == [1, 2, 3, 5, 6, 7, 8]
 }
+
+test "wherever two of a grid's axes cross, a piece brings that grid's placement and no other's" {
+  axes = [[11, 12], [13, 14], [15, 16]]
+  rows = each((0, 1), (0, 2), (1, 0), (1, 2), (2, 0), (2, 1))
+  first = axes[rows.0][each(0..2)]
+  second = axes[rows.1][each(0..2)]
+  lines = [11, 12, 13, 14, 15, 16, 21, 22, 23].map(axis => "#{axis}=IFCGRIDAXIS($,$,.T.);") + [
+    "#1=IFCCOLUMN('c',$,$,$,$,#2,$,$,$);",
+    "#2=IFCGRIDPLACEMENT(#3,$);",
+    "#3=IFCVIRTUALGRIDINTERSECTION((#{first},#{second}),(0.,0.));",
+    "#18=IFCLOCALPLACEMENT($,$);",
+    "#19=IFCGRID('ours',$,$,$,$,#18,$,(#11,#12),(#13,#14),(#15,#16),.TRIANGULAR.);",
+    "#28=IFCLOCALPLACEMENT($,$);",
+    "#29=IFCGRID('theirs',$,$,$,$,#28,$,(#21),(#22),(#23),.TRIANGULAR.);",
+  ]
+  sources = lift(file_of(lines.map(line => line[..])), ["c"]).sources
+  expect [first, second, 18, 19].all(number => sources.has(number))
+  expect sources.all(number => number < 20)
+}
