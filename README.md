@@ -49,7 +49,8 @@ IFCSTYLEDITEM           members=1  follow=2
 ```
 
 - `members` are the attributes that point at pieces. The relationship is included once *each* of
-  them points at something in the extract. They're trimmed to the extract, and bring nothing in.
+  them points at something in the extract, or with `ends=any` once one of them does. They're
+  trimmed to the extract, and bring nothing in.
 - Its other references are followed, as any record's are. A *list* of them has to be named in
   `follow`, or the model is refused, so that a miscounted rule can't follow a list of every beam.
 - If the record at `whole` is a chosen piece, the members are chosen too. So a truss brings its
@@ -66,7 +67,7 @@ reads them:
 - **The right pieces.** The extract has each piece that you named. One that's named by identifier is
   the only record that has it. An assembly brings its parts, and theirs.
 - **All that they need.** It has all that its records depend on, and every relationship in the table
-  that has a member in the extract at each end. Each record is there once.
+  that has a member in the extract at each end (at one, for `ends=any`). Each record is there once.
 - **Nothing else.** No record could be left out without breaking those two rules. In particular,
   being listed as a member is never a reason, except for the parts of an assembly that's chosen.
 - **Every reference resolves,** to the record that it meant in the model. A relationship keeps

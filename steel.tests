@@ -4,6 +4,7 @@ import ./src/samples { closing, file_of, opening }
 const sample_table = """
   GROUP members=1
   JOINT members=1,2
+  GRID members=1,2 ends=any
   PARTS members=2 whole=1
   STYLE members=1 follow=2
   """
@@ -93,6 +94,14 @@ test "a joint comes only if the lift has both of its ends" {
   expect lift(model, [2]).sources == [2]
   expect lift(model, [1, 2]).sources == [1, 2, 4]
   expect lift(model, [3, 2]).sources == [2, 3, 5]
+}
+
+test "a relationship with ends=any comes for one of its ends, and brings none of the others" {
+  text = file_of(["#1=AXIS();", "#2=AXIS();", "#3=AXIS();", "#4=GRID((#1),(#2),#3);"])
+  expect cut(text, [1]) == file_of(["#1=AXIS();", "#2=AXIS();", "#3=GRID((#1),(),#2);"])
+  expect cut(text, [2]) == file_of(["#1=AXIS();", "#2=AXIS();", "#3=GRID((),(#1),#2);"])
+  expect cut(text, [1, 2]) == text
+  expect lift(parse(text), [3]).sources == [3]
 }
 
 test "a relationship's list is followed where the table says so" {

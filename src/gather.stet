@@ -125,11 +125,18 @@ spec fn all_belong(records: [Record], pieces: [Int]) -> Bool {
 
 spec fn is_called_for(record: Record, earlier: [Record]) -> Bool {
   (any other in earlier { other.parts.has(:need(record.number)) })
-    or has_each_end_in(record, earlier)
+    or has_its_ends_in(record, earlier)
 }
 
-// Whether it's a relationship that has a member among the records at each of its ends.
-spec fn has_each_end_in(relationship: Record, records: [Record]) -> Bool {
+// Whether it's a relationship that has a member among the records at each of the ends that it
+// needs.
+spec fn has_its_ends_in(relationship: Record, records: [Record]) -> Bool {
+  if not relationship.needs_every_end {
+    return any part in relationship.parts {
+      any number in members_of(part) { has_number(records, number) }
+    }
+  }
+
   (any part in relationship.parts { is_end(part) }) and every part in relationship.parts {
     match part {
       :text(_) | :need(_) => true
@@ -200,17 +207,19 @@ fn Kept.add_relationships(
 
     relationship = model.record(mention.relationship) else panic("a mention comes from a record")
     proof ends_agree(model, relationship, @records)
-    prove if has_all_ends(model, mention.relationship, reached_ends) {
+    prove if has_enough_ends(model, mention.relationship, reached_ends) {
       points_into(model, mention.relationship, numbers_in(@records))
     }
 
-    if @reaches_every_end(relationship) { @add(relationship) }
+    if @reaches_its_ends(relationship) { @add(relationship) }
   }
 }
 
 // A joint between two beams has two ends, and so it's left out unless the lift has both.
-fn Kept.reaches_every_end(self, relationship: Record) -> Bool {
-  claim result == has_each_end_in(relationship, @records)
+fn Kept.reaches_its_ends(self, relationship: Record) -> Bool {
+  claim result == has_its_ends_in(relationship, @records)
+
+  if not relationship.needs_every_end { return relationship.members().any(number => @has(number)) }
 
   has_ends = relationship.parts.any(part => part is :member(_) | :members(_))
   has_ends and relationship.parts.all(part => match part {

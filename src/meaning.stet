@@ -107,10 +107,17 @@ pub spec fn is_closed(model: Model, numbers: [Int]) -> Bool {
     }
 }
 
-// Whether it's a relationship that has one of these records at each of its ends.
+// Whether it's a relationship that has one of these records at each of its ends, or at any one of
+// them if the table says `ends=any`.
 pub spec fn points_into(model: Model, relationship: Int, numbers: [Int]) -> Bool {
   ends = model.positions(relationship, :member)
-  ends.size > 0 and every end in ends {
-    any target in model.targets(relationship, end) { numbers.has(target) }
+  if model.needs_every_end(relationship) {
+    ends.size > 0 and every end in ends {
+      any target in model.targets(relationship, end) { numbers.has(target) }
+    }
+  } else {
+    any end in ends {
+      any target in model.targets(relationship, end) { numbers.has(target) }
+    }
   }
 }

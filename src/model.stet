@@ -132,6 +132,12 @@ pub spec fn Model.positions(self, number: Int, role: Role) -> [Position] {
   positions_of(outline, @text, @rules, role)
 }
 
+// This is false just if the table's rule for the record has `ends=any`.
+pub spec fn Model.needs_every_end(self, number: Int) -> Bool {
+  outline = @outline(number) else return true
+  rule_of(outline, @text, @rules)?.needs_every_end else true
+}
+
 // The numbers that one attribute of a record refers to.
 pub spec fn Model.targets(self, number: Int, position: Int) -> [Int] {
   outline = @outline(number) else return []
@@ -159,9 +165,10 @@ pub spec fn Model.depends_on(self, from: Int, to: Int) -> Bool {
 // Whether a record's needs are what it depends on, and its ends are those that the table names.
 pub spec fn Model.follows_table(self, record: Record) -> Bool {
   ends = @positions(record.number, :member)
-  (every to: Int {
-    record.parts.has(:need(to)) == @depends_on(record.number, to)
-  })
+  record.needs_every_end == @needs_every_end(record.number)
+    and (every to: Int {
+      record.parts.has(:need(to)) == @depends_on(record.number, to)
+    })
     and (every part in record.parts {
       if is_end(part) {
         any end in ends { members_of(part) == @targets(record.number, end) }
@@ -189,8 +196,9 @@ pub fn Model.record(self, number: Int) -> Record? {
   prove outline_at(@text, start) is not none
   outline = outline_at(@text, start) else panic("a record that was parsed once parses again")
   body = Span { start: Reader.new(@text, start).token.end, end: outline.span.end }
-  ends = rule_of(outline, @text, @rules)?.members else []
-  Record { number, start, parts: parts_of(outline, body, ends, proof_only(@text)) }
+  rule = rule_of(outline, @text, @rules)
+  parts = parts_of(outline, body, rule?.members else [], proof_only(@text))
+  Record { number, start, parts, needs_every_end: rule?.needs_every_end else true }
 }
 
 // Reads the record whose number starts here.

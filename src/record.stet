@@ -14,7 +14,8 @@ pub type Part =
   | members(List<Int>)  // One end of a relationship, which is a list of references.
 
 // `start` is where it stands in the model. Its parts are all that follows its number.
-pub data Record { number: Int, start: Size, parts: List<Part> }
+// `needs_every_end` is false for a relationship that the table marks with `ends=any`.
+pub data Record { number: Int, start: Size, parts: List<Part>, needs_every_end: Bool }
 
 pub spec fn has_number(records: [Record], number: Int) -> Bool {
   any record in records { record.number == number }

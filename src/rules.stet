@@ -8,12 +8,14 @@ must only panic explicitly
 pub type Position = Int where it >= 1
 
 // A relationship is taken once each of its `members` attributes points at something in the
-// extract, and those are trimmed. Its other references are followed, but it may only have a list of
-// them where `follow` says so. If the record at `whole` is a chosen piece, so are the members.
+// extract, or with `ends=any` once one of them does, and those are trimmed. Its other references
+// are followed, but it may only have a list of them where `follow` says so. If the record at
+// `whole` is a chosen piece, so are the members.
 pub data Rule {
   members: List<Position> = [],
   follow: List<Position> = [],
   whole: List<Position> = [],
+  needs_every_end: Bool = true,
 }
 
 pub fn Rule.last_position(self) -> Int {
@@ -68,6 +70,7 @@ fn parse_rule(settings: [[u8]], line: Int) -> Rule fails TableError {
       (some("members"), some(positions)) => rule.members.append(positions)
       (some("follow"), some(positions)) => rule.follow.append(positions)
       (some("whole"), some(positions)) => rule.whole.append(positions)
+      (some("ends"), _) if value == "any" => rule.needs_every_end = false
       else => fail TableError { line, reason: "can't read {setting.utf8_lossy()}" }
     }
   }

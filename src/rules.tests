@@ -10,6 +10,11 @@ test "a rule may name the attribute that holds an assembly" {
   expect Table.new("A members=6 whole=5").rule_for("A") == Rule { members: [6], whole: [5] }
 }
 
+test "a rule may be content with any one of its ends" {
+  expect Table.new("A members=8,9 ends=any").rule_for("A")
+    == Rule { members: [8, 9], needs_every_end: false }
+}
+
 test "a setting that's given twice names both of its attributes" {
   expect Table.new("A members=6 members=7").rule_for("A") == Rule { members: [6, 7] }
 }
@@ -37,6 +42,7 @@ test complaint {
   "A members=0"              => "line 1 of the table: can't read members=0"
   "A members=1,"             => "line 1 of the table: can't read members=1,"
   "A member=1"               => "line 1 of the table: can't read member=1"
+  "A members=1 ends=2"       => "line 1 of the table: can't read ends=2"
   "A members=1 follow=1"     => "line 1 of the table: an attribute is named twice"
   "A members=1 whole=1"      => "line 1 of the table: an attribute is named twice"
   "A members=1\na members=2" => "line 2 of the table: there's already a rule for a"

@@ -6,6 +6,7 @@ pub const rules = """
   GROUP members=2
   JOINT members=2,3
   BOLTED members=4,2,3
+  GRID members=2,3 ends=any
   PARTS members=3 whole=2
   SPLICE members=2,4 whole=3
   STYLE members=2 follow=3
@@ -23,6 +24,7 @@ pub table Entity | title: Str | roles: [Role] {
   group          | "GROUP"    | [:end, :single]
   joint          | "JOINT"    | [:end, :end, :single]
   bolted         | "BOLTED"   | [:end, :end, :end]
+  grid           | "GRID"     | [:end, :end, :single]
   parts          | "PARTS"    | [:whole, :end]
   splice         | "SPLICE"   | [:end, :whole, :end]
   style          | "STYLE"    | [:end, :plain]
@@ -39,6 +41,7 @@ pub data Item {
   chunks: List<Chunk> = [],
   id: Text? = none,
   whole: Int? = none,
+  needs_every_end: Bool = true,
 }
 
 pub data Section { heading: Text, items: List<Item> }
@@ -111,7 +114,7 @@ fn blank(edit rng: random.Rng) -> Text {
 
 fn random_item(edit rng: random.Rng, number: Int, numbers: [Int]) -> Item {
   entity = if rng.below(3) == 0 { Entity.leaf } else { Entity.all[rng.below(Entity.all.size)] }
-  var item = Item { number, before: blank(edit rng) }
+  var item = Item { number, before: blank(edit rng), needs_every_end: entity is not :grid }
   item.add_token(edit rng, "=")
   if entity is :complex { item.add_token(edit rng, "(") }
   item.add_token(
@@ -148,7 +151,7 @@ fn random_item(edit rng: random.Rng, number: Int, numbers: [Int]) -> Item {
 // Half of the references are to the first few records, so that a lift often has a joint's ends.
 fn random_reference(edit rng: random.Rng, numbers: [Int]) -> (Int, Text) {
   count = if rng.below(2) == 0 { min(numbers.size, 3) } else { numbers.size }
-  number = if rng.below(60) == 0 { missing_number } else { numbers[rng.below(count)] }
+  number = if rng.below(40) == 0 { missing_number } else { numbers[rng.below(count)] }
   (number, "#{number.zero_pad(rng.below(4))}")
 }
 

@@ -38,7 +38,8 @@ fn plain_lift(items: [Item], pieces: [Int]) -> Set<Int> {
     size = lift.size
     for item in items {
       ends = ends_of(item)
-      if not ends.is_empty() and ends.all(end => end.any(n => lift.has(n))) {
+      reached = ends.count(end => end.any(n => lift.has(n)))
+      if reached > 0 and (reached == ends.size or not item.needs_every_end) {
         lift.add(item.number)
       }
 
@@ -144,6 +145,7 @@ fn compare_a_lift(edit rng: random.Rng) -> List<Text> {
     reached = ends.count(end => end.any(number => lift.has(number)))
     if ends.size == 3 and reached == 3 { seen.push("three ends") }
     if ends.size == 3 and not lift.has(item.number) and reached == 2 { seen.push("two of three") }
+    if not item.needs_every_end and reached == 1 { seen.push("one of two") }
     if lift.has(item.number) and not ends.flatten().all(n => lift.has(n)) { seen.push("trimmed") }
     if item.whole is some(whole) and named.flatten().has(whole) { seen.push("assembly") }
   }
@@ -162,5 +164,5 @@ test "the random lifts often reach each case that matters" {
     for case in Set.of(compare_a_lift(edit rng)) { counts.increment(case) }
   }
 
-  expect counts.size == 10 and counts.all((_, count) => count >= 20)
+  expect counts.size == 11 and counts.all((_, count) => count >= 20)
 }

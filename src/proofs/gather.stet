@@ -14,7 +14,7 @@ proof fn are_all_needed(model: Model, pieces: [Int], records: [Record]) {
       if includes(all, pieces) and is_closed(model, all) { all.has(last.number) }
     } by {
       prove includes(all, numbers_in(earlier))
-      prove if has_each_end_in(last, earlier) { points_into(model, last.number, all) }
+      prove if has_its_ends_in(last, earlier) { points_into(model, last.number, all) }
     }
   }
 }
@@ -30,13 +30,13 @@ spec fn extends(after: [Record], before: [Record], model: Model) -> Bool {
 }
 
 // Each of these ends has a member among the records, and a relationship is among the records once
-// all of its ends are here.
+// the ends that it needs are here.
 spec fn are_reached(model: Model, ends: Set<(Int, Position)>, records: [Record]) -> Bool {
   (every end in ends {
     any target in model.targets(end.0, end.1) { has_number(records, target) }
   })
     and every relationship: Int {
-      has_number(records, relationship) or not has_all_ends(model, relationship, ends)
+      has_number(records, relationship) or not has_enough_ends(model, relationship, ends)
     }
 }
 
@@ -44,7 +44,7 @@ proof fn none_are_reached(model: Model, ends: Set<(Int, Position)>, records: [Re
   require ends.is_empty()
   claim are_reached(model, ends, records)
 
-  prove every relationship: Int { not has_all_ends(model, relationship, ends) } by {
+  prove every relationship: Int { not has_enough_ends(model, relationship, ends) } by {
     prove if model.positions(relationship, :member).first() is some(first) {
       not ends.has((relationship, first))
     }
@@ -56,9 +56,13 @@ proof fn stay_reached(model: Model, ends: Set<(Int, Position)>, before: [Record]
   claim are_reached(model, ends, after)
 }
 
-spec fn has_all_ends(model: Model, relationship: Int, ends: Set<(Int, Position)>) -> Bool {
+spec fn has_enough_ends(model: Model, relationship: Int, ends: Set<(Int, Position)>) -> Bool {
   positions = model.positions(relationship, :member)
-  positions.size > 0 and every position in positions { ends.has((relationship, position)) }
+  if model.needs_every_end(relationship) {
+    positions.size > 0 and every position in positions { ends.has((relationship, position)) }
+  } else {
+    any position in positions { ends.has((relationship, position)) }
+  }
 }
 
 // Each relationship that points at the target is among the records, or else that end is noted.
@@ -75,7 +79,7 @@ spec fn is_noted(mention: Mention, ends: Set<(Int, Position)>, records: [Record]
 // A record's parts say the same as the table does about whether it points into some records.
 proof fn ends_agree(model: Model, relationship: Record, records: [Record]) {
   require model.follows_table(relationship)
-  claim has_each_end_in(relationship, records)
+  claim has_its_ends_in(relationship, records)
     == points_into(model, relationship.number, numbers_in(records))
 
   prove every part in relationship.parts {
@@ -87,7 +91,8 @@ proof fn ends_agree(model: Model, relationship: Record, records: [Record]) {
   }
 
   // So both come down to whether each end's members meet the records.
-  prove if points_into(model, relationship.number, numbers_in(records)) {
+  prove if relationship.needs_every_end
+      and points_into(model, relationship.number, numbers_in(records)) {
     every part in relationship.parts {
       if is_end(part) {
         any target in members_of(part) { has_number(records, target) }
