@@ -27,8 +27,8 @@
   trimmed. That can leave it with `()` or `$`, even where the schema wants a member.
 - A reference to a missing record only stops the lifts that need it. A missing member is trimmed
   like any other, but an assembly that has lost a part is refused.
-- With tables/ifc.txt, a grid comes only if the lift uses one of its U axes and one of its V axes.
-  So a piece that stands on a triangular grid's W axis and just one other doesn't bring the grid.
+- With tables/ifc.txt, a piece that stands on a grid brings that grid, with all of its W axes and
+  just the U and V axes that the lift uses. If it uses no U axis or no V axis, that list is `()`.
 - A lift of no pieces is a file with no records. A piece that's given twice counts once.
 - Identifiers are compared byte for byte as they're written, with no escapes decoded. Entity names
   and section keywords ignore case.

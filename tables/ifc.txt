@@ -36,4 +36,5 @@ IFCPRESENTATIONLAYERASSIGNMENT       members=3
 IFCPRESENTATIONLAYERWITHSTYLE        members=3  follow=8
 
 # A piece that's placed on a grid only names two axes, and it's the grid that says where they are.
-IFCGRID                              members=8,9  follow=10
+# They're from two of its three rows, so at least one is a U axis or a V axis.
+IFCGRID                              members=8,9  follow=10  ends=any
