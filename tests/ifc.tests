@@ -78,3 +78,8 @@ test "wherever two of a grid's axes cross, a piece brings that grid's placement 
   expect [first, second, 18, 19].all(number => sources.has(number))
   expect sources.all(number => number < 20)
 }
+
+test "the table still works if its lines end in a carriage return alone" {
+  model = parse_model(stand, parse_table(ifc_table.replace("\n", "\r")))
+  expect extract(model, [:number(100)]).text == lift_b1
+}
