@@ -61,6 +61,12 @@ test "a rule doesn't fit a record that's too short to have its whole" {
   expect Model.new(file_of(["#1=A(#2);"]), Table.new("A members=1 whole=2")) fails :misfit(_)
 }
 
+test "a model's lines are counted, however they end" {
+  lines = ["ISO-10303-21;", "HEADER;ENDSEC;DATA;", "#1=A(); /* One", "*/"]
+  text = lines.map(line => line + each("\n", "\r\n", "\r")).join("")
+  expect parse(text + "?" + closing) fails :syntax(SyntaxError { line: 5, .. })
+}
+
 fn complaint(text: Str) -> Text {
   _ = parse(text) catch error { return "{error}" }
   "none"

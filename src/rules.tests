@@ -27,6 +27,15 @@ test "a table may begin with a byte order mark, as Windows editors write" {
   expect Table.new("\u{FEFF}A members=1").rule_for("A") == Rule { members: [1] }
 }
 
+test "each line of a table is read and counted, however it ends" {
+  lines = ["# Joints", "A members=1 # One", "B members=2"]
+  text = lines.map(line => line + each("\n", "\r\n", "\r")).join("")
+  rules = Table.new(text)
+  expect rules.rule_for("A") == Rule { members: [1] }
+  expect rules.rule_for("B") == Rule { members: [2] }
+  expect Table.new(text + "C") fails TableError { line: 4, .. }
+}
+
 test "a table may be empty" { expect Table.new("").rule_for("A") is none }
 
 fn complaint(text: Str) -> Text {
