@@ -32,6 +32,7 @@
 - A lift of no pieces is a file with no records. A piece that's given twice counts once.
 - Identifiers are compared byte for byte as they're written, with no escapes decoded. Entity names
   and section keywords ignore case.
+- A line of the table or the model may end in LF, CR LF or CR.
 - A rule matches one entity's name, and not its subtypes. A complex record, such as `(A(1)B(2))`,
   matches no rule and has no identifier, so all of its references are followed.
 - As in the standard, the quote in `\S\'` doesn't end a string. Other stray backslashes, bytes that

@@ -19,9 +19,14 @@ pub spec fn is_reference(text: [u8], span: Span, number: Int) -> Bool {
     and text[span.start + 1..span.end].parse_digits(10) == number
 }
 
-// Returns the line that a position is on, counted from 1.
+// Returns the line that a position is on, counted from 1. A line ends in LF, CR LF or CR.
 pub inline fn line_at(text: [u8], position: Size) -> Int {
-  Span { start: 0, end: position }.of(text).count(byte => byte == '\n') + 1
+  var line = 1
+  for at, byte in Span { start: 0, end: position }.of(text) {
+    if byte == '\n' or (byte == '\r' and text.get(at + 1) != '\n') { line += 1 }
+  }
+
+  line
 }
 
 // `is_cut_short` is set if the text ended where more was expected.

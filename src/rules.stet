@@ -33,7 +33,8 @@ pub type Table { rules: Map<List<u8>, Rule> }
 
 pub fn Table.new(text: [u8]) -> Table fails TableError {
   var rules = Map<List<u8>, Rule>()
-  for index, row in (text.strip_prefix("\u{FEFF}") else text).split('\n').list() {
+  lines = (text.strip_prefix("\u{FEFF}") else text).replace("\r\n", "\n").replace("\r", "\n")
+  for index, row in lines.split('\n').list() {
     line = index + 1
     words = row.cut('#').0.words().list()
     [entity, ..] = words else continue
