@@ -33,6 +33,10 @@ test "a model that's cut short anywhere is refused" {
   for size in 0..text.size { expect parse(text.bytes[..size]) fails :syntax(_) }
 }
 
+test "a model that ends inside a string is said to end there" {
+  expect complaint("{opening}#1=BEAM('1Beam$00") == "line 6: expected a value, but the model ends"
+}
+
 test "a record's relationships are found by its number" {
   model = parse(file_of(["#1=GROUP(#9,(#8,#7));", "#2=OTHER($,#7);", "#3=Style(#7,(#8));"]))
   expect model.members.of(7) == [
