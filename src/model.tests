@@ -28,9 +28,16 @@ test "a model may have several sections, and they may be empty" {
   expect model.record_count() == 1
 }
 
-test "a model that's cut short anywhere is refused" {
+test "a model that's cut short anywhere is refused for that" {
   text = file_of(["#1=A('x',(#2,1.5));", "#2=(B()C(.T.));"]).trim_end()
-  for size in 0..text.size { expect parse(text.bytes[..size]) fails :syntax(_) }
+  for size in 0..text.size {
+    expect parse(text.bytes[..size]) fails :syntax(SyntaxError { is_cut_short: true, .. })
+  }
+}
+
+test "a whole model that's malformed isn't said to be cut short" {
+  value = each("#", "-", "1.E", ".T", `"0F`, "/", "B", "@1", "1 'a'", "1 /* a */ 2")
+  expect parse(file_of(["#1=A({value});"])) fails :syntax(SyntaxError { is_cut_short: false, .. })
 }
 
 test "a model that ends inside a string is said to end there" {

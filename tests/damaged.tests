@@ -3,15 +3,20 @@
 import random
 import ../steel { extract, parse_model, parse_table }
 import ../src/choose { Piece }
+import ../src/reader { SyntaxError }
 import ./models { random_file, rules }
 
 const meaningful: [u8] = "#$'\"\\/*(),;=. 07E"
 
-test "a random model that's cut short is refused" (seed: Int) {
+test "a random model that's cut short is refused for that" (seed: Int) {
   var rng = random.new(seed)
   text = random_file(edit rng).text().trim_end().bytes
   for _ in 0..20 {
-    expect parse_model(text[..rng.below(text.size)], parse_table(rules)) fails :syntax(_)
+    cut = text[..rng.below(text.size)]
+    expect parse_model(cut, parse_table(rules)) fails :syntax(SyntaxError {
+      is_cut_short: true,
+      ..,
+    })
   }
 }
 
