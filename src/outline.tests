@@ -44,7 +44,7 @@ test complaint {
   "A(B);"                    => "line 1: expected '('"
   "A(1));"                   => "line 1: expected ';'"
   "();"                      => "line 1: expected an entity's name"
-  "A('open);"                => "line 1: expected a value"
+  "A('open);"                => "line 1: expected a value, but the model ends"
   "A(#9223372036854775808);" => "line 1: expected a record's number below 2^63"
   "A((1,\n"                  => "line 2: expected a value, but the model ends"
 }

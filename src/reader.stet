@@ -123,5 +123,5 @@ pub fn Reader.number(edit self) -> Int {
 
 pub fn Reader.error(self, expected: Str) -> SyntaxError {
   line = line_at(@text, @token.start)
-  SyntaxError { line, expected, is_cut_short: @token.kind is :end_of_text }
+  SyntaxError { line, expected, is_cut_short: tokens.runs_out(@text, @token) }
 }

@@ -24,6 +24,10 @@ pub data Token { kind: Kind, start: Size, end: Size }
 const digits = ascii_set("0123456789")
 const hex_digits = ascii_set("0123456789ABCDEFabcdef")
 const name_letters = ascii_set_where(c => c is 'A'..='Z' | 'a'..='z' | '0'..='9' | '_' | '-')
+
+const word_letters =
+  ascii_set_where(c => name_letters.has(c) or c is '!' | '#' | '"' | '.' | '+' | '/')
+
 const quote_or_backslash = ascii_set("'\\")
 
 // Returns the first token at or after `from`, passing over white space and comments.
@@ -63,6 +67,15 @@ pub fn next(text: [u8], from: Size) -> Token {
   } else {
     Token { kind: :invalid, start, end: after }
   }
+}
+
+// Whether the text ends at this token or inside it, as it does when it has been cut short.
+pub fn runs_out(text: [u8], token: Token) -> Bool {
+  require token.start <= text.size
+
+  rest = text[token.start..]
+  is_never_closed = token.kind is :invalid and (rest.starts_with("'") or rest.starts_with("/*"))
+  is_never_closed or rest.all(byte => word_letters.has(byte))
 }
 
 // A token reads the same from its own start as it did from the blanks before it.
