@@ -149,10 +149,12 @@ pub spec fn Model.is_all_of(self, record: Record) -> Bool {
   record.start <= @text.size
     and outline_at(@text, record.start) is some(outline)
     and has_number_at(@text, Place { number: record.number, start: record.start })
-    and covers(record.parts, @text, Span {
-      start: tokens.next(@text, record.start).end,
-      end: outline.span.end,
-    })
+    and covers(
+      record.parts,
+      @text,
+      Span { start: tokens.next(@text, record.start).end, end: outline.span.end },
+      outline.attributes_at(@positions(record.number, :member)),
+    )
 }
 
 // A record depends on all that it refers to, other than a relationship's members.

@@ -35,6 +35,10 @@ pub spec fn Outline.targets(self, position: Int) -> [Int] {
   references.map(reference => reference.number)
 }
 
+pub spec fn Outline.attributes_at(self, positions: [Int]) -> [Attribute] {
+  positions.filter_map(position => @attributes.get(position - 1))
+}
+
 // Whether it has an attribute at each of these positions, which holds nothing but references.
 pub spec fn Outline.can_have_ends(self, positions: [Int]) -> Bool {
   every position in positions {

@@ -2,7 +2,7 @@
 
 must only panic explicitly
 
-import ./outline { Outline, Reference, are_references_in, end_of }
+import ./outline { Attribute, Outline, Reference, are_references_in, end_of }
 import ./reader { Span, is_reference }
 import ./rules { Position }
 import ./tokens { has_none }
@@ -77,8 +77,9 @@ pub fn Record.members(self) -> List<Int> {
 }
 
 // Whether the parts account for each byte of the body. Text that holds no reference comes first and
-// last, and each other part stands for just the bytes that lie between two such texts.
-pub spec fn covers(parts: [Part], text: [u8], body: Span) -> Bool {
+// last, and each other part stands for just the bytes that lie between two such texts. `ends`
+// are the attributes that hold a relationship's members.
+pub spec fn covers(parts: [Part], text: [u8], body: Span, ends: [Attribute]) -> Bool {
   parts.size % 2 == 1
     and (parts[0] is :text(first) and first.start == body.start)
     and (parts[parts.size - 1] is :text(last) and last.end == body.end)
@@ -88,18 +89,22 @@ pub spec fn covers(parts: [Part], text: [u8], body: Span) -> Bool {
       } else {
         parts[i - 1] is :text(before)
           and parts[i + 1] is :text(after)
-          and stands_for(parts[i], text, Span { start: before.end, end: after.start })
+          and stands_for(parts[i], text, Span { start: before.end, end: after.start }, ends)
       }
     }
 }
 
 // An extract writes these bytes anew, so they mustn't hold a measurement or an identifier. The
-// part has just the references that they do, in their order.
-spec fn stands_for(part: Part, text: [u8], span: Span) -> Bool {
+// part has just the references that they do, in their order. An end is one whole attribute, so
+// it takes nothing from its neighbors, and it stays a list if it was one.
+spec fn stands_for(part: Part, text: [u8], span: Span, ends: [Attribute]) -> Bool {
   match part {
     :text(_) => false
     :need(number) => is_reference(text, span, number)
     :member(_) | :members(_) => has_none(text, span.start, span.end, :value)
+      and (any end in ends {
+        end.span == span and (end.shape is :reference_list) == (part is :members(_))
+      })
       and any references: List<Reference> {
         are_references_in(text, span, references)
           and references.map(reference => reference.number) == members_of(part)
@@ -155,7 +160,8 @@ pub fn parts_of(
   proved require outline.is_of(text) and outline.can_have_ends(ends)
   proved require has_none(text, body.start, outline.span.start, :reference)
     and body.end == outline.span.end
-  claim covers(result, text, body)
+  spec end_attributes = outline.attributes_at(ends)
+  claim covers(result, text, body, end_attributes)
   claim every part in result { comes_from(part, outline, ends) }
   claim every position in 1..outline.attributes.size + 1 {
     has_attribute(result, outline, ends, position)
@@ -164,7 +170,7 @@ pub fn parts_of(
   var parts = List<Part>(), done = body.start
   for index, attribute in outline.attributes {
     invariant has_none(text, done, outline.end_of_attributes(index), :reference)
-    invariant covers_up_to(parts, text, body.start, done)
+    invariant covers_up_to(parts, text, body.start, done, end_attributes)
     invariant every part in parts { comes_from(part, outline, ends) }
     invariant every position in 1..index + 1 { has_attribute(parts, outline, ends, position) }
 
@@ -179,14 +185,14 @@ pub fn parts_of(
 
       prove members_of(end) == outline.targets(index + 1)
       prove are_references_in(text, attribute.span, references)
-      proof covers_one_more(parts, text, body.start, done, end, attribute.span)
+      proof covers_one_more(parts, text, body.start, done, end, attribute.span, end_attributes)
       parts.push(:text(Span { start: done, end: attribute.span.start }))
       parts.push(end)
       done = attribute.span.end
     } else {
       for at, reference in references {
         invariant has_none(text, done, end_of(references, at, attribute.span.start), :reference)
-        invariant covers_up_to(parts, text, body.start, done)
+        invariant covers_up_to(parts, text, body.start, done, end_attributes)
         invariant every part in parts { comes_from(part, outline, ends) }
         invariant every position in 1..index + 1 { has_attribute(parts, outline, ends, position) }
         invariant every i in 0..at { parts.has(:need(references[i].number)) }
@@ -199,6 +205,7 @@ pub fn parts_of(
           done,
           :need(reference.number),
           reference.span,
+          end_attributes,
         )
         parts.push(:text(Span { start: done, end: reference.span.start }))
         parts.push(:need(reference.number))
@@ -212,8 +219,14 @@ pub fn parts_of(
 }
 
 // Whether the parts only lack their last text, which starts at `done`.
-spec fn covers_up_to(parts: [Part], text: [u8], start: Size, done: Size) -> Bool {
-  covers(parts + [:text(Span { start: done, end: done })], text, Span { start, end: done })
+spec fn covers_up_to(
+  parts: [Part],
+  text: [u8],
+  start: Size,
+  done: Size,
+  ends: [Attribute],
+) -> Bool {
+  covers(parts + [:text(Span { start: done, end: done })], text, Span { start, end: done }, ends)
 }
 
 proof fn covers_one_more(
@@ -223,13 +236,15 @@ proof fn covers_one_more(
   done: Size,
   part: Part,
   span: Span,
+  ends: [Attribute],
 ) {
-  require covers_up_to(parts, text, start, done)
-  require has_none(text, done, span.start, :reference) and stands_for(part, text, span)
+  require covers_up_to(parts, text, start, done, ends)
+  require has_none(text, done, span.start, :reference) and stands_for(part, text, span, ends)
   claim covers_up_to(
     parts + [:text(Span { start: done, end: span.start }), part],
     text,
     start,
     span.end,
+    ends,
   )
 }
