@@ -82,10 +82,7 @@ pub fn with_parts(model: Model, pieces: [Int]) -> List<Int> fails LiftError {
       }
     }
 
-    prove every part: Int {
-      if is_part_of(model, part, piece) { comes_with(model, pieces, part) }
-    }
-
+    proof parts_come_too(model, pieces, piece)
     spec before = chosen
     add_parts(model, piece, edit chosen, edit waiting)
 
@@ -103,6 +100,14 @@ pub fn with_parts(model: Model, pieces: [Int]) -> List<Int> fails LiftError {
 pub spec fn comes_with(model: Model, pieces: [Int], number: Int) -> Bool {
   every all: List<Int> {
     if includes(all, pieces) and has_its_parts(model, all) { all.has(number) }
+  }
+}
+
+// This is a lemma because it takes a long search among the loop's other facts.
+proof fn parts_come_too(model: Model, pieces: [Int], whole: Int) {
+  require comes_with(model, pieces, whole)
+  claim every part: Int {
+    if is_part_of(model, part, whole) { comes_with(model, pieces, part) }
   }
 }
 

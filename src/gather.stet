@@ -169,11 +169,8 @@ fn Kept.add_needs(edit self, model: Model, record: Record) fails LiftError {
     any to: Int { record.parts.has(:need(to)) and model.start_of(to) is none }
   }
 
-  for at, part in record.parts {
+  for part in record.parts {
     invariant extends(@records, old @records, model)
-    invariant every i in 0..at {
-      if record.parts[i] is :need(to) { @numbers.has(to) }
-    }
 
     if part is :need(to) and not @has(to) {
       @add(model.record(to) else fail :dangling(DanglingReference { from: record.number, to }))

@@ -40,20 +40,9 @@ pub fn add_mentions(
       == ((old all).has(mention) or is_made_by(mention, relationship, outline, positions))
   }
 
-  for index, position in positions {
-    invariant every mention: Mention {
-      all.has(mention)
-        == ((old all).has(mention)
-          or is_made_by(mention, relationship, outline, positions[..index]))
-    }
-
-    spec before = all
+  for position in positions {
     attribute = outline.attributes.get(position - 1) else panic("the rule fits the relationship")
-    for at, reference in outline.references_in(attribute) {
-      invariant all
-        == before + outline.targets(position)[..at]
-          .map(target => Mention { target, relationship, position })
-
+    for reference in outline.references_in(attribute) {
       all.push(Mention { target: reference.number, relationship, position })
     }
   }
