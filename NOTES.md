@@ -8,6 +8,21 @@
   beam's storey in the building's list of storeys.
 - **Does choosing an assembly choose its parts?** Yes, where the table says so, since an assembly
   usually has no geometry of its own. Choosing one part never chooses the others.
+- **Should a joint come if the lift has only some of its ends?** It doesn't. So with tables/ifc.txt,
+  two beams come without their bolted joint unless one of its bolts or plates is in the lift too.
+  `members=6,7 follow=8` on that rule would bring the joint and its bolts with the two beams.
+- **May an extract have an empty list where the schema wants a member?** It may. A grid has one if
+  the lift uses none of its U axes or none of its V axes, and two if only the grid is chosen. A
+  strict viewer could refuse that. The alternative is to bring all of a grid's axes, untrimmed.
+- **Should a piece that's in no storey or assembly still get the model's units?** It doesn't, and
+  there's no error, since nothing leads from it to the project. Naming the project as a piece brings
+  the units, along with the buildings and storeys. The alternative is a rule that every lift has it.
+- **Should tables/ifc.txt have more?** It leaves out a material's and a profile's own properties
+  (IFCMATERIALPROPERTIES, IFCPROFILEPROPERTIES), which may give the steel's strength and mass per
+  metre. It also lacks some subtypes of its entities, such as IFCMAPCONVERSIONSCALED. Check it
+  against the schema and a real model.
+- **Should a file that holds two models be refused?** The second is ignored, like anything else
+  after the end, even if it's a later version of the same pieces.
 
 ## Rules that must always hold
 1. Every reference in my extract resolves within it, to the record that it meant in the model.
@@ -37,5 +52,8 @@
   matches no rule and has no identifier, so all of its references are followed.
 - As in the standard, the quote in `\S\'` doesn't end a string. Other stray backslashes, bytes that
   aren't ASCII, a byte order mark and anything after `END-ISO-10303-21;` are accepted.
+- A model that ends inside a string or a comment counts as cut short, whatever left that open.
+- A model is refused if a line break splits a number, a reference or a name. One in an identifier is
+  part of that identifier.
 - A model is refused if it has a reference in its header, a record's number of 2^63 or more, or the
   third edition's ANCHOR and REFERENCE sections or `@` values.

@@ -25,8 +25,8 @@ steel::Extract lift = model.extract({"1Beam$0000000000000001", 200});
 std::cout << lift.text;                      // Its record #n was the model's lift.sources[n - 1].
 ```
 
-A piece is a record's number, or its permanent identifier, which is the string in its first
-attribute (an IFC GlobalId). Several threads may extract from one model at once.
+A piece is a record's number, in any integer type, or its permanent identifier, which is the string
+in its first attribute (an IFC GlobalId). Several threads may extract from one model at once.
 
 | It throws | When |
 |-|-|
@@ -57,7 +57,8 @@ IFCSTYLEDITEM           members=1  follow=2
   chords, but one chord doesn't bring the others.
 
 The library trusts the table to know its schema. If a joint had `members=6` alone, its other end
-would be followed, from beam to beam.
+would be followed, from beam to beam. A relationship that the table leaves out or misspells is left
+out of the extract, with no error.
 
 ## What's proved
 The claims are on the exports in [steel.stet](steel.stet), so they run from the pieces that you name
@@ -74,9 +75,11 @@ reads them:
   exactly those of its members that are in the extract, in their order. The text that's copied, in
   the header, the headings and the records, holds no reference.
 - **Exact text.** Each record is the model's, byte for byte, but for its number, its references and
-  its lists of members. What's written anew holds no measurement, identifier or other value.
+  its attributes that hold members. What's written anew holds no measurement, identifier or other
+  value.
 - **A lift is refused just when it can't be made:** a name fits no record or several, or the lift
-  needs a record that the model lacks.
+  needs a record that the model lacks. A fault in the model is only reported once every piece that
+  you named has been found.
 - **Parsing and extracting always end, and never panic,** whatever the input. They can still run out
   of memory.
 
@@ -90,8 +93,8 @@ it misses no reference in a record that it has read. These are only tested:
 - That a good model is accepted, and that one that's malformed, cut short or has a number twice is
   refused.
 - Reading the table, finding a record's rule by its entity, and refusing a rule that doesn't fit.
-- That records keep the model's order, what each refusal says, and how long a call takes.
-- The C++ wrapper and caller.
+- That records keep the model's order, the details of a refusal, and how long a call takes.
+- The C++ wrapper and caller, which includes handing over the pieces that you name.
 - The IFC table. Each rule is tried on a record in IFC's layout, but those were written from memory
   of the schema, as the table was. No test model came from a real exporter.
 
