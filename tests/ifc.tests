@@ -2,10 +2,11 @@
 
 import ../steel { Extract, extract, parse_model, parse_table }
 import ../src/choose { Piece }
-import ../src/samples { file_of }
+import ../src/lift_error { DanglingReference }
+import ../src/samples { closing, file_of }
 
 const ifc_table: [u8] = embed "../tables/ifc.txt"
-const stand: [u8] = embed "../examples/stand.ifc"
+const stand: Str = embed "../examples/stand.ifc"
 const lift_b1: [u8] = embed "../examples/lift-b1.ifc"  // This was worked out by hand.
 
 const b1 = "1Beam$0000000000000001"
@@ -14,6 +15,13 @@ const b2 = "1Beam$0000000000000002"
 fn lift(text: [u8], ids: [Str]) -> Extract {
   extract(parse_model(text, parse_table(ifc_table)), ids.map(id => Piece.id(copy id.bytes)))
 }
+
+fn lift_records(text: [u8], numbers: [Int]) -> Extract {
+  extract(parse_model(text, parse_table(ifc_table)), numbers.map(number => Piece.number(number)))
+}
+
+// Returns the sample model, with more records at the end of its DATA section.
+fn stand_with(records: Str) -> Text { stand.replace(closing, "{records}\n{closing}") }
 
 test "one beam comes with its units, storey, material, properties, hole and color" {
   expect lift(stand, [b1]).text == lift_b1
@@ -82,4 +90,26 @@ test "wherever two of a grid's axes cross, a piece brings that grid's placement 
 test "the table still works if its lines end in a carriage return alone" {
   model = parse_model(stand, parse_table(ifc_table.replace("\n", "\r")))
   expect extract(model, [:number(100)]).text == lift_b1
+}
+
+const loose_beam = "#600=IFCBEAM('loose',$,'B9',$,$,#21,#204,$,$);"
+
+test "a piece that's in no storey or assembly has the project and its units, but no building" {
+  expect lift_records(stand_with(loose_beam), [600]).sources
+    == [10, 11, 12, 13, 14, 15, 16, 21, 31, 204, 205, 206, 410, 411, 412, 551, 560, 600]
+}
+
+test "a lift of no pieces doesn't even have the project" {
+  expect lift_records(stand_with(loose_beam), []).sources.is_empty()
+}
+
+test "a lift is refused if the project has lost its units" {
+  text = stand_with(loose_beam).replace("#11=IFCUNITASSIGNMENT((#12));", "")
+  expect lift_records(text, [600]) fails :dangling(DanglingReference { from: 10, to: 11 })
+}
+
+test "a lift is made without a project if the model has none" {
+  text = stand_with(loose_beam).replace("IFCPROJECT", "IFCOTHER")
+  expect lift_records(text, [600]).sources
+    == [13, 14, 15, 16, 21, 31, 204, 205, 206, 410, 411, 412, 551, 560, 600]
 }
