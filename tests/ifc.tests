@@ -1,5 +1,6 @@
 // Lifts from the sample model, with the table that comes with the library.
 
+import random
 import ../steel { Extract, extract, parse_model, parse_table }
 import ../src/choose { Piece }
 import ../src/lift_error { DanglingReference }
@@ -112,4 +113,24 @@ test "a lift is made without a project if the model has none" {
   text = stand_with(loose_beam).replace("IFCPROJECT", "IFCOTHER")
   expect lift_records(text, [600]).sources
     == [13, 14, 15, 16, 21, 31, 204, 205, 206, 410, 411, 412, 551, 560, 600]
+}
+
+test "any lift has the units or says what's missing, whatever else the model lacks" (seed: Int) {
+  var rng = random.new(seed)
+  records = stand.lines().filter(line => line.starts_with("#")).filter(record => {
+    is_lost = rng.below(if record.contains("=IFCREL") { 2 } else { 20 }) == 0
+    record.contains("=IFCPROJECT") or not is_lost
+  })
+
+  numbers = records.filter_map(record => record[1..].cut('=').0.to_int())
+  model = parse_model(file_of(records), parse_table(ifc_table))
+  for number in numbers {
+    found = extract(model, [:number(number)]) catch error {
+      expect error is :dangling(reference) and not numbers.has(reference.to)
+      continue
+    }
+
+    expect [10, 11, 12].all(unit => found.sources.has(unit))
+    expect found.text.contains(".LENGTHUNIT.,.MILLI.,.METRE.")
+  }
 }
