@@ -39,13 +39,14 @@ A model of 1 GB and 14 million records takes 2 to 3 seconds to parse and about 1
 then a lift of a few beams takes about a tenth of a second. A lift of all of it takes about 20 seconds.
 
 ## The table
-Each line names an entity that's a relationship, and says what its attributes are, counted from 1.
-[tables/ifc.txt](tables/ifc.txt) is a table for IFC.
+Each line names an entity, which has no other line. For a relationship it says what its attributes
+are, counted from 1. [tables/ifc.txt](tables/ifc.txt) is a table for IFC.
 
 ```text
 IFCRELAGGREGATES        members=6  whole=5  # A comment.
 IFCRELCONNECTSELEMENTS  members=6,7
 IFCSTYLEDITEM           members=1  follow=2
+IFCPROJECT              always
 ```
 
 - `members` are the attributes that point at pieces. The relationship is included once *each* of
@@ -55,6 +56,9 @@ IFCSTYLEDITEM           members=1  follow=2
   `follow`, or the model is refused, so that a miscounted rule can't follow a list of every beam.
 - If the record at `whole` is a chosen piece, the members are chosen too. So a truss brings its
   chords, but one chord doesn't bring the others.
+- `always` takes no other setting. Every lift of at least one piece has every record of that entity,
+  as if a piece depended on it. That doesn't choose it, so a project brings its units but not its
+  buildings. If the model has no such record, the lift is made without.
 
 The library trusts the table to know its schema. If a joint had `members=6` alone, its other end
 would be followed, from beam to beam. A relationship that the table leaves out or misspells is left
@@ -67,10 +71,12 @@ to the text and `sources` that you get. [src/meaning.stet](src/meaning.stet) def
 reads them:
 - **The right pieces.** The extract has each piece that you named. One that's named by identifier is
   the only record that has it. An assembly brings its parts, and theirs.
-- **All that they need.** It has all that its records depend on, and every relationship in the table
-  that has a member in the extract at each end (at one, for `ends=any`). Each record is there once.
+- **All that they need.** If you named a piece, it has every record that the table marks `always`.
+  It has all that its records depend on, and every relationship in the table that has a member in
+  the extract at each end (at one, for `ends=any`). Each record is there once.
 - **Nothing else.** No record could be left out without breaking those two rules. In particular,
-  being listed as a member is never a reason, except for the parts of an assembly that's chosen.
+  being listed as a member is never a reason, except for the parts of an assembly that's chosen, and
+  `always` chooses nothing. A lift of no pieces has no records.
 - **Every reference resolves,** to the record that it meant in the model. A relationship keeps
   exactly those of its members that are in the extract, in their order. The text that's copied, in
   the header, the headings and the records, holds no reference.

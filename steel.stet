@@ -8,7 +8,8 @@ import ./src/layout { section_of, text_of }
 import ./src/lift { records_of }
 import ./src/lift_error { LiftError }
 import ./src/meaning {
-  are_all_there, has_a_reason, has_pieces, is_closed, is_impossible, is_in_lift,
+  are_all_there, has_a_reason, has_pieces, has_what_always_comes, is_closed, is_impossible,
+  is_in_lift,
 }
 import ./src/model { Model, ModelError }
 import ./src/renumber { prints_as_promised, renumber }
@@ -26,8 +27,8 @@ export fn parse_table(text: [u8]) -> Table fails TableError {
   Table.new(text)
 }
 
-// Parses a model, and indexes the relationships that the table names. It keeps a copy of both, so
-// the caller's can be freed.
+// Parses a model, and indexes the records that the table names. It keeps a copy of both, so the
+// caller's can be freed.
 export fn parse_model(text: [u8], rules: Table) -> Model fails ModelError {
   claim never panics
   claim terminates
@@ -51,6 +52,10 @@ export fn extract(model: Model, pieces: [Piece]) -> Extract fails LiftError {
   claim if succeeds {
     has_pieces(model, pieces, result.sources) and is_closed(model, result.sources)
   }
+
+  // A lift is never without its project, and yet a lift of no pieces is empty.
+  claim if succeeds { has_what_always_comes(model, pieces, result.sources) }
+  claim if pieces.is_empty() { succeeds and result.sources.is_empty() }
 
   claim if succeeds {
     every number: Int {

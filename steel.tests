@@ -7,6 +7,7 @@ const sample_table = """
   GRID members=1,2 ends=any
   PARTS members=2 whole=1
   STYLE members=1 follow=2
+  PROJECT always
   """
 
 fn parse(text: [u8]) -> Model { parse_model(text, parse_table(sample_table)) }
@@ -147,4 +148,24 @@ test "an assembly that has lost a part is refused" {
 test "a piece that isn't in the model is named as missing, though a relationship lists its parts" {
   model = parse(file_of(["#1=PARTS(#404,(#405));"]))
   expect lift(model, [404]) fails :unknown_record(404)
+}
+
+fn projects() -> Model {
+  parse(file_of([
+    "#1=BEAM();",
+    "#2=PROJECT((#3));",
+    "#3=UNIT();",
+    "#4=BUILDING();",
+    "#5=PARTS(#2,(#4));",
+    "#6=project();",
+    "#7=GROUP((#4,#6));",
+  ]))
+}
+
+test "each record that always comes brings its needs and relationships, but not its parts" {
+  expect lift(projects(), [1]).sources == [1, 2, 3, 6, 7]
+}
+
+test "a record that always comes still brings its parts if it's chosen" {
+  expect lift(projects(), [2]).sources == [2, 3, 4, 5, 6, 7]
 }

@@ -9,7 +9,7 @@ import ./gather { gather, is_needed }
 import ./lift_error { LiftError }
 import ./meaning {
   are_all_there, has_a_reason, has_all_chosen, has_its_parts, has_pieces, includes, is_chosen,
-  is_closed, is_impossible, is_in_lift, is_part_of, names,
+  has_what_always_comes, is_closed, is_impossible, is_in_lift, is_part_of, names,
 }
 import ./model { Model }
 import ./record { Record, has_no_repeats, has_number, is_end, is_self_contained, numbers_in }
@@ -23,6 +23,7 @@ pub fn records_of(model: Model, pieces: [Piece]) -> List<Record> fails LiftError
   }
 
   claim if succeeds { are_sources(model, pieces, numbers_in(result)) }
+  claim if pieces.is_empty() { succeeds and result.is_empty() }
   claim if succeeds { is_self_contained(result) and has_no_repeats(result) }
   claim if succeeds {
     every record in result { is_read_from(model, record) }
@@ -30,22 +31,31 @@ pub fn records_of(model: Model, pieces: [Piece]) -> List<Record> fails LiftError
 
   claim if succeeds { result.sorted((a, b) => a.start < b.start) }
 
+  proof no_pieces_need_nothing(model, pieces)
   named = numbers_of(model, pieces)
   proof names_give_choice(model, pieces, named)
-  chosen = with_parts(model, named)
-  proof choice_gives_lift(model, pieces, named, chosen)
-  var records = gather(model, chosen)
-  proof gathered_are_sources(model, pieces, chosen, records)
+  var roots = with_parts(model, named)
+  spec chosen = roots
+  proof names_give_chosen(model, pieces, named, chosen)
+
+  // What always comes is added after the parts, or a project would bring all of its buildings.
+  if not pieces.is_empty() { roots.extend(model.always) }
+  proof model.lists_what_always_comes()
+  proof roots_give_lift(model, pieces, chosen, roots)
+  var records = gather(model, roots)
+  proof gathered_are_sources(model, pieces, roots, records)
 
   spec unsorted = records
   records.sort_by_int(record => record.start)
   prove every number: Int { has_number(records, number) == has_number(unsorted, number) }
   proof order_is_ignored(model, pieces, numbers_in(unsorted), numbers_in(records))
+  prove if records.size > 0 { is_in_lift(model, pieces, records[0].number) }
   records
 }
 
 pub spec fn are_sources(model: Model, pieces: [Piece], numbers: [Int]) -> Bool {
   has_pieces(model, pieces, numbers)
+    and has_what_always_comes(model, pieces, numbers)
     and is_closed(model, numbers)
     and (every number: Int { numbers.has(number) == is_in_lift(model, pieces, number) })
     and every number in numbers { has_a_reason(model, pieces, numbers, number) }

@@ -4,11 +4,22 @@
 import ./choose { Piece }
 import ./model { Model, Role }
 
-// A record is in a lift just if there's no way to leave it out, and still have what was chosen, all
-// that the lift depends on, and each relationship that points into it.
+// A record is in a lift just if there's no way to leave it out, and still have what was chosen,
+// what always comes, all that the lift depends on, and each relationship that points into it.
 pub spec fn is_in_lift(model: Model, pieces: [Piece], number: Int) -> Bool {
   every lift: List<Int> {
-    if has_all_chosen(model, pieces, lift) and is_closed(model, lift) { lift.has(number) }
+    if has_all_chosen(model, pieces, lift)
+        and has_what_always_comes(model, pieces, lift)
+        and is_closed(model, lift) {
+      lift.has(number)
+    }
+  }
+}
+
+// These records aren't chosen, so they bring no parts. A lift of no pieces does without them.
+pub spec fn has_what_always_comes(model: Model, pieces: [Piece], numbers: [Int]) -> Bool {
+  pieces.is_empty() or every number: Int {
+    if model.always_comes(number) { numbers.has(number) }
   }
 }
 
@@ -49,13 +60,15 @@ pub spec fn is_impossible(model: Model, pieces: [Piece]) -> Bool {
     }
 }
 
-// A record was named, or is a part of a chosen assembly, or is a relationship, or something in the
-// lift depends on it. This is stated apart from `is_in_lift`, to catch a mistake in that.
+// A record was named, or is a part of a chosen assembly, or always comes, or is a relationship, or
+// something in the lift depends on it. This is stated apart from `is_in_lift`, to catch a mistake
+// in that.
 pub spec fn has_a_reason(model: Model, pieces: [Piece], lift: [Int], number: Int) -> Bool {
   (any piece in pieces { names(model, piece, number) })
     or (any whole in lift {
       is_chosen(model, pieces, whole) and is_part_of(model, number, whole)
     })
+    or model.always_comes(number)
     or model.positions(number, :member).size > 0
     or any other in lift { model.depends_on(other, number) }
 }

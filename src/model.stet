@@ -45,6 +45,7 @@ pub type Model {
   pub readonly labels: List<Label>,
   pub readonly members: Mentions,
   pub readonly wholes: Mentions,
+  pub readonly always: List<Int>,  // The numbers of the records that come with every lift.
   rules: Table,
   places: List<Place>,
 }
@@ -56,6 +57,7 @@ pub type Model {
   claim @labels.all_distinct(label => label.number)
   claim are_mentions_of(@text, @rules, @places, :member, @members.all())
   claim are_mentions_of(@text, @rules, @places, :whole, @wholes.all())
+  claim are_always_of(@text, @rules, @places, @always)
 
 // What one pass over the text finds, in the order that it's written.
 type Survey {
@@ -65,6 +67,7 @@ type Survey {
   labels: List<Label> = [],
   members: List<Mention> = [],
   wholes: List<Mention> = [],
+  always: List<Int> = [],
 }
 
 // What a rule says an attribute is: one of its `members`, or its `whole`.
@@ -95,6 +98,7 @@ pub fn Model.new(text: [u8], rules: Table) -> Model fails ModelError {
     labels: take survey.labels,
     members: Mentions.new(take survey.members),
     wholes: Mentions.new(take survey.wholes),
+    always: take survey.always,
     rules,
     places: take survey.places,
   }
@@ -136,6 +140,11 @@ pub spec fn Model.positions(self, number: Int, role: Role) -> [Position] {
 pub spec fn Model.needs_every_end(self, number: Int) -> Bool {
   outline = @outline(number) else return true
   rule_of(outline, @text, @rules)?.needs_every_end else true
+}
+
+// Whether the model has this record, and the table's rule for it says `always`.
+pub spec fn Model.always_comes(self, number: Int) -> Bool {
+  @start_of(number) is some(start) and always_comes_at(@text, @rules, start)
 }
 
 // The numbers that one attribute of a record refers to.
@@ -311,11 +320,12 @@ fn Survey.add_record(edit self, place: Place, outline: Outline, text: [u8], rule
     })
   }
 
+  if rule.always_comes { @always.push(place.number) }
   add_mentions(edit @members, place.number, outline, rule.members)
   add_mentions(edit @wholes, place.number, outline, rule.whole)
 }
 
-// Returns none if the record isn't a relationship.
+// Returns none if the table has no line for the record's entity.
 inline fn rule_of(outline: Outline, text: [u8], rules: Table) -> read Rule? {
   rules.rule_for((try outline.entity).of(text))
 }

@@ -1,6 +1,8 @@
-// The supplied table, which says which records are relationships. Each line is a rule, such as
+// The supplied table, which says which records are relationships, and which come with every lift.
+// Each line is a rule, such as
 //
 //     IFCSTYLEDITEM  members=1  follow=2  # A comment.
+//     IFCPROJECT     always
 
 must only panic explicitly
 
@@ -11,15 +13,24 @@ pub type Position = Int where it >= 1
 // extract, or with `ends=any` once one of them does, and those are trimmed. Its other references
 // are followed, but it may only have a list of them where `follow` says so. If the record at
 // `whole` is a chosen piece, so are the members.
+//
+// A rule that says `always` has no other setting. Its records aren't relationships, and they come
+// with every lift that has a piece.
 pub data Rule {
   members: List<Position> = [],
   follow: List<Position> = [],
   whole: List<Position> = [],
   needs_every_end: Bool = true,
+  always_comes: Bool = false,
 }
 
 pub fn Rule.last_position(self) -> Int {
   max(@members.max() else 0, max(@follow.max() else 0, @whole.max() else 0))
+}
+
+// A record that always comes isn't a relationship, so any of its attributes may list records.
+pub fn Rule.follows_list_at(self, position: Position) -> Bool {
+  @always_comes or @follow.has(position)
 }
 
 pub data TableError { line: Int, reason: Text }
@@ -64,6 +75,14 @@ fn is_name(word: [u8]) -> Bool {
 }
 
 fn parse_rule(settings: [[u8]], line: Int) -> Rule fails TableError {
+  if settings.any(setting => setting == "always") {
+    if settings.size > 1 {
+      fail TableError { line, reason: "always takes no other setting" }
+    }
+
+    return Rule { always_comes: true }
+  }
+
   var rule = Rule {}
   for setting in settings {
     (name, value) = setting.cut('=')

@@ -15,6 +15,23 @@ test "a rule may be content with any one of its ends" {
     == Rule { members: [8, 9], needs_every_end: false }
 }
 
+test "a rule may say that its entity always comes" {
+  expect Table.new("IfcProject always # Units").rule_for("IFCPROJECT")
+    == Rule { always_comes: true }
+}
+
+test "always takes no other setting, before it or after" {
+  other = each("members=8", "follow=8", "whole=8", "ends=any", "always")
+  text = each("IFCPROJECT always {other}", "IFCPROJECT {other} always")
+  expect complaint(text) == "line 1 of the table: always takes no other setting"
+}
+
+test "an entity that always comes has no second line" {
+  lines = each(("always", "always"), ("always", "members=1"), ("members=1", "always"))
+  expect complaint("IFCPROJECT {lines.0}\nifcproject {lines.1}")
+    == "line 2 of the table: there's already a rule for ifcproject"
+}
+
 test "a setting that's given twice names both of its attributes" {
   expect Table.new("A members=6 members=7").rule_for("A") == Rule { members: [6, 7] }
 }
@@ -52,6 +69,7 @@ test complaint {
   "A members=1,"             => "line 1 of the table: can't read members=1,"
   "A member=1"               => "line 1 of the table: can't read member=1"
   "A members=1 ends=2"       => "line 1 of the table: can't read ends=2"
+  "A always=1"               => "line 1 of the table: can't read always=1"
   "A members=1 follow=1"     => "line 1 of the table: an attribute is named twice"
   "A members=1 whole=1"      => "line 1 of the table: an attribute is named twice"
   "A members=1\na members=2" => "line 2 of the table: there's already a rule for a"

@@ -10,6 +10,7 @@ pub const rules = """
   PARTS members=3 whole=2
   SPLICE members=2,4 whole=3
   STYLE members=2 follow=3
+  PROJECT always
   """
 
 // A `plain` attribute may hold anything, and a `single` one no list of references.
@@ -28,6 +29,7 @@ pub table Entity | title: Str | roles: [Role] {
   parts          | "PARTS"    | [:whole, :end]
   splice         | "SPLICE"   | [:end, :whole, :end]
   style          | "STYLE"    | [:end, :plain]
+  project        | "PROJECT"  | [:plain]
 }
 
 // An end's `text` is how the model spells it. If it isn't a list, it has one number, or none for $.
@@ -42,6 +44,7 @@ pub data Item {
   id: Text? = none,
   whole: Int? = none,
   needs_every_end: Bool = true,
+  always_comes: Bool = false,
 }
 
 pub data Section { heading: Text, items: List<Item> }
@@ -114,7 +117,13 @@ fn blank(edit rng: random.Rng) -> Text {
 
 fn random_item(edit rng: random.Rng, number: Int, numbers: [Int]) -> Item {
   entity = if rng.below(3) == 0 { Entity.leaf } else { Entity.all[rng.below(Entity.all.size)] }
-  var item = Item { number, before: blank(edit rng), needs_every_end: entity is not :grid }
+  var item = Item {
+    number,
+    before: blank(edit rng),
+    needs_every_end: entity is not :grid,
+    always_comes: entity is :project,
+  }
+
   item.add_token(edit rng, "=")
   if entity is :complex { item.add_token(edit rng, "(") }
   item.add_token(

@@ -43,6 +43,7 @@ fn plain_lift(items: [Item], pieces: [Int]) -> Set<Int> {
         lift.add(item.number)
       }
 
+      if item.always_comes and not pieces.is_empty() { lift.add(item.number) }
       if lift.has(item.number) { lift.extend(needs_of(item)) }
     }
 
@@ -148,6 +149,7 @@ fn compare_a_lift(edit rng: random.Rng) -> List<Text> {
     if not item.needs_every_end and reached == 1 { seen.push("one of two") }
     if lift.has(item.number) and not ends.flatten().all(n => lift.has(n)) { seen.push("trimmed") }
     if item.whole is some(whole) and named.flatten().has(whole) { seen.push("assembly") }
+    if item.always_comes and not named.flatten().has(item.number) { seen.push("always") }
   }
 
   seen
@@ -164,5 +166,5 @@ test "the random lifts often reach each case that matters" {
     for case in Set.of(compare_a_lift(edit rng)) { counts.increment(case) }
   }
 
-  expect counts.size == 11 and counts.all((_, count) => count >= 20)
+  expect counts.size == 12 and counts.all((_, count) => count >= 20)
 }

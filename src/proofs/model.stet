@@ -60,6 +60,24 @@ spec fn positions_of(outline: Outline, text: [u8], rules: Table, role: Role) -> 
   if role is :member { rule.members } else { rule.whole }
 }
 
+// The numbers are those of all the records at these places that always come, and of no others.
+spec fn are_always_of(text: [u8], rules: Table, places: [Place], numbers: [Int]) -> Bool {
+  (every number in numbers {
+    any place in places {
+      place.number == number and always_comes_at(text, rules, place.start)
+    }
+  })
+    and every place in places {
+      if always_comes_at(text, rules, place.start) { numbers.has(place.number) }
+    }
+}
+
+spec fn always_comes_at(text: [u8], rules: Table, start: Size) -> Bool {
+  outline_at(text, start) is some(outline)
+    and rule_of(outline, text, rules) is some(rule)
+    and rule.always_comes
+}
+
 pub spec fn is_in(sections: [Section], start: Int) -> Bool {
   any section in sections { start < section.end }
 }
@@ -72,6 +90,7 @@ spec fn Survey.is_of(self, text: [u8], rules: Table) -> Bool {
     and are_labels_of(text, @places, @labels)
     and are_mentions_of(text, rules, @places, :member, @members)
     and are_mentions_of(text, rules, @places, :whole, @wholes)
+    and are_always_of(text, rules, @places, @always)
     and if @places.all_distinct(place => place.number) {
       @labels.all_distinct(label => label.number)
     }
@@ -117,6 +136,10 @@ pub proof fn Model.labels_are_ids(self) {
       label.number == number and @text.slice(label.span.start, label.span.end) == id
     }
   }
+}
+
+pub proof fn Model.lists_what_always_comes(self) {
+  claim every number: Int { @always.has(number) == @always_comes(number) }
 }
 
 spec fn Model.outline(self, number: Int) -> Outline? { outline_at(@text, try @start_of(number)) }
