@@ -14,9 +14,6 @@
 - **May an extract have an empty list where the schema wants a member?** It may. A grid has one if
   the lift uses none of its U axes or none of its V axes, and two if only the grid is chosen. A
   strict viewer could refuse that. The alternative is to bring all of a grid's axes, untrimmed.
-- **Should a piece that's in no storey or assembly still get the model's units?** It doesn't, and
-  there's no error, since nothing leads from it to the project. Naming the project as a piece brings
-  the units, along with the buildings and storeys. The alternative is a rule that every lift has it.
 - **Should tables/ifc.txt have more?** It leaves out a material's and a profile's own properties
   (IFCMATERIALPROPERTIES, IFCPROFILEPROPERTIES), which may give the steel's strength and mass per
   metre. It also lacks some subtypes of its entities, such as IFCMAPCONVERSIONSCALED. Check it
@@ -32,6 +29,8 @@
 4. Measurements and permanent piece identifiers keep their original text exactly.
 5. If the model is cut short, or a piece is missing or ambiguous, I'm told so. I never get a guess
    or a partial extract, and the viewer doesn't crash.
+6. If the model has a project, my lift has its units, or I'm told what's missing. The project never
+   drags in the rest of the stadium.
 
 ## Other rules
 - Records keep the model's order and their DATA section, whatever order the pieces are given in.
@@ -44,6 +43,8 @@
   like any other, but an assembly that has lost a part is refused.
 - With tables/ifc.txt, a piece that stands on a grid brings that grid, with all of its W axes and
   just the U and V axes that the lift uses. If it uses no U axis or no V axis, that list is `()`.
+- With tables/ifc.txt, a project that needs a missing record stops every lift that has a piece. A
+  project that names no units is taken as it is. One that's chosen brings its buildings and storeys.
 - A lift of no pieces is a file with no records. A piece that's given twice counts once.
 - Identifiers are compared byte for byte as they're written, with no escapes decoded. Entity names
   and section keywords ignore case.

@@ -1,7 +1,10 @@
-# The relationships that a steel extract needs, in IFC2X3, IFC4 and IFC4X3. README.md explains the
+# What a steel extract needs beside its pieces, in IFC2X3, IFC4 and IFC4X3. README.md explains the
 # settings. A subtype needs a line of its own, since the library doesn't know the schema.
 
-# Where a piece stands. These lead up to the project, which has the units.
+# The project has the units, and nothing leads to it from a piece that's in no storey or assembly.
+IFCPROJECT                           always
+
+# Where a piece stands.
 IFCRELCONTAINEDINSPATIALSTRUCTURE    members=5
 IFCRELREFERENCEDINSPATIALSTRUCTURE   members=5
 IFCRELAGGREGATES                     members=6  whole=5

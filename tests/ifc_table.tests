@@ -61,10 +61,10 @@ fn lift(layout: Str, pieces: [Int]) -> Extract {
   extract(model, pieces.map(number => Piece.number(number)))
 }
 
-test "the layouts are of just the entities that the table has" {
+test "the layouts are of just the entities that the table has, but for the project" {
   entities = ifc_table.lines().filter_map(line => line.cut('#').0.words().first())
   expect Set.of(entities.map(name => copy name))
-    == Set.of(layouts.map(layout => copy layout.cut('(').0))
+    == Set.of(layouts.map(layout => copy layout.cut('(').0) + ["IFCPROJECT"])
 }
 
 test "a relationship comes trimmed, with what it needs, once the lift has each of its ends" {
