@@ -134,3 +134,21 @@ test "any lift has the units or says what's missing, whatever else the model lac
     expect found.text.contains(".LENGTHUNIT.,.MILLI.,.METRE.")
   }
 }
+
+const bolted_joints = """
+  #610=IFCMECHANICALFASTENER('bolt1',$,$,$,$,#21,$,$,20.,60.,.BOLT.);
+  #611=IFCMECHANICALFASTENER('bolt2',$,$,$,$,#21,$,$,20.,60.,.BOLT.);
+  #612=IFCRELCONNECTSWITHREALIZINGELEMENTS('j1',$,$,$,$,#100,#200,(#610,#611),$);
+  #613=IFCRELCONNECTSWITHREALIZINGELEMENTS('j2',$,$,$,$,#200,#310,(#611),$);
+  """
+
+test "two beams bring their bolted joint and its bolts, but not the joint to the truss" {
+  expect lift_records(stand_with(bolted_joints), [100, 200]).sources
+    == lift_records(stand, [100, 200]).sources + [610, 611, 612]
+}
+
+test "one beam doesn't bring a bolted joint, even with one of its bolts" {
+  text = stand_with(bolted_joints)
+  expect lift_records(text, [100]).text == lift_b1
+  expect lift_records(text, [100, 610]).sources == lift_records(stand, [100]).sources + [610]
+}
