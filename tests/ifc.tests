@@ -152,3 +152,35 @@ test "one beam doesn't bring a bolted joint, even with one of its bolts" {
   expect lift_records(text, [100]).text == lift_b1
   expect lift_records(text, [100, 610]).sources == lift_records(stand, [100]).sources + [610]
 }
+
+data Joint { number: Int, beams: List<Int>, bolts: List<Int> }
+
+fn Joint.record(self) -> Text {
+  ends = @beams.map(beam => "#{beam}").join(",")
+  bolts = @bolts.map(bolt => "#{bolt}").join(",")
+  "#{@number}=IFCRELCONNECTSWITHREALIZINGELEMENTS('j',$,$,$,$,{ends},({bolts}),$);"
+}
+
+fn some_of(edit rng: random.Rng, numbers: [Int], count: Int) -> List<Int> {
+  List.filled_by(count, _ => numbers[rng.below(numbers.size)])
+}
+
+test "in any frame, a lift has the joints between its beams, their bolts and no more" (seed: Int) {
+  var rng = random.new(seed)
+  beams = List.filled_by(6, i => 10 + i)
+  bolts = List.filled_by(8, i => 20 + i)
+  joints = List.filled_by(8, i => Joint {
+    number: 30 + i,
+    beams: some_of(edit rng, beams, 2),
+    bolts: some_of(edit rng, bolts, rng.below(4)),
+  })
+
+  records = beams.map(beam => "#{beam}=IFCBEAM('b');")
+    + bolts.map(bolt => "#{bolt}=IFCMECHANICALFASTENER('f');")
+    + joints.map(joint => joint.record())
+
+  pieces = some_of(edit rng, beams + bolts, rng.below(10))
+  ours = joints.filter(joint => joint.beams.all(beam => pieces.has(beam)))
+  expect Set.of(lift_records(file_of(records.map(record => record[..])), pieces).sources)
+    == Set.of(pieces + ours.flat_map(joint => joint.bolts + [joint.number]))
+}
