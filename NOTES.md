@@ -8,9 +8,6 @@
   beam's storey in the building's list of storeys.
 - **Does choosing an assembly choose its parts?** Yes, where the table says so, since an assembly
   usually has no geometry of its own. Choosing one part never chooses the others.
-- **Should a joint come if the lift has only some of its ends?** It doesn't. So with tables/ifc.txt,
-  two beams come without their bolted joint unless one of its bolts or plates is in the lift too.
-  `members=6,7 follow=8` on that rule would bring the joint and its bolts with the two beams.
 - **May an extract have an empty list where the schema wants a member?** It may. A grid has one if
   the lift uses none of its U axes or none of its V axes, and two if only the grid is chosen. A
   strict viewer could refuse that. The alternative is to bring all of a grid's axes, untrimmed.
@@ -31,6 +28,8 @@
    or a partial extract, and the viewer doesn't crash.
 6. If the model has a project, my lift has its units, or I'm told what's missing. The project never
    drags in the rest of the stadium.
+7. A joint never brings a beam just because it's joined to mine, and never drags in the rest of the
+   stadium.
 
 ## Other rules
 - Records keep the model's order and their DATA section, whatever order the pieces are given in.
@@ -45,6 +44,8 @@
   just the U and V axes that the lift uses. If it uses no U axis or no V axis, that list is `()`.
 - With tables/ifc.txt, a project that needs a missing record stops every lift that has a piece. A
   project that names no units is taken as it is. One that's chosen brings its buildings and storeys.
+- A joint's bolts and plates aren't chosen, so one that's an assembly comes without its parts. One
+  that's a part brings the assembly that it's in, as any part does. A missing one stops the lift.
 - A lift of no pieces is a file with no records. A piece that's given twice counts once.
 - Identifiers are compared byte for byte as they're written, with no escapes decoded. Entity names
   and section keywords ignore case.

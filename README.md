@@ -64,6 +64,11 @@ The library trusts the table to know its schema. If a joint had `members=6` alon
 would be followed, from beam to beam. A relationship that the table leaves out or misspells is left
 out of the extract, with no error.
 
+With tables/ifc.txt, a bolted joint (IFCRELCONNECTSWITHREALIZINGELEMENTS) comes once both of the
+pieces that it joins are in the extract. It brings all of its bolts and plates, which are whatever
+its attribute 8 lists, as things that it depends on. With only one of the joined pieces it stays
+out, even if a bolt is in the lift.
+
 ## What's proved
 The claims are on the exports in [steel.stet](steel.stet), so they run from the pieces that you name
 to the text and `sources` that you get. [src/meaning.stet](src/meaning.stet) defines a lift, and

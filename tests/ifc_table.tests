@@ -8,7 +8,7 @@ const ifc_table: Str = embed "../tables/ifc.txt"
 
 // A reference's number says what it is to the relationship. Each end has one of `ours`, and if it's
 // a list then also `theirs`, which stands for the rest of the stadium.
-const ours = [11, 12, 13]
+const ours = [11, 12]
 const needed = [21, 22, 23, 24]
 const whole = 31
 const theirs = 41
@@ -34,7 +34,7 @@ const layouts: List<Text> = [
   "IFCRELADHERESTOELEMENT('id',#21,$,$,#11,(#22,#23))",
   "IFCRELCONNECTSELEMENTS('id',#21,$,$,#22,#11,#12)",
   "IFCRELCONNECTSPATHELEMENTS('id',#21,$,$,#22,#11,#12,(1,2),(),.ATSTART.,.ATEND.)",
-  "IFCRELCONNECTSWITHREALIZINGELEMENTS('id',#21,$,$,#22,#11,#12,(#13,#41),'Bolted')",
+  "IFCRELCONNECTSWITHREALIZINGELEMENTS('id',#21,$,$,#22,#11,#12,(#23,#24),'Bolted')",
   "IFCSTYLEDITEM(#11,(#21,#22),$)",
   "IFCINDEXEDCOLOURMAP(#11,0.5,#21,(1,1,2))",
   "IFCMATERIALDEFINITIONREPRESENTATION($,$,(#21,#22),#11)",
