@@ -184,3 +184,21 @@ test "in any frame, a lift has the joints between its beams, their bolts and no 
   expect Set.of(lift_records(file_of(records.map(record => record[..])), pieces).sources)
     == Set.of(pieces + ours.flat_map(joint => joint.bolts + [joint.number]))
 }
+
+const properties = """
+  #620=IFCPROPERTYSINGLEVALUE('YieldStress',$,IFCPRESSUREMEASURE(355.0),$);
+  #621=IFCMATERIALPROPERTIES('Steel',$,(#620),#30);
+  #622=IFCPROPERTYSINGLEVALUE('MassPerLength',$,IFCMASSPERLENGTHMEASURE(96.80),$);
+  #623=IFCPROFILEPROPERTIES('Section',$,(#622),#31);
+  """
+
+test "a beam has its steel's strength and its section's mass per metre, as they were written" {
+  found = lift_records(stand_with(properties), [100])
+  expect found.sources == lift_records(stand, [100]).sources + [620, 621, 622, 623]
+  expect found.text.contains("MEASURE(355.0)") and found.text.contains("MEASURE(96.80)")
+}
+
+test "a truss has its steel's properties, but not those of a profile that it doesn't use" {
+  expect lift_records(stand_with(properties), [300]).sources
+    == lift_records(stand, [300]).sources + [620, 621]
+}
