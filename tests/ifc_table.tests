@@ -20,8 +20,10 @@ const layouts: List<Text> = [
   "IFCRELAGGREGATES('id',#21,$,$,#31,(#11,#41))",
   "IFCRELNESTS('id',#21,$,$,#31,(#11,#41))",
   "IFCRELASSIGNSTOGROUP('id',#21,$,$,(#11,#41),.PRODUCT.,#22)",
+  "IFCRELASSIGNSTOGROUPBYFACTOR('id',#21,$,$,(#11,#41),.PRODUCT.,#22,0.50)",
   "IFCRELDECLARES('id',#21,$,$,#22,(#11,#41))",
   "IFCMAPCONVERSION(#11,#21,3458715.92,5439966.65,113.7,0.27,0.96,$)",
+  "IFCMAPCONVERSIONSCALED(#11,#21,3458715.92,5439966.65,113.7,0.27,0.96,$,0.9996,0.9996,1.)",
   "IFCRELDEFINESBYTYPE('id',#21,$,$,(#11,#41),#22)",
   "IFCRELDEFINESBYPROPERTIES('id',#21,$,$,(#11,#41),#22)",
   "IFCRELDEFINESBYPROPERTIES('id',#21,$,$,(#11,#41),IFCPROPERTYSETDEFINITIONSET((#22,#23)))",
@@ -29,6 +31,12 @@ const layouts: List<Text> = [
   "IFCRELASSOCIATESCLASSIFICATION('id',#21,$,$,(#11,#41),#22)",
   "IFCRELASSOCIATESDOCUMENT('id',#21,$,$,(#11,#41),#22)",
   "IFCRELASSOCIATESPROFILEPROPERTIES('id',#21,$,$,(#11,#41),#22,#23,#24)",
+  "IFCMATERIALPROPERTIES('Steel',$,(#21,#22),#11)",
+  "IFCPROFILEPROPERTIES('Section',$,(#21,#22),#11)",
+  "IFCGENERALMATERIALPROPERTIES(#11,$,$,7850.)",
+  "IFCMECHANICALMATERIALPROPERTIES(#11,$,2.1E+11,8.1E+10,0.30,1.2E-05)",
+  "IFCMECHANICALSTEELMATERIALPROPERTIES(#11,$,2.1E+11,$,0.30,$,355.0,490.0,$,$,$,$,(#21,#22))",
+  "IFCEXTENDEDMATERIALPROPERTIES(#11,(#21,#22),$,'Steel')",
   "IFCRELVOIDSELEMENT('id',#21,$,$,#11,#22)",
   "IFCRELPROJECTSELEMENT('id',#21,$,$,#11,#22)",
   "IFCRELADHERESTOELEMENT('id',#21,$,$,#11,(#22,#23))",
