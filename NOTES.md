@@ -11,10 +11,6 @@
 - **May an extract have an empty list where the schema wants a member?** It may. A grid has one if
   the lift uses none of its U axes or none of its V axes, and two if only the grid is chosen. A
   strict viewer could refuse that. The alternative is to bring all of a grid's axes, untrimmed.
-- **Should tables/ifc.txt have more?** It leaves out a material's and a profile's own properties
-  (IFCMATERIALPROPERTIES, IFCPROFILEPROPERTIES), which may give the steel's strength and mass per
-  metre. It also lacks some subtypes of its entities, such as IFCMAPCONVERSIONSCALED. Check it
-  against the schema and a real model.
 - **Should a file that holds two models be refused?** The second is ignored, like anything else
   after the end, even if it's a later version of the same pieces.
 

@@ -69,6 +69,10 @@ pieces that it joins are in the extract. It brings all of its bolts and plates, 
 its attribute 8 lists, as things that it depends on. With only one of the joined pieces it stays
 out, even if a bolt is in the lift.
 
+A material's or a profile's own properties, such as the steel's strength and a section's mass per
+metre, come once that material or profile is in the extract. That holds for the entities that
+tables/ifc.txt names, and any other subtype needs a line of its own.
+
 ## What's proved
 The claims are on the exports in [steel.stet](steel.stet), so they run from the pieces that you name
 to the text and `sources` that you get. [src/meaning.stet](src/meaning.stet) defines a lift, and

@@ -10,8 +10,10 @@ IFCRELREFERENCEDINSPATIALSTRUCTURE   members=5
 IFCRELAGGREGATES                     members=6  whole=5
 IFCRELNESTS                          members=6  whole=5
 IFCRELASSIGNSTOGROUP                 members=5
+IFCRELASSIGNSTOGROUPBYFACTOR         members=5
 IFCRELDECLARES                       members=6
 IFCMAPCONVERSION                     members=1
+IFCMAPCONVERSIONSCALED               members=1
 
 # What it is.
 IFCRELDEFINESBYTYPE                  members=5
@@ -20,6 +22,16 @@ IFCRELASSOCIATESMATERIAL             members=5
 IFCRELASSOCIATESCLASSIFICATION       members=5
 IFCRELASSOCIATESDOCUMENT             members=5
 IFCRELASSOCIATESPROFILEPROPERTIES    members=5
+
+# Its material's and its profile's own properties, such as strength and mass per metre.
+IFCMATERIALPROPERTIES                members=4  follow=3
+IFCPROFILEPROPERTIES                 members=4  follow=3
+
+# A material's properties in IFC2X3.
+IFCGENERALMATERIALPROPERTIES         members=1
+IFCMECHANICALMATERIALPROPERTIES      members=1
+IFCMECHANICALSTEELMATERIALPROPERTIES members=1  follow=13
+IFCEXTENDEDMATERIALPROPERTIES        members=1  follow=2
 
 # Its holes, cuts and additions.
 IFCRELVOIDSELEMENT                   members=5
