@@ -202,3 +202,19 @@ test "a truss has its steel's properties, but not those of a profile that it doe
   expect lift_records(stand_with(properties), [300]).sources
     == lift_records(stand, [300]).sources + [620, 621]
 }
+
+fn complaint(text: Str) -> Text {
+  _ = parse_model(text, parse_table(ifc_table)) catch error { return "{error}" }
+  "none"
+}
+
+test "a model that's followed by its revision is refused" {
+  revision = stand.replace("6096.", "6100.")
+  expect complaint(stand + revision) == "line 64: the file holds a second model, which begins here"
+  expect complaint("{stand}/* again */\n\u{FEFF}{revision}")
+    == "line 65: the file holds a second model, which begins here"
+}
+
+test "a note after the model is ignored" {
+  expect lift_records(stand + "Sent by the detailer", [100]).text == lift_b1
+}
