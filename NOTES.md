@@ -11,8 +11,6 @@
 - **May an extract have an empty list where the schema wants a member?** It may. A grid has one if
   the lift uses none of its U axes or none of its V axes, and two if only the grid is chosen. A
   strict viewer could refuse that. The alternative is to bring all of a grid's axes, untrimmed.
-- **Should a file that holds two models be refused?** The second is ignored, like anything else
-  after the end, even if it's a later version of the same pieces.
 
 ## Rules that must always hold
 1. Every reference in my extract resolves within it, to the record that it meant in the model.
@@ -26,6 +24,7 @@
    drags in the rest of the stadium.
 7. A joint never brings a beam just because it's joined to mine, and never drags in the rest of the
    stadium.
+8. I never get an extract from one of two models that are joined end to end.
 
 ## Other rules
 - Records keep the model's order and their DATA section, whatever order the pieces are given in.
@@ -49,7 +48,10 @@
 - A rule matches one entity's name, and not its subtypes. A complex record, such as `(A(1)B(2))`,
   matches no rule and has no identifier, so all of its references are followed.
 - As in the standard, the quote in `\S\'` doesn't end a string. Other stray backslashes, bytes that
-  aren't ASCII, a byte order mark and anything after `END-ISO-10303-21;` are accepted.
+  aren't ASCII, and a byte order mark are accepted.
+- A second model begins at the word `ISO-10303-21`, in any case, if only blanks, comments and byte
+  order marks stand between it and the first one's end. It needn't be whole. Anything else after
+  the end is ignored, along with all that follows it, even another model.
 - A model that ends inside a string or a comment counts as cut short, whatever left that open.
 - A model is refused if a line break splits a number, a reference or a name. One in an identifier is
   part of that identifier.

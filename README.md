@@ -31,7 +31,7 @@ in its first attribute (an IFC GlobalId). Several threads may extract from one m
 | It throws | When |
 |-|-|
 | `steel::TableError` | The table can't be read. |
-| `steel::ModelError` | The model is malformed or cut short, has a number twice, or doesn't fit the table. |
+| `steel::ModelError` | The model is malformed or cut short, has a number twice, doesn't fit the table, or has a second model straight after it. |
 | `steel::LiftError` | A piece is unknown, two records have its identifier, or the lift needs a record that the model lacks. |
 | `std::bad_alloc` | Memory runs out, or passes the limit that you may give as a last argument. |
 
@@ -105,8 +105,8 @@ it misses no reference in a record that it has read. These are only tested:
   tokenizer as the code to tell a reference from a value.
 - That the parser finds every record, and where each attribute, record, section and header ends. That
   includes taking an identifier from the first attribute, and telling a list from one reference.
-- That a good model is accepted, and that one that's malformed, cut short or has a number twice is
-  refused.
+- That a good model is accepted, and that one that's malformed, cut short, has a number twice or is
+  followed by a second model is refused.
 - Reading the table, finding a record's rule by its entity, and refusing a rule that doesn't fit.
 - That records keep the model's order, the details of a refusal, and how long a call takes.
 - The C++ wrapper and caller, which includes handing over the pieces that you name.

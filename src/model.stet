@@ -14,8 +14,13 @@ import ./tokens { has_none }
 
 pub data DuplicateRecord { number: Int, line: Int }
 pub data Misfit { number: Int, line: Int, reason: Text }
+pub data SecondModel { line: Int }
 
-pub type ModelError = syntax(SyntaxError) | duplicate(DuplicateRecord) | misfit(Misfit)
+pub type ModelError =
+  | syntax(SyntaxError)
+  | duplicate(DuplicateRecord)
+  | misfit(Misfit)
+  | second_model(SecondModel)
 
 ModelError is Shown {
   fn text(self) -> Text {
@@ -24,6 +29,7 @@ ModelError is Shown {
       :duplicate(record) => "line {record.line}: there's already a record #{record.number}"
       :misfit(record) =>
         "line {record.line}: the table doesn't fit #{record.number}: {record.reason}"
+      :second_model(model) => "line {model.line}: the file holds a second model, which begins here"
     }
   }
 }
@@ -260,7 +266,24 @@ fn read_file(text: [u8], rules: Table) -> Survey {
   // Without this, a download that was cut short could pass for a whole model. What comes after it,
   // such as padding or a signature, is no part of the model.
   reader.consume_statement("END-ISO-10303-21")
+  refuse_second_model(reader)
   survey
+}
+
+// A second model may be a later revision, so the first one's pieces would be a guess. Files that
+// are joined keep their byte order marks, which may then stand among the blanks and comments.
+fn refuse_second_model(after_end: Reader) {
+  text = after_end.text
+  var reader = after_end
+  while text[reader.token.start..].starts_with(byte_order_mark) {
+    decreases text.size - reader.position
+
+    reader = Reader.new(text, reader.token.start + byte_order_mark.size)
+  }
+
+  if reader.is_at("ISO-10303-21") {
+    fail ModelError.second_model(SecondModel { line: line_at(text, reader.token.start) })
+  }
 }
 
 fn Survey.read_section(edit self, edit reader: Reader, edit outline: Outline, rules: Table) {

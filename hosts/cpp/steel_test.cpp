@@ -77,6 +77,8 @@ void refusals_say_why() {
   CHECK(thrown<ModelError>([] { Model(stand, "IFCRELASSOCIATESMATERIAL members=6"); }) ==
         "line 54: the table doesn't fit #520: "
         "attribute 5 lists records, and isn't in members= or follow=");
+  CHECK(thrown<ModelError>([] { Model(stand + stand, table); }) ==
+        "line 64: the file holds a second model, which begins here");
 
   Model model("ISO-10303-21;HEADER;ENDSEC;DATA;#1=A('a',#9);#2=A('a');ENDSEC;END-ISO-10303-21;", "");
   CHECK(thrown<LiftError>([&] { model.extract({-1}); }) == "the model has no record #-1");
