@@ -19,7 +19,8 @@ std::string id_of(std::int64_t beam) {
 }
 
 // Writes a stadium that has just these beams, numbered from 1 with no gaps. So the stadium for a
-// lift's beams is exactly what their extract should be. Each beam is joined to the one before it.
+// lift's beams is exactly what their extract should be. Each beam is joined to the one before it,
+// and every other joint is bolted. Nothing leads to the project.
 std::string stadium(const std::vector<std::int64_t> &beams) {
   std::string text = opening, all;
   std::int64_t count = 0;
@@ -28,10 +29,14 @@ std::string stadium(const std::vector<std::int64_t> &beams) {
     return ref(count);
   };
 
+  auto units = add("IFCUNITASSIGNMENT((" + add("IFCSIUNIT(*,.LENGTHUNIT.,.MILLI.,.METRE.)") + "))");
+  add("IFCPROJECT('0Project00000000000001',$,'Stadium',$,$,$,$,$," + units + ")");
   auto up = add("IFCDIRECTION((0.,0.,1.))");
   auto profile = add("IFCISHAPEPROFILEDEF(.AREA.,'W310x97',$,305.00,308.00,9.910,15.40,$,$,$)");
   auto storey = add("IFCBUILDINGSTOREY('0Storey000000000000001',$,'Roof',$,$,$,$,$,.ELEMENT.,0.)");
   auto steel = add("IFCMATERIAL('S355',$,'Steel')");
+  auto strength = add("IFCPROPERTYSINGLEVALUE('YieldStress',$,IFCPRESSUREMEASURE(355.0),$)");
+  add("IFCMATERIALPROPERTIES('Steel',$,(" + strength + ")," + steel + ")");
   std::string previous;
   for (std::size_t i = 0; i < beams.size(); i++) {
     auto n = std::to_string(beams[i]), tail = id_of(beams[i]).substr(5) + "',$,";
@@ -46,7 +51,13 @@ std::string stadium(const std::vector<std::int64_t> &beams) {
     auto set = add("IFCPROPERTYSET('2Pset" + tail + "'Erection',$,(" + mass + "))");
     add("IFCRELDEFINESBYPROPERTIES('3Defs" + tail + "$,$,(" + beam + ")," + set + ")");
     if (i > 0 && beams[i - 1] == beams[i] - 1) {
-      add("IFCRELCONNECTSELEMENTS('3Join" + tail + "$,$,$," + previous + "," + beam + ")");
+      auto joint = "('3Join" + tail + "$,$,$," + previous + "," + beam;
+      if (beams[i] % 2 == 0) {
+        add("IFCRELCONNECTSELEMENTS" + joint + ")");
+      } else {
+        auto bolt = add("IFCMECHANICALFASTENER('1Bolt" + tail + "$,$,$," + place + ",$,$,20.,60.,$)");
+        add("IFCRELCONNECTSWITHREALIZINGELEMENTS" + joint + ",(" + bolt + "),$)");
+      }
     }
     all += (i > 0 ? "," : "") + beam;
     previous = beam;
