@@ -1,17 +1,5 @@
 # Notes
 
-## Open questions about the spec
-- **Do relationships come only for the chosen pieces, or for all that the extract holds?** For all
-  that it holds. Otherwise a beam would get its storey, but not the building and the project above
-  it, and the project is what says that its measurements are millimetres. So a trimmed list keeps
-  the chosen pieces and any other member that's in the extract for a reason of its own, such as the
-  beam's storey in the building's list of storeys.
-- **Does choosing an assembly choose its parts?** Yes, where the table says so, since an assembly
-  usually has no geometry of its own. Choosing one part never chooses the others.
-- **May an extract have an empty list where the schema wants a member?** It may. A grid has one if
-  the lift uses none of its U axes or none of its V axes, and two if only the grid is chosen. A
-  strict viewer could refuse that. The alternative is to bring all of a grid's axes, untrimmed.
-
 ## Rules that must always hold
 1. Every reference in my extract resolves within it, to the record that it meant in the model.
 2. My extract has the pieces that I chose, all that they depend on, and every relationship in the
@@ -27,6 +15,8 @@
 8. I never get an extract from one of two models that are joined end to end.
 
 ## Other rules
+- Relationships come for all that the extract holds, and not just for the chosen pieces. So a beam's
+  storey brings its building, whose list of storeys is trimmed to those in the extract.
 - Records keep the model's order and their DATA section, whatever order the pieces are given in.
 - The header is copied as it is, including the model's file name. So is all of a record but its
   references, even its spacing and comments. Comments between records, or inside a trimmed list, go,
@@ -36,7 +26,8 @@
 - A reference to a missing record only stops the lifts that need it. A missing member is trimmed
   like any other, but an assembly that has lost a part is refused.
 - With tables/ifc.txt, a piece that stands on a grid brings that grid, with all of its W axes and
-  just the U and V axes that the lift uses. If it uses no U axis or no V axis, that list is `()`.
+  just the U and V axes that the lift uses. If it uses no U axis or no V axis, that list is `()`,
+  which a strict viewer may refuse.
 - With tables/ifc.txt, a project that needs a missing record stops every lift that has a piece. A
   project that names no units is taken as it is. One that's chosen brings its buildings and storeys.
 - A joint's bolts and plates aren't chosen, so one that's an assembly comes without its parts. One

@@ -36,7 +36,7 @@ in its first attribute (an IFC GlobalId). Several threads may extract from one m
 | `std::bad_alloc` | Memory runs out, or passes the limit that you may give as a last argument. |
 
 A model of 1 GB and 14 million records takes 2 to 3 seconds to parse and about 1.5 GB to keep, and
-then a lift of a few beams takes about a tenth of a second. A lift of all of it takes about 20 seconds.
+then a lift of a few beams takes about a tenth of a second. Lifting it all takes 20 to 30 seconds.
 
 ## The table
 Each line names an entity, which has no other line. For a relationship it says what its attributes
@@ -61,8 +61,8 @@ IFCPROJECT              always
   buildings. If the model has no such record, the lift is made without.
 
 The library trusts the table to know its schema. If a joint had `members=6` alone, its other end
-would be followed, from beam to beam. A relationship that the table leaves out or misspells is left
-out of the extract, with no error.
+would be followed, from beam to beam. A misspelled entity matches nothing. So a relationship or a
+project that the table leaves out or misspells can be left out of the extract, with no error.
 
 With tables/ifc.txt, a bolted joint (IFCRELCONNECTSWITHREALIZINGELEMENTS) comes once both of the
 pieces that it joins are in the extract. It brings all of its bolts and plates, which are whatever
@@ -110,9 +110,11 @@ it misses no reference in a record that it has read. These are only tested:
 - Reading the table, finding a record's rule by its entity, and refusing a rule that doesn't fit.
 - That records keep the model's order, the details of a refusal, and how long a call takes.
 - The C++ wrapper and caller, which includes handing over the pieces that you name.
-- The IFC table. Each rule is tried on a record in IFC's layout, but those were written from memory
-  of the schema, as the table was. No test model came from a real exporter.
+- The IFC table, and so that a lift has its units, its joints' bolts and its steel's properties, and
+  that a joint brings no beam. Each rule is tried on a record in IFC's layout, but neither those nor
+  the table have been checked against the schema. No test model came from a real exporter.
 
 The tests compare the library with a plain version on random models, which have identifiers, several
-sections, comments, nested values, complex records and relationships with up to three ends. They also
-damage such models, and test/hosts.sh runs a stadium of 200,000 beams through the library from C++.
+sections, comments, nested values, complex records and relationships with up to three ends. They
+also damage such models, and join them end to end. test/hosts.sh runs a bolted stadium of 200,000
+beams through the library from C++.
