@@ -36,11 +36,9 @@ pub fn records_of(model: Model, pieces: [Piece]) -> List<Record> fails LiftError
   proof names_give_choice(model, pieces, named)
   var roots = with_parts(model, named)
   spec chosen = roots
-  proof names_give_chosen(model, pieces, named, chosen)
 
   // What always comes is added after the parts, or a project would bring all of its buildings.
   if not pieces.is_empty() { roots.extend(model.always) }
-  proof model.lists_what_always_comes()
   proof roots_give_lift(model, pieces, chosen, roots)
   var records = gather(model, roots)
   proof gathered_are_sources(model, pieces, roots, records)

@@ -28,23 +28,6 @@ spec fn is_choice(model: Model, pieces: [Piece], chosen: [Int]) -> Bool {
     }
 }
 
-proof fn names_give_chosen(model: Model, pieces: [Piece], named: [Int], chosen: List<Int>) {
-  require are_named(model, pieces, named)
-    and includes(chosen, named)
-    and has_its_parts(model, chosen)
-  require every number in chosen { comes_with(model, named, number) }
-  require every number in chosen {
-    named.has(number) or any whole in chosen { is_part_of(model, number, whole) }
-  }
-
-  require chosen.size <= Size.max_items()
-    and every number in chosen { Int.min_value() <= number <= Int.max_value() }
-  claim is_choice(model, pieces, chosen)
-
-  names_give_choice(model, pieces, named)
-  prove every number: Int { chosen.has(number) == is_chosen(model, pieces, number) }
-}
-
 // The lift is just what's needed by `roots`, and each of those has a reason of its own.
 spec fn are_roots(model: Model, pieces: [Piece], roots: [Int]) -> Bool {
   has_pieces(model, pieces, roots)

@@ -138,10 +138,6 @@ pub proof fn Model.labels_are_ids(self) {
   }
 }
 
-pub proof fn Model.lists_what_always_comes(self) {
-  claim every number: Int { @always.has(number) == @always_comes(number) }
-}
-
 spec fn Model.outline(self, number: Int) -> Outline? { outline_at(@text, try @start_of(number)) }
 
 // The indexes have a mention just if a relationship makes it.
