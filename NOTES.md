@@ -1,5 +1,10 @@
 # Notes
 
+## Open question
+- How should `--list` print an identifier or a mark that holds a tab or a line break? It prints it
+  exactly, as rule 4 asks, so that entry isn't one line of four fields. The library's list is right
+  either way.
+
 ## Rules that must always hold
 1. Every reference in my extract resolves within it, to the record that it meant in the model.
 2. My extract has the pieces that I chose, all that they depend on, and every relationship in the
@@ -13,6 +18,10 @@
 7. A joint never brings a beam just because it's joined to mine, and never drags in the rest of the
    stadium.
 8. I never get an extract from one of two models that are joined end to end.
+9. A search gives exactly the extract that I'd get by naming every record that fits, or I'm told why
+   not. It never picks among identical pieces.
+10. The piece list has all that I chose, and nothing that only came along.
+11. `mark`, `property`, `set` and `gives` change no extract, and never get a model refused.
 
 ## Other rules
 - Relationships come for all that the extract holds, and not just for the chosen pieces. So a beam's
@@ -33,6 +42,18 @@
 - A joint's bolts and plates aren't chosen, so one that's an assembly comes without its parts. One
   that's a part brings the assembly that it's in, as any part does. A missing one stops the lift.
 - A lift of no pieces is a file with no records. A piece that's given twice counts once.
+- Each search is counted by itself, so two searches may find the same piece. A record that's only a
+  part of itself is counted. Two that are parts of each other aren't, though `all` takes them.
+- A piece that's unknown or ambiguous is reported before a search that's refused, and that before a
+  record that the lift needs and the model lacks.
+- A search for `7` finds both `7` and `'7'`. An enumeration is written with its dots and a binary
+  with its double quotes. A mark of `''` is a mark, which the empty text finds.
+- A complex record has no mark, but a relationship can give it properties. A set inside a set gives
+  nothing.
+- `gives` doesn't stand in for `follow`, so a list of sets needs both.
+- The small caller takes each word that begins with `--` for an option, unless it's a condition's
+  value, so a piece whose identifier begins that way is named by its number. `--list` may stand
+  anywhere after the table, and still needs a piece or a search.
 - Identifiers are compared byte for byte as they're written, with no escapes decoded. Entity names
   and section keywords ignore case.
 - A line of the table or the model may end in LF, CR LF or CR.
