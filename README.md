@@ -47,6 +47,11 @@ IFCRELAGGREGATES        members=6  whole=5  # A comment.
 IFCRELCONNECTSELEMENTS  members=6,7
 IFCSTYLEDITEM           members=1  follow=2
 IFCPROJECT              always
+
+IFCBEAM                    mark=8
+IFCPROPERTYSINGLEVALUE     property=1,3
+IFCPROPERTYSET             set=5
+IFCRELDEFINESBYPROPERTIES  members=5  follow=6  gives=6
 ```
 
 - `members` are the attributes that point at pieces. The relationship is included once *each* of
@@ -59,6 +64,12 @@ IFCPROJECT              always
 - `always` takes no other setting. Every lift of at least one piece has every record of that entity,
   as if a piece depended on it. That doesn't choose it, so a project brings its units but not its
   buildings. If the model has no such record, the lift is made without.
+- `mark`, `property` and `set` say where a search looks. Each stands alone, and makes no
+  relationship. `property` is the name's attribute and then the value's, and `set` is the one that
+  refers to a set's properties.
+- `gives` goes once on a relationship, and isn't one of its members or its whole. It refers to one
+  or more sets, whose properties all of the members have. A missing set or property gives nothing.
+  A record that lacks the attribute for one of these four settings just has nothing there.
 
 The library trusts the table to know its schema. If a joint had `members=6` alone, its other end
 would be followed, from beam to beam. A misspelled entity matches nothing. So a relationship or a

@@ -72,6 +72,21 @@ test "a rule doesn't fit a record that's too short to have its whole" {
   expect Model.new(file_of(["#1=A(#2);"]), Table.new("A members=1 whole=2")) fails :misfit(_)
 }
 
+test "a search's settings refuse no record, whatever it has or lacks" {
+  rules = Table.new(each("A mark=2", "A property=2,3", "A set=2", "A members=1 gives=2"))
+  rest = each("", ",$", ",'a'", ",#9", ",(1,2),*")
+  expect Model.new(file_of(["#1=A(#2{rest});"]), rules).record_count() == 1
+}
+
+test "a record with a mark, a property or a set may list records anywhere" {
+  rules = Table.new(each("A mark=2", "A property=2,3", "A set=2"))
+  expect Model.new(file_of(["#1=A((#2),(#3),(#4),(#5));"]), rules).record_count() == 1
+}
+
+test "a list of sets still has to be followed" {
+  expect Model.new(file_of(["#1=A(#2,(#3));"]), Table.new("A members=1 gives=2")) fails :misfit(_)
+}
+
 test "a model's lines are counted, however they end" {
   lines = ["ISO-10303-21;", "HEADER;ENDSEC;DATA;", "#1=A(); /* One", "*/"]
   text = lines.map(line => line + each("\n", "\r\n", "\r")).join("")

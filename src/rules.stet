@@ -1,8 +1,9 @@
-// The supplied table, which says which records are relationships, and which come with every lift.
-// Each line is a rule, such as
+// The supplied table, which says which records are relationships, which come with every lift, and
+// where a search looks. Each line is a rule, such as
 //
 //     IFCSTYLEDITEM  members=1  follow=2  # A comment.
 //     IFCPROJECT     always
+//     IFCBEAM        mark=8
 
 must only panic explicitly
 
@@ -16,21 +17,31 @@ pub type Position = Int where it >= 1
 //
 // A rule that says `always` has no other setting. Its records aren't relationships, and they come
 // with every lift that has a piece.
+//
+// `mark`, `property` and `set` stand alone too, and make no relationship. A relationship's members
+// have the properties of the sets at `gives`. No record has to fit those four settings.
 pub data Rule {
   members: List<Position> = [],
   follow: List<Position> = [],
   whole: List<Position> = [],
   needs_every_end: Bool = true,
   always_comes: Bool = false,
+  mark: Position? = none,
+  property: PropertyPositions? = none,
+  set: Position? = none,
+  gives: Position? = none,
 }
 
+pub data PropertyPositions { name: Position, value: Position }
+
+// The last attribute that a record has to have.
 pub fn Rule.last_position(self) -> Int {
   max(@members.max() else 0, max(@follow.max() else 0, @whole.max() else 0))
 }
 
-// A record that always comes isn't a relationship, so any of its attributes may list records.
+// If a record isn't a relationship, any of its attributes may list records.
 pub fn Rule.follows_list_at(self, position: Position) -> Bool {
-  @always_comes or @follow.has(position)
+  @members.is_empty() or @follow.has(position)
 }
 
 pub data TableError { line: Int, reason: Text }
@@ -75,14 +86,35 @@ fn is_name(word: [u8]) -> Bool {
 }
 
 fn parse_rule(settings: [[u8]], line: Int) -> Rule fails TableError {
-  if settings.any(setting => setting == "always") {
+  for setting in settings {
+    rule = parse_lone_setting(setting) else continue
     if settings.size > 1 {
-      fail TableError { line, reason: "always takes no other setting" }
+      fail TableError { line, reason: "{setting.cut('=').0.utf8_lossy()} takes no other setting" }
     }
 
-    return Rule { always_comes: true }
+    return rule
   }
 
+  parse_relationship(settings, line)
+}
+
+// Returns the rule that a setting makes, if it's one that stands alone.
+fn parse_lone_setting(setting: [u8]) -> Rule? {
+  if setting == "always" { return Rule { always_comes: true } }
+
+  (word, text) = setting.cut('=')
+  positions = try parse_positions(try text)
+  match (try word.utf8(), positions[..]) {
+    ("mark", [mark]) => Rule { mark }
+    ("set", [set]) => Rule { set }
+    ("property", [name, value]) if name != value => Rule {
+      property: PropertyPositions { name, value },
+    }
+    else => none
+  }
+}
+
+fn parse_relationship(settings: [[u8]], line: Int) -> Rule fails TableError {
   var rule = Rule {}
   for setting in settings {
     (name, value) = setting.cut('=')
@@ -90,6 +122,10 @@ fn parse_rule(settings: [[u8]], line: Int) -> Rule fails TableError {
       (some("members"), some(positions)) => rule.members.append(positions)
       (some("follow"), some(positions)) => rule.follow.append(positions)
       (some("whole"), some(positions)) => rule.whole.append(positions)
+      (some("gives"), some([position])) => {
+        if rule.gives is not none { fail TableError { line, reason: "gives is there twice" } }
+        rule.gives = position
+      }
       (some("ends"), _) if value == "any" => rule.needs_every_end = false
       else => fail TableError { line, reason: "can't read {setting.utf8_lossy()}" }
     }
@@ -99,6 +135,10 @@ fn parse_rule(settings: [[u8]], line: Int) -> Rule fails TableError {
   if rule.members.is_empty() { fail TableError { line, reason: "a rule needs members=" } }
   if Set.of(positions).size != positions.size {
     fail TableError { line, reason: "an attribute is named twice" }
+  }
+
+  if rule.gives is some(gives) and (rule.members.has(gives) or rule.whole.has(gives)) {
+    fail TableError { line, reason: "gives names a member or a whole" }
   }
 
   rule

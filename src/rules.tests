@@ -32,6 +32,46 @@ test "an entity that always comes has no second line" {
     == "line 2 of the table: there's already a rule for ifcproject"
 }
 
+test "a rule may say where a mark, a property or a set's properties are" {
+  rules = Table.new("BEAM mark=8\nVALUE property=3,1\nSET set=5")
+  expect rules.rule_for("BEAM") == Rule { mark: 8 }
+  expect rules.rule_for("VALUE") == Rule { property: PropertyPositions { name: 3, value: 1 } }
+  expect rules.rule_for("SET") == Rule { set: 5 }
+}
+
+test "a relationship may give properties, from an attribute that it follows or not" {
+  expect Table.new("R members=5 follow=6 gives=6").rule_for("R")
+    == Rule { members: [5], follow: [6], gives: 6 }
+  expect Table.new("R gives=6 members=5").rule_for("R") == Rule { members: [5], gives: 6 }
+}
+
+test "mark, property and set take no other setting, before them or after" {
+  lone = each("mark=8", "property=1,3", "set=5")
+  other =
+    each("always", "members=2", "follow=2", "whole=2", "ends=any", "gives=2", "mark=8", "set=2")
+  expect complaint(each("A {lone} {other}", "A {other} {lone}")).ends_with("takes no other setting")
+}
+
+test "a table is refused for a search's setting that's wrong" {
+  (text, reason) = each(
+    ("IFCBEAM mark=8 always", "mark takes no other setting"),
+    ("IFCBEAM mark=8,3", "can't read mark=8,3"),
+    ("IFCBEAM mark=0", "can't read mark=0"),
+    ("IFCBEAM mark", "can't read mark"),
+    ("P property=1", "can't read property=1"),
+    ("P property=1,1", "can't read property=1,1"),
+    ("P property=1,2,3", "can't read property=1,2,3"),
+    ("S set=5,6", "can't read set=5,6"),
+    ("R gives=6", "a rule needs members="),
+    ("R always gives=6", "always takes no other setting"),
+    ("R members=5 gives=5", "gives names a member or a whole"),
+    ("R gives=4 members=5 whole=4", "gives names a member or a whole"),
+    ("R members=5 gives=6,7", "can't read gives=6,7"),
+    ("R members=5 gives=6 gives=6", "gives is there twice"),
+  )
+  expect complaint(text) == "line 1 of the table: {reason}"
+}
+
 test "a setting that's given twice names both of its attributes" {
   expect Table.new("A members=6 members=7").rule_for("A") == Rule { members: [6, 7] }
 }

@@ -4,6 +4,27 @@
 # The project has the units, and nothing leads to it from a piece that's in no storey or assembly.
 IFCPROJECT                           always
 
+# A piece's mark is its tag.
+IFCELEMENTASSEMBLY                   mark=8
+IFCBEAM                              mark=8
+IFCBEAMSTANDARDCASE                  mark=8
+IFCCOLUMN                            mark=8
+IFCCOLUMNSTANDARDCASE                mark=8
+IFCMEMBER                            mark=8
+IFCMEMBERSTANDARDCASE                mark=8
+IFCPLATE                             mark=8
+IFCPLATESTANDARDCASE                 mark=8
+IFCDISCRETEACCESSORY                 mark=8
+IFCMECHANICALFASTENER                mark=8
+IFCRAILING                           mark=8
+IFCSTAIR                             mark=8
+IFCSTAIRFLIGHT                       mark=8
+IFCBUILDINGELEMENTPROXY              mark=8
+
+# The properties that a search can ask for.
+IFCPROPERTYSINGLEVALUE               property=1,3
+IFCPROPERTYSET                       set=5
+
 # Where a piece stands.
 IFCRELCONTAINEDINSPATIALSTRUCTURE    members=5
 IFCRELREFERENCEDINSPATIALSTRUCTURE   members=5
@@ -17,7 +38,7 @@ IFCMAPCONVERSIONSCALED               members=1
 
 # What it is.
 IFCRELDEFINESBYTYPE                  members=5
-IFCRELDEFINESBYPROPERTIES            members=5  follow=6
+IFCRELDEFINESBYPROPERTIES            members=5  follow=6  gives=6
 IFCRELASSOCIATESMATERIAL             members=5
 IFCRELASSOCIATESCLASSIFICATION       members=5
 IFCRELASSOCIATESDOCUMENT             members=5

@@ -51,6 +51,24 @@ const layouts: List<Text> = [
   "IFCGRID('id',#21,$,$,$,#22,#23,(#11,#41),(#12,#41),(#24),.TRIANGULAR.)",
 ]
 
+const marked: List<Text> = [
+  "IFCELEMENTASSEMBLY",
+  "IFCBEAM",
+  "IFCBEAMSTANDARDCASE",
+  "IFCCOLUMN",
+  "IFCCOLUMNSTANDARDCASE",
+  "IFCMEMBER",
+  "IFCMEMBERSTANDARDCASE",
+  "IFCPLATE",
+  "IFCPLATESTANDARDCASE",
+  "IFCDISCRETEACCESSORY",
+  "IFCMECHANICALFASTENER",
+  "IFCRAILING",
+  "IFCSTAIR",
+  "IFCSTAIRFLIGHT",
+  "IFCBUILDINGELEMENTPROXY",
+]
+
 // Returns those of the numbers that a layout refers to.
 fn used(layout: Str, numbers: [Int]) -> List<Int> {
   numbers.filter(number => layout.contains("#{number}"))
@@ -69,10 +87,11 @@ fn lift(layout: Str, pieces: [Int]) -> Extract {
   extract(model, pieces.map(number => Piece.number(number)))
 }
 
-test "the layouts are of just the entities that the table has, but for the project" {
+test "the layouts are of just the relationships that the table has" {
   entities = ifc_table.lines().filter_map(line => line.cut('#').0.words().first())
+  unrelated = marked + ["IFCPROJECT", "IFCPROPERTYSINGLEVALUE", "IFCPROPERTYSET"]
   expect Set.of(entities.map(name => copy name))
-    == Set.of(layouts.map(layout => copy layout.cut('(').0) + ["IFCPROJECT"])
+    == Set.of(layouts.map(layout => copy layout.cut('(').0) + unrelated)
 }
 
 test "a relationship comes trimmed, with what it needs, once the lift has each of its ends" {
