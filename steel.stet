@@ -5,19 +5,21 @@ must only panic explicitly
 
 import ./src/choose { Piece }
 import ./src/layout { section_of, text_of }
-import ./src/lift { records_of }
+import ./src/lift { Lift, lift_of }
 import ./src/lift_error { LiftError }
 import ./src/meaning {
   are_all_there, has_a_reason, has_pieces, has_what_always_comes, is_closed, is_impossible,
   is_in_lift,
 }
 import ./src/model { Model, ModelError }
+import ./src/piece_list { Entry, list_pieces }
 import ./src/renumber { prints_as_promised, renumber }
 import ./src/rules { Table, TableError }
 import ./src/writer { write_file }
 
-// `text` is a whole STEP file. Its record #n was the model's record `sources[n - 1]`.
-pub data Extract { text: List<u8>, sources: List<Int> }
+// `text` is a whole STEP file. Its record #n was the model's record `sources[n - 1]`. `pieces`
+// has all that was chosen, parts included, in the extract's order.
+pub data Extract { text: List<u8>, sources: List<Int>, pieces: List<Entry> }
 
 // Parses a table of relationships.
 export fn parse_table(text: [u8]) -> Table fails TableError {
@@ -79,10 +81,12 @@ export fn extract(model: Model, pieces: [Piece]) -> Extract fails LiftError {
     }
   }
 
-  records = records_of(model, pieces)
+  Lift { records, chosen } = lift_of(model, pieces)
   renumbered = renumber(records)
   proof prints_as_promised(model, records, renumbered)
-  Extract { text: write_file(model, renumbered), sources: records.map(record => record.number) }
+  sources = records.map(record => record.number)
+  listed = list_pieces(model, sources, chosen)
+  Extract { text: write_file(model, renumbered), sources, pieces: listed }
 }
 
 // Says what's wrong with a table, for a person to read.

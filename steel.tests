@@ -8,6 +8,7 @@ const sample_table = """
   PARTS members=2 whole=1
   STYLE members=1 follow=2
   PROJECT always
+  BEAM mark=2
   """
 
 fn parse(text: [u8]) -> Model { parse_model(text, parse_table(sample_table)) }
@@ -168,4 +169,43 @@ test "each record that always comes brings its needs and relationships, but not 
 
 test "a record that always comes still brings its parts if it's chosen" {
   expect lift(projects(), [2]).sources == [2, 3, 4, 5, 6, 7]
+}
+
+fn parts_listed(model: Model, pieces: [Int]) -> List<(Int, Bool)> {
+  found = lift(model, pieces)
+  found.pieces.map(entry => (found.sources[entry.number - 1], entry.is_part))
+}
+
+test "the list has each chosen record once, in the extract's order, and says which are parts" {
+  expect parts_listed(truss(), [4, 1, 4]) == [(1, false), (2, true), (3, true), (4, true)]
+  expect parts_listed(truss(), [2]) == [(2, false), (4, true)]
+}
+
+test "the list has nothing that only came along" {
+  expect parts_listed(truss(), [4]) == [(4, false)]
+  expect parts_listed(projects(), [1]) == [(1, false)]
+  expect parts_listed(projects(), []).is_empty()
+}
+
+test "a record isn't listed as a part just for being a part of itself" {
+  model = parse(file_of(["#1=A();", "#2=A();", "#3=PARTS(#1,(#1));", "#4=PARTS(#2,(#1,#2));"]))
+  expect parts_listed(model, [1]) == [(1, false)]
+  expect parts_listed(model, [2]) == [(1, true), (2, false)]
+}
+
+test "an entry has its number in the extract, and its identifier and mark if it has them" {
+  model = parse(file_of([
+    "#9=BEAM('a',TAG(5));",
+    "#8=BEAM($,'');",
+    "#7=BEAM('');",
+    "#6=OTHER('d','B5');",
+    "#5=(BEAM('e','B5'));",
+  ]))
+  expect lift(model, [5, 6, 7, 8, 9]).pieces == [
+    Entry { number: 1, id: ['a'], mark: ['5'], is_part: false },
+    Entry { number: 2, id: none, mark: [], is_part: false },
+    Entry { number: 3, id: [], mark: none, is_part: false },
+    Entry { number: 4, id: ['d'], mark: none, is_part: false },
+    Entry { number: 5, id: none, mark: none, is_part: false },
+  ]
 }

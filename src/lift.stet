@@ -14,28 +14,33 @@ import ./meaning {
 import ./model { Model }
 import ./record { Record, has_no_repeats, has_number, is_end, is_self_contained, numbers_in }
 
-// Returns a lift's records, in the order that the model has them.
-pub fn records_of(model: Model, pieces: [Piece]) -> List<Record> fails LiftError {
+// Its records are in the order that the model has them. `chosen` are the pieces and their parts.
+pub data Lift { records: List<Record>, chosen: Set<Int> }
+
+pub fn lift_of(model: Model, pieces: [Piece]) -> Lift fails LiftError {
   claim fails == is_impossible(model, pieces)
   claim if fails :dangling(_) { are_all_there(model, pieces) }
   claim if fails :unknown_record(number) {
     pieces.has(:number(number)) and model.start_of(number) is none
   }
 
-  claim if succeeds { are_sources(model, pieces, numbers_in(result)) }
-  claim if pieces.is_empty() { succeeds and result.is_empty() }
-  claim if succeeds { is_self_contained(result) and has_no_repeats(result) }
+  claim if succeeds { are_sources(model, pieces, numbers_in(result.records)) }
+  claim if pieces.is_empty() { succeeds and result.records.is_empty() }
   claim if succeeds {
-    every record in result { is_read_from(model, record) }
+    is_self_contained(result.records) and has_no_repeats(result.records)
   }
 
-  claim if succeeds { result.sorted((a, b) => a.start < b.start) }
+  claim if succeeds {
+    every record in result.records { is_read_from(model, record) }
+  }
+
+  claim if succeeds { result.records.sorted((a, b) => a.start < b.start) }
 
   proof no_pieces_need_nothing(model, pieces)
   named = numbers_of(model, pieces)
   proof names_give_choice(model, pieces, named)
-  var roots = with_parts(model, named)
-  spec chosen = roots
+  chosen = with_parts(model, named)
+  var roots = copy chosen
 
   // What always comes is added after the parts, or a project would bring all of its buildings.
   if not pieces.is_empty() { roots.extend(model.always) }
@@ -48,7 +53,7 @@ pub fn records_of(model: Model, pieces: [Piece]) -> List<Record> fails LiftError
   prove every number: Int { has_number(records, number) == has_number(unsorted, number) }
   proof order_is_ignored(model, pieces, numbers_in(unsorted), numbers_in(records))
   prove if records.size > 0 { is_in_lift(model, pieces, records[0].number) }
-  records
+  Lift { records, chosen: Set.of(chosen) }
 }
 
 pub spec fn are_sources(model: Model, pieces: [Piece], numbers: [Int]) -> Bool {

@@ -5,6 +5,7 @@ must only panic explicitly
 
 part proofs/model
 
+import ./catalog { Catalog, Draft }
 import ./mentions { Mention, Mentions, add_mentions, is_made_by, misfit }
 import ./outline { Outline }
 import ./reader { Reader, Span, SyntaxError, is_reference, line_at }
@@ -52,6 +53,7 @@ pub type Model {
   pub readonly members: Mentions,
   pub readonly wholes: Mentions,
   pub readonly always: List<Int>,  // The numbers of the records that come with every lift.
+  pub readonly catalog: Catalog,
   rules: Table,
   places: List<Place>,
 }
@@ -74,6 +76,7 @@ type Survey {
   members: List<Mention> = [],
   wholes: List<Mention> = [],
   always: List<Int> = [],
+  catalog: Draft = Draft.new(),
 }
 
 // What a rule says an attribute is: one of its `members`, or its `whole`.
@@ -105,6 +108,7 @@ pub fn Model.new(text: [u8], rules: Table) -> Model fails ModelError {
     members: Mentions.new(take survey.members),
     wholes: Mentions.new(take survey.wholes),
     always: take survey.always,
+    catalog: Catalog.new(take survey.catalog),
     rules,
     places: take survey.places,
   }
@@ -216,6 +220,19 @@ pub fn Model.record(self, number: Int) -> Record? {
   rule = rule_of(outline, @text, @rules)
   parts = parts_of(outline, body, rule?.members else [], proof_only(@text))
   Record { number, start, parts, needs_every_end: rule?.needs_every_end else true }
+}
+
+// Returns none if the model lacks the record.
+pub fn Model.id_and_mark(self, number: Int) -> (List<u8>?, List<u8>?)? {
+  start = try @start_of(number)
+  outline = outline_at(@text, start) else panic("a record that was parsed once parses again")
+  id = outline.label()
+  mark = mark_of(outline, @text, @rules)
+  (id.map(span => copy span.of(@text)), mark.map(span => copy span.of(@text)))
+}
+
+fn mark_of(outline: Outline, text: [u8], rules: Table) -> Span? {
+  outline.value_at(try rule_of(outline, text, rules)?.mark, text)
 }
 
 // Reads the record whose number starts here.
@@ -346,6 +363,7 @@ fn Survey.add_record(edit self, place: Place, outline: Outline, text: [u8], rule
   if rule.always_comes { @always.push(place.number) }
   add_mentions(edit @members, place.number, outline, rule.members)
   add_mentions(edit @wholes, place.number, outline, rule.whole)
+  @catalog.add_record(outline, rule)
 }
 
 // Returns none if the table has no line for the record's entity.

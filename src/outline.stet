@@ -5,7 +5,8 @@ must only panic explicitly
 part proofs/outline
 
 import ./reader { Reader, Span, is_reference }
-import ./tokens { has_none }
+import ./rules { Position }
+import ./tokens { Token, has_none }
 
 // A `reference_list` is a flat list that holds nothing else, and may be empty.
 pub type Shape = unset | string | reference | reference_list | other
@@ -65,6 +66,28 @@ pub fn Outline.of(from: Reader) -> Outline? {
 pub inline fn Outline.references_in(self, attribute: Attribute) -> [Reference] {
   @references.slice(attribute.first_reference, attribute.end_reference)
     else panic("an attribute is used with its own outline")
+}
+
+// There are none if the record lacks the attribute.
+pub fn Outline.references_at(self, position: Position) -> [Reference] {
+  @references_in(@attributes.get(position - 1) else return [])
+}
+
+// Returns what a search compares: a string's text between its quotes, or else a number, an
+// enumeration or a binary. It may have one type around it, as in IFCLABEL('7').
+pub fn Outline.value_at(self, position: Position, text: [u8]) -> Span? {
+  attribute = try @attributes.get(position - 1)
+  var reader = Reader.new(text, attribute.span.start)
+  if reader.accept(:keyword) and not (reader.accept(:open) and reader.peek().kind is :close) {
+    return none
+  }
+
+  Token { kind, start, end } = reader.token
+  match kind {
+    :string => Span { start: start + 1, end: end - 1 }
+    :number | :enumeration | :binary => Span { start, end }
+    else => none
+  }
 }
 
 // Returns what's between the quotes, if this is a simple record whose first attribute is a string.

@@ -26,6 +26,29 @@ test attributes {
   "A(#9223372036854775807);" => ["reference #9223372036854775807 [9223372036854775807]"]
 }
 
+fn first_value(text: Str) -> Text? {
+  outline_of(text).value_at(1, text).map(span => span.of(text).utf8_lossy())
+}
+
+test "a value is compared as it's written, with or without one type around it" {
+  (written, value) = each(
+    ("'B5'", "B5"),
+    ("''", ""),
+    (`' a''b\X\61'`, ` a''b\X\61`),
+    ("+12.70E0", "+12.70E0"),
+    (".T.", ".T."),
+    (`"0F"`, `"0F"`),
+  )
+  attribute = each(written, "LABEL({written})", " label /* 1 */ ( {written} /* 2 */ ) ")
+  expect first_value("A({attribute}{each("", ",2")});") == value
+}
+
+test "anything else has no value" {
+  other =
+    each("", "$", "*", "#1", "()", "(1)", "T()", "T($)", "T(#1)", "T(1,2)", "T((1))", "T(U(1))")
+  expect first_value("A({other});") is none
+}
+
 test "only a simple record has an entity" {
   expect outline_of(" BEAM (1);").entity == Span { start: 1, end: 5 }
   expect outline_of("(A()B());").entity is none
