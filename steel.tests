@@ -1,5 +1,6 @@
 import ./src/lift_error { DanglingReference }
 import ./src/samples { closing, file_of, opening }
+import ./src/search { Search }
 
 const sample_table = """
   GROUP members=1
@@ -208,4 +209,25 @@ test "an entry has its number in the extract, and its identifier and mark if it 
     Entry { number: 4, id: ['d'], mark: none, is_part: false },
     Entry { number: 5, id: none, mark: none, is_part: false },
   ]
+}
+
+fn marked(mark: Str) -> Piece { :search(Search { conditions: [:mark(copy mark.bytes)] }) }
+
+test "what a search finds is chosen as if it had been named, beside the other pieces" {
+  model = parse(file_of([
+    "#1=BEAM($,'B5');",
+    "#2=BEAM($,'B6');",
+    "#3=BEAM($,'B5');",
+    "#4=PLATE();",
+    "#5=PARTS(#3,(#4));",
+    "#6=PLATE();",
+  ]))
+  expect extract(model, [marked("B5"), :number(6), marked("B5")]) == lift(model, [1, 3, 6])
+}
+
+test "a missing piece is reported before a refused search, and that before a missing record" {
+  model = parse(file_of(["#1=BEAM(#404,'B5');"]))
+  expect extract(model, [marked("B5"), marked("B6"), :number(2)]) fails :unknown_record(2)
+  expect extract(model, [marked("B5"), marked("B6")]) fails :search(_)
+  expect extract(model, [marked("B5")]) fails :dangling(_)
 }

@@ -5,12 +5,14 @@ must only panic explicitly
 import ./lift_error { AmbiguousId, DanglingReference, LiftError }
 import ./meaning { has_its_parts, includes, is_part_of, names, points_at }
 import ./model { Label, Model }
+import ./search { Matches, Search }
 
 // A piece is named by its record's number, or by its permanent identifier. That's the string in a
 // record's first attribute, such as an IFC GlobalId, exactly as it's written between the quotes.
-pub type Piece = number(Int) | id(List<u8>)
+// A search stands for every record that it finds.
+pub type Piece = number(Int) | id(List<u8>) | search(Search)
 
-// Returns each piece's number.
+// Returns each named piece's number, and then those of the records that the searches find.
 pub fn numbers_of(model: Model, pieces: [Piece]) -> List<Int> fails LiftError {
   claim if succeeds {
     result.size == pieces.size and every i, piece in pieces { names(model, piece, result[i]) }
@@ -33,11 +35,22 @@ pub fn numbers_of(model: Model, pieces: [Piece]) -> List<Int> fails LiftError {
   }
 
   owners = owners_of_ids(model, pieces)
-  pieces.map(piece => match piece {
-    :number(number) if model.start_of(number) is none => fail LiftError.unknown_record(number)
-    :number(number) => number
-    :id(id) => owners.get(id) else fail LiftError.unknown_id(id.utf8_lossy())
-  })
+  var numbers = List<Int>()
+  for piece in pieces {
+    match piece {
+      :number(number) if model.start_of(number) is none => fail LiftError.unknown_record(number)
+      :number(number) => numbers.push(number)
+      :id(id) => numbers.push(owners.get(id) else fail LiftError.unknown_id(id.utf8_lossy()))
+      :search(_) => {}
+    }
+  }
+
+  var matches = Matches.new()
+  for piece in pieces {
+    if piece is :search(search) { numbers.append(matches.find(model, search)) }
+  }
+
+  numbers
 }
 
 // Adds the parts of each piece that's an assembly, and their parts in turn. This comes before

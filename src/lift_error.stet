@@ -1,15 +1,21 @@
 // The reasons that a lift can be refused.
 
+import ./search { Search }
+
 pub data DanglingReference { from: Int, to: Int }
 
 // `first` and `second` are the first two records that have the identifier.
 pub data AmbiguousId { id: Text, first: Int, second: Int }
+
+pub type Refusal = no_condition | nothing_found
+pub data RefusedSearch { search: Search, reason: Refusal }
 
 pub type LiftError =
   | unknown_record(Int)
   | unknown_id(Text)
   | ambiguous_id(AmbiguousId)
   | dangling(DanglingReference)
+  | search(RefusedSearch)
 
 LiftError is Shown {
   fn text(self) -> Text {
@@ -18,6 +24,16 @@ LiftError is Shown {
       :unknown_id(id) => "the model has no piece '{id}'"
       :ambiguous_id(both) => "both #{both.first} and #{both.second} are '{both.id}'"
       :dangling(reference) => "#{reference.from} needs #{reference.to}, which isn't in the model"
+      :search(refused) => "{refused.search} {refused.reason}"
+    }
+  }
+}
+
+Refusal is Shown {
+  fn text(self) -> Text {
+    match self {
+      :no_condition => "has no condition"
+      :nothing_found => "finds nothing"
     }
   }
 }

@@ -3,6 +3,7 @@
 
 import ./choose { Piece }
 import ./model { Model, Role }
+import ./search { Condition, Search }
 
 // A record is in a lift just if there's no way to leave it out, and still have what was chosen,
 // what always comes, all that the lift depends on, and each relationship that points into it.
@@ -73,14 +74,31 @@ pub spec fn has_a_reason(model: Model, pieces: [Piece], lift: [Int], number: Int
     or any other in lift { model.depends_on(other, number) }
 }
 
-// An identifier only names a record if no other record has it.
+// An identifier only names a record if no other record has it. A search names all that it finds,
+// unless it's refused.
 pub spec fn names(model: Model, piece: Piece, number: Int) -> Bool {
   match piece {
     :number(chosen) => number == chosen
     :id(id) => model.has_id(number, id) and every other: Int {
       if model.has_id(other, id) { other == number }
     }
+    :search(search) => finds(model, search, number) and not is_refused(model, search)
   }
+}
+
+pub spec fn finds(model: Model, search: Search, number: Int) -> Bool {
+  model.start_of(number) is not none
+    and every condition in search.conditions { meets(model, condition, number) }
+}
+
+pub spec fn meets(model: Model, condition: Condition, number: Int) -> Bool {
+  match condition {
+    :mark(mark) => model.has_mark(number, mark)
+  }
+}
+
+pub spec fn is_refused(model: Model, search: Search) -> Bool {
+  search.conditions.is_empty() or every number: Int { not finds(model, search, number) }
 }
 
 pub spec fn includes(all: [Int], numbers: [Int]) -> Bool {

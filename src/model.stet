@@ -140,6 +140,13 @@ pub spec fn Model.has_id(self, number: Int, id: [u8]) -> Bool {
     and @text.slice(span.start, span.end) == id
 }
 
+// Whether this is the value of the attribute that the table's `mark` names for a record.
+pub spec fn Model.has_mark(self, number: Int, mark: [u8]) -> Bool {
+  @outline(number) is some(outline)
+    and mark_of(outline, @text, @rules) is some(span)
+    and @text.slice(span.start, span.end) == mark
+}
+
 // The attributes that the table gives this role, in the record with this number.
 pub spec fn Model.positions(self, number: Int, role: Role) -> [Position] {
   outline = @outline(number) else return []
@@ -363,7 +370,7 @@ fn Survey.add_record(edit self, place: Place, outline: Outline, text: [u8], rule
   if rule.always_comes { @always.push(place.number) }
   add_mentions(edit @members, place.number, outline, rule.members)
   add_mentions(edit @wholes, place.number, outline, rule.whole)
-  @catalog.add_record(outline, rule)
+  @catalog.add_record(place.number, outline, rule, text)
 }
 
 // Returns none if the table has no line for the record's entity.

@@ -20,6 +20,7 @@ fn records_named(items: [Item], piece: Piece) -> List<Int> {
   named = items.filter(item => match piece {
     :number(number) => item.number == number
     :id(id) => item.id is some(text) and text.bytes == id
+    :search(_) => panic("no search is drawn")
   })
 
   named.map(item => item.number)
@@ -100,6 +101,7 @@ fn is_true_of(error: LiftError, items: [Item], pieces: [Piece], lift: Set<Int>) 
     :dangling(reference) => reference.to == missing_number
       and lift.has(missing_number)
       and items.any(item => item.number == reference.from and lacks_a_record(item, lift))
+    :search(_) => false
   }
 }
 
@@ -127,6 +129,7 @@ fn compare_a_lift(edit rng: random.Rng) -> List<Text> {
         :unknown_id(_) => "unknown id"
         :ambiguous_id(_) => "ambiguous id"
         :dangling(_) => "dangling"
+        :search(_) => "refused search"
       },
     ]
   }

@@ -1,0 +1,72 @@
+// Finds the records that meet a search's conditions.
+
+must only panic explicitly
+
+import ./lift_error { LiftError, Refusal, RefusedSearch }
+import ./model { Model }
+
+// Each text is compared byte for byte with the model's, without its quotes or its type.
+pub type Condition = mark(List<u8>)
+
+// It finds every record that meets all of its conditions.
+pub data Search { conditions: List<Condition> }
+
+Condition is Shown {
+  fn text(self) -> Text {
+    match self {
+      :mark(mark) => "mark '{mark.utf8_lossy()}'"
+    }
+  }
+}
+
+Search is Shown {
+  fn text(self) -> Text {
+    conditions = @conditions.map(condition => "{condition}").join(" and ")
+    "the search{if conditions.is_empty() { "" } else { " with {conditions}" }}"
+  }
+}
+
+// The records that meet each condition, in order of their numbers. A lift's searches share this,
+// since they may all ask for something that most of the stadium has.
+pub type Matches { by_condition: Map<Condition, List<Int>> = Map() }
+
+pub fn Matches.new() -> Matches { Matches {} }
+
+// Returns every record that a search finds, in order of their numbers.
+pub fn Matches.find(edit self, model: Model, search: Search) -> List<Int> fails LiftError {
+  for condition in search.conditions {
+    if not @by_condition.has(condition) {
+      @by_condition[condition] = records_meeting(model, condition)
+    }
+  }
+
+  rarest = search.conditions.min_by(condition => @of(condition).size)
+    else fail refused(search, :no_condition)
+
+  var found = copy @of(rarest)
+  for condition in search.conditions {
+    others = @of(condition)
+    found.retain(number => is_among(number, others))
+  }
+
+  if found.is_empty() { fail refused(search, :nothing_found) }
+  found
+}
+
+fn Matches.of(self, condition: Condition) -> [Int] {
+  @by_condition.get(condition) else panic("each condition has been looked up")
+}
+
+fn is_among(number: Int, sorted: [Int]) -> Bool {
+  sorted.get(sorted.partition_point(other => other < number)) == number
+}
+
+fn records_meeting(model: Model, condition: Condition) -> List<Int> {
+  match condition {
+    :mark(mark) => model.catalog.marked(mark, model.text)
+  }
+}
+
+fn refused(search: Search, reason: Refusal) -> LiftError {
+  :search(RefusedSearch { search, reason })
+}
