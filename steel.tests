@@ -211,7 +211,9 @@ test "an entry has its number in the extract, and its identifier and mark if it 
   ]
 }
 
-fn marked(mark: Str) -> Piece { :search(Search { conditions: [:mark(copy mark.bytes)] }) }
+fn marked(mark: Str) -> Piece {
+  :search(Search { expected: none, conditions: [:mark(copy mark.bytes)] })
+}
 
 test "what a search finds is chosen as if it had been named, beside the other pieces" {
   model = parse(file_of([

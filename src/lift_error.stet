@@ -7,7 +7,10 @@ pub data DanglingReference { from: Int, to: Int }
 // `first` and `second` are the first two records that have the identifier.
 pub data AmbiguousId { id: Text, first: Int, second: Int }
 
-pub type Refusal = no_condition | nothing_found
+// `first` are the first ten records that were counted, in the model's order.
+pub data Miscount { expected: Int, counted: Int, first: List<Int> }
+
+pub type Refusal = no_condition | nothing_found | miscount(Miscount)
 pub data RefusedSearch { search: Search, reason: Refusal }
 
 pub type LiftError =
@@ -34,6 +37,11 @@ Refusal is Shown {
     match self {
       :no_condition => "has no condition"
       :nothing_found => "finds nothing"
+      :miscount(count) => {
+        var text = "expected {count.expected} and counted {count.counted}"
+        for at, number in count.first { text.add("{if at == 0 { ":" } else { "," }} #{number}") }
+        if count.counted > count.first.size { text + " and more" } else { text }
+      }
     }
   }
 }

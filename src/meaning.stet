@@ -98,7 +98,25 @@ pub spec fn meets(model: Model, condition: Condition, number: Int) -> Bool {
 }
 
 pub spec fn is_refused(model: Model, search: Search) -> Bool {
-  search.conditions.is_empty() or every number: Int { not finds(model, search, number) }
+  search.conditions.is_empty()
+    or (every number: Int { not finds(model, search, number) })
+    or (search.expected is some(expected) and counted_by(model, search).size != expected)
+}
+
+// A record isn't counted if it's a part, at any depth, of another that the search finds.
+pub spec fn counted_by(model: Model, search: Search) -> [Int] {
+  model.numbers().filter(
+    number => finds(model, search, number) and every other: Int {
+      if finds(model, search, other) and is_inside(model, number, other) { other == number }
+    }
+  )
+}
+
+// Whether it's the whole itself, or one of its parts, or one of theirs, and so on.
+pub spec fn is_inside(model: Model, number: Int, whole: Int) -> Bool {
+  every all: List<Int> {
+    if all.has(whole) and has_its_parts(model, all) { all.has(number) }
+  }
 }
 
 pub spec fn includes(all: [Int], numbers: [Int]) -> Bool {

@@ -124,6 +124,9 @@ pub spec fn Model.has_plain_headings(self) -> Bool { are_plain(@text, @header, @
 
 pub fn Model.record_count(self) -> Size { @places.size }
 
+// The number of each record, from the lowest up.
+pub spec fn Model.numbers(self) -> [Int] { @places.map(place => place.number) }
+
 // Returns where the record with this number starts.
 pub fn Model.start_of(self, number: Int) -> Size? {
   claim every start: Size { (result == start) == @places.has(Place { number, start }) }

@@ -2,14 +2,16 @@
 
 must only panic explicitly
 
-import ./lift_error { LiftError, Refusal, RefusedSearch }
+import ./count { outermost }
+import ./lift_error { LiftError, Miscount, Refusal, RefusedSearch }
 import ./model { Model }
 
 // Each text is compared byte for byte with the model's, without its quotes or its type.
 pub type Condition = mark(List<u8>)
 
-// It finds every record that meets all of its conditions.
-pub data Search { conditions: List<Condition> }
+// It finds every record that meets all of its conditions. `expected` is how many of those aren't a
+// part of another, or none to take all that there are.
+pub data Search { expected: Int?, conditions: List<Condition> }
 
 Condition is Shown {
   fn text(self) -> Text {
@@ -22,7 +24,8 @@ Condition is Shown {
 Search is Shown {
   fn text(self) -> Text {
     conditions = @conditions.map(condition => "{condition}").join(" and ")
-    "the search{if conditions.is_empty() { "" } else { " with {conditions}" }}"
+    count = if @expected is some(expected) { "{expected}" } else { "all" }
+    "the search for {count}{if conditions.is_empty() { "" } else { " with {conditions}" }}"
   }
 }
 
@@ -50,7 +53,24 @@ pub fn Matches.find(edit self, model: Model, search: Search) -> List<Int> fails 
   }
 
   if found.is_empty() { fail refused(search, :nothing_found) }
+  if search.expected is some(expected) {
+    counted = outermost(model, found)
+    if counted.size != expected {
+      first = first_in_model(model, counted)
+      fail refused(search, :miscount(Miscount { expected, counted: counted.size, first }))
+    }
+  }
+
   found
+}
+
+fn first_in_model(model: Model, numbers: [Int]) -> List<Int> {
+  var places = numbers.map(number => {
+    (model.start_of(number) else panic("a search finds the model's records"), number)
+  })
+
+  places.sort_by_int(place => place.0)
+  places.first_items(10).map(place => place.1)
 }
 
 fn Matches.of(self, condition: Condition) -> [Int] {
