@@ -10,7 +10,12 @@ pub data AmbiguousId { id: Text, first: Int, second: Int }
 // `first` are the first ten records that were counted, in the model's order.
 pub data Miscount { expected: Int, counted: Int, first: List<Int> }
 
-pub type Refusal = no_condition | nothing_found | miscount(Miscount)
+pub type Refusal =
+  | no_condition
+  | nothing_found
+  | miscount(Miscount)
+  | lost_member(DanglingReference)
+
 pub data RefusedSearch { search: Search, reason: Refusal }
 
 pub type LiftError =
@@ -42,6 +47,8 @@ Refusal is Shown {
         for at, number in count.first { text.add("{if at == 0 { ":" } else { "," }} #{number}") }
         if count.counted > count.first.size { text + " and more" } else { text }
       }
+      :lost_member(lost) =>
+        "is refused: #{lost.from} gives its property to #{lost.to}, which isn't in the model"
     }
   }
 }

@@ -3,7 +3,7 @@
 
 import ./choose { Piece }
 import ./model { Model, Role }
-import ./search { Condition, Search }
+import ./search { Condition, Property, Search }
 
 // A record is in a lift just if there's no way to leave it out, and still have what was chosen,
 // what always comes, all that the lift depends on, and each relationship that points into it.
@@ -94,12 +94,28 @@ pub spec fn finds(model: Model, search: Search, number: Int) -> Bool {
 pub spec fn meets(model: Model, condition: Condition, number: Int) -> Bool {
   match condition {
     :mark(mark) => model.has_mark(number, mark)
+    :property(property) => any relationship: Int {
+      gives(model, relationship, property) and points_at(model, relationship, :member, number)
+    }
+  }
+}
+
+pub spec fn gives(model: Model, relationship: Int, property: Property) -> Bool {
+  any set: Int, record: Int {
+    points_at(model, relationship, :gives, set)
+      and points_at(model, set, :set, record)
+      and model.is_property(record, property.name, property.value)
   }
 }
 
 pub spec fn is_refused(model: Model, search: Search) -> Bool {
   search.conditions.is_empty()
     or (every number: Int { not finds(model, search, number) })
+    or (any condition in search.conditions {
+      any number: Int {
+        meets(model, condition, number) and model.start_of(number) is none
+      }
+    })
     or (search.expected is some(expected) and counted_by(model, search).size != expected)
 }
 

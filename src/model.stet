@@ -79,8 +79,8 @@ type Survey {
   catalog: Draft = Draft.new(),
 }
 
-// What a rule says an attribute is: one of its `members`, or its `whole`.
-pub spec type Role = member | whole
+// What a rule says an attribute is: one of its `members`, or its `whole`, `set` or `gives`.
+pub spec type Role = member | whole | set | gives
 
 // A reference to a record that isn't there is let through. Real models have them, and they do no
 // harm until a lift needs that record.
@@ -148,6 +148,16 @@ pub spec fn Model.has_mark(self, number: Int, mark: [u8]) -> Bool {
   @outline(number) is some(outline)
     and mark_of(outline, @text, @rules) is some(span)
     and @text.slice(span.start, span.end) == mark
+}
+
+// The same for the two attributes that the table's `property` names.
+pub spec fn Model.is_property(self, number: Int, name: [u8], value: [u8]) -> Bool {
+  @outline(number) is some(outline)
+    and rule_of(outline, @text, @rules)?.property is some(positions)
+    and outline.value_at(positions.name, @text) is some(name_span)
+    and outline.value_at(positions.value, @text) is some(value_span)
+    and @text.slice(name_span.start, name_span.end) == name
+    and @text.slice(value_span.start, value_span.end) == value
 }
 
 // The attributes that the table gives this role, in the record with this number.

@@ -2,12 +2,14 @@
 
 must only panic explicitly
 
+import ./catalog { follow }
 import ./count { outermost }
-import ./lift_error { LiftError, Miscount, Refusal, RefusedSearch }
+import ./lift_error { DanglingReference, LiftError, Miscount, Refusal, RefusedSearch }
 import ./model { Model }
 
 // Each text is compared byte for byte with the model's, without its quotes or its type.
-pub type Condition = mark(List<u8>)
+pub type Condition = mark(List<u8>) | property(Property)
+pub data Property { name: List<u8>, value: List<u8> }
 
 // It finds every record that meets all of its conditions. `expected` is how many of those aren't a
 // part of another, or none to take all that there are.
@@ -17,6 +19,7 @@ Condition is Shown {
   fn text(self) -> Text {
     match self {
       :mark(mark) => "mark '{mark.utf8_lossy()}'"
+      :property(wanted) => "property '{wanted.name.utf8_lossy()}={wanted.value.utf8_lossy()}'"
     }
   }
 }
@@ -39,7 +42,9 @@ pub fn Matches.new() -> Matches { Matches {} }
 pub fn Matches.find(edit self, model: Model, search: Search) -> List<Int> fails LiftError {
   for condition in search.conditions {
     if not @by_condition.has(condition) {
-      @by_condition[condition] = records_meeting(model, condition)
+      @by_condition[condition] = records_meeting(model, condition) catch lost {
+        fail refused(search, :lost_member(lost))
+      }
     }
   }
 
@@ -81,10 +86,23 @@ fn is_among(number: Int, sorted: [Int]) -> Bool {
   sorted.get(sorted.partition_point(other => other < number)) == number
 }
 
-fn records_meeting(model: Model, condition: Condition) -> List<Int> {
+fn records_meeting(model: Model, condition: Condition) -> List<Int> fails DanglingReference {
   match condition {
     :mark(mark) => model.catalog.marked(mark, model.text)
+    :property(wanted) =>
+      receivers_of(model, model.catalog.giving(wanted.name, wanted.value, model.text))
   }
+}
+
+// A member that's missing may be a piece of the lift, and nothing says what else it would meet.
+fn receivers_of(model: Model, relationships: [Int]) -> List<Int> fails DanglingReference {
+  for from in relationships {
+    for link in model.catalog.receivers.at(from) {
+      if model.start_of(link.item) is none { fail DanglingReference { from, to: link.item } }
+    }
+  }
+
+  follow(model.catalog.receivers, relationships)
 }
 
 fn refused(search: Search, reason: Refusal) -> LiftError {

@@ -5,6 +5,9 @@ const sample_table = """
   BEAM mark=2
   PLATE mark=1
   PARTS members=2 whole=1
+  VALUE property=2,1
+  SET set=1
+  GIVES members=1,2 follow=3 gives=3
   """
 
 fn model_of(records: [Str]) -> Model { Model.new(file_of(records), Table.new(sample_table)) }
@@ -88,4 +91,55 @@ test "records that are parts of each other are found, though none is counted" {
   model = model_of(["#1=PLATE(5);", "#2=PLATE(5);", "#3=PARTS(#1,#2);", "#4=PARTS(#2,#1);"])
   expect find(model, [mark("5")]) == [1, 2]
   expect complaint(model, [mark("5")], 1).ends_with("expected 1 and counted 0")
+}
+
+fn property(name: Str, value: Str) -> Condition {
+  :property(Property { name: copy name.bytes, value: copy value.bytes })
+}
+
+fn with_properties(more: [Str]) -> Model {
+  records: List<Str> = [
+    "#1=BEAM($,'B5');",
+    "#2=BEAM($,'B6');",
+    "#3=(A()B());",
+    "#4=OTHER();",
+    "#10=VALUE(7,'Lift');",
+    "#11=VALUE(LABEL('7'),'Lift');",
+    "#12=VALUE(7,'Phase');",
+    "#13=VALUE($,'Lift');",
+    "#20=SET((#10,#13));",
+    "#21=SET((#11,#12));",
+  ]
+  model_of(records + more)
+}
+
+test "each of a relationship's members has the properties of each of its sets" {
+  model = with_properties(["#30=GIVES((#3,#1),#2,SETS((#20,#21)));", "#31=GIVES(#1,#4,#20);"])
+  expect find(model, [property("Lift", "7")], 4) == [1, 2, 3, 4]
+  expect find(model, [property("Lift", "7"), property("Phase", "7")]) == [1, 2, 3]
+  expect find(model, [property("Lift", "7"), mark("B6")]) == [2]
+}
+
+test "a property's name and value are both compared" {
+  (name, value) = each(("Phase", "7"), ("lift", "7"), ("Lift", "7."), ("Lift", "$"), ("7", "Lift"))
+  expect complaint(with_properties(["#30=GIVES(#1,$,#20);"]), [property(name, value)])
+    == "the search for all with property '{name}={value}' finds nothing"
+}
+
+test "a part doesn't have its assembly's properties" {
+  model = with_properties(["#30=GIVES(#1,$,#20);", "#31=PARTS(#1,(#2));"])
+  expect find(model, [property("Lift", "7")]) == [1]
+}
+
+test "nothing is given by a set that's missing, empty, inside another or not a set" {
+  other = each("#22=A();", "#22=SET();", "#22=SET((#404));", "#22=SET((#20));", "#22=A((#10));")
+  model = with_properties([other, "#30=GIVES(#1,#405,(#22,#404,#10));", "#31=GIVES(#2,$,#20);"])
+  expect find(model, [property("Lift", "7")]) == [2]
+}
+
+test "a property that's given to a missing record refuses just the searches that ask for it" {
+  model = with_properties(["#30=GIVES(#1,$,#21);", "#31=GIVES(#2,#404,#20);"])
+  expect find(model, [property("Phase", "7")]) == [1]
+  expect complaint(model, [mark(each("B5", "none")), property("Lift", "7")], each(1, 2))
+    .ends_with("'Lift=7' is refused: #31 gives its property to #404, which isn't in the model")
 }

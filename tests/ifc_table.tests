@@ -3,6 +3,7 @@
 import ../steel { Extract, extract, parse_model, parse_table }
 import ../src/choose { Piece }
 import ../src/samples { file_of }
+import ../src/search { Search }
 
 const ifc_table: Str = embed "../tables/ifc.txt"
 
@@ -118,4 +119,14 @@ test "only an assembly brings a relationship's members" {
   }
 
   expect lift(layout, needed).sources == needed
+}
+
+test "each kind of piece is found by its tag, and not by its name" {
+  entity = each(marked)
+  text = file_of([
+    "#1={entity}('a',$,'B5','B5','B5',$,$,'B6',$);",
+    "#2={entity}('b',$,'B6','B6','B6',$,$,'B5',$);",
+  ])
+  search = Search { expected: 1, conditions: [:mark(copy "B5".bytes)] }
+  expect extract(parse_model(text, parse_table(ifc_table)), [:search(search)]).sources == [2]
 }

@@ -57,7 +57,12 @@ spec fn makes(text: [u8], rules: Table, place: Place, role: Role, mention: Menti
 
 spec fn positions_of(outline: Outline, text: [u8], rules: Table, role: Role) -> [Position] {
   rule = rule_of(outline, text, rules) else return []
-  if role is :member { rule.members } else { rule.whole }
+  match role {
+    :member => rule.members
+    :whole => rule.whole
+    :set => if rule.set is some(position) { [position] } else { [] }
+    :gives => if rule.gives is some(position) { [position] } else { [] }
+  }
 }
 
 // The numbers are those of all the records at these places that always come, and of no others.
