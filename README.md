@@ -28,11 +28,30 @@ std::cout << lift.text;                      // Its record #n was the model's li
 A piece is a record's number, in any integer type, or its permanent identifier, which is the string
 in its first attribute (an IFC GlobalId). Several threads may extract from one model at once.
 
+```cpp
+using steel::Mark, steel::Property, steel::Search;
+model.extract({Search{2, {Mark{"B5"}}}, 200});                 // Two of B5, and #200.
+model.extract({Search{Search::all, {Property{"Lift", "7"}}}});  // All of lift 7.
+```
+
+A search can stand wherever a piece does. It finds every record that itself meets all of its
+conditions, with nothing inherited from an assembly or a type, and those are chosen as if you had
+named them. It says how many pieces you expect, or `all`. A record that's a part, at any depth, of
+another that the same search finds isn't counted.
+
+Marks, names and values are compared byte for byte as they're written: a string's text between its
+quotes, or else the number, enumeration or binary itself. So `12.7` doesn't find `12.70`. One type
+around it, such as `IFCLABEL(…)`, is ignored. Anything else, such as `$` or a list, matches nothing.
+
+`lift.pieces` lists all that's chosen, parts included, once each, in the extract's order. An entry
+has the record's `number` in the extract, its `id` and `mark` if it has them, and `is_part`, which
+says whether it's a part of another chosen record.
+
 | It throws | When |
 |-|-|
 | `steel::TableError` | The table can't be read. |
 | `steel::ModelError` | The model is malformed or cut short, has a number twice, doesn't fit the table, or has a second model straight after it. |
-| `steel::LiftError` | A piece is unknown, two records have its identifier, or the lift needs a record that the model lacks. |
+| `steel::LiftError` | A piece is unknown, two records have its identifier, or the lift needs a record that the model lacks. Or a search has no condition, finds nothing, counts other than you expected, or asks for a property that's given to a record that the model lacks. |
 | `std::bad_alloc` | Memory runs out, or passes the limit that you may give as a last argument. |
 
 A model of 1 GB and 14 million records takes 2 to 3 seconds to parse and about 1.5 GB to keep, and

@@ -3,12 +3,15 @@
 #pragma once
 
 #include <cstdint>
+#include <deque>
 #include <memory>
 #include <new>
+#include <optional>
 #include <stdexcept>
 #include <string>
 #include <string_view>
 #include <type_traits>
+#include <utility>
 #include <variant>
 #include <vector>
 
@@ -26,8 +29,21 @@ struct TableError : Error { using Error::Error; };
 struct ModelError : Error { using Error::Error; };
 struct LiftError : Error { using Error::Error; };
 
-// A record's number, or a permanent identifier such as an IFC GlobalId.
-struct Piece : std::variant<std::int64_t, std::string> {
+// These are compared byte for byte with the model's text, without its quotes or its type.
+struct Mark { std::string text; };
+struct Property { std::string name, value; };
+using Condition = std::variant<Mark, Property>;
+
+// Finds every record that meets all of the conditions, as in `Search{2, {Mark{"B5"}}}`.
+struct Search {
+  static constexpr std::nullopt_t all = std::nullopt;
+
+  std::optional<std::int64_t> expected;  // How many of them aren't a part of another, or `all`.
+  std::vector<Condition> conditions;
+};
+
+// A record's number, a permanent identifier such as an IFC GlobalId, or a search.
+struct Piece : std::variant<std::int64_t, std::string, Search> {
   using variant::variant;
 
   // This matches whatever could be a count and isn't a variant already, such as a size_t. Without
@@ -40,9 +56,28 @@ struct Piece : std::variant<std::int64_t, std::string> {
   }
 };
 
+// A record that was chosen.
+struct Entry {
+  std::int64_t number;  // In the extract.
+  std::optional<std::string> id, mark;
+  bool is_part;  // Of another record that was chosen.
+};
+
 struct Extract {
   std::string text;                   // A whole STEP file.
   std::vector<std::int64_t> sources;  // Its record #n was the model's record sources[n - 1].
+  std::vector<Entry> pieces = {};     // All that was chosen, parts included, in the extract's order.
+
+  // Callers write `auto [text, sources] = model.extract(...)`, so that binds just those two.
+  template <std::size_t n> auto &get() & { return member<n>(*this); }
+  template <std::size_t n> auto &get() const & { return member<n>(*this); }
+  template <std::size_t n> auto &&get() && { return std::move(member<n>(*this)); }
+
+ private:
+  template <std::size_t n, class Self>
+  static auto &member(Self &self) {
+    if constexpr (n == 0) return self.text; else return self.sources;
+  }
 };
 
 namespace detail {
@@ -82,17 +117,46 @@ inline steel_Bytes bytes(std::string_view text) {
   return {reinterpret_cast<const std::uint8_t *>(text.data()), text.size()};
 }
 
-// The result borrows the piece's identifier. A capacity of 0 tells the library that it's only lent.
-inline steel_Piece lend(const Piece &piece) {
+// A capacity of 0 tells the library that a list is only lent.
+inline steel_U8List lend_text(const std::string &text) {
+  return {const_cast<std::uint8_t *>(bytes(text).data), text.size(), 0};
+}
+
+inline steel_Condition lend_condition(const Condition &condition) {
+  steel_Condition lent{};
+  if (auto mark = std::get_if<Mark>(&condition)) {
+    lent.kind = steel_Condition_mark;
+    lent.mark = lend_text(mark->text);
+  } else {
+    const auto &[name, value] = std::get<Property>(condition);
+    lent.kind = steel_Condition_property;
+    lent.property = {lend_text(name), lend_text(value)};
+  }
+  return lent;
+}
+
+// The result borrows the piece's texts, and a list of conditions that this adds to `lists`.
+inline steel_Piece lend(const Piece &piece, std::deque<std::vector<steel_Condition>> &lists) {
   steel_Piece lent{};
   if (auto id = std::get_if<std::string>(&piece)) {
     lent.kind = steel_Piece_id;
-    lent.id = {const_cast<std::uint8_t *>(bytes(*id).data), id->size(), 0};
+    lent.id = lend_text(*id);
+  } else if (auto search = std::get_if<Search>(&piece)) {
+    auto &list = lists.emplace_back();
+    for (const Condition &condition : search->conditions) list.push_back(lend_condition(condition));
+    lent.kind = steel_Piece_search;
+    lent.search.expected = {search->expected.has_value(), search->expected.value_or(0)};
+    lent.search.conditions = {list.data(), list.size(), 0};
   } else {
     lent.kind = steel_Piece_number;
     lent.number = std::get<std::int64_t>(piece);
   }
   return lent;
+}
+
+inline std::optional<std::string> copy_text(const steel_U8ListOrNone &text) {
+  if (!text.is_some) return std::nullopt;
+  return std::string(reinterpret_cast<const char *>(text.value.data), text.value.size);
 }
 
 }  // namespace detail
@@ -125,7 +189,8 @@ class Model {
     if (!model_) throw std::logic_error("this model was moved from");
 
     std::vector<steel_Piece> lent;
-    for (const Piece &piece : pieces) lent.push_back(detail::lend(piece));
+    std::deque<std::vector<steel_Condition>> conditions;
+    for (const Piece &piece : pieces) lent.push_back(detail::lend(piece, conditions));
 
     // A call that stops loses its whole heap, so it mustn't use the model's.
     detail::Heap heap(memory_limit);
@@ -135,9 +200,15 @@ class Model {
       throw LiftError(heap.describe(steel_try_describe_lift_error, result.failed));
     }
 
-    const auto &[text, sources] = result.ok;
-    return {{reinterpret_cast<const char *>(text.data), text.size},
-            {sources.data, sources.data + sources.size}};
+    const auto &[text, sources, entries] = result.ok;
+    Extract extract{{reinterpret_cast<const char *>(text.data), text.size},
+                    {sources.data, sources.data + sources.size}};
+    for (std::size_t i = 0; i < entries.size; i++) {
+      const steel_Entry &entry = entries.data[i];
+      extract.pieces.push_back(
+          {entry.number, detail::copy_text(entry.id), detail::copy_text(entry.mark), entry.is_part});
+    }
+    return extract;
   }
 
  private:
@@ -146,3 +217,10 @@ class Model {
 };
 
 }  // namespace steel
+
+template <>
+struct std::tuple_size<steel::Extract> : std::integral_constant<std::size_t, 2> {};
+
+template <std::size_t n>
+struct std::tuple_element<n, steel::Extract>
+    : std::conditional<n == 0, std::string, std::vector<std::int64_t>> {};

@@ -60,6 +60,44 @@ void numbers_of_each_type_are_pieces() {
   (numbers_are_pieces<Numbers>(model), ...);
 }
 
+void searches_stand_among_the_pieces() {
+  using steel::Mark, steel::Property, steel::Search;
+  const steel::Model model("ISO-10303-21;HEADER;ENDSEC;DATA;#1=B('a','B5');#2=B('b','B5');"
+                           "#3=B('c','B6');#4=B('d');#5=P('Lift',7);#6=S(#5);#7=R((#2,#3),#6);"
+                           "ENDSEC;END-ISO-10303-21;",
+                           "B mark=2\nP property=1,2\nS set=1\nR members=1 gives=2");
+  const Property seven{"Lift", "7"};
+  CHECK(model.extract({Search{2, {Mark{"B5"}}}}).text == model.extract({1, 2}).text);
+  CHECK(model.extract({Search{Search::all, {seven}}}).text == model.extract({2, 3}).text);
+  CHECK(model.extract({4, Search{1, {Mark{"B5"}, seven}}, Search{1, {Mark{"B6"}}}, "d"}).text ==
+        model.extract({2, 3, 4}).text);
+
+  CHECK(thrown<steel::LiftError>([&] { model.extract({Search{0, {seven}}}); }) ==
+        "the search for 0 with property 'Lift=7' expected 0 and counted 2: #2, #3");
+  CHECK(thrown<steel::LiftError>([&] { model.extract({1, Search{Search::all, {}}}); }) ==
+        "the search for all has no condition");
+}
+
+void an_extract_lists_its_pieces() {
+  const steel::Model model("ISO-10303-21;HEADER;ENDSEC;DATA;#5=A();#6=B('a',$,#5);#7=B($,'');"
+                           "#8=R(#6,(#7));ENDSEC;END-ISO-10303-21;",
+                           "B mark=2\nR members=2 whole=1");
+  const auto list = model.extract({6}).pieces;
+  CHECK(list.size() == 2);
+  CHECK(list[0].number == 2 && list[0].id == "a" && !list[0].mark && !list[0].is_part);
+  CHECK(list[1].number == 3 && !list[1].id && list[1].mark == "" && list[1].is_part);
+  CHECK(model.extract({}).pieces.empty());
+}
+
+void an_extract_is_still_made_of_its_text_and_sources() {
+  auto [text, sources] = steel::Model(stand, table).extract({b1});
+  steel::Extract kept{text, sources};
+  auto &[kept_text, kept_sources] = kept;
+  const auto &[same_text, same_sources] = kept;
+  CHECK(&kept_text == &kept.text && &kept_sources == &kept.sources);
+  CHECK(same_text == lift_b1 && same_sources.size() == 33);
+}
+
 void a_model_outlives_its_text_and_can_be_moved() {
   steel::Model first{std::string(stand), std::string(table)};
   steel::Model second(lift_b1, {});
@@ -99,7 +137,8 @@ void running_out_of_memory_is_survived() {
 void threads_share_a_model() {
   const steel::Model model(stand, table);
   std::vector<std::thread> threads;
-  for (std::int64_t piece : {100, 200, 300, 310}) {
+  const steel::Search cambered{2, {steel::Property{"Camber", "12.70"}}};
+  for (steel::Piece piece : std::vector<steel::Piece>{100, 200, 300, 310, cambered, cambered}) {
     threads.emplace_back([&model, piece, alone = model.extract({piece}).text] {
       for (int round = 0; round < 200; round++) CHECK(model.extract({piece}).text == alone);
     });
@@ -114,6 +153,9 @@ int main() {
   a_size_t_names_a_piece();
   numbers_of_each_type_are_pieces<signed char, unsigned char, short, unsigned short, int, unsigned,
                                   long, unsigned long, long long, unsigned long long>();
+  searches_stand_among_the_pieces();
+  an_extract_lists_its_pieces();
+  an_extract_is_still_made_of_its_text_and_sources();
   a_model_outlives_its_text_and_can_be_moved();
   refusals_say_why();
   running_out_of_memory_is_survived();
