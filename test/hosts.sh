@@ -47,11 +47,61 @@ refuses() {
   fi
 }
 
-refuses 2 'usage: lift MODEL TABLE PIECE... > EXTRACT' examples/stand.ifc tables/ifc.txt
+usage="usage: lift MODEL TABLE PIECE... > EXTRACT
+  PIECE      '#NUMBER', an identifier, --find COUNT CONDITION... or --find all CONDITION...
+  CONDITION  --mark MARK or --property NAME=VALUE
+  --list     prints the piece list in place of the extract"
+
+refuses 2 "$usage"
+refuses 2 "$usage" examples/stand.ifc tables/ifc.txt
 refuses 1 "lift: the model has no piece 'B9'" examples/stand.ifc tables/ifc.txt '#100' B9
 refuses 1 "lift: #10x isn't a record's number" examples/stand.ifc tables/ifc.txt '#10x'
 refuses 1 'lift: nowhere.ifc: No such file or directory' nowhere.ifc tables/ifc.txt '#100'
 refuses 1 'lift: tables: Is a directory' examples/stand.ifc tables '#100'
+
+for words in --list '--find all' '--mark B5' '--find 0 --mark B5' '--find -1 --mark B5' \
+  '--find 2x --mark B5' '--find 9223372036854775808 --mark B5' '--find --mark B5' '#100 --find' \
+  '--find 1 --mark' '--find 1 --property Lift' '--find 1 --mark B5 #100 --mark B5' \
+  '--find 1 --find 1 --mark B5' '--find 1 #100' '--find 1 --tag Lift=7' '#100 --lists'; do
+  refuses 2 "$usage" examples/stand.ifc tables/ifc.txt $words
+done
+
+cat > "$out/marked.ifc" <<'END'
+ISO-10303-21;HEADER;ENDSEC;DATA;
+#10=IFCELEMENTASSEMBLY('asm1',$,$,$,$,$,$,'B5',$,$);
+#11=IFCBEAM('main1',$,$,$,$,$,$,'B5',$);
+#12=IFCRELAGGREGATES('r1',$,$,$,#10,(#11));
+#20=IFCBEAM($,$,$,$,$,$,$,'B5',$);
+#21=IFCPLATE('plate1');
+#22=IFCPLATE('plate2',$,$,$,$,$,$,'--list',$);
+#30=IFCPROPERTYSINGLEVALUE('Lift',$,IFCLABEL('7=a'),$);
+#31=IFCPROPERTYSET('s1',$,'Erection',$,(#30));
+#32=IFCRELDEFINESBYPROPERTIES('r2',$,$,$,(#20,#21),#31);
+ENDSEC;END-ISO-10303-21;
+END
+
+lift_marked() { "$out/lift" "$out/marked.ifc" tables/ifc.txt "$@"; }
+
+# Takes some pieces as one word, and then other arguments that have to give the same extract.
+is_same() {
+  lift_marked $1 > "$out/named"
+  shift
+  lift_marked "$@" > "$out/extract"
+  cmp "$out/extract" "$out/named"
+}
+
+is_same '#10 #20' --find 2 --mark B5
+is_same '#20 #21' --find all --property Lift=7=a
+is_same '#11 #20 #22' main1 --find 1 --mark B5 --property Lift=7=a --find 1 --mark --list
+refuses 1 "lift: the search for 1 with mark 'B5' expected 1 and counted 2: #10, #20" \
+  "$out/marked.ifc" tables/ifc.txt --list --find 1 --mark B5
+
+printf '#%s\t%s\t%s\t%s\n' 1 asm1 B5 piece 2 main1 B5 part 4 '' B5 piece 5 plate1 '' piece \
+  > "$out/list"
+for words in '--list plate1 --find 2 --mark B5' '--find 2 --mark B5 plate1 --list'; do
+  lift_marked $words > "$out/extract"
+  cmp "$out/extract" "$out/list"
+done
 
 compile stadium_test
 "$out/stadium_test" 200000
