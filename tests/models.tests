@@ -11,10 +11,15 @@ pub const rules = """
   SPLICE members=2,4 whole=3
   STYLE members=2 follow=3
   PROJECT always
+  GIVES members=2,4 follow=3 gives=3
+  MARKED mark=2
+  PROPERTY property=3,2
+  SET set=2
   """
 
-// A `plain` attribute may hold anything, and a `single` one no list of references.
-pub type Role = plain | single | end | whole
+// A `plain` attribute may hold anything, and a `single` one no list of references. A search
+// compares a `value`, and `links` lead it to sets or to properties.
+pub type Role = plain | single | end | whole | value | links
 
 // These say what `rules` does, for each attribute after the first. A complex record has
 // relationships' names in it, but isn't one.
@@ -30,13 +35,33 @@ pub table Entity | title: Str | roles: [Role] {
   splice         | "SPLICE"   | [:end, :whole, :end]
   style          | "STYLE"    | [:end, :plain]
   project        | "PROJECT"  | [:plain]
+  gives          | "GIVES"    | [:end, :links, :end]
+  marked         | "MARKED"   | [:value, :plain]
+  property       | "PROPERTY" | [:value, :value]
+  set            | "SET"      | [:links, :plain]
 }
+
+// With this mix, a search often finds something.
+pub const searchable: List<Entity> = [
+  :marked,
+  :marked,
+  :marked,
+  :property,
+  :property,
+  :set,
+  :set,
+  :gives,
+  :gives,
+  :parts,
+  :splice,
+]
 
 // An end's `text` is how the model spells it. If it isn't a list, it has one number, or none for $.
 pub data End { numbers: List<Int>, is_list: Bool, text: Text }
 pub type Chunk = text(Text) | need(Int, Text) | end(End)
 
 // `chunks` are all that follows its number, and `before` is what stands between it and the last.
+// `values` are what a search sees in its `value` attributes.
 pub data Item {
   number: Int,
   before: Text,
@@ -45,6 +70,9 @@ pub data Item {
   whole: Int? = none,
   needs_every_end: Bool = true,
   always_comes: Bool = false,
+  entity: Entity = :leaf,
+  values: List<Text?> = [],
+  links: List<Int> = [],
 }
 
 pub data Section { heading: Text, items: List<Item> }
@@ -72,6 +100,28 @@ const literals: List<Text> = [
   `(('\S\''))`,
 ]
 
+// How a value is written, and what a search sees in it.
+const values: List<(Text, Text?)> = [
+  ("'7'", "7"),
+  ("7", "7"),
+  ("L( /* 8 */ '7' )", "7"),
+  ("I(7)", "7"),
+  ("'.T.'", ".T."),
+  ("B(.T.)", ".T."),
+  ("''", ""),
+  ("7.", "7."),
+  (`"07"`, `"07"`),
+  ("$", none),
+  ("(7)", none),
+  ("L(7,7)", none),
+  ("L(I(7))", none),
+]
+
+// Most of them are 7, so that several records often share one.
+pub fn random_value(edit rng: random.Rng) -> (Text, Text?) {
+  values[rng.below(if rng.below(2) == 0 { 4 } else { values.size })]
+}
+
 pub fn File.items(self) -> List<Item> { @sections.flat_map(section => section.items) }
 
 pub fn File.text(self) -> Text {
@@ -95,9 +145,13 @@ pub fn File.text(self) -> Text {
 
 pub fn pick(edit rng: random.Rng, texts: [Text]) -> Text { texts[rng.below(texts.size)] }
 
-pub fn random_file(edit rng: random.Rng) -> File {
+pub fn random_file(edit rng: random.Rng, entities: [Entity] = Entity.all) -> File {
   var numbers = List.filled_by(rng.below(24) + 1, i => i * 7)
   rng.shuffle(edit numbers)
+
+  kinds = Map.of(numbers, number => {
+    (number, if rng.below(3) == 0 { Entity.leaf } else { entities[rng.below(entities.size)] })
+  })
 
   var sections = [Section { heading: pick(edit rng, headings), items: [] }].list()
   for number in numbers {
@@ -105,7 +159,7 @@ pub fn random_file(edit rng: random.Rng) -> File {
       sections.push(Section { heading: pick(edit rng, headings), items: [] })
     }
 
-    sections[sections.size - 1].items.push(random_item(edit rng, number, numbers))
+    sections[sections.size - 1].items.push(random_item(edit rng, number, kinds))
   }
 
   File { header: "ISO-10303-21;HEADER;{blank(edit rng)}FILE_NAME('#7');ENDSEC;", sections }
@@ -115,13 +169,15 @@ fn blank(edit rng: random.Rng) -> Text {
   if rng.below(4) == 0 { pick(edit rng, blanks) } else { "" }
 }
 
-fn random_item(edit rng: random.Rng, number: Int, numbers: [Int]) -> Item {
-  entity = if rng.below(3) == 0 { Entity.leaf } else { Entity.all[rng.below(Entity.all.size)] }
+fn random_item(edit rng: random.Rng, number: Int, kinds: Map<Int, Entity>) -> Item {
+  entity = kinds[number]
+  numbers = kinds.keys()
   var item = Item {
     number,
     before: blank(edit rng),
     needs_every_end: entity is not :grid,
     always_comes: entity is :project,
+    entity,
   }
 
   item.add_token(edit rng, "=")
@@ -141,6 +197,7 @@ fn random_item(edit rng: random.Rng, number: Int, numbers: [Int]) -> Item {
   }
 
   for role in entity.roles {
+    if entity is :marked | :property | :set and rng.below(12) == 0 { break }
     item.add_token(edit rng, if entity is :complex and rng.below(2) == 0 { ")JOINT(" } else { "," })
     match role {
       :plain => item.add_value(edit rng, numbers, 3)
@@ -148,6 +205,15 @@ fn random_item(edit rng: random.Rng, number: Int, numbers: [Int]) -> Item {
       :end => item.add_end(edit rng, numbers)
       :whole if rng.below(5) == 0 => item.add_token(edit rng, "$")
       :whole => item.whole = item.add_need(edit rng, numbers)
+      :value => {
+        (written, value) = random_value(edit rng)
+        item.add_token(edit rng, written)
+        item.values.push(value)
+      }
+      :links => {
+        wanted: Entity = if entity is :set { :property } else { :set }
+        item.add_links(edit rng, numbers.filter(other => kinds[other] == wanted) + [numbers[0]])
+      }
     }
   }
 
@@ -191,6 +257,23 @@ fn Item.add_value(edit self, edit rng: random.Rng, numbers: [Int], depth: Int) {
       @add_token(edit rng, ")")
     }
   }
+}
+
+fn Item.add_links(edit self, edit rng: random.Rng, numbers: [Int]) {
+  (opening, closing, count) = match rng.below(4) {
+    0 => ("", "", 1)
+    1 => ("SETS((", "))", rng.below(5))
+    else => ("(", ")", rng.below(5))
+  }
+
+  @add_token(edit rng, opening)
+  for index in 0..count {
+    if index > 0 { @add_token(edit rng, ",") }
+    link = @add_need(edit rng, numbers)
+    @links.push(link)
+  }
+
+  @add_token(edit rng, closing)
 }
 
 fn Item.add_end(edit self, edit rng: random.Rng, numbers: [Int]) {

@@ -4,8 +4,13 @@
 import random
 import ../steel { extract, parse_model, parse_table }
 import ../src/choose { Piece }
-import ../src/lift_error { LiftError }
-import ./models { Chunk, End, File, Item, Section, ids, missing_number, pick, random_file, rules }
+import ../src/lift_error { DanglingReference, LiftError, Miscount, Refusal }
+import ../src/piece_list { Entry }
+import ../src/search { Condition, Property, Search }
+import ./models {
+  Chunk, End, File, Item, Section, ids, missing_number, pick, random_file, random_value, rules,
+  searchable,
+}
 
 fn needs_of(item: Item) -> List<Int> {
   item.chunks.filter_map(chunk => if chunk is :need(number, _) { number } else { none })
@@ -20,21 +25,99 @@ fn records_named(items: [Item], piece: Piece) -> List<Int> {
   named = items.filter(item => match piece {
     :number(number) => item.number == number
     :id(id) => item.id is some(text) and text.bytes == id
-    :search(_) => panic("no search is drawn")
+    :search(search) => search.conditions.all(condition => meets(items, item, condition))
   })
 
   named.map(item => item.number)
 }
 
-// Goes over the whole model again and again, until nothing more belongs in the lift.
-fn plain_lift(items: [Item], pieces: [Int]) -> Set<Int> {
-  var lift = Set.of(pieces)
-  for _ in items {
-    for item in items {
-      if item.whole is some(whole) and lift.has(whole) { lift.extend(ends_of(item).flatten()) }
-    }
+fn value_of(item: Item, at: Int) -> List<u8>? { copy (try try item.values.get(at)).bytes }
+
+fn mark_of(item: Item) -> List<u8>? {
+  if item.entity is :marked { value_of(item, 0) } else { none }
+}
+
+// Returns the records to which this one gives a property.
+fn receivers(items: [Item], giver: Item, wanted: Property) -> List<Int> {
+  sets = items.filter(item => item.entity is :set and giver.links.has(item.number))
+  is_given = giver.entity is :gives and items.any(item => {
+    item.entity is :property
+      and sets.any(set => set.links.has(item.number))
+      and value_of(item, 1) == wanted.name
+      and value_of(item, 0) == wanted.value
+  })
+
+  if is_given { ends_of(giver).flatten() } else { [] }
+}
+
+fn meets(items: [Item], item: Item, condition: Condition) -> Bool {
+  match condition {
+    :mark(mark) => mark_of(item) == mark
+    :property(wanted) => items.any(giver => receivers(items, giver, wanted).has(item.number))
+  }
+}
+
+fn is_inside_another(items: [Item], number: Int, others: [Int]) -> Bool {
+  with_parts(items, others.filter(other => other != number)).has(number)
+}
+
+fn counted(items: [Item], search: Search) -> List<Int> {
+  found = records_named(items, :search(search))
+  found.filter(number => not is_inside_another(items, number, found))
+}
+
+// Returns each reason that could be given for refusing a search.
+fn refusals(items: [Item], search: Search) -> List<Refusal> {
+  if search.conditions.is_empty() { return [:no_condition] }
+
+  losers = items.filter(giver => search.conditions.any(condition => {
+    condition is :property(wanted) and receivers(items, giver, wanted).has(missing_number)
+  }))
+
+  if not losers.is_empty() {
+    return losers.map(giver => {
+      Refusal.lost_member(DanglingReference { from: giver.number, to: missing_number })
+    })
   }
 
+  if records_named(items, :search(search)).is_empty() { return [:nothing_found] }
+
+  all = counted(items, search)
+  expected = search.expected else return []
+  if all.size == expected { return [] }
+  [:miscount(Miscount { expected, counted: all.size, first: copy all.first_items(10) })]
+}
+
+fn is_found(items: [Item], piece: Piece) -> Bool {
+  if piece is :search(search) { return refusals(items, search).is_empty() }
+  records_named(items, piece).size == 1
+}
+
+fn with_parts(items: [Item], pieces: [Int]) -> Set<Int> {
+  var chosen = Set.of(pieces)
+  loop {
+    size = chosen.size
+    for item in items {
+      if item.whole is some(whole) and chosen.has(whole) { chosen.extend(ends_of(item).flatten()) }
+    }
+
+    if chosen.size == size { return chosen }
+  }
+}
+
+fn plain_list(items: [Item], pieces: [Int], sources: [Int]) -> List<Entry> {
+  chosen = with_parts(items, pieces)
+  items.filter(item => chosen.has(item.number)).map(item => Entry {
+    number: (sources.find(item.number) else panic("what's chosen is in the lift")) + 1,
+    id: item.id.map(id => copy id.bytes),
+    mark: mark_of(item),
+    is_part: is_inside_another(items, item.number, chosen.keys()),
+  })
+}
+
+// Goes over the whole model again and again, until nothing more belongs in the lift.
+fn plain_lift(items: [Item], pieces: [Int]) -> Set<Int> {
+  var lift = with_parts(items, pieces)
   loop {
     size = lift.size
     for item in items {
@@ -89,6 +172,35 @@ fn random_piece(edit rng: random.Rng, items: [Item]) -> Piece {
   }
 }
 
+fn random_text(edit rng: random.Rng) -> List<u8> {
+  (written, value) = random_value(edit rng)
+  (value else written).into_bytes()
+}
+
+// Most of its conditions are ones that some one record meets.
+fn random_search(edit rng: random.Rng, items: [Item]) -> Search {
+  known = items.filter_map(item => {
+    if mark_of(item) is some(mark) { return Condition.mark(mark) }
+    Condition.property(Property { name: try value_of(item, 1), value: try value_of(item, 0) })
+  })
+
+  by_item = items.map(item => known.filter(condition => meets(items, item, condition)))
+  met = by_item.filter(some_met => not some_met.is_empty())
+  likely = rng.choice(met) else []
+  conditions = List.filled_by([0, 1, 1, 1, 1, 1, 2, 2, 3][rng.below(9)], _ => {
+    if rng.below(8) > 0 and rng.choice(likely) is some(condition) { return condition }
+    if rng.below(2) == 0 { return Condition.mark(random_text(edit rng)) }
+    Condition.property(Property { name: random_text(edit rng), value: random_text(edit rng) })
+  })
+
+  all = Search { expected: none, conditions }
+  match rng.below(4) {
+    0 => all
+    1 => Search { ..all, expected: rng.below(4) }
+    else => Search { ..all, expected: counted(items, all).size }
+  }
+}
+
 // A lift may have several faults, and the library can name any of them.
 fn is_true_of(error: LiftError, items: [Item], pieces: [Piece], lift: Set<Int>) -> Bool {
   match error {
@@ -101,7 +213,8 @@ fn is_true_of(error: LiftError, items: [Item], pieces: [Piece], lift: Set<Int>) 
     :dangling(reference) => reference.to == missing_number
       and lift.has(missing_number)
       and items.any(item => item.number == reference.from and lacks_a_record(item, lift))
-    :search(_) => false
+    :search(refused) =>
+      pieces.has(:search(refused.search)) and refusals(items, refused.search).has(refused.reason)
   }
 }
 
@@ -114,13 +227,32 @@ fn lacks_a_record(item: Item, lift: Set<Int>) -> Bool {
 // Compares one random lift, and returns what it exercised.
 fn compare_a_lift(edit rng: random.Rng) -> List<Text> {
   file = random_file(edit rng)
+  compare(file, List.filled_by(rng.below(3) + 1, _ => random_piece(edit rng, file.items())))
+}
+
+// The same, for some lifts that have a search.
+fn compare_searches(edit rng: random.Rng) -> List<Text> {
+  file = random_file(edit rng, searchable)
   items = file.items()
-  pieces = List.filled_by(rng.below(3) + 1, _ => random_piece(edit rng, items))
+  var seen = List<Text>()
+  for _ in 0..4 {
+    var pieces = [Piece.search(random_search(edit rng, items))].list()
+    if rng.below(4) == 0 { pieces.push(:search(random_search(edit rng, items))) }
+    if rng.below(4) == 0 { pieces.push(random_piece(edit rng, items)) }
+    rng.shuffle(edit pieces)
+    seen.append(compare(file, pieces))
+  }
+
+  seen
+}
+
+fn compare(file: File, pieces: [Piece]) -> List<Text> {
+  items = file.items()
   model = parse_model(file.text(), parse_table(rules))
 
   named = pieces.map(piece => records_named(items, piece))
   lift = plain_lift(items, named.flatten())
-  is_good = named.all(numbers => numbers.size == 1) and not lift.has(missing_number)
+  is_good = pieces.all(piece => is_found(items, piece)) and not lift.has(missing_number)
   found = extract(model, pieces) catch error {
     expect not is_good and is_true_of(error, items, pieces, lift)
     return [
@@ -129,7 +261,12 @@ fn compare_a_lift(edit rng: random.Rng) -> List<Text> {
         :unknown_id(_) => "unknown id"
         :ambiguous_id(_) => "ambiguous id"
         :dangling(_) => "dangling"
-        :search(_) => "refused search"
+        :search(refused) => match refused.reason {
+          :no_condition => "search with no condition"
+          :nothing_found => "search that finds nothing"
+          :miscount(_) => "search with the wrong count"
+          :lost_member(_) => "search with a lost member"
+        }
       },
     ]
   }
@@ -137,8 +274,17 @@ fn compare_a_lift(edit rng: random.Rng) -> List<Text> {
   sources = items.map(item => item.number).filter(number => lift.has(number))
   expect is_good and found.sources == sources
   expect found.text.utf8_lossy() == plain_extract(file, sources).text()
+  expect found.pieces == plain_list(items, named.flatten(), sources)
 
   var seen = List<Text>()
+  for at, piece in pieces {
+    :search(search) = piece else continue
+    if search.conditions.any(one => one is :mark(_)) { seen.push("search by mark") }
+    if search.conditions.any(one => one is :property(_)) { seen.push("search by property") }
+    if Set.of(search.conditions).size > 1 { seen.push("search with two conditions") }
+    if search.expected is some(count) and count < named[at].size { seen.push("search with parts") }
+  }
+
   if pieces.any(piece => piece is :id(_)) { seen.push("by id") }
   if file.sections.count(section => section.items.any(item => lift.has(item.number))) > 1 {
     seen.push("several sections")
@@ -170,4 +316,38 @@ test "the random lifts often reach each case that matters" {
   }
 
   expect counts.size == 12 and counts.all((_, count) => count >= 20)
+}
+
+test "searches agree with the plain version" (seed: Int) {
+  var rng = random.new(seed)
+  for _ in 0..5 { _ = compare_searches(edit rng) }
+}
+
+test "the random searches often reach each case that matters" {
+  var rng = random.new(1), counts = Map<Text, Int>()
+  for _ in 0..2000 {
+    for case in Set.of(compare_searches(edit rng)) {
+      if case.starts_with("search") { counts.increment(case) }
+    }
+  }
+
+  expect counts.size == 8 and counts.all((_, count) => count >= 20)
+}
+
+// Returns an extract's text, or why there isn't one.
+fn outcome(text: Str, table_text: Str, number: Int) -> Text {
+  found = extract(parse_model(text, parse_table(table_text)), [:number(number)]) catch error {
+    return "{error}"
+  }
+
+  found.text.utf8_lossy()
+}
+
+test "a search's settings change no extract" (seed: Int) {
+  var rng = random.new(seed)
+  file = random_file(edit rng, searchable)
+  without = rules.cut_text(" gives=").0
+  for item in file.items() {
+    expect outcome(file.text(), rules, item.number) == outcome(file.text(), without, item.number)
+  }
 }
