@@ -20,7 +20,8 @@ std::string id_of(std::int64_t beam) {
 
 // Writes a stadium that has just these beams, numbered from 1 with no gaps. So the stadium for a
 // lift's beams is exactly what their extract should be. Each beam is joined to the one before it,
-// and every other joint is bolted. Nothing leads to the project.
+// and every other joint is bolted. Nothing leads to the project. Each beam has a mark and a mass
+// of its own, and its own record that says it's in phase 1.
 std::string stadium(const std::vector<std::int64_t> &beams) {
   std::string text = opening, all;
   std::int64_t count = 0;
@@ -46,9 +47,11 @@ std::string stadium(const std::vector<std::int64_t> &beams) {
     auto solid = add("IFCEXTRUDEDAREASOLID(" + profile + ",$," + up + "," + n + ".250)");
     auto body = add("IFCSHAPEREPRESENTATION($,'Body','SweptSolid',(" + solid + "))");
     auto shape = add("IFCPRODUCTDEFINITIONSHAPE($,$,(" + body + "))");
-    auto beam = add("IFCBEAM('1Beam" + tail + "'B" + n + "',$,$," + place + "," + shape + ",$,$)");
+    auto mark = "'B" + n + "'";
+    auto beam = add("IFCBEAM('1Beam" + tail + mark + ",$,$," + place + "," + shape + "," + mark + ",$)");
     auto mass = add("IFCPROPERTYSINGLEVALUE('Mass',$,IFCMASSMEASURE(" + n + ".10),$)");
-    auto set = add("IFCPROPERTYSET('2Pset" + tail + "'Erection',$,(" + mass + "))");
+    auto phase = add("IFCPROPERTYSINGLEVALUE('Phase',$,IFCLABEL('1'),$)");
+    auto set = add("IFCPROPERTYSET('2Pset" + tail + "'Erection',$,(" + mass + "," + phase + "))");
     add("IFCRELDEFINESBYPROPERTIES('3Defs" + tail + "$,$,(" + beam + ")," + set + ")");
     if (i > 0 && beams[i - 1] == beams[i] - 1) {
       auto joint = "('3Join" + tail + "$,$,$," + previous + "," + beam;
@@ -77,6 +80,37 @@ auto timed(const std::string &what, Action action) {
   return result;
 }
 
+std::string refusal(const steel::Model &model, const steel::Search &search) {
+  try {
+    model.extract({search});
+  } catch (const steel::LiftError &error) {
+    return error.what();
+  }
+  return "";
+}
+
+bool has(const std::string &text, const std::string &part) { return text.find(part) != text.npos; }
+
+void searches_of_a_stadium(const steel::Model &model, std::int64_t size) {
+  using steel::Mark, steel::Property, steel::Search;
+  auto one = timed("find a beam by its mass",
+                   [&] { return model.extract({Search{1, {Property{"Mass", "7.10"}}}}); });
+  CHECK(one.text == stadium({7}));
+
+  const Property phase{"Phase", "1"};
+  std::vector<std::int64_t> lift;
+  std::vector<steel::Piece> searches;
+  for (std::int64_t i = 0; i < 1000; i++) {
+    lift.push_back(i * size / 1000);
+    searches.push_back(Search{1, {phase, Mark{"B" + std::to_string(lift.back())}}});
+  }
+  auto many = timed("find 1000 marks in phase 1", [&] { return model.extract(searches); });
+  CHECK(many.text == stadium(lift));
+
+  auto message = timed("count all of phase 1", [&] { return refusal(model, Search{1, {phase}}); });
+  CHECK(has(message, "expected 1 and counted " + std::to_string(size) + ": #16, "));
+}
+
 void lifts_from_a_stadium(std::int64_t size) {
   std::vector<std::int64_t> beams(size);
   std::iota(beams.begin(), beams.end(), 0);
@@ -90,7 +124,9 @@ void lifts_from_a_stadium(std::int64_t size) {
     auto extract = timed("lift " + std::to_string(lift.size()) + " beams",
                          [&] { return model.extract(pieces); });
     CHECK(extract.text == stadium(lift));
+    CHECK(extract.pieces.size() == lift.size() && extract.pieces.back().id == id_of(lift.back()));
   }
+  searches_of_a_stadium(model, size);
 }
 
 // Each level is only found from the one below it, and comes before it in the file. The last record
@@ -109,6 +145,21 @@ void a_deep_chain_of_relationships(std::int64_t depth) {
   CHECK(extract.text == text + closing);
 }
 
+// Each assembly is a part of the next, and they all have one mark. Counting would be quadratic if it
+// started again from each of them.
+void a_deep_chain_of_assemblies(std::int64_t depth) {
+  std::string text = opening + "#1=A('B5');\n";
+  for (std::int64_t level = 3; level < 2 * depth; level += 2) {
+    text += ref(level - 1) + "=IN(" + ref(level) + "," + ref(level - 2) + ");\n";
+    text += ref(level) + "=A('B5');\n";
+  }
+
+  steel::Model model(text + closing, "A mark=1\nIN members=2 whole=1");
+  auto message = timed("count " + std::to_string(depth) + " levels",
+                       [&] { return refusal(model, {2, {steel::Mark{"B5"}}}); });
+  CHECK(has(message, "expected 2 and counted 1: " + ref(2 * depth - 1)));
+}
+
 }  // namespace
 
 int main(int argc, char **argv) {
@@ -116,4 +167,5 @@ int main(int argc, char **argv) {
   std::int64_t size = std::stoll(argv[1]);
   lifts_from_a_stadium(size);
   a_deep_chain_of_relationships(size);
+  a_deep_chain_of_assemblies(size);
 }
