@@ -64,6 +64,7 @@ pub spec fn is_made_by(
 pub fn misfit(rule: Rule, outline: Outline) -> Text? {
   claim if result is none { outline.can_have_ends(rule.members) }
 
+  if not rule.is_relationship() { return none }
   if rule.last_position() > outline.attributes.size {
     return "it has no attribute {rule.last_position()}"
   }
@@ -78,7 +79,7 @@ pub fn misfit(rule: Rule, outline: Outline) -> Text? {
       if attribute.shape is not (:reference | :unset) {
         return "attribute {position} isn't a reference"
       }
-    } else if attribute.shape is not :reference and not rule.follows_list_at(position) {
+    } else if attribute.shape is not :reference and not rule.follow.has(position) {
       if not outline.references_in(attribute).is_empty() {
         return "attribute {position} lists records, and isn't in members= or follow="
       }

@@ -77,6 +77,8 @@ pub fn Outline.references_at(self, position: Position) -> [Reference] {
 // enumeration or a binary. It may have one type around it, as in IFCLABEL('7').
 pub fn Outline.value_at(self, position: Position, text: [u8]) -> Span? {
   attribute = try @attributes.get(position - 1)
+  if attribute.shape is :string { return unquoted(attribute.span) }
+
   var reader = Reader.new(text, attribute.span.start)
   if reader.accept(:keyword) and not (reader.accept(:open) and reader.peek().kind is :close) {
     return none
@@ -84,7 +86,7 @@ pub fn Outline.value_at(self, position: Position, text: [u8]) -> Span? {
 
   Token { kind, start, end } = reader.token
   match kind {
-    :string => Span { start: start + 1, end: end - 1 }
+    :string => unquoted(Span { start, end })
     :number | :enumeration | :binary => Span { start, end }
     else => none
   }
@@ -94,8 +96,12 @@ pub fn Outline.value_at(self, position: Position, text: [u8]) -> Span? {
 pub inline fn Outline.label(self) -> Span? {
   first = try @attributes.first()
   if @entity is none or first.shape is not :string { return none }
-  if first.span.end <= first.span.start { panic("a string has its quotes") }
-  Span { start: first.span.start + 1, end: first.span.end - 1 }
+  unquoted(first.span)
+}
+
+inline fn unquoted(string: Span) -> Span {
+  if string.end <= string.start { panic("a string has its quotes") }
+  Span { start: string.start + 1, end: string.end - 1 }
 }
 
 // Reads what follows a record's `=`, up to and including its semicolon.

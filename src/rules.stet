@@ -39,10 +39,7 @@ pub fn Rule.last_position(self) -> Int {
   max(@members.max() else 0, max(@follow.max() else 0, @whole.max() else 0))
 }
 
-// If a record isn't a relationship, any of its attributes may list records.
-pub fn Rule.follows_list_at(self, position: Position) -> Bool {
-  @members.is_empty() or @follow.has(position)
-}
+pub fn Rule.is_relationship(self) -> Bool { not @members.is_empty() }
 
 pub data TableError { line: Int, reason: Text }
 
