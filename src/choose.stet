@@ -45,7 +45,10 @@ pub fn numbers_of(model: Model, pieces: [Piece]) -> List<Int> fails LiftError {
     }
   }
 
-  var matches = Matches.new()
+  matches = Matches.new(model, pieces.flat_map(piece => {
+    if piece is :search(search) { search.conditions } else { [] }
+  }))
+
   for piece in pieces {
     if piece is :search(search) { numbers.append(matches.find(model, search)) }
   }

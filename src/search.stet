@@ -2,7 +2,7 @@
 
 must only panic explicitly
 
-import ./catalog { follow }
+import ./catalog { Shortlist, follow }
 import ./count { outermost }
 import ./lift_error { DanglingReference, LiftError, Miscount, Refusal, RefusedSearch }
 import ./model { Model }
@@ -32,19 +32,32 @@ Search is Shown {
   }
 }
 
-// The records that meet each condition, in order of their numbers. A lift's searches share this,
-// since they may all ask for something that most of the stadium has.
-pub type Matches { by_condition: Map<Condition, List<Int>> = Map() }
+// The records that meet a condition, in order of their numbers, unless one of them is missing.
+type Match = records(List<Int>) | lost(DanglingReference)
 
-pub fn Matches.new() -> Matches { Matches {} }
+// A lift's searches share this, since they may all ask for something that most of the stadium has.
+pub type Matches { by_condition: Map<Condition, Match> }
+
+pub fn Matches.new(model: Model, conditions: [Condition]) -> Matches {
+  shortlist = model.catalog.shortlist(conditions.filter_map(condition => {
+    if condition is :property(property) { property } else { none }
+  }))
+
+  var by_condition = Map<Condition, Match>()
+  for condition in conditions {
+    if not by_condition.has(condition) {
+      by_condition[condition] = match_of(model, shortlist, condition)
+    }
+  }
+
+  Matches { by_condition }
+}
 
 // Returns every record that a search finds, in order of their numbers.
-pub fn Matches.find(edit self, model: Model, search: Search) -> List<Int> fails LiftError {
+pub fn Matches.find(self, model: Model, search: Search) -> List<Int> fails LiftError {
   for condition in search.conditions {
-    if not @by_condition.has(condition) {
-      @by_condition[condition] = records_meeting(model, condition) catch lost {
-        fail refused(search, :lost_member(lost))
-      }
+    if @by_condition.get(condition) is some(:lost(lost)) {
+      fail refused(search, :lost_member(lost))
     }
   }
 
@@ -79,30 +92,33 @@ fn first_in_model(model: Model, numbers: [Int]) -> List<Int> {
 }
 
 fn Matches.of(self, condition: Condition) -> [Int] {
-  @by_condition.get(condition) else panic("each condition has been looked up")
+  some(:records(numbers)) = @by_condition.get(condition) else panic("the condition has records")
+  numbers
 }
 
 fn is_among(number: Int, sorted: [Int]) -> Bool {
   sorted.get(sorted.partition_point(other => other < number)) == number
 }
 
-fn records_meeting(model: Model, condition: Condition) -> List<Int> fails DanglingReference {
+fn match_of(model: Model, shortlist: Shortlist, condition: Condition) -> Match {
   match condition {
-    :mark(mark) => model.catalog.marked(mark, model.text)
+    :mark(mark) => :records(model.catalog.marked(mark, model.text))
     :property(wanted) =>
-      receivers_of(model, model.catalog.giving(wanted.name, wanted.value, model.text))
+      receivers_of(model, follow(model.catalog.givers, shortlist.sets_with(wanted, model.text)))
   }
 }
 
 // A member that's missing may be a piece of the lift, and nothing says what else it would meet.
-fn receivers_of(model: Model, relationships: [Int]) -> List<Int> fails DanglingReference {
+fn receivers_of(model: Model, relationships: [Int]) -> Match {
   for from in relationships {
     for link in model.catalog.receivers.at(from) {
-      if model.start_of(link.item) is none { fail DanglingReference { from, to: link.item } }
+      if model.start_of(link.item) is none {
+        return :lost(DanglingReference { from, to: link.item })
+      }
     }
   }
 
-  follow(model.catalog.receivers, relationships)
+  :records(follow(model.catalog.receivers, relationships))
 }
 
 fn refused(search: Search, reason: Refusal) -> LiftError {

@@ -15,8 +15,7 @@ fn model_of(records: [Str]) -> Model { Model.new(file_of(records), Table.new(sam
 fn mark(text: Str) -> Condition { :mark(copy text.bytes) }
 
 fn find(model: Model, conditions: [Condition], expected: Int? = none) -> List<Int> {
-  var matches = Matches.new()
-  matches.find(model, Search { expected, conditions: copy conditions })
+  Matches.new(model, conditions).find(model, Search { expected, conditions: copy conditions })
 }
 
 fn complaint(model: Model, conditions: [Condition], expected: Int? = none) -> Text {
@@ -124,6 +123,11 @@ test "a property's name and value are both compared" {
   (name, value) = each(("Phase", "7"), ("lift", "7"), ("Lift", "7."), ("Lift", "$"), ("7", "Lift"))
   expect complaint(with_properties(["#30=GIVES(#1,$,#20);"]), [property(name, value)])
     == "the search for all with property '{name}={value}' finds nothing"
+}
+
+test "two properties aren't mixed up because their hashes are the same" {
+  model = with_properties(["#30=GIVES(#1,$,#20);"])
+  expect complaint(model, [property("Lif", "t7")]).ends_with("finds nothing")
 }
 
 test "a part doesn't have its assembly's properties" {
