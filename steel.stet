@@ -5,11 +5,11 @@ must only panic explicitly
 
 import ./src/choose { Piece }
 import ./src/layout { section_of, text_of }
-import ./src/lift { Lift, lift_of }
+import ./src/lift { Lift, lift_of, lifts_agree }
 import ./src/lift_error { LiftError }
 import ./src/meaning {
-  are_all_there, has_a_reason, has_pieces, has_what_always_comes, is_closed, is_impossible,
-  is_in_lift,
+  are_all_there, has_a_reason, has_pieces, has_what_always_comes, is_closed, is_impossible, finds,
+  is_in_lift, is_named, is_piece_list, is_refused, is_chosen, names, is_why_refused,
 }
 import ./src/model { Model, ModelError }
 import ./src/piece_list { Entry, list_pieces }
@@ -51,6 +51,32 @@ export fn extract(model: Model, pieces: [Piece]) -> Extract fails LiftError {
     pieces.has(:number(number)) and model.start_of(number) is none
   }
 
+  claim if fails :search(refusal) {
+    pieces.has(:search(refusal.search)) and is_why_refused(model, refusal.search, refusal.reason)
+  }
+
+  // The harm: a search never picks among the records that fit.
+  claim if succeeds {
+    every piece in pieces {
+      if piece is :search(search) {
+        not is_refused(model, search) and every number: Int {
+          if finds(model, search, number) { result.sources.has(number) }
+        }
+      }
+    }
+  }
+
+  claim if succeeds { is_piece_list(model, pieces, result.sources, result.pieces) }
+
+  // The harm: a bolt or a storey that only came along is never listed as a piece.
+  claim if succeeds {
+    every entry in result.pieces {
+      entry.is_part
+        or (result.sources.get(entry.number - 1) is some(source)
+          and is_named(model, pieces, source))
+    }
+  }
+
   claim if succeeds {
     has_pieces(model, pieces, result.sources) and is_closed(model, result.sources)
   }
@@ -72,6 +98,7 @@ export fn extract(model: Model, pieces: [Piece]) -> Extract fails LiftError {
 
   claim if succeeds { result.text == text_of(model, result.sources) }
   claim if succeeds { result.sources.all_distinct(number => number) }
+  claim if succeeds { result.sources.sorted((a, b) => model.is_before(a, b)) }
   claim if succeeds {
     every number in result.sources {
       section_of(model, number) < model.sections.size
@@ -85,8 +112,27 @@ export fn extract(model: Model, pieces: [Piece]) -> Extract fails LiftError {
   renumbered = renumber(records)
   proof prints_as_promised(model, records, renumbered)
   sources = records.map(record => record.number)
-  listed = list_pieces(model, sources, chosen)
+  listed = list_pieces(model, sources, chosen, proof_only(pieces))
   Extract { text: write_file(model, renumbered), sources, pieces: listed }
+}
+
+// How the records were named makes no difference. So a search that isn't refused gives just what
+// naming each record that it finds would, whatever other pieces stand beside it.
+pub proof fn naming_is_the_same(model: Model, pieces: [Piece], others: [Piece]) {
+  require are_all_there(model, pieces) and are_all_there(model, others)
+  require every number: Int {
+    is_named(model, pieces, number) == is_named(model, others, number)
+  }
+
+  claim is_impossible(model, pieces) == is_impossible(model, others)
+  claim if extract(model, pieces) returns ours and extract(model, others) returns theirs {
+    ours.sources == theirs.sources and ours.text == theirs.text
+  }
+
+  lifts_agree(model, pieces, others)
+  if extract(model, pieces) returns ours and extract(model, others) returns theirs {
+    model.has_one_order(ours.sources, theirs.sources)
+  }
 }
 
 // Says what's wrong with a table, for a person to read.

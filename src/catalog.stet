@@ -2,6 +2,8 @@
 
 must only panic explicitly
 
+part proofs/catalog
+
 import fnv
 import ./index { Filed, Index }
 import ./outline { Outline }
@@ -36,46 +38,119 @@ pub type Draft {
   parts: List<Filed<Int>> = [],
 }
 
+// What a catalog can know. `Link` says what its two numbers are, in the order of the fields above.
+pub type Fact = mark(Int, List<u8>) | property(Int, Property) | link(Link, Int, Int)
+pub type Link = set | giver | receiver | part
+
 pub fn Draft.new() -> Draft { Draft {} }
 
 pub fn Draft.add_record(edit self, number: Int, outline: Outline, rule: Rule, text: [u8]) {
-  if rule.mark is some(position) and outline.value_at(position, text) is some(span) {
-    @marks.push(Filed { key: mark_key(span.of(text)), item: MarkAt { number, span } })
+  proved require outline.is_of(text) and @is_of(text)
+  claim never panics
+  claim @is_of(text)
+  claim every fact: Fact {
+    @has(fact, text) == ((old self).has(fact, text) or states(fact, number, outline, rule, text))
   }
 
-  if rule.property is some(positions)
-      and outline.value_at(positions.name, text) is some(name)
-      and outline.value_at(positions.value, text) is some(value) {
-    key = property_key(name.of(text), value.of(text))
-    @properties.push(Filed { key, item: PropertyAt { number, name, value } })
-  }
-
+  add_mark(edit @marks, number, outline, rule, text)
+  add_property(edit @properties, number, outline, rule, text)
   if rule.set is some(position) { link_back(edit @sets, number, outline, position) }
   if rule.gives is some(position) {
     link_back(edit @givers, number, outline, position)
     link_members(edit @receivers, number, outline, rule)
   }
 
+  link_parts(edit @parts, outline, rule)
+  prove every link: Link, key: Int, item: Int {
+    fact: Fact = :link(link, key, item)
+    @has(fact, text) == ((old self).has(fact, text) or states(fact, number, outline, rule, text))
+  } by {
+    cases link
+  }
+}
+
+fn add_mark(
+  edit marks: List<Filed<MarkAt>>,
+  number: Int,
+  outline: Outline,
+  rule: Rule,
+  text: [u8],
+) {
+  proved require outline.is_of(text) and are_marks_in(marks, text)
+  claim are_marks_in(marks, text)
+  claim every other: Int, mark: List<u8> {
+    has_mark(marks, other, mark, text)
+      == (has_mark(old marks, other, mark, text)
+        or (other == number and states_mark(outline, rule, text, mark)))
+  }
+
+  span = outline.value_at(rule.mark else return, text) else return
+  marks.push(Filed { key: mark_key(span.of(text)), item: MarkAt { number, span } })
+}
+
+fn add_property(
+  edit properties: List<Filed<PropertyAt>>,
+  number: Int,
+  outline: Outline,
+  rule: Rule,
+  text: [u8],
+) {
+  proved require outline.is_of(text) and are_properties_in(properties, text)
+  claim are_properties_in(properties, text)
+  claim every other: Int, wanted: Property {
+    has_property(properties, other, wanted, text)
+      == (has_property(old properties, other, wanted, text)
+        or (other == number and states_property(outline, rule, text, wanted)))
+  }
+
+  positions = rule.property else return
+  name = outline.value_at(positions.name, text) else return
+  value = outline.value_at(positions.value, text) else return
+  key = property_key(name.of(text), value.of(text))
+  properties.push(Filed { key, item: PropertyAt { number, name, value } })
+}
+
+fn link_parts(edit links: List<Filed<Int>>, outline: Outline, rule: Rule) {
+  claim every from: Int, to: Int {
+    has_link(links, from, to)
+      == (has_link(old links, from, to)
+        or (refers_to(outline, rule.whole, from) and refers_to(outline, rule.members, to)))
+  }
+
   for position in rule.whole {
     for whole in outline.references_at(position) {
-      link_members(edit @parts, whole.number, outline, rule)
+      link_members(edit links, whole.number, outline, rule)
     }
   }
 }
 
 // Files a record under each one that its attribute refers to.
 fn link_back(edit links: List<Filed<Int>>, item: Int, outline: Outline, position: Position) {
+  claim every from: Int, to: Int {
+    has_link(links, from, to)
+      == (has_link(old links, from, to) or (to == item and outline.targets(position).has(from)))
+  }
+
   for target in outline.references_at(position) { links.push(Filed { key: target.number, item }) }
 }
 
 // Files each of a relationship's members under the key.
 fn link_members(edit links: List<Filed<Int>>, key: Int, outline: Outline, rule: Rule) {
+  claim every from: Int, to: Int {
+    has_link(links, from, to)
+      == (has_link(old links, from, to) or (from == key and refers_to(outline, rule.members, to)))
+  }
+
   for position in rule.members {
     for member in outline.references_at(position) { links.push(Filed { key, item: member.number }) }
   }
 }
 
-pub fn Catalog.new(take draft: Draft) -> Catalog {
+pub fn Catalog.new(take draft: Draft, text: ProofOnly<[u8]>) -> Catalog {
+  proved require draft.is_of(text)
+  claim result.is_of(text)
+  claim every fact: Fact { result.has(fact, text) == (old draft).has(fact, text) }
+
   Catalog {
     marks: Index.new(take draft.marks),
     properties: take draft.properties,
@@ -88,8 +163,17 @@ pub fn Catalog.new(take draft: Draft) -> Catalog {
 
 // Returns the records that have a mark, in order of their numbers.
 pub fn Catalog.marked(self, mark: [u8], text: [u8]) -> List<Int> {
+  proved require @is_of(text)
+  claim is_in_order(result)
+  claim every number: Int { result.has(number) == @has(:mark(number, copy mark), text) }
+
   var numbers = List<Int>()
-  for filed in @marks.at(mark_key(mark)) {
+  candidates = @marks.at(mark_key(mark))
+  for at, filed in candidates {
+    invariant every number: Int {
+      numbers.has(number) == has_mark(candidates[..at], number, mark, text)
+    }
+
     if filed.item.span.of(text) == mark { numbers.push(filed.item.number) }
   }
 
@@ -97,7 +181,10 @@ pub fn Catalog.marked(self, mark: [u8], text: [u8]) -> List<Int> {
 }
 
 // Looks for all of these properties in one pass over the model's, and one over its sets.
-pub fn Catalog.shortlist(self, wanted: [Property]) -> Shortlist {
+pub fn Catalog.shortlist(self, wanted: [Property], text: ProofOnly<[u8]>) -> Shortlist {
+  proved require @is_of(text)
+  claim every property in wanted { result.covers(self, property, text) }
+
   if wanted.is_empty() {
     return Shortlist { properties: Index.new([]), sets: Index.new([]) }
   }
@@ -110,12 +197,33 @@ pub fn Catalog.shortlist(self, wanted: [Property]) -> Shortlist {
 }
 
 // Returns the sets that have a property, in order of their numbers.
-pub fn Shortlist.sets_with(self, wanted: Property, text: [u8]) -> List<Int> {
+pub fn Shortlist.sets_with(
+  self,
+  wanted: Property,
+  text: [u8],
+  catalog: ProofOnly<Catalog>,
+) -> List<Int> {
+  proved require @covers(catalog, wanted, text)
+  claim every set: Int {
+    result.has(set) == any number: Int {
+      catalog.has(:property(number, wanted), text) and catalog.has(:link(:set, number, set), text)
+    }
+  }
+
   var numbers = List<Int>()
-  for filed in @properties.at(property_key(wanted.name, wanted.value)) {
+  candidates = @properties.at(property_key(wanted.name, wanted.value))
+  for at, filed in candidates {
+    invariant every number: Int {
+      numbers.has(number) == has_property(candidates[..at], number, wanted, text)
+    }
+
     if filed.item.name.of(text) == wanted.name and filed.item.value.of(text) == wanted.value {
       numbers.push(filed.item.number)
     }
+  }
+
+  prove every number: Int {
+    numbers.has(number) == has_property(@properties.all(), number, wanted, text)
   }
 
   follow(@sets, numbers)
@@ -123,9 +231,30 @@ pub fn Shortlist.sets_with(self, wanted: Property, text: [u8]) -> List<Int> {
 
 // Returns the records that any of these lead to, in order of their numbers.
 pub fn follow(links: Index<Int>, keys: [Int]) -> List<Int> {
+  claim is_in_order(result)
+  claim every item: Int {
+    result.has(item) == any key in keys { has_link(links.all(), key, item) }
+  }
+
   var numbers = List<Int>()
-  for key in keys {
-    for link in links.at(key) { numbers.push(link.item) }
+  for at, key in keys {
+    invariant every item: Int {
+      numbers.has(item) == any i in 0..at { has_link(links.all(), keys[i], item) }
+    }
+
+    spec before = numbers
+    found = links.at(key)
+    for index, link in found {
+      invariant every item: Int {
+        numbers.has(item) == (before.has(item) or has_link(found[..index], key, item))
+      }
+
+      numbers.push(link.item)
+    }
+
+    prove every item: Int {
+      has_link(found, key, item) == has_link(links.all(), key, item)
+    }
   }
 
   in_order(numbers)
@@ -135,7 +264,12 @@ fn mark_key(mark: [u8]) -> Int { fnv.hash_32(mark) }
 
 fn property_key(name: [u8], value: [u8]) -> Int { fnv.hash_32(value, fnv.hash_32(name)) }
 
+pub spec fn is_in_order(numbers: [Int]) -> Bool { numbers.strictly_sorted((a, b) => a < b) }
+
 fn in_order(take numbers: List<Int>) -> List<Int> {
+  claim is_in_order(result)
+  claim every number: Int { result.has(number) == (old numbers).has(number) }
+
   numbers.sort_by_int(number => number)
   numbers.dedup()
   numbers

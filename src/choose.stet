@@ -3,7 +3,9 @@
 must only panic explicitly
 
 import ./lift_error { AmbiguousId, DanglingReference, LiftError }
-import ./meaning { has_its_parts, includes, is_part_of, names, points_at }
+import ./meaning {
+  finds, has_its_parts, includes, is_named, is_part_of, is_why_refused, names, points_at,
+}
 import ./model { Label, Model }
 import ./search { Matches, Search }
 
@@ -15,7 +17,17 @@ pub type Piece = number(Int) | id(List<u8>) | search(Search)
 // Returns each named piece's number, and then those of the records that the searches find.
 pub fn numbers_of(model: Model, pieces: [Piece]) -> List<Int> fails LiftError {
   claim if succeeds {
-    result.size == pieces.size and every i, piece in pieces { names(model, piece, result[i]) }
+    every piece in pieces {
+      any number in result { names(model, piece, number) }
+    }
+  }
+
+  claim if succeeds {
+    every number: Int { result.has(number) == is_named(model, pieces, number) }
+  }
+
+  claim if fails :search(refusal) {
+    pieces.has(:search(refusal.search)) and is_why_refused(model, refusal.search, refusal.reason)
   }
 
   claim if succeeds {
@@ -36,7 +48,15 @@ pub fn numbers_of(model: Model, pieces: [Piece]) -> List<Int> fails LiftError {
 
   owners = owners_of_ids(model, pieces)
   var numbers = List<Int>()
-  for piece in pieces {
+  for at, piece in pieces {
+    invariant every number in numbers {
+      is_named(model, pieces, number) and model.start_of(number) is not none
+    }
+
+    invariant every i in 0..at {
+      pieces[i] is :search(_) or any number in numbers { names(model, pieces[i], number) }
+    }
+
     match piece {
       :number(number) if model.start_of(number) is none => fail LiftError.unknown_record(number)
       :number(number) => numbers.push(number)
@@ -49,17 +69,36 @@ pub fn numbers_of(model: Model, pieces: [Piece]) -> List<Int> fails LiftError {
     if piece is :search(search) { search.conditions } else { [] }
   }))
 
-  for piece in pieces {
-    if piece is :search(search) { numbers.append(matches.find(model, search)) }
+  for at, piece in pieces {
+    invariant every number in numbers {
+      is_named(model, pieces, number) and model.start_of(number) is not none
+    }
+
+    invariant every i, other in pieces {
+      (i >= at and other is :search(_)) or has_piece(model, other, numbers)
+    }
+
+    if piece is :search(search) {
+      found = matches.find(model, search)
+      prove every number: Int { found.has(number) == names(model, piece, number) }
+      prove names(model, piece, found[0])
+      numbers.append(found)
+    }
   }
 
   numbers
 }
 
+spec fn has_piece(model: Model, piece: Piece, numbers: [Int]) -> Bool {
+  (any number in numbers { names(model, piece, number) }) and every number: Int {
+    if names(model, piece, number) { numbers.has(number) }
+  }
+}
+
 // Adds the parts of each piece that's an assembly, and their parts in turn. This comes before
 // anything is gathered, so an assembly that's only in the extract for one beam's sake adds nothing.
 pub fn with_parts(model: Model, pieces: [Int]) -> List<Int> fails LiftError {
-  claim never fails :unknown_record(_)
+  claim if fails { fails :dangling(_) }
   claim if succeeds {
     every number in result { pieces.has(number) or model.start_of(number) is not none }
   }
@@ -71,7 +110,8 @@ pub fn with_parts(model: Model, pieces: [Int]) -> List<Int> fails LiftError {
 
   claim if succeeds {
     every number in result {
-      pieces.has(number) or any whole in result { is_part_of(model, number, whole) }
+      pieces.has(number)
+        or any whole in result { whole != number and is_part_of(model, number, whole) }
     }
   }
 
@@ -87,7 +127,8 @@ pub fn with_parts(model: Model, pieces: [Int]) -> List<Int> fails LiftError {
     invariant every first in pieces { chosen.has(first) }
     invariant every number in chosen { comes_with(model, pieces, number) }
     invariant every number in chosen {
-      pieces.has(number) or any whole in chosen { is_part_of(model, number, whole) }
+      pieces.has(number)
+        or any whole in chosen { whole != number and is_part_of(model, number, whole) }
     }
 
     invariant every number in chosen { pieces.has(number) or model.start_of(number) is not none }
@@ -105,7 +146,8 @@ pub fn with_parts(model: Model, pieces: [Int]) -> List<Int> fails LiftError {
     // Nothing is ever taken out, so each record keeps its reason.
     prove chosen.has(piece) and every number in before { chosen.has(number) }
     prove every number in before {
-      pieces.has(number) or any whole in chosen { is_part_of(model, number, whole) }
+      pieces.has(number)
+        or any whole in chosen { whole != number and is_part_of(model, number, whole) }
     }
   }
 
@@ -140,7 +182,7 @@ fn add_parts(model: Model, whole: Int, edit chosen: Set<Int>, edit waiting: List
     (old chosen).has(number) or model.start_of(number) is not none
   }
 
-  claim never fails :unknown_record(_)
+  claim if fails { fails :dangling(_) }
   claim every number: Int {
     waiting.has(number)
       == ((old waiting).has(number) or (chosen.has(number) and not (old chosen).has(number)))

@@ -2,13 +2,54 @@
 
 must only panic explicitly
 
+part proofs/count
+
+import ./catalog { has_link, is_in_order }
+import ./index { Filed }
+import ./meaning { has_its_parts, is_inside, is_part_of }
 import ./model { Model }
 
 // Leaves out each record that's a part, at any depth, of another of these.
 pub fn outermost(model: Model, found: [Int]) -> List<Int> {
+  claim never panics
+  claim terminates
+  claim if is_in_order(found) { is_in_order(result) }
+  claim every number: Int {
+    result.has(number)
+      == (found.has(number) and every other in found {
+        if is_inside(model, number, other) { other == number }
+      })
+  }
+
   var walk = Walk { holders: Map(), waiting: copy found }
-  for number in found { walk.holders[number] = :one(number) }
-  while walk.waiting.pop() is some(whole) { walk.pass_to_parts(model, whole) }
+  for at, number in found {
+    invariant every key: Int {
+      walk.holders.get(key) == if found[..at].has(key) { some(Holder.one(key)) } else { none }
+    }
+
+    walk.holders[number] = :one(number)
+  }
+
+  while walk.waiting.pop() is some(whole) {
+    decreases room(model, walk.holders) + walk.waiting.size
+    invariant are_true(model, found, walk.holders) and are_started(found, walk.holders)
+    invariant every number in walk.waiting { walk.holders.has(number) }
+    invariant every number: Int {
+      walk.waiting.has(number) or is_passed_on(model, walk.holders, number)
+    }
+
+    spec before = walk.holders
+    walk.pass_to_parts(model, whole)
+    proof stay_true(model, found, whole, before, walk.holders)
+  }
+
+  prove every other in found {
+    every number: Int {
+      if is_inside(model, number, other) { allows(walk.holders.get(number), :one(other)) }
+    }
+  } by {
+    reaches_all_inside(model, walk.holders, other)
+  }
 
   found.filter(number => walk.holders.get(number) == :one(number))
 }
@@ -21,14 +62,42 @@ type Holder = one(Int) | several
 type Walk { holders: Map<Int, Holder>, waiting: List<Int> }
 
 fn Walk.pass_to_parts(edit self, model: Model, whole: Int) {
+  proved require @holders.has(whole)
+  claim are_passed(model, whole, old @holders, @holders)
+  claim every number: Int {
+    @waiting.has(number)
+      == ((old @waiting).has(number) or @holders.get(number) != (old @holders).get(number))
+  }
+
+  claim room(model, @holders) + @waiting.size <= room(model, old @holders) + old @waiting.size
+
+  proof model.has_parts_cataloged()
   holder = @holders.get(whole) else panic("a record that waits has a holder")
-  for link in model.catalog.parts.at(whole) { @reach(link.item, holder) }
-}
+  links = model.catalog.parts.at(whole)
+  for at, link in links {
+    invariant every number: Int {
+      known = (old @holders).get(number)
+      @holders.get(number)
+        == if has_link(links[..at], whole, number) { some(joined(known, holder)) } else { known }
+    }
 
-fn Walk.reach(edit self, part: Int, holder: Holder) {
-  known = @holders.get(part)
-  if known == holder or known == :several { return }
+    invariant every number: Int {
+      @waiting.has(number)
+        == ((old @waiting).has(number) or @holders.get(number) != (old @holders).get(number))
+    }
 
-  @holders[part] = if known is none { holder } else { :several }
-  @waiting.push(part)
+    invariant room(model, @holders) + @waiting.size <= room(model, old @holders) + old @waiting.size
+
+    known = @holders.get(link.item)
+    if known == holder or known == :several { continue }
+
+    spec before = @holders
+    @holders[link.item] = if known is none { holder } else { :several }
+    proof leaves_less_room(model, before, @holders, link)
+    @waiting.push(link.item)
+  }
+
+  prove every number: Int {
+    has_link(links, whole, number) == is_part_of(model, number, whole)
+  }
 }

@@ -18,7 +18,7 @@ import ./rules { Position }
 // in the order that they were found. A relationship's members are never followed.
 pub fn gather(model: Model, pieces: [Int]) -> List<Record> fails LiftError {
   proved require every piece in pieces { model.start_of(piece) is not none }
-  claim never fails :unknown_record(_)
+  claim if fails { fails :dangling(_) }
   claim if succeeds {
     every piece in pieces { has_number(result, piece) }
   }
@@ -164,7 +164,7 @@ fn Kept.add_needs(edit self, model: Model, record: Record) fails LiftError {
   proved require @records.has(record)
   claim extends(@records, old @records, model)
   claim if succeeds { has_needs_of(@records, record) }
-  claim never fails :unknown_record(_)
+  claim if fails { fails :dangling(_) }
   claim if fails {
     any to: Int { record.parts.has(:need(to)) and model.start_of(to) is none }
   }

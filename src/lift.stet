@@ -9,7 +9,8 @@ import ./gather { gather, is_needed }
 import ./lift_error { LiftError }
 import ./meaning {
   are_all_there, has_a_reason, has_all_chosen, has_its_parts, has_pieces, includes, is_chosen,
-  has_what_always_comes, is_closed, is_impossible, is_in_lift, is_part_of, names,
+  has_what_always_comes, is_closed, is_impossible, is_in_lift, is_named, is_part_of, is_why_refused,
+  names,
 }
 import ./model { Model }
 import ./record { Record, has_no_repeats, has_number, is_end, is_self_contained, numbers_in }
@@ -22,6 +23,27 @@ pub fn lift_of(model: Model, pieces: [Piece]) -> Lift fails LiftError {
   claim if fails :dangling(_) { are_all_there(model, pieces) }
   claim if fails :unknown_record(number) {
     pieces.has(:number(number)) and model.start_of(number) is none
+  }
+
+  claim if fails :search(refusal) {
+    pieces.has(:search(refusal.search)) and is_why_refused(model, refusal.search, refusal.reason)
+  }
+
+  claim if succeeds {
+    every number: Int {
+      result.chosen.has(number) == is_chosen(model, pieces, number)
+    }
+  }
+
+  claim if succeeds {
+    every number in result.chosen { has_number(result.records, number) }
+  }
+
+  claim if succeeds {
+    every number in result.chosen {
+      is_named(model, pieces, number)
+        or any whole in result.chosen { whole != number and is_part_of(model, number, whole) }
+    }
   }
 
   claim if succeeds { are_sources(model, pieces, numbers_in(result.records)) }
@@ -53,6 +75,12 @@ pub fn lift_of(model: Model, pieces: [Piece]) -> Lift fails LiftError {
   prove every number: Int { has_number(records, number) == has_number(unsorted, number) }
   proof order_is_ignored(model, pieces, numbers_in(unsorted), numbers_in(records))
   prove if records.size > 0 { is_in_lift(model, pieces, records[0].number) }
+  prove every number: Int {
+    if is_in_lift(model, pieces, number) { model.start_of(number) is not none }
+  }
+
+  prove not is_impossible(model, pieces)
+  prove every number in chosen { has_number(records, number) }
   Lift { records, chosen: Set.of(chosen) }
 }
 

@@ -2,7 +2,9 @@
 // finds or writes a lift. It knows the model only as the parser reads each record.
 
 import ./choose { Piece }
+import ./lift_error { DanglingReference, Refusal }
 import ./model { Model, Role }
+import ./piece_list { Entry }
 import ./search { Condition, Property, Search }
 
 // A record is in a lift just if there's no way to leave it out, and still have what was chosen,
@@ -38,9 +40,16 @@ pub spec fn is_chosen(model: Model, pieces: [Piece], number: Int) -> Bool {
 }
 
 pub spec fn has_pieces(model: Model, pieces: [Piece], numbers: [Int]) -> Bool {
-  every piece in pieces {
+  (every piece in pieces {
     any number in numbers { names(model, piece, number) }
-  }
+  })
+    and every number: Int {
+      if is_named(model, pieces, number) { numbers.has(number) }
+    }
+}
+
+pub spec fn is_named(model: Model, pieces: [Piece], number: Int) -> Bool {
+  any piece in pieces { names(model, piece, number) }
 }
 
 pub spec fn are_all_there(model: Model, pieces: [Piece]) -> Bool {
@@ -51,13 +60,34 @@ pub spec fn are_all_there(model: Model, pieces: [Piece]) -> Bool {
   }
 }
 
-// A lift can't be made if a name fits no record or several, or the model lacks one of its records.
+// A lift can't be made if a name fits no record or several, a search is refused, or the model lacks
+// one of its records.
 pub spec fn is_impossible(model: Model, pieces: [Piece]) -> Bool {
   (any piece in pieces {
     every number: Int { not names(model, piece, number) }
   })
     or any number: Int {
       is_in_lift(model, pieces, number) and model.start_of(number) is none
+    }
+}
+
+// Whether the entries are just the chosen records, once each, in the order of their new numbers.
+pub spec fn is_piece_list(model: Model, pieces: [Piece], sources: [Int], entries: [Entry]) -> Bool {
+  opaque
+
+  entries.strictly_sorted((a, b) => a.number < b.number)
+    and (every entry in entries {
+      sources.get(entry.number - 1) is some(source)
+        and is_chosen(model, pieces, source)
+        and model.has_id_and_mark(source, entry.id, entry.mark)
+        and entry.is_part == any whole: Int {
+          whole != source and is_chosen(model, pieces, whole) and is_part_of(model, source, whole)
+        }
+    })
+    and every number: Int {
+      if is_chosen(model, pieces, number) {
+        any entry in entries { sources.get(entry.number - 1) == number }
+      }
     }
 }
 
@@ -87,6 +117,8 @@ pub spec fn names(model: Model, piece: Piece, number: Int) -> Bool {
 }
 
 pub spec fn finds(model: Model, search: Search, number: Int) -> Bool {
+  opaque
+
   model.start_of(number) is not none
     and every condition in search.conditions { meets(model, condition, number) }
 }
@@ -101,14 +133,22 @@ pub spec fn meets(model: Model, condition: Condition, number: Int) -> Bool {
 }
 
 pub spec fn gives(model: Model, relationship: Int, property: Property) -> Bool {
-  any set: Int, record: Int {
-    points_at(model, relationship, :gives, set)
-      and points_at(model, set, :set, record)
-      and model.is_property(record, property.name, property.value)
+  any set: Int {
+    points_at(model, relationship, :gives, set) and is_in_set(model, set, property)
+  }
+}
+
+pub spec fn is_in_set(model: Model, set: Int, property: Property) -> Bool {
+  opaque
+
+  any record: Int {
+    points_at(model, set, :set, record) and model.is_property(record, property)
   }
 }
 
 pub spec fn is_refused(model: Model, search: Search) -> Bool {
+  opaque
+
   search.conditions.is_empty()
     or (every number: Int { not finds(model, search, number) })
     or (any condition in search.conditions {
@@ -119,17 +159,42 @@ pub spec fn is_refused(model: Model, search: Search) -> Bool {
     or (search.expected is some(expected) and counted_by(model, search).size != expected)
 }
 
-// A record isn't counted if it's a part, at any depth, of another that the search finds.
+// Whether a reason is true of a search. It leaves out which records a wrong count names.
+pub spec fn is_why_refused(model: Model, search: Search, reason: Refusal) -> Bool {
+  opaque
+
+  match reason {
+    :no_condition => search.conditions.is_empty()
+    :nothing_found => every number: Int { not finds(model, search, number) }
+    :miscount(count) => search.expected == count.expected
+      and count.counted == counted_by(model, search).size
+      and count.counted != count.expected
+    :lost_member(lost) => any condition in search.conditions { is_lost(model, condition, lost) }
+  }
+}
+
+pub spec fn is_lost(model: Model, condition: Condition, lost: DanglingReference) -> Bool {
+  condition is :property(property)
+    and gives(model, lost.from, property)
+    and points_at(model, lost.from, :member, lost.to)
+    and model.start_of(lost.to) is none
+}
+
 pub spec fn counted_by(model: Model, search: Search) -> [Int] {
-  model.numbers().filter(
-    number => finds(model, search, number) and every other: Int {
-      if finds(model, search, other) and is_inside(model, number, other) { other == number }
-    }
-  )
+  model.numbers().filter(number => is_counted(model, search, number))
+}
+
+// A record isn't counted if it's a part, at any depth, of another that the search finds.
+pub spec fn is_counted(model: Model, search: Search, number: Int) -> Bool {
+  finds(model, search, number) and every other: Int {
+    if finds(model, search, other) and is_inside(model, number, other) { other == number }
+  }
 }
 
 // Whether it's the whole itself, or one of its parts, or one of theirs, and so on.
 pub spec fn is_inside(model: Model, number: Int, whole: Int) -> Bool {
+  opaque
+
   every all: List<Int> {
     if all.has(whole) and has_its_parts(model, all) { all.has(number) }
   }

@@ -64,11 +64,11 @@ pub spec fn is_made_by(
 pub fn misfit(rule: Rule, outline: Outline) -> Text? {
   claim if result is none { outline.can_have_ends(rule.members) }
 
-  if not rule.is_relationship() { return none }
   if rule.last_position() > outline.attributes.size {
     return "it has no attribute {rule.last_position()}"
   }
 
+  if not rule.is_relationship() { return none }
   for index, attribute in outline.attributes {
     position = index + 1
     if rule.members.has(position) {

@@ -5,12 +5,14 @@ must only panic explicitly
 
 part proofs/model
 
-import ./catalog { Catalog, Draft }
+import ./catalog { Catalog, Draft, Fact, has_link, states, states_mark, states_property }
+import ./meaning { is_part_of, points_at }
 import ./mentions { Mention, Mentions, add_mentions, is_made_by, misfit }
 import ./outline { Outline }
 import ./reader { Reader, Span, SyntaxError, is_reference, line_at }
 import ./record { Record, covers, has_no_repeats, is_end, members_of, parts_of }
 import ./rules { Position, Rule, Table }
+import ./search { Property }
 import ./tokens { has_none }
 
 pub data DuplicateRecord { number: Int, line: Int }
@@ -66,6 +68,10 @@ pub type Model {
   claim are_mentions_of(@text, @rules, @places, :member, @members.all())
   claim are_mentions_of(@text, @rules, @places, :whole, @wholes.all())
   claim are_always_of(@text, @rules, @places, @always)
+  claim @catalog.is_of(@text)
+  claim every fact: Fact {
+    @catalog.has(fact, @text) == is_stated(@text, @rules, @places, fact)
+  }
 
 // What one pass over the text finds, in the order that it's written.
 type Survey {
@@ -108,7 +114,7 @@ pub fn Model.new(text: [u8], rules: Table) -> Model fails ModelError {
     members: Mentions.new(take survey.members),
     wholes: Mentions.new(take survey.wholes),
     always: take survey.always,
-    catalog: Catalog.new(take survey.catalog),
+    catalog: Catalog.new(take survey.catalog, proof_only(text)),
     rules,
     places: take survey.places,
   }
@@ -136,6 +142,11 @@ pub fn Model.start_of(self, number: Int) -> Size? {
   if place.number == number { place.start } else { none }
 }
 
+// Whether one record is written before another.
+pub spec fn Model.is_before(self, first: Int, second: Int) -> Bool {
+  (@start_of(first) else @text.size) < (@start_of(second) else @text.size)
+}
+
 // Whether this is the text between the quotes of a record's first attribute.
 pub spec fn Model.has_id(self, number: Int, id: [u8]) -> Bool {
   @start_of(number) is some(start)
@@ -146,18 +157,15 @@ pub spec fn Model.has_id(self, number: Int, id: [u8]) -> Bool {
 // Whether this is the value of the attribute that the table's `mark` names for a record.
 pub spec fn Model.has_mark(self, number: Int, mark: [u8]) -> Bool {
   @outline(number) is some(outline)
-    and mark_of(outline, @text, @rules) is some(span)
-    and @text.slice(span.start, span.end) == mark
+    and rule_of(outline, @text, @rules) is some(rule)
+    and states_mark(outline, rule, @text, mark)
 }
 
 // The same for the two attributes that the table's `property` names.
-pub spec fn Model.is_property(self, number: Int, name: [u8], value: [u8]) -> Bool {
+pub spec fn Model.is_property(self, number: Int, property: Property) -> Bool {
   @outline(number) is some(outline)
-    and rule_of(outline, @text, @rules)?.property is some(positions)
-    and outline.value_at(positions.name, @text) is some(name_span)
-    and outline.value_at(positions.value, @text) is some(value_span)
-    and @text.slice(name_span.start, name_span.end) == name
-    and @text.slice(value_span.start, value_span.end) == value
+    and rule_of(outline, @text, @rules) is some(rule)
+    and states_property(outline, rule, @text, property)
 }
 
 // The attributes that the table gives this role, in the record with this number.
@@ -242,9 +250,23 @@ pub fn Model.record(self, number: Int) -> Record? {
   Record { number, start, parts, needs_every_end: rule?.needs_every_end else true }
 }
 
+// Each is none just if the record has none.
+pub spec fn Model.has_id_and_mark(self, number: Int, id: List<u8>?, mark: List<u8>?) -> Bool {
+  opaque
+
+  every text: List<u8> {
+    @has_id(number, text) == (id == text) and @has_mark(number, text) == (mark == text)
+  }
+}
+
 // Returns none if the model lacks the record.
 pub fn Model.id_and_mark(self, number: Int) -> (List<u8>?, List<u8>?)? {
+  claim never panics
+  claim (result is not none) == (@start_of(number) is not none)
+  claim if result is some((id, mark)) { @has_id_and_mark(number, id, mark) }
+
   start = try @start_of(number)
+  prove is_record_at(@text, @rules, Place { number, start })
   outline = outline_at(@text, start) else panic("a record that was parsed once parses again")
   id = outline.label()
   mark = mark_of(outline, @text, @rules)
@@ -252,6 +274,8 @@ pub fn Model.id_and_mark(self, number: Int) -> (List<u8>?, List<u8>?)? {
 }
 
 fn mark_of(outline: Outline, text: [u8], rules: Table) -> Span? {
+  proved require outline.is_of(text)
+
   outline.value_at(try rule_of(outline, text, rules)?.mark, text)
 }
 

@@ -70,12 +70,19 @@ pub inline fn Outline.references_in(self, attribute: Attribute) -> [Reference] {
 
 // There are none if the record lacks the attribute.
 pub fn Outline.references_at(self, position: Position) -> [Reference] {
+  claim result.map(reference => reference.number) == @targets(position)
+
   @references_in(@attributes.get(position - 1) else return [])
 }
 
 // Returns what a search compares: a string's text between its quotes, or else a number, an
 // enumeration or a binary. It may have one type around it, as in IFCLABEL('7').
 pub fn Outline.value_at(self, position: Position, text: [u8]) -> Span? {
+  proved require @is_of(text)
+  claim never panics
+  claim terminates
+  claim if result is some(span) { span.start <= span.end <= text.size }
+
   attribute = try @attributes.get(position - 1)
   if attribute.shape is :string { return unquoted(attribute.span) }
 

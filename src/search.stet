@@ -2,9 +2,15 @@
 
 must only panic explicitly
 
-import ./catalog { Shortlist, follow }
+part proofs/search
+
+import ./catalog { Shortlist, follow, has_link, is_in_order }
 import ./count { outermost }
 import ./lift_error { DanglingReference, LiftError, Miscount, Refusal, RefusedSearch }
+import ./meaning {
+  counted_by, finds, gives, is_counted, is_in_set, is_inside, is_lost, is_refused, is_why_refused,
+  meets, points_at,
+}
 import ./model { Model }
 
 // Each text is compared byte for byte with the model's, without its quotes or its type.
@@ -39,12 +45,21 @@ type Match = records(List<Int>) | lost(DanglingReference)
 pub type Matches { by_condition: Map<Condition, Match> }
 
 pub fn Matches.new(model: Model, conditions: [Condition]) -> Matches {
-  shortlist = model.catalog.shortlist(conditions.filter_map(condition => {
-    if condition is :property(property) { property } else { none }
-  }))
+  claim every condition in conditions { result.knows(model, condition) }
+
+  proof model.has_properties_cataloged()
+  shortlist = model.catalog.shortlist(
+    conditions.filter_map(condition => {
+      if condition is :property(property) { property } else { none }
+    }),
+    proof_only(model.text[..]),
+  )
 
   var by_condition = Map<Condition, Match>()
-  for condition in conditions {
+  for at, condition in conditions {
+    invariant every i in 0..at { by_condition.has(conditions[i]) }
+    invariant every key, found in by_condition { is_match(model, key, found) }
+
     if not by_condition.has(condition) {
       by_condition[condition] = match_of(model, shortlist, condition)
     }
@@ -53,9 +68,28 @@ pub fn Matches.new(model: Model, conditions: [Condition]) -> Matches {
   Matches { by_condition }
 }
 
+pub spec fn Matches.knows(self, model: Model, condition: Condition) -> Bool {
+  @by_condition.get(condition) is some(found) and is_match(model, condition, found)
+}
+
 // Returns every record that a search finds, in order of their numbers.
 pub fn Matches.find(self, model: Model, search: Search) -> List<Int> fails LiftError {
-  for condition in search.conditions {
+  proved require every condition in search.conditions { @knows(model, condition) }
+  claim never panics
+  claim fails == is_refused(model, search)
+  claim if fails { fails :search(_) }
+  claim if fails :search(refusal) {
+    refusal.search == search and is_why_refused(model, search, refusal.reason)
+  }
+
+  claim if succeeds {
+    not result.is_empty()
+      and every number: Int { result.has(number) == finds(model, search, number) }
+  }
+
+  for at, condition in search.conditions {
+    invariant every i in 0..at { @by_condition.get(search.conditions[i]) is some(:records(_)) }
+
     if @by_condition.get(condition) is some(:lost(lost)) {
       fail refused(search, :lost_member(lost))
     }
@@ -65,14 +99,30 @@ pub fn Matches.find(self, model: Model, search: Search) -> List<Int> fails LiftE
     else fail refused(search, :no_condition)
 
   var found = copy @of(rarest)
-  for condition in search.conditions {
+  for at, condition in search.conditions {
+    invariant is_in_order(found)
+    invariant every number: Int {
+      found.has(number)
+        == (meets(model, rarest, number)
+          and every i in 0..at { meets(model, search.conditions[i], number) })
+    }
+
     others = @of(condition)
     found.retain(number => is_among(number, others))
+  }
+
+  prove every number: Int { found.has(number) == finds(model, search, number) }
+  prove if found.size > 0 { finds(model, search, found[0]) }
+  prove every condition in search.conditions {
+    every number: Int {
+      if meets(model, condition, number) { model.start_of(number) is not none }
+    }
   }
 
   if found.is_empty() { fail refused(search, :nothing_found) }
   if search.expected is some(expected) {
     counted = outermost(model, found)
+    proof are_counted(model, search, found, counted)
     if counted.size != expected {
       first = first_in_model(model, counted)
       fail refused(search, :miscount(Miscount { expected, counted: counted.size, first }))
@@ -83,6 +133,9 @@ pub fn Matches.find(self, model: Model, search: Search) -> List<Int> fails LiftE
 }
 
 fn first_in_model(model: Model, numbers: [Int]) -> List<Int> {
+  proved require every number in numbers { model.start_of(number) is not none }
+  claim never panics
+
   var places = numbers.map(number => {
     (model.start_of(number) else panic("a search finds the model's records"), number)
   })
@@ -97,20 +150,64 @@ fn Matches.of(self, condition: Condition) -> [Int] {
 }
 
 fn is_among(number: Int, sorted: [Int]) -> Bool {
+  claim if is_in_order(sorted) { result == sorted.has(number) }
+
   sorted.get(sorted.partition_point(other => other < number)) == number
 }
 
 fn match_of(model: Model, shortlist: Shortlist, condition: Condition) -> Match {
+  proved require if condition is :property(wanted) {
+    shortlist.covers(model.catalog, wanted, model.text)
+  }
+
+  claim is_match(model, condition, result)
+
+  proof model.has_marks_cataloged()
   match condition {
     :mark(mark) => :records(model.catalog.marked(mark, model.text))
     :property(wanted) =>
-      receivers_of(model, follow(model.catalog.givers, shortlist.sets_with(wanted, model.text)))
+      receivers_of(model, givers_of(model, shortlist, wanted), proof_only(wanted))
   }
 }
 
+fn givers_of(model: Model, shortlist: Shortlist, wanted: Property) -> List<Int> {
+  proved require shortlist.covers(model.catalog, wanted, model.text)
+  claim every number: Int { result.has(number) == gives(model, number, wanted) }
+
+  sets = shortlist.sets_with(wanted, model.text, proof_only(model.catalog))
+  prove every set: Int { sets.has(set) == is_in_set(model, set, wanted) } by {
+    model.has_properties_cataloged()
+  }
+
+  proof sets_give(model, wanted, sets)
+  proof model.has_givers_cataloged()
+  prove every number: Int {
+    gives(model, number, wanted)
+      == any set in sets { has_link(model.catalog.givers.all(), set, number) }
+  }
+
+  follow(model.catalog.givers, sets)
+}
+
 // A member that's missing may be a piece of the lift, and nothing says what else it would meet.
-fn receivers_of(model: Model, relationships: [Int]) -> Match {
-  for from in relationships {
+fn receivers_of(model: Model, givers: [Int], wanted: ProofOnly<Property>) -> Match {
+  proved require every number: Int { givers.has(number) == gives(model, number, wanted) }
+  claim is_match(model, :property(wanted), result)
+
+  proof model.has_receivers_cataloged()
+  prove every from in givers {
+    every to: Int {
+      has_link(model.catalog.receivers.all(), from, to) == points_at(model, from, :member, to)
+    }
+  }
+
+  for at, from in givers {
+    invariant every i in 0..at {
+      every to: Int {
+        if has_link(model.catalog.receivers.all(), givers[i], to) { model.start_of(to) is not none }
+      }
+    }
+
     for link in model.catalog.receivers.at(from) {
       if model.start_of(link.item) is none {
         return :lost(DanglingReference { from, to: link.item })
@@ -118,7 +215,7 @@ fn receivers_of(model: Model, relationships: [Int]) -> Match {
     }
   }
 
-  :records(follow(model.catalog.receivers, relationships))
+  :records(follow(model.catalog.receivers, givers))
 }
 
 fn refused(search: Search, reason: Refusal) -> LiftError {

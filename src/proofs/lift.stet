@@ -3,7 +3,9 @@
 part of lift
 
 spec fn are_named(model: Model, pieces: [Piece], named: [Int]) -> Bool {
-  named.size == pieces.size and every i, piece in pieces { names(model, piece, named[i]) }
+  (every piece in pieces {
+    any number in named { names(model, piece, number) }
+  }) and every number: Int { named.has(number) == is_named(model, pieces, number) }
 }
 
 proof fn names_give_choice(model: Model, pieces: [Piece], named: [Int]) {
@@ -105,5 +107,38 @@ proof fn no_pieces_need_nothing(model: Model, pieces: [Piece]) {
     nothing = List<Int>()
     prove has_pieces(model, pieces, nothing) and has_its_parts(model, nothing)
     prove has_all_chosen(model, pieces, nothing) and is_closed(model, nothing)
+  }
+}
+
+pub proof fn lifts_agree(model: Model, pieces: [Piece], others: [Piece]) {
+  require are_all_there(model, pieces) and are_all_there(model, others)
+  require every number: Int {
+    is_named(model, pieces, number) == is_named(model, others, number)
+  }
+
+  claim every number: Int {
+    is_in_lift(model, pieces, number) == is_in_lift(model, others, number)
+  }
+
+  prove pieces.is_empty() == others.is_empty() by {
+    prove if pieces.size > 0 {
+      any number: Int { names(model, pieces[0], number) }
+    }
+
+    prove if others.size > 0 {
+      any number: Int { names(model, others[0], number) }
+    }
+  }
+
+  prove every all: List<Int> {
+    has_pieces(model, pieces, all) == has_pieces(model, others, all)
+  }
+
+  prove every number: Int {
+    is_chosen(model, pieces, number) == is_chosen(model, others, number)
+  }
+
+  prove every all: List<Int> {
+    has_all_chosen(model, pieces, all) == has_all_chosen(model, others, all)
   }
 }

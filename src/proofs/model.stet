@@ -83,6 +83,17 @@ spec fn always_comes_at(text: [u8], rules: Table, start: Size) -> Bool {
     and rule.always_comes
 }
 
+// Whether any record at these places states a fact.
+spec fn is_stated(text: [u8], rules: Table, places: [Place], fact: Fact) -> Bool {
+  any place in places { is_stated_at(text, rules, place, fact) }
+}
+
+spec fn is_stated_at(text: [u8], rules: Table, place: Place, fact: Fact) -> Bool {
+  outline_at(text, place.start) is some(outline)
+    and rule_of(outline, text, rules) is some(rule)
+    and states(fact, place.number, outline, rule, text)
+}
+
 pub spec fn is_in(sections: [Section], start: Int) -> Bool {
   any section in sections { start < section.end }
 }
@@ -96,6 +107,10 @@ spec fn Survey.is_of(self, text: [u8], rules: Table) -> Bool {
     and are_mentions_of(text, rules, @places, :member, @members)
     and are_mentions_of(text, rules, @places, :whole, @wholes)
     and are_always_of(text, rules, @places, @always)
+    and @catalog.is_of(text)
+    and (every fact: Fact {
+      @catalog.has(fact, text) == is_stated(text, rules, @places, fact)
+    })
     and if @places.all_distinct(place => place.number) {
       @labels.all_distinct(label => label.number)
     }
@@ -148,6 +163,83 @@ spec fn Model.outline(self, number: Int) -> Outline? { outline_at(@text, try @st
 // The indexes have a mention just if a relationship makes it.
 pub proof fn Model.is_indexed(self) {
   claim @are_all_mentions(@members.all(), :member) and @are_all_mentions(@wholes.all(), :whole)
+}
+
+// The catalog knows just what the records say.
+pub proof fn Model.has_marks_cataloged(self) {
+  claim @catalog.is_of(@text)
+  claim every number: Int, mark: List<u8> {
+    @catalog.has(:mark(number, mark), @text) == @has_mark(number, mark)
+  }
+}
+
+pub proof fn Model.has_properties_cataloged(self) {
+  claim @catalog.is_of(@text)
+  claim every number: Int, property: Property {
+    @catalog.has(:property(number, property), @text) == @is_property(number, property)
+  }
+
+  claim every property: Int, set: Int {
+    @catalog.has(:link(:set, property, set), @text) == points_at(self, set, :set, property)
+  }
+}
+
+pub proof fn Model.has_givers_cataloged(self) {
+  claim every set: Int, giver: Int {
+    has_link(@catalog.givers.all(), set, giver) == points_at(self, giver, :gives, set)
+  } by {
+    @states_just(:link(:giver, set, giver))
+  }
+}
+
+pub proof fn Model.has_receivers_cataloged(self) {
+  claim every giver: Int, member: Int {
+    has_link(@catalog.receivers.all(), giver, member)
+      == (@positions(giver, :gives).size > 0 and points_at(self, giver, :member, member))
+  } by {
+    @states_just(:link(:receiver, giver, member))
+  }
+}
+
+pub proof fn Model.has_parts_cataloged(self) {
+  claim every whole: Int, part: Int {
+    has_link(@catalog.parts.all(), whole, part) == is_part_of(self, part, whole)
+  } by {
+    @states_just(:link(:part, whole, part))
+  }
+}
+
+proof fn Model.states_just(self, fact: Fact) {
+  claim @catalog.has(fact, @text) == any number: Int {
+    @outline(number) is some(outline)
+      and rule_of(outline, @text, @rules) is some(rule)
+      and states(fact, number, outline, rule, @text)
+  }
+}
+
+// No two records start at one place, so some records can only be put in the model's order one way.
+pub proof fn Model.has_one_order(self, ours: List<Int>, theirs: List<Int>) {
+  require every number in ours {
+    Int.min_value() <= number <= Int.max_value()
+      and @start_of(number) is not none
+      and theirs.has(number)
+  }
+
+  require every number in theirs { ours.has(number) }
+  require ours.all_distinct(number => number) and ours.sorted((a, b) => @is_before(a, b))
+  require theirs.all_distinct(number => number) and theirs.sorted((a, b) => @is_before(a, b))
+  claim ours == theirs
+
+  prove every a in ours {
+    every b in ours { a == b or @start_of(a) != @start_of(b) }
+  }
+
+  same_members_sorted(ours, theirs, (a, b) => @is_before(a, b))
+}
+
+pub proof fn Model.numbers_are_records(self) {
+  claim @numbers().strictly_sorted((a, b) => a < b)
+  claim every number: Int { @numbers().has(number) == (@start_of(number) is not none) }
 }
 
 pub spec fn Model.are_all_mentions(self, mentions: [Mention], role: Role) -> Bool {
