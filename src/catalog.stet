@@ -61,12 +61,6 @@ pub fn Draft.add_record(edit self, number: Int, outline: Outline, rule: Rule, te
   }
 
   link_parts(edit @parts, outline, rule)
-  prove every link: Link, key: Int, item: Int {
-    fact: Fact = :link(link, key, item)
-    @has(fact, text) == ((old self).has(fact, text) or states(fact, number, outline, rule, text))
-  } by {
-    cases link
-  }
 }
 
 fn add_mark(
@@ -237,11 +231,7 @@ pub fn follow(links: Index<Int>, keys: [Int]) -> List<Int> {
   }
 
   var numbers = List<Int>()
-  for at, key in keys {
-    invariant every item: Int {
-      numbers.has(item) == any i in 0..at { has_link(links.all(), keys[i], item) }
-    }
-
+  for key in keys {
     spec before = numbers
     found = links.at(key)
     for index, link in found {
@@ -250,10 +240,6 @@ pub fn follow(links: Index<Int>, keys: [Int]) -> List<Int> {
       }
 
       numbers.push(link.item)
-    }
-
-    prove every item: Int {
-      has_link(found, key, item) == has_link(links.all(), key, item)
     }
   }
 

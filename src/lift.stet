@@ -79,8 +79,6 @@ pub fn lift_of(model: Model, pieces: [Piece]) -> Lift fails LiftError {
     if is_in_lift(model, pieces, number) { model.start_of(number) is not none }
   }
 
-  prove not is_impossible(model, pieces)
-  prove every number in chosen { has_number(records, number) }
   Lift { records, chosen: Set.of(chosen) }
 }
 

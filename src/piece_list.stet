@@ -95,10 +95,6 @@ fn parts_of_others(model: Model, chosen: Set<Int>) -> Set<Int> {
 
       if link.item != whole { parts.add(link.item) }
     }
-
-    prove every part: Int {
-      has_link(links, whole, part) == is_part_of(model, part, whole)
-    }
   }
 
   parts

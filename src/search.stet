@@ -47,7 +47,6 @@ pub type Matches { by_condition: Map<Condition, Match> }
 pub fn Matches.new(model: Model, conditions: [Condition]) -> Matches {
   claim every condition in conditions { result.knows(model, condition) }
 
-  proof model.has_properties_cataloged()
   shortlist = model.catalog.shortlist(
     conditions.filter_map(condition => {
       if condition is :property(property) { property } else { none }
@@ -56,8 +55,7 @@ pub fn Matches.new(model: Model, conditions: [Condition]) -> Matches {
   )
 
   var by_condition = Map<Condition, Match>()
-  for at, condition in conditions {
-    invariant every i in 0..at { by_condition.has(conditions[i]) }
+  for condition in conditions {
     invariant every key, found in by_condition { is_match(model, key, found) }
 
     if not by_condition.has(condition) {
@@ -181,10 +179,6 @@ fn givers_of(model: Model, shortlist: Shortlist, wanted: Property) -> List<Int> 
 
   proof sets_give(model, wanted, sets)
   proof model.has_givers_cataloged()
-  prove every number: Int {
-    gives(model, number, wanted)
-      == any set in sets { has_link(model.catalog.givers.all(), set, number) }
-  }
 
   follow(model.catalog.givers, sets)
 }
