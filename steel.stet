@@ -8,8 +8,8 @@ import ./src/layout { section_of, text_of }
 import ./src/lift { Lift, lift_of, lifts_agree }
 import ./src/lift_error { LiftError }
 import ./src/meaning {
-  are_all_there, has_a_reason, has_pieces, has_what_always_comes, is_closed, is_impossible, finds,
-  is_in_lift, is_named, is_piece_list, is_refused, is_chosen, names, is_why_refused,
+  are_all_there, are_names_there, finds, has_a_reason, has_pieces, has_what_always_comes, is_closed,
+  is_impossible, is_in_lift, is_named, is_piece_list, is_refused, is_why_refused, names,
 }
 import ./src/model { Model, ModelError }
 import ./src/piece_list { Entry, list_pieces }
@@ -51,6 +51,7 @@ export fn extract(model: Model, pieces: [Piece]) -> Extract fails LiftError {
     pieces.has(:number(number)) and model.start_of(number) is none
   }
 
+  claim if fails :search(_) { are_names_there(model, pieces) }
   claim if fails :search(refusal) {
     pieces.has(:search(refusal.search)) and is_why_refused(model, refusal.search, refusal.reason)
   }

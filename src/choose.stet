@@ -4,7 +4,8 @@ must only panic explicitly
 
 import ./lift_error { AmbiguousId, DanglingReference, LiftError }
 import ./meaning {
-  finds, has_its_parts, includes, is_named, is_part_of, is_why_refused, names, points_at,
+  are_names_there, finds, has_its_parts, includes, is_named, is_part_of, is_why_refused, names,
+  points_at,
 }
 import ./model { Label, Model }
 import ./search { Matches, Search }
@@ -26,6 +27,7 @@ pub fn numbers_of(model: Model, pieces: [Piece]) -> List<Int> fails LiftError {
     every number: Int { result.has(number) == is_named(model, pieces, number) }
   }
 
+  claim if fails :search(_) { are_names_there(model, pieces) }
   claim if fails :search(refusal) {
     pieces.has(:search(refusal.search)) and is_why_refused(model, refusal.search, refusal.reason)
   }

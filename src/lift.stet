@@ -8,9 +8,9 @@ import ./choose { Piece, comes_with, numbers_of, with_parts }
 import ./gather { gather, is_needed }
 import ./lift_error { LiftError }
 import ./meaning {
-  are_all_there, has_a_reason, has_all_chosen, has_its_parts, has_pieces, includes, is_chosen,
-  has_what_always_comes, is_closed, is_impossible, is_in_lift, is_named, is_part_of, is_why_refused,
-  names,
+  are_all_there, are_names_there, has_a_reason, has_all_chosen, has_its_parts, has_pieces,
+  has_what_always_comes, includes, is_chosen, is_closed, is_impossible, is_in_lift, is_named,
+  is_part_of, is_why_refused, names,
 }
 import ./model { Model }
 import ./record { Record, has_no_repeats, has_number, is_end, is_self_contained, numbers_in }
@@ -25,6 +25,7 @@ pub fn lift_of(model: Model, pieces: [Piece]) -> Lift fails LiftError {
     pieces.has(:number(number)) and model.start_of(number) is none
   }
 
+  claim if fails :search(_) { are_names_there(model, pieces) }
   claim if fails :search(refusal) {
     pieces.has(:search(refusal.search)) and is_why_refused(model, refusal.search, refusal.reason)
   }

@@ -60,6 +60,15 @@ pub spec fn are_all_there(model: Model, pieces: [Piece]) -> Bool {
   }
 }
 
+// The same, for just the pieces that aren't searches.
+pub spec fn are_names_there(model: Model, pieces: [Piece]) -> Bool {
+  every piece in pieces {
+    piece is :search(_) or any number: Int {
+      names(model, piece, number) and model.start_of(number) is not none
+    }
+  }
+}
+
 // A lift can't be made if a name fits no record or several, a search is refused, or the model lacks
 // one of its records.
 pub spec fn is_impossible(model: Model, pieces: [Piece]) -> Bool {
