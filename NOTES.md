@@ -44,8 +44,7 @@
 - A lift of no pieces is a file with no records. A piece that's given twice counts once.
 - Each search is counted by itself, so two searches may find the same piece. A record that's only a
   part of itself is counted. Two that are parts of each other aren't, though `all` takes them.
-- A piece that's unknown or ambiguous is reported before a search that's refused, and that before a
-  record that the lift needs and the model lacks.
+- If several of a lift's searches are refused, the error is about the first.
 - A search for `7` finds both `7` and `'7'`. An enumeration is written with its dots and a binary
   with its double quotes. A mark of `''` is a mark, which the empty text finds.
 - A complex record has no mark, but a relationship can give it properties. A set inside a set gives

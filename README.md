@@ -60,8 +60,9 @@ says whether it's a part of another chosen record.
 | `steel::LiftError` | A piece is unknown, two records have its identifier, or the lift needs a record that the model lacks. Or a search has no condition, finds nothing, counts other than you expected, or asks for a property that's given to a record that the model lacks. |
 | `std::bad_alloc` | Memory runs out, or passes the limit that you may give as a last argument. |
 
-A model of 1 GB and 14 million records takes 2 to 3 seconds to parse and about 1.5 GB to keep, and
-then a lift of a few beams takes about a tenth of a second. Lifting it all takes 20 to 30 seconds.
+A model of 1 GB and 15 million records takes 3 to 4 seconds to parse and about 2 GB to keep, and
+then a lift of a few beams takes a tenth to a quarter of a second. So does a search for them, and one
+whose condition fits a million pieces takes under a second. Lifting it all takes about 30 seconds.
 
 ## The table
 Each line names an entity, which has no other line. For a relationship it says what its attributes
@@ -116,9 +117,18 @@ to the text and `sources` that you get. [src/meaning.stet](src/meaning.stet) def
 reads them:
 - **The right pieces.** The extract has each piece that you named. One that's named by identifier is
   the only record that has it. An assembly brings its parts, and theirs.
+- **A search is the same as naming.** It chooses every record that meets all of its conditions, and
+  no other. Unless it's refused, the text and `sources` are those that you'd get by naming them. All
+  that's said here of the pieces that you name holds for those that a search finds.
+- **A search is refused just when** it has no condition, finds nothing, counts other than you
+  expected, or asks for a property that's given to a missing record. The error has that search, and
+  its reason is true, as are the two counts or the two records that it gives.
+- **The piece list** has each chosen record once and no other, in the extract's order. Each entry
+  has the right number, identifier and mark, and says whether it's a part of another chosen record.
 - **All that they need.** If you named a piece, it has every record that the table marks `always`.
   It has all that its records depend on, and every relationship in the table that has a member in
-  the extract at each end (at one, for `ends=any`). Each record is there once.
+  the extract at each end (at one, for `ends=any`). Each record is there once, and `sources` is in
+  the model's order.
 - **Nothing else.** No record could be left out without breaking those two rules. In particular,
   being listed as a member is never a reason, except for the parts of an assembly that's chosen, and
   `always` chooses nothing. A lift of no pieces has no records.
@@ -128,9 +138,10 @@ reads them:
 - **Exact text.** Each record is the model's, byte for byte, but for its number, its references and
   its attributes that hold members. What's written anew holds no measurement, identifier or other
   value.
-- **A lift is refused just when it can't be made:** a name fits no record or several, or the lift
-  needs a record that the model lacks. A fault in the model is only reported once every piece that
-  you named has been found.
+- **A lift is refused just when it can't be made:** a name fits no record or several, a search is
+  refused, or the lift needs a record that the model lacks. A search is only refused once every
+  piece that you named by number or identifier has been found. A record that the lift needs is only
+  reported as missing once every search has passed too.
 - **Parsing and extracting always end, and never panic,** whatever the input. They can still run out
   of memory.
 
@@ -141,16 +152,21 @@ it misses no reference in a record that it has read. These are only tested:
   tokenizer as the code to tell a reference from a value.
 - That the parser finds every record, and where each attribute, record, section and header ends. That
   includes taking an identifier from the first attribute, and telling a list from one reference.
+- Taking a mark, a name or a value from its attribute, without its quotes or its one type. The
+  claims use the same function as the code.
 - That a good model is accepted, and that one that's malformed, cut short, has a number twice or is
   followed by a second model is refused.
-- Reading the table, finding a record's rule by its entity, and refusing a rule that doesn't fit.
-- That records keep the model's order, the details of a refusal, and how long a call takes.
-- The C++ wrapper and caller, which includes handing over the pieces that you name.
+- Reading the table, finding a record's rule by its entity, and refusing a rule that doesn't fit. That
+  includes that a search's four settings refuse no model and change no extract.
+- The other details of a refusal, such as its wording and the ten records that a wrong count names,
+  and how long a call takes.
+- The C++ wrapper and caller, which includes handing over the pieces and searches that you
+  give, and printing the list.
 - The IFC table, and so that a lift has its units, its joints' bolts and its steel's properties, and
   that a joint brings no beam. Each rule is tried on a record in IFC's layout, but neither those nor
   the table have been checked against the schema. No test model came from a real exporter.
 
 The tests compare the library with a plain version on random models, which have identifiers, several
 sections, comments, nested values, complex records and relationships with up to three ends. They
-also damage such models, and join them end to end. test/hosts.sh runs a bolted stadium of 200,000
-beams through the library from C++.
+compare searches and piece lists in the same way. They also damage such models, and join them end to
+end. test/hosts.sh lifts from and searches a bolted stadium of 200,000 beams, from C++.
