@@ -61,8 +61,9 @@ says whether it's a part of another chosen record.
 | `std::bad_alloc` | Memory runs out, or passes the limit that you may give as a last argument. |
 
 A model of 1 GB and 15 million records takes 3 to 4 seconds to parse and about 2 GB to keep, and
-then a lift of a few beams takes a tenth to a quarter of a second. So does a search for them, and one
-whose condition fits a million pieces takes under a second. Lifting it all takes about 30 seconds.
+then a lift of a few beams takes a tenth to a quarter of a second. So does a search for them, and
+one whose condition fits a million pieces takes under a second. Lifting it all takes about 30
+seconds.
 
 ## The table
 Each line names an entity, which has no other line. For a relationship it says what its attributes
@@ -150,14 +151,15 @@ The proofs stop at the parser. They show that the model's indexes agree with wha
 it misses no reference in a record that it has read. These are only tested:
 - Where a string, a comment or another token ends, and what kind it is. The claims use the same
   tokenizer as the code to tell a reference from a value.
-- That the parser finds every record, and where each attribute, record, section and header ends. That
-  includes taking an identifier from the first attribute, and telling a list from one reference.
+- That the parser finds every record, and where each attribute, record, section and header ends.
+  That includes taking an identifier from the first attribute, and telling a list from one
+  reference.
 - Taking a mark, a name or a value from its attribute, without its quotes or its one type. The
   claims use the same function as the code.
 - That a good model is accepted, and that one that's malformed, cut short, has a number twice or is
   followed by a second model is refused.
-- Reading the table, finding a record's rule by its entity, and refusing a rule that doesn't fit. That
-  includes that a search's four settings refuse no model and change no extract.
+- Reading the table, finding a record's rule by its entity, and refusing a rule that doesn't fit.
+  That includes that a search's four settings refuse no model and change no extract.
 - The other details of a refusal, such as its wording and the ten records that a wrong count names,
   and how long a call takes.
 - The C++ wrapper and caller, which includes handing over the pieces and searches that you
