@@ -1,14 +1,15 @@
 # Notes
 
 ## Open question
-- How should `--list` print an identifier or a mark that holds a tab or a line break? It prints it
-  exactly, as rule 4 asks, so that entry isn't one line of four fields. The library's list is right
-  either way.
+- What should happen if I leave out something that the rest of my lift needs, such as a bolt of a
+  joint between two of my beams, a beam's hole, its storey or the project? The lift is refused, and
+  the error names that record and one that needs it. Any extract would break rule 1, 2, 6 or 12.
+  For a bolt, the owner may prefer the joint to come without it, which would change rule 2.
 
 ## Rules that must always hold
 1. Every reference in my extract resolves within it, to the record that it meant in the model.
-2. My extract has the pieces that I chose, all that they depend on, and every relationship in the
-   table that points at them.
+2. My extract has the pieces that I chose and didn't leave out, all that they depend on, and every
+   relationship in the table that points at them.
 3. A shared relationship is trimmed to my lift, and never drags in the rest of the stadium.
 4. Measurements and permanent piece identifiers keep their original text exactly.
 5. If the model is cut short, or a piece is missing or ambiguous, I'm told so. I never get a guess
@@ -20,8 +21,10 @@
 8. I never get an extract from one of two models that are joined end to end.
 9. A search gives exactly the extract that I'd get by naming every record that fits, or I'm told why
    not. It never picks among identical pieces.
-10. The piece list has all that I chose, and nothing that only came along.
+10. The piece list has all that I chose and didn't leave out, and nothing that only came along.
 11. `mark`, `property`, `set` and `gives` change no extract, and never get a model refused.
+12. An extract or a list never has a piece that I left out, or one of its parts.
+13. Leaving out one piece never loses me another that I chose, except its own parts.
 
 ## Other rules
 - Relationships come for all that the extract holds, and not just for the chosen pieces. So a beam's
@@ -33,7 +36,8 @@
 - A relationship that's chosen, or that another record depends on, is always included and still
   trimmed. That can leave it with `()` or `$`, even where the schema wants a member.
 - A reference to a missing record only stops the lifts that need it. A missing member is trimmed
-  like any other, but an assembly that has lost a part is refused.
+  like any other, but an assembly that has lost a part is refused, unless that part is left out
+  along with an assembly that it's in.
 - With tables/ifc.txt, a piece that stands on a grid brings that grid, with all of its W axes and
   just the U and V axes that the lift uses. If it uses no U axis or no V axis, that list is `()`,
   which a strict viewer may refuse.
@@ -42,6 +46,8 @@
 - A joint's bolts and plates aren't chosen, so one that's an assembly comes without its parts. One
   that's a part brings the assembly that it's in, as any part does. A missing one stops the lift.
 - A lift of no pieces is a file with no records. A piece that's given twice counts once.
+- A part of two assemblies is left out if either of them is.
+- If several of a lift's names are wrong, the error is about one that's left out, if any is.
 - Each search is counted by itself, so two searches may find the same piece. A record that's only a
   part of itself is counted. Two that are parts of each other aren't, though `all` takes them.
 - If several of a lift's searches are refused, the error is about the first.
@@ -51,8 +57,10 @@
   nothing.
 - `gives` doesn't stand in for `follow`, so a list of sets needs both.
 - The small caller takes each word that begins with `--` for an option, unless it's a condition's
-  value, so a piece whose identifier begins that way is named by its number. `--list` may stand
-  anywhere after the table, and still needs a piece or a search.
+  value, so a piece whose identifier begins that way is named by its number, even after
+  `--without`. `--list` and `--without` may stand anywhere after the table, even among a search's
+  conditions, and still need a piece or a search.
+- If several entries hold a tab, a CR or an LF, `--list` names the first in the list.
 - Identifiers are compared byte for byte as they're written, with no escapes decoded. Entity names
   and section keywords ignore case.
 - A line of the table or the model may end in LF, CR LF or CR.
