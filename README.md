@@ -20,7 +20,9 @@ dist/lift examples/stand.ifc tables/ifc.txt --find 2 --property Camber=12.70 --l
 Among the pieces, `--find 2` or `--find all` begins a search, and its conditions follow it:
 `--mark B5`, or `--property Lift=7`, which is split at the first `=`. `--list` prints the piece list
 in place of the extract, with tabs between the number, the identifier, the mark, and `piece` or
-`part`. A malformed option, or a count below 1, gives the usage and exit 2.
+`part`. If an identifier or a mark in the list holds a tab, a CR or an LF, it prints nothing and
+exits 1, with that record's number in the model. A malformed option, or a count below 1, gives the
+usage and exit 2.
 
 ## Call it
 Include [hosts/cpp/steel.hpp](hosts/cpp/steel.hpp), and link as above.

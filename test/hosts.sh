@@ -103,5 +103,24 @@ for words in '--list plate1 --find 2 --mark B5' '--find 2 --mark B5 plate1 --lis
   cmp "$out/extract" "$out/list"
 done
 
+# An entry that wouldn't be one line of four fields stops the list, but not the extract.
+for byte in '\t' '\r' '\n'; do
+  for fields in "'beam3',$,$,$,$,$,$,'B${byte}50'" "'beam${byte}3',$,$,$,$,$,$,'B50'"; do
+    printf "ISO-10303-21;HEADER;ENDSEC;DATA;#710=IFCBEAM('beam2',$,$,$,$,$,$,'B5',$);
+      #711=IFCBEAM($fields,$);#712=IFCBEAM('beam4',#711);ENDSEC;END-ISO-10303-21;" \
+      > "$out/split.ifc"
+    refuses 1 "lift: can't list #711: its identifier or mark holds a tab or a line break" \
+      "$out/split.ifc" tables/ifc.txt '#710' '#711' --list
+
+    "$out/lift" "$out/split.ifc" tables/ifc.txt '#711' > "$out/extract"
+    printf "ISO-10303-21;HEADER;ENDSEC;\nDATA;\n#1=IFCBEAM($fields,$);\nENDSEC;\nEND-ISO-10303-21;\n" |
+      cmp "$out/extract" -
+
+    # Here it only comes along, so it isn't listed.
+    "$out/lift" "$out/split.ifc" tables/ifc.txt '#710' '#712' --list > "$out/extract"
+    printf '#1\tbeam2\tB5\tpiece\n#3\tbeam4\t\tpiece\n' | cmp "$out/extract" -
+  done
+done
+
 compile stadium_test
 "$out/stadium_test" 200000

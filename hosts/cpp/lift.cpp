@@ -95,9 +95,17 @@ Request parse_request(int argc, char **argv) {
   return request;
 }
 
-std::string list_text(const std::vector<steel::Entry> &entries) {
+bool would_split_a_line(const std::optional<std::string> &field) {
+  return field && field->find_first_of("\t\r\n") != std::string::npos;
+}
+
+std::string list_text(const steel::Extract &extract) {
   std::string text;
-  for (const auto &[number, id, mark, is_part] : entries) {
+  for (const auto &[number, id, mark, is_part] : extract.pieces) {
+    if (would_split_a_line(id) || would_split_a_line(mark)) {
+      throw std::runtime_error("can't list #" + std::to_string(extract.sources[number - 1]) +
+                               ": its identifier or mark holds a tab or a line break");
+    }
     text += "#" + std::to_string(number) + "\t" + id.value_or("") + "\t" + mark.value_or("");
     text += is_part ? "\tpart\n" : "\tpiece\n";
   }
@@ -110,7 +118,7 @@ int main(int argc, char **argv) try {
   const Request request = parse_request(argc, argv);
   const steel::Model model(read_file(argv[1]), read_file(argv[2]));
   steel::Extract extract = model.extract(request.pieces);
-  const std::string text = request.wants_list ? list_text(extract.pieces) : std::move(extract.text);
+  const std::string text = request.wants_list ? list_text(extract) : std::move(extract.text);
   if (std::fwrite(text.data(), 1, text.size(), stdout) != text.size() || std::fflush(stdout) != 0) {
     throw std::system_error(errno, std::generic_category(), "can't write the extract");
   }

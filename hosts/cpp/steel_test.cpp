@@ -89,6 +89,14 @@ void an_extract_lists_its_pieces() {
   CHECK(model.extract({}).pieces.empty());
 }
 
+void the_list_keeps_tabs_and_line_breaks() {
+  const steel::Model model("ISO-10303-21;HEADER;ENDSEC;DATA;#711=B('beam\r\n3','B\t50');"
+                           "ENDSEC;END-ISO-10303-21;",
+                           "B mark=2");
+  const auto list = model.extract({711}).pieces;
+  CHECK(list.size() == 1 && list[0].id == "beam\r\n3" && list[0].mark == "B\t50");
+}
+
 void an_extract_is_still_made_of_its_text_and_sources() {
   auto [text, sources] = steel::Model(stand, table).extract({b1});
   steel::Extract kept{text, sources};
@@ -155,6 +163,7 @@ int main() {
                                   long, unsigned long, long long, unsigned long long>();
   searches_stand_among_the_pieces();
   an_extract_lists_its_pieces();
+  the_list_keeps_tabs_and_line_breaks();
   an_extract_is_still_made_of_its_text_and_sources();
   a_model_outlives_its_text_and_can_be_moved();
   refusals_say_why();
