@@ -5,6 +5,7 @@ must only panic explicitly
 
 import ./src/choose { Piece }
 import ./src/layout { section_of, text_of }
+import ./src/leave_out { Name }
 import ./src/lift { Lift, lift_of, lifts_agree }
 import ./src/lift_error { LiftError }
 import ./src/meaning {
@@ -41,6 +42,12 @@ export fn parse_model(text: [u8], rules: Table) -> Model fails ModelError {
 
 // Writes the extract for a lift.
 export fn extract(model: Model, pieces: [Piece]) -> Extract fails LiftError {
+  extract_without(model, pieces, [])
+}
+
+// The same, but leaves out the pieces in `without`, their parts and all that came only for them.
+export fn extract_without(model: Model, pieces: [Piece], without: [Name]) -> Extract
+    fails LiftError {
   claim never panics
   claim terminates
   claim fails == is_impossible(model, pieces)
@@ -109,7 +116,7 @@ export fn extract(model: Model, pieces: [Piece]) -> Extract fails LiftError {
     }
   }
 
-  Lift { records, chosen } = lift_of(model, pieces)
+  Lift { records, chosen } = lift_of(model, pieces, without)
   renumbered = renumber(records)
   proof prints_as_promised(model, records, renumbered)
   sources = records.map(record => record.number)

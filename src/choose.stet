@@ -99,7 +99,8 @@ spec fn has_piece(model: Model, piece: Piece, numbers: [Int]) -> Bool {
 
 // Adds the parts of each piece that's an assembly, and their parts in turn. This comes before
 // anything is gathered, so an assembly that's only in the extract for one beam's sake adds nothing.
-pub fn with_parts(model: Model, pieces: [Int]) -> List<Int> fails LiftError {
+// The result has none of `left_out`.
+pub fn with_parts(model: Model, pieces: [Int], left_out: Set<Int>) -> List<Int> fails LiftError {
   claim if fails { fails :dangling(_) }
   claim if succeeds {
     every number in result { pieces.has(number) or model.start_of(number) is not none }
@@ -123,37 +124,40 @@ pub fn with_parts(model: Model, pieces: [Int]) -> List<Int> fails LiftError {
     }
   }
 
-  var chosen = Set.of(pieces), waiting = chosen.keys()
+  // What's left out counts as seen from the start, so it never waits.
+  var seen = copy left_out
+  seen.extend(pieces)
+  var waiting = seen.keys().filter(number => not left_out.has(number))
   while waiting.pop() is some(piece) {
-    decreases model.count_outside(chosen) + waiting.size
-    invariant every first in pieces { chosen.has(first) }
-    invariant every number in chosen { comes_with(model, pieces, number) }
-    invariant every number in chosen {
+    decreases model.count_outside(seen) + waiting.size
+    invariant every first in pieces { seen.has(first) }
+    invariant every number in seen { comes_with(model, pieces, number) }
+    invariant every number in seen {
       pieces.has(number)
-        or any whole in chosen { whole != number and is_part_of(model, number, whole) }
+        or any whole in seen { whole != number and is_part_of(model, number, whole) }
     }
 
-    invariant every number in chosen { pieces.has(number) or model.start_of(number) is not none }
-    invariant every number in waiting { chosen.has(number) }
-    invariant every whole in chosen {
+    invariant every number in seen { pieces.has(number) or model.start_of(number) is not none }
+    invariant every number in waiting { seen.has(number) }
+    invariant every whole in seen {
       waiting.has(whole) or every part: Int {
-        if is_part_of(model, part, whole) { chosen.has(part) }
+        if is_part_of(model, part, whole) { seen.has(part) }
       }
     }
 
     proof parts_come_too(model, pieces, piece)
-    spec before = chosen
-    add_parts(model, piece, edit chosen, edit waiting)
+    spec before = seen
+    add_parts(model, piece, edit seen, edit waiting)
 
     // Nothing is ever taken out, so each record keeps its reason.
-    prove chosen.has(piece) and every number in before { chosen.has(number) }
+    prove seen.has(piece) and every number in before { seen.has(number) }
     prove every number in before {
       pieces.has(number)
-        or any whole in chosen { whole != number and is_part_of(model, number, whole) }
+        or any whole in seen { whole != number and is_part_of(model, number, whole) }
     }
   }
 
-  chosen.keys()
+  seen.keys().filter(number => not left_out.has(number))
 }
 
 // Whether no list can have the pieces, and the parts of all that it has, without this record.
@@ -171,23 +175,21 @@ proof fn parts_come_too(model: Model, pieces: [Int], whole: Int) {
   }
 }
 
-// Chooses an assembly's own parts, and queues those that are new.
-fn add_parts(model: Model, whole: Int, edit chosen: Set<Int>, edit waiting: List<Int>)
+// Adds an assembly's own parts, and queues those that are new.
+fn add_parts(model: Model, whole: Int, edit seen: Set<Int>, edit waiting: List<Int>)
     fails LiftError {
   claim if succeeds {
     every number: Int {
-      chosen.has(number) == ((old chosen).has(number) or is_part_of(model, number, whole))
+      seen.has(number) == ((old seen).has(number) or is_part_of(model, number, whole))
     }
   }
 
-  claim every number in chosen {
-    (old chosen).has(number) or model.start_of(number) is not none
-  }
+  claim every number in seen { (old seen).has(number) or model.start_of(number) is not none }
 
   claim if fails { fails :dangling(_) }
   claim every number: Int {
     waiting.has(number)
-      == ((old waiting).has(number) or (chosen.has(number) and not (old chosen).has(number)))
+      == ((old waiting).has(number) or (seen.has(number) and not (old seen).has(number)))
   }
 
   claim if fails {
@@ -196,20 +198,17 @@ fn add_parts(model: Model, whole: Int, edit chosen: Set<Int>, edit waiting: List
     }
   }
 
-  claim model.count_outside(chosen) + waiting.size
-    <= model.count_outside(old chosen) + old waiting.size
+  claim model.count_outside(seen) + waiting.size <= model.count_outside(old seen) + old waiting.size
 
   mentions = model.wholes.of(whole)
   proof model.is_indexed()
   for index, mention in mentions {
-    invariant every number in old chosen { chosen.has(number) }
-    invariant every number in chosen {
-      (old chosen).has(number) or is_part_of(model, number, whole)
-    }
+    invariant every number in old seen { seen.has(number) }
+    invariant every number in seen { (old seen).has(number) or is_part_of(model, number, whole) }
 
     invariant every i in 0..index {
       every part: Int {
-        if points_at(model, mentions[i].relationship, :member, part) { chosen.has(part) }
+        if points_at(model, mentions[i].relationship, :member, part) { seen.has(part) }
       }
     }
 
@@ -219,12 +218,13 @@ fn add_parts(model: Model, whole: Int, edit chosen: Set<Int>, edit waiting: List
     prove points_at(model, from, :whole, whole)
     prove every part: Int { parts.has(part) == points_at(model, from, :member, part) }
     for to in parts {
+      if seen.has(to) { continue }
       if model.start_of(to) is none { fail :dangling(DanglingReference { from, to }) }
-      spec without = chosen
-      if chosen.add(to) {
-        proof model.one_fewer_outside(without, chosen, to)
-        waiting.push(to)
-      }
+
+      spec before = seen
+      seen.add(to)
+      proof model.one_fewer_outside(before, seen, to)
+      waiting.push(to)
     }
   }
 }

@@ -6,6 +6,7 @@ part proofs/lift
 
 import ./choose { Piece, comes_with, numbers_of, with_parts }
 import ./gather { gather, is_needed }
+import ./leave_out { Name, left_out_by }
 import ./lift_error { LiftError }
 import ./meaning {
   are_all_there, are_names_there, has_a_reason, has_all_chosen, has_its_parts, has_pieces,
@@ -15,10 +16,11 @@ import ./meaning {
 import ./model { Model }
 import ./record { Record, has_no_repeats, has_number, is_end, is_self_contained, numbers_in }
 
-// Its records are in the order that the model has them. `chosen` are the pieces and their parts.
+// Its records are in the order that the model has them. `chosen` are the pieces and their parts,
+// but for those that are left out.
 pub data Lift { records: List<Record>, chosen: Set<Int> }
 
-pub fn lift_of(model: Model, pieces: [Piece]) -> Lift fails LiftError {
+pub fn lift_of(model: Model, pieces: [Piece], without: [Name]) -> Lift fails LiftError {
   claim fails == is_impossible(model, pieces)
   claim if fails :dangling(_) { are_all_there(model, pieces) }
   claim if fails :unknown_record(number) {
@@ -60,13 +62,14 @@ pub fn lift_of(model: Model, pieces: [Piece]) -> Lift fails LiftError {
   claim if succeeds { result.records.sorted((a, b) => a.start < b.start) }
 
   proof no_pieces_need_nothing(model, pieces)
+  left_out = left_out_by(model, without)
   named = numbers_of(model, pieces)
   proof names_give_choice(model, pieces, named)
-  chosen = with_parts(model, named)
+  chosen = with_parts(model, named, left_out)
   var roots = copy chosen
 
   // What always comes is added after the parts, or a project would bring all of its buildings.
-  if not pieces.is_empty() { roots.extend(model.always) }
+  if not chosen.is_empty() { roots.extend(model.always) }
   proof roots_give_lift(model, pieces, chosen, roots)
   var records = gather(model, roots)
   proof gathered_are_sources(model, pieces, roots, records)

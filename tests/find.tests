@@ -2,13 +2,14 @@
 
 import ../steel { Extract, extract, parse_model, parse_table }
 import ../src/choose { Piece }
+import ../src/model { Model }
 import ../src/samples { closing }
 import ../src/search { Condition, Property, Search }
 
 const ifc_table: [u8] = embed "../tables/ifc.txt"
 const stand: Str = embed "../examples/stand.ifc"
 
-const erection = """
+pub const erection = """
   #700=IFCELEMENTASSEMBLY('asm1',$,$,$,$,#21,$,'B5',$,$);
   #701=IFCBEAM('main1',$,$,$,$,#21,$,'B5',$);
   #702=IFCPLATE('plate1',$,$,$,$,#21,$,'p1',$);
@@ -25,12 +26,15 @@ const erection = """
   #741=IFCMECHANICALFASTENER('bolt1',$,$,$,$,#21,$,'M20',20.,60.,.BOLT.);
   """
 
-fn lift(pieces: [Piece], records: Str = erection) -> Extract {
-  text = stand.replace(closing, "{records}\n{closing}")
-  extract(parse_model(text, parse_table(ifc_table)), pieces)
+pub fn stand_with(records: Str) -> Model {
+  parse_model(stand.replace(closing, "{records}\n{closing}"), parse_table(ifc_table))
 }
 
-fn named(numbers: [Int], records: Str = erection) -> Extract {
+fn lift(pieces: [Piece], records: Str = erection) -> Extract {
+  extract(stand_with(records), pieces)
+}
+
+pub fn named(numbers: [Int], records: Str = erection) -> Extract {
   lift(numbers.map(number => Piece.number(number)), records)
 }
 
@@ -39,17 +43,17 @@ fn complaint(pieces: [Piece], records: Str = erection) -> Text {
   "none"
 }
 
-fn find(expected: Int?, conditions: [Condition]) -> Piece {
+pub fn find(expected: Int?, conditions: [Condition]) -> Piece {
   :search(Search { expected, conditions: copy conditions })
 }
 
-fn mark(text: Str) -> Condition { :mark(copy text.bytes) }
+pub fn mark(text: Str) -> Condition { :mark(copy text.bytes) }
 
-fn property(name: Str, value: Str) -> Condition {
+pub fn property(name: Str, value: Str) -> Condition {
   :property(Property { name: copy name.bytes, value: copy value.bytes })
 }
 
-fn listed(found: Extract) -> List<Text> {
+pub fn listed(found: Extract) -> List<Text> {
   found.pieces.map(entry => {
     id = entry.id?.utf8_lossy() else "-"
     tag = entry.mark?.utf8_lossy() else "-"

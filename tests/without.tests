@@ -1,0 +1,85 @@
+// Leaves pieces out of lifts from the sample model, with the table that comes with the library.
+
+import ../steel { Extract, extract_without }
+import ../src/choose { Piece }
+import ../src/leave_out { Name }
+import ./find { erection, find, listed, mark, named, property, stand_with }
+
+fn name_of(word: Str) -> Name {
+  if word.strip_prefix("#")?.to_int() is some(number) { return :number(number) }
+  :id(copy word.bytes)
+}
+
+fn pieces(words: Str) -> List<Piece> { words.words().map(word => name_of(word).piece()) }
+
+fn lift(chosen: [Piece], without: Str, records: Str = erection) -> Extract {
+  extract_without(stand_with(records), chosen, without.words().map(word => name_of(word)))
+}
+
+fn complaint(chosen: [Piece], without: Str, records: Str = erection) -> Text {
+  _ = lift(chosen, without, records) catch error { return "{error}" }
+  "none"
+}
+
+test "a truss goes up without its brace" {
+  found = lift(pieces("#300"), "2Brace0000000000000001")
+  expect found.sources
+    == [10, 11, 12, 13, 14, 15, 20, 21, 23, 30, 300, 310, 500, 501, 502, 511, 520, 730, 731, 732]
+  expect found.text.contains("\n#15=IFCRELAGGREGATES('3Rel000000000000000003',$,$,$,#11,(#12));\n")
+  expect listed(found)
+    == ["#11 | 2Truss0000000000000001 | - | piece", "#12 | 2Chord0000000000000001 | - | part"]
+}
+
+test "lift 7 loses a beam with its joint and its bolt, but the search still counts that beam" {
+  seven = property("Lift", "7")
+  found = lift([find(3, [seven])], "beam3")
+  expect found == named([300, 700]) and not found.sources.has(740) and not found.sources.has(741)
+  expect complaint([find(2, [seven])], "beam3")
+    == "the search for 2 with property 'Lift=7' expected 2 and counted 3: #300, #700, #711"
+}
+
+test "an assembly's parts are left out with it, even those that were found or named" {
+  expect named([710]).sources == [10, 11, 12, 13, 14, 15, 21, 710]
+  expect lift([find(2, [mark("B5")])], "#700") == named([710])
+  expect lift(pieces("#710 plate1"), "asm1") == named([710])
+}
+
+test "an assembly stays when all of its parts are left out" {
+  found = lift(pieces("asm1"), each("#701 #702", "#702 main1"))
+  expect found.sources == [10, 11, 12, 13, 14, 15, 21, 700, 720, 721, 722]
+  expect listed(found) == ["#8 | asm1 | B5 | piece"]
+}
+
+test "leaving out a piece that wouldn't have come changes nothing" {
+  expect lift(pieces("#100"), each("#200", "#200 #200", "#300 asm1 bolt1")) == named([100])
+}
+
+test "if nothing chosen remains, it's a lift of no pieces" {
+  found = lift(pieces(each("#100", "#100 #310", "")), "#100 #300")
+  expect found == named([]) and found.sources.is_empty() and found.pieces.is_empty()
+  expect lift(pieces("#100"), "#100") == named([])
+}
+
+test "a name that fits no record or several is refused, and before any search is" {
+  chosen = each(Piece.number(100), find(9, [mark("B5")]))
+  expect complaint([chosen], "#999") == "the model has no record #999"
+  expect complaint([chosen], "B5") == "the model has no piece 'B5'"
+  expect complaint([chosen], "beam2", erection.replace("beam3", "beam2"))
+    == "both #710 and #711 are 'beam2'"
+}
+
+test "parts are left out at any depth, even of a ring, and even if another assembly has them" {
+  records = erection + """
+    #750=IFCPLATE('stiffener');
+    #751=IFCRELAGGREGATES('r4',$,$,$,#701,(#750));
+    #752=IFCRELAGGREGATES('r5',$,$,$,#750,(#701));
+    #753=IFCRELAGGREGATES('r6',$,$,$,#710,(#750));
+    """
+  expect lift(pieces("#710 #750"), "asm1", records) == named([710])
+}
+
+test "a missing record doesn't stop a lift if only what's left out needs it" {
+  records = erection.replace("(#701,#702)", "(#701,#702,#999)").replace("#21,$,'B50'", "#998,$,$")
+  expect lift(pieces(each("#710", "#710 asm1 beam3")), "asm1 beam3", records) == named([710])
+  expect complaint(pieces("asm1"), "plate1", records) == "#703 needs #999, which isn't in the model"
+}
