@@ -3,8 +3,9 @@
 must only panic explicitly
 
 import ./choose { Piece, numbers_of }
-import ./lift_error { LiftError }
+import ./lift_error { LiftError, StillNeeded }
 import ./model { Model }
+import ./record { Record }
 
 // A piece to leave out, by its record's number or its permanent identifier.
 pub type Name = number(Int) | id(List<u8>)
@@ -28,4 +29,14 @@ pub fn left_out_by(model: Model, without: [Name]) -> Set<Int> fails LiftError {
   }
 
   left_out
+}
+
+// Refuses a lift that has gathered a record that's left out. To drop that record would leave a
+// reference dangling, or lose a relationship or the units. `records` are in the order that they
+// were found, so the error is about where the lift first reached what's left out.
+pub fn check_none_left_out(records: [Record], left_out: Set<Int>) fails LiftError {
+  at = records.find_where(record => left_out.has(record.number)) else return
+  number = records[at].number
+  user = records[..at].first_where(record => record.parts.has(:need(number)))
+  fail :still_needed(StillNeeded { number, by: user?.number })
 }

@@ -6,7 +6,7 @@ part proofs/lift
 
 import ./choose { Piece, comes_with, numbers_of, with_parts }
 import ./gather { gather, is_needed }
-import ./leave_out { Name, left_out_by }
+import ./leave_out { Name, check_none_left_out, left_out_by }
 import ./lift_error { LiftError }
 import ./meaning {
   are_all_there, are_names_there, has_a_reason, has_all_chosen, has_its_parts, has_pieces,
@@ -73,6 +73,7 @@ pub fn lift_of(model: Model, pieces: [Piece], without: [Name]) -> Lift fails Lif
   proof roots_give_lift(model, pieces, chosen, roots)
   var records = gather(model, roots)
   proof gathered_are_sources(model, pieces, roots, records)
+  check_none_left_out(records, left_out)
 
   spec unsorted = records
   records.sort_by_int(record => record.start)

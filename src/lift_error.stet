@@ -18,12 +18,17 @@ pub type Refusal =
 
 pub data RefusedSearch { search: Search, reason: Refusal }
 
+// A record that's left out, though the rest of the lift needs it. `by` depends on it. If that's
+// none, it's a relationship that points into the lift, or a record that always comes.
+pub data StillNeeded { number: Int, by: Int? }
+
 pub type LiftError =
   | unknown_record(Int)
   | unknown_id(Text)
   | ambiguous_id(AmbiguousId)
   | dangling(DanglingReference)
   | search(RefusedSearch)
+  | still_needed(StillNeeded)
 
 LiftError is Shown {
   fn text(self) -> Text {
@@ -33,6 +38,10 @@ LiftError is Shown {
       :ambiguous_id(both) => "both #{both.first} and #{both.second} are '{both.id}'"
       :dangling(reference) => "#{reference.from} needs #{reference.to}, which isn't in the model"
       :search(refused) => "{refused.search} {refused.reason}"
+      :still_needed(needed) => {
+        user = if needed.by is some(number) { "#{number}" } else { "the lift" }
+        "{user} needs #{needed.number}, which is left out"
+      }
     }
   }
 }

@@ -215,6 +215,7 @@ fn is_true_of(error: LiftError, items: [Item], pieces: [Piece], lift: Set<Int>) 
       and items.any(item => item.number == reference.from and lacks_a_record(item, lift))
     :search(refused) =>
       pieces.has(:search(refused.search)) and refusals(items, refused.search).has(refused.reason)
+    :still_needed(_) => false
   }
 }
 
@@ -261,6 +262,7 @@ fn compare(file: File, pieces: [Piece]) -> List<Text> {
         :unknown_id(_) => "unknown id"
         :ambiguous_id(_) => "ambiguous id"
         :dangling(_) => "dangling"
+        :still_needed(_) => "still needed"
         :search(refused) => match refused.reason {
           :no_condition => "search with no condition"
           :nothing_found => "search that finds nothing"

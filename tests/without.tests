@@ -83,3 +83,19 @@ test "a missing record doesn't stop a lift if only what's left out needs it" {
   expect lift(pieces(each("#710", "#710 asm1 beam3")), "asm1 beam3", records) == named([710])
   expect complaint(pieces("asm1"), "plate1", records) == "#703 needs #999, which isn't in the model"
 }
+
+test "a bolt can't be left out of a joint that comes, but it can go along with one of the beams" {
+  expect complaint(pieces("main1 beam3"), "bolt1") == "#740 needs #741, which is left out"
+  expect lift(pieces("main1 beam3 bolt1"), "bolt1 beam3") == named([701])
+}
+
+test "a lift is refused if the rest of it needs what's left out, or one of its parts" {
+  (without, message) = each(
+    ("#101", "#100 needs #101"),      // Its placement.
+    ("#110", "#530 needs #110"),      // Its hole.
+    ("#20", "#510 needs #22"),        // The building that its storey is a part of.
+    ("#521", "the lift needs #521"),  // A relationship.
+    ("#10", "the lift needs #10"),    // The project.
+  )
+  expect complaint(pieces("#100"), without) == "{message}, which is left out"
+}
