@@ -2,14 +2,15 @@
 // on the values that a model was printed from, and shares no code with the library.
 
 import random
-import ../steel { extract, parse_model, parse_table }
+import ../steel { extract, extract_without, parse_model, parse_table }
 import ../src/choose { Piece }
+import ../src/leave_out { Name }
 import ../src/lift_error { DanglingReference, LiftError, Miscount, Refusal }
 import ../src/piece_list { Entry }
 import ../src/search { Condition, Property, Search }
 import ./models {
-  Chunk, End, File, Item, Section, ids, missing_number, pick, random_file, random_value, rules,
-  searchable,
+  Chunk, End, Entity, File, Item, Section, ids, missing_number, pick, random_file, random_value,
+  rules, searchable,
 }
 
 fn needs_of(item: Item) -> List<Int> {
@@ -105,8 +106,7 @@ fn with_parts(items: [Item], pieces: [Int]) -> Set<Int> {
   }
 }
 
-fn plain_list(items: [Item], pieces: [Int], sources: [Int]) -> List<Entry> {
-  chosen = with_parts(items, pieces)
+fn plain_list(items: [Item], chosen: Set<Int>, sources: [Int]) -> List<Entry> {
   items.filter(item => chosen.has(item.number)).map(item => Entry {
     number: (sources.find(item.number) else panic("what's chosen is in the lift")) + 1,
     id: item.id.map(id => copy id.bytes),
@@ -116,8 +116,8 @@ fn plain_list(items: [Item], pieces: [Int], sources: [Int]) -> List<Entry> {
 }
 
 // Goes over the whole model again and again, until nothing more belongs in the lift.
-fn plain_lift(items: [Item], pieces: [Int]) -> Set<Int> {
-  var lift = with_parts(items, pieces)
+fn plain_lift(items: [Item], chosen: Set<Int>) -> Set<Int> {
+  var lift = copy chosen
   loop {
     size = lift.size
     for item in items {
@@ -127,7 +127,7 @@ fn plain_lift(items: [Item], pieces: [Int]) -> Set<Int> {
         lift.add(item.number)
       }
 
-      if item.always_comes and not pieces.is_empty() { lift.add(item.number) }
+      if item.always_comes and not chosen.is_empty() { lift.add(item.number) }
       if lift.has(item.number) { lift.extend(needs_of(item)) }
     }
 
@@ -202,7 +202,13 @@ fn random_search(edit rng: random.Rng, items: [Item]) -> Search {
 }
 
 // A lift may have several faults, and the library can name any of them.
-fn is_true_of(error: LiftError, items: [Item], pieces: [Piece], lift: Set<Int>) -> Bool {
+fn is_true_of(
+  error: LiftError,
+  items: [Item],
+  pieces: [Piece],
+  lift: Set<Int>,
+  left_out: Set<Int>,
+) -> Bool {
   match error {
     :unknown_record(number) =>
       pieces.has(:number(number)) and records_named(items, :number(number)).is_empty()
@@ -215,7 +221,16 @@ fn is_true_of(error: LiftError, items: [Item], pieces: [Piece], lift: Set<Int>) 
       and items.any(item => item.number == reference.from and lacks_a_record(item, lift))
     :search(refused) =>
       pieces.has(:search(refused.search)) and refusals(items, refused.search).has(refused.reason)
-    :still_needed(_) => false
+    :still_needed(needed) => left_out.has(needed.number)
+      and lift.has(needed.number)
+      and items.any(item => if needed.by is some(user) {
+        item.number == user
+          and lift.has(user)
+          and not left_out.has(user)
+          and needs_of(item).has(needed.number)
+      } else {
+        item.number == needed.number and (item.always_comes or not ends_of(item).is_empty())
+      })
   }
 }
 
@@ -247,22 +262,66 @@ fn compare_searches(edit rng: random.Rng) -> List<Text> {
   seen
 }
 
-fn compare(file: File, pieces: [Piece]) -> List<Text> {
+// The same, for some lifts that leave pieces out. Most of those are ones that would have come.
+fn compare_leaving_out(edit rng: random.Rng) -> List<Text> {
+  file = random_file(edit rng, if rng.below(2) == 0 { searchable } else { Entity.all.list() })
+  items = file.items()
+  assemblies = items.filter(item => items.any(other => other.whole == item.number))
+  var seen = List<Text>()
+  for _ in 0..4 {
+    var pieces = List.filled_by(rng.below(3) + 1, _ => random_piece(edit rng, items))
+    if not assemblies.is_empty() { pieces.push(random_piece(edit rng, assemblies)) }
+    if rng.below(4) == 0 { pieces.push(:search(random_search(edit rng, items))) }
+
+    chosen = with_parts(items, pieces.flat_map(piece => records_named(items, piece)))
+    likely = items.filter(item => chosen.has(item.number))
+    without = List.filled_by(rng.below(2) + 1, _ => {
+      is_any = likely.is_empty() or rng.below(3) == 0
+      match random_piece(edit rng, if is_any { items } else { likely }) {
+        :number(number) => Name.number(number)
+        :id(id) => Name.id(id)
+        :search(_) => panic("a random piece is a name")
+      }
+    })
+
+    seen.append(compare(file, pieces, without))
+  }
+
+  seen
+}
+
+fn compare(file: File, pieces: [Piece], without: [Name] = []) -> List<Text> {
   items = file.items()
   model = parse_model(file.text(), parse_table(rules))
 
   named = pieces.map(piece => records_named(items, piece))
-  lift = plain_lift(items, named.flatten())
-  is_good = pieces.all(piece => is_found(items, piece)) and not lift.has(missing_number)
-  found = extract(model, pieces) catch error {
-    expect not is_good and is_true_of(error, items, pieces, lift)
+  unwanted = without.map(name => match name {
+    :number(number) => Piece.number(number)
+    :id(id) => Piece.id(id)
+  })
+
+  named_out = unwanted.flat_map(piece => records_named(items, piece))
+  left_out = with_parts(items, named_out)
+  asked_for = with_parts(items, named.flatten())
+  chosen = asked_for.difference(left_out)
+  lift = plain_lift(items, chosen)
+  is_good = (pieces + unwanted).all(piece => is_found(items, piece))
+    and not lift.has(missing_number)
+    and not lift.has_any(left_out)
+
+  found = extract_without(model, pieces, without) catch error {
+    expect not is_good and is_true_of(error, items, pieces + unwanted, lift, left_out)
     return [
       match error {
         :unknown_record(_) => "unknown record"
         :unknown_id(_) => "unknown id"
         :ambiguous_id(_) => "ambiguous id"
         :dangling(_) => "dangling"
-        :still_needed(_) => "still needed"
+        :still_needed(needed) => if needed.by is none {
+          "left out, but comes"
+        } else {
+          "left out, but needed"
+        }
         :search(refused) => match refused.reason {
           :no_condition => "search with no condition"
           :nothing_found => "search that finds nothing"
@@ -276,9 +335,21 @@ fn compare(file: File, pieces: [Piece]) -> List<Text> {
   sources = items.map(item => item.number).filter(number => lift.has(number))
   expect is_good and found.sources == sources
   expect found.text.utf8_lossy() == plain_extract(file, sources).text()
-  expect found.pieces == plain_list(items, named.flatten(), sources)
+  expect found.pieces == plain_list(items, chosen, sources)
 
   var seen = List<Text>()
+  if chosen.is_empty() { seen.push("left out all") }
+  if not without.is_empty() and chosen == asked_for { seen.push("left out none") }
+  if asked_for.has(missing_number) { seen.push("left out a missing part") }
+  for number in asked_for.intersection(left_out) {
+    if chosen.is_empty() { break }
+    if not named.flatten().has(number) { seen.push("left out a part") }
+    if not named_out.has(number) { seen.push("left out with its assembly") }
+    if pieces.last() is some(:search(_)) and named[named.size - 1].has(number) {
+      seen.push("left out of a search")
+    }
+  }
+
   for at, piece in pieces {
     :search(search) = piece else continue
     if search.conditions.any(one => one is :mark(_)) { seen.push("search by mark") }
@@ -330,6 +401,22 @@ test "the random searches often reach each case that matters" {
   for _ in 0..2000 {
     for case in Set.of(compare_searches(edit rng)) {
       if case.starts_with("search") { counts.increment(case) }
+    }
+  }
+
+  expect counts.size == 8 and counts.all((_, count) => count >= 20)
+}
+
+test "lifts that leave pieces out agree with the plain version" (seed: Int) {
+  var rng = random.new(seed)
+  for _ in 0..5 { _ = compare_leaving_out(edit rng) }
+}
+
+test "the random lifts often reach each way of leaving a piece out" {
+  var rng = random.new(1), counts = Map<Text, Int>()
+  for _ in 0..2000 {
+    for case in Set.of(compare_leaving_out(edit rng)) {
+      if case.starts_with("left out") { counts.increment(case) }
     }
   }
 
