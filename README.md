@@ -55,11 +55,21 @@ around it, such as `IFCLABEL(…)`, is ignored. Anything else, such as `$` or a 
 has the record's `number` in the extract, its `id` and `mark` if it has them, and `is_part`, which
 says whether it's a part of another chosen record.
 
+```cpp
+model.extract_without({300}, {"2Brace0000000000000001"});  // The truss, without its brace.
+```
+
+`extract_without` also takes pieces to leave out, each by its number or identifier. They're in
+neither the extract nor the list, however they were chosen, and nor are their parts, at any depth,
+or anything that came only for them. The rest of their assemblies stay. A search is counted before
+anything is left out. If nothing chosen remains, it's a lift of no pieces. If the rest of the lift
+needs a record that's left out, as a joint between two of its beams needs its bolts, it's refused.
+
 | It throws | When |
 |-|-|
 | `steel::TableError` | The table can't be read. |
 | `steel::ModelError` | The model is malformed or cut short, has a number twice, doesn't fit the table, or has a second model straight after it. |
-| `steel::LiftError` | A piece is unknown, two records have its identifier, or the lift needs a record that the model lacks. Or a search has no condition, finds nothing, counts other than you expected, or asks for a property that's given to a record that the model lacks. |
+| `steel::LiftError` | A piece is unknown, two records have its identifier, or the lift needs a record that the model lacks or that's left out. Or a search is given to be left out, has no condition, finds nothing, counts other than you expected, or asks for a property that's given to a record that the model lacks. |
 | `std::bad_alloc` | Memory runs out, or passes the limit that you may give as a last argument. |
 
 A model of 1 GB and 15 million records takes 3 to 4 seconds to parse and about 2 GB to keep, and

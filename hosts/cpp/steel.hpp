@@ -56,6 +56,20 @@ struct Piece : std::variant<std::int64_t, std::string, Search> {
   }
 };
 
+// A piece to leave out, by its record's number or its permanent identifier.
+class PieceName {
+ public:
+  template <class From, std::enable_if_t<std::is_convertible_v<From, Piece>, int> = 0>
+  PieceName(From &&from) : piece_(std::forward<From>(from)) {
+    if (std::holds_alternative<Search>(piece_)) throw LiftError("a search can't be left out");
+  }
+
+  const Piece &piece() const { return piece_; }
+
+ private:
+  Piece piece_;
+};
+
 // A record that was chosen.
 struct Entry {
   std::int64_t number;  // In the extract.
@@ -154,6 +168,18 @@ inline steel_Piece lend(const Piece &piece, std::deque<std::vector<steel_Conditi
   return lent;
 }
 
+inline steel_Name lend_name(const PieceName &name) {
+  steel_Name lent{};
+  if (auto id = std::get_if<std::string>(&name.piece())) {
+    lent.kind = steel_Name_id;
+    lent.id = lend_text(*id);
+  } else {
+    lent.kind = steel_Name_number;
+    lent.number = std::get<std::int64_t>(name.piece());
+  }
+  return lent;
+}
+
 inline std::optional<std::string> copy_text(const steel_U8ListOrNone &text) {
   if (!text.is_some) return std::nullopt;
   return std::string(reinterpret_cast<const char *>(text.value.data), text.value.size);
@@ -186,16 +212,27 @@ class Model {
 
   // Throws LiftError.
   Extract extract(const std::vector<Piece> &pieces, std::size_t memory_limit = 0) const {
+    return extract_without(pieces, {}, memory_limit);
+  }
+
+  // The same, but leaves out the pieces in `without`, their parts and all that came only for them.
+  // This is no overload, since `extract({100}, {200})` would take 200 for the memory limit.
+  Extract extract_without(const std::vector<Piece> &pieces,
+                          const std::vector<PieceName> &without,
+                          std::size_t memory_limit = 0) const {
     if (!model_) throw std::logic_error("this model was moved from");
 
     std::vector<steel_Piece> lent;
     std::deque<std::vector<steel_Condition>> conditions;
     for (const Piece &piece : pieces) lent.push_back(detail::lend(piece, conditions));
+    std::vector<steel_Name> names;
+    for (const PieceName &name : without) names.push_back(detail::lend_name(name));
 
     // A call that stops loses its whole heap, so it mustn't use the model's.
     detail::Heap heap(memory_limit);
-    auto result = heap.call<steel_ExtractOrLiftError>(steel_try_extract, model_.get(),
-                                                      steel_PieceSlice{lent.data(), lent.size()});
+    auto result = heap.call<steel_ExtractOrLiftError>(steel_try_extract_without, model_.get(),
+                                                      steel_PieceSlice{lent.data(), lent.size()},
+                                                      steel_NameSlice{names.data(), names.size()});
     if (result.kind == steel_ExtractOrLiftError_failed) {
       throw LiftError(heap.describe(steel_try_describe_lift_error, result.failed));
     }

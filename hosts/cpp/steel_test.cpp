@@ -48,6 +48,8 @@ void numbers_are_pieces(const steel::Model &model) {
   CHECK(model.extract({200, b1_number}).text == model.extract({100, 200}).text);
   CHECK(model.extract(std::vector<steel::Piece>{b1_number, 200}).text ==
         model.extract({100, 200}).text);
+  CHECK(model.extract_without({100, 200, 300}, {b1_number, 300}).text ==
+        model.extract({200}).text);
 
   const Number largest = std::numeric_limits<Number>::max();
   CHECK(thrown<steel::LiftError>([&] { model.extract({largest, b1}); }) ==
@@ -76,6 +78,23 @@ void searches_stand_among_the_pieces() {
         "the search for 0 with property 'Lift=7' expected 0 and counted 2: #2, #3");
   CHECK(thrown<steel::LiftError>([&] { model.extract({1, Search{Search::all, {}}}); }) ==
         "the search for all has no condition");
+}
+
+void pieces_are_left_out_by_id_or_number() {
+  using steel::LiftError, steel::Property, steel::Search;
+  const steel::Model model(stand, table);
+  const Search cambered{2, {Property{"Camber", "12.70"}}};
+  CHECK(model.extract_without({cambered}, {200}).text == lift_b1);
+  CHECK(model.extract_without({100, 200, 300}, {"1Beam$0000000000000002", 300}).text == lift_b1);
+  CHECK(model.extract_without({100}, {}).text == lift_b1);
+  CHECK(model.extract_without({100}, {b1}).sources.empty());
+
+  CHECK(thrown<LiftError>([&] { model.extract_without({100}, {"B5"}); }) ==
+        "the model has no piece 'B5'");
+  CHECK(thrown<LiftError>([&] { model.extract_without({100}, {110}); }) ==
+        "#530 needs #110, which is left out");
+  CHECK(thrown<LiftError>([&] { model.extract_without({100}, {cambered}); }) ==
+        "a search can't be left out");
 }
 
 void an_extract_lists_its_pieces() {
@@ -151,6 +170,11 @@ void threads_share_a_model() {
       for (int round = 0; round < 200; round++) CHECK(model.extract({piece}).text == alone);
     });
   }
+  threads.emplace_back([&] {
+    for (int round = 0; round < 200; round++) {
+      CHECK(model.extract_without({cambered, 300}, {200, 300}).text == lift_b1);
+    }
+  });
   for (std::thread &thread : threads) thread.join();
 }
 
@@ -162,6 +186,7 @@ int main() {
   numbers_of_each_type_are_pieces<signed char, unsigned char, short, unsigned short, int, unsigned,
                                   long, unsigned long, long long, unsigned long long>();
   searches_stand_among_the_pieces();
+  pieces_are_left_out_by_id_or_number();
   an_extract_lists_its_pieces();
   the_list_keeps_tabs_and_line_breaks();
   an_extract_is_still_made_of_its_text_and_sources();
