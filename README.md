@@ -15,14 +15,16 @@ c++ -std=c++17 -O2 -Idist hosts/cpp/lift.cpp dist/libsteel.a -pthread -o dist/li
 dist/lift examples/stand.ifc tables/ifc.txt '1Beam$0000000000000001'  # Prints examples/lift-b1.ifc.
 dist/lift examples/stand.ifc tables/ifc.txt '#200' '#300'             # A beam and a whole truss.
 dist/lift examples/stand.ifc tables/ifc.txt --find 2 --property Camber=12.70 --list
+dist/lift examples/stand.ifc tables/ifc.txt '#300' --without '#320'   # The truss, less its brace.
 ```
 
 Among the pieces, `--find 2` or `--find all` begins a search, and its conditions follow it:
 `--mark B5`, or `--property Lift=7`, which is split at the first `=`. `--list` prints the piece list
 in place of the extract, with tabs between the number, the identifier, the mark, and `piece` or
 `part`. If an identifier or a mark in the list holds a tab, a CR or an LF, it prints nothing and
-exits 1, with that record's number in the model. A malformed option, or a count below 1, gives the
-usage and exit 2.
+exits 1, with that record's number in the model. `--without PIECE` leaves out one piece, by its
+number or identifier, and may be repeated. A malformed option, a count below 1 or a lift that chooses
+nothing gives the usage and exit 2.
 
 ## Call it
 Include [hosts/cpp/steel.hpp](hosts/cpp/steel.hpp), and link as above.

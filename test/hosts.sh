@@ -50,19 +50,24 @@ refuses() {
 usage="usage: lift MODEL TABLE PIECE... > EXTRACT
   PIECE      '#NUMBER', an identifier, --find COUNT CONDITION... or --find all CONDITION...
   CONDITION  --mark MARK or --property NAME=VALUE
+  --without  followed by '#NUMBER' or an identifier, leaves that piece and its parts out
   --list     prints the piece list in place of the extract"
 
 refuses 2 "$usage"
 refuses 2 "$usage" examples/stand.ifc tables/ifc.txt
 refuses 1 "lift: the model has no piece 'B9'" examples/stand.ifc tables/ifc.txt '#100' B9
 refuses 1 "lift: #10x isn't a record's number" examples/stand.ifc tables/ifc.txt '#10x'
+refuses 1 'lift: the model has no record #999' examples/stand.ifc tables/ifc.txt '#100' --without '#999'
+refuses 1 "lift: the model has no piece 'B5'" examples/stand.ifc tables/ifc.txt '#100' --without B5
 refuses 1 'lift: nowhere.ifc: No such file or directory' nowhere.ifc tables/ifc.txt '#100'
 refuses 1 'lift: tables: Is a directory' examples/stand.ifc tables '#100'
 
 for words in --list '--find all' '--mark B5' '--find 0 --mark B5' '--find -1 --mark B5' \
   '--find 2x --mark B5' '--find 9223372036854775808 --mark B5' '--find --mark B5' '#100 --find' \
   '--find 1 --mark' '--find 1 --property Lift' '--find 1 --mark B5 #100 --mark B5' \
-  '--find 1 --find 1 --mark B5' '--find 1 #100' '--find 1 --tag Lift=7' '#100 --lists'; do
+  '--find 1 --find 1 --mark B5' '--find 1 #100' '--find 1 --tag Lift=7' '#100 --lists' \
+  '--without #100' '--without #100 --list' '#100 --without' '#100 --without --list' \
+  '#100 --without --find 1 --mark B5' '--find 1 --without #100' '#100 --without #200 --mark B5'; do
   refuses 2 "$usage" examples/stand.ifc tables/ifc.txt $words
 done
 
@@ -93,6 +98,9 @@ is_same() {
 is_same '#10 #20' --find 2 --mark B5
 is_same '#20 #21' --find all --property Lift=7=a
 is_same '#11 #20 #22' main1 --find 1 --mark B5 --property Lift=7=a --find 1 --mark --list
+is_same '#20' --without '#10' --find 2 --mark B5
+is_same '#20' --find 2 --without asm1 --mark B5 --without '#10'
+is_same '#21' --find 2 --mark B5 --without '#20' plate1 --without asm1
 refuses 1 "lift: the search for 1 with mark 'B5' expected 1 and counted 2: #10, #20" \
   "$out/marked.ifc" tables/ifc.txt --list --find 1 --mark B5
 
@@ -102,6 +110,11 @@ for words in '--list plate1 --find 2 --mark B5' '--find 2 --mark B5 plate1 --lis
   lift_marked $words > "$out/extract"
   cmp "$out/extract" "$out/list"
 done
+
+lift_marked asm1 --list --without main1 > "$out/extract"
+printf '#1\tasm1\tB5\tpiece\n' | cmp "$out/extract" -
+lift_marked asm1 --list --without asm1 > "$out/extract"
+cmp "$out/extract" /dev/null
 
 # An entry that wouldn't be one line of four fields stops the list, but not the extract.
 for byte in '\t' '\r' '\n'; do

@@ -14,6 +14,7 @@ constexpr char usage[] =
     "usage: lift MODEL TABLE PIECE... > EXTRACT\n"
     "  PIECE      '#NUMBER', an identifier, --find COUNT CONDITION... or --find all CONDITION...\n"
     "  CONDITION  --mark MARK or --property NAME=VALUE\n"
+    "  --without  followed by '#NUMBER' or an identifier, leaves that piece and its parts out\n"
     "  --list     prints the piece list in place of the extract\n";
 
 struct BadUsage {};
@@ -63,8 +64,11 @@ steel::Condition parse_condition(const std::string &option, const std::string &v
 
 struct Request {
   std::vector<steel::Piece> pieces;
+  std::vector<steel::PieceName> without;
   bool wants_list = false;
 };
+
+bool is_option(const std::string &word) { return word.rfind("--", 0) == 0; }
 
 // Reads the arguments that follow the model and the table.
 Request parse_request(int argc, char **argv) {
@@ -72,12 +76,15 @@ Request parse_request(int argc, char **argv) {
   auto &pieces = request.pieces;
   for (int i = 3; i < argc; i++) {
     const std::string word = argv[i];
-    if (word.rfind("--", 0) != 0) {
+    if (!is_option(word)) {
       pieces.push_back(parse_piece(word));
     } else if (word == "--list") {
       request.wants_list = true;
     } else if (++i == argc) {
       throw BadUsage{};
+    } else if (word == "--without") {
+      if (is_option(argv[i])) throw BadUsage{};
+      request.without.push_back(parse_piece(argv[i]));
     } else if (word == "--find") {
       pieces.push_back(parse_search(argv[i]));
     } else {
@@ -117,7 +124,7 @@ std::string list_text(const steel::Extract &extract) {
 int main(int argc, char **argv) try {
   const Request request = parse_request(argc, argv);
   const steel::Model model(read_file(argv[1]), read_file(argv[2]));
-  steel::Extract extract = model.extract(request.pieces);
+  steel::Extract extract = model.extract_without(request.pieces, request.without);
   const std::string text = request.wants_list ? list_text(extract) : std::move(extract.text);
   if (std::fwrite(text.data(), 1, text.size(), stdout) != text.size() || std::fflush(stdout) != 0) {
     throw std::system_error(errno, std::generic_category(), "can't write the extract");
