@@ -111,6 +111,25 @@ void searches_of_a_stadium(const steel::Model &model, std::int64_t size) {
   CHECK(has(message, "expected 1 and counted " + std::to_string(size) + ": #16, "));
 }
 
+// Every third beam is left out, and its joints and their bolts go with it.
+void a_stadium_with_beams_left_out(const steel::Model &model, std::int64_t size) {
+  std::vector<std::int64_t> lift;
+  std::vector<steel::PieceName> without;
+  for (std::int64_t beam = 0; beam < size; beam++) {
+    if (beam % 3 == 0) without.push_back(id_of(beam)); else lift.push_back(beam);
+  }
+
+  auto few = timed("lift 3 beams without one", [&] {
+    return model.extract_without({id_of(1), id_of(2), id_of(3)}, {id_of(3)});
+  });
+  CHECK(few.text == stadium({1, 2}));
+
+  const steel::Search all{size, {steel::Property{"Phase", "1"}}};
+  auto most = timed("lift phase 1 without " + std::to_string(without.size()) + " beams",
+                    [&] { return model.extract_without({all}, without); });
+  CHECK(most.text == stadium(lift) && most.pieces.size() == lift.size());
+}
+
 void lifts_from_a_stadium(std::int64_t size) {
   std::vector<std::int64_t> beams(size);
   std::iota(beams.begin(), beams.end(), 0);
@@ -127,6 +146,7 @@ void lifts_from_a_stadium(std::int64_t size) {
     CHECK(extract.pieces.size() == lift.size() && extract.pieces.back().id == id_of(lift.back()));
   }
   searches_of_a_stadium(model, size);
+  a_stadium_with_beams_left_out(model, size);
 }
 
 // Each level is only found from the one below it, and comes before it in the file. The last record
@@ -145,8 +165,8 @@ void a_deep_chain_of_relationships(std::int64_t depth) {
   CHECK(extract.text == text + closing);
 }
 
-// Each assembly is a part of the next, and they all have one mark. Counting would be quadratic if it
-// started again from each of them.
+// Each assembly is a part of the next, and they all have one mark. Counting them or leaving them out
+// would be quadratic if it started again from each.
 void a_deep_chain_of_assemblies(std::int64_t depth) {
   std::string text = opening + "#1=A('B5');\n";
   for (std::int64_t level = 3; level < 2 * depth; level += 2) {
@@ -158,6 +178,13 @@ void a_deep_chain_of_assemblies(std::int64_t depth) {
   auto message = timed("count " + std::to_string(depth) + " levels",
                        [&] { return refusal(model, {2, {steel::Mark{"B5"}}}); });
   CHECK(has(message, "expected 2 and counted 1: " + ref(2 * depth - 1)));
+
+  const std::int64_t top = 2 * depth - 1;
+  std::vector<steel::PieceName> lower;
+  for (std::int64_t level = 3; level < top; level += 2) lower.push_back(level);
+  auto extract = timed("leave out " + std::to_string(lower.size()) + " levels",
+                       [&] { return model.extract_without({1, top}, lower); });
+  CHECK(extract.sources == std::vector<std::int64_t>{top});
 }
 
 }  // namespace
