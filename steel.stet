@@ -6,11 +6,15 @@ must only panic explicitly
 import ./src/choose { Piece }
 import ./src/layout { section_of, text_of }
 import ./src/leave_out { Name }
-import ./src/lift { Lift, lift_of, lifts_agree }
+import ./src/lift {
+  Lift, all_named_are_chosen, ask_for_the_same, insides_are_asked_for, lift_of, lifts_agree,
+  no_pieces_ask_for_nothing,
+}
 import ./src/lift_error { LiftError }
 import ./src/meaning {
-  are_all_there, are_names_there, finds, has_a_reason, has_pieces, has_what_always_comes, is_closed,
-  is_impossible, is_in_lift, is_named, is_piece_list, is_refused, is_why_refused, names,
+  all_fit, has_all_chosen, is_asked_for, is_chosen, is_left_out, is_nothing_chosen, is_named_in,
+  is_inside, are_all_there, are_names_there, finds, has_a_reason, has_pieces, has_what_always_comes,
+  is_closed, is_impossible, is_in_lift, is_named, is_piece_list, is_refused, is_why_refused, names,
 }
 import ./src/model { Model, ModelError }
 import ./src/piece_list { Entry, list_pieces }
@@ -42,6 +46,18 @@ export fn parse_model(text: [u8], rules: Table) -> Model fails ModelError {
 
 // Writes the extract for a lift.
 export fn extract(model: Model, pieces: [Piece]) -> Extract fails LiftError {
+  claim never panics
+  claim terminates
+  claim fails == is_impossible(model, pieces, [])
+  claim if succeeds {
+    extract_without(model, pieces, []) returns same and same == result
+  }
+
+  claim if succeeds { has_pieces(model, pieces, result.sources) }
+  claim if pieces.is_empty() { succeeds and result.sources.is_empty() }
+
+  proof no_pieces_ask_for_nothing(model, pieces)
+  proof all_named_are_chosen(model, pieces)
   extract_without(model, pieces, [])
 }
 
@@ -50,15 +66,22 @@ export fn extract_without(model: Model, pieces: [Piece], without: [Name]) -> Ext
     fails LiftError {
   claim never panics
   claim terminates
-  claim fails == is_impossible(model, pieces)
+  claim fails == is_impossible(model, pieces, without)
 
   // The model is only blamed once all of the pieces are found, and a piece only if it's missing.
-  claim if fails :dangling(_) { are_all_there(model, pieces) }
-  claim if fails :unknown_record(number) {
-    pieces.has(:number(number)) and model.start_of(number) is none
+  claim if fails :dangling(_) | :still_needed(_) {
+    are_all_there(model, pieces) and all_fit(model, without)
   }
 
-  claim if fails :search(_) { are_names_there(model, pieces) }
+  claim if fails :still_needed(needed) {
+    is_left_out(model, without, needed.number) and is_in_lift(model, pieces, without, needed.number)
+  }
+
+  claim if fails :unknown_record(number) {
+    (pieces.has(:number(number)) or without.has(:number(number))) and model.start_of(number) is none
+  }
+
+  claim if fails :search(_) { are_names_there(model, pieces) and all_fit(model, without) }
   claim if fails :search(refusal) {
     pieces.has(:search(refusal.search)) and is_why_refused(model, refusal.search, refusal.reason)
   }
@@ -68,13 +91,17 @@ export fn extract_without(model: Model, pieces: [Piece], without: [Name]) -> Ext
     every piece in pieces {
       if piece is :search(search) {
         not is_refused(model, search) and every number: Int {
-          if finds(model, search, number) { result.sources.has(number) }
+          if finds(model, search, number) and not is_left_out(model, without, number) {
+            result.sources.has(number)
+          }
         }
       }
     }
   }
 
-  claim if succeeds { is_piece_list(model, pieces, result.sources, result.pieces) }
+  claim if succeeds {
+    is_piece_list(model, pieces, without, result.sources, result.pieces)
+  }
 
   // The harm: a bolt or a storey that only came along is never listed as a piece.
   claim if succeeds {
@@ -86,22 +113,48 @@ export fn extract_without(model: Model, pieces: [Piece], without: [Name]) -> Ext
   }
 
   claim if succeeds {
-    has_pieces(model, pieces, result.sources) and is_closed(model, result.sources)
+    has_all_chosen(model, pieces, without, result.sources) and is_closed(model, result.sources)
+  }
+
+  // The harm: a piece that's left out never goes up, and nor does any part of it.
+  claim if succeeds {
+    every whole: Int {
+      if is_named_in(model, without, whole) {
+        every number in result.sources { number != whole and not is_inside(model, number, whole) }
+      }
+    }
+  }
+
+  // The harm: it never takes another of my pieces with it, or any of their other parts.
+  claim if succeeds {
+    every whole: Int, number: Int {
+      if is_named(model, pieces, whole) and is_inside(model, number, whole) {
+        is_left_out(model, without, number)
+          or any entry in result.pieces { result.sources.get(entry.number - 1) == number }
+      }
+    }
   }
 
   // A lift is never without its project, and yet a lift of no pieces is empty.
-  claim if succeeds { has_what_always_comes(model, pieces, result.sources) }
-  claim if pieces.is_empty() { succeeds and result.sources.is_empty() }
+  claim if succeeds {
+    has_what_always_comes(model, pieces, without, result.sources)
+  }
+
+  claim if are_all_there(model, pieces)
+      and all_fit(model, without)
+      and is_nothing_chosen(model, pieces, without) {
+    succeeds and result.sources.is_empty()
+  }
 
   claim if succeeds {
     every number: Int {
-      result.sources.has(number) == is_in_lift(model, pieces, number)
+      result.sources.has(number) == is_in_lift(model, pieces, without, number)
     }
   }
 
   // The harm: a beam never comes just because a relationship lists it.
   claim if succeeds {
-    every number in result.sources { has_a_reason(model, pieces, result.sources, number) }
+    every number in result.sources { has_a_reason(model, pieces, without, result.sources, number) }
   }
 
   claim if succeeds { result.text == text_of(model, result.sources) }
@@ -120,25 +173,67 @@ export fn extract_without(model: Model, pieces: [Piece], without: [Name]) -> Ext
   renumbered = renumber(records)
   proof prints_as_promised(model, records, renumbered)
   sources = records.map(record => record.number)
-  listed = list_pieces(model, sources, chosen, proof_only(pieces))
+  proof insides_are_asked_for(model, pieces)
+  listed = list_pieces(model, sources, chosen, proof_only(pieces), proof_only(without))
   Extract { text: write_file(model, renumbered), sources, pieces: listed }
 }
 
 // How the records were named makes no difference. So a search that isn't refused gives just what
 // naming each record that it finds would, whatever other pieces stand beside it.
-pub proof fn naming_is_the_same(model: Model, pieces: [Piece], others: [Piece]) {
+// Nor does the order of the pieces that are left out, or how often each is.
+pub proof fn naming_is_the_same(
+  model: Model,
+  pieces: [Piece],
+  without: [Name],
+  others: [Piece],
+  others_without: [Name],
+) {
   require are_all_there(model, pieces) and are_all_there(model, others)
+  require all_fit(model, without) and all_fit(model, others_without)
   require every number: Int {
     is_named(model, pieces, number) == is_named(model, others, number)
+      and is_named_in(model, without, number) == is_named_in(model, others_without, number)
   }
 
-  claim is_impossible(model, pieces) == is_impossible(model, others)
-  claim if extract(model, pieces) returns ours and extract(model, others) returns theirs {
+  claim is_impossible(model, pieces, without) == is_impossible(model, others, others_without)
+  claim if extract_without(model, pieces, without) returns ours
+      and extract_without(model, others, others_without) returns theirs {
     ours.sources == theirs.sources and ours.text == theirs.text
   }
 
-  lifts_agree(model, pieces, others)
-  if extract(model, pieces) returns ours and extract(model, others) returns theirs {
+  ask_for_the_same(model, pieces, others)
+  prove every number: Int {
+    is_left_out(model, without, number) == is_left_out(model, others_without, number)
+  }
+
+  lifts_agree(model, pieces, without, others, others_without)
+  if extract_without(model, pieces, without) returns ours
+      and extract_without(model, others, others_without) returns theirs {
+    model.has_one_order(ours.sources, theirs.sources)
+  }
+}
+
+// Leaving out pieces changes nothing, if neither they nor their parts would have come.
+pub proof fn leaving_out_the_absent_is_the_same(model: Model, pieces: [Piece], without: [Name]) {
+  require all_fit(model, without)
+  require every number: Int {
+    if is_in_lift(model, pieces, [], number) { not is_left_out(model, without, number) }
+  }
+
+  claim is_impossible(model, pieces, without) == is_impossible(model, pieces, [])
+  claim if extract_without(model, pieces, without) returns ours
+      and extract_without(model, pieces, []) returns theirs {
+    ours.sources == theirs.sources and ours.text == theirs.text
+  }
+
+  prove every number: Int { not is_left_out(model, [], number) }
+  prove every number: Int {
+    if is_chosen(model, pieces, [], number) { is_in_lift(model, pieces, [], number) }
+  }
+
+  lifts_agree(model, pieces, without, pieces, [])
+  if extract_without(model, pieces, without) returns ours
+      and extract_without(model, pieces, []) returns theirs {
     model.has_one_order(ours.sources, theirs.sources)
   }
 }

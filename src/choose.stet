@@ -43,7 +43,7 @@ pub fn numbers_of(model: Model, pieces: [Piece]) -> List<Int> fails LiftError {
     }
   }
 
-  claim never fails :dangling(_)
+  claim never fails :dangling(_) | :still_needed(_)
   claim if fails :unknown_record(number) {
     pieces.has(:number(number)) and model.start_of(number) is none
   }
@@ -101,14 +101,21 @@ spec fn has_piece(model: Model, piece: Piece, numbers: [Int]) -> Bool {
 // anything is gathered, so an assembly that's only in the extract for one beam's sake adds nothing.
 // The result has none of `left_out`.
 pub fn with_parts(model: Model, pieces: [Int], left_out: Set<Int>) -> List<Int> fails LiftError {
+  proved require every whole in left_out {
+    every part: Int {
+      if is_part_of(model, part, whole) { left_out.has(part) }
+    }
+  }
+
   claim if fails { fails :dangling(_) }
   claim if succeeds {
     every number in result { pieces.has(number) or model.start_of(number) is not none }
   }
 
-  claim if succeeds { includes(result, pieces) and has_its_parts(model, result) }
   claim if succeeds {
-    every number in result { comes_with(model, pieces, number) }
+    every number: Int {
+      result.has(number) == (comes_with(model, pieces, number) and not left_out.has(number))
+    }
   }
 
   claim if succeeds {
@@ -120,7 +127,9 @@ pub fn with_parts(model: Model, pieces: [Int], left_out: Set<Int>) -> List<Int> 
 
   claim if fails {
     any number: Int {
-      comes_with(model, pieces, number) and model.start_of(number) is none
+      comes_with(model, pieces, number)
+        and not left_out.has(number)
+        and model.start_of(number) is none
     }
   }
 
@@ -131,14 +140,14 @@ pub fn with_parts(model: Model, pieces: [Int], left_out: Set<Int>) -> List<Int> 
   while waiting.pop() is some(piece) {
     decreases model.count_outside(seen) + waiting.size
     invariant every first in pieces { seen.has(first) }
-    invariant every number in seen { comes_with(model, pieces, number) }
+    invariant every number in left_out { seen.has(number) }
+    invariant every number in seen { left_out.has(number) or comes_with(model, pieces, number) }
+    invariant every number in seen { has_cause(model, pieces, left_out, seen, number) }
     invariant every number in seen {
-      pieces.has(number)
-        or any whole in seen { whole != number and is_part_of(model, number, whole) }
+      left_out.has(number) or pieces.has(number) or model.start_of(number) is not none
     }
 
-    invariant every number in seen { pieces.has(number) or model.start_of(number) is not none }
-    invariant every number in waiting { seen.has(number) }
+    invariant every number in waiting { seen.has(number) and not left_out.has(number) }
     invariant every whole in seen {
       waiting.has(whole) or every part: Int {
         if is_part_of(model, part, whole) { seen.has(part) }
@@ -151,13 +160,24 @@ pub fn with_parts(model: Model, pieces: [Int], left_out: Set<Int>) -> List<Int> 
 
     // Nothing is ever taken out, so each record keeps its reason.
     prove seen.has(piece) and every number in before { seen.has(number) }
-    prove every number in before {
-      pieces.has(number)
-        or any whole in seen { whole != number and is_part_of(model, number, whole) }
-    }
+    prove every number in before { has_cause(model, pieces, left_out, seen, number) }
   }
 
+  prove includes(seen.keys(), pieces) and has_its_parts(model, seen.keys())
   seen.keys().filter(number => not left_out.has(number))
+}
+
+// Whether a record was seen from the start, or is a part of another that isn't left out.
+spec fn has_cause(
+  model: Model,
+  pieces: [Int],
+  left_out: Set<Int>,
+  seen: Set<Int>,
+  number: Int,
+) -> Bool {
+  left_out.has(number) or pieces.has(number) or any whole in seen {
+    whole != number and not left_out.has(whole) and is_part_of(model, number, whole)
+  }
 }
 
 // Whether no list can have the pieces, and the parts of all that it has, without this record.
@@ -194,7 +214,7 @@ fn add_parts(model: Model, whole: Int, edit seen: Set<Int>, edit waiting: List<I
 
   claim if fails {
     any part: Int {
-      is_part_of(model, part, whole) and model.start_of(part) is none
+      is_part_of(model, part, whole) and not (old seen).has(part) and model.start_of(part) is none
     }
   }
 

@@ -6,12 +6,13 @@ part proofs/lift
 
 import ./choose { Piece, comes_with, numbers_of, with_parts }
 import ./gather { gather, is_needed }
-import ./leave_out { Name, check_none_left_out, left_out_by }
+import ./leave_out { Name, check_none_left_out, left_out_by, parts_are_left_out }
 import ./lift_error { LiftError }
 import ./meaning {
-  are_all_there, are_names_there, has_a_reason, has_all_chosen, has_its_parts, has_pieces,
-  has_what_always_comes, includes, is_chosen, is_closed, is_impossible, is_in_lift, is_named,
-  is_part_of, is_why_refused, names,
+  all_fit, is_asked_for, is_left_out, is_nothing_chosen, is_named_in, is_inside, are_all_there,
+  are_names_there, has_a_reason, has_all_chosen, has_its_parts, has_pieces, has_what_always_comes,
+  includes, is_chosen, is_closed, is_impossible, is_in_lift, is_named, is_part_of, is_why_refused,
+  names,
 }
 import ./model { Model }
 import ./record { Record, has_no_repeats, has_number, is_end, is_self_contained, numbers_in }
@@ -21,20 +22,27 @@ import ./record { Record, has_no_repeats, has_number, is_end, is_self_contained,
 pub data Lift { records: List<Record>, chosen: Set<Int> }
 
 pub fn lift_of(model: Model, pieces: [Piece], without: [Name]) -> Lift fails LiftError {
-  claim fails == is_impossible(model, pieces)
-  claim if fails :dangling(_) { are_all_there(model, pieces) }
-  claim if fails :unknown_record(number) {
-    pieces.has(:number(number)) and model.start_of(number) is none
+  claim fails == is_impossible(model, pieces, without)
+  claim if fails :dangling(_) | :still_needed(_) {
+    are_all_there(model, pieces) and all_fit(model, without)
   }
 
-  claim if fails :search(_) { are_names_there(model, pieces) }
+  claim if fails :still_needed(needed) {
+    is_left_out(model, without, needed.number) and is_in_lift(model, pieces, without, needed.number)
+  }
+
+  claim if fails :unknown_record(number) {
+    (pieces.has(:number(number)) or without.has(:number(number))) and model.start_of(number) is none
+  }
+
+  claim if fails :search(_) { are_names_there(model, pieces) and all_fit(model, without) }
   claim if fails :search(refusal) {
     pieces.has(:search(refusal.search)) and is_why_refused(model, refusal.search, refusal.reason)
   }
 
   claim if succeeds {
     every number: Int {
-      result.chosen.has(number) == is_chosen(model, pieces, number)
+      result.chosen.has(number) == is_chosen(model, pieces, without, number)
     }
   }
 
@@ -49,8 +57,16 @@ pub fn lift_of(model: Model, pieces: [Piece], without: [Name]) -> Lift fails Lif
     }
   }
 
-  claim if succeeds { are_sources(model, pieces, numbers_in(result.records)) }
-  claim if pieces.is_empty() { succeeds and result.records.is_empty() }
+  claim if succeeds {
+    are_sources(model, pieces, without, numbers_in(result.records))
+  }
+
+  claim if are_all_there(model, pieces)
+      and all_fit(model, without)
+      and is_nothing_chosen(model, pieces, without) {
+    succeeds and result.records.is_empty()
+  }
+
   claim if succeeds {
     is_self_contained(result.records) and has_no_repeats(result.records)
   }
@@ -61,38 +77,43 @@ pub fn lift_of(model: Model, pieces: [Piece], without: [Name]) -> Lift fails Lif
 
   claim if succeeds { result.records.sorted((a, b) => a.start < b.start) }
 
-  proof no_pieces_need_nothing(model, pieces)
+  proof no_pieces_need_nothing(model, pieces, without)
   left_out = left_out_by(model, without)
   named = numbers_of(model, pieces)
-  proof names_give_choice(model, pieces, named)
+  proof names_give_choice(model, pieces, without, named)
+  proof parts_are_left_out(model, without)
   chosen = with_parts(model, named, left_out)
   var roots = copy chosen
 
   // What always comes is added after the parts, or a project would bring all of its buildings.
   if not chosen.is_empty() { roots.extend(model.always) }
-  proof roots_give_lift(model, pieces, chosen, roots)
+  proof roots_give_lift(model, pieces, without, chosen, roots)
   var records = gather(model, roots)
-  proof gathered_are_sources(model, pieces, roots, records)
+  proof gathered_are_sources(model, pieces, without, roots, records)
   check_none_left_out(records, left_out)
 
   spec unsorted = records
   records.sort_by_int(record => record.start)
   prove every number: Int { has_number(records, number) == has_number(unsorted, number) }
-  proof order_is_ignored(model, pieces, numbers_in(unsorted), numbers_in(records))
-  prove if records.size > 0 { is_in_lift(model, pieces, records[0].number) }
+  proof order_is_ignored(model, pieces, without, numbers_in(unsorted), numbers_in(records))
+  prove if records.size > 0 { is_in_lift(model, pieces, without, records[0].number) }
   prove every number: Int {
-    if is_in_lift(model, pieces, number) { model.start_of(number) is not none }
+    if is_in_lift(model, pieces, without, number) {
+      model.start_of(number) is not none and not is_left_out(model, without, number)
+    }
   }
 
   Lift { records, chosen: Set.of(chosen) }
 }
 
-pub spec fn are_sources(model: Model, pieces: [Piece], numbers: [Int]) -> Bool {
-  has_pieces(model, pieces, numbers)
-    and has_what_always_comes(model, pieces, numbers)
+pub spec fn are_sources(model: Model, pieces: [Piece], without: [Name], numbers: [Int]) -> Bool {
+  has_all_chosen(model, pieces, without, numbers)
+    and has_what_always_comes(model, pieces, without, numbers)
     and is_closed(model, numbers)
-    and (every number: Int { numbers.has(number) == is_in_lift(model, pieces, number) })
-    and every number in numbers { has_a_reason(model, pieces, numbers, number) }
+    and (every number: Int {
+      numbers.has(number) == is_in_lift(model, pieces, without, number)
+    })
+    and every number in numbers { has_a_reason(model, pieces, without, numbers, number) }
 }
 
 pub spec fn is_read_from(model: Model, record: Record) -> Bool {

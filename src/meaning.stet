@@ -2,6 +2,7 @@
 // finds or writes a lift. It knows the model only as the parser reads each record.
 
 import ./choose { Piece }
+import ./leave_out { Name }
 import ./lift_error { DanglingReference, Refusal }
 import ./model { Model, Role }
 import ./piece_list { Entry }
@@ -9,10 +10,10 @@ import ./search { Condition, Property, Search }
 
 // A record is in a lift just if there's no way to leave it out, and still have what was chosen,
 // what always comes, all that the lift depends on, and each relationship that points into it.
-pub spec fn is_in_lift(model: Model, pieces: [Piece], number: Int) -> Bool {
+pub spec fn is_in_lift(model: Model, pieces: [Piece], without: [Name], number: Int) -> Bool {
   every lift: List<Int> {
-    if has_all_chosen(model, pieces, lift)
-        and has_what_always_comes(model, pieces, lift)
+    if has_all_chosen(model, pieces, without, lift)
+        and has_what_always_comes(model, pieces, without, lift)
         and is_closed(model, lift) {
       lift.has(number)
     }
@@ -20,20 +21,66 @@ pub spec fn is_in_lift(model: Model, pieces: [Piece], number: Int) -> Bool {
 }
 
 // These records aren't chosen, so they bring no parts. A lift of no pieces does without them.
-pub spec fn has_what_always_comes(model: Model, pieces: [Piece], numbers: [Int]) -> Bool {
-  pieces.is_empty() or every number: Int {
+pub spec fn has_what_always_comes(
+  model: Model,
+  pieces: [Piece],
+  without: [Name],
+  numbers: [Int],
+) -> Bool {
+  is_nothing_chosen(model, pieces, without) or every number: Int {
     if model.always_comes(number) { numbers.has(number) }
   }
 }
 
-pub spec fn has_all_chosen(model: Model, pieces: [Piece], numbers: [Int]) -> Bool {
+pub spec fn has_all_chosen(model: Model, pieces: [Piece], without: [Name], numbers: [Int]) -> Bool {
   every number: Int {
-    if is_chosen(model, pieces, number) { numbers.has(number) }
+    if is_chosen(model, pieces, without, number) { numbers.has(number) }
   }
 }
 
-// In the same way, what's chosen is the pieces, their parts, the parts of those, and no more.
-pub spec fn is_chosen(model: Model, pieces: [Piece], number: Int) -> Bool {
+pub spec fn is_chosen(model: Model, pieces: [Piece], without: [Name], number: Int) -> Bool {
+  opaque
+
+  is_asked_for(model, pieces, number) and not is_left_out(model, without, number)
+}
+
+pub spec fn is_nothing_chosen(model: Model, pieces: [Piece], without: [Name]) -> Bool {
+  every number: Int { not is_chosen(model, pieces, without, number) }
+}
+
+// Whether it's a piece that's left out, or a part of one at any depth.
+pub spec fn is_left_out(model: Model, without: [Name], number: Int) -> Bool {
+  opaque
+
+  any whole: Int {
+    is_named_in(model, without, whole) and is_inside(model, number, whole)
+  }
+}
+
+pub spec fn is_named_in(model: Model, without: [Name], number: Int) -> Bool {
+  any name in without { is_name_of(model, name, number) }
+}
+
+pub spec fn is_name_of(model: Model, name: Name, number: Int) -> Bool {
+  match name {
+    :number(named) => number == named
+    :id(id) => is_only_one_with(model, id, number)
+  }
+}
+
+// Whether each of these names fits just one of the model's records.
+pub spec fn all_fit(model: Model, without: [Name]) -> Bool {
+  every name in without {
+    any number: Int {
+      is_name_of(model, name, number) and model.start_of(number) is not none
+    }
+  }
+}
+
+// As with a lift, what's asked for is the pieces, their parts, the parts of those, and no more.
+pub spec fn is_asked_for(model: Model, pieces: [Piece], number: Int) -> Bool {
+  opaque
+
   every chosen: List<Int> {
     if has_pieces(model, pieces, chosen) and has_its_parts(model, chosen) { chosen.has(number) }
   }
@@ -69,32 +116,38 @@ pub spec fn are_names_there(model: Model, pieces: [Piece]) -> Bool {
   }
 }
 
-// A lift can't be made if a name fits no record or several, a search is refused, or the model lacks
-// one of its records.
-pub spec fn is_impossible(model: Model, pieces: [Piece]) -> Bool {
-  (any piece in pieces {
-    every number: Int { not names(model, piece, number) }
-  })
-    or any number: Int {
-      is_in_lift(model, pieces, number) and model.start_of(number) is none
-    }
+// A lift can't be made if a name fits no record or several, a search is refused, or one of its
+// records is missing from the model or left out.
+pub spec fn is_impossible(model: Model, pieces: [Piece], without: [Name]) -> Bool {
+  not are_all_there(model, pieces) or not all_fit(model, without) or any number: Int {
+    is_in_lift(model, pieces, without, number)
+      and (model.start_of(number) is none or is_left_out(model, without, number))
+  }
 }
 
 // Whether the entries are just the chosen records, once each, in the order of their new numbers.
-pub spec fn is_piece_list(model: Model, pieces: [Piece], sources: [Int], entries: [Entry]) -> Bool {
+pub spec fn is_piece_list(
+  model: Model,
+  pieces: [Piece],
+  without: [Name],
+  sources: [Int],
+  entries: [Entry],
+) -> Bool {
   opaque
 
   entries.strictly_sorted((a, b) => a.number < b.number)
     and (every entry in entries {
       sources.get(entry.number - 1) is some(source)
-        and is_chosen(model, pieces, source)
+        and is_chosen(model, pieces, without, source)
         and model.has_id_and_mark(source, entry.id, entry.mark)
         and entry.is_part == any whole: Int {
-          whole != source and is_chosen(model, pieces, whole) and is_part_of(model, source, whole)
+          whole != source
+            and is_chosen(model, pieces, without, whole)
+            and is_part_of(model, source, whole)
         }
     })
     and every number: Int {
-      if is_chosen(model, pieces, number) {
+      if is_chosen(model, pieces, without, number) {
         any entry in entries { sources.get(entry.number - 1) == number }
       }
     }
@@ -103,25 +156,35 @@ pub spec fn is_piece_list(model: Model, pieces: [Piece], sources: [Int], entries
 // A record was named, or is a part of a chosen assembly, or always comes, or is a relationship, or
 // something in the lift depends on it. This is stated apart from `is_in_lift`, to catch a mistake
 // in that.
-pub spec fn has_a_reason(model: Model, pieces: [Piece], lift: [Int], number: Int) -> Bool {
+pub spec fn has_a_reason(
+  model: Model,
+  pieces: [Piece],
+  without: [Name],
+  lift: [Int],
+  number: Int,
+) -> Bool {
   (any piece in pieces { names(model, piece, number) })
     or (any whole in lift {
-      is_chosen(model, pieces, whole) and is_part_of(model, number, whole)
+      is_chosen(model, pieces, without, whole) and is_part_of(model, number, whole)
     })
     or model.always_comes(number)
     or model.positions(number, :member).size > 0
     or any other in lift { model.depends_on(other, number) }
 }
 
-// An identifier only names a record if no other record has it. A search names all that it finds,
-// unless it's refused.
+// A search names all that it finds, unless it's refused.
 pub spec fn names(model: Model, piece: Piece, number: Int) -> Bool {
   match piece {
     :number(chosen) => number == chosen
-    :id(id) => model.has_id(number, id) and every other: Int {
-      if model.has_id(other, id) { other == number }
-    }
+    :id(id) => is_only_one_with(model, id, number)
     :search(search) => finds(model, search, number) and not is_refused(model, search)
+  }
+}
+
+// An identifier only names a record if no other record has it.
+spec fn is_only_one_with(model: Model, id: [u8], number: Int) -> Bool {
+  model.has_id(number, id) and every other: Int {
+    if model.has_id(other, id) { other == number }
   }
 }
 

@@ -4,6 +4,7 @@ must only panic explicitly
 
 import ./catalog { has_link }
 import ./choose { Piece }
+import ./leave_out { Name }
 import ./meaning { is_chosen, is_named, is_part_of, is_piece_list }
 import ./model { Model }
 
@@ -17,17 +18,21 @@ pub fn list_pieces(
   sources: [Int],
   chosen: Set<Int>,
   pieces: ProofOnly<[Piece]>,
+  without: ProofOnly<[Name]>,
 ) -> List<Entry> {
   proved require every number in sources { model.start_of(number) is not none }
   proved require every number in chosen { sources.has(number) }
-  proved require every number: Int { chosen.has(number) == is_chosen(model, pieces, number) }
+  proved require every number: Int {
+    chosen.has(number) == is_chosen(model, pieces, without, number)
+  }
+
   proved require every number in chosen {
     is_named(model, pieces, number)
       or any whole in chosen { whole != number and is_part_of(model, number, whole) }
   }
 
   claim never panics
-  claim is_piece_list(model, pieces, sources, result)
+  claim is_piece_list(model, pieces, without, sources, result)
   claim every entry in result {
     entry.is_part
       or (sources.get(entry.number - 1) is some(source) and is_named(model, pieces, source))
@@ -59,7 +64,9 @@ pub fn list_pieces(
   prove every entry in entries {
     source = sources[entry.number - 1]
     entry.is_part == any whole: Int {
-      whole != source and is_chosen(model, pieces, whole) and is_part_of(model, source, whole)
+      whole != source
+        and is_chosen(model, pieces, without, whole)
+        and is_part_of(model, source, whole)
     }
   }
 
@@ -70,7 +77,8 @@ pub fn list_pieces(
   entries
 }
 
-// A chosen record's parts are chosen too, so there's no need to look more than one level down.
+// A chosen record's parts are chosen too, or else left out with all of theirs. So there's no need
+// to look more than one level down.
 fn parts_of_others(model: Model, chosen: Set<Int>) -> Set<Int> {
   claim every part: Int {
     result.has(part) == any whole in chosen { whole != part and is_part_of(model, part, whole) }

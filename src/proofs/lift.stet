@@ -8,22 +8,23 @@ spec fn are_named(model: Model, pieces: [Piece], named: [Int]) -> Bool {
   }) and every number: Int { named.has(number) == is_named(model, pieces, number) }
 }
 
-proof fn names_give_choice(model: Model, pieces: [Piece], named: [Int]) {
+proof fn names_give_choice(model: Model, pieces: [Piece], without: [Name], named: [Int]) {
   require are_named(model, pieces, named)
   claim every all: List<Int> { has_pieces(model, pieces, all) == includes(all, named) }
   claim every number: Int {
-    is_chosen(model, pieces, number) == comes_with(model, named, number)
+    is_asked_for(model, pieces, number) == comes_with(model, named, number)
   }
 
   claim every number: Int {
-    if comes_with(model, named, number) { is_in_lift(model, pieces, number) }
+    if is_chosen(model, pieces, without, number) { is_in_lift(model, pieces, without, number) }
   }
 }
 
 // `chosen` is all that's chosen, and each of them was named or is a part of another.
-spec fn is_choice(model: Model, pieces: [Piece], chosen: [Int]) -> Bool {
-  has_pieces(model, pieces, chosen)
-    and (every number: Int { chosen.has(number) == is_chosen(model, pieces, number) })
+spec fn is_choice(model: Model, pieces: [Piece], without: [Name], chosen: [Int]) -> Bool {
+  (every number: Int {
+    chosen.has(number) == is_chosen(model, pieces, without, number)
+  })
     and every number in chosen {
       (any piece in pieces { names(model, piece, number) })
         or any whole in chosen { is_part_of(model, number, whole) }
@@ -31,42 +32,97 @@ spec fn is_choice(model: Model, pieces: [Piece], chosen: [Int]) -> Bool {
 }
 
 // The lift is just what's needed by `roots`, and each of those has a reason of its own.
-spec fn are_roots(model: Model, pieces: [Piece], roots: [Int]) -> Bool {
-  has_pieces(model, pieces, roots)
-    and has_what_always_comes(model, pieces, roots)
+spec fn are_roots(model: Model, pieces: [Piece], without: [Name], roots: [Int]) -> Bool {
+  has_all_chosen(model, pieces, without, roots)
+    and has_what_always_comes(model, pieces, without, roots)
     and (every number: Int {
-      is_in_lift(model, pieces, number) == is_needed(model, roots, number)
+      is_in_lift(model, pieces, without, number) == is_needed(model, roots, number)
     })
     and every number in roots {
       (any piece in pieces { names(model, piece, number) })
         or (any whole in roots {
-          is_chosen(model, pieces, whole) and is_part_of(model, number, whole)
+          is_chosen(model, pieces, without, whole) and is_part_of(model, number, whole)
         })
         or model.always_comes(number)
     }
 }
 
-proof fn roots_give_lift(model: Model, pieces: [Piece], chosen: List<Int>, roots: List<Int>) {
-  require is_choice(model, pieces, chosen)
+proof fn roots_give_lift(
+  model: Model,
+  pieces: [Piece],
+  without: [Name],
+  chosen: List<Int>,
+  roots: List<Int>,
+) {
+  require is_choice(model, pieces, without, chosen)
+  require every number in chosen { Int.min_value() <= number <= Int.max_value() }
   require every number: Int {
-    roots.has(number) == (chosen.has(number) or (model.always_comes(number) and pieces.size > 0))
+    roots.has(number) == (chosen.has(number) or (model.always_comes(number) and chosen.size > 0))
   }
 
   require roots.size <= Size.max_items()
     and every number in roots { Int.min_value() <= number <= Int.max_value() }
-  claim are_roots(model, pieces, roots)
+  claim are_roots(model, pieces, without, roots)
 
+  prove if chosen.size > 0 { is_chosen(model, pieces, without, chosen[0]) }
   prove every all: List<Int> {
-    (has_all_chosen(model, pieces, all) and has_what_always_comes(model, pieces, all))
+    (has_all_chosen(model, pieces, without, all)
+        and has_what_always_comes(model, pieces, without, all))
       == includes(all, roots)
+  }
+
+  prove is_nothing_chosen(model, pieces, without) == chosen.is_empty()
+  prove has_all_chosen(model, pieces, without, roots)
+  prove has_what_always_comes(model, pieces, without, roots)
+  prove every number: Int {
+    is_in_lift(model, pieces, without, number) == is_needed(model, roots, number)
+  }
+
+  prove every whole in chosen {
+    roots.has(whole) and is_chosen(model, pieces, without, whole)
+  }
+
+  prove every number in chosen {
+    is_named(model, pieces, number) or any whole in roots {
+      is_chosen(model, pieces, without, whole) and is_part_of(model, number, whole)
+    }
+  } by {
+    whole_is_a_root(model, pieces, without, chosen, roots, number)
   }
 }
 
-proof fn gathered_are_sources(model: Model, pieces: [Piece], roots: [Int], records: [Record]) {
+proof fn whole_is_a_root(
+  model: Model,
+  pieces: [Piece],
+  without: [Name],
+  chosen: [Int],
+  roots: [Int],
+  part: Int,
+) {
+  require every whole in chosen {
+    roots.has(whole) and is_chosen(model, pieces, without, whole)
+  }
+
+  claim if any whole in chosen { is_part_of(model, part, whole) } {
+    any whole in roots {
+      is_chosen(model, pieces, without, whole) and is_part_of(model, part, whole)
+    }
+  }
+}
+
+proof fn gathered_are_sources(
+  model: Model,
+  pieces: [Piece],
+  without: [Name],
+  roots: [Int],
+  records: [Record],
+) {
   spec numbers = numbers_in(records)
 
   require records.size <= Size.max_items()
-  require are_roots(model, pieces, roots) and includes(numbers, roots) and is_closed(model, numbers)
+  require are_roots(model, pieces, without, roots)
+    and includes(numbers, roots)
+    and is_closed(model, numbers)
   require every record in records {
     model.follows_table(record) and is_needed(model, roots, record.number)
   }
@@ -77,10 +133,15 @@ proof fn gathered_are_sources(model: Model, pieces: [Piece], roots: [Int], recor
       or any other in records { other.parts.has(:need(record.number)) }
   }
 
-  claim are_sources(model, pieces, numbers)
+  claim are_sources(model, pieces, without, numbers)
 
-  prove every record in records { has_a_reason(model, pieces, numbers, record.number) } by {
-    prove if roots.has(record.number) { has_a_reason(model, pieces, numbers, record.number) }
+  prove every record in records {
+    has_a_reason(model, pieces, without, numbers, record.number)
+  } by {
+    prove if roots.has(record.number) {
+      has_a_reason(model, pieces, without, numbers, record.number)
+    }
+
     prove every other in records {
       if other.parts.has(:need(record.number)) {
         model.depends_on(other.number, record.number) and numbers.has(other.number)
@@ -89,56 +150,113 @@ proof fn gathered_are_sources(model: Model, pieces: [Piece], roots: [Int], recor
   }
 }
 
-proof fn order_is_ignored(model: Model, pieces: [Piece], before: [Int], after: [Int]) {
-  require are_sources(model, pieces, before) and includes(before, after) and includes(after, before)
-  claim are_sources(model, pieces, after)
+proof fn order_is_ignored(
+  model: Model,
+  pieces: [Piece],
+  without: [Name],
+  before: [Int],
+  after: [Int],
+) {
+  require are_sources(model, pieces, without, before)
+    and includes(before, after)
+    and includes(after, before)
+  claim are_sources(model, pieces, without, after)
 
   prove is_closed(model, after)
-  prove every number in before { has_a_reason(model, pieces, after, number) }
+  prove every number in before { has_a_reason(model, pieces, without, after, number) } by {
+    reason_is_kept(model, pieces, without, before, after, number)
+  }
+}
+
+proof fn reason_is_kept(
+  model: Model,
+  pieces: [Piece],
+  without: [Name],
+  before: [Int],
+  after: [Int],
+  number: Int,
+) {
+  require includes(after, before) and has_a_reason(model, pieces, without, before, number)
+  claim has_a_reason(model, pieces, without, after, number)
 }
 
 // The empty list has all that no pieces call for, so any record could be left out.
-proof fn no_pieces_need_nothing(model: Model, pieces: [Piece]) {
+proof fn no_pieces_need_nothing(model: Model, pieces: [Piece], without: [Name]) {
+  claim if is_nothing_chosen(model, pieces, without) {
+    every number: Int { not is_in_lift(model, pieces, without, number) }
+  }
+
+  if is_nothing_chosen(model, pieces, without) {
+    nothing = List<Int>()
+    prove has_all_chosen(model, pieces, without, nothing) and is_closed(model, nothing)
+  }
+}
+
+pub proof fn no_pieces_ask_for_nothing(model: Model, pieces: [Piece]) {
   claim if pieces.is_empty() {
-    every number: Int { not is_in_lift(model, pieces, number) }
+    every number: Int { not is_asked_for(model, pieces, number) }
   }
 
   if pieces.is_empty() {
     nothing = List<Int>()
     prove has_pieces(model, pieces, nothing) and has_its_parts(model, nothing)
-    prove has_all_chosen(model, pieces, nothing) and is_closed(model, nothing)
   }
 }
 
-pub proof fn lifts_agree(model: Model, pieces: [Piece], others: [Piece]) {
+pub proof fn all_named_are_chosen(model: Model, pieces: [Piece]) {
+  claim every numbers: List<Int> {
+    if are_all_there(model, pieces) and has_all_chosen(model, pieces, [], numbers) {
+      has_pieces(model, pieces, numbers)
+    }
+  }
+
+  prove every number: Int {
+    if is_named(model, pieces, number) { is_chosen(model, pieces, [], number) }
+  }
+}
+
+pub proof fn insides_are_asked_for(model: Model, pieces: [Piece]) {
+  claim every whole: Int, number: Int {
+    if is_named(model, pieces, whole) and is_inside(model, number, whole) {
+      is_asked_for(model, pieces, number)
+    }
+  }
+}
+
+pub proof fn ask_for_the_same(model: Model, pieces: [Piece], others: [Piece]) {
   require are_all_there(model, pieces) and are_all_there(model, others)
   require every number: Int {
     is_named(model, pieces, number) == is_named(model, others, number)
   }
 
   claim every number: Int {
-    is_in_lift(model, pieces, number) == is_in_lift(model, others, number)
-  }
-
-  prove pieces.is_empty() == others.is_empty() by {
-    prove if pieces.size > 0 {
-      any number: Int { names(model, pieces[0], number) }
-    }
-
-    prove if others.size > 0 {
-      any number: Int { names(model, others[0], number) }
-    }
+    is_asked_for(model, pieces, number) == is_asked_for(model, others, number)
   }
 
   prove every all: List<Int> {
     has_pieces(model, pieces, all) == has_pieces(model, others, all)
   }
+}
 
-  prove every number: Int {
-    is_chosen(model, pieces, number) == is_chosen(model, others, number)
+pub proof fn lifts_agree(
+  model: Model,
+  pieces: [Piece],
+  without: [Name],
+  others: [Piece],
+  others_without: [Name],
+) {
+  require every number: Int {
+    is_chosen(model, pieces, without, number) == is_chosen(model, others, others_without, number)
   }
 
+  claim every number: Int {
+    is_in_lift(model, pieces, without, number) == is_in_lift(model, others, others_without, number)
+  }
+
+  prove is_nothing_chosen(model, pieces, without)
+    == is_nothing_chosen(model, others, others_without)
   prove every all: List<Int> {
-    has_all_chosen(model, pieces, all) == has_all_chosen(model, others, all)
+    has_all_chosen(model, pieces, without, all)
+      == has_all_chosen(model, others, others_without, all)
   }
 }
