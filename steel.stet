@@ -226,11 +226,6 @@ pub proof fn leaving_out_the_absent_is_the_same(model: Model, pieces: [Piece], w
     ours.sources == theirs.sources and ours.text == theirs.text
   }
 
-  prove every number: Int { not is_left_out(model, [], number) }
-  prove every number: Int {
-    if is_chosen(model, pieces, [], number) { is_in_lift(model, pieces, [], number) }
-  }
-
   lifts_agree(model, pieces, without, pieces, [])
   if extract_without(model, pieces, without) returns ours
       and extract_without(model, pieces, []) returns theirs {

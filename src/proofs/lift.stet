@@ -252,11 +252,4 @@ pub proof fn lifts_agree(
   claim every number: Int {
     is_in_lift(model, pieces, without, number) == is_in_lift(model, others, others_without, number)
   }
-
-  prove is_nothing_chosen(model, pieces, without)
-    == is_nothing_chosen(model, others, others_without)
-  prove every all: List<Int> {
-    has_all_chosen(model, pieces, without, all)
-      == has_all_chosen(model, others, others_without, all)
-  }
 }
