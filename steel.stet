@@ -12,9 +12,9 @@ import ./src/lift {
 }
 import ./src/lift_error { LiftError }
 import ./src/meaning {
-  all_fit, has_all_chosen, is_asked_for, is_chosen, is_left_out, is_nothing_chosen, is_named_in,
-  is_inside, are_all_there, are_names_there, finds, has_a_reason, has_pieces, has_what_always_comes,
-  is_closed, is_impossible, is_in_lift, is_named, is_piece_list, is_refused, is_why_refused, names,
+  all_fit, are_all_there, are_names_there, finds, has_a_reason, has_all_chosen, has_pieces,
+  has_what_always_comes, is_closed, is_impossible, is_in_lift, is_inside, is_left_out, is_named,
+  is_named_in, is_nothing_chosen, is_piece_list, is_refused, is_why_refused,
 }
 import ./src/model { Model, ModelError }
 import ./src/piece_list { Entry, list_pieces }
@@ -44,13 +44,17 @@ export fn parse_model(text: [u8], rules: Table) -> Model fails ModelError {
   Model.new(text, rules)
 }
 
-// Writes the extract for a lift.
+// Writes the extract for a lift. All that's claimed of `extract_without` holds for this too.
 export fn extract(model: Model, pieces: [Piece]) -> Extract fails LiftError {
   claim never panics
   claim terminates
   claim fails == is_impossible(model, pieces, [])
   claim if succeeds {
     extract_without(model, pieces, []) returns same and same == result
+  }
+
+  claim if fails LiftError(error) {
+    extract_without(model, pieces, []) fails LiftError(same) and same == error
   }
 
   claim if succeeds { has_pieces(model, pieces, result.sources) }

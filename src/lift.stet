@@ -9,10 +9,9 @@ import ./gather { gather, is_needed }
 import ./leave_out { Name, check_none_left_out, left_out_by, parts_are_left_out }
 import ./lift_error { LiftError }
 import ./meaning {
-  all_fit, is_asked_for, is_left_out, is_nothing_chosen, is_named_in, is_inside, are_all_there,
-  are_names_there, has_a_reason, has_all_chosen, has_its_parts, has_pieces, has_what_always_comes,
-  includes, is_chosen, is_closed, is_impossible, is_in_lift, is_named, is_part_of, is_why_refused,
-  names,
+  all_fit, are_all_there, are_names_there, has_a_reason, has_all_chosen, has_its_parts, has_pieces,
+  has_what_always_comes, includes, is_asked_for, is_chosen, is_closed, is_impossible, is_in_lift,
+  is_inside, is_left_out, is_named, is_nothing_chosen, is_part_of, is_why_refused, names,
 }
 import ./model { Model }
 import ./record { Record, has_no_repeats, has_number, is_end, is_self_contained, numbers_in }
