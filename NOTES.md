@@ -3,8 +3,9 @@
 ## Open question
 - What should happen if I leave out something that the rest of my lift needs, such as a bolt of a
   joint between two of my beams, a beam's hole, its storey or the project? The lift is refused, and
-  the error names that record and one that needs it. Any extract would break rule 1, 2, 6 or 12.
-  For a bolt, the owner may prefer the joint to come without it, which would change rule 2.
+  the error names that record, and one that depends on it if there is one. Any extract would break
+  rule 1, 2, 6, 12 or 13. For a bolt, the owner may prefer the joint to come without it, which would
+  change rule 2.
 
 ## Rules that must always hold
 1. Every reference in my extract resolves within it, to the record that it meant in the model.

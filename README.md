@@ -19,12 +19,14 @@ dist/lift examples/stand.ifc tables/ifc.txt '#300' --without '#320'   # The trus
 ```
 
 Among the pieces, `--find 2` or `--find all` begins a search, and its conditions follow it:
-`--mark B5`, or `--property Lift=7`, which is split at the first `=`. `--list` prints the piece list
-in place of the extract, with tabs between the number, the identifier, the mark, and `piece` or
-`part`. If an identifier or a mark in the list holds a tab, a CR or an LF, it prints nothing and
-exits 1, with that record's number in the model. `--without PIECE` leaves out one piece, by its
-number or identifier, and may be repeated. A malformed option, a count below 1 or a lift that chooses
-nothing gives the usage and exit 2.
+`--mark B5`, or `--property Lift=7`, which is split at the first `=`. `--without PIECE` leaves out
+one piece, by its number or identifier, and may be repeated. A malformed option, a count below 1, or
+a command with no piece or search to choose gives the usage and exit 2.
+
+`--list` prints the piece list in place of the extract, with tabs between the number, the
+identifier, the mark, and `piece` or `part`. If an identifier or a mark in the list holds a tab, a
+CR or an LF, it prints nothing and exits 1, with an error that gives that record's number in the
+model.
 
 ## Call it
 Include [hosts/cpp/steel.hpp](hosts/cpp/steel.hpp), and link as above.
@@ -77,7 +79,7 @@ needs a record that's left out, as a joint between two of its beams needs its bo
 A model of 1 GB and 15 million records takes 3 to 4 seconds to parse and about 2 GB to keep, and
 then a lift of a few beams takes a tenth to a quarter of a second. So does a search for them, and
 one whose condition fits a million pieces takes under a second. Lifting it all takes about 30
-seconds.
+seconds. Leaving pieces out by identifier adds about a tenth of a second to a small lift.
 
 ## The table
 Each line names an entity, which has no other line. For a relationship it says what its attributes
@@ -130,23 +132,30 @@ The claims are on the exports in [steel.stet](steel.stet), so they run from the 
 to the text and `sources` that you get. [src/meaning.stet](src/meaning.stet) defines a lift, and
 [src/layout.stet](src/layout.stet) its text. They hold of the records and the table as the parser
 reads them:
-- **The right pieces.** The extract has each piece that you named. One that's named by identifier is
-  the only record that has it. An assembly brings its parts, and theirs.
+- **The right pieces.** The extract has each piece that you named, unless it's left out. One that's
+  named by identifier is the only record that has it. An assembly brings its parts, and theirs.
 - **A search is the same as naming.** It chooses every record that meets all of its conditions, and
   no other. Unless it's refused, the text and `sources` are those that you'd get by naming them. All
   that's said here of the pieces that you name holds for those that a search finds.
 - **A search is refused just when** it has no condition, finds nothing, counts other than you
   expected, or asks for a property that's given to a missing record. The error has that search, and
   its reason is true, as are the two counts or the two records that it gives.
+- **What's left out never comes.** Neither the extract nor the list has a piece that you left out,
+  or any of its parts, at any depth. Both have all of the other pieces and parts that you chose, and
+  below, "chosen" means just those. Searches are counted and refused as if nothing were left out.
+- **Leaving out** the same pieces gives the same text and `sources`, in any order and however often.
+  It changes neither of them, and gets no lift refused, if neither those pieces nor their parts
+  would have come.
 - **The piece list** has each chosen record once and no other, in the extract's order. Each entry
   has the right number, identifier and mark, and says whether it's a part of another chosen record.
-- **All that they need.** If you named a piece, it has every record that the table marks `always`.
+- **All that they need.** If anything is chosen, it has every record that the table marks `always`.
   It has all that its records depend on, and every relationship in the table that has a member in
   the extract at each end (at one, for `ends=any`). Each record is there once, and `sources` is in
   the model's order.
-- **Nothing else.** No record could be left out without breaking those two rules. In particular,
-  being listed as a member is never a reason, except for the parts of an assembly that's chosen, and
-  `always` chooses nothing. A lift of no pieces has no records.
+- **Nothing else.** No record could be dropped without breaking those rules, so nothing comes only
+  for a piece that's left out. In particular, being listed as a member is never a reason, except for
+  the parts of an assembly that's chosen, and `always` chooses nothing. If nothing is chosen, the
+  lift has no records.
 - **Every reference resolves,** to the record that it meant in the model. A relationship keeps
   exactly those of its members that are in the extract, in their order. The text that's copied, in
   the header, the headings and the records, holds no reference.
@@ -154,9 +163,10 @@ reads them:
   its attributes that hold members. What's written anew holds no measurement, identifier or other
   value.
 - **A lift is refused just when it can't be made:** a name fits no record or several, a search is
-  refused, or the lift needs a record that the model lacks. A search is only refused once every
-  piece that you named by number or identifier has been found. A record that the lift needs is only
-  reported as missing once every search has passed too.
+  refused, or the lift needs a record that the model lacks or that's left out. A search is only
+  refused once every piece that you named by number or identifier has been found, even those to
+  leave out. A record that the lift needs is only reported as missing or left out once every search
+  has passed too.
 - **Parsing and extracting always end, and never panic,** whatever the input. They can still run out
   of memory.
 
@@ -174,15 +184,16 @@ it misses no reference in a record that it has read. These are only tested:
   followed by a second model is refused.
 - Reading the table, finding a record's rule by its entity, and refusing a rule that doesn't fit.
   That includes that a search's four settings refuse no model and change no extract.
-- The other details of a refusal, such as its wording and the ten records that a wrong count names,
-  and how long a call takes.
-- The C++ wrapper and caller, which includes handing over the pieces and searches that you
-  give, and printing the list.
+- The other details of a refusal, such as its wording, the ten records that a wrong count names and
+  the record that's said to need one that's left out, and how long a call takes.
+- The C++ wrapper and caller, which includes handing over the pieces and searches that you give and
+  the pieces that you leave out, and printing the list or refusing to.
 - The IFC table, and so that a lift has its units, its joints' bolts and its steel's properties, and
   that a joint brings no beam. Each rule is tried on a record in IFC's layout, but neither those nor
   the table have been checked against the schema. No test model came from a real exporter.
 
 The tests compare the library with a plain version on random models, which have identifiers, several
 sections, comments, nested values, complex records and relationships with up to three ends. They
-compare searches and piece lists in the same way. They also damage such models, and join them end to
-end. test/hosts.sh lifts from and searches a bolted stadium of 200,000 beams, from C++.
+compare searches, piece lists and lifts that leave pieces out in the same way. They also damage such
+models, and join them end to end. test/hosts.sh lifts from and searches a bolted stadium of 200,000
+beams, from C++.
