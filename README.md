@@ -136,16 +136,19 @@ reads them:
   named by identifier is the only record that has it. An assembly brings its parts, and theirs.
 - **A search is the same as naming.** It chooses every record that meets all of its conditions, and
   no other. Unless it's refused, the text and `sources` are those that you'd get by naming them. All
-  that's said here of the pieces that you name holds for those that a search finds.
+  that's said here of the pieces that you name holds for those that a search finds. It only sees the
+  marks and properties that the table points to, so `all` can miss a piece with no error.
 - **A search is refused just when** it has no condition, finds nothing, counts other than you
-  expected, or asks for a property that's given to a missing record. The error has that search, and
-  its reason is true, as are the two counts or the two records that it gives.
+  expected, or asks for a property that's given to a missing record. An error that blames a search
+  gives that search and a true reason, with the right two counts or two records.
 - **What's left out never comes.** Neither the extract nor the list has a piece that you left out,
-  or any of its parts, at any depth. Both have all of the other pieces and parts that you chose, and
-  below, "chosen" means just those. Searches are counted and refused as if nothing were left out.
-- **Leaving out** the same pieces gives the same text and `sources`, in any order and however often.
-  It changes neither of them, and gets no lift refused, if neither those pieces nor their parts
-  would have come.
+  or any of its parts, at any depth. That's checked on every call: if the rest of the lift needs one
+  of them, such as a joint's bolt, the lift is refused.
+- **Your other pieces stay.** The extract and the list have all of the other pieces and parts that
+  you chose. Below, "chosen" means just those. Searches are counted and refused as if nothing were
+  left out.
+- **Order and repeats don't matter** among the pieces that you leave out. And if the model has those
+  pieces, but neither they nor their parts would have come, leaving them out changes nothing.
 - **The piece list** has each chosen record once and no other, in the extract's order. Each entry
   has the right number, identifier and mark, and says whether it's a part of another chosen record.
 - **All that they need.** If anything is chosen, it has every record that the table marks `always`.
@@ -163,10 +166,9 @@ reads them:
   its attributes that hold members. What's written anew holds no measurement, identifier or other
   value.
 - **A lift is refused just when it can't be made:** a name fits no record or several, a search is
-  refused, or the lift needs a record that the model lacks or that's left out. A search is only
-  refused once every piece that you named by number or identifier has been found, even those to
-  leave out. A record that the lift needs is only reported as missing or left out once every search
-  has passed too.
+  refused, or the lift needs a record that the model lacks or that's left out. An error only
+  blames a search once every number and identifier has been found, even those to leave out. It only
+  blames a record that the lift needs once every search has passed too.
 - **Parsing and extracting always end, and never panic,** whatever the input. They can still run out
   of memory.
 
@@ -184,8 +186,10 @@ it misses no reference in a record that it has read. These are only tested:
   followed by a second model is refused.
 - Reading the table, finding a record's rule by its entity, and refusing a rule that doesn't fit.
   That includes that a search's four settings refuse no model and change no extract.
-- The other details of a refusal, such as its wording, the ten records that a wrong count names and
-  the record that's said to need one that's left out, and how long a call takes.
+- The rest of what an error says. That includes its wording, which identifier it calls unknown or
+  ambiguous, which record it says the lift lacks, which record needs one that's missing or left
+  out, and the ten records that a wrong count names.
+- How long a call takes.
 - The C++ wrapper and caller, which includes handing over the pieces and searches that you give and
   the pieces that you leave out, and printing the list or refusing to.
 - The IFC table, and so that a lift has its units, its joints' bolts and its steel's properties, and
