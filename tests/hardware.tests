@@ -1,0 +1,60 @@
+// Lifts beams whose joints' bolts and plates are parts of other pieces, with the table that comes
+// with the library.
+
+import ../steel { extract_without }
+import ../src/leave_out { Name }
+import ./find { stand_with }
+
+const base: List<Int> = [10, 11, 12, 13, 14, 15, 21]
+
+const bolted = """
+  #801=IFCBEAM('a',$,$,$,$,#21,$,$,$);
+  #802=IFCBEAM('b',$,$,$,$,#21,$,$,$);
+  #803=IFCBEAM('c',$,$,$,$,#21,$,$,$);
+  #804=IFCBEAM('d',$,$,$,$,#21,$,$,$);
+  #811=IFCMECHANICALFASTENER('bolt-c',$,$,$,$,#21,$,$,20.,60.,.BOLT.);
+  #812=IFCMECHANICALFASTENER('bolt-d',$,$,$,$,#21,$,$,20.,60.,.BOLT.);
+  #821=IFCRELNESTS('n1',$,$,$,#803,(#811));
+  #822=IFCRELNESTS('n2',$,$,$,#804,(#812));
+  #831=IFCRELCONNECTSWITHREALIZINGELEMENTS('j1',$,$,$,$,#801,#802,(#811),$);
+  #832=IFCRELCONNECTSWITHREALIZINGELEMENTS('j2',$,$,$,$,#802,#803,(#812),$);
+  """
+
+const gusseted = """
+  #841=IFCPLATE('gusset',$,$,$,$,#21,$,$,$);
+  #842=IFCPLATE('cleat',$,$,$,$,#21,$,$,$);
+  #843=IFCPLATE('shim',$,$,$,$,#21,$,$,$);
+  #851=IFCRELCONNECTSWITHREALIZINGELEMENTS('j3',$,$,$,$,#801,#802,(#841),$);
+  #852=IFCRELCONNECTSWITHREALIZINGELEMENTS('j4',$,$,$,$,#802,#841,(#842),$);
+  #853=IFCRELCONNECTSWITHREALIZINGELEMENTS('j5',$,$,$,$,#841,#842,(#843),$);
+  #860=IFCRELCONTAINEDINSPATIALSTRUCTURE('in',$,$,$,(#841),#23);
+  """
+
+fn names(ids: Str) -> List<Name> { ids.words().map(id => Name.id(copy id.bytes)) }
+
+fn sources(records: Str, chosen: Str, without: Str = "") -> List<Int> {
+  pieces = names(chosen).map(name => name.piece())
+  extract_without(stand_with(records), pieces, names(without)).sources
+}
+
+test "two beams bring their joint and its bolt, but not the beam that the bolt is a part of" {
+  expect sources(bolted, "a b", each("", "d")) == base + [801, 802, 811, 831]
+}
+
+test "a joint's bolt still can't be left out along with the beam that it's a part of" {
+  expect sources(bolted, "a b", "c") fails :still_needed(needed)
+    and needed.by == 831
+    and needed.number == 811
+}
+
+test "a bolt that's chosen isn't hardware, so it brings what it's a part of" {
+  expect sources(bolted, each("a b c", "a b bolt-c"))
+    == base + [801, 802, 803, 811, 812, 821, 831, 832]
+}
+
+test "a gusset brings its storey and its joint with a beam, but not its joint with a cleat" {
+  records = "{bolted}\n{gusseted}"
+  before = [10, 11, 12, 13, 14, 15, 20, 21, 23, 500, 501, 801, 802, 811, 831].list()
+  expect sources(records, "a b") == before + [841, 842, 851, 852, 860]
+  expect sources(records, "a b gusset") == before + [841, 842, 843, 851, 852, 853, 860]
+}
