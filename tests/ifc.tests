@@ -185,6 +185,39 @@ test "in any frame, a lift has the joints between its beams, their bolts and no 
     == Set.of(pieces + ours.flat_map(joint => joint.bolts + [joint.number]))
 }
 
+test "whatever its bolts are parts of, a joint is at a piece of mine and brings just them" (
+  seed: Int,
+) {
+  var rng = random.new(seed)
+  beams = List.filled_by(6, i => 10 + i)
+  bolts = List.filled_by(8, i => 20 + i)
+  joints = List.filled_by(16, i => Joint {
+    number: 30 + i,
+    beams: some_of(edit rng, beams + beams + bolts, 2),
+    bolts: some_of(edit rng, bolts, rng.below(4)),
+  })
+
+  unjoined = beams.map(beam => "#{beam}=IFCBEAM('b');")
+    + bolts.map(bolt => "#{bolt}=IFCMECHANICALFASTENER('f');")
+    + List.filled_by(8, i => {
+      entity = if rng.below(2) == 0 { "IFCRELNESTS" } else { "IFCRELAGGREGATES" }
+      whole = some_of(edit rng, beams + beams + bolts, 1)[0]
+      "#{50 + i}={entity}('n',$,$,$,#{whole},(#{some_of(edit rng, bolts, 1)[0]}));"
+    })
+
+  // `mine` is what the lift would have if the model had no joints.
+  pieces = some_of(edit rng, beams + bolts, rng.below(5))
+  mine = lift_records(file_of(unjoined.map(record => record[..])), pieces).sources
+  records = unjoined + joints.map(joint => joint.record())
+  sources = lift_records(file_of(records.map(record => record[..])), pieces).sources
+
+  ours = joints.filter(joint => {
+    joint.beams.all(beam => sources.has(beam)) and joint.beams.any(beam => mine.has(beam))
+  })
+
+  expect Set.of(sources) == Set.of(mine + ours.flat_map(joint => joint.bolts + [joint.number]))
+}
+
 const properties = """
   #620=IFCPROPERTYSINGLEVALUE('YieldStress',$,IFCPRESSUREMEASURE(355.0),$);
   #621=IFCMATERIALPROPERTIES('Steel',$,(#620),#30);
