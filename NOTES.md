@@ -1,24 +1,24 @@
 # Notes
 
 ## Open question
-- What should happen if I leave out something that the rest of my lift needs, such as a bolt of a
-  joint between two of my beams, a beam's hole, its storey or the project? The lift is refused, and
-  the error names that record, and one that depends on it if there is one. Any extract would break
-  rule 1, 2, 6, 12 or 13. For a bolt, the owner may prefer the joint to come without it, which would
-  change rule 2.
+- Should a hole or a feature of a joint's plate bring what it's a part of? It does, since it comes
+  through the plate's relationship and so isn't hardware itself. If each plate's hole were nested in
+  the next beam along, that would still lead through the stadium. Only a model that makes a hole a
+  part of one piece and cuts it from another can do so.
 
 ## Rules that must always hold
 1. Every reference in my extract resolves within it, to the record that it meant in the model.
 2. My extract has the pieces that I chose and didn't leave out, all that they depend on, and every
-   relationship in the table that points at them.
+   relationship in the table that points at them. One that has `whole` or `hardware` also needs a
+   member that isn't hardware.
 3. A shared relationship is trimmed to my lift, and never drags in the rest of the stadium.
 4. Measurements and permanent piece identifiers keep their original text exactly.
 5. If the model is cut short, or a piece is missing or ambiguous, I'm told so. I never get a guess
    or a partial extract, and the viewer doesn't crash.
 6. If the model has a project, my lift has its units, or I'm told what's missing. The project never
    drags in the rest of the stadium.
-7. A joint never brings a beam just because it's joined to mine, and never drags in the rest of the
-   stadium.
+7. A joint never brings a beam just because it's joined to mine. Joints and their bolts never drag
+   in the rest of the stadium.
 8. I never get an extract from one of two models that are joined end to end.
 9. A search gives exactly the extract that I'd get by naming every record that fits, or I'm told why
    not. It never picks among identical pieces.
@@ -26,6 +26,7 @@
 11. `mark`, `property`, `set` and `gives` change no extract, and never get a model refused.
 12. An extract or a list never has a piece that I left out, or one of its parts.
 13. Leaving out one piece never loses me another that I chose, except its own parts.
+14. A lift that needs what I left out is refused, even if that's a joint's bolt.
 
 ## Other rules
 - Relationships come for all that the extract holds, and not just for the chosen pieces. So a beam's
@@ -44,8 +45,15 @@
   which a strict viewer may refuse.
 - With tables/ifc.txt, a project that needs a missing record stops every lift that has a piece. A
   project that names no units is taken as it is. One that's chosen brings its buildings and storeys.
-- A joint's bolts and plates aren't chosen, so one that's an assembly comes without its parts. One
-  that's a part brings the assembly that it's in, as any part does. A missing one stops the lift.
+- A joint's bolts and plates aren't chosen, so one that's an assembly comes without its parts. A
+  missing one stops the lift. They're hardware even if the joint itself is chosen.
+- A record isn't hardware if anything in the extract depends on it through another attribute, even
+  something that only came for that record.
+- It's the table's line that gives a relationship `whole` or `hardware`, even if that attribute is
+  `$` or `()`. So with tables/ifc.txt, a joint that isn't bolted still comes between two plates that
+  are hardware.
+- If a lift needs what's left out, the error names that record, and one that depends on it if there
+  is one.
 - A lift of no pieces is a file with no records. A piece that's given twice counts once.
 - A part of two assemblies is left out if either of them is.
 - If several of a lift's names are wrong, the error is about one that's left out, if any is.
@@ -56,7 +64,7 @@
   with its double quotes. A mark of `''` is a mark, which the empty text finds.
 - A complex record has no mark, but a relationship can give it properties. A set inside a set gives
   nothing.
-- `gives` doesn't stand in for `follow`, so a list of sets needs both.
+- `gives` doesn't stand in for `follow` or `hardware`, so a list of sets needs one of those too.
 - The small caller takes each word that begins with `--` for an option, unless it's a condition's
   value, so a piece whose identifier begins that way is named by its number, even after
   `--without`. `--list` and `--without` may stand anywhere after the table, even among a search's

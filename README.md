@@ -102,6 +102,10 @@ IFCRELDEFINESBYPROPERTIES  members=5  follow=6  gives=6
   trimmed to the extract, and bring nothing in.
 - Its other references are followed, as any record's are. A *list* of them has to be named in
   `follow`, or the model is refused, so that a miscounted rule can't follow a list of every beam.
+- `hardware` is written, checked and followed as `follow` is. A record is *hardware* if it's in the
+  extract only because such attributes refer to it, and not if it's chosen or comes for any other
+  reason. A relationship that has `whole` or `hardware` also needs a member in the extract that
+  isn't hardware, unless that relationship is chosen or depended on.
 - If the record at `whole` is a chosen piece, the members are chosen too. So a truss brings its
   chords, but one chord doesn't bring the others.
 - `always` takes no other setting. Every lift of at least one piece has every record of that entity,
@@ -120,8 +124,9 @@ project that the table leaves out or misspells can be left out of the extract, w
 
 With tables/ifc.txt, a bolted joint (IFCRELCONNECTSWITHREALIZINGELEMENTS) comes once both of the
 pieces that it joins are in the extract. It brings all of its bolts and plates, which are whatever
-its attribute 8 lists, as things that it depends on. With only one of the joined pieces it stays
-out, even if a bolt is in the lift.
+its attribute 8 lists, as hardware. Those bring their shapes, materials, properties and storeys, but
+not what they're parts of, and two of them bring no bolted joint between them. With only one of the
+joined pieces a joint stays out, even if a bolt is in the lift.
 
 A material's or a profile's own properties, such as the steel's strength and a section's mass per
 metre, come once that material or profile is in the extract. That holds for the entities that

@@ -45,7 +45,7 @@ pub fn gather(model: Model, pieces: [Int]) -> List<Record> fails LiftError {
     every record in result {
       pieces.has(record.number)
         or (any part in record.parts { is_end(part) })
-        or any other in result { other.parts.has(:need(record.number)) }
+        or any other in result { other.depends_on(record.number) }
     }
   }
 
@@ -63,7 +63,7 @@ pub fn gather(model: Model, pieces: [Int]) -> List<Record> fails LiftError {
     }
   }
 
-  var done = 0, reached_ends = Set<(Int, Position)>()
+  var done = 0, reached_ends = Set<Reach>()
   proof none_are_reached(model, reached_ends, kept.records)
   while done < kept.records.size {
     decreases model.record_count() - done
@@ -94,7 +94,13 @@ pub fn gather(model: Model, pieces: [Int]) -> List<Record> fails LiftError {
     spec before = kept.records
     kept.add_needs(model, record)
     proof stay_reached(model, reached_ends, before, kept.records)
-    kept.add_relationships(model, record.number, edit reached_ends)
+    kept.waiting.push(record.number)
+    while kept.waiting.pop() is some(target) {
+      decreases kept.hardware.size + kept.waiting.size
+
+      kept.add_relationships(model, target, edit reached_ends)
+    }
+
     done += 1
   }
 
@@ -124,8 +130,7 @@ spec fn all_belong(records: [Record], pieces: [Int]) -> Bool {
 }
 
 spec fn is_called_for(record: Record, earlier: [Record]) -> Bool {
-  (any other in earlier { other.parts.has(:need(record.number)) })
-    or has_its_ends_in(record, earlier)
+  (any other in earlier { other.depends_on(record.number) }) or has_its_ends_in(record, earlier)
 }
 
 // Whether it's a relationship that has a member among the records at each of the ends that it
@@ -139,18 +144,31 @@ spec fn has_its_ends_in(relationship: Record, records: [Record]) -> Bool {
 
   (any part in relationship.parts { is_end(part) }) and every part in relationship.parts {
     match part {
-      :text(_) | :need(_) => true
+      :text(_) | :need(_) | :hardware(_) => true
       :member(member) => member is some(number) and has_number(records, number)
       :members(numbers) => any number in numbers { has_number(records, number) }
     }
   }
 }
 
-type Kept { records: List<Record> = [], numbers: Set<Int> = Set() }
+// A record is firm unless it's in `hardware`. Those in `waiting` have yet to bring their
+// relationships, and hardware waits a second time if it turns out to be firm.
+type Kept {
+  records: List<Record> = [],
+  numbers: Set<Int> = Set(),
+  hardware: Set<Int> = Set(),
+  waiting: List<Int> = [],
+}
   claim every number: Int { @numbers.has(number) == has_number(@records, number) }
   claim has_no_repeats(@records)
 
 fn Kept.has(self, number: Int) -> Bool { @numbers.has(number) }
+
+fn Kept.is_firm(self, number: Int) -> Bool { @has(number) and not @hardware.has(number) }
+
+fn Kept.make_firm(edit self, number: Int) {
+  if @hardware.swap_remove(number) { @waiting.push(number) }
+}
 
 fn Kept.add(edit self, take record: Record) {
   proved require not @numbers.has(record.number)
@@ -172,26 +190,30 @@ fn Kept.add_needs(edit self, model: Model, record: Record) fails LiftError {
   for part in record.parts {
     invariant extends(@records, old @records, model)
 
-    if part is :need(to) and not @has(to) {
+    :need(to) | :hardware(to) = part else continue
+    if not @has(to) {
       @add(model.record(to) else fail :dangling(DanglingReference { from: record.number, to }))
+      if part is :hardware(_) { @hardware.add(to) }
+    } else if part is :need(_) {
+      @make_firm(to)
     }
   }
 }
 
-// A relationship is only read when one of its ends is first reached. Otherwise one with a long list
-// that never qualifies would be read again for each member in the lift.
-fn Kept.add_relationships(
-  edit self,
-  model: Model,
-  target: Int,
-  edit reached_ends: Set<(Int, Position)>,
-) {
+// One of a relationship's ends has a member in the lift, which was firm or else hardware.
+data Reach { relationship: Int, position: Position, is_firm: Bool }
+
+// A relationship is only read when one of its ends is first reached by hardware, or by a firm
+// record. Otherwise one with a long list that never qualifies would be read again for each member
+// in the lift.
+fn Kept.add_relationships(edit self, model: Model, target: Int, edit reached_ends: Set<Reach>) {
   proved require has_number(@records, target) and are_reached(model, reached_ends, @records)
   claim extends(@records, old @records, model)
   claim every end in old reached_ends { reached_ends.has(end) }
   claim are_reached(model, reached_ends, @records)
   claim is_seen(model, target, reached_ends, @records)
 
+  is_firm = @is_firm(target)
   mentions = model.members.of(target)
   for at, mention in mentions {
     invariant are_reached(model, reached_ends, @records)
@@ -199,8 +221,10 @@ fn Kept.add_relationships(
 
     prove model.targets(mention.relationship, mention.position).has(target)
       and has_number(@records, target)
-    if @has(mention.relationship) { continue }
-    if not reached_ends.add((mention.relationship, mention.position)) { continue }
+    if @is_firm(mention.relationship) { continue }
+
+    reach = Reach { relationship: mention.relationship, position: mention.position, is_firm }
+    if not reached_ends.add(reach) { continue }
 
     relationship = model.record(mention.relationship) else panic("a mention comes from a record")
     proof ends_agree(model, relationship, @records)
@@ -208,7 +232,8 @@ fn Kept.add_relationships(
       points_into(model, mention.relationship, numbers_in(@records))
     }
 
-    if @reaches_its_ends(relationship) { @add(relationship) }
+    if not @reaches_its_ends(relationship) or @lacks_firm_member(relationship) { continue }
+    if @has(relationship.number) { @make_firm(relationship.number) } else { @add(relationship) }
   }
 }
 
@@ -220,8 +245,12 @@ fn Kept.reaches_its_ends(self, relationship: Record) -> Bool {
 
   has_ends = relationship.parts.any(part => part is :member(_) | :members(_))
   has_ends and relationship.parts.all(part => match part {
-    :text(_) | :need(_) => true
+    :text(_) | :need(_) | :hardware(_) => true
     :member(member) => member is some(number) and @has(number)
     :members(numbers) => numbers.any(number => @has(number))
   })
+}
+
+fn Kept.lacks_firm_member(self, relationship: Record) -> Bool {
+  relationship.needs_firm_member and not relationship.members().any(number => @is_firm(number))
 }

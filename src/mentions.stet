@@ -79,7 +79,9 @@ pub fn misfit(rule: Rule, outline: Outline) -> Text? {
       if attribute.shape is not (:reference | :unset) {
         return "attribute {position} isn't a reference"
       }
-    } else if attribute.shape is not :reference and not rule.follow.has(position) {
+    } else if attribute.shape is not :reference
+        and not rule.follow.has(position)
+        and not rule.hardware.has(position) {
       if not outline.references_in(attribute).is_empty() {
         return "attribute {position} lists records, and isn't in members= or follow="
       }

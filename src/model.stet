@@ -246,8 +246,19 @@ pub fn Model.record(self, number: Int) -> Record? {
   outline = outline_at(@text, start) else panic("a record that was parsed once parses again")
   body = Span { start: Reader.new(@text, start).token.end, end: outline.span.end }
   rule = rule_of(outline, @text, @rules)
-  parts = parts_of(outline, body, rule?.members else [], proof_only(@text))
-  Record { number, start, parts, needs_every_end: rule?.needs_every_end else true }
+  Record {
+    number,
+    start,
+    parts: parts_of(
+      outline,
+      body,
+      rule?.members else [],
+      rule?.hardware else [],
+      proof_only(@text),
+    ),
+    needs_every_end: rule?.needs_every_end else true,
+    needs_firm_member: rule?.needs_firm_member() else false,
+  }
 }
 
 // Each is none just if the record has none.

@@ -68,8 +68,9 @@ test misfit_of {
   "#1=GROUP(SET((#2)),$);" => "attribute 1 lists records, and isn't in members= or follow="
 }
 
-test "a rule doesn't fit a record that's too short to have its whole" {
-  expect Model.new(file_of(["#1=A(#2);"]), Table.new("A members=1 whole=2")) fails :misfit(_)
+test "a rule doesn't fit a record that's too short to have its whole or its hardware" {
+  rules = Table.new("A members=1 {each("whole", "hardware")}=2")
+  expect Model.new(file_of(["#1=A(#2);"]), rules) fails :misfit(_)
 }
 
 test "a search's settings refuse no record, whatever it has or lacks" {

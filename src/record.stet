@@ -10,12 +10,24 @@ import ./tokens { has_none }
 pub type Part =
   | text(Span)          // Bytes of the model that hold no reference.
   | need(Int)           // A reference to a record that this one depends on.
+  | hardware(Int)       // The same, in an attribute that the table's `hardware` names.
   | member(Int?)        // One end of a relationship, which is a reference or $.
   | members(List<Int>)  // One end of a relationship, which is a list of references.
 
 // `start` is where it stands in the model. Its parts are all that follows its number.
 // `needs_every_end` is false for a relationship that the table marks with `ends=any`.
-pub data Record { number: Int, start: Size, parts: List<Part>, needs_every_end: Bool }
+// `needs_firm_member` is true for one that has `whole` or `hardware`.
+pub data Record {
+  number: Int,
+  start: Size,
+  parts: List<Part>,
+  needs_every_end: Bool,
+  needs_firm_member: Bool,
+}
+
+pub fn Record.depends_on(self, number: Int) -> Bool {
+  @parts.has(:need(number)) or @parts.has(:hardware(number))
+}
 
 pub spec fn has_number(records: [Record], number: Int) -> Bool {
   any record in records { record.number == number }
@@ -35,7 +47,7 @@ pub spec fn has_no_repeats(records: [Record]) -> Bool {
 
 pub spec fn has_needs_of(records: [Record], record: Record) -> Bool {
   every part in record.parts {
-    if part is :need(number) { has_number(records, number) }
+    if part is :need(number) | :hardware(number) { has_number(records, number) }
   }
 }
 
@@ -53,7 +65,7 @@ pub spec fn resolves_within(records: [Record]) -> Bool {
 pub spec fn refers_up_to(part: Part, last: Int) -> Bool {
   match part {
     :text(_) | :member(none) => true
-    :need(number) | :member(some(number)) => 1 <= number <= last
+    :need(number) | :hardware(number) | :member(some(number)) => 1 <= number <= last
     :members(numbers) => every number in numbers { 1 <= number <= last }
   }
 }
@@ -69,7 +81,7 @@ pub fn Record.members(self) -> List<Int> {
     match part {
       :member(some(number)) => all.push(number)
       :members(numbers) => all.extend(numbers)
-      :text(_) | :need(_) | :member(none) => {}
+      :text(_) | :need(_) | :hardware(_) | :member(none) => {}
     }
   }
 
@@ -100,7 +112,7 @@ pub spec fn covers(parts: [Part], text: [u8], body: Span, ends: [Attribute]) -> 
 spec fn stands_for(part: Part, text: [u8], span: Span, ends: [Attribute]) -> Bool {
   match part {
     :text(_) => false
-    :need(number) => is_reference(text, span, number)
+    :need(number) | :hardware(number) => is_reference(text, span, number)
     :member(_) | :members(_) => has_none(text, span.start, span.end, :value)
       and (any end in ends {
         end.span == span and (end.shape is :reference_list) == (part is :members(_))
@@ -115,10 +127,17 @@ spec fn stands_for(part: Part, text: [u8], span: Span, ends: [Attribute]) -> Boo
 pub spec fn is_end(part: Part) -> Bool { part is :member(_) | :members(_) }
 
 // Whether a part is text, or is right for one of the record's attributes.
-pub spec fn comes_from(part: Part, outline: Outline, ends: [Position]) -> Bool {
+pub spec fn comes_from(
+  part: Part,
+  outline: Outline,
+  ends: [Position],
+  hardware: [Position],
+) -> Bool {
   part is :text(_) or any position in 1..outline.attributes.size + 1 {
-    if part is :need(to) {
-      not ends.has(position) and outline.targets(position).has(to)
+    if part is :need(to) | :hardware(to) {
+      not ends.has(position)
+        and outline.targets(position).has(to)
+        and (part is :hardware(_)) == hardware.has(position)
     } else {
       ends.has(position) and members_of(part) == outline.targets(position)
     }
@@ -130,6 +149,7 @@ pub spec fn has_attribute(
   parts: [Part],
   outline: Outline,
   ends: [Position],
+  hardware: [Position],
   position: Int,
 ) -> Bool {
   if ends.has(position) {
@@ -137,23 +157,29 @@ pub spec fn has_attribute(
       is_end(part) and members_of(part) == outline.targets(position)
     }
   } else {
-    every to in outline.targets(position) { parts.has(:need(to)) }
+    every to in outline.targets(position) { parts.has(need_at(position, to, hardware)) }
   }
+}
+
+fn need_at(position: Int, to: Int, hardware: [Position]) -> Part {
+  if hardware.has(position) { :hardware(to) } else { :need(to) }
 }
 
 pub spec fn members_of(part: Part) -> [Int] {
   match part {
-    :text(_) | :need(_) | :member(none) => []
+    :text(_) | :need(_) | :hardware(_) | :member(none) => []
     :member(some(number)) => [number]
     :members(numbers) => numbers
   }
 }
 
-// Cuts a record's body at its references. `ends` are the positions of a relationship's members.
+// Cuts a record's body at its references. `ends` are the positions of a relationship's members,
+// and `hardware` are those of its hardware.
 pub fn parts_of(
   outline: Outline,
   body: Span,
   ends: [Position],
+  hardware: [Position],
   text: ProofOnly<[u8]>,
 ) -> List<Part> {
   proved require text.size <= Size.max_items()
@@ -162,17 +188,19 @@ pub fn parts_of(
     and body.end == outline.span.end
   spec end_attributes = outline.attributes_at(ends)
   claim covers(result, text, body, end_attributes)
-  claim every part in result { comes_from(part, outline, ends) }
+  claim every part in result { comes_from(part, outline, ends, hardware) }
   claim every position in 1..outline.attributes.size + 1 {
-    has_attribute(result, outline, ends, position)
+    has_attribute(result, outline, ends, hardware, position)
   }
 
   var parts = List<Part>(), done = body.start
   for index, attribute in outline.attributes {
     invariant has_none(text, done, outline.end_of_attributes(index), :reference)
     invariant covers_up_to(parts, text, body.start, done, end_attributes)
-    invariant every part in parts { comes_from(part, outline, ends) }
-    invariant every position in 1..index + 1 { has_attribute(parts, outline, ends, position) }
+    invariant every part in parts { comes_from(part, outline, ends, hardware) }
+    invariant every position in 1..index + 1 {
+      has_attribute(parts, outline, ends, hardware, position)
+    }
 
     references = outline.references_in(attribute)
     if ends.has(index + 1) {
@@ -193,22 +221,20 @@ pub fn parts_of(
       for at, reference in references {
         invariant has_none(text, done, end_of(references, at, attribute.span.start), :reference)
         invariant covers_up_to(parts, text, body.start, done, end_attributes)
-        invariant every part in parts { comes_from(part, outline, ends) }
-        invariant every position in 1..index + 1 { has_attribute(parts, outline, ends, position) }
-        invariant every i in 0..at { parts.has(:need(references[i].number)) }
+        invariant every part in parts { comes_from(part, outline, ends, hardware) }
+        invariant every position in 1..index + 1 {
+          has_attribute(parts, outline, ends, hardware, position)
+        }
 
+        invariant every i in 0..at {
+          parts.has(need_at(index + 1, references[i].number, hardware))
+        }
+
+        need = need_at(index + 1, reference.number, hardware)
         prove outline.targets(index + 1)[at] == reference.number
-        proof covers_one_more(
-          parts,
-          text,
-          body.start,
-          done,
-          :need(reference.number),
-          reference.span,
-          end_attributes,
-        )
+        proof covers_one_more(parts, text, body.start, done, need, reference.span, end_attributes)
         parts.push(:text(Span { start: done, end: reference.span.start }))
-        parts.push(:need(reference.number))
+        parts.push(need)
         done = reference.span.end
       }
     }

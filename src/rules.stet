@@ -13,7 +13,8 @@ pub type Position = Int where it >= 1
 // A relationship is taken once each of its `members` attributes points at something in the
 // extract, or with `ends=any` once one of them does, and those are trimmed. Its other references
 // are followed, but it may only have a list of them where `follow` says so. If the record at
-// `whole` is a chosen piece, so are the members.
+// `whole` is a chosen piece, so are the members. `hardware` is followed as `follow` is, but what
+// only comes that way isn't enough to bring a relationship that has `whole` or `hardware`.
 //
 // A rule that says `always` has no other setting. Its records aren't relationships, and they come
 // with every lift that has a piece.
@@ -23,6 +24,7 @@ pub type Position = Int where it >= 1
 pub data Rule {
   members: List<Position> = [],
   follow: List<Position> = [],
+  hardware: List<Position> = [],
   whole: List<Position> = [],
   needs_every_end: Bool = true,
   always_comes: Bool = false,
@@ -36,10 +38,15 @@ pub data PropertyPositions { name: Position, value: Position }
 
 // The last attribute that a record has to have.
 pub fn Rule.last_position(self) -> Int {
-  max(@members.max() else 0, max(@follow.max() else 0, @whole.max() else 0))
+  followed = max(@follow.max() else 0, @hardware.max() else 0)
+  max(followed, max(@members.max() else 0, @whole.max() else 0))
 }
 
 pub fn Rule.is_relationship(self) -> Bool { not @members.is_empty() }
+
+// Whether the relationship only comes for a member that isn't hardware. Otherwise a bolt would
+// bring the beam that it's a part of, that beam its joints, and so on through the stadium.
+pub fn Rule.needs_firm_member(self) -> Bool { not @whole.is_empty() or not @hardware.is_empty() }
 
 pub data TableError { line: Int, reason: Text }
 
@@ -118,6 +125,7 @@ fn parse_relationship(settings: [[u8]], line: Int) -> Rule fails TableError {
     match (name.utf8(), parse_positions(value else "")) {
       (some("members"), some(positions)) => rule.members.append(positions)
       (some("follow"), some(positions)) => rule.follow.append(positions)
+      (some("hardware"), some(positions)) => rule.hardware.append(positions)
       (some("whole"), some(positions)) => rule.whole.append(positions)
       (some("gives"), some([position])) => {
         if rule.gives is not none { fail TableError { line, reason: "gives is there twice" } }
@@ -128,7 +136,7 @@ fn parse_relationship(settings: [[u8]], line: Int) -> Rule fails TableError {
     }
   }
 
-  positions = rule.members + rule.follow + rule.whole
+  positions = rule.members + rule.follow + rule.hardware + rule.whole
   if rule.members.is_empty() { fail TableError { line, reason: "a rule needs members=" } }
   if Set.of(positions).size != positions.size {
     fail TableError { line, reason: "an attribute is named twice" }

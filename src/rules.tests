@@ -10,6 +10,21 @@ test "a rule may name the attribute that holds an assembly" {
   expect Table.new("A members=6 whole=5").rule_for("A") == Rule { members: [6], whole: [5] }
 }
 
+test "a rule may name the attributes that hold its hardware, as it would with follow" {
+  expect Table.new("R members=6,7 hardware=8,9 hardware=3").rule_for("R")
+    == Rule { members: [6, 7], hardware: [8, 9, 3] }
+
+  (text, reason) = each(
+    ("R hardware=8", "a rule needs members="),
+    ("R members=6,7 follow=8 hardware=8", "an attribute is named twice"),
+    ("R members=6,7 hardware=7", "an attribute is named twice"),
+    ("R members=6 whole=5 hardware=5", "an attribute is named twice"),
+    ("R members=6,7 hardware=0", "can't read hardware=0"),
+    ("R always hardware=8", "always takes no other setting"),
+  )
+  expect complaint(text) == "line 1 of the table: {reason}"
+}
+
 test "a rule may be content with any one of its ends" {
   expect Table.new("A members=8,9 ends=any").rule_for("A")
     == Rule { members: [8, 9], needs_every_end: false }

@@ -62,7 +62,7 @@ IFCRELADHERESTOELEMENT               members=5  follow=6
 # Its joints. Both sides are members, or a joint would lead from beam to beam through the stadium.
 IFCRELCONNECTSELEMENTS               members=6,7
 IFCRELCONNECTSPATHELEMENTS           members=6,7
-IFCRELCONNECTSWITHREALIZINGELEMENTS  members=6,7  follow=8  # Its bolts and plates.
+IFCRELCONNECTSWITHREALIZINGELEMENTS  members=6,7  hardware=8  # Its bolts and plates.
 
 # How it's drawn.
 IFCSTYLEDITEM                        members=1  follow=2

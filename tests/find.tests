@@ -6,7 +6,7 @@ import ../src/model { Model }
 import ../src/samples { closing }
 import ../src/search { Condition, Property, Search }
 
-const ifc_table: [u8] = embed "../tables/ifc.txt"
+pub const ifc_table: Str = embed "../tables/ifc.txt"
 const stand: Str = embed "../examples/stand.ifc"
 
 pub const erection = """
@@ -26,8 +26,8 @@ pub const erection = """
   #741=IFCMECHANICALFASTENER('bolt1',$,$,$,$,#21,$,'M20',20.,60.,.BOLT.);
   """
 
-pub fn stand_with(records: Str) -> Model {
-  parse_model(stand.replace(closing, "{records}\n{closing}"), parse_table(ifc_table))
+pub fn stand_with(records: Str, rules: Str = ifc_table) -> Model {
+  parse_model(stand.replace(closing, "{records}\n{closing}"), parse_table(rules))
 }
 
 fn lift(pieces: [Piece], records: Str = erection) -> Extract {

@@ -1,9 +1,9 @@
 // Lifts beams whose joints' bolts and plates are parts of other pieces, with the table that comes
 // with the library.
 
-import ../steel { extract_without }
+import ../steel { extract, extract_without }
 import ../src/leave_out { Name }
-import ./find { stand_with }
+import ./find { ifc_table, stand_with }
 
 const base: List<Int> = [10, 11, 12, 13, 14, 15, 21]
 
@@ -41,6 +41,12 @@ test "two beams bring their joint and its bolt, but not the beam that the bolt i
   expect sources(bolted, "a b", each("", "d")) == base + [801, 802, 811, 831]
 }
 
+test "a table without hardware follows the bolts on from beam to beam" {
+  model = stand_with(bolted, ifc_table.replace("hardware=8", "follow=8"))
+  expect extract(model, [:number(801), :number(802)]).sources
+    == base + [801, 802, 803, 804, 811, 812, 821, 822, 831, 832]
+}
+
 test "a joint's bolt still can't be left out along with the beam that it's a part of" {
   expect sources(bolted, "a b", "c") fails :still_needed(needed)
     and needed.by == 831
@@ -57,4 +63,16 @@ test "a gusset brings its storey and its joint with a beam, but not its joint wi
   before = [10, 11, 12, 13, 14, 15, 20, 21, 23, 500, 501, 801, 802, 811, 831].list()
   expect sources(records, "a b") == before + [841, 842, 851, 852, 860]
   expect sources(records, "a b gusset") == before + [841, 842, 843, 851, 852, 853, 860]
+}
+
+test "a joint that's chosen comes without its beams, and its bolt is still hardware" {
+  expect sources(bolted, "j1") == base + [811, 831]
+}
+
+test "a bolt isn't hardware if something else depends on it, however late that's found" {
+  records = bolted + """
+    #870=IFCRELASSOCIATESDOCUMENT('doc',$,$,$,(#811),#871);
+    #871=NOTE(#811);
+    """
+  expect sources(records, "a b") == base + [801, 802, 803, 811, 812, 821, 831, 832, 870, 871]
 }

@@ -187,6 +187,31 @@ void a_deep_chain_of_assemblies(std::int64_t depth) {
   CHECK(extract.sources == std::vector<std::int64_t>{top});
 }
 
+// Each joint's bolt is a part of the next beam along, whose own joint would then come too.
+void a_long_chain_of_bolted_joints(std::int64_t size) {
+  std::string text = opening;
+  std::vector<steel::Piece> beams;
+  for (std::int64_t beam = 1; beam < 4 * size; beam += 4) {
+    beams.push_back(beam);
+    text += ref(beam) + "=IFCBEAM();\n";
+    if (beam + 8 > 4 * size) continue;
+
+    auto bolts = ",(" + ref(beam + 1) + ")";
+    text += ref(beam + 1) + "=IFCMECHANICALFASTENER();\n";
+    text += ref(beam + 2) + "=IFCRELNESTS($,$,$,$," + ref(beam + 8) + bolts + ");\n";
+    text += ref(beam + 3) + "=IFCRELCONNECTSWITHREALIZINGELEMENTS($,$,$,$,$," + ref(beam) + "," +
+            ref(beam + 4) + bolts + ",$);\n";
+  }
+
+  steel::Model model(text + closing, contents("tables/ifc.txt"));
+  auto two = timed("lift 2 of " + std::to_string(size) + " bolted beams",
+                   [&] { return model.extract({1, 5}); });
+  CHECK(two.sources == (std::vector<std::int64_t>{1, 2, 4, 5}));
+
+  auto all = timed("lift all of them", [&] { return model.extract(beams); });
+  CHECK(all.sources.size() == static_cast<std::size_t>(4 * size - 6));
+}
+
 }  // namespace
 
 int main(int argc, char **argv) {
@@ -195,4 +220,5 @@ int main(int argc, char **argv) {
   lifts_from_a_stadium(size);
   a_deep_chain_of_relationships(size);
   a_deep_chain_of_assemblies(size);
+  a_long_chain_of_bolted_joints(size);
 }

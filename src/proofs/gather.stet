@@ -31,49 +31,53 @@ spec fn extends(after: [Record], before: [Record], model: Model) -> Bool {
 
 // Each of these ends has a member among the records, and a relationship is among the records once
 // the ends that it needs are here.
-spec fn are_reached(model: Model, ends: Set<(Int, Position)>, records: [Record]) -> Bool {
+spec fn are_reached(model: Model, ends: Set<Reach>, records: [Record]) -> Bool {
   (every end in ends {
-    any target in model.targets(end.0, end.1) { has_number(records, target) }
+    any target in model.targets(end.relationship, end.position) { has_number(records, target) }
   })
     and every relationship: Int {
       has_number(records, relationship) or not has_enough_ends(model, relationship, ends)
     }
 }
 
-proof fn none_are_reached(model: Model, ends: Set<(Int, Position)>, records: [Record]) {
+proof fn none_are_reached(model: Model, ends: Set<Reach>, records: [Record]) {
   require ends.is_empty()
   claim are_reached(model, ends, records)
 
   prove every relationship: Int { not has_enough_ends(model, relationship, ends) } by {
     prove if model.positions(relationship, :member).first() is some(first) {
-      not ends.has((relationship, first))
+      not has_end(ends, relationship, first)
     }
   }
 }
 
-proof fn stay_reached(model: Model, ends: Set<(Int, Position)>, before: [Record], after: [Record]) {
+proof fn stay_reached(model: Model, ends: Set<Reach>, before: [Record], after: [Record]) {
   require are_reached(model, ends, before) and extends(after, before, model)
   claim are_reached(model, ends, after)
 }
 
-spec fn has_enough_ends(model: Model, relationship: Int, ends: Set<(Int, Position)>) -> Bool {
+spec fn has_end(ends: Set<Reach>, relationship: Int, position: Position) -> Bool {
+  any is_firm: Bool { ends.has(Reach { relationship, position, is_firm }) }
+}
+
+spec fn has_enough_ends(model: Model, relationship: Int, ends: Set<Reach>) -> Bool {
   positions = model.positions(relationship, :member)
   if model.needs_every_end(relationship) {
-    positions.size > 0 and every position in positions { ends.has((relationship, position)) }
+    positions.size > 0 and every position in positions { has_end(ends, relationship, position) }
   } else {
-    any position in positions { ends.has((relationship, position)) }
+    any position in positions { has_end(ends, relationship, position) }
   }
 }
 
 // Each relationship that points at the target is among the records, or else that end is noted.
-spec fn is_seen(model: Model, target: Int, ends: Set<(Int, Position)>, records: [Record]) -> Bool {
+spec fn is_seen(model: Model, target: Int, ends: Set<Reach>, records: [Record]) -> Bool {
   every mention in model.members.all() {
     if mention.target == target { is_noted(mention, ends, records) }
   }
 }
 
-spec fn is_noted(mention: Mention, ends: Set<(Int, Position)>, records: [Record]) -> Bool {
-  has_number(records, mention.relationship) or ends.has((mention.relationship, mention.position))
+spec fn is_noted(mention: Mention, ends: Set<Reach>, records: [Record]) -> Bool {
+  has_number(records, mention.relationship) or has_end(ends, mention.relationship, mention.position)
 }
 
 // A record's parts say the same as the table does about whether it points into some records.
@@ -84,7 +88,7 @@ proof fn ends_agree(model: Model, relationship: Record, records: [Record]) {
 
   prove every part in relationship.parts {
     (any target in members_of(part) { has_number(records, target) }) == match part {
-      :text(_) | :need(_) => false
+      :text(_) | :need(_) | :hardware(_) => false
       :member(member) => member is some(number) and has_number(records, number)
       :members(numbers) => any number in numbers { has_number(records, number) }
     }
