@@ -10,6 +10,8 @@ pub const rules = """
   PARTS members=3 whole=2
   SPLICE members=2,4 whole=3
   STYLE members=2 follow=3
+  FIXED members=2,3 hardware=4
+  CLIP members=3,4 hardware=2 follow=5 ends=any
   PROJECT always
   GIVES members=2,4 follow=3 gives=3
   MARKED mark=2
@@ -19,7 +21,7 @@ pub const rules = """
 
 // A `plain` attribute may hold anything, and a `single` one no list of references. A search
 // compares a `value`, and `links` lead it to sets or to properties.
-pub type Role = plain | single | end | whole | value | links
+pub type Role = plain | single | end | whole | hardware | value | links
 
 // These say what `rules` does, for each attribute after the first. A complex record has
 // relationships' names in it, but isn't one.
@@ -34,6 +36,8 @@ pub table Entity | title: Str | roles: [Role] {
   parts          | "PARTS"    | [:whole, :end]
   splice         | "SPLICE"   | [:end, :whole, :end]
   style          | "STYLE"    | [:end, :plain]
+  fixed          | "FIXED"    | [:end, :end, :hardware, :single]
+  clip           | "CLIP"     | [:hardware, :end, :end, :plain]
   project        | "PROJECT"  | [:plain]
   gives          | "GIVES"    | [:end, :links, :end]
   marked         | "MARKED"   | [:value, :plain]
@@ -56,9 +60,12 @@ pub const searchable: List<Entity> = [
   :splice,
 ]
 
+// With this one, hardware is often a relationship's member.
+pub const jointed: List<Entity> = [:fixed, :fixed, :clip, :parts, :splice, :group]
+
 // An end's `text` is how the model spells it. If it isn't a list, it has one number, or none for $.
 pub data End { numbers: List<Int>, is_list: Bool, text: Text }
-pub type Chunk = text(Text) | need(Int, Text) | end(End)
+pub type Chunk = text(Text) | need(Int, Text) | hardware(Int, Text) | end(End)
 
 // `chunks` are all that follows its number, and `before` is what stands between it and the last.
 // `values` are what a search sees in its `value` attributes.
@@ -130,7 +137,7 @@ pub fn File.text(self) -> Text {
     text.add("{section.heading}\n")
     for item in section.items {
       chunks = item.chunks.map(chunk => match chunk {
-        :text(spelling) | :need(_, spelling) => spelling
+        :text(spelling) | :need(_, spelling) | :hardware(_, spelling) => spelling
         :end(end) => end.text
       })
 
@@ -175,7 +182,7 @@ fn random_item(edit rng: random.Rng, number: Int, kinds: Map<Int, Entity>) -> It
   var item = Item {
     number,
     before: blank(edit rng),
-    needs_every_end: entity is not :grid,
+    needs_every_end: entity is not (:grid | :clip),
     always_comes: entity is :project,
     entity,
   }
@@ -205,6 +212,7 @@ fn random_item(edit rng: random.Rng, number: Int, kinds: Map<Int, Entity>) -> It
       :end => item.add_end(edit rng, numbers)
       :whole if rng.below(5) == 0 => item.add_token(edit rng, "$")
       :whole => item.whole = item.add_need(edit rng, numbers)
+      :hardware => item.add_hardware(edit rng, numbers)
       :value => {
         (written, value) = random_value(edit rng)
         item.add_token(edit rng, written)
@@ -256,6 +264,14 @@ fn Item.add_value(edit self, edit rng: random.Rng, numbers: [Int], depth: Int) {
 
       @add_token(edit rng, ")")
     }
+  }
+}
+
+fn Item.add_hardware(edit self, edit rng: random.Rng, numbers: [Int]) {
+  start = @chunks.size
+  if rng.below(4) == 0 { @add_value(edit rng, numbers, 3) } else { @add_links(edit rng, numbers) }
+  for edit chunk in @chunks[start..] {
+    if chunk is :need(number, spelling) { chunk = :hardware(number, spelling) }
   }
 }
 

@@ -9,12 +9,18 @@ import ../src/lift_error { DanglingReference, LiftError, Miscount, Refusal }
 import ../src/piece_list { Entry }
 import ../src/search { Condition, Property, Search }
 import ./models {
-  Chunk, End, Entity, File, Item, Section, ids, missing_number, pick, random_file, random_value,
-  rules, searchable,
+  Chunk, End, Entity, File, Item, Section, ids, jointed, missing_number, pick, random_file,
+  random_value, rules, searchable,
 }
 
 fn needs_of(item: Item) -> List<Int> {
-  item.chunks.filter_map(chunk => if chunk is :need(number, _) { number } else { none })
+  item.chunks.filter_map(chunk => {
+    if chunk is :need(number, _) | :hardware(number, _) { number } else { none }
+  })
+}
+
+fn hardware_of(item: Item) -> List<Int> {
+  item.chunks.filter_map(chunk => if chunk is :hardware(number, _) { number } else { none })
 }
 
 fn ends_of(item: Item) -> List<List<Int>> {
@@ -115,23 +121,33 @@ fn plain_list(items: [Item], chosen: Set<Int>, sources: [Int]) -> List<Entry> {
   })
 }
 
-// Goes over the whole model again and again, until nothing more belongs in the lift.
-fn plain_lift(items: [Item], chosen: Set<Int>) -> Set<Int> {
-  var lift = copy chosen
+// Goes over the whole model again and again, until nothing more belongs in the lift. Returns the
+// lift, and those of its records that are hardware.
+fn plain_lift(items: [Item], chosen: Set<Int>) -> (Set<Int>, Set<Int>) {
+  var firm = copy chosen, followed = Set<Int>()
   loop {
-    size = lift.size
+    size = firm.size + followed.size
+    lift = firm.union(followed)
     for item in items {
       ends = ends_of(item)
       reached = ends.count(end => end.any(n => lift.has(n)))
-      if reached > 0 and (reached == ends.size or not item.needs_every_end) {
-        lift.add(item.number)
+      needs_firm_member = item.entity.roles.any(role => role is :whole | :hardware)
+      if reached > 0
+          and (reached == ends.size or not item.needs_every_end)
+          and (not needs_firm_member or ends.flatten().any(n => firm.has(n))) {
+        firm.add(item.number)
       }
 
-      if item.always_comes and not chosen.is_empty() { lift.add(item.number) }
-      if lift.has(item.number) { lift.extend(needs_of(item)) }
+      if item.always_comes and not chosen.is_empty() { firm.add(item.number) }
+      if not lift.has(item.number) { continue }
+
+      followed.extend(hardware_of(item))
+      for chunk in item.chunks {
+        if chunk is :need(number, _) { firm.add(number) }
+      }
     }
 
-    if lift.size == size { return lift }
+    if firm.size + followed.size == size { return (lift, followed.difference(firm)) }
   }
 }
 
@@ -152,7 +168,7 @@ fn plain_extract(file: File, sources: [Int]) -> File {
 fn plain_text(chunk: Chunk, sources: [Int]) -> Text {
   match chunk {
     :text(text) => text
-    :need(number, _) => references_to([number], sources)[0]
+    :need(number, _) | :hardware(number, _) => references_to([number], sources)[0]
     :end(end) if end.is_list => "({references_to(end.numbers, sources).join(",")})"
     :end(end) => references_to(end.numbers, sources).first() else "$"
   }
@@ -290,6 +306,15 @@ fn compare_leaving_out(edit rng: random.Rng) -> List<Text> {
   seen
 }
 
+// The same, for some lifts from a model that's mostly joints and assemblies.
+fn compare_hardware(edit rng: random.Rng) -> List<Text> {
+  file = random_file(edit rng, jointed)
+  items = file.items()
+  var seen = List<Text>()
+  for _ in 0..4 { seen.append(compare(file, [random_piece(edit rng, items)])) }
+  seen
+}
+
 fn compare(file: File, pieces: [Piece], without: [Name] = []) -> List<Text> {
   items = file.items()
   model = parse_model(file.text(), parse_table(rules))
@@ -304,7 +329,7 @@ fn compare(file: File, pieces: [Piece], without: [Name] = []) -> List<Text> {
   left_out = with_parts(items, named_out)
   asked_for = with_parts(items, named.flatten())
   chosen = asked_for.difference(left_out)
-  lift = plain_lift(items, chosen)
+  (lift, hardware) = plain_lift(items, chosen)
   is_good = (pieces + unwanted).all(piece => is_found(items, piece))
     and not lift.has(missing_number)
     and not lift.has_any(left_out)
@@ -371,6 +396,17 @@ fn compare(file: File, pieces: [Piece], without: [Name] = []) -> List<Text> {
     if not item.needs_every_end and reached == 1 { seen.push("one of two") }
     if lift.has(item.number) and not ends.flatten().all(n => lift.has(n)) { seen.push("trimmed") }
     if item.whole is some(whole) and named.flatten().has(whole) { seen.push("assembly") }
+    if hardware.has(item.number) and reached > 0 { seen.push("hardware that's a relationship") }
+    if lift.has(item.number) and hardware_of(item).any(number => not hardware.has(number)) {
+      seen.push("hardware attribute with a firm record")
+    }
+
+    if reached == ends.size and ends.flatten().any(number => hardware.has(number)) {
+      outcome = if lift.has(item.number) { "comes" } else { "stays out" }
+      kind = if item.entity is :parts | :splice { "an assembly" } else { item.entity.name }
+      if kind is "an assembly" | "fixed" { seen.push("hardware in {kind} that {outcome}") }
+    }
+
     if item.always_comes and not named.flatten().has(item.number) { seen.push("always") }
   }
 
@@ -385,7 +421,9 @@ test "the library agrees with the plain version" (seed: Int) {
 test "the random lifts often reach each case that matters" {
   var rng = random.new(1), counts = Map<Text, Int>()
   for _ in 0..1000 {
-    for case in Set.of(compare_a_lift(edit rng)) { counts.increment(case) }
+    for case in Set.of(compare_a_lift(edit rng)) {
+      if not case.starts_with("hardware") { counts.increment(case) }
+    }
   }
 
   expect counts.size == 12 and counts.all((_, count) => count >= 20)
@@ -421,6 +459,22 @@ test "the random lifts often reach each way of leaving a piece out" {
   }
 
   expect counts.size == 8 and counts.all((_, count) => count >= 20)
+}
+
+test "lifts with hardware agree with the plain version" (seed: Int) {
+  var rng = random.new(seed)
+  for _ in 0..5 { _ = compare_hardware(edit rng) }
+}
+
+test "the random lifts often reach each thing that hardware can do" {
+  var rng = random.new(1), counts = Map<Text, Int>()
+  for _ in 0..2000 {
+    for case in Set.of(compare_hardware(edit rng)) {
+      if case.starts_with("hardware") { counts.increment(case) }
+    }
+  }
+
+  expect counts.size == 6 and counts.all((_, count) => count >= 20)
 }
 
 // Returns an extract's text, or why there isn't one.
