@@ -158,12 +158,15 @@ reads them:
   has the right number, identifier and mark, and says whether it's a part of another chosen record.
 - **All that they need.** If anything is chosen, it has every record that the table marks `always`.
   It has all that its records depend on, and every relationship in the table that has a member in
-  the extract at each end (at one, for `ends=any`). Each record is there once, and `sources` is in
-  the model's order.
+  the extract at each end (at one, for `ends=any`), and one that isn't hardware if it has `whole` or
+  `hardware`. If the table has no `hardware`, that last condition holds none back. Each record is
+  there once, and `sources` is in the model's order.
 - **Nothing else.** No record could be dropped without breaking those rules, so nothing comes only
   for a piece that's left out. In particular, being listed as a member is never a reason, except for
   the parts of an assembly that's chosen, and `always` chooses nothing. If nothing is chosen, the
   lift has no records.
+- **Hardware leads no further.** A relationship that has `whole` or `hardware` never comes for
+  hardware alone. So a bolt doesn't bring what it's a part of, and two bring no bolted joint.
 - **Every reference resolves,** to the record that it meant in the model. A relationship keeps
   exactly those of its members that are in the extract, in their order. The text that's copied, in
   the header, the headings and the records, holds no reference.
@@ -198,7 +201,7 @@ it misses no reference in a record that it has read. These are only tested:
 - The C++ wrapper and caller, which includes handing over the pieces and searches that you give and
   the pieces that you leave out, and printing the list or refusing to.
 - The IFC table, and so that a lift has its units, its joints' bolts and its steel's properties, and
-  that a joint brings no beam. Each rule is tried on a record in IFC's layout, but neither those nor
+  that a joint and its bolts bring no beam. Each rule is tried on a record in IFC's layout, but neither those nor
   the table have been checked against the schema. No test model came from a real exporter.
 
 The tests compare the library with a plain version on random models, which have identifiers, several

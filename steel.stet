@@ -7,17 +7,19 @@ import ./src/choose { Piece }
 import ./src/layout { section_of, text_of }
 import ./src/leave_out { Name }
 import ./src/lift {
-  Lift, all_named_are_chosen, ask_for_the_same, insides_are_asked_for, lift_of, lifts_agree,
-  no_pieces_ask_for_nothing,
+  Lift, all_are_firm, order_is_ignored, all_named_are_chosen, ask_for_the_same,
+  insides_are_asked_for, insides_are_left_out, lift_of, lifts_agree, no_pieces_ask_for_nothing,
 }
 import ./src/lift_error { LiftError }
 import ./src/meaning {
   all_fit, are_all_there, are_names_there, finds, has_a_reason, has_all_chosen, has_pieces,
-  has_what_always_comes, is_closed, is_impossible, is_in_lift, is_inside, is_left_out, is_named,
-  is_named_in, is_nothing_chosen, is_piece_list, is_refused, is_why_refused,
+  has_what_always_comes, is_enough, stops_at_hardware, is_impossible, is_in_lift, is_inside,
+  is_left_out, is_named, is_named_in, is_nothing_chosen, is_piece_list, is_refused, is_why_refused,
+  points_into,
 }
 import ./src/model { Model, ModelError }
 import ./src/piece_list { Entry, list_pieces }
+import ./src/record { numbers_in }
 import ./src/renumber { prints_as_promised, renumber }
 import ./src/rules { Table, TableError }
 import ./src/writer { write_file }
@@ -117,7 +119,8 @@ export fn extract_without(model: Model, pieces: [Piece], without: [Name]) -> Ext
   }
 
   claim if succeeds {
-    has_all_chosen(model, pieces, without, result.sources) and is_closed(model, result.sources)
+    has_all_chosen(model, pieces, without, result.sources)
+      and any firm: List<Int> { is_enough(model, pieces, without, result.sources, firm) }
   }
 
   // The harm: a piece that's left out never goes up, and nor does any part of it.
@@ -161,6 +164,15 @@ export fn extract_without(model: Model, pieces: [Piece], without: [Name]) -> Ext
     every number in result.sources { has_a_reason(model, pieces, without, result.sources, number) }
   }
 
+  // The harm: a bolt never brings what it's a part of, and two bolts never bring a bolted joint.
+  claim if succeeds {
+    every number: Int {
+      if result.sources.has(number) {
+        stops_at_hardware(model, pieces, without, result.sources, number)
+      }
+    }
+  }
+
   claim if succeeds { result.text == text_of(model, result.sources) }
   claim if succeeds { result.sources.all_distinct(number => number) }
   claim if succeeds { result.sources.sorted((a, b) => model.is_before(a, b)) }
@@ -177,7 +189,11 @@ export fn extract_without(model: Model, pieces: [Piece], without: [Name]) -> Ext
   renumbered = renumber(records)
   proof prints_as_promised(model, records, renumbered)
   sources = records.map(record => record.number)
+  proof order_is_ignored(model, pieces, without, numbers_in(records), sources)
   proof insides_are_asked_for(model, pieces)
+  proof insides_are_left_out(model, without)
+  prove every number in sources { not is_left_out(model, without, number) }
+  prove sources.sorted((a, b) => model.is_before(a, b))
   listed = list_pieces(model, sources, chosen, proof_only(pieces), proof_only(without))
   Extract { text: write_file(model, renumbered), sources, pieces: listed }
 }
@@ -234,6 +250,28 @@ pub proof fn leaving_out_the_absent_is_the_same(model: Model, pieces: [Piece], w
   if extract_without(model, pieces, without) returns ours
       and extract_without(model, pieces, []) returns theirs {
     model.has_one_order(ours.sources, theirs.sources)
+  }
+}
+
+// If the table gives no record `hardware`, every relationship that points into a lift comes.
+pub proof fn only_hardware_holds_back(model: Model, pieces: [Piece], without: [Name]) {
+  require every number: Int { model.positions(number, :hardware).size == 0 }
+  claim if extract_without(model, pieces, without) returns found {
+    every relationship: Int {
+      if points_into(model, relationship, found.sources) { found.sources.has(relationship) }
+    }
+  }
+
+  if extract_without(model, pieces, without) returns found {
+    prove every firm: List<Int> {
+      if is_enough(model, pieces, without, found.sources, firm) {
+        every relationship: Int {
+          if points_into(model, relationship, found.sources) { found.sources.has(relationship) }
+        }
+      }
+    } by {
+      all_are_firm(model, pieces, without, found.sources, firm)
+    }
   }
 }
 

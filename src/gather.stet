@@ -5,16 +5,16 @@ must only panic explicitly
 part proofs/gather
 
 import ./lift_error { DanglingReference, LiftError }
-import ./meaning { includes, is_closed, points_into }
+import ./meaning { comes_for, includes, is_closed, points_at, points_into }
 import ./mentions { Mention }
 import ./model { Model }
 import ./record {
-  Record, has_needs_of, has_no_repeats, has_number, is_end, is_self_contained, members_of,
-  numbers_in,
+  Part, Record, has_need, has_needs_of, has_no_repeats, has_number, is_end, is_self_contained,
+  members_of, numbers_in,
 }
 import ./rules { Position }
 
-// Returns the pieces, all that they depend on, and the relationships that point at any of those,
+// Returns the pieces, all that they depend on, and the relationships that come for any of those,
 // in the order that they were found. A relationship's members are never followed.
 pub fn gather(model: Model, pieces: [Int]) -> List<Record> fails LiftError {
   proved require every piece in pieces { model.start_of(piece) is not none }
@@ -29,7 +29,10 @@ pub fn gather(model: Model, pieces: [Int]) -> List<Record> fails LiftError {
   }
 
   claim if succeeds { all_belong(result, pieces) }
-  claim if succeeds { is_closed(model, numbers_in(result)) }
+  claim if succeeds {
+    any firm: List<Int> { is_least(model, pieces, numbers_in(result), firm) }
+  }
+
   claim if succeeds {
     every record in result { is_needed(model, pieces, record.number) }
   }
@@ -45,7 +48,7 @@ pub fn gather(model: Model, pieces: [Int]) -> List<Record> fails LiftError {
     every record in result {
       pieces.has(record.number)
         or (any part in record.parts { is_end(part) })
-        or any other in result { other.depends_on(record.number) }
+        or any other in result { has_need(other, record.number) }
     }
   }
 
@@ -53,73 +56,79 @@ pub fn gather(model: Model, pieces: [Int]) -> List<Record> fails LiftError {
   for at, piece in pieces {
     invariant every i in 0..at { kept.numbers.has(pieces[i]) }
     invariant every record in kept.records { pieces.has(record.number) }
-    invariant every record in kept.records {
-      model.record(record.number) == record and model.follows_table(record)
-    }
+    invariant kept.hardware.is_empty() and kept.waiting.is_empty()
+    invariant are_read(model, kept.records)
 
-    prove is_needed(model, pieces, piece)
     if not kept.has(piece) {
       kept.add(model.record(piece) else panic("each piece has been found"))
     }
   }
 
   var done = 0, reached_ends = Set<Reach>()
-  proof none_are_reached(model, reached_ends, kept.records)
+  proof none_are_reached(model, reached_ends, kept)
+  proof pieces_are_needed(model, pieces, kept)
   while done < kept.records.size {
     decreases model.record_count() - done
-    invariant 0 <= done <= kept.records.size
+    invariant 0 <= done <= kept.records.size and kept.waiting.is_empty()
+    invariant every piece in pieces { is_firm(kept, piece) }
 
     // The list is its own queue. The records before `done` have all that they need.
-    invariant every i in 0..done { has_needs_of(kept.records, kept.records[i]) }
+    invariant every i in 0..done { has_all_needs(kept, kept.records[i]) }
+    invariant every i in 0..done {
+      is_settled(model, kept.records[i].number, reached_ends, kept)
+    }
 
     // Records are only added at the end, so the earlier ones keep their reasons.
-    invariant all_belong(kept.records, pieces)
-
-    invariant every record in kept.records {
-      model.record(record.number) == record and model.follows_table(record)
-    }
-
-    invariant are_reached(model, reached_ends, kept.records)
-    invariant every i in 0..done {
-      is_seen(model, kept.records[i].number, reached_ends, kept.records)
-    }
+    invariant all_belong(kept.records, pieces) and are_read(model, kept.records)
+    invariant are_all_needed(model, pieces, kept) and are_reached(model, reached_ends, kept)
 
     record = copy kept.records[done]
-    proof are_all_needed(model, pieces, kept.records)
-    prove every to: Int {
-      if model.depends_on(record.number, to) { is_needed(model, pieces, to) }
-    }
-
+    prove has_number(kept.records, record.number)
+    proof needs_are_needed(model, pieces, record)
     proof model.has_room_for(kept.records)
-    spec before = kept.records
+    spec before = kept
     kept.add_needs(model, record)
-    proof stay_reached(model, reached_ends, before, kept.records)
-    kept.waiting.push(record.number)
-    while kept.waiting.pop() is some(target) {
-      decreases kept.hardware.size + kept.waiting.size
+    proof all_stays(model, reached_ends, before, reached_ends, kept)
+    prove are_all_needed(model, pieces, kept)
 
-      kept.add_relationships(model, target, edit reached_ends)
-    }
-
+    spec with_needs = kept
+    kept.add_all_relationships(model, record.number, edit reached_ends, proof_only(pieces))
+    proof needs_stay(model, before, with_needs)
+    proof needs_stay(model, with_needs, kept)
     done += 1
   }
 
-  proof are_all_needed(model, pieces, kept.records)
-  proof model.is_indexed()
-  prove every relationship: Int {
-    if points_into(model, relationship, numbers_in(kept.records)) {
-      has_number(kept.records, relationship)
-    }
-  }
-
+  proof all_done_is_closed(model, pieces, reached_ends, kept)
   kept.records
 }
 
-// Whether no list that has the pieces can be closed without this record.
+// Whether no lift in which the pieces are firm can be closed without this record.
 pub spec fn is_needed(model: Model, pieces: [Int], number: Int) -> Bool {
-  every all: List<Int> {
-    if includes(all, pieces) and is_closed(model, all) { all.has(number) }
+  opaque
+
+  every all: List<Int>, firm: List<Int> {
+    if includes(firm, pieces) and is_closed(model, all, firm) { all.has(number) }
   }
+}
+
+// The same, if it can't be closed with this record as hardware either.
+spec fn is_firmly_needed(model: Model, pieces: [Int], number: Int) -> Bool {
+  opaque
+
+  every all: List<Int>, firm: List<Int> {
+    if includes(firm, pieces) and is_closed(model, all, firm) { firm.has(number) }
+  }
+}
+
+// Whether the records are closed, and none of them could be done without or be hardware instead.
+pub spec fn is_least(model: Model, pieces: [Int], numbers: [Int], firm: [Int]) -> Bool {
+  includes(firm, pieces)
+    and is_closed(model, numbers, firm)
+    and max(numbers.size, firm.size) <= Size.max_items()
+    and (every number in numbers {
+      Int.min_value() <= number <= Int.max_value() and is_needed(model, pieces, number)
+    })
+    and every number in firm { is_firmly_needed(model, pieces, number) }
 }
 
 // Each record is a piece, or is called for by those before it. So none can justify itself.
@@ -130,7 +139,7 @@ spec fn all_belong(records: [Record], pieces: [Int]) -> Bool {
 }
 
 spec fn is_called_for(record: Record, earlier: [Record]) -> Bool {
-  (any other in earlier { other.depends_on(record.number) }) or has_its_ends_in(record, earlier)
+  (any other in earlier { has_need(other, record.number) }) or has_its_ends_in(record, earlier)
 }
 
 // Whether it's a relationship that has a member among the records at each of the ends that it
@@ -161,18 +170,29 @@ type Kept {
 }
   claim every number: Int { @numbers.has(number) == has_number(@records, number) }
   claim has_no_repeats(@records)
+  claim every number in @hardware { @numbers.has(number) }
+  claim every number in @waiting { @numbers.has(number) }
 
 fn Kept.has(self, number: Int) -> Bool { @numbers.has(number) }
 
 fn Kept.is_firm(self, number: Int) -> Bool { @has(number) and not @hardware.has(number) }
 
 fn Kept.make_firm(edit self, number: Int) {
+  proved require @has(number)
+  claim @records == old @records and follows(self, old self)
+  claim @numbers == old @numbers and every other: Int {
+    @hardware.has(other) == ((old @hardware).has(other) and other != number)
+  }
+
+  claim @hardware.size + @waiting.size == old @hardware.size + old @waiting.size
+
   if @hardware.swap_remove(number) { @waiting.push(number) }
 }
 
 fn Kept.add(edit self, take record: Record) {
   proved require not @numbers.has(record.number)
-  claim @records == old @records + [record]
+  claim @records == old @records + [record] and follows(self, old self)
+  claim identical(@hardware, old @hardware) and @waiting == old @waiting
 
   @numbers.add(record.number)
   @records.push(record)
@@ -180,19 +200,25 @@ fn Kept.add(edit self, take record: Record) {
 
 fn Kept.add_needs(edit self, model: Model, record: Record) fails LiftError {
   proved require @records.has(record)
-  claim extends(@records, old @records, model)
-  claim if succeeds { has_needs_of(@records, record) }
+  claim extends(@records, old @records, model) and follows(self, old self)
+  claim has_just_needs(self, old self, record)
+  claim if succeeds { has_all_needs(self, record) }
   claim if fails { fails :dangling(_) }
   claim if fails {
-    any to: Int { record.parts.has(:need(to)) and model.start_of(to) is none }
+    any to: Int { has_need(record, to) and model.start_of(to) is none }
   }
 
-  for part in record.parts {
-    invariant extends(@records, old @records, model)
+  for at, part in record.parts {
+    invariant extends(@records, old @records, model) and follows(self, old self)
+    invariant has_just_needs(self, old self, record)
+    invariant every i in 0..at { is_met(self, record.parts[i]) }
 
     :need(to) | :hardware(to) = part else continue
+    prove has_need(record, to)
     if not @has(to) {
-      @add(model.record(to) else fail :dangling(DanglingReference { from: record.number, to }))
+      needed = model.record(to) else fail :dangling(DanglingReference { from: record.number, to })
+      proof extends_by_one(model, old @records, @records, needed)
+      @add(needed)
       if part is :hardware(_) { @hardware.add(to) }
     } else if part is :need(_) {
       @make_firm(to)
@@ -203,37 +229,101 @@ fn Kept.add_needs(edit self, model: Model, record: Record) fails LiftError {
 // One of a relationship's ends has a member in the lift, which was firm or else hardware.
 data Reach { relationship: Int, position: Position, is_firm: Bool }
 
+// Adds the relationships that come for one record, and for any hardware that has become firm.
+fn Kept.add_all_relationships(
+  edit self,
+  model: Model,
+  first: Int,
+  edit reached_ends: Set<Reach>,
+  pieces: ProofOnly<[Int]>,
+) {
+  proved require @has(first)
+  proved require are_all_needed(model, pieces, self) and are_reached(model, reached_ends, self)
+  claim extends(@records, old @records, model) and stays_firm(self, old self)
+  claim are_all_needed(model, pieces, self) and are_reached(model, reached_ends, self)
+  claim @waiting.is_empty() and is_settled(model, first, reached_ends, self)
+  claim stay_settled(model, old reached_ends, old self, reached_ends, self)
+
+  @waiting.push(first)
+  proof all_stays(model, reached_ends, old self, reached_ends, self)
+  while @waiting.pop() is some(target) {
+    decreases @hardware.size + @waiting.size
+    invariant extends(@records, old @records, model) and stays_firm(self, old self)
+    invariant are_all_needed(model, pieces, self) and are_reached(model, reached_ends, self)
+    invariant is_settled(model, first, reached_ends, self)
+    invariant stay_settled(model, old reached_ends, old self, reached_ends, self)
+
+    spec before = self
+    spec ends_before = reached_ends
+    @add_relationships(model, target, edit reached_ends, pieces)
+    proof all_stays(model, ends_before, before, reached_ends, self)
+    prove every number in old @numbers {
+      if is_settled(model, number, old reached_ends, old self) {
+        number == target or is_settled(model, number, ends_before, before)
+      }
+    }
+
+    prove first == target or is_settled(model, first, ends_before, before)
+    proof extends_twice(model, old @records, before.records, @records)
+  }
+}
+
 // A relationship is only read when one of its ends is first reached by hardware, or by a firm
 // record. Otherwise one with a long list that never qualifies would be read again for each member
 // in the lift.
-fn Kept.add_relationships(edit self, model: Model, target: Int, edit reached_ends: Set<Reach>) {
-  proved require has_number(@records, target) and are_reached(model, reached_ends, @records)
-  claim extends(@records, old @records, model)
+fn Kept.add_relationships(
+  edit self,
+  model: Model,
+  target: Int,
+  edit reached_ends: Set<Reach>,
+  pieces: ProofOnly<[Int]>,
+) {
+  proved require @has(target)
+  proved require are_all_needed(model, pieces, self) and are_reached(model, reached_ends, self)
+  claim extends(@records, old @records, model) and follows(self, old self)
   claim every end in old reached_ends { reached_ends.has(end) }
-  claim are_reached(model, reached_ends, @records)
-  claim is_seen(model, target, reached_ends, @records)
+  claim are_all_needed(model, pieces, self) and are_reached(model, reached_ends, self)
+  claim is_settled(model, target, reached_ends, self)
+  claim @hardware.size + @waiting.size == old @hardware.size + old @waiting.size
 
-  is_firm = @is_firm(target)
+  is_target_firm = @is_firm(target)
   mentions = model.members.of(target)
+  proof model.is_indexed()
   for at, mention in mentions {
-    invariant are_reached(model, reached_ends, @records)
-    invariant every i in 0..at { is_noted(mentions[i], reached_ends, @records) }
+    invariant extends(@records, old @records, model) and follows(self, old self)
+    invariant every end in old reached_ends { reached_ends.has(end) }
+    invariant are_all_needed(model, pieces, self) and are_reached(model, reached_ends, self)
+    invariant every i in 0..at { is_noted(mentions[i], is_target_firm, reached_ends, self) }
+    invariant @hardware.size + @waiting.size == old @hardware.size + old @waiting.size
 
-    prove model.targets(mention.relationship, mention.position).has(target)
-      and has_number(@records, target)
     if @is_firm(mention.relationship) { continue }
 
-    reach = Reach { relationship: mention.relationship, position: mention.position, is_firm }
+    spec before = self
+    spec ends_before = reached_ends
+    reach = Reach {
+      relationship: mention.relationship,
+      position: mention.position,
+      is_firm: is_target_firm,
+    }
+
     if not reached_ends.add(reach) { continue }
 
     relationship = model.record(mention.relationship) else panic("a mention comes from a record")
-    proof ends_agree(model, relationship, @records)
-    prove if has_enough_ends(model, mention.relationship, reached_ends) {
-      points_into(model, mention.relationship, numbers_in(@records))
+    prove model.targets(reach.relationship, reach.position).has(target)
+    prove has_number(@records, target) and (is_firm(self, target) or not is_target_firm)
+    prove is_true(model, reach, self)
+    spec record = relationship
+    if @reaches_its_ends(relationship) and not @lacks_firm_member(relationship) {
+      proof relationship_is_needed(model, pieces, self, relationship)
+      if @has(relationship.number) {
+        @make_firm(relationship.number)
+      } else {
+        proof extends_by_one(model, old @records, @records, relationship)
+        @add(relationship)
+      }
     }
 
-    if not @reaches_its_ends(relationship) or @lacks_firm_member(relationship) { continue }
-    if @has(relationship.number) { @make_firm(relationship.number) } else { @add(relationship) }
+    proof one_more_reached(model, ends_before, before, reached_ends, self, reach, record)
   }
 }
 
@@ -252,5 +342,7 @@ fn Kept.reaches_its_ends(self, relationship: Record) -> Bool {
 }
 
 fn Kept.lacks_firm_member(self, relationship: Record) -> Bool {
+  claim result == has_no_firm_member(relationship, self)
+
   relationship.needs_firm_member and not relationship.members().any(number => @is_firm(number))
 }

@@ -5,16 +5,22 @@ must only panic explicitly
 part proofs/lift
 
 import ./choose { Piece, comes_with, numbers_of, with_parts }
-import ./gather { gather, is_needed }
+import ./gather {
+  gather, is_least, is_needed, firm_has_a_reason, needed_has_a_reason, stays_closed,
+}
 import ./leave_out { Name, check_none_left_out, left_out_by, parts_are_left_out }
 import ./lift_error { LiftError }
 import ./meaning {
-  all_fit, are_all_there, are_names_there, has_a_reason, has_all_chosen, has_its_parts, has_pieces,
+  all_fit, are_all_there, are_names_there, is_enough, is_more_than_hardware, stops_at_hardware,
+  points_at, points_into, comes_for, has_a_reason, has_all_chosen, has_its_parts, has_pieces,
   has_what_always_comes, includes, is_asked_for, is_chosen, is_closed, is_impossible, is_in_lift,
-  is_inside, is_left_out, is_named, is_nothing_chosen, is_part_of, is_why_refused, names,
+  is_inside, is_left_out, is_named, is_named_in, is_nothing_chosen, is_part_of, is_why_refused,
+  names,
 }
 import ./model { Model }
-import ./record { Record, has_no_repeats, has_number, is_end, is_self_contained, numbers_in }
+import ./record {
+  Record, has_need, has_no_repeats, has_number, is_end, is_self_contained, numbers_in,
+}
 
 // Its records are in the order that the model has them. `chosen` are the pieces and their parts,
 // but for those that are left out.
@@ -108,9 +114,12 @@ pub fn lift_of(model: Model, pieces: [Piece], without: [Name]) -> Lift fails Lif
 pub spec fn are_sources(model: Model, pieces: [Piece], without: [Name], numbers: [Int]) -> Bool {
   has_all_chosen(model, pieces, without, numbers)
     and has_what_always_comes(model, pieces, without, numbers)
-    and is_closed(model, numbers)
+    and (any firm: List<Int> { is_enough(model, pieces, without, numbers, firm) })
     and (every number: Int {
       numbers.has(number) == is_in_lift(model, pieces, without, number)
+    })
+    and (every number: Int {
+      if numbers.has(number) { stops_at_hardware(model, pieces, without, numbers, number) }
     })
     and every number in numbers { has_a_reason(model, pieces, without, numbers, number) }
 }

@@ -8,16 +8,25 @@ import ./model { Model, Role }
 import ./piece_list { Entry }
 import ./search { Condition, Property, Search }
 
-// A record is in a lift just if there's no way to leave it out, and still have what was chosen,
-// what always comes, all that the lift depends on, and each relationship that points into it.
+// A record is in a lift just if there's no way to leave it out, and still have enough.
 pub spec fn is_in_lift(model: Model, pieces: [Piece], without: [Name], number: Int) -> Bool {
-  every lift: List<Int> {
-    if has_all_chosen(model, pieces, without, lift)
-        and has_what_always_comes(model, pieces, without, lift)
-        and is_closed(model, lift) {
-      lift.has(number)
-    }
+  every lift: List<Int>, firm: List<Int> {
+    if is_enough(model, pieces, without, lift, firm) { lift.has(number) }
   }
+}
+
+// Whether a lift has what was chosen, what always comes, all that it depends on, and each
+// relationship that comes for it. `firm` are those of its records that aren't hardware.
+pub spec fn is_enough(
+  model: Model,
+  pieces: [Piece],
+  without: [Name],
+  lift: [Int],
+  firm: [Int],
+) -> Bool {
+  has_all_chosen(model, pieces, without, firm)
+    and has_what_always_comes(model, pieces, without, firm)
+    and is_closed(model, lift, firm)
 }
 
 // These records aren't chosen, so they bring no parts. A lift of no pieces does without them.
@@ -172,6 +181,42 @@ pub spec fn has_a_reason(
     or any other in lift { model.depends_on(other, number) }
 }
 
+// An assembly's relationship or a bolted joint has a member that's more than hardware, unless it
+// has to come anyway. This is stated apart from `is_in_lift` too.
+pub spec fn stops_at_hardware(
+  model: Model,
+  pieces: [Piece],
+  without: [Name],
+  lift: [Int],
+  number: Int,
+) -> Bool {
+  opaque
+
+  not model.needs_firm_member(number)
+    or is_chosen(model, pieces, without, number)
+    or model.always_comes(number)
+    or (any other in lift { model.depends_on(other, number) })
+    or any member in lift {
+      points_at(model, number, :member, member)
+        and is_more_than_hardware(model, pieces, without, lift, member)
+    }
+}
+
+pub spec fn is_more_than_hardware(
+  model: Model,
+  pieces: [Piece],
+  without: [Name],
+  lift: [Int],
+  number: Int,
+) -> Bool {
+  opaque
+
+  is_chosen(model, pieces, without, number)
+    or model.always_comes(number)
+    or model.positions(number, :member).size > 0
+    or any other in lift { model.depends_firmly_on(other, number) }
+}
+
 // A search names all that it finds, unless it's refused.
 pub spec fn names(model: Model, piece: Piece, number: Int) -> Bool {
   match piece {
@@ -297,15 +342,29 @@ pub spec fn is_part_of(model: Model, part: Int, whole: Int) -> Bool {
   }
 }
 
-// Whether these records have all that they depend on, and each relationship that points into them.
-pub spec fn is_closed(model: Model, numbers: [Int]) -> Bool {
-  (every from in numbers {
-    every to: Int {
-      if model.depends_on(from, to) { numbers.has(to) }
-    }
-  })
+// Whether these records have all that they depend on, and each relationship that comes for them.
+// `firm` are those that aren't hardware, so they include all that has any other reason to come.
+pub spec fn is_closed(model: Model, numbers: [Int], firm: [Int]) -> Bool {
+  includes(numbers, firm)
+    and (every from in numbers {
+      every to: Int {
+        if model.depends_on(from, to) { numbers.has(to) }
+      }
+    })
+    and (every from in numbers {
+      every to: Int {
+        if model.depends_firmly_on(from, to) { firm.has(to) }
+      }
+    })
     and every relationship: Int {
-      if points_into(model, relationship, numbers) { numbers.has(relationship) }
+      if comes_for(model, relationship, numbers, firm) { firm.has(relationship) }
+    }
+}
+
+pub spec fn comes_for(model: Model, relationship: Int, numbers: [Int], firm: [Int]) -> Bool {
+  points_into(model, relationship, numbers)
+    and if model.needs_firm_member(relationship) {
+      any member in firm { points_at(model, relationship, :member, member) }
     }
 }
 

@@ -10,7 +10,7 @@ import ./meaning { is_part_of, points_at }
 import ./mentions { Mention, Mentions, add_mentions, is_made_by, misfit }
 import ./outline { Outline }
 import ./reader { Reader, Span, SyntaxError, is_reference, line_at }
-import ./record { Record, covers, has_no_repeats, is_end, members_of, parts_of }
+import ./record { Record, covers, has_need, has_no_repeats, is_end, members_of, parts_of }
 import ./rules { Position, Rule, Table }
 import ./search { Property }
 import ./tokens { has_none }
@@ -85,8 +85,9 @@ type Survey {
   catalog: Draft = Draft.new(),
 }
 
-// What a rule says an attribute is: one of its `members`, or its `whole`, `set` or `gives`.
-pub spec type Role = member | whole | set | gives
+// What a rule says an attribute is: one of its `members`, or its `whole`, `hardware`, `set` or
+// `gives`.
+pub spec type Role = member | whole | hardware | set | gives
 
 // A reference to a record that isn't there is let through. Real models have them, and they do no
 // harm until a lift needs that record.
@@ -180,6 +181,11 @@ pub spec fn Model.needs_every_end(self, number: Int) -> Bool {
   rule_of(outline, @text, @rules)?.needs_every_end else true
 }
 
+// Whether the table's rule for the record has `whole` or `hardware`.
+pub spec fn Model.needs_firm_member(self, number: Int) -> Bool {
+  @positions(number, :whole).size > 0 or @positions(number, :hardware).size > 0
+}
+
 // Whether the model has this record, and the table's rule for it says `always`.
 pub spec fn Model.always_comes(self, number: Int) -> Bool {
   @start_of(number) is some(start) and always_comes_at(@text, @rules, start)
@@ -211,12 +217,23 @@ pub spec fn Model.depends_on(self, from: Int, to: Int) -> Bool {
   }
 }
 
+// The same, through an attribute that doesn't hold hardware.
+pub spec fn Model.depends_firmly_on(self, from: Int, to: Int) -> Bool {
+  any position: Position {
+    not @positions(from, :member).has(position)
+      and not @positions(from, :hardware).has(position)
+      and @targets(from, position).has(to)
+  }
+}
+
 // Whether a record's needs are what it depends on, and its ends are those that the table names.
 pub spec fn Model.follows_table(self, record: Record) -> Bool {
   ends = @positions(record.number, :member)
   record.needs_every_end == @needs_every_end(record.number)
+    and record.needs_firm_member == @needs_firm_member(record.number)
+    and (every to: Int { has_need(record, to) == @depends_on(record.number, to) })
     and (every to: Int {
-      record.parts.has(:need(to)) == @depends_on(record.number, to)
+      record.parts.has(:need(to)) == @depends_firmly_on(record.number, to)
     })
     and (every part in record.parts {
       if is_end(part) {

@@ -25,8 +25,8 @@ pub data Record {
   needs_firm_member: Bool,
 }
 
-pub fn Record.depends_on(self, number: Int) -> Bool {
-  @parts.has(:need(number)) or @parts.has(:hardware(number))
+pub spec fn has_need(record: Record, number: Int) -> Bool {
+  record.parts.has(:need(number)) or record.parts.has(:hardware(number))
 }
 
 pub spec fn has_number(records: [Record], number: Int) -> Bool {
@@ -157,12 +157,12 @@ pub spec fn has_attribute(
       is_end(part) and members_of(part) == outline.targets(position)
     }
   } else {
-    every to in outline.targets(position) { parts.has(need_at(position, to, hardware)) }
+    every to in outline.targets(position) { has_reference(parts, to, hardware.has(position)) }
   }
 }
 
-fn need_at(position: Int, to: Int, hardware: [Position]) -> Part {
-  if hardware.has(position) { :hardware(to) } else { :need(to) }
+spec fn has_reference(parts: [Part], to: Int, is_hardware: Bool) -> Bool {
+  if is_hardware { parts.has(:hardware(to)) } else { parts.has(:need(to)) }
 }
 
 pub spec fn members_of(part: Part) -> [Int] {
@@ -218,6 +218,7 @@ pub fn parts_of(
       parts.push(end)
       done = attribute.span.end
     } else {
+      is_hardware = hardware.has(index + 1)
       for at, reference in references {
         invariant has_none(text, done, end_of(references, at, attribute.span.start), :reference)
         invariant covers_up_to(parts, text, body.start, done, end_attributes)
@@ -226,11 +227,9 @@ pub fn parts_of(
           has_attribute(parts, outline, ends, hardware, position)
         }
 
-        invariant every i in 0..at {
-          parts.has(need_at(index + 1, references[i].number, hardware))
-        }
+        invariant every i in 0..at { has_reference(parts, references[i].number, is_hardware) }
 
-        need = need_at(index + 1, reference.number, hardware)
+        need: Part = if is_hardware { :hardware(reference.number) } else { :need(reference.number) }
         prove outline.targets(index + 1)[at] == reference.number
         proof covers_one_more(parts, text, body.start, done, need, reference.span, end_attributes)
         parts.push(:text(Span { start: done, end: reference.span.start }))

@@ -2,20 +2,60 @@
 
 part of gather
 
-proof fn are_all_needed(model: Model, pieces: [Int], records: [Record]) {
-  require all_belong(records, pieces) and every record in records { model.follows_table(record) }
-  claim every record in records { is_needed(model, pieces, record.number) }
+spec fn are_read(model: Model, records: [Record]) -> Bool {
+  every record in records {
+    model.record(record.number) == record and model.follows_table(record)
+  }
+}
 
-  if records.last() is some(last) {
-    earlier = records[..records.size - 1]
-    are_all_needed(model, pieces, earlier)
-    ends_agree(model, last, earlier)
-    prove every all: List<Int> {
-      if includes(all, pieces) and is_closed(model, all) { all.has(last.number) }
-    } by {
-      prove includes(all, numbers_in(earlier))
-      prove if has_its_ends_in(last, earlier) { points_into(model, last.number, all) }
+spec fn is_firm(kept: Kept, number: Int) -> Bool {
+  has_number(kept.records, number) and not kept.hardware.has(number)
+}
+
+// Nothing is kept, and nothing is firm, that could be done without.
+spec fn are_all_needed(model: Model, pieces: [Int], kept: Kept) -> Bool {
+  every number: Int {
+    (if has_number(kept.records, number) { is_needed(model, pieces, number) })
+      and if is_firm(kept, number) { is_firmly_needed(model, pieces, number) }
+  }
+}
+
+proof fn pieces_are_needed(model: Model, pieces: [Int], kept: Kept) {
+  require every record in kept.records { pieces.has(record.number) }
+  claim are_all_needed(model, pieces, kept)
+}
+
+proof fn needs_are_needed(model: Model, pieces: [Int], record: Record) {
+  require is_needed(model, pieces, record.number) and model.follows_table(record)
+  claim every to: Int {
+    if has_need(record, to) { is_needed(model, pieces, to) }
+  }
+
+  claim every to: Int {
+    if record.parts.has(:need(to)) { is_firmly_needed(model, pieces, to) }
+  }
+}
+
+proof fn relationship_is_needed(model: Model, pieces: [Int], kept: Kept, relationship: Record) {
+  require are_all_needed(model, pieces, kept) and model.follows_table(relationship)
+  require has_its_ends_in(relationship, kept.records) and not has_no_firm_member(relationship, kept)
+  claim is_needed(model, pieces, relationship.number)
+  claim is_firmly_needed(model, pieces, relationship.number)
+
+  ends_agree(model, relationship, kept.records)
+  members_agree(model, relationship, kept)
+  prove every all: List<Int>, firm: List<Int> {
+    if includes(firm, pieces) and is_closed(model, all, firm) {
+      firm.has(relationship.number) and all.has(relationship.number)
     }
+  } by {
+    prove includes(all, numbers_in(kept.records))
+    prove every number: Int {
+      if is_firm(kept, number) { firm.has(number) }
+    }
+
+    prove points_into(model, relationship.number, all)
+    prove comes_for(model, relationship.number, all, firm)
   }
 }
 
@@ -29,20 +69,78 @@ spec fn extends(after: [Record], before: [Record], model: Model) -> Bool {
     and (every i in before.size..after.size { is_called_for(after[i], after[..i]) })
 }
 
-// Each of these ends has a member among the records, and a relationship is among the records once
-// the ends that it needs are here.
-spec fn are_reached(model: Model, ends: Set<Reach>, records: [Record]) -> Bool {
-  (every end in ends {
-    any target in model.targets(end.relationship, end.position) { has_number(records, target) }
-  })
-    and every relationship: Int {
-      has_number(records, relationship) or not has_enough_ends(model, relationship, ends)
-    }
+proof fn extends_by_one(model: Model, first: [Record], records: [Record], record: Record) {
+  require extends(records, first, model) and is_called_for(record, records)
+  require model.record(record.number) == record and model.follows_table(record)
+  claim extends(records + [record], first, model)
+
+  prove (records + [record])[..records.size] == records
+  prove every i in 0..records.size { (records + [record])[..i] == records[..i] }
 }
 
-proof fn none_are_reached(model: Model, ends: Set<Reach>, records: [Record]) {
+proof fn extends_twice(model: Model, first: [Record], second: [Record], third: [Record]) {
+  require extends(second, first, model) and extends(third, second, model)
+  claim extends(third, first, model)
+
+  prove every i in 0..second.size { third[..i] == second[..i] }
+}
+
+spec fn stays_firm(after: Kept, before: Kept) -> Bool {
+  every number: Int {
+    (if has_number(before.records, number) { has_number(after.records, number) })
+      and if is_firm(before, number) { is_firm(after, number) }
+  }
+}
+
+// Nothing has stopped waiting either, and hardware that has become firm waits.
+spec fn follows(after: Kept, before: Kept) -> Bool {
+  stays_firm(after, before)
+    and (every number in before.waiting { after.waiting.has(number) })
+    and every number in before.hardware { after.hardware.has(number) or after.waiting.has(number) }
+}
+
+spec fn is_met(kept: Kept, part: Part) -> Bool {
+  (if part is :need(to) { is_firm(kept, to) })
+    and if part is :hardware(to) { has_number(kept.records, to) }
+}
+
+spec fn has_all_needs(kept: Kept, record: Record) -> Bool {
+  every part in record.parts { is_met(kept, part) }
+}
+
+// Whatever is new, or newly firm, is so because the record needs it.
+spec fn has_just_needs(after: Kept, before: Kept, record: Record) -> Bool {
+  every number: Int {
+    (if has_number(after.records, number) {
+      has_number(before.records, number) or has_need(record, number)
+    }) and if is_firm(after, number) { is_firm(before, number) or record.parts.has(:need(number)) }
+  }
+}
+
+proof fn needs_stay(model: Model, before: Kept, after: Kept) {
+  require stays_firm(after, before) and extends(after.records, before.records, model)
+  claim every i in 0..before.records.size {
+    if has_all_needs(before, before.records[i]) { has_all_needs(after, after.records[i]) }
+  }
+}
+
+// Each of these ends was reached as it says, and a relationship is firm once the ends that it needs
+// are here.
+spec fn are_reached(model: Model, ends: Set<Reach>, kept: Kept) -> Bool {
+  (every end in ends { is_true(model, end, kept) }) and every relationship: Int {
+    is_firm(kept, relationship) or not has_enough_ends(model, relationship, ends)
+  }
+}
+
+spec fn is_true(model: Model, end: Reach, kept: Kept) -> Bool {
+  any target in model.targets(end.relationship, end.position) {
+    has_number(kept.records, target) and (is_firm(kept, target) or not end.is_firm)
+  }
+}
+
+proof fn none_are_reached(model: Model, ends: Set<Reach>, kept: Kept) {
   require ends.is_empty()
-  claim are_reached(model, ends, records)
+  claim are_reached(model, ends, kept)
 
   prove every relationship: Int { not has_enough_ends(model, relationship, ends) } by {
     prove if model.positions(relationship, :member).first() is some(first) {
@@ -51,16 +149,47 @@ proof fn none_are_reached(model: Model, ends: Set<Reach>, records: [Record]) {
   }
 }
 
-proof fn stay_reached(model: Model, ends: Set<Reach>, before: [Record], after: [Record]) {
-  require are_reached(model, ends, before) and extends(after, before, model)
+proof fn one_more_reached(
+  model: Model,
+  ends_before: Set<Reach>,
+  before: Kept,
+  ends: Set<Reach>,
+  after: Kept,
+  reach: Reach,
+  relationship: Record,
+) {
+  require are_reached(model, ends_before, before) and is_true(model, reach, before)
+  require every end: Reach { ends.has(end) == (ends_before.has(end) or end == reach) }
+  require stays_firm(after, before)
+  require relationship.number == reach.relationship and model.follows_table(relationship)
+  require is_firm(after, relationship.number)
+    or not has_its_ends_in(relationship, before.records)
+    or has_no_firm_member(relationship, before)
   claim are_reached(model, ends, after)
+
+  ends_agree(model, relationship, before.records)
+  members_agree(model, relationship, before)
+  prove every end in ends { is_true(model, end, before) }
+  prove every end in ends { is_true(model, end, after) }
+  true_ends_point_in(model, relationship.number, ends, before)
+  prove every other: Int {
+    if other != relationship.number and has_enough_ends(model, other, ends) {
+      has_enough_ends(model, other, ends_before)
+    }
+  }
 }
 
 spec fn has_end(ends: Set<Reach>, relationship: Int, position: Position) -> Bool {
-  any is_firm: Bool { ends.has(Reach { relationship, position, is_firm }) }
+  ends.has(Reach { relationship, position, is_firm: true })
+    or ends.has(Reach { relationship, position, is_firm: false })
 }
 
 spec fn has_enough_ends(model: Model, relationship: Int, ends: Set<Reach>) -> Bool {
+  has_its_ends(model, relationship, ends)
+    and if model.needs_firm_member(relationship) { has_firm_end(model, relationship, ends) }
+}
+
+spec fn has_its_ends(model: Model, relationship: Int, ends: Set<Reach>) -> Bool {
   positions = model.positions(relationship, :member)
   if model.needs_every_end(relationship) {
     positions.size > 0 and every position in positions { has_end(ends, relationship, position) }
@@ -69,15 +198,259 @@ spec fn has_enough_ends(model: Model, relationship: Int, ends: Set<Reach>) -> Bo
   }
 }
 
-// Each relationship that points at the target is among the records, or else that end is noted.
-spec fn is_seen(model: Model, target: Int, ends: Set<Reach>, records: [Record]) -> Bool {
-  every mention in model.members.all() {
-    if mention.target == target { is_noted(mention, ends, records) }
+spec fn has_firm_end(model: Model, relationship: Int, ends: Set<Reach>) -> Bool {
+  any position in model.positions(relationship, :member) {
+    ends.has(Reach { relationship, position, is_firm: true })
   }
 }
 
-spec fn is_noted(mention: Mention, ends: Set<Reach>, records: [Record]) -> Bool {
-  has_number(records, mention.relationship) or has_end(ends, mention.relationship, mention.position)
+proof fn true_ends_point_in(model: Model, relationship: Int, ends: Set<Reach>, kept: Kept) {
+  require every end in ends { is_true(model, end, kept) }
+  claim if has_its_ends(model, relationship, ends) {
+    points_into(model, relationship, numbers_in(kept.records))
+  }
+
+  claim if has_firm_end(model, relationship, ends) {
+    any member: Int {
+      points_at(model, relationship, :member, member) and is_firm(kept, member)
+    }
+  }
+
+  prove every position in model.positions(relationship, :member) {
+    if has_end(ends, relationship, position) {
+      any target in model.targets(relationship, position) { has_number(kept.records, target) }
+    }
+  }
+}
+
+// The target waits, or else each relationship that points at it is firm or has that end noted.
+spec fn is_settled(model: Model, target: Int, ends: Set<Reach>, kept: Kept) -> Bool {
+  kept.waiting.has(target) or every mention in model.members.all() {
+    if mention.target == target { is_noted(mention, is_firm(kept, target), ends, kept) }
+  }
+}
+
+spec fn is_noted(mention: Mention, was_firm: Bool, ends: Set<Reach>, kept: Kept) -> Bool {
+  is_firm(kept, mention.relationship) or ends.has(Reach {
+    relationship: mention.relationship,
+    position: mention.position,
+    is_firm: was_firm,
+  })
+}
+
+spec fn stay_settled(
+  model: Model,
+  ends_before: Set<Reach>,
+  before: Kept,
+  ends: Set<Reach>,
+  after: Kept,
+) -> Bool {
+  every number: Int {
+    if has_number(before.records, number) and is_settled(model, number, ends_before, before) {
+      is_settled(model, number, ends, after)
+    }
+  }
+}
+
+proof fn all_stays(
+  model: Model,
+  ends_before: Set<Reach>,
+  before: Kept,
+  ends: Set<Reach>,
+  after: Kept,
+) {
+  require follows(after, before) and every end in ends_before { ends.has(end) }
+  claim stay_settled(model, ends_before, before, ends, after)
+  claim if are_reached(model, ends_before, before) { are_reached(model, ends_before, after) }
+}
+
+proof fn all_done_is_closed(model: Model, pieces: [Int], ends: Set<Reach>, kept: Kept) {
+  spec numbers = numbers_in(kept.records)
+
+  require kept.waiting.is_empty() and every piece in pieces { is_firm(kept, piece) }
+  require are_read(model, kept.records)
+  require are_all_needed(model, pieces, kept) and are_reached(model, ends, kept)
+  require every record in kept.records {
+    has_all_needs(kept, record) and is_settled(model, record.number, ends, kept)
+  }
+
+  claim any firm: List<Int> { is_least(model, pieces, numbers, firm) }
+
+  spec firm_ones = numbers.filter(number => not kept.hardware.has(number))
+  prove every number: Int { firm_ones.has(number) == is_firm(kept, number) }
+  prove every relationship: Int {
+    if comes_for(model, relationship, numbers, firm_ones) { firm_ones.has(relationship) }
+  } by {
+    all_ends_are_noted(model, relationship, ends, kept, firm_ones)
+  }
+
+  prove every record in kept.records {
+    every to: Int {
+      (if model.depends_on(record.number, to) { numbers.has(to) })
+        and if model.depends_firmly_on(record.number, to) { firm_ones.has(to) }
+    }
+  } by {
+    needs_are_kept(model, kept, record)
+  }
+
+  prove is_closed(model, numbers, firm_ones) and includes(firm_ones, pieces)
+  prove is_least(model, pieces, numbers, firm_ones)
+}
+
+proof fn needs_are_kept(model: Model, kept: Kept, record: Record) {
+  require has_all_needs(kept, record) and model.follows_table(record)
+  claim every to: Int {
+    if model.depends_on(record.number, to) { has_number(kept.records, to) }
+  }
+
+  claim every to: Int {
+    if model.depends_firmly_on(record.number, to) { is_firm(kept, to) }
+  }
+
+  prove every to: Int {
+    if has_need(record, to) { has_number(kept.records, to) }
+  }
+
+  prove every to: Int {
+    if record.parts.has(:need(to)) { is_firm(kept, to) }
+  }
+}
+
+proof fn all_ends_are_noted(
+  model: Model,
+  relationship: Int,
+  ends: Set<Reach>,
+  kept: Kept,
+  firm: [Int],
+) {
+  require kept.waiting.is_empty()
+  require every record in kept.records { is_settled(model, record.number, ends, kept) }
+  require every number in firm { is_firm(kept, number) }
+  require comes_for(model, relationship, numbers_in(kept.records), firm)
+  require Int.min_value() <= relationship <= Int.max_value()
+  claim is_firm(kept, relationship) or has_enough_ends(model, relationship, ends)
+
+  if not is_firm(kept, relationship) {
+    prove every position in model.positions(relationship, :member) {
+      every target in model.targets(relationship, position) {
+        if has_number(kept.records, target) {
+          ends.has(Reach { relationship, position, is_firm: is_firm(kept, target) })
+        }
+      }
+    } by {
+      model.is_indexed()
+      prove is_settled(model, target, ends, kept)
+      prove model.members.all().has(Mention { target, relationship, position })
+    }
+
+    prove has_its_ends(model, relationship, ends)
+  }
+}
+
+// Only which records there are matters, and not their order.
+pub proof fn stays_closed(model: Model, numbers: [Int], others: [Int], firm: [Int]) {
+  require is_closed(model, numbers, firm)
+    and includes(numbers, others)
+    and includes(others, numbers)
+  claim is_closed(model, others, firm)
+
+  prove every relationship: Int {
+    if comes_for(model, relationship, others, firm) {
+      comes_for(model, relationship, numbers, firm)
+    }
+  }
+}
+
+pub proof fn closed_has_needed(
+  model: Model,
+  pieces: [Int],
+  all: List<Int>,
+  firm: List<Int>,
+  number: Int,
+) {
+  require all.size <= Size.max_items() and firm.size <= Size.max_items()
+  require every other in all { Int.min_value() <= other <= Int.max_value() }
+  require every other in firm { Int.min_value() <= other <= Int.max_value() }
+  require includes(firm, pieces) and is_closed(model, all, firm)
+  claim if is_needed(model, pieces, number) { all.has(number) }
+  claim if is_firmly_needed(model, pieces, number) { firm.has(number) }
+}
+
+// Otherwise the lift would be closed without it.
+pub proof fn needed_has_a_reason(
+  model: Model,
+  pieces: [Int],
+  all: [Int],
+  firm: List<Int>,
+  number: Int,
+) {
+  require is_least(model, pieces, all, firm) and all.has(number)
+  claim pieces.has(number)
+    or comes_for(model, number, all, firm)
+    or any other in all { model.depends_on(other, number) }
+
+  spec fewer = all.filter(other => other != number)
+  spec fewer_firm = firm.filter(other => other != number)
+  if not pieces.has(number)
+      and not comes_for(model, number, all, firm)
+      and every other in all { not model.depends_on(other, number) } {
+    prove every relationship: Int {
+      if comes_for(model, relationship, fewer, fewer_firm) {
+        comes_for(model, relationship, all, firm)
+      }
+    }
+
+    prove every other in all { not model.depends_firmly_on(other, number) }
+    prove every other: Int { fewer.has(other) == (all.has(other) and other != number) }
+    prove every other: Int {
+      fewer_firm.has(other) == (firm.has(other) and other != number)
+    }
+
+    prove is_closed(model, fewer, fewer_firm) and includes(fewer_firm, pieces)
+    closed_has_needed(model, pieces, fewer, fewer_firm, number)
+  }
+}
+
+// Otherwise the lift would be closed with it as hardware.
+pub proof fn firm_has_a_reason(
+  model: Model,
+  pieces: [Int],
+  all: [Int],
+  firm: List<Int>,
+  number: Int,
+) {
+  require is_least(model, pieces, all, firm) and firm.has(number)
+  claim pieces.has(number)
+    or model.positions(number, :member).size > 0
+    or any other in all { model.depends_firmly_on(other, number) }
+
+  spec fewer_firm = firm.filter(other => other != number)
+  if not pieces.has(number)
+      and model.positions(number, :member).size == 0
+      and every other in all { not model.depends_firmly_on(other, number) } {
+    prove every relationship: Int {
+      if comes_for(model, relationship, all, fewer_firm) {
+        comes_for(model, relationship, all, firm) and relationship != number
+      }
+    }
+
+    prove is_closed(model, all, fewer_firm) and includes(fewer_firm, pieces)
+    closed_has_needed(model, pieces, all, fewer_firm, number)
+  }
+}
+
+spec fn has_no_firm_member(relationship: Record, kept: Kept) -> Bool {
+  relationship.needs_firm_member and every part in relationship.parts {
+    every number in members_of(part) { not is_firm(kept, number) }
+  }
+}
+
+proof fn members_agree(model: Model, relationship: Record, kept: Kept) {
+  require model.follows_table(relationship)
+  claim has_no_firm_member(relationship, kept)
+    == (model.needs_firm_member(relationship.number) and every member: Int {
+      if points_at(model, relationship.number, :member, member) { not is_firm(kept, member) }
+    })
 }
 
 // A record's parts say the same as the table does about whether it points into some records.

@@ -35,6 +35,7 @@ spec fn is_choice(model: Model, pieces: [Piece], without: [Name], chosen: [Int])
 spec fn are_roots(model: Model, pieces: [Piece], without: [Name], roots: [Int]) -> Bool {
   has_all_chosen(model, pieces, without, roots)
     and has_what_always_comes(model, pieces, without, roots)
+    and are_chosen_or_always(model, pieces, without, roots)
     and (every number: Int {
       is_in_lift(model, pieces, without, number) == is_needed(model, roots, number)
     })
@@ -45,6 +46,12 @@ spec fn are_roots(model: Model, pieces: [Piece], without: [Name], roots: [Int]) 
         })
         or model.always_comes(number)
     }
+}
+
+spec fn are_chosen_or_always(model: Model, pieces: [Piece], without: [Name], roots: [Int]) -> Bool {
+  every number in roots {
+    is_chosen(model, pieces, without, number) or model.always_comes(number)
+  }
 }
 
 proof fn roots_give_lift(
@@ -122,35 +129,109 @@ proof fn gathered_are_sources(
   require records.size <= Size.max_items()
   require are_roots(model, pieces, without, roots)
     and includes(numbers, roots)
-    and is_closed(model, numbers)
-  require every record in records {
-    model.follows_table(record) and is_needed(model, roots, record.number)
-  }
-
-  require every record in records {
-    roots.has(record.number)
-      or (any part in record.parts { is_end(part) })
-      or any other in records { other.parts.has(:need(record.number)) }
-  }
+    and any firm: List<Int> { is_least(model, roots, numbers, firm) }
 
   claim are_sources(model, pieces, without, numbers)
 
-  prove every record in records {
-    has_a_reason(model, pieces, without, numbers, record.number)
+  prove every firm: List<Int> {
+    if is_least(model, roots, numbers, firm) { is_enough(model, pieces, without, numbers, firm) }
+  }
+
+  prove every firm: List<Int> {
+    if is_least(model, roots, numbers, firm) {
+      every number: Int {
+        if numbers.has(number) { stops_at_hardware(model, pieces, without, numbers, number) }
+      }
+    }
   } by {
-    prove if roots.has(record.number) {
-      has_a_reason(model, pieces, without, numbers, record.number)
+    all_stop_at_hardware(model, pieces, without, roots, numbers, firm)
+  }
+
+  prove every firm: List<Int> {
+    if is_least(model, roots, numbers, firm) {
+      every number in numbers { has_a_reason(model, pieces, without, numbers, number) }
+    }
+  } by {
+    all_have_reasons(model, pieces, without, roots, numbers, firm)
+  }
+}
+
+proof fn all_have_reasons(
+  model: Model,
+  pieces: [Piece],
+  without: [Name],
+  roots: [Int],
+  numbers: [Int],
+  firm: List<Int>,
+) {
+  require are_roots(model, pieces, without, roots) and is_least(model, roots, numbers, firm)
+  claim every number in numbers { has_a_reason(model, pieces, without, numbers, number) } by {
+    needed_has_a_reason(model, roots, numbers, firm, number)
+    if roots.has(number) {
+      root_has_a_reason(model, pieces, without, roots, numbers, number)
     }
 
-    prove every other in records {
-      if other.parts.has(:need(record.number)) {
-        model.depends_on(other.number, record.number) and numbers.has(other.number)
+    prove if comes_for(model, number, numbers, firm) { model.positions(number, :member).size > 0 }
+  }
+}
+
+proof fn root_has_a_reason(
+  model: Model,
+  pieces: [Piece],
+  without: [Name],
+  roots: [Int],
+  numbers: [Int],
+  number: Int,
+) {
+  require are_roots(model, pieces, without, roots)
+    and includes(numbers, roots)
+    and roots.has(number)
+  claim has_a_reason(model, pieces, without, numbers, number)
+
+  prove has_a_reason(model, pieces, without, roots, number)
+
+  reason_is_kept(model, pieces, without, roots, numbers, number)
+}
+
+proof fn all_stop_at_hardware(
+  model: Model,
+  pieces: [Piece],
+  without: [Name],
+  roots: [Int],
+  numbers: [Int],
+  firm: List<Int>,
+) {
+  require are_chosen_or_always(model, pieces, without, roots)
+    and is_least(model, roots, numbers, firm)
+  claim every number: Int {
+    if numbers.has(number) { stops_at_hardware(model, pieces, without, numbers, number) }
+  }
+
+  prove every member in firm {
+    is_more_than_hardware(model, pieces, without, numbers, member)
+  } by {
+    firm_has_a_reason(model, roots, numbers, firm, member)
+  }
+
+  prove every number: Int {
+    if numbers.has(number) { stops_at_hardware(model, pieces, without, numbers, number) }
+  } by {
+    needed_has_a_reason(model, roots, numbers, firm, number)
+    prove if roots.has(number) { stops_at_hardware(model, pieces, without, numbers, number) }
+    prove if any other in numbers { model.depends_on(other, number) } {
+      stops_at_hardware(model, pieces, without, numbers, number)
+    }
+
+    prove if comes_for(model, number, numbers, firm) and model.needs_firm_member(number) {
+      any member in numbers {
+        points_at(model, number, :member, member)
+          and is_more_than_hardware(model, pieces, without, numbers, member)
       }
     }
   }
 }
 
-proof fn order_is_ignored(
+pub proof fn order_is_ignored(
   model: Model,
   pieces: [Piece],
   without: [Name],
@@ -162,7 +243,20 @@ proof fn order_is_ignored(
     and includes(after, before)
   claim are_sources(model, pieces, without, after)
 
-  prove is_closed(model, after)
+  prove every firm: List<Int> {
+    if is_enough(model, pieces, without, before, firm) {
+      is_enough(model, pieces, without, after, firm)
+    }
+  } by {
+    stays_closed(model, before, after, firm)
+  }
+
+  prove every number: Int {
+    if before.has(number) { stops_at_hardware(model, pieces, without, after, number) }
+  } by {
+    stop_is_kept(model, pieces, without, before, after, number)
+  }
+
   prove every number in before { has_a_reason(model, pieces, without, after, number) } by {
     reason_is_kept(model, pieces, without, before, after, number)
   }
@@ -180,6 +274,70 @@ proof fn reason_is_kept(
   claim has_a_reason(model, pieces, without, after, number)
 }
 
+proof fn stop_is_kept(
+  model: Model,
+  pieces: [Piece],
+  without: [Name],
+  before: [Int],
+  after: [Int],
+  number: Int,
+) {
+  require includes(after, before) and stops_at_hardware(model, pieces, without, before, number)
+  claim stops_at_hardware(model, pieces, without, after, number)
+
+  prove every member in before {
+    if is_more_than_hardware(model, pieces, without, before, member) {
+      is_more_than_hardware(model, pieces, without, after, member)
+    }
+  }
+}
+
+// If nothing is followed as hardware, a lift's firm records are enough by themselves.
+pub proof fn all_are_firm(
+  model: Model,
+  pieces: [Piece],
+  without: [Name],
+  lift: [Int],
+  firm: List<Int>,
+) {
+  require every number: Int { model.positions(number, :hardware).size == 0 }
+  require is_enough(model, pieces, without, lift, firm)
+  require firm.size <= Size.max_items()
+    and every number in firm { Int.min_value() <= number <= Int.max_value() }
+  require every number in lift { is_in_lift(model, pieces, without, number) }
+  claim every relationship: Int {
+    if points_into(model, relationship, lift) { lift.has(relationship) }
+  }
+
+  prove every from in firm {
+    every to: Int {
+      if model.depends_on(from, to) { model.depends_firmly_on(from, to) }
+    }
+  }
+
+  prove every relationship: Int {
+    if comes_for(model, relationship, firm, firm) { comes_for(model, relationship, lift, firm) }
+  }
+
+  prove is_enough(model, pieces, without, firm, firm)
+  prove includes(firm, lift)
+  prove every relationship: Int {
+    if points_into(model, relationship, lift) { comes_for(model, relationship, lift, firm) }
+  } by {
+    points_at_one(model, relationship, lift)
+  }
+}
+
+proof fn points_at_one(model: Model, relationship: Int, lift: [Int]) {
+  require points_into(model, relationship, lift)
+  claim any member in lift { points_at(model, relationship, :member, member) }
+
+  if model.needs_every_end(relationship) {
+    end = model.positions(relationship, :member)[0]
+    prove any target in model.targets(relationship, end) { lift.has(target) }
+  }
+}
+
 // The empty list has all that no pieces call for, so any record could be left out.
 proof fn no_pieces_need_nothing(model: Model, pieces: [Piece], without: [Name]) {
   claim if is_nothing_chosen(model, pieces, without) {
@@ -188,7 +346,7 @@ proof fn no_pieces_need_nothing(model: Model, pieces: [Piece], without: [Name]) 
 
   if is_nothing_chosen(model, pieces, without) {
     nothing = List<Int>()
-    prove has_all_chosen(model, pieces, without, nothing) and is_closed(model, nothing)
+    prove has_all_chosen(model, pieces, without, nothing) and is_closed(model, nothing, nothing)
   }
 }
 
@@ -220,6 +378,16 @@ pub proof fn insides_are_asked_for(model: Model, pieces: [Piece]) {
     if is_named(model, pieces, whole) and is_inside(model, number, whole) {
       is_asked_for(model, pieces, number)
     }
+  }
+}
+
+pub proof fn insides_are_left_out(model: Model, without: [Name]) {
+  claim every whole: Int, number: Int {
+    if is_named_in(model, without, whole) and (number == whole or is_inside(model, number, whole)) {
+      is_left_out(model, without, number)
+    }
+  } by {
+    prove is_inside(model, whole, whole)
   }
 }
 

@@ -60,6 +60,7 @@ spec fn positions_of(outline: Outline, text: [u8], rules: Table, role: Role) -> 
   match role {
     :member => rule.members
     :whole => rule.whole
+    :hardware => rule.hardware
     :set => if rule.set is some(position) { [position] } else { [] }
     :gives => if rule.gives is some(position) { [position] } else { [] }
   }
