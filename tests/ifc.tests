@@ -236,8 +236,8 @@ test "a truss has its steel's properties, but not those of a profile that it doe
     == lift_records(stand, [300]).sources + [620, 621]
 }
 
-fn complaint(text: Str) -> Text {
-  _ = parse_model(text, parse_table(ifc_table)) catch error { return "{error}" }
+fn complaint(text: [u8], rules: [u8] = ifc_table) -> Text {
+  _ = parse_model(text, parse_table(rules)) catch error { return "{error}" }
   "none"
 }
 
@@ -250,4 +250,24 @@ test "a model that's followed by its revision is refused" {
 
 test "a note after the model is ignored" {
   expect lift_records(stand + "Sent by the detailer", [100]).text == lift_b1
+}
+
+fn zeroed(text: [u8], start: Int, size: Int) -> List<u8> {
+  concat([text[..start], List.filled(size, u8(0)), text[start + size..]])
+}
+
+test "a model with a block of zeros in it is refused at that line" {
+  expect complaint(zeroed(stand, 2028, 512)) == "line 45: there's a NUL, so the model is damaged"
+  expect complaint(stand.replace("Beam B2", "Beam\u{0}B2"))
+    == "line 32: there's a NUL, so the model is damaged"
+}
+
+test "zeros after the model are ignored" {
+  expect lift_records(concat([stand, List.filled(512, u8(0))]), [100]).text == lift_b1
+}
+
+test "a table with a block of zeros in it is refused at that line" {
+  start = ifc_table.find_bytes("Where a piece stands") else panic("the table has that comment")
+  expect complaint(stand, zeroed(ifc_table, start, 512))
+    == "line 28 of the table: there's a NUL, so the table is damaged"
 }
