@@ -32,6 +32,7 @@ pub data Extract { text: List<u8>, sources: List<Int>, pieces: List<Entry> }
 export fn parse_table(text: [u8]) -> Table fails TableError {
   claim never panics
   claim terminates
+  claim if succeeds { not text.has(0) }
 
   Table.new(text)
 }
@@ -42,6 +43,9 @@ export fn parse_model(text: [u8], rules: Table) -> Model fails ModelError {
   claim never panics
   claim terminates
   claim if succeeds { result.is_of(text, rules) and result.has_plain_headings() }
+
+  // The harm: no record is ever read from among zeros, or from beyond them.
+  claim if succeeds { not result.text.has(0) }
 
   Model.new(text, rules)
 }

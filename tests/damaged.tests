@@ -1,4 +1,4 @@
-// Gives the library random models that were cut short, or had a few bytes changed.
+// Gives the library random models that were cut short, or had some bytes changed or zeroed.
 
 import random
 import ../steel { extract, parse_model, parse_table }
@@ -18,6 +18,33 @@ test "a random model that's cut short is refused for that" (seed: Int) {
       ..,
     })
   }
+}
+
+// Overwrites a run of a text's bytes with NULs, and returns the line on which that begins.
+fn zero_some(edit rng: random.Rng, edit text: List<u8>) -> Int {
+  start = rng.below(text.size)
+  size = rng.below(if rng.below(2) == 0 { 1 } else { text.size - start }) + 1
+  for edit byte in text[start..start + size] { byte = 0 }
+  text[..start].replace("\r\n", "\n").count(byte => byte is '\r' | '\n') + 1
+}
+
+test "a random model with zeros anywhere in it is refused at their line" (seed: Int) {
+  var rng = random.new(seed)
+  whole = random_file(edit rng).text()
+  for _ in 0..20 {
+    var text = copy whole.trim_end().bytes
+    line = zero_some(edit rng, edit text)
+    expect parse_model(text, parse_table(rules)) fails error
+      and "{error}" == "line {line}: there's a NUL, so the model is damaged"
+  }
+}
+
+test "a table with zeros anywhere in it is refused at their line" (seed: Int) {
+  var rng = random.new(seed)
+  var text = rules.replace("\n", " # A comment.{each("\n", "\r\n", "\r")}").into_bytes()
+  line = zero_some(edit rng, edit text)
+  expect parse_table(text) fails error
+    and "{error}" == "line {line} of the table: there's a NUL, so the table is damaged"
 }
 
 test "whatever is lifted from a damaged model, each reference in it resolves" (seed: Int) {
