@@ -27,6 +27,7 @@
 12. An extract or a list never has a piece that I left out, or one of its parts.
 13. Leaving out one piece never loses me another that I chose, except its own parts.
 14. A lift that needs what I left out is refused, even if that's a joint's bolt.
+15. A zeroed file never silently loses me a piece.
 
 ## Other rules
 - Relationships come for all that the extract holds, and not just for the chosen pieces. So a beam's
@@ -80,6 +81,8 @@
 - A second model begins at the word `ISO-10303-21`, in any case, if only blanks, comments and byte
   order marks stand between it and the first one's end. It needn't be whole. Anything else after
   the end is ignored, along with all that follows it, even another model.
+- A NUL's error gives the line of the first one. If the model is malformed before that, the error
+  may be about that instead.
 - A model that ends inside a string or a comment counts as cut short, whatever left that open.
 - A model is refused if a line break splits a number, a reference or a name. One in an identifier is
   part of that identifier.

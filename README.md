@@ -71,8 +71,8 @@ needs a record that's left out, as a joint between two of its beams needs its bo
 
 | It throws | When |
 |-|-|
-| `steel::TableError` | The table can't be read. |
-| `steel::ModelError` | The model is malformed or cut short, has a number twice, doesn't fit the table, or has a second model straight after it. |
+| `steel::TableError` | The table can't be read, or holds a NUL. |
+| `steel::ModelError` | The model is malformed or cut short, has a NUL anywhere before its end, has a number twice, doesn't fit the table, or has a second model straight after it. |
 | `steel::LiftError` | A piece is unknown, two records have its identifier, or the lift needs a record that the model lacks or that's left out. Or a search is given to be left out, has no condition, finds nothing, counts other than you expected, or asks for a property that's given to a record that the model lacks. |
 | `std::bad_alloc` | Memory runs out, or passes the limit that you may give as a last argument. |
 
@@ -177,6 +177,8 @@ reads them:
   refused, or the lift needs a record that the model lacks or that's left out. An error only
   blames a search once every number and identifier has been found, even those to leave out. It only
   blames a record that the lift needs once every search has passed too.
+- **Nothing is read past a NUL.** A table that holds one is refused, and a model is only read up to
+  its file's first. That it's refused if it hasn't ended by then is only tested.
 - **Parsing and extracting always end, and never panic,** whatever the input. They can still run out
   of memory.
 
@@ -207,5 +209,5 @@ it misses no reference in a record that it has read. These are only tested:
 The tests compare the library with a plain version on random models, which have identifiers, several
 sections, comments, nested values, complex records and relationships with up to three ends. They
 compare searches, piece lists and lifts that leave pieces out in the same way. They also damage such
-models, and join them end to end. test/hosts.sh lifts from and searches a bolted stadium of 200,000
+models, zero runs of their bytes, and join them end to end. test/hosts.sh lifts from and searches a bolted stadium of 200,000
 beams, from C++.

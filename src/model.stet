@@ -18,12 +18,14 @@ import ./tokens { has_none }
 pub data DuplicateRecord { number: Int, line: Int }
 pub data Misfit { number: Int, line: Int, reason: Text }
 pub data SecondModel { line: Int }
+pub data Nul { line: Int }
 
 pub type ModelError =
   | syntax(SyntaxError)
   | duplicate(DuplicateRecord)
   | misfit(Misfit)
   | second_model(SecondModel)
+  | nul(Nul)
 
 ModelError is Shown {
   fn text(self) -> Text {
@@ -33,6 +35,7 @@ ModelError is Shown {
       :misfit(record) =>
         "line {record.line}: the table doesn't fit #{record.number}: {record.reason}"
       :second_model(model) => "line {model.line}: the file holds a second model, which begins here"
+      :nul(nul) => "line {nul.line}: there's a NUL, so the model is damaged"
     }
   }
 }
@@ -76,6 +79,7 @@ pub type Model {
 // What one pass over the text finds, in the order that it's written.
 type Survey {
   header: Span,
+  end: Size = 0,
   sections: List<Section> = [],
   places: List<Place> = [],
   labels: List<Label> = [],
@@ -91,10 +95,21 @@ pub spec type Role = member | whole | hardware | set | gives
 
 // A reference to a record that isn't there is let through. Real models have them, and they do no
 // harm until a lift needs that record.
-pub fn Model.new(text: [u8], rules: Table) -> Model fails ModelError {
-  claim if succeeds { result.is_of(text, rules) }
+pub fn Model.new(file: [u8], rules: Table) -> Model fails ModelError {
+  claim if succeeds { result.is_of(file, rules) }
 
-  var survey = read_file(text, rules) catch SyntaxError(error) { fail :syntax(error) }
+  // A model has to end before its file's first NUL. Otherwise a block of zeros that began in one
+  // string and ended in another would hide the records that it wiped out.
+  text = file[..file.find_or_end(0)]
+  var survey = read_file(text, rules) catch SyntaxError(error) {
+    if error.is_cut_short and text.size < file.size {
+      fail :nul(Nul { line: line_at(file, text.size) })
+    }
+
+    fail :syntax(error)
+  }
+
+  refuse_second_model(Reader.new(file, survey.end))
   survey.places.sort_by_int(place => place.number)
   for i in 1..survey.places.size {
     invariant every j in 1..min(i, survey.places.size) {
@@ -121,9 +136,9 @@ pub fn Model.new(text: [u8], rules: Table) -> Model fails ModelError {
   }
 }
 
-// Whether it was made from just this text and this table.
-pub spec fn Model.is_of(self, text: [u8], rules: Table) -> Bool {
-  @text == text and identical(@rules, rules)
+// Whether it was made from just this file, up to its first NUL, and this table.
+pub spec fn Model.is_of(self, file: [u8], rules: Table) -> Bool {
+  @text == file[..file.find_where(byte => byte == 0) else file.size] and identical(@rules, rules)
 }
 
 // An extract copies the header and the sections' headings, which have no reference to renumber.
@@ -327,6 +342,7 @@ const byte_order_mark: [u8; 3] = [0xEF, 0xBB, 0xBF]
 
 fn read_file(text: [u8], rules: Table) -> Survey {
   claim if succeeds { result.is_of(text, rules) and result.is_in_sections() }
+  claim if succeeds { result.end <= text.size }
 
   var reader = Reader.new(text, if text.starts_with(byte_order_mark) { 3 } else { 0 })
   var outline = Outline.new()
@@ -355,7 +371,7 @@ fn read_file(text: [u8], rules: Table) -> Survey {
   // Without this, a download that was cut short could pass for a whole model. What comes after it,
   // such as padding or a signature, is no part of the model.
   reader.consume_statement("END-ISO-10303-21")
-  refuse_second_model(reader)
+  survey.end = reader.position
   survey
 }
 

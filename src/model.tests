@@ -105,6 +105,9 @@ test complaint {
   "ISO-10303-210;"                          => "line 1: expected ISO-10303-21"
   file_of(["#2=A();", "#1=B();", "#02=C();"]) => "line 8: there's already a record #2"
   file_of(["#1 A();"])                      => "line 6: expected '='"
+  file_of(["A();"]) + "\u{0}"               => "line 6: expected a record's number"
+  file_of(["#1=A('\n\u{0}');"])             => "line 7: there's a NUL, so the model is damaged"
+  opening + "\u{0}"                         => "line 6: there's a NUL, so the model is damaged"
   file_of(["A();"])                         => "line 6: expected a record's number"
   opening.replace("'IFC4'", "#1") + closing => "line 3: expected a heading without references"
   opening.replace("DATA", "ANCHOR") + closing => "line 5: expected DATA"

@@ -7,6 +7,8 @@
 
 must only panic explicitly
 
+import ./reader { line_at }
+
 // An attribute's place in its record, counted from 1, as a schema's documentation does.
 pub type Position = Int where it >= 1
 
@@ -58,6 +60,11 @@ TableError is Shown {
 pub type Table { rules: Map<List<u8>, Rule> }
 
 pub fn Table.new(text: [u8]) -> Table fails TableError {
+  // A block of zeros that began in a comment would otherwise hide the rules that it wiped out.
+  if text.find(0) is some(at) {
+    fail TableError { line: line_at(text, at), reason: "there's a NUL, so the table is damaged" }
+  }
+
   var rules = Map<List<u8>, Rule>()
   lines = (text.strip_prefix("\u{FEFF}") else text).replace("\r\n", "\n").replace("\r", "\n")
   for index, row in lines.split('\n').list() {

@@ -10,6 +10,7 @@ const fillers: List<(Text, Int)> = [
   (" \t", 0),
   ("\u{FEFF}", 0),
   ("/**/", 0),
+  ("/*\u{0}*/", 0),
   ("\n", 1),
   ("\r\n", 1),
   ("\r ", 1),
@@ -50,6 +51,8 @@ test "anything else after a model's end is ignored" (seed: Int) {
   count = parse_model(text, parse_table(rules)).record_count()
   others: List<Text> = [
     "\u{1A}",
+    "\u{0}",
+    "\u{0}ISO-10303-21;",
     "#999=A();",
     "END-ISO-10303-21;",
     "ISO-10303-2",

@@ -144,6 +144,8 @@ void refusals_say_why() {
         "attribute 5 lists records, and isn't in members= or follow=");
   CHECK(thrown<ModelError>([] { Model(stand + stand, table); }) ==
         "line 64: the file holds a second model, which begins here");
+  CHECK(thrown<ModelError>([] { Model(std::string(stand).replace(2028, 512, 512, '\0'), table); }) ==
+        "line 45: there's a NUL, so the model is damaged");
 
   Model model("ISO-10303-21;HEADER;ENDSEC;DATA;#1=A('a',#9);#2=A('a');ENDSEC;END-ISO-10303-21;", "");
   CHECK(thrown<LiftError>([&] { model.extract({-1}); }) == "the model has no record #-1");
