@@ -129,6 +129,48 @@ test "a lift number that's given to a missing record only stops the searches for
   expect named([711], records) == named([711])
 }
 
+const base: List<Int> = [10, 11, 12, 13, 14, 15, 21]
+
+// Beam f's lift number, #920, is missing.
+const half_planned = """
+  #901=IFCBEAM('e',$,$,$,$,#21,$,'B5',$);
+  #902=IFCBEAM('f',$,$,$,$,#21,$,'B5',$);
+  #910=IFCPROPERTYSINGLEVALUE('Lift',$,IFCLABEL('7'),$);
+  #911=IFCPROPERTYSET('s1',$,'Erection',$,(#910));
+  #912=IFCRELDEFINESBYPROPERTIES('r1',$,$,$,(#901),#911);
+  #921=IFCPROPERTYSET('s2',$,'Erection',$,(#920));
+  #922=IFCRELDEFINESBYPROPERTIES('r2',$,$,$,(#902),#921);
+  """
+
+fn deleted(records: Str, number: Int) -> Text {
+  records.lines().filter(line => not line.starts_with("#{number}=")).join("\n")
+}
+
+test "a search for all with a property is refused if a property or a set is missing" {
+  (records, from, to) = each((copy half_planned, 921, 920), (deleted(half_planned, 921), 922, 921))
+  reason = "could miss a piece: #{from} refers to #{to}, which isn't in the model"
+  expect complaint([find(none, [property("Lift", "7")])], records)
+    == "the search for all with property 'Lift=7' {reason}"
+  expect complaint([find(none, [mark("none"), property("Phase", "1")])], records)
+    == "the search for all with mark 'none' and property 'Phase=1' {reason}"
+}
+
+test "a missing property doesn't stop a search that has a count, or one by mark alone" {
+  seven = property("Lift", "7")
+  expect complaint([find(2, [seven])], half_planned)
+    == "the search for 2 with property 'Lift=7' expected 2 and counted 1: #901"
+  expect lift([each(find(1, [seven]), :id(['e']))], half_planned).sources
+    == base + [901, 910, 911, 912]
+
+  records = half_planned.replace("(#902),#921", "(#100),#921")
+  expect lift([find(none, [mark("B5")])], records) == named([901, 902], records)
+}
+
+test "a set that no relationship gives may lack a property" {
+  records = deleted(half_planned, 922)
+  expect lift([find(none, [property("Lift", "7")])], records) == named([901], records)
+}
+
 test "a beam that's too short to have a mark is lifted as before" {
   found = named([711], erection.replace("'beam3',$,$,$,$,#21,$,'B50',$", "'beam3',(#21,#16)"))
   expect found.sources == [10, 11, 12, 13, 14, 15, 16, 21, 711, 730, 731, 732]
