@@ -494,3 +494,29 @@ test "a search's settings change no extract" (seed: Int) {
     expect outcome(file.text(), rules, item.number) == outcome(file.text(), without, item.number)
   }
 }
+
+// Returns the model's numbers for the pieces that a search lists, or none if it's refused.
+fn pieces_found(file: File, search: Search) -> List<Int>? {
+  found = extract(parse_model(file.text(), parse_table(rules)), [:search(search)]) catch _ {
+    return none
+  }
+
+  found.pieces.map(entry => found.sources[entry.number - 1])
+}
+
+test "whichever property or set a model loses, all is still all or is refused" (seed: Int) {
+  var rng = random.new(seed)
+  for _ in 0..20 {
+    file = random_file(edit rng, searchable)
+    search = Search { ..random_search(edit rng, file.items()), expected: none }
+    all = pieces_found(file, search) else continue
+    for lost in file.items().filter(item => item.entity is :property | :set) {
+      var damaged = copy file
+      for edit section in damaged.sections {
+        section.items.retain(item => item.number != lost.number)
+      }
+
+      if pieces_found(damaged, search) is some(found) { expect found == all }
+    }
+  }
+}
