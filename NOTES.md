@@ -27,7 +27,7 @@
 12. An extract or a list never has a piece that I left out, or one of its parts.
 13. Leaving out one piece never loses me another that I chose, except its own parts.
 14. A lift that needs what I left out is refused, even if that's a joint's bolt.
-15. A zeroed file never silently loses me a piece.
+15. A zeroed file or a missing property never silently loses me a piece.
 
 ## Other rules
 - Relationships come for all that the extract holds, and not just for the chosen pieces. So a beam's
@@ -60,7 +60,8 @@
 - If several of a lift's names are wrong, the error is about one that's left out, if any is.
 - Each search is counted by itself, so two searches may find the same piece. A record that's only a
   part of itself is counted. Two that are parts of each other aren't, though `all` takes them.
-- If several of a lift's searches are refused, the error is about the first.
+- If several of a lift's searches are refused, the error is about the first. A search for `all` is
+  refused for a missing set or property before any other reason. The error names one such record.
 - A search for `7` finds both `7` and `'7'`. An enumeration is written with its dots and a binary
   with its double quotes. A mark of `''` is a mark, which the empty text finds.
 - A complex record has no mark, but a relationship can give it properties. A set inside a set gives

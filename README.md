@@ -51,6 +51,10 @@ conditions, with nothing inherited from an assembly or a type, and those are cho
 named them. It says how many pieces you expect, or `all`. A record that's a part, at any depth, of
 another that the same search finds isn't counted.
 
+A search for `all` that has a property condition is refused if any relationship gives a set that the
+model lacks, or any set that's given lists a property that the model lacks. That might be the very
+one that you want. A search that has a count still works.
+
 Marks, names and values are compared byte for byte as they're written: a string's text between its
 quotes, or else the number, enumeration or binary itself. So `12.7` doesn't find `12.70`. One type
 around it, such as `IFCLABEL(…)`, is ignored. Anything else, such as `$` or a list, matches nothing.
@@ -73,7 +77,7 @@ needs a record that's left out, as a joint between two of its beams needs its bo
 |-|-|
 | `steel::TableError` | The table can't be read, or holds a NUL. |
 | `steel::ModelError` | The model is malformed or cut short, has a NUL anywhere before its end, has a number twice, doesn't fit the table, or has a second model straight after it. |
-| `steel::LiftError` | A piece is unknown, two records have its identifier, or the lift needs a record that the model lacks or that's left out. Or a search is given to be left out, has no condition, finds nothing, counts other than you expected, or asks for a property that's given to a record that the model lacks. |
+| `steel::LiftError` | A piece is unknown, two records have its identifier, or the lift needs a record that the model lacks or that's left out. Or a search is given to be left out, has no condition, finds nothing, counts other than you expected, or asks for a property that's given to a record that the model lacks. Or it's for `all`, has a property condition, and the model lacks a set that's given or a property of one. |
 | `std::bad_alloc` | Memory runs out, or passes the limit that you may give as a last argument. |
 
 A model of 1 GB and 15 million records takes 3 to 4 seconds to parse and about 2 GB to keep, and
@@ -115,8 +119,9 @@ IFCRELDEFINESBYPROPERTIES  members=5  follow=6  gives=6
   relationship. `property` is the name's attribute and then the value's, and `set` is the one that
   refers to a set's properties.
 - `gives` goes once on a relationship, and isn't one of its members or its whole. It refers to one
-  or more sets, whose properties all of the members have. A missing set or property gives nothing.
-  A record that lacks the attribute for one of these four settings just has nothing there.
+  or more sets, whose properties all of the members have. A missing set or property gives nothing
+  to a search that has a count. A record that lacks the attribute for one of these four settings just has
+  nothing there.
 
 The library trusts the table to know its schema. If a joint had `members=6` alone, its other end
 would be followed, from beam to beam. A misspelled entity matches nothing. So a relationship or a
@@ -144,7 +149,8 @@ reads them:
   that's said here of the pieces that you name holds for those that a search finds. It only sees the
   marks and properties that the table points to, so `all` can miss a piece with no error.
 - **A search is refused just when** it has no condition, finds nothing, counts other than you
-  expected, or asks for a property that's given to a missing record. An error that blames a search
+  expected, or asks for a property that's given to a missing record, or when it's for `all` with a
+  property and a set that's given, or a property of one, is missing. An error that blames a search
   gives that search and a true reason, with the right two counts or two records.
 - **What's left out never comes.** Neither the extract nor the list has a piece that you left out,
   or any of its parts, at any depth. That's checked on every call: if the rest of the lift needs one

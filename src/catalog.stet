@@ -19,7 +19,7 @@ data PropertyAt { number: Int, name: Span, value: Span }
 pub type Catalog {
   marks: Index<MarkAt>,                 // By the hash of the mark.
   properties: List<Filed<PropertyAt>>,  // By the hash of the name and the value.
-  sets: List<Filed<Int>>,               // From a property to the sets that have it.
+  pub readonly sets: List<Filed<Int>>,  // From a property to the sets that have it.
   pub readonly givers: Index<Int>,      // From a set to the relationships that give it.
   pub readonly receivers: Index<Int>,   // From such a relationship to its members.
   pub readonly parts: Index<Int>,       // From an assembly to its own parts.

@@ -4,7 +4,7 @@ must only panic explicitly
 
 pub data Filed<Item: Plain> { key: Int, item: Item }
 
-pub type Index<Item: Plain> { by_key: List<Filed<Item>> }
+pub type Index<Item: Plain> { pub readonly by_key: List<Filed<Item>> }
   claim @by_key.sorted((a, b) => a.key < b.key)
 
 pub spec fn Index.all(self) -> [Filed<Item>] { @by_key }

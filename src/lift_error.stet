@@ -15,6 +15,7 @@ pub type Refusal =
   | nothing_found
   | miscount(Miscount)
   | lost_member(DanglingReference)
+  | gap(DanglingReference)
 
 pub data RefusedSearch { search: Search, reason: Refusal }
 
@@ -58,6 +59,7 @@ Refusal is Shown {
       }
       :lost_member(lost) =>
         "is refused: #{lost.from} gives its property to #{lost.to}, which isn't in the model"
+      :gap(gap) => "could miss a piece: #{gap.from} refers to #{gap.to}, which isn't in the model"
     }
   }
 }

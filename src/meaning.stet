@@ -273,6 +273,7 @@ pub spec fn is_refused(model: Model, search: Search) -> Bool {
         meets(model, condition, number) and model.start_of(number) is none
       }
     })
+    or (trusts_every_set(search) and any from: Int, to: Int { is_gap(model, from, to) })
     or (search.expected is some(expected) and counted_by(model, search).size != expected)
 }
 
@@ -287,7 +288,24 @@ pub spec fn is_why_refused(model: Model, search: Search, reason: Refusal) -> Boo
       and count.counted == counted_by(model, search).size
       and count.counted != count.expected
     :lost_member(lost) => any condition in search.conditions { is_lost(model, condition, lost) }
+    :gap(gap) => trusts_every_set(search) and is_gap(model, gap.from, gap.to)
   }
+}
+
+// Whether it's a search for all that has a property among its conditions.
+pub spec fn trusts_every_set(search: Search) -> Bool {
+  search.expected is none and any condition in search.conditions { condition is :property(_) }
+}
+
+// Whether a relationship gives a set that's missing, or a set that's given lists a missing
+// property.
+pub spec fn is_gap(model: Model, from: Int, to: Int) -> Bool {
+  opaque
+
+  model.start_of(to) is none
+    and (points_at(model, from, :gives, to)
+      or (points_at(model, from, :set, to)
+        and any giver: Int { points_at(model, giver, :gives, from) }))
 }
 
 pub spec fn is_lost(model: Model, condition: Condition, lost: DanglingReference) -> Bool {

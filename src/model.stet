@@ -6,7 +6,8 @@ must only panic explicitly
 part proofs/model
 
 import ./catalog { Catalog, Draft, Fact, has_link, states, states_mark, states_property }
-import ./meaning { is_part_of, points_at }
+import ./lift_error { DanglingReference }
+import ./meaning { is_gap, is_part_of, points_at }
 import ./mentions { Mention, Mentions, add_mentions, is_made_by, misfit }
 import ./outline { Outline }
 import ./reader { Reader, Span, SyntaxError, is_reference, line_at }
@@ -59,6 +60,7 @@ pub type Model {
   pub readonly wholes: Mentions,
   pub readonly always: List<Int>,  // The numbers of the records that come with every lift.
   pub readonly catalog: Catalog,
+  pub readonly gap: DanglingReference?,  // To a set or a property that's given, but is missing.
   rules: Table,
   places: List<Place>,
 }
@@ -71,6 +73,7 @@ pub type Model {
   claim are_mentions_of(@text, @rules, @places, :member, @members.all())
   claim are_mentions_of(@text, @rules, @places, :whole, @wholes.all())
   claim are_always_of(@text, @rules, @places, @always)
+  claim is_gap_of(@catalog, @places, @gap)
   claim @catalog.is_of(@text)
   claim every fact: Fact {
     @catalog.has(fact, @text) == is_stated(@text, @rules, @places, fact)
@@ -122,6 +125,8 @@ pub fn Model.new(file: [u8], rules: Table) -> Model fails ModelError {
     }
   }
 
+  catalog = Catalog.new(take survey.catalog, proof_only(text))
+  gap = find_gap(catalog, survey.places)
   Model {
     text: copy text,
     header: survey.header,
@@ -130,10 +135,64 @@ pub fn Model.new(file: [u8], rules: Table) -> Model fails ModelError {
     members: Mentions.new(take survey.members),
     wholes: Mentions.new(take survey.wholes),
     always: take survey.always,
-    catalog: Catalog.new(take survey.catalog, proof_only(text)),
+    catalog,
+    gap,
     rules,
     places: take survey.places,
   }
+}
+
+// Looks for a set that a relationship gives, or a property of such a set, that the model lacks.
+// This is done once, since it would take a search many times longer than the rest of its work.
+fn find_gap(catalog: Catalog, places: [Place]) -> DanglingReference? {
+  proved require places.strictly_sorted((a, b) => a.number < b.number)
+  claim is_gap_of(catalog, places, result)
+
+  is_taken = taken_numbers(places)
+  for at, link in catalog.givers.by_key {
+    invariant every i in 0..at { has_place(places, catalog.givers.by_key[i].key) }
+
+    if not is_placed(places, is_taken, link.key) {
+      return DanglingReference { from: link.item, to: link.key }
+    }
+  }
+
+  for at, link in catalog.sets {
+    invariant every i in 0..at {
+      has_place(places, catalog.sets[i].key) or not is_given(catalog, catalog.sets[i].item)
+    }
+
+    if not is_placed(places, is_taken, link.key) and catalog.givers.at(link.item) is [giver, ..] {
+      prove has_link(catalog.givers.all(), link.item, giver.item)
+      return DanglingReference { from: link.item, to: link.key }
+    }
+  }
+
+  none
+}
+
+// Says which of the lower numbers are a record's, and in most models that covers them all.
+// Searching `places` for each property instead could make parsing a quarter slower.
+fn taken_numbers(places: [Place]) -> List<Bool> {
+  claim are_taken(places, result)
+
+  var is_taken = List.filled(4 * places.size, false)
+  for place in places {
+    invariant are_taken(places, is_taken)
+
+    if 0 <= place.number < is_taken.size { is_taken[place.number] = true }
+  }
+
+  is_taken
+}
+
+fn is_placed(places: [Place], is_taken: [Bool], number: Int) -> Bool {
+  proved require places.strictly_sorted((a, b) => a.number < b.number)
+    and are_taken(places, is_taken)
+  claim result == has_place(places, number)
+
+  is_taken.get(number) == true
+    or places.get(places.partition_point(place => place.number < number))?.number == number
 }
 
 // Whether it was made from just this file, up to its first NUL, and this table.

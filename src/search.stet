@@ -85,6 +85,14 @@ pub fn Matches.find(self, model: Model, search: Search) -> List<Int> fails LiftE
       and every number: Int { result.has(number) == finds(model, search, number) }
   }
 
+  // What's missing may be just the property that's wanted, and only a count would show that.
+  proof model.has_gap_noted()
+  if model.gap is some(gap)
+      and search.expected is none
+      and search.conditions.any(condition => condition is :property(_)) {
+    fail refused(search, :gap(gap))
+  }
+
   for at, condition in search.conditions {
     invariant every i in 0..at { @by_condition.get(search.conditions[i]) is some(:records(_)) }
 

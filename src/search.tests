@@ -138,7 +138,21 @@ test "a part doesn't have its assembly's properties" {
 test "nothing is given by a set that's missing, empty, inside another or not a set" {
   other = each("#22=A();", "#22=SET();", "#22=SET((#404));", "#22=SET((#20));", "#22=A((#10));")
   model = with_properties([other, "#30=GIVES(#1,#405,(#22,#404,#10));", "#31=GIVES(#2,$,#20);"])
-  expect find(model, [property("Lift", "7")]) == [2]
+  expect find(model, [property("Lift", "7")], 1) == [2]
+}
+
+test "a search for all is only refused for a set or a property that's given and missing" {
+  (record, reason) = each(
+    ("#22=SET((#404));", "none"),
+    ("#22=GIVES(#2,$,#23);#23=A((#404));", "none"),
+    ("#22=GIVES(#2,$,#23);#23=SET((#24),#404);#24=SET((#404));", "none"),
+    ("#22=GIVES($,$,(#21,#404));", "#22 refers to #404, which isn't in the model"),
+    ("#22=GIVES(#405,$,#23);#23=SET((#10,#404));", "#23 refers to #404, which isn't in the model"),
+  )
+  model = with_properties([record, "#30=GIVES(#1,$,#20);"])
+  expect complaint(model, [property("Lift", "7")])
+      .trim_prefix("the search for all with property 'Lift=7' could miss a piece: ")
+    == reason
 }
 
 test "a property that's given to a missing record refuses just the searches that ask for it" {

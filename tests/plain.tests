@@ -77,6 +77,19 @@ fn counted(items: [Item], search: Search) -> List<Int> {
 fn refusals(items: [Item], search: Search) -> List<Refusal> {
   if search.conditions.is_empty() { return [:no_condition] }
 
+  if search.expected is none and search.conditions.any(condition => condition is :property(_)) {
+    givers = items.filter(item => item.entity is :gives)
+    given = items.filter(
+      item => item.entity is :set and givers.any(giver => giver.links.has(item.number))
+    )
+    gaps = (givers + given).flat_map(item => {
+      missing = item.links.filter(link => not items.any(other => other.number == link))
+      missing.map(to => Refusal.gap(DanglingReference { from: item.number, to }))
+    })
+
+    if not gaps.is_empty() { return gaps }
+  }
+
   losers = items.filter(giver => search.conditions.any(condition => {
     condition is :property(wanted) and receivers(items, giver, wanted).has(missing_number)
   }))
@@ -352,6 +365,7 @@ fn compare(file: File, pieces: [Piece], without: [Name] = []) -> List<Text> {
           :nothing_found => "search that finds nothing"
           :miscount(_) => "search with the wrong count"
           :lost_member(_) => "search with a lost member"
+          :gap(_) => "search with a missing property"
         }
       },
     ]
@@ -442,7 +456,7 @@ test "the random searches often reach each case that matters" {
     }
   }
 
-  expect counts.size == 8 and counts.all((_, count) => count >= 20)
+  expect counts.size == 9 and counts.all((_, count) => count >= 20)
 }
 
 test "lifts that leave pieces out agree with the plain version" (seed: Int) {

@@ -97,6 +97,10 @@ void searches_of_a_stadium(const steel::Model &model, std::int64_t size) {
                    [&] { return model.extract({Search{1, {Property{"Mass", "7.10"}}}}); });
   CHECK(one.text == stadium({7}));
 
+  auto all = timed("find all with that mass",
+                   [&] { return model.extract({Search{Search::all, {Property{"Mass", "7.10"}}}}); });
+  CHECK(all.text == one.text);
+
   const Property phase{"Phase", "1"};
   std::vector<std::int64_t> lift;
   std::vector<steel::Piece> searches;

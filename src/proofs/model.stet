@@ -95,6 +95,34 @@ spec fn is_stated_at(text: [u8], rules: Table, place: Place, fact: Fact) -> Bool
     and states(fact, place.number, outline, rule, text)
 }
 
+spec fn has_place(places: [Place], number: Int) -> Bool {
+  any place in places { place.number == number }
+}
+
+spec fn are_taken(places: [Place], is_taken: [Bool]) -> Bool {
+  every number in 0..is_taken.size {
+    if is_taken[number] { has_place(places, number) }
+  }
+}
+
+spec fn is_given(catalog: Catalog, set: Int) -> Bool {
+  any giver: Int { has_link(catalog.givers.all(), set, giver) }
+}
+
+// Whether it's one of the catalog's gaps, or else is none and there are none.
+spec fn is_gap_of(catalog: Catalog, places: [Place], gap: DanglingReference?) -> Bool {
+  opaque
+
+  if gap is some(found) { return has_gap(catalog, places, found.from, found.to) }
+  every from: Int, to: Int { not has_gap(catalog, places, from, to) }
+}
+
+spec fn has_gap(catalog: Catalog, places: [Place], from: Int, to: Int) -> Bool {
+  not has_place(places, to)
+    and (has_link(catalog.givers.all(), to, from)
+      or (has_link(catalog.sets, to, from) and is_given(catalog, from)))
+}
+
 pub spec fn is_in(sections: [Section], start: Int) -> Bool {
   any section in sections { start < section.end }
 }
@@ -199,6 +227,30 @@ pub proof fn Model.has_receivers_cataloged(self) {
       == (@positions(giver, :gives).size > 0 and points_at(self, giver, :member, member))
   } by {
     @states_just(:link(:receiver, giver, member))
+  }
+}
+
+// The model has noted a gap just if it has one.
+pub proof fn Model.has_gap_noted(self) {
+  claim if @gap is some(gap) { is_gap(self, gap.from, gap.to) }
+  claim if @gap is none {
+    every from: Int, to: Int { not is_gap(self, from, to) }
+  }
+
+  @has_givers_cataloged()
+  @has_properties_cataloged()
+  @numbers_are_records()
+  prove every number: Int { has_place(@places, number) == @numbers().has(number) }
+  prove every set: Int {
+    is_given(@catalog, set) == any giver: Int { points_at(self, giver, :gives, set) }
+  }
+
+  prove every number: Int {
+    has_place(@places, number) == (@start_of(number) is not none)
+  }
+
+  prove every from: Int, to: Int {
+    has_gap(@catalog, @places, from, to) == is_gap(self, from, to)
   }
 }
 
