@@ -99,3 +99,28 @@ test "a lift is refused if the rest of it needs what's left out, or one of its p
   )
   expect complaint(pieces("#100"), without) == "{message}, which is left out"
 }
+
+const beside_an_axis = """
+  #901=IFCBEAM('e',$,$,$,$,#21,$,'B5',$);
+  #902=IFCBEAM('f',$,$,$,$,#21,$,'B5',$);
+  #930=IFCGRIDAXIS('B5',$,.T.);
+  """
+
+test "an identifier that's also another record's mark is refused, to choose or to leave out" {
+  message = "'B5' is both the identifier of #930 and the mark of #901"
+  expect complaint([find(2, [mark("B5")])], "B5", beside_an_axis) == message
+  expect complaint(pieces("B5"), "", beside_an_axis) == message
+}
+
+test "those records can still be named by their numbers, or found by that mark" {
+  expect lift(pieces("#930"), "", beside_an_axis).sources == [10, 11, 12, 13, 14, 15, 930]
+  expect lift([find(2, [mark("B5")])], "f", beside_an_axis).sources
+    == [10, 11, 12, 13, 14, 15, 21, 901]
+}
+
+test "a piece's identifier may be its own mark, unless another has that mark too" {
+  records = beside_an_axis.replace("'f',$,$,$,$,#21,$,'B5'", "'f',$,$,$,$,#21,$,'f'")
+  expect lift(pieces("f"), "", records).sources == [10, 11, 12, 13, 14, 15, 21, 902]
+  expect complaint(pieces("e"), "", beside_an_axis.replace("$,'B5'", "$,'e'"))
+    == "'e' is both the identifier of #901 and the mark of #902"
+}
