@@ -96,6 +96,17 @@ export fn extract_without(model: Model, pieces: [Piece], without: [Name]) -> Ext
     pieces.has(:search(refusal.search)) and is_why_refused(model, refusal.search, refusal.reason)
   }
 
+  // The harm: a piece's mark is never taken for another record's identifier.
+  claim if succeeds {
+    every id: List<u8>, owner: Int, marked: Int {
+      if (pieces.has(:id(id)) or without.has(:id(id)))
+          and model.has_id(owner, id)
+          and model.has_mark(marked, id) {
+        marked == owner
+      }
+    }
+  }
+
   // The harm: a search never picks among the records that fit.
   claim if succeeds {
     every piece in pieces {
