@@ -23,11 +23,13 @@
 9. A search gives exactly the extract that I'd get by naming every record that fits, or I'm told why
    not. It never picks among identical pieces.
 10. The piece list has all that I chose and didn't leave out, and nothing that only came along.
-11. `mark`, `property`, `set` and `gives` change no extract, and never get a model refused.
+11. `mark`, `property`, `set` and `gives` change no extract, and never get a model refused. `mark`
+    only affects a lift that has no search by refusing it under rule 16.
 12. An extract or a list never has a piece that I left out, or one of its parts.
 13. Leaving out one piece never loses me another that I chose, except its own parts.
 14. A lift that needs what I left out is refused, even if that's a joint's bolt.
 15. A zeroed file or a missing property never silently loses me a piece.
+16. A piece's mark is never taken for another record's identifier.
 
 ## Other rules
 - Relationships come for all that the extract holds, and not just for the chosen pieces. So a beam's
@@ -72,6 +74,8 @@
   `--without`. `--list` and `--without` may stand anywhere after the table, even among a search's
   conditions, and still need a piece or a search.
 - If several entries hold a tab, a CR or an LF, `--list` names the first in the list.
+- If several records have an identifier as their mark, the error names the one with the lowest
+  number. A text that's a mark, but no record's identifier, is just an unknown piece.
 - Identifiers are compared byte for byte as they're written, with no escapes decoded. Entity names
   and section keywords ignore case.
 - A line of the table or the model may end in LF, CR LF or CR.

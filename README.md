@@ -38,7 +38,9 @@ std::cout << lift.text;                      // Its record #n was the model's li
 ```
 
 A piece is a record's number, in any integer type, or its permanent identifier, which is the string
-in its first attribute (an IFC GlobalId). Several threads may extract from one model at once.
+in its first attribute (an IFC GlobalId). An identifier that's also another record's mark is
+ambiguous, so it's refused, whether you choose it or leave it out. Several threads may extract from
+one model at once.
 
 ```cpp
 using steel::Mark, steel::Property, steel::Search;
@@ -77,7 +79,7 @@ needs a record that's left out, as a joint between two of its beams needs its bo
 |-|-|
 | `steel::TableError` | The table can't be read, or holds a NUL. |
 | `steel::ModelError` | The model is malformed or cut short, has a NUL anywhere before its end, has a number twice, doesn't fit the table, or has a second model straight after it. |
-| `steel::LiftError` | A piece is unknown, two records have its identifier, or the lift needs a record that the model lacks or that's left out. Or a search is given to be left out, has no condition, finds nothing, counts other than you expected, or asks for a property that's given to a record that the model lacks. Or it's for `all`, has a property condition, and the model lacks a set that's given or a property of one. |
+| `steel::LiftError` | A piece is unknown, two records have its identifier, another has that as its mark, or the lift needs a record that the model lacks or that's left out. Or a search is given to be left out, has no condition, finds nothing, counts other than you expected, or asks for a property that's given to a record that the model lacks. Or it's for `all`, has a property condition, and the model lacks a set that's given or a property of one. |
 | `std::bad_alloc` | Memory runs out, or passes the limit that you may give as a last argument. |
 
 A model of 1 GB and 15 million records takes 3 to 4 seconds to parse and about 2 GB to keep, and
@@ -143,7 +145,8 @@ to the text and `sources` that you get. [src/meaning.stet](src/meaning.stet) def
 [src/layout.stet](src/layout.stet) its text. They hold of the records and the table as the parser
 reads them:
 - **The right pieces.** The extract has each piece that you named, unless it's left out. One that's
-  named by identifier is the only record that has it. An assembly brings its parts, and theirs.
+  named by identifier is the only record that has it, and no other has it as its mark. That goes for
+  a piece to leave out too. An assembly brings its parts, and theirs.
 - **A search is the same as naming.** It chooses every record that meets all of its conditions, and
   no other. Unless it's refused, the text and `sources` are those that you'd get by naming them. All
   that's said here of the pieces that you name holds for those that a search finds. It only sees the
@@ -179,8 +182,9 @@ reads them:
 - **Exact text.** Each record is the model's, byte for byte, but for its number, its references and
   its attributes that hold members. What's written anew holds no measurement, identifier or other
   value.
-- **A lift is refused just when it can't be made:** a name fits no record or several, a search is
-  refused, or the lift needs a record that the model lacks or that's left out. An error only
+- **A lift is refused just when it can't be made:** a name fits no record or several, an identifier
+  is another record's mark, a search is refused, or the lift needs a record that the model lacks or
+  that's left out. An error only
   blames a search once every number and identifier has been found, even those to leave out. It only
   blames a record that the lift needs once every search has passed too.
 - **Nothing is read past a NUL.** A table that holds one is refused, and a model is only read up to
@@ -203,7 +207,7 @@ it misses no reference in a record that it has read. These are only tested:
 - Reading the table, finding a record's rule by its entity, and refusing a rule that doesn't fit.
   That includes that a search's four settings refuse no model and change no extract.
 - The rest of what an error says. That includes its wording, which identifier it calls unknown or
-  ambiguous, which record it says the lift lacks, which record needs one that's missing or left
+  ambiguous and for which records, which record it says the lift lacks, which record needs one that's missing or left
   out, and the ten records that a wrong count names.
 - How long a call takes.
 - The C++ wrapper and caller, which includes handing over the pieces and searches that you give and

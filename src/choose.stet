@@ -2,7 +2,7 @@
 
 must only panic explicitly
 
-import ./lift_error { AmbiguousId, DanglingReference, LiftError }
+import ./lift_error { AmbiguousId, DanglingReference, IdOrMark, LiftError }
 import ./meaning {
   are_names_there, finds, has_its_parts, includes, is_named, is_part_of, is_why_refused, names,
   points_at,
@@ -62,7 +62,11 @@ pub fn numbers_of(model: Model, pieces: [Piece]) -> List<Int> fails LiftError {
     match piece {
       :number(number) if model.start_of(number) is none => fail LiftError.unknown_record(number)
       :number(number) => numbers.push(number)
-      :id(id) => numbers.push(owners.get(id) else fail LiftError.unknown_id(id.utf8_lossy()))
+      :id(id) => {
+        owner = owners.get(id) else fail LiftError.unknown_id(id.utf8_lossy())
+        check_is_no_mark(model, id, owner)
+        numbers.push(owner)
+      }
       :search(_) => {}
     }
   }
@@ -89,6 +93,17 @@ pub fn numbers_of(model: Model, pieces: [Piece]) -> List<Int> fails LiftError {
   }
 
   numbers
+}
+
+// A grid axis or a layer may be named like a piece's mark, and whoever gave that text probably
+// meant the piece.
+fn check_is_no_mark(model: Model, id: [u8], owner: Int) fails LiftError {
+  claim fails == any other: Int { other != owner and model.has_mark(other, id) }
+  claim if fails { fails :id_or_mark(_) }
+
+  proof model.has_marks_cataloged()
+  marked = model.catalog.marked(id, model.text).first_where(other => other != owner) else return
+  fail :id_or_mark(IdOrMark { text: id.utf8_lossy(), owner, marked })
 }
 
 spec fn has_piece(model: Model, piece: Piece, numbers: [Int]) -> Bool {

@@ -28,7 +28,10 @@ pub fn Name.piece(self) -> Piece {
 // Returns the records with these names, and their parts at any depth.
 pub fn left_out_by(model: Model, without: [Name]) -> Set<Int> fails LiftError {
   claim fails == not all_fit(model, without)
-  claim if fails { fails :unknown_record(_) | :unknown_id(_) | :ambiguous_id(_) }
+  claim if fails {
+    fails :unknown_record(_) | :unknown_id(_) | :ambiguous_id(_) | :id_or_mark(_)
+  }
+
   claim if fails :unknown_record(number) {
     without.has(:number(number)) and model.start_of(number) is none
   }

@@ -7,6 +7,9 @@ pub data DanglingReference { from: Int, to: Int }
 // `first` and `second` are the first two records that have the identifier.
 pub data AmbiguousId { id: Text, first: Int, second: Int }
 
+// The text is the identifier of `owner`, and the mark of `marked`, which is another record.
+pub data IdOrMark { text: Text, owner: Int, marked: Int }
+
 // `first` are the first ten records that were counted, in the model's order.
 pub data Miscount { expected: Int, counted: Int, first: List<Int> }
 
@@ -30,6 +33,7 @@ pub type LiftError =
   | dangling(DanglingReference)
   | search(RefusedSearch)
   | still_needed(StillNeeded)
+  | id_or_mark(IdOrMark)
 
 LiftError is Shown {
   fn text(self) -> Text {
@@ -37,6 +41,8 @@ LiftError is Shown {
       :unknown_record(number) => "the model has no record #{number}"
       :unknown_id(id) => "the model has no piece '{id}'"
       :ambiguous_id(both) => "both #{both.first} and #{both.second} are '{both.id}'"
+      :id_or_mark(both) =>
+        "'{both.text}' is both the identifier of #{both.owner} and the mark of #{both.marked}"
       :dangling(reference) => "#{reference.from} needs #{reference.to}, which isn't in the model"
       :search(refused) => "{refused.search} {refused.reason}"
       :still_needed(needed) => {

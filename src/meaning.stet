@@ -226,10 +226,12 @@ pub spec fn names(model: Model, piece: Piece, number: Int) -> Bool {
   }
 }
 
-// An identifier only names a record if no other record has it.
+// An identifier only names a record if no other record has it, even as its mark.
 spec fn is_only_one_with(model: Model, id: [u8], number: Int) -> Bool {
+  opaque
+
   model.has_id(number, id) and every other: Int {
-    if model.has_id(other, id) { other == number }
+    if model.has_id(other, id) or model.has_mark(other, id) { other == number }
   }
 }
 

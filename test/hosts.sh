@@ -104,6 +104,10 @@ is_same '#21' --find 2 --mark B5 --without '#20' plate1 --without asm1
 refuses 1 "lift: the search for 1 with mark 'B5' expected 1 and counted 2: #10, #20" \
   "$out/marked.ifc" tables/ifc.txt --list --find 1 --mark B5
 
+sed "s/^#21=/#1=IFCGRIDAXIS('B5',$,.T.);&/" "$out/marked.ifc" > "$out/axis.ifc"
+refuses 1 "lift: 'B5' is both the identifier of #1 and the mark of #10" \
+  "$out/axis.ifc" tables/ifc.txt --find 2 --mark B5 --without B5
+
 printf '#%s\t%s\t%s\t%s\n' 1 asm1 B5 piece 2 main1 B5 part 4 '' B5 piece 5 plate1 '' piece \
   > "$out/list"
 for words in '--list plate1 --find 2 --mark B5' '--find 2 --mark B5 plate1 --list'; do

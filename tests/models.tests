@@ -88,7 +88,8 @@ pub data File { header: Text, sections: List<Section> }
 pub const missing_number = 404
 
 // Some of these are given to several records, and they differ in the ways that a lookup might miss.
-pub const ids: List<Text> = ["a", "A", "a ", "ab", "", "#7", "a''b", `\X\61`, "3vB2$0", "ä"]
+// "7" and "" are also marks.
+pub const ids: List<Text> = ["a", "A", "a ", "ab", "", "7", "#7", "a''b", `\X\61`, "3vB2$0", "ä"]
 
 const blanks: List<Text> = [" ", "\r\n\t", "/* #7, 'a */", " /**/ /*);*/"]
 const headings: List<Text> = ["DATA;", "data ;", "DATA('#7',('IFC4'));", "DATA /* #7 */ ();"]

@@ -110,7 +110,9 @@ fn refusals(items: [Item], search: Search) -> List<Refusal> {
 
 fn is_found(items: [Item], piece: Piece) -> Bool {
   if piece is :search(search) { return refusals(items, search).is_empty() }
-  records_named(items, piece).size == 1
+  [owner] = records_named(items, piece) else return false
+  :id(id) = piece else return true
+  items.all(item => item.number == owner or mark_of(item) != id)
 }
 
 fn with_parts(items: [Item], pieces: [Int]) -> Set<Int> {
@@ -245,6 +247,10 @@ fn is_true_of(
       pieces.has(:id(copy id.bytes)) and records_named(items, :id(copy id.bytes)).is_empty()
     :ambiguous_id(both) => pieces.has(:id(copy both.id.bytes))
       and records_named(items, :id(copy both.id.bytes)).starts_with([both.first, both.second])
+    :id_or_mark(both) => pieces.has(:id(copy both.text.bytes))
+      and records_named(items, :id(copy both.text.bytes)) == [both.owner]
+      and both.marked != both.owner
+      and items.any(item => item.number == both.marked and mark_of(item) == copy both.text.bytes)
     :dangling(reference) => reference.to == missing_number
       and lift.has(missing_number)
       and items.any(item => item.number == reference.from and lacks_a_record(item, lift))
@@ -354,6 +360,11 @@ fn compare(file: File, pieces: [Piece], without: [Name] = []) -> List<Text> {
         :unknown_record(_) => "unknown record"
         :unknown_id(_) => "unknown id"
         :ambiguous_id(_) => "ambiguous id"
+        :id_or_mark(_) => if without.is_empty() {
+          "mark as an id"
+        } else {
+          "mark as an id, with some left out"
+        }
         :dangling(_) => "dangling"
         :still_needed(needed) => if needed.by is none {
           "left out, but comes"
@@ -436,7 +447,9 @@ test "the random lifts often reach each case that matters" {
   var rng = random.new(1), counts = Map<Text, Int>()
   for _ in 0..1000 {
     for case in Set.of(compare_a_lift(edit rng)) {
-      if not case.starts_with("hardware") { counts.increment(case) }
+      if not case.starts_with("hardware") and not case.starts_with("mark") {
+        counts.increment(case)
+      }
     }
   }
 
@@ -475,6 +488,17 @@ test "the random lifts often reach each way of leaving a piece out" {
   expect counts.size == 8 and counts.all((_, count) => count >= 20)
 }
 
+test "the random lifts often name a record by what's also another's mark" {
+  var rng = random.new(1), counts = Map<Text, Int>()
+  for _ in 0..2000 {
+    for case in Set.of(compare_searches(edit rng) + compare_leaving_out(edit rng)) {
+      if case.starts_with("mark") { counts.increment(case) }
+    }
+  }
+
+  expect counts.size == 2 and counts.all((_, count) => count >= 20)
+}
+
 test "lifts with hardware agree with the plain version" (seed: Int) {
   var rng = random.new(seed)
   for _ in 0..5 { _ = compare_hardware(edit rng) }
@@ -500,7 +524,7 @@ fn outcome(text: Str, table_text: Str, number: Int) -> Text {
   found.text.utf8_lossy()
 }
 
-test "a search's settings change no extract" (seed: Int) {
+test "a search's settings change no extract of a piece that's named by number" (seed: Int) {
   var rng = random.new(seed)
   file = random_file(edit rng, searchable)
   without = rules.cut_text(" gives=").0

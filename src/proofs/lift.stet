@@ -205,30 +205,54 @@ proof fn all_stop_at_hardware(
     and is_least(model, roots, numbers, firm)
   claim every number: Int {
     if numbers.has(number) { stops_at_hardware(model, pieces, without, numbers, number) }
-  }
-
-  prove every member in firm {
-    is_more_than_hardware(model, pieces, without, numbers, member)
   } by {
-    firm_has_a_reason(model, roots, numbers, firm, member)
-  }
+    prove every member in firm {
+      is_more_than_hardware(model, pieces, without, numbers, member)
+    } by {
+      firm_is_more_than_hardware(model, pieces, without, roots, numbers, firm, member)
+    }
 
-  prove every number: Int {
-    if numbers.has(number) { stops_at_hardware(model, pieces, without, numbers, number) }
-  } by {
     needed_has_a_reason(model, roots, numbers, firm, number)
-    prove if roots.has(number) { stops_at_hardware(model, pieces, without, numbers, number) }
-    prove if any other in numbers { model.depends_on(other, number) } {
-      stops_at_hardware(model, pieces, without, numbers, number)
-    }
-
-    prove if comes_for(model, number, numbers, firm) and model.needs_firm_member(number) {
-      any member in numbers {
-        points_at(model, number, :member, member)
-          and is_more_than_hardware(model, pieces, without, numbers, member)
-      }
-    }
+    one_stops_at_hardware(model, pieces, without, numbers, firm, number)
   }
+}
+
+proof fn firm_is_more_than_hardware(
+  model: Model,
+  pieces: [Piece],
+  without: [Name],
+  roots: [Int],
+  numbers: [Int],
+  firm: List<Int>,
+  number: Int,
+) {
+  require are_chosen_or_always(model, pieces, without, roots)
+    and is_least(model, roots, numbers, firm)
+  claim if firm.has(number) {
+    is_more_than_hardware(model, pieces, without, numbers, number)
+  }
+
+  if firm.has(number) { firm_has_a_reason(model, roots, numbers, firm, number) }
+}
+
+proof fn one_stops_at_hardware(
+  model: Model,
+  pieces: [Piece],
+  without: [Name],
+  numbers: [Int],
+  firm: List<Int>,
+  number: Int,
+) {
+  require includes(numbers, firm)
+  require every member in firm {
+    is_more_than_hardware(model, pieces, without, numbers, member)
+  }
+
+  require is_chosen(model, pieces, without, number)
+    or model.always_comes(number)
+    or comes_for(model, number, numbers, firm)
+    or any other in numbers { model.depends_on(other, number) }
+  claim stops_at_hardware(model, pieces, without, numbers, number)
 }
 
 pub proof fn order_is_ignored(
