@@ -108,8 +108,6 @@ test "each line of a table is read and counted, however it ends" {
   expect Table.new(text + "C") fails TableError { line: 4, .. }
 }
 
-test "a table may be empty" { expect Table.new("").rule_for("A") is none }
-
 fn complaint(text: Str) -> Text {
   _ = Table.new(text) catch error { return "{error}" }
   "none"

@@ -271,3 +271,13 @@ test "a table with a block of zeros in it is refused at that line" {
   expect complaint(stand, zeroed(ifc_table, start, 512))
     == "line 28 of the table: there's a NUL, so the table is damaged"
 }
+
+test "a table that names no entity is refused" {
+  expect complaint(stand, each("", "\u{FEFF}", "# Steel\r\n\n \t\n#IFCPROJECT always"))
+    == "line 1 of the table: it names no entity"
+}
+
+test "a table of one line is enough" {
+  model = parse_model(stand, parse_table("IFCPROJECT always"))
+  expect extract(model, [:number(300)]).sources == [10, 11, 12, 13, 14, 15, 21, 300]
+}
