@@ -58,6 +58,8 @@ TableError is Shown {
 
 // The keys are entities' names, in upper case.
 pub type Table { rules: Map<List<u8>, Rule> }
+  // With no rules, a truss would come without its parts or its units.
+  claim not @rules.is_empty()
 
 pub fn Table.new(text: [u8]) -> Table fails TableError {
   // A block of zeros that began in a comment would otherwise hide the rules that it wiped out.
