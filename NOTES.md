@@ -28,7 +28,7 @@
 12. An extract or a list never has a piece that I left out, or one of its parts.
 13. Leaving out one piece never loses me another that I chose, except its own parts.
 14. A lift that needs what I left out is refused, even if that's a joint's bolt.
-15. A zeroed file or a missing property never silently loses me a piece.
+15. A zeroed file, an empty table or a missing property never silently loses me a piece.
 16. A piece's mark is never taken for another record's identifier.
 
 ## Other rules

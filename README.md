@@ -77,7 +77,7 @@ needs a record that's left out, as a joint between two of its beams needs its bo
 
 | It throws | When |
 |-|-|
-| `steel::TableError` | The table can't be read, or holds a NUL. |
+| `steel::TableError` | The table can't be read, holds a NUL or names no entity. |
 | `steel::ModelError` | The model is malformed or cut short, has a NUL anywhere before its end, has a number twice, doesn't fit the table, or has a second model straight after it. |
 | `steel::LiftError` | A piece is unknown, two records have its identifier, another has that as its mark, or the lift needs a record that the model lacks or that's left out. Or a search is given to be left out, has no condition, finds nothing, counts other than you expected, or asks for a property that's given to a record that the model lacks. Or it's for `all`, has a property condition, and the model lacks a set that's given or a property of one. |
 | `std::bad_alloc` | Memory runs out, or passes the limit that you may give as a last argument. |
@@ -189,6 +189,7 @@ reads them:
   blames a record that the lift needs once every search has passed too.
 - **Nothing is read past a NUL.** A table that holds one is refused, and a model is only read up to
   its file's first. That it's refused if it hasn't ended by then is only tested.
+- **A table that's accepted has at least one rule.**
 - **Parsing and extracting always end, and never panic,** whatever the input. They can still run out
   of memory.
 

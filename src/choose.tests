@@ -1,5 +1,5 @@
 import ./rules { Table }
-import ./samples { file_of }
+import ./samples { file_of, idle_table }
 
 fn by_id(id: Str) -> Piece { :id(copy id.bytes) }
 
@@ -13,7 +13,7 @@ fn beams() -> Model {
     "#6=(A('complex')B());",
     "#7=A();",
   ]
-  Model.new(file_of(records), Table.new(""))
+  Model.new(file_of(records), Table.new(idle_table))
 }
 
 test "pieces are named by number or by identifier, in which case matters" {

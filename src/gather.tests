@@ -1,8 +1,10 @@
 import ./rules { Table }
-import ./samples { file_of }
+import ./samples { file_of, idle_table }
 
 fn gathered(records: [Str], pieces: [Int]) -> List<Int> {
-  gather(Model.new(file_of(records), Table.new("")), pieces).map(record => record.number).sorted()
+  gather(Model.new(file_of(records), Table.new(idle_table)), pieces)
+    .map(record => record.number)
+    .sorted()
 }
 
 test "a piece brings what it depends on, however deep, and nothing that only points at it" {

@@ -82,6 +82,7 @@ pub fn Table.new(text: [u8]) -> Table fails TableError {
     }
   }
 
+  if rules.is_empty() { fail TableError { line: 1, reason: "it names no entity" } }
   Table { rules }
 }
 

@@ -4,6 +4,7 @@ import random
 import ../steel { extract, parse_model, parse_table }
 import ../src/choose { Piece }
 import ../src/reader { SyntaxError }
+import ../src/samples { idle_table }
 import ./models { random_file, rules }
 
 const meaningful: [u8] = "#$'\"\\/*(),;=. 07E"
@@ -62,9 +63,10 @@ test "whatever is lifted from a damaged model, each reference in it resolves" (s
     for item in file.items() {
       found = extract(model, [:number(item.number)]) catch _ { continue }
 
-      // With no table, nothing is trimmed, so a member that was left dangling would be refused.
+      // With no relationships, nothing is trimmed, so a member that was left dangling would be
+      // refused.
       all = List.filled_by(found.sources.size, at => Piece.number(at + 1))
-      expect extract(parse_model(found.text, parse_table("")), all).text == found.text
+      expect extract(parse_model(found.text, parse_table(idle_table)), all).text == found.text
     }
   }
 }

@@ -127,7 +127,7 @@ void an_extract_is_still_made_of_its_text_and_sources() {
 
 void a_model_outlives_its_text_and_can_be_moved() {
   steel::Model first{std::string(stand), std::string(table)};
-  steel::Model second(lift_b1, {});
+  steel::Model second(lift_b1, table);
   second = std::move(first);
   CHECK(second.extract({b1}).text == lift_b1);
   CHECK(thrown<std::logic_error>([&] { first.extract({b1}); }) == "this model was moved from");
@@ -137,6 +137,7 @@ void refusals_say_why() {
   using steel::LiftError, steel::Model, steel::ModelError, steel::TableError;
   CHECK(thrown<TableError>([] { Model(stand, "\nA"); }) ==
         "line 2 of the table: a rule needs members=");
+  CHECK(thrown<TableError>([] { Model(stand, {}); }) == "line 1 of the table: it names no entity");
   CHECK(thrown<ModelError>([] { Model({}, table); }) ==
         "line 1: expected ISO-10303-21, but the model ends");
   CHECK(thrown<ModelError>([] { Model(stand, "IFCRELASSOCIATESMATERIAL members=6"); }) ==
@@ -147,7 +148,8 @@ void refusals_say_why() {
   CHECK(thrown<ModelError>([] { Model(std::string(stand).replace(2028, 512, 512, '\0'), table); }) ==
         "line 45: there's a NUL, so the model is damaged");
 
-  Model model("ISO-10303-21;HEADER;ENDSEC;DATA;#1=A('a',#9);#2=A('a');ENDSEC;END-ISO-10303-21;", "");
+  Model model("ISO-10303-21;HEADER;ENDSEC;DATA;#1=A('a',#9);#2=A('a');ENDSEC;END-ISO-10303-21;",
+              table);
   CHECK(thrown<LiftError>([&] { model.extract({-1}); }) == "the model has no record #-1");
   CHECK(thrown<LiftError>([&] { model.extract({"\xFF"}); }) == "the model has no piece '\uFFFD'");
   CHECK(thrown<LiftError>([&] { model.extract({"a"}); }) == "both #1 and #2 are 'a'");
