@@ -3,8 +3,8 @@
 ## Open question
 - Should a hole or a feature of a joint's plate bring what it's a part of? It does, since it comes
   through the plate's relationship and so isn't hardware itself. If each plate's hole were nested in
-  the next beam along, that would still lead through the stadium. Only a model that makes a hole a
-  part of one piece and cuts it from another can do so.
+  the next beam along, that would still lead through the stadium, against rule 7. It takes a model
+  that cuts a hole from one piece and makes it a part of another, or something as odd.
 
 ## Rules that must always hold
 1. Every reference in my extract resolves within it, to the record that it meant in the model.
@@ -19,7 +19,7 @@
    drags in the rest of the stadium.
 7. A joint never brings a beam just because it's joined to mine. Joints and their bolts never drag
    in the rest of the stadium.
-8. I never get an extract from one of two models that are joined end to end.
+8. I never get an extract from a whole model that has a second model straight after it.
 9. A search gives exactly the extract that I'd get by naming every record that fits, or I'm told why
    not. It never picks among identical pieces.
 10. The piece list has all that I chose and didn't leave out, and nothing that only came along.
@@ -40,9 +40,9 @@
   and so does whatever is before the header or after the end.
 - A relationship that's chosen, or that another record depends on, is always included and still
   trimmed. That can leave it with `()` or `$`, even where the schema wants a member.
-- A reference to a missing record only stops the lifts that need it. A missing member is trimmed
-  like any other, but an assembly that has lost a part is refused, unless that part is left out
-  along with an assembly that it's in.
+- Apart from searches, a reference to a missing record only stops the lifts that need it. A missing
+  member is trimmed like any other, but an assembly that has lost a part is refused, unless that
+  part is left out along with an assembly that it's in.
 - With tables/ifc.txt, a piece that stands on a grid brings that grid, with all of its W axes and
   just the U and V axes that the lift uses. If it uses no U axis or no V axis, that list is `()`,
   which a strict viewer may refuse.

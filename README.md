@@ -82,6 +82,10 @@ needs a record that's left out, as a joint between two of its beams needs its bo
 | `steel::LiftError` | A piece is unknown, two records have its identifier, another has that as its mark, or the lift needs a record that the model lacks or that's left out. Or a search is given to be left out, has no condition, finds nothing, counts other than you expected, or asks for a property that's given to a record that the model lacks. Or it's for `all`, has a property condition, and the model lacks a set that's given or a property of one. |
 | `std::bad_alloc` | Memory runs out, or passes the limit that you may give as a last argument. |
 
+Damage that leaves a well-formed model or table can't be seen. If a model has lost a whole
+relationship or had a digit changed, or a table has lost its last lines, you can get a wrong extract
+with no error. Giving a search a count guards against some of that.
+
 A model of 1 GB and 15 million records takes 3 to 4 seconds to parse and about 2 GB to keep, and
 then a lift of a few beams takes a tenth to a quarter of a second. So does a search for them, and
 one whose condition fits a million pieces takes under a second. Lifting it all takes about 30
@@ -122,8 +126,8 @@ IFCRELDEFINESBYPROPERTIES  members=5  follow=6  gives=6
   refers to a set's properties.
 - `gives` goes once on a relationship, and isn't one of its members or its whole. It refers to one
   or more sets, whose properties all of the members have. A missing set or property gives nothing
-  to a search that has a count. A record that lacks the attribute for one of these four settings just has
-  nothing there.
+  to a search that has a count. A record that lacks the attribute for one of these four settings
+  just has nothing there.
 
 The library trusts the table to know its schema. If a joint had `members=6` alone, its other end
 would be followed, from beam to beam. A misspelled entity matches nothing. So a relationship or a
@@ -174,8 +178,8 @@ reads them:
   for a piece that's left out. In particular, being listed as a member is never a reason, except for
   the parts of an assembly that's chosen, and `always` chooses nothing. If nothing is chosen, the
   lift has no records.
-- **Hardware leads no further.** A relationship that has `whole` or `hardware` never comes for
-  hardware alone. So a bolt doesn't bring what it's a part of, and two bring no bolted joint.
+- **Hardware brings no assembly or joint.** A relationship that has `whole` or `hardware` is only in
+  the extract if it has a member there that isn't hardware, or is itself chosen or depended on.
 - **Every reference resolves,** to the record that it meant in the model. A relationship keeps
   exactly those of its members that are in the extract, in their order. The text that's copied, in
   the header, the headings and the records, holds no reference.
@@ -184,12 +188,12 @@ reads them:
   value.
 - **A lift is refused just when it can't be made:** a name fits no record or several, an identifier
   is another record's mark, a search is refused, or the lift needs a record that the model lacks or
-  that's left out. An error only
-  blames a search once every number and identifier has been found, even those to leave out. It only
-  blames a record that the lift needs once every search has passed too.
-- **Nothing is read past a NUL.** A table that holds one is refused, and a model is only read up to
-  its file's first. That it's refused if it hasn't ended by then is only tested.
-- **A table that's accepted has at least one rule.**
+  that's left out. An error only blames a search once every number and identifier has been found,
+  even those to leave out. It only blames a record that the lift needs once every search has passed
+  too.
+- **No record is read from beyond a NUL.** A model is just its file's text before the first one.
+  That it's refused if it hasn't ended by then is only tested.
+- **A table is refused** if it holds a NUL or has no rule.
 - **Parsing and extracting always end, and never panic,** whatever the input. They can still run out
   of memory.
 
@@ -206,19 +210,22 @@ it misses no reference in a record that it has read. These are only tested:
 - That a good model is accepted, and that one that's malformed, cut short, has a number twice or is
   followed by a second model is refused.
 - Reading the table, finding a record's rule by its entity, and refusing a rule that doesn't fit.
-  That includes that a search's four settings refuse no model and change no extract.
+  That includes that a search's four settings refuse no model, and change no extract of pieces that
+  are named by number.
 - The rest of what an error says. That includes its wording, which identifier it calls unknown or
-  ambiguous and for which records, which record it says the lift lacks, which record needs one that's missing or left
-  out, and the ten records that a wrong count names.
+  ambiguous and for which records, which record it says the lift lacks, which record needs one
+  that's missing or left out, the line of a NUL, and the ten records that a wrong count names.
 - How long a call takes.
 - The C++ wrapper and caller, which includes handing over the pieces and searches that you give and
   the pieces that you leave out, and printing the list or refusing to.
 - The IFC table, and so that a lift has its units, its joints' bolts and its steel's properties, and
-  that a joint and its bolts bring no beam. Each rule is tried on a record in IFC's layout, but neither those nor
-  the table have been checked against the schema. No test model came from a real exporter.
+  that a joint and its bolts bring no beam. Each rule is tried on a record in IFC's layout, but
+  neither those nor the table have been checked against the schema. No test model came from a real
+  exporter.
 
 The tests compare the library with a plain version on random models, which have identifiers, several
 sections, comments, nested values, complex records and relationships with up to three ends. They
-compare searches, piece lists and lifts that leave pieces out in the same way. They also damage such
-models, zero runs of their bytes, and join them end to end. test/hosts.sh lifts from and searches a bolted stadium of 200,000
-beams, from C++.
+compare searches, piece lists, hardware and lifts that leave pieces out in the same way. They also
+damage such models, zero runs of their bytes, take their properties out, and join them end to end.
+test/hosts.sh lifts from and searches a bolted stadium of 200,000 beams, from C++, and lifts from a
+chain of as many whose bolts are parts of the next beam along.
