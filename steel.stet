@@ -237,9 +237,6 @@ pub proof fn naming_is_the_same(
   }
 
   ask_for_the_same(model, pieces, others)
-  prove every number: Int {
-    is_left_out(model, without, number) == is_left_out(model, others_without, number)
-  }
 
   lifts_agree(model, pieces, without, others, others_without)
   if extract_without(model, pieces, without) returns ours

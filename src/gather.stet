@@ -53,12 +53,7 @@ pub fn gather(model: Model, pieces: [Int]) -> List<Record> fails LiftError {
   }
 
   var kept = Kept {}
-  for at, piece in pieces {
-    invariant every i in 0..at { kept.numbers.has(pieces[i]) }
-    invariant every record in kept.records { pieces.has(record.number) }
-    invariant kept.hardware.is_empty() and kept.waiting.is_empty()
-    invariant are_read(model, kept.records)
-
+  for piece in pieces {
     if not kept.has(piece) {
       kept.add(model.record(piece) else panic("each piece has been found"))
     }
@@ -69,8 +64,6 @@ pub fn gather(model: Model, pieces: [Int]) -> List<Record> fails LiftError {
   proof pieces_are_needed(model, pieces, kept)
   while done < kept.records.size {
     decreases model.record_count() - done
-    invariant 0 <= done <= kept.records.size and kept.waiting.is_empty()
-    invariant every piece in pieces { is_firm(kept, piece) }
 
     // The list is its own queue. The records before `done` have all that they need.
     invariant every i in 0..done { has_all_needs(kept, kept.records[i]) }
@@ -94,7 +87,6 @@ pub fn gather(model: Model, pieces: [Int]) -> List<Record> fails LiftError {
     spec with_needs = kept
     kept.add_all_relationships(model, record.number, edit reached_ends, proof_only(pieces))
     proof needs_stay(model, before, with_needs)
-    proof needs_stay(model, with_needs, kept)
     done += 1
   }
 
@@ -291,10 +283,8 @@ fn Kept.add_relationships(
   proof model.is_indexed()
   for at, mention in mentions {
     invariant extends(@records, old @records, model) and follows(self, old self)
-    invariant every end in old reached_ends { reached_ends.has(end) }
     invariant are_all_needed(model, pieces, self) and are_reached(model, reached_ends, self)
     invariant every i in 0..at { is_noted(mentions[i], is_target_firm, reached_ends, self) }
-    invariant @hardware.size + @waiting.size == old @hardware.size + old @waiting.size
 
     if @is_firm(mention.relationship) { continue }
 

@@ -115,10 +115,6 @@ pub fn Model.new(file: [u8], rules: Table) -> Model fails ModelError {
   refuse_second_model(Reader.new(file, survey.end))
   survey.places.sort_by_int(place => place.number)
   for i in 1..survey.places.size {
-    invariant every j in 1..min(i, survey.places.size) {
-      survey.places[j - 1].number < survey.places[j].number
-    }
-
     Place { number, start } = survey.places[i]
     if number == survey.places[i - 1].number {
       fail :duplicate(DuplicateRecord { number, line: line_at(text, start) })
@@ -149,19 +145,13 @@ fn find_gap(catalog: Catalog, places: [Place]) -> DanglingReference? {
   claim is_gap_of(catalog, places, result)
 
   is_taken = taken_numbers(places)
-  for at, link in catalog.givers.by_key {
-    invariant every i in 0..at { has_place(places, catalog.givers.by_key[i].key) }
-
+  for link in catalog.givers.by_key {
     if not is_placed(places, is_taken, link.key) {
       return DanglingReference { from: link.item, to: link.key }
     }
   }
 
-  for at, link in catalog.sets {
-    invariant every i in 0..at {
-      has_place(places, catalog.sets[i].key) or not is_given(catalog, catalog.sets[i].item)
-    }
-
+  for link in catalog.sets {
     if not is_placed(places, is_taken, link.key) and catalog.givers.at(link.item) is [giver, ..] {
       prove has_link(catalog.givers.all(), link.item, giver.item)
       return DanglingReference { from: link.item, to: link.key }
@@ -178,8 +168,6 @@ fn taken_numbers(places: [Place]) -> List<Bool> {
 
   var is_taken = List.filled(4 * places.size, false)
   for place in places {
-    invariant are_taken(places, is_taken)
-
     if 0 <= place.number < is_taken.size { is_taken[place.number] = true }
   }
 

@@ -73,16 +73,11 @@ proof fn extends_by_one(model: Model, first: [Record], records: [Record], record
   require extends(records, first, model) and is_called_for(record, records)
   require model.record(record.number) == record and model.follows_table(record)
   claim extends(records + [record], first, model)
-
-  prove (records + [record])[..records.size] == records
-  prove every i in 0..records.size { (records + [record])[..i] == records[..i] }
 }
 
 proof fn extends_twice(model: Model, first: [Record], second: [Record], third: [Record]) {
   require extends(second, first, model) and extends(third, second, model)
   claim extends(third, first, model)
-
-  prove every i in 0..second.size { third[..i] == second[..i] }
 }
 
 spec fn stays_firm(after: Kept, before: Kept) -> Bool {
@@ -305,14 +300,6 @@ proof fn needs_are_kept(model: Model, kept: Kept, record: Record) {
 
   claim every to: Int {
     if model.depends_firmly_on(record.number, to) { is_firm(kept, to) }
-  }
-
-  prove every to: Int {
-    if has_need(record, to) { has_number(kept.records, to) }
-  }
-
-  prove every to: Int {
-    if record.parts.has(:need(to)) { is_firm(kept, to) }
   }
 }
 

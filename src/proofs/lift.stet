@@ -188,8 +188,6 @@ proof fn root_has_a_reason(
     and roots.has(number)
   claim has_a_reason(model, pieces, without, numbers, number)
 
-  prove has_a_reason(model, pieces, without, roots, number)
-
   reason_is_kept(model, pieces, without, roots, numbers, number)
 }
 
@@ -410,8 +408,6 @@ pub proof fn insides_are_left_out(model: Model, without: [Name]) {
     if is_named_in(model, without, whole) and (number == whole or is_inside(model, number, whole)) {
       is_left_out(model, without, number)
     }
-  } by {
-    prove is_inside(model, whole, whole)
   }
 }
 

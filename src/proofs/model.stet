@@ -241,13 +241,6 @@ pub proof fn Model.has_gap_noted(self) {
   @has_properties_cataloged()
   @numbers_are_records()
   prove every number: Int { has_place(@places, number) == @numbers().has(number) }
-  prove every set: Int {
-    is_given(@catalog, set) == any giver: Int { points_at(self, giver, :gives, set) }
-  }
-
-  prove every number: Int {
-    has_place(@places, number) == (@start_of(number) is not none)
-  }
 
   prove every from: Int, to: Int {
     has_gap(@catalog, @places, from, to) == is_gap(self, from, to)
