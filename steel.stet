@@ -7,15 +7,15 @@ import ./src/choose { Piece }
 import ./src/layout { section_of, text_of }
 import ./src/leave_out { Name }
 import ./src/lift {
-  Lift, all_are_firm, order_is_ignored, all_named_are_chosen, ask_for_the_same,
-  insides_are_asked_for, insides_are_left_out, lift_of, lifts_agree, no_pieces_ask_for_nothing,
+  Lift, all_are_firm, all_named_are_chosen, ask_for_the_same, insides_are_asked_for,
+  insides_are_left_out, lift_of, lifts_agree, no_pieces_ask_for_nothing, order_is_ignored,
 }
 import ./src/lift_error { LiftError }
 import ./src/meaning {
   all_fit, are_all_there, are_names_there, finds, has_a_reason, has_all_chosen, has_pieces,
-  has_what_always_comes, is_enough, stops_at_hardware, is_impossible, is_in_lift, is_inside,
-  is_left_out, is_named, is_named_in, is_nothing_chosen, is_piece_list, is_refused, is_why_refused,
-  points_into,
+  has_what_always_comes, is_enough, is_impossible, is_in_lift, is_inside, is_left_out, is_named,
+  is_named_in, is_nothing_chosen, is_piece_list, is_refused, is_why_refused, points_into,
+  stops_at_hardware,
 }
 import ./src/model { Model, ModelError }
 import ./src/piece_list { Entry, list_pieces }
@@ -237,7 +237,6 @@ pub proof fn naming_is_the_same(
   }
 
   ask_for_the_same(model, pieces, others)
-
   lifts_agree(model, pieces, without, others, others_without)
   if extract_without(model, pieces, without) returns ours
       and extract_without(model, others, others_without) returns theirs {

@@ -9,8 +9,8 @@ import ./meaning { comes_for, includes, is_closed, points_at, points_into }
 import ./mentions { Mention }
 import ./model { Model }
 import ./record {
-  Part, Record, has_need, has_needs_of, has_no_repeats, has_number, is_end, is_self_contained,
-  members_of, numbers_in,
+  Part, Record, has_need, has_no_repeats, has_number, is_end, is_self_contained, members_of,
+  numbers_in,
 }
 import ./rules { Position }
 

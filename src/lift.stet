@@ -6,21 +6,18 @@ part proofs/lift
 
 import ./choose { Piece, comes_with, numbers_of, with_parts }
 import ./gather {
-  gather, is_least, is_needed, firm_has_a_reason, needed_has_a_reason, stays_closed,
+  firm_has_a_reason, gather, is_least, is_needed, needed_has_a_reason, stays_closed,
 }
 import ./leave_out { Name, check_none_left_out, left_out_by, parts_are_left_out }
 import ./lift_error { LiftError }
 import ./meaning {
-  all_fit, are_all_there, are_names_there, is_enough, is_more_than_hardware, stops_at_hardware,
-  points_at, points_into, comes_for, has_a_reason, has_all_chosen, has_its_parts, has_pieces,
-  has_what_always_comes, includes, is_asked_for, is_chosen, is_closed, is_impossible, is_in_lift,
-  is_inside, is_left_out, is_named, is_named_in, is_nothing_chosen, is_part_of, is_why_refused,
-  names,
+  all_fit, are_all_there, are_names_there, comes_for, has_a_reason, has_all_chosen, has_its_parts,
+  has_pieces, has_what_always_comes, includes, is_asked_for, is_chosen, is_closed, is_enough,
+  is_impossible, is_in_lift, is_inside, is_left_out, is_more_than_hardware, is_named, is_named_in,
+  is_nothing_chosen, is_part_of, is_why_refused, names, points_at, points_into, stops_at_hardware,
 }
 import ./model { Model }
-import ./record {
-  Record, has_need, has_no_repeats, has_number, is_end, is_self_contained, numbers_in,
-}
+import ./record { Record, has_no_repeats, has_number, is_self_contained, numbers_in }
 
 // Its records are in the order that the model has them. `chosen` are the pieces and their parts,
 // but for those that are left out.
