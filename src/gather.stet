@@ -84,9 +84,7 @@ pub fn gather(model: Model, pieces: [Int]) -> List<Record> fails LiftError {
     proof all_stays(model, reached_ends, before, reached_ends, kept)
     prove are_all_needed(model, pieces, kept)
 
-    spec with_needs = kept
     kept.add_all_relationships(model, record.number, edit reached_ends, proof_only(pieces))
-    proof needs_stay(model, before, with_needs)
     done += 1
   }
 

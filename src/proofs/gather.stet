@@ -112,13 +112,6 @@ spec fn has_just_needs(after: Kept, before: Kept, record: Record) -> Bool {
   }
 }
 
-proof fn needs_stay(model: Model, before: Kept, after: Kept) {
-  require stays_firm(after, before) and extends(after.records, before.records, model)
-  claim every i in 0..before.records.size {
-    if has_all_needs(before, before.records[i]) { has_all_needs(after, after.records[i]) }
-  }
-}
-
 // Each of these ends was reached as it says, and a relationship is firm once the ends that it needs
 // are here.
 spec fn are_reached(model: Model, ends: Set<Reach>, kept: Kept) -> Bool {
