@@ -127,21 +127,29 @@ IFCRELDEFINESBYPROPERTIES  members=5  follow=6  gives=6
 - `gives` goes once on a relationship, and isn't one of its members or its whole. It refers to one
   or more sets, whose properties all of the members have. A missing set or property gives nothing
   to a search that has a count. A record that lacks the attribute for one of these four settings
-  just has nothing there.
+  just has nothing there. They never get a model refused, and change no extract of pieces that are
+  named by number or by identifier, except that `mark` can make an identifier ambiguous.
 
 The library trusts the table to know its schema. If a joint had `members=6` alone, its other end
-would be followed, from beam to beam. A misspelled entity matches nothing. So a relationship or a
-project that the table leaves out or misspells can be left out of the extract, with no error.
+would be followed, from beam to beam. A rule matches one entity's name, and not its subtypes, and a
+misspelled entity matches nothing. So a relationship or a project that the table leaves out or
+misspells can be left out of the extract, with no error.
 
+A material's or a profile's own properties, such as the steel's strength and a section's mass per
+metre, come once that material or profile is in the extract. That holds for the entities that
+tables/ifc.txt names, and any other subtype needs a line of its own.
+
+### Joints
 With tables/ifc.txt, a bolted joint (IFCRELCONNECTSWITHREALIZINGELEMENTS) comes once both of the
 pieces that it joins are in the extract. It brings all of its bolts and plates, which are whatever
 its attribute 8 lists, as hardware. Those bring their shapes, materials, properties and storeys, but
 not what they're parts of, and two of them bring no bolted joint between them. With only one of the
 joined pieces a joint stays out, even if a bolt is in the lift.
 
-A material's or a profile's own properties, such as the steel's strength and a section's mass per
-metre, come once that material or profile is in the extract. That holds for the entities that
-tables/ifc.txt names, and any other subtype needs a line of its own.
+That has a limit. A plate's hole isn't hardware, since a relationship brings it and no joint lists
+it. So a model that makes that hole a part of another beam brings that beam, and can lead on from
+there through the stadium. That beam isn't in the piece list, and the lift is refused if you leave
+it out. The same goes for anything else that a relationship brings for a bolt or a plate.
 
 ## What's proved
 The claims are on the exports in [steel.stet](steel.stet), so they run from the pieces that you name
