@@ -147,6 +147,12 @@ test "an assembly that has lost a part is refused" {
   expect lift(model, [1]) fails :dangling(DanglingReference { from: 2, to: 404 })
 }
 
+test "of several missing parts, the error names the first that's written, whatever the table says" {
+  text = file_of(["#1=TRUSS();", "#3=PARTS(#1,(#403,#402),#401);", "#2=PARTS(#1,#400,$);"])
+  model = parse_model(text, parse_table("PARTS members=3,2 whole=1"))
+  expect lift(model, [1]) fails :dangling(DanglingReference { from: 3, to: 403 })
+}
+
 test "a piece that isn't in the model is named as missing, though a relationship lists its parts" {
   model = parse(file_of(["#1=PARTS(#404,(#405));"]))
   expect lift(model, [404]) fails :unknown_record(404)

@@ -28,3 +28,20 @@ test "a dangling reference stops only the lifts that need it" {
   expect gathered(records, [3]) == [3]
   expect gathered(records, [1]) fails LiftError.dangling(DanglingReference { from: 2, to: 404 })
 }
+
+// A lift's error is about the first fault that's found, so a caller can see this order.
+test "hardware that turns out to be firm brings its relationships before newer records do" {
+  text = file_of([
+    "#1=JOINT($,(#2,#3),#4);",
+    "#2=BOLT();",
+    "#3=BOLT();",
+    "#4=NOTE(#5,#2,#3);",
+    "#5=A();",
+    "#12=PARTS($,#2);",
+    "#13=PARTS($,#3);",
+    "#14=PARTS($,#4);",
+    "#15=PARTS($,#5);",
+  ])
+  model = Model.new(text, Table.new("JOINT members=1 hardware=2\nPARTS members=2 whole=1"))
+  expect gather(model, [1]).map(record => record.number) == [1, 2, 3, 4, 5, 14, 13, 12, 15]
+}

@@ -176,3 +176,51 @@ test "a beam that's too short to have a mark is lifted as before" {
   expect found.sources == [10, 11, 12, 13, 14, 15, 16, 21, 711, 730, 731, 732]
   expect listed(found) == ["#9 | beam3 | - | piece"]
 }
+
+const far_apart = """
+  #9000000000=IFCPROPERTYSINGLEVALUE('Camber',$,IFCLENGTHMEASURE(12.70),$);
+  #1=IFCPROPERTYSET('s',$,'Site',$,(#9000000000));
+  #2=IFCRELDEFINESBYPROPERTIES('r',$,$,$,(#320),#1);
+  """
+
+test "a property is found or missed, however high its number is" {
+  search = find(none, [property("Camber", "12.70")])
+  found = lift([search], far_apart)
+  expect found == named([100, 200, 320], far_apart)
+  expect found.sources.ends_with([560, 9000000000, 1, 2])
+
+  reason = "could miss a piece: #1 refers to #9000000000, which isn't in the model"
+  expect complaint([search], deleted(far_apart, 9000000000))
+    == "the search for all with property 'Camber=12.70' {reason}"
+}
+
+test "if two searches are refused, the error is about the first" {
+  miscounted = find(1, [property("Camber", "12.70")])
+  fruitless = find(none, [mark("B9")])
+  expect complaint([miscounted, fruitless], "")
+    == "the search for 1 with property 'Camber=12.70' expected 1 and counted 2: #100, #200"
+  expect complaint([fruitless, miscounted], "") == "the search for all with mark 'B9' finds nothing"
+}
+
+test "a shared mark is blamed on the lowest number, but counted in the model's order" {
+  records = """
+    #902=IFCBEAM('f',$,$,$,$,#21,$,'B5',$);
+    #901=IFCBEAM('e',$,$,$,$,#21,$,'B5',$);
+    #930=IFCGRIDAXIS('B5',$,.T.);
+    """
+  expect complaint([:id(copy "B5".bytes)], records)
+    == "'B5' is both the identifier of #930 and the mark of #901"
+  expect complaint([find(1, [mark("B5")])], records)
+    == "the search for 1 with mark 'B5' expected 1 and counted 2: #902, #901"
+}
+
+test "a project that's chosen brings its building and storeys as parts, but no steel" {
+  found = named([10], "")
+  expect found.sources == [10, 11, 12, 13, 14, 15, 20, 21, 22, 23, 500, 501]
+  expect listed(found) == [
+    "#1 | 0Project00000000000001 | - | piece",
+    "#7 | 0Building0000000000001 | - | part",
+    "#9 | 0Storey000000000000001 | - | part",
+    "#10 | 0Storey000000000000002 | - | part",
+  ]
+}

@@ -1,9 +1,9 @@
 // Lifts beams whose joints' bolts and plates are parts of other pieces, with the table that comes
 // with the library.
 
-import ../steel { extract, extract_without }
+import ../steel { Extract, extract, extract_without }
 import ../src/leave_out { Name }
-import ./find { ifc_table, stand_with }
+import ./find { ifc_table, listed, stand_with }
 
 const base: List<Int> = [10, 11, 12, 13, 14, 15, 21]
 
@@ -32,9 +32,13 @@ const gusseted = """
 
 fn names(ids: Str) -> List<Name> { ids.words().map(id => Name.id(copy id.bytes)) }
 
-fn sources(records: Str, chosen: Str, without: Str = "") -> List<Int> {
+fn lift(records: Str, chosen: Str, without: Str = "") -> Extract {
   pieces = names(chosen).map(name => name.piece())
-  extract_without(stand_with(records), pieces, names(without)).sources
+  extract_without(stand_with(records), pieces, names(without))
+}
+
+fn sources(records: Str, chosen: Str, without: Str = "") -> List<Int> {
+  lift(records, chosen, without).sources
 }
 
 test "two beams bring their joint and its bolt, but not the beam that the bolt is a part of" {
@@ -75,4 +79,45 @@ test "a bolt isn't hardware if something else depends on it, however late that's
     #871=NOTE(#811);
     """
   expect sources(records, "a b") == base + [801, 802, 803, 811, 812, 821, 831, 832, 870, 871]
+}
+
+// The joint's hardware is a gusset, and a kit that has a part of its own.
+const kitted = """
+  #801=IFCBEAM('a',$,$,$,$,#21,$,$,$);
+  #802=IFCBEAM('b',$,$,$,$,#21,$,$,$);
+  #803=IFCBEAM('c',$,$,$,$,#21,$,$,$);
+  #811=IFCELEMENTASSEMBLY('kit',$,$,$,$,#21,$,$,$,$);
+  #812=IFCPLATE('gusset',$,$,$,$,#21,$,$,$);
+  #813=IFCPLATE('shim',$,$,$,$,#21,$,$,$);
+  #821=IFCRELAGGREGATES('k',$,$,$,#811,(#813));
+  #822=IFCRELCONNECTSELEMENTS('w',$,$,$,$,#811,#812);
+  #831=IFCRELCONNECTSWITHREALIZINGELEMENTS('j',$,$,$,$,#801,#802,(#811,#812),$);
+  """
+
+test "hardware comes without its parts, but with a joint between it that isn't bolted" {
+  expect sources(kitted, "a b") == base + [801, 802, 811, 812, 822, 831]
+}
+
+test "a joint's kit brings its parts if it's chosen" {
+  found = lift(kitted, "a b kit")
+  expect found.sources == base + [801, 802, 811, 812, 813, 821, 822, 831]
+  expect listed(found) == [
+    "#8 | a | - | piece",
+    "#9 | b | - | piece",
+    "#10 | kit | - | piece",
+    "#12 | shim | - | part",
+  ]
+}
+
+// This is the limit that README.md gives under Joints.
+test "a gusset's hole isn't hardware, so it brings a beam that it's a part of" {
+  records = kitted + """
+    #841=IFCOPENINGELEMENT('hole',$,$,$,$,#21,$,$,$);
+    #842=IFCRELVOIDSELEMENT('v',$,$,$,#812,#841);
+    #843=IFCRELNESTS('n',$,$,$,#803,(#841));
+    """
+  found = lift(records, "a b")
+  expect found.sources == base + [801, 802, 803, 811, 812, 822, 831, 841, 842, 843]
+  expect listed(found) == ["#8 | a | - | piece", "#9 | b | - | piece"]
+  expect lift(records, "a b", "c") fails error and "{error}" == "#842 needs #841, which is left out"
 }

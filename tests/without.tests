@@ -124,3 +124,23 @@ test "a piece's identifier may be its own mark, unless another has that mark too
   expect complaint(pieces("e"), "", beside_an_axis.replace("$,'B5'", "$,'e'"))
     == "'e' is both the identifier of #901 and the mark of #902"
 }
+
+// The chord has a part that the model lacks, and the brace is a part of the truss twice over.
+const nested = """
+  #600=IFCRELNESTS('n1',$,$,$,#300,(#320));
+  #601=IFCRELNESTS('n2',$,$,$,#310,(#999));
+  """
+
+test "a missing part refuses the truss, unless it's left out with the chord that it's in" {
+  expect complaint(pieces("#300"), "", nested) == "#601 needs #999, which isn't in the model"
+
+  found = lift(pieces("#300"), "#310", nested)
+  expect found.sources
+    == [10, 11, 12, 13, 14, 15, 20, 21, 23, 30, 300, 320, 500, 501, 502, 511, 520, 600]
+  expect listed(found)
+    == ["#11 | 2Truss0000000000000001 | - | piece", "#12 | 2Brace0000000000000001 | - | part"]
+}
+
+test "if a name to leave out is wrong, that's reported before one to choose" {
+  expect complaint(pieces("#998"), "#999", "") == "the model has no record #999"
+}
