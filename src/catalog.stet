@@ -14,6 +14,9 @@ import ./search { Property }
 data MarkAt { number: Int, span: Span }
 data PropertyAt { number: Int, name: Span, value: Span }
 
+// A relationship lists this part among its members.
+pub data Listing { relationship: Int, part: Int }
+
 // `properties` and `sets` aren't sorted. They can be most of a model, and parsing would be far
 // slower.
 pub type Catalog {
@@ -22,7 +25,7 @@ pub type Catalog {
   pub readonly sets: List<Filed<Int>>,  // From a property to the sets that have it.
   pub readonly givers: Index<Int>,      // From a set to the relationships that give it.
   pub readonly receivers: Index<Int>,   // From such a relationship to its members.
-  pub readonly parts: Index<Int>,       // From an assembly to its own parts.
+  pub readonly parts: Index<Listing>,   // From an assembly to its own parts.
 }
 
 // The entries of a catalog that one lift's searches may need.
@@ -35,12 +38,17 @@ pub type Draft {
   sets: List<Filed<Int>> = [],
   givers: List<Filed<Int>> = [],
   receivers: List<Filed<Int>> = [],
-  parts: List<Filed<Int>> = [],
+  parts: List<Filed<Listing>> = [],
 }
 
 // What a catalog can know. `Link` says what its two numbers are, in the order of the fields above.
-pub type Fact = mark(Int, List<u8>) | property(Int, Property) | link(Link, Int, Int)
-pub type Link = set | giver | receiver | part
+pub type Fact =
+  | mark(Int, List<u8>)
+  | property(Int, Property)
+  | link(Link, Int, Int)
+  | listing(Filed<Listing>)
+
+pub type Link = set | giver | receiver
 
 pub fn Draft.new() -> Draft { Draft {} }
 
@@ -60,7 +68,7 @@ pub fn Draft.add_record(edit self, number: Int, outline: Outline, rule: Rule, te
     link_members(edit @receivers, number, outline, rule)
   }
 
-  link_parts(edit @parts, outline, rule)
+  add_parts(edit @parts, number, outline, rule)
 }
 
 fn add_mark(
@@ -104,16 +112,39 @@ fn add_property(
   properties.push(Filed { key, item: PropertyAt { number, name, value } })
 }
 
-fn link_parts(edit links: List<Filed<Int>>, outline: Outline, rule: Rule) {
-  claim every from: Int, to: Int {
-    has_link(links, from, to)
-      == (has_link(old links, from, to)
-        or (refers_to(outline, rule.whole, from) and refers_to(outline, rule.members, to)))
+// The parts are filed in the order that they're written, whatever order the rule names their
+// attributes in. That decides which missing part an error names.
+fn add_parts(edit parts: List<Filed<Listing>>, relationship: Int, outline: Outline, rule: Rule) {
+  claim every filed: Filed<Listing> {
+    parts.has(filed) == ((old parts).has(filed) or states_part(filed, relationship, outline, rule))
   }
 
   for position in rule.whole {
     for whole in outline.references_at(position) {
-      link_members(edit links, whole.number, outline, rule)
+      add_parts_of(edit parts, whole.number, relationship, outline, rule)
+    }
+  }
+}
+
+fn add_parts_of(
+  edit parts: List<Filed<Listing>>,
+  whole: Int,
+  relationship: Int,
+  outline: Outline,
+  rule: Rule,
+) {
+  claim every filed: Filed<Listing> {
+    parts.has(filed)
+      == ((old parts).has(filed)
+        or (filed.key == whole
+          and filed.item.relationship == relationship
+          and refers_to(outline, rule.members, filed.item.part)))
+  }
+
+  for index in 0..outline.attributes.size {
+    if not rule.members.has(index + 1) { continue }
+    for member in outline.references_at(index + 1) {
+      parts.push(Filed { key: whole, item: Listing { relationship, part: member.number } })
     }
   }
 }

@@ -2,12 +2,14 @@
 
 must only panic explicitly
 
+import ./catalog { Listing }
 import ./lift_error { AmbiguousId, DanglingReference, IdOrMark, LiftError }
 import ./meaning {
-  are_names_there, finds, has_its_parts, includes, is_named, is_part_of, is_why_refused, names,
-  points_at,
+  are_names_there, finds, has_its_parts, includes, is_inside, is_named, is_part_of, is_why_refused,
+  names,
 }
 import ./model { Label, Model }
+import ./parts { add_with_parts, has_parts_in }
 import ./search { Matches, Search }
 
 // A piece is named by its record's number, or by its permanent identifier. That's the string in a
@@ -116,12 +118,7 @@ spec fn has_piece(model: Model, piece: Piece, numbers: [Int]) -> Bool {
 // anything is gathered, so an assembly that's only in the extract for one beam's sake adds nothing.
 // The result has none of `left_out`.
 pub fn with_parts(model: Model, pieces: [Int], left_out: Set<Int>) -> List<Int> fails LiftError {
-  proved require every whole in left_out {
-    every part: Int {
-      if is_part_of(model, part, whole) { left_out.has(part) }
-    }
-  }
-
+  proved require every whole in left_out { has_parts_in(model, whole, left_out) }
   claim if fails { fails :dangling(_) }
   claim if succeeds {
     every number in result { pieces.has(number) or model.start_of(number) is not none }
@@ -148,51 +145,22 @@ pub fn with_parts(model: Model, pieces: [Int], left_out: Set<Int>) -> List<Int> 
     }
   }
 
-  // What's left out counts as seen from the start, so it never waits.
+  // What's left out counts as seen from the start, so the walk never goes into it.
   var seen = copy left_out
-  seen.extend(pieces)
-  var waiting = seen.keys().filter(number => not left_out.has(number))
-  while waiting.pop() is some(piece) {
-    decreases model.count_outside(seen) + waiting.size
-    invariant every first in pieces { seen.has(first) }
-    invariant every number in left_out { seen.has(number) }
-    invariant every number in seen { left_out.has(number) or comes_with(model, pieces, number) }
-    invariant every number in seen { has_cause(model, pieces, left_out, seen, number) }
-    invariant every number in seen {
-      left_out.has(number) or pieces.has(number) or model.start_of(number) is not none
-    }
-
-    invariant every number in waiting { seen.has(number) and not left_out.has(number) }
-    invariant every whole in seen {
-      waiting.has(whole) or every part: Int {
-        if is_part_of(model, part, whole) { seen.has(part) }
-      }
-    }
-
-    proof parts_come_too(model, pieces, piece)
-    spec before = seen
-    add_parts(model, piece, edit seen, edit waiting)
-
-    // Nothing is ever taken out, so each record keeps its reason.
-    prove seen.has(piece) and every number in before { seen.has(number) }
-    prove every number in before { has_cause(model, pieces, left_out, seen, number) }
-  }
-
+  listings = add_with_parts(model, pieces, edit seen)
   prove includes(seen.keys(), pieces) and has_its_parts(model, seen.keys())
+  proof insides_come_too(model, pieces)
+  check_none_missing(model, listings)
   seen.keys().filter(number => not left_out.has(number))
 }
 
-// Whether a record was seen from the start, or is a part of another that isn't left out.
-spec fn has_cause(
-  model: Model,
-  pieces: [Int],
-  left_out: Set<Int>,
-  seen: Set<Int>,
-  number: Int,
-) -> Bool {
-  left_out.has(number) or pieces.has(number) or any whole in seen {
-    whole != number and not left_out.has(whole) and is_part_of(model, number, whole)
-  }
+// An assembly that has lost a part can't be chosen, though it can be left out.
+fn check_none_missing(model: Model, listings: [Listing]) fails LiftError {
+  claim fails == any listing in listings { model.start_of(listing.part) is none }
+  claim if fails { fails :dangling(_) }
+
+  missing = listings.first_where(listing => model.start_of(listing.part) is none) else return
+  fail :dangling(DanglingReference { from: missing.relationship, to: missing.part })
 }
 
 // Whether no list can have the pieces, and the parts of all that it has, without this record.
@@ -202,64 +170,10 @@ pub spec fn comes_with(model: Model, pieces: [Int], number: Int) -> Bool {
   }
 }
 
-// This is a lemma because it takes a long search among the loop's other facts.
-proof fn parts_come_too(model: Model, pieces: [Int], whole: Int) {
-  require comes_with(model, pieces, whole)
-  claim every part: Int {
-    if is_part_of(model, part, whole) { comes_with(model, pieces, part) }
-  }
-}
-
-// Adds an assembly's own parts, and queues those that are new.
-fn add_parts(model: Model, whole: Int, edit seen: Set<Int>, edit waiting: List<Int>)
-    fails LiftError {
-  claim if succeeds {
+proof fn insides_come_too(model: Model, pieces: [Int]) {
+  claim every whole in pieces {
     every number: Int {
-      seen.has(number) == ((old seen).has(number) or is_part_of(model, number, whole))
-    }
-  }
-
-  claim every number in seen { (old seen).has(number) or model.start_of(number) is not none }
-
-  claim if fails { fails :dangling(_) }
-  claim every number: Int {
-    waiting.has(number)
-      == ((old waiting).has(number) or (seen.has(number) and not (old seen).has(number)))
-  }
-
-  claim if fails {
-    any part: Int {
-      is_part_of(model, part, whole) and not (old seen).has(part) and model.start_of(part) is none
-    }
-  }
-
-  claim model.count_outside(seen) + waiting.size <= model.count_outside(old seen) + old waiting.size
-
-  mentions = model.wholes.of(whole)
-  proof model.is_indexed()
-  for index, mention in mentions {
-    invariant every number in old seen { seen.has(number) }
-    invariant every number in seen { (old seen).has(number) or is_part_of(model, number, whole) }
-
-    invariant every i in 0..index {
-      every part: Int {
-        if points_at(model, mentions[i].relationship, :member, part) { seen.has(part) }
-      }
-    }
-
-    from = mention.relationship
-    relationship = model.record(from) else panic("a mention comes from a record")
-    parts = relationship.members()
-    prove points_at(model, from, :whole, whole)
-    prove every part: Int { parts.has(part) == points_at(model, from, :member, part) }
-    for to in parts {
-      if seen.has(to) { continue }
-      if model.start_of(to) is none { fail :dangling(DanglingReference { from, to }) }
-
-      spec before = seen
-      seen.add(to)
-      proof model.one_fewer_outside(before, seen, to)
-      waiting.push(to)
+      if is_inside(model, number, whole) { comes_with(model, pieces, number) }
     }
   }
 }

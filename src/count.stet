@@ -4,7 +4,7 @@ must only panic explicitly
 
 part proofs/count
 
-import ./catalog { has_link, is_in_order }
+import ./catalog { Listing, has_part, is_in_order }
 import ./index { Filed }
 import ./meaning { has_its_parts, is_inside, is_part_of }
 import ./model { Model }
@@ -78,7 +78,7 @@ fn Walk.pass_to_parts(edit self, model: Model, whole: Int) {
     invariant every number: Int {
       known = (old @holders).get(number)
       @holders.get(number)
-        == if has_link(links[..at], whole, number) { some(joined(known, holder)) } else { known }
+        == if has_part(links[..at], whole, number) { some(joined(known, holder)) } else { known }
     }
 
     invariant every number: Int {
@@ -88,16 +88,16 @@ fn Walk.pass_to_parts(edit self, model: Model, whole: Int) {
 
     invariant room(model, @holders) + @waiting.size <= room(model, old @holders) + old @waiting.size
 
-    known = @holders.get(link.item)
+    known = @holders.get(link.item.part)
     if known == holder or known == :several { continue }
 
     spec before = @holders
-    @holders[link.item] = if known is none { holder } else { :several }
+    @holders[link.item.part] = if known is none { holder } else { :several }
     proof leaves_less_room(model, before, @holders, link)
-    @waiting.push(link.item)
+    @waiting.push(link.item.part)
   }
 
   prove every number: Int {
-    has_link(links, whole, number) == is_part_of(model, number, whole)
+    has_part(links, whole, number) == is_part_of(model, number, whole)
   }
 }

@@ -4,15 +4,11 @@ must only panic explicitly
 
 part proofs/leave_out
 
-import ./catalog { has_link }
 import ./choose { Piece, numbers_of }
-import ./index { Filed }
 import ./lift_error { LiftError, StillNeeded }
-import ./meaning {
-  all_fit, has_its_parts, is_inside, is_left_out, is_name_of, is_named, is_named_in, is_part_of,
-  names,
-}
+import ./meaning { all_fit, is_left_out, is_name_of, is_named, is_named_in, names }
 import ./model { Model }
+import ./parts { add_with_parts, has_parts_in }
 import ./record { Record, has_number }
 
 // A piece to leave out, by its record's number or its permanent identifier.
@@ -40,76 +36,18 @@ pub fn left_out_by(model: Model, without: [Name]) -> Set<Int> fails LiftError {
     every number: Int { result.has(number) == is_left_out(model, without, number) }
   }
 
+  claim if succeeds {
+    every whole in result { has_parts_in(model, whole, result) }
+  }
+
   pieces = without.map(name => name.piece())
   proof pieces_name_the_same(model, without, pieces)
-  with_all_parts(model, numbers_of(model, pieces))
-}
+  wholes = numbers_of(model, pieces)
 
-// A part that the model lacks is no fault here, since the lift won't need it.
-fn with_all_parts(model: Model, wholes: [Int]) -> Set<Int> {
-  claim every number: Int {
-    result.has(number) == any whole in wholes { is_inside(model, number, whole) }
-  }
-
-  var all = Set.of(wholes), waiting = all.keys()
-  while waiting.pop() is some(whole) {
-    decreases links_outside(model, all) + waiting.size
-    invariant every first in wholes { all.has(first) }
-    invariant every number in all {
-      any first in wholes { is_inside(model, number, first) }
-    }
-
-    invariant every number in waiting { all.has(number) }
-    invariant every number in all {
-      waiting.has(number) or every part: Int {
-        if is_part_of(model, part, number) { all.has(part) }
-      }
-    }
-
-    proof parts_are_inside(model, whole)
-    add_all_parts(model, whole, edit all, edit waiting)
-  }
-
-  prove has_its_parts(model, all.keys())
-  prove every whole in wholes {
-    every number: Int {
-      if is_inside(model, number, whole) { all.keys().has(number) }
-    }
-  }
-
-  all
-}
-
-// Adds an assembly's own parts, and queues those that are new.
-fn add_all_parts(model: Model, whole: Int, edit all: Set<Int>, edit waiting: List<Int>) {
-  claim every number: Int {
-    all.has(number) == ((old all).has(number) or is_part_of(model, number, whole))
-  }
-
-  claim every number: Int {
-    waiting.has(number)
-      == ((old waiting).has(number) or (all.has(number) and not (old all).has(number)))
-  }
-
-  claim links_outside(model, all) + waiting.size <= links_outside(model, old all) + old waiting.size
-
-  proof model.has_parts_cataloged()
-  links = model.catalog.parts.at(whole)
-  for at, link in links {
-    invariant every number: Int {
-      all.has(number) == ((old all).has(number) or has_link(links[..at], whole, number))
-    }
-
-    spec before = all
-    if all.add(link.item) {
-      proof one_fewer_outside(model, before, all, link)
-      waiting.push(link.item)
-    }
-  }
-
-  prove every number: Int {
-    has_link(links, whole, number) == is_part_of(model, number, whole)
-  }
+  // A part that the model lacks is no fault here, since the lift won't need it.
+  var left_out = Set<Int>()
+  _ = add_with_parts(model, wholes, edit left_out)
+  left_out
 }
 
 // Refuses a lift that has gathered a record that's left out. To drop that record would leave a

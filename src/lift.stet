@@ -8,7 +8,7 @@ import ./choose { Piece, comes_with, numbers_of, with_parts }
 import ./gather {
   firm_has_a_reason, gather, is_least, is_needed, needed_has_a_reason, stays_closed,
 }
-import ./leave_out { Name, check_none_left_out, left_out_by, parts_are_left_out }
+import ./leave_out { Name, check_none_left_out, left_out_by }
 import ./lift_error { LiftError }
 import ./meaning {
   all_fit, are_all_there, are_names_there, comes_for, has_a_reason, has_all_chosen, has_its_parts,
@@ -83,7 +83,6 @@ pub fn lift_of(model: Model, pieces: [Piece], without: [Name]) -> Lift fails Lif
   left_out = left_out_by(model, without)
   named = numbers_of(model, pieces)
   proof names_give_choice(model, pieces, without, named)
-  proof parts_are_left_out(model, without)
   chosen = with_parts(model, named, left_out)
   var roots = copy chosen
 

@@ -5,7 +5,10 @@ must only panic explicitly
 
 part proofs/model
 
-import ./catalog { Catalog, Draft, Fact, has_link, states, states_mark, states_property }
+import ./catalog {
+  Catalog, Draft, Fact, Listing, has_link, has_part, states, states_mark, states_property,
+}
+import ./index { Filed }
 import ./lift_error { DanglingReference }
 import ./meaning { is_gap, is_part_of, points_at }
 import ./mentions { Mention, Mentions, add_mentions, is_made_by, misfit }
@@ -57,7 +60,6 @@ pub type Model {
   pub readonly sections: List<Section>,
   pub readonly labels: List<Label>,
   pub readonly members: Mentions,
-  pub readonly wholes: Mentions,
   pub readonly always: List<Int>,  // The numbers of the records that come with every lift.
   pub readonly catalog: Catalog,
   pub readonly gap: DanglingReference?,  // To a set or a property that's given, but is missing.
@@ -71,7 +73,6 @@ pub type Model {
   claim are_labels_of(@text, @places, @labels)
   claim @labels.all_distinct(label => label.number)
   claim are_mentions_of(@text, @rules, @places, :member, @members.all())
-  claim are_mentions_of(@text, @rules, @places, :whole, @wholes.all())
   claim are_always_of(@text, @rules, @places, @always)
   claim is_gap_of(@catalog, @places, @gap)
   claim @catalog.is_of(@text)
@@ -87,7 +88,6 @@ type Survey {
   places: List<Place> = [],
   labels: List<Label> = [],
   members: List<Mention> = [],
-  wholes: List<Mention> = [],
   always: List<Int> = [],
   catalog: Draft = Draft.new(),
 }
@@ -129,7 +129,6 @@ pub fn Model.new(file: [u8], rules: Table) -> Model fails ModelError {
     sections: take survey.sections,
     labels: take survey.labels,
     members: Mentions.new(take survey.members),
-    wholes: Mentions.new(take survey.wholes),
     always: take survey.always,
     catalog,
     gap,
@@ -497,7 +496,6 @@ fn Survey.add_record(edit self, place: Place, outline: Outline, text: [u8], rule
 
   if rule.always_comes { @always.push(place.number) }
   add_mentions(edit @members, place.number, outline, rule.members)
-  add_mentions(edit @wholes, place.number, outline, rule.whole)
   @catalog.add_record(place.number, outline, rule, text)
 }
 

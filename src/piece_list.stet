@@ -2,7 +2,7 @@
 
 must only panic explicitly
 
-import ./catalog { has_link }
+import ./catalog { has_part }
 import ./choose { Piece }
 import ./leave_out { Name }
 import ./meaning { is_chosen, is_named, is_part_of, is_piece_list }
@@ -98,10 +98,10 @@ fn parts_of_others(model: Model, chosen: Set<Int>) -> Set<Int> {
     for at, link in links {
       invariant every part: Int {
         parts.has(part)
-          == (before.has(part) or (part != whole and has_link(links[..at], whole, part)))
+          == (before.has(part) or (part != whole and has_part(links[..at], whole, part)))
       }
 
-      if link.item != whole { parts.add(link.item) }
+      if link.item.part != whole { parts.add(link.item.part) }
     }
   }
 

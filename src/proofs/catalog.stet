@@ -14,9 +14,14 @@ pub spec fn states(fact: Fact, number: Int, outline: Outline, rule: Rule, text: 
       giver == number and rule.gives is some(position) and outline.targets(position).has(set)
     :link(:receiver, giver, member) =>
       giver == number and rule.gives is not none and refers_to(outline, rule.members, member)
-    :link(:part, whole, part) =>
-      refers_to(outline, rule.whole, whole) and refers_to(outline, rule.members, part)
+    :listing(filed) => states_part(filed, number, outline, rule)
   }
+}
+
+spec fn states_part(filed: Filed<Listing>, number: Int, outline: Outline, rule: Rule) -> Bool {
+  filed.item.relationship == number
+    and refers_to(outline, rule.whole, filed.key)
+    and refers_to(outline, rule.members, filed.item.part)
 }
 
 pub spec fn states_mark(outline: Outline, rule: Rule, text: [u8], mark: [u8]) -> Bool {
@@ -54,7 +59,7 @@ pub spec fn Draft.has(self, fact: Fact, text: [u8]) -> Bool {
     :link(:set, key, item) => has_link(@sets, key, item)
     :link(:giver, key, item) => has_link(@givers, key, item)
     :link(:receiver, key, item) => has_link(@receivers, key, item)
-    :link(:part, key, item) => has_link(@parts, key, item)
+    :listing(filed) => @parts.has(filed)
   }
 }
 
@@ -65,7 +70,7 @@ pub spec fn Catalog.has(self, fact: Fact, text: [u8]) -> Bool {
     :link(:set, key, item) => has_link(@sets, key, item)
     :link(:giver, key, item) => has_link(@givers.all(), key, item)
     :link(:receiver, key, item) => has_link(@receivers.all(), key, item)
-    :link(:part, key, item) => has_link(@parts.all(), key, item)
+    :listing(filed) => @parts.all().has(filed)
   }
 }
 
@@ -90,6 +95,10 @@ spec fn has_property(
 
 pub spec fn has_link(links: [Filed<Int>], key: Int, item: Int) -> Bool {
   any link in links { link.key == key and link.item == item }
+}
+
+pub spec fn has_part(parts: [Filed<Listing>], whole: Int, part: Int) -> Bool {
+  any filed in parts { filed.key == whole and filed.item.part == part }
 }
 
 // Whether each mark and property lies in the text, and is filed under its own hash.

@@ -90,7 +90,7 @@ proof fn reaches_all_inside(model: Model, holders: Map<Int, Holder>, whole: Int)
 spec fn room(model: Model, holders: Map<Int, Holder>) -> Int {
   claim result >= 0
 
-  model.catalog.parts.all().sum(link => changes_left(holders.get(link.item)))
+  model.catalog.parts.all().sum(link => changes_left(holders.get(link.item.part)))
 }
 
 spec fn changes_left(known: Holder?) -> Int {
@@ -105,10 +105,13 @@ proof fn leaves_less_room(
   model: Model,
   before: Map<Int, Holder>,
   after: Map<Int, Holder>,
-  link: Filed<Int>,
+  link: Filed<Listing>,
 ) {
   require model.catalog.parts.all().has(link)
-  require changes_left(after.get(link.item)) < changes_left(before.get(link.item))
-  require every other: Int { other == link.item or after.get(other) == before.get(other) }
+  require changes_left(after.get(link.item.part)) < changes_left(before.get(link.item.part))
+  require every other: Int {
+    other == link.item.part or after.get(other) == before.get(other)
+  }
+
   claim room(model, after) < room(model, before)
 }

@@ -134,7 +134,6 @@ spec fn Survey.is_of(self, text: [u8], rules: Table) -> Bool {
     and are_plain(text, @header, @sections)
     and are_labels_of(text, @places, @labels)
     and are_mentions_of(text, rules, @places, :member, @members)
-    and are_mentions_of(text, rules, @places, :whole, @wholes)
     and are_always_of(text, rules, @places, @always)
     and @catalog.is_of(text)
     and (every fact: Fact {
@@ -155,25 +154,12 @@ spec fn are_plain(text: [u8], header: Span, sections: [Section]) -> Bool {
   }
 }
 
-// How many of the model's records aren't among these, which shows that a search ends.
-pub spec fn Model.count_outside(self, numbers: Set<Int>) -> Int {
-  claim result >= 0
-
-  @places.count(place => not numbers.has(place.number))
-}
-
 pub proof fn Model.has_room_for(self, records: [Record]) {
   require has_no_repeats(records)
     and every record in records { @start_of(record.number) is not none }
   claim records.size <= @record_count()
 
   pigeonhole(records, record => record.number, @places.map(place => place.number))
-}
-
-pub proof fn Model.one_fewer_outside(self, before: Set<Int>, after: Set<Int>, number: Int) {
-  require @start_of(number) is not none and not before.has(number)
-  require every other: Int { after.has(other) == (before.has(other) or other == number) }
-  claim @count_outside(after) < @count_outside(before)
 }
 
 // Looking through the labels finds each record that has an identifier, and finds it once.
@@ -190,9 +176,7 @@ pub proof fn Model.labels_are_ids(self) {
 spec fn Model.outline(self, number: Int) -> Outline? { outline_at(@text, try @start_of(number)) }
 
 // The indexes have a mention just if a relationship makes it.
-pub proof fn Model.is_indexed(self) {
-  claim @are_all_mentions(@members.all(), :member) and @are_all_mentions(@wholes.all(), :whole)
-}
+pub proof fn Model.is_indexed(self) { claim @are_all_mentions(@members.all(), :member) }
 
 // The catalog knows just what the records say.
 pub proof fn Model.has_marks_cataloged(self) {
@@ -249,9 +233,19 @@ pub proof fn Model.has_gap_noted(self) {
 
 pub proof fn Model.has_parts_cataloged(self) {
   claim every whole: Int, part: Int {
-    has_link(@catalog.parts.all(), whole, part) == is_part_of(self, part, whole)
+    has_part(@catalog.parts.all(), whole, part) == is_part_of(self, part, whole)
+  }
+
+  @has_listings_cataloged()
+}
+
+proof fn Model.has_listings_cataloged(self) {
+  claim every whole: Int, relationship: Int, part: Int {
+    @catalog.parts.all().has(Filed { key: whole, item: Listing { relationship, part } })
+      == (points_at(self, relationship, :whole, whole)
+        and points_at(self, relationship, :member, part))
   } by {
-    @states_just(:link(:part, whole, part))
+    @states_just(:listing(Filed { key: whole, item: Listing { relationship, part } }))
   }
 }
 
