@@ -1,4 +1,7 @@
-// The indexes that a search and a piece list use, so that neither reads a relationship again.
+// The indexes that the table's rules call for, so that nothing has to look through the whole model
+// for them. A lift finds here its relationships, its assemblies' parts and what always comes. Parts
+// are also looked up to leave them out, to count them and to list them. Marks serve searches and
+// the check that an identifier is no record's mark, and the rest serve searches by property.
 
 must only panic explicitly
 
@@ -14,18 +17,23 @@ import ./search { Property }
 data MarkAt { number: Int, span: Span }
 data PropertyAt { number: Int, name: Span, value: Span }
 
+// A relationship has a record among its members, in the attribute at `position`.
+pub data Mention { relationship: Int, position: Position }
+
 // A relationship lists this part among its members.
 pub data Listing { relationship: Int, part: Int }
 
 // `properties` and `sets` aren't sorted. They can be most of a model, and parsing would be far
 // slower.
 pub type Catalog {
-  marks: Index<MarkAt>,                 // By the hash of the mark.
-  properties: List<Filed<PropertyAt>>,  // By the hash of the name and the value.
-  pub readonly sets: List<Filed<Int>>,  // From a property to the sets that have it.
-  pub readonly givers: Index<Int>,      // From a set to the relationships that give it.
-  pub readonly receivers: Index<Int>,   // From such a relationship to its members.
-  pub readonly parts: Index<Listing>,   // From an assembly to its own parts.
+  pub readonly mentions: Index<Mention>,  // From a record to the relationships that point at it.
+  pub readonly parts: Index<Listing>,     // From an assembly to its own parts.
+  pub readonly always: List<Int>,         // The records that come with every lift.
+  marks: Index<MarkAt>,                   // By the hash of the mark.
+  properties: List<Filed<PropertyAt>>,    // By the hash of the name and the value.
+  pub readonly sets: List<Filed<Int>>,    // From a property to the sets that have it.
+  pub readonly givers: Index<Int>,        // From a set to the relationships that give it.
+  pub readonly receivers: Index<Int>,     // From such a relationship to its members.
 }
 
 // The entries of a catalog that one lift's searches may need.
@@ -33,20 +41,24 @@ pub type Shortlist { properties: Index<PropertyAt>, sets: Index<Int> }
 
 // A catalog's entries, in the order that the model has them.
 pub type Draft {
+  mentions: List<Filed<Mention>> = [],
+  parts: List<Filed<Listing>> = [],
+  always: List<Int> = [],
   marks: List<Filed<MarkAt>> = [],
   properties: List<Filed<PropertyAt>> = [],
   sets: List<Filed<Int>> = [],
   givers: List<Filed<Int>> = [],
   receivers: List<Filed<Int>> = [],
-  parts: List<Filed<Listing>> = [],
 }
 
 // What a catalog can know. `Link` says what its two numbers are, in the order of the fields above.
 pub type Fact =
+  | mention(Filed<Mention>)
+  | listing(Filed<Listing>)
+  | always(Int)
   | mark(Int, List<u8>)
   | property(Int, Property)
   | link(Link, Int, Int)
-  | listing(Filed<Listing>)
 
 pub type Link = set | giver | receiver
 
@@ -60,6 +72,9 @@ pub fn Draft.add_record(edit self, number: Int, outline: Outline, rule: Rule, te
     @has(fact, text) == ((old self).has(fact, text) or states(fact, number, outline, rule, text))
   }
 
+  add_mentions(edit @mentions, number, outline, rule)
+  add_parts(edit @parts, number, outline, rule)
+  if rule.always_comes { @always.push(number) }
   add_mark(edit @marks, number, outline, rule, text)
   add_property(edit @properties, number, outline, rule, text)
   if rule.set is some(position) { link_back(edit @sets, number, outline, position) }
@@ -67,8 +82,61 @@ pub fn Draft.add_record(edit self, number: Int, outline: Outline, rule: Rule, te
     link_back(edit @givers, number, outline, position)
     link_members(edit @receivers, number, outline, rule)
   }
+}
 
-  add_parts(edit @parts, number, outline, rule)
+fn add_mentions(
+  edit mentions: List<Filed<Mention>>,
+  relationship: Int,
+  outline: Outline,
+  rule: Rule,
+) {
+  claim every filed: Filed<Mention> {
+    mentions.has(filed)
+      == ((old mentions).has(filed) or states_mention(filed, relationship, outline, rule))
+  }
+
+  for position in rule.members {
+    for member in outline.references_at(position) {
+      mentions.push(Filed { key: member.number, item: Mention { relationship, position } })
+    }
+  }
+}
+
+// The parts are filed in the order that they're written, whatever order the rule names their
+// attributes in. That decides which missing part an error names.
+fn add_parts(edit parts: List<Filed<Listing>>, relationship: Int, outline: Outline, rule: Rule) {
+  claim every filed: Filed<Listing> {
+    parts.has(filed) == ((old parts).has(filed) or states_part(filed, relationship, outline, rule))
+  }
+
+  for position in rule.whole {
+    for whole in outline.references_at(position) {
+      add_parts_of(edit parts, whole.number, relationship, outline, rule)
+    }
+  }
+}
+
+fn add_parts_of(
+  edit parts: List<Filed<Listing>>,
+  whole: Int,
+  relationship: Int,
+  outline: Outline,
+  rule: Rule,
+) {
+  claim every filed: Filed<Listing> {
+    parts.has(filed)
+      == ((old parts).has(filed)
+        or (filed.key == whole
+          and filed.item.relationship == relationship
+          and refers_to(outline, rule.members, filed.item.part)))
+  }
+
+  for index in 0..outline.attributes.size {
+    if not rule.members.has(index + 1) { continue }
+    for member in outline.references_at(index + 1) {
+      parts.push(Filed { key: whole, item: Listing { relationship, part: member.number } })
+    }
+  }
 }
 
 fn add_mark(
@@ -112,43 +180,6 @@ fn add_property(
   properties.push(Filed { key, item: PropertyAt { number, name, value } })
 }
 
-// The parts are filed in the order that they're written, whatever order the rule names their
-// attributes in. That decides which missing part an error names.
-fn add_parts(edit parts: List<Filed<Listing>>, relationship: Int, outline: Outline, rule: Rule) {
-  claim every filed: Filed<Listing> {
-    parts.has(filed) == ((old parts).has(filed) or states_part(filed, relationship, outline, rule))
-  }
-
-  for position in rule.whole {
-    for whole in outline.references_at(position) {
-      add_parts_of(edit parts, whole.number, relationship, outline, rule)
-    }
-  }
-}
-
-fn add_parts_of(
-  edit parts: List<Filed<Listing>>,
-  whole: Int,
-  relationship: Int,
-  outline: Outline,
-  rule: Rule,
-) {
-  claim every filed: Filed<Listing> {
-    parts.has(filed)
-      == ((old parts).has(filed)
-        or (filed.key == whole
-          and filed.item.relationship == relationship
-          and refers_to(outline, rule.members, filed.item.part)))
-  }
-
-  for index in 0..outline.attributes.size {
-    if not rule.members.has(index + 1) { continue }
-    for member in outline.references_at(index + 1) {
-      parts.push(Filed { key: whole, item: Listing { relationship, part: member.number } })
-    }
-  }
-}
-
 // Files a record under each one that its attribute refers to.
 fn link_back(edit links: List<Filed<Int>>, item: Int, outline: Outline, position: Position) {
   claim every from: Int, to: Int {
@@ -177,12 +208,14 @@ pub fn Catalog.new(take draft: Draft, text: ProofOnly<[u8]>) -> Catalog {
   claim every fact: Fact { result.has(fact, text) == (old draft).has(fact, text) }
 
   Catalog {
+    mentions: Index.new(take draft.mentions),
+    parts: Index.new(take draft.parts),
+    always: take draft.always,
     marks: Index.new(take draft.marks),
     properties: take draft.properties,
     sets: take draft.sets,
     givers: Index.new(take draft.givers),
     receivers: Index.new(take draft.receivers),
-    parts: Index.new(take draft.parts),
   }
 }
 
@@ -251,11 +284,11 @@ pub fn Shortlist.sets_with(
     numbers.has(number) == has_property(@properties.all(), number, wanted, text)
   }
 
-  follow(@sets, numbers)
+  linked_from(@sets, numbers)
 }
 
 // Returns the records that any of these lead to, in order of their numbers.
-pub fn follow(links: Index<Int>, keys: [Int]) -> List<Int> {
+pub fn linked_from(links: Index<Int>, keys: [Int]) -> List<Int> {
   claim is_in_order(result)
   claim every item: Int {
     result.has(item) == any key in keys { has_link(links.all(), key, item) }

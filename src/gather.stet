@@ -4,9 +4,10 @@ must only panic explicitly
 
 part proofs/gather
 
+import ./catalog { Mention }
+import ./index { Filed }
 import ./lift_error { DanglingReference, LiftError }
 import ./meaning { comes_for, includes, is_closed, points_at, points_into }
-import ./mentions { Mention }
 import ./model { Model }
 import ./record {
   Part, Record, has_need, has_no_repeats, has_number, is_end, is_self_contained, members_of,
@@ -277,13 +278,16 @@ fn Kept.add_relationships(
   claim @hardware.size + @waiting.size == old @hardware.size + old @waiting.size
 
   is_target_firm = @is_firm(target)
-  mentions = model.members.of(target)
-  proof model.is_indexed()
-  for at, mention in mentions {
+  mentions = model.catalog.mentions.at(target)
+  proof model.has_mentions_cataloged()
+  for at, filed in mentions {
     invariant extends(@records, old @records, model) and follows(self, old self)
     invariant are_all_needed(model, pieces, self) and are_reached(model, reached_ends, self)
-    invariant every i in 0..at { is_noted(mentions[i], is_target_firm, reached_ends, self) }
+    invariant every i in 0..at {
+      is_noted(mentions[i].item, is_target_firm, reached_ends, self)
+    }
 
+    mention = filed.item
     if @is_firm(mention.relationship) { continue }
 
     spec before = self

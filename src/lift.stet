@@ -87,7 +87,8 @@ pub fn lift_of(model: Model, pieces: [Piece], without: [Name]) -> Lift fails Lif
   var roots = copy chosen
 
   // What always comes is added after the parts, or a project would bring all of its buildings.
-  if not chosen.is_empty() { roots.extend(model.always) }
+  if not chosen.is_empty() { roots.extend(model.catalog.always) }
+  proof model.has_always_cataloged()
   proof roots_give_lift(model, pieces, without, chosen, roots)
   var records = gather(model, roots)
   proof gathered_are_sources(model, pieces, without, roots, records)

@@ -6,12 +6,11 @@ must only panic explicitly
 part proofs/model
 
 import ./catalog {
-  Catalog, Draft, Fact, Listing, has_link, has_part, states, states_mark, states_property,
+  Catalog, Draft, Fact, Listing, Mention, has_link, has_part, states, states_mark, states_property,
 }
 import ./index { Filed }
 import ./lift_error { DanglingReference }
 import ./meaning { is_gap, is_part_of, points_at }
-import ./mentions { Mention, Mentions, add_mentions, is_made_by, misfit }
 import ./outline { Outline }
 import ./reader { Reader, Span, SyntaxError, is_reference, line_at }
 import ./record { Record, covers, has_need, has_no_repeats, is_end, members_of, parts_of }
@@ -59,8 +58,6 @@ pub type Model {
   pub readonly header: Span,
   pub readonly sections: List<Section>,
   pub readonly labels: List<Label>,
-  pub readonly members: Mentions,
-  pub readonly always: List<Int>,  // The numbers of the records that come with every lift.
   pub readonly catalog: Catalog,
   pub readonly gap: DanglingReference?,  // To a set or a property that's given, but is missing.
   rules: Table,
@@ -72,8 +69,6 @@ pub type Model {
   claim are_plain(@text, @header, @sections)
   claim are_labels_of(@text, @places, @labels)
   claim @labels.all_distinct(label => label.number)
-  claim are_mentions_of(@text, @rules, @places, :member, @members.all())
-  claim are_always_of(@text, @rules, @places, @always)
   claim is_gap_of(@catalog, @places, @gap)
   claim @catalog.is_of(@text)
   claim every fact: Fact {
@@ -87,8 +82,6 @@ type Survey {
   sections: List<Section> = [],
   places: List<Place> = [],
   labels: List<Label> = [],
-  members: List<Mention> = [],
-  always: List<Int> = [],
   catalog: Draft = Draft.new(),
 }
 
@@ -128,8 +121,6 @@ pub fn Model.new(file: [u8], rules: Table) -> Model fails ModelError {
     header: survey.header,
     sections: take survey.sections,
     labels: take survey.labels,
-    members: Mentions.new(take survey.members),
-    always: take survey.always,
     catalog,
     gap,
     rules,
@@ -486,7 +477,7 @@ fn Survey.add_record(edit self, place: Place, outline: Outline, text: [u8], rule
   if outline.label() is some(span) { @labels.push(Label { number: place.number, span }) }
 
   rule = rule_of(outline, text, rules) else return
-  if misfit(rule, outline) is some(reason) {
+  if rule.misfit(outline) is some(reason) {
     fail ModelError.misfit(Misfit {
       number: place.number,
       line: line_at(text, place.start),
@@ -494,8 +485,6 @@ fn Survey.add_record(edit self, place: Place, outline: Outline, text: [u8], rule
     })
   }
 
-  if rule.always_comes { @always.push(place.number) }
-  add_mentions(edit @members, place.number, outline, rule.members)
   @catalog.add_record(place.number, outline, rule, text)
 }
 

@@ -46,11 +46,12 @@ test "a model that ends inside a string is said to end there" {
 
 test "a record's relationships are found by its number" {
   model = parse(file_of(["#1=GROUP(#9,(#8,#7));", "#2=OTHER($,#7);", "#3=Style(#7,(#8));"]))
-  expect model.members.of(7) == [
-    Mention { target: 7, relationship: 1, position: 2 },
-    Mention { target: 7, relationship: 3, position: 1 },
+  mentions = model.catalog.mentions
+  expect mentions.at(7).map(filed => (filed.key, filed.item)) == [
+    (7, Mention { relationship: 1, position: 2 }),
+    (7, Mention { relationship: 3, position: 1 }),
   ]
-  expect model.members.of(8).size == 1 and model.members.of(9).is_empty()
+  expect mentions.at(8).size == 1 and mentions.at(9).is_empty()
 }
 
 fn misfit_of(record: Str) -> Text {

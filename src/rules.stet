@@ -7,6 +7,7 @@
 
 must only panic explicitly
 
+import ./outline { Outline }
 import ./reader { line_at }
 
 // An attribute's place in its record, counted from 1, as a schema's documentation does.
@@ -49,6 +50,36 @@ pub fn Rule.is_relationship(self) -> Bool { not @members.is_empty() }
 // Whether the relationship only comes for a member that isn't hardware. Otherwise a bolt would
 // bring the beam that it's a part of, that beam its joints, and so on through the stadium.
 pub fn Rule.needs_firm_member(self) -> Bool { not @whole.is_empty() or not @hardware.is_empty() }
+
+// Says why a rule doesn't fit a relationship, if it doesn't. A rule that's off by one attribute
+// would otherwise lose the relationship, or follow its list to every piece in the stadium.
+pub fn Rule.misfit(self, outline: Outline) -> Text? {
+  claim if result is none { outline.can_have_ends(@members) }
+
+  if @last_position() > outline.attributes.size { return "it has no attribute {@last_position()}" }
+
+  if not @is_relationship() { return none }
+  for index, attribute in outline.attributes {
+    position = index + 1
+    if @members.has(position) {
+      if attribute.shape is :string | :other {
+        return "attribute {position} isn't a reference or a list of references"
+      }
+    } else if @whole.has(position) {
+      if attribute.shape is not (:reference | :unset) {
+        return "attribute {position} isn't a reference"
+      }
+    } else if attribute.shape is not :reference
+        and not @follow.has(position)
+        and not @hardware.has(position) {
+      if not outline.references_in(attribute).is_empty() {
+        return "attribute {position} lists records, and isn't in members= or follow="
+      }
+    }
+  }
+
+  none
+}
 
 pub data TableError { line: Int, reason: Text }
 

@@ -4,7 +4,7 @@ must only panic explicitly
 
 part proofs/search
 
-import ./catalog { Shortlist, follow, has_link, is_in_order }
+import ./catalog { Shortlist, linked_from, has_link, is_in_order }
 import ./count { outermost }
 import ./lift_error { DanglingReference, LiftError, Miscount, Refusal, RefusedSearch }
 import ./meaning {
@@ -188,7 +188,7 @@ fn givers_of(model: Model, shortlist: Shortlist, wanted: Property) -> List<Int> 
   proof sets_give(model, wanted, sets)
   proof model.has_givers_cataloged()
 
-  follow(model.catalog.givers, sets)
+  linked_from(model.catalog.givers, sets)
 }
 
 // A member that's missing may be a piece of the lift, and nothing says what else it would meet.
@@ -217,7 +217,7 @@ fn receivers_of(model: Model, givers: [Int], wanted: ProofOnly<Property>) -> Mat
     }
   }
 
-  :records(follow(model.catalog.receivers, givers))
+  :records(linked_from(model.catalog.receivers, givers))
 }
 
 fn refused(search: Search, reason: Refusal) -> LiftError {

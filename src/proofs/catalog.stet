@@ -5,6 +5,9 @@ part of catalog
 // Whether a record that has this number and this rule states a fact.
 pub spec fn states(fact: Fact, number: Int, outline: Outline, rule: Rule, text: [u8]) -> Bool {
   match fact {
+    :mention(filed) => states_mention(filed, number, outline, rule)
+    :listing(filed) => states_part(filed, number, outline, rule)
+    :always(record) => record == number and rule.always_comes
     :mark(marked, mark) => marked == number and states_mark(outline, rule, text, mark)
     :property(record, property) =>
       record == number and states_property(outline, rule, text, property)
@@ -14,8 +17,13 @@ pub spec fn states(fact: Fact, number: Int, outline: Outline, rule: Rule, text: 
       giver == number and rule.gives is some(position) and outline.targets(position).has(set)
     :link(:receiver, giver, member) =>
       giver == number and rule.gives is not none and refers_to(outline, rule.members, member)
-    :listing(filed) => states_part(filed, number, outline, rule)
   }
+}
+
+spec fn states_mention(filed: Filed<Mention>, number: Int, outline: Outline, rule: Rule) -> Bool {
+  filed.item.relationship == number
+    and rule.members.has(filed.item.position)
+    and outline.targets(filed.item.position).has(filed.key)
 }
 
 spec fn states_part(filed: Filed<Listing>, number: Int, outline: Outline, rule: Rule) -> Bool {
@@ -54,23 +62,27 @@ spec fn refers_to(outline: Outline, positions: [Position], target: Int) -> Bool 
 
 pub spec fn Draft.has(self, fact: Fact, text: [u8]) -> Bool {
   match fact {
+    :mention(filed) => @mentions.has(filed)
+    :listing(filed) => @parts.has(filed)
+    :always(number) => @always.has(number)
     :mark(number, mark) => has_mark(@marks, number, mark, text)
     :property(number, property) => has_property(@properties, number, property, text)
     :link(:set, key, item) => has_link(@sets, key, item)
     :link(:giver, key, item) => has_link(@givers, key, item)
     :link(:receiver, key, item) => has_link(@receivers, key, item)
-    :listing(filed) => @parts.has(filed)
   }
 }
 
 pub spec fn Catalog.has(self, fact: Fact, text: [u8]) -> Bool {
   match fact {
+    :mention(filed) => @mentions.all().has(filed)
+    :listing(filed) => @parts.all().has(filed)
+    :always(number) => @always.has(number)
     :mark(number, mark) => has_mark(@marks.all(), number, mark, text)
     :property(number, property) => has_property(@properties, number, property, text)
     :link(:set, key, item) => has_link(@sets, key, item)
     :link(:giver, key, item) => has_link(@givers.all(), key, item)
     :link(:receiver, key, item) => has_link(@receivers.all(), key, item)
-    :listing(filed) => @parts.all().has(filed)
   }
 }
 

@@ -213,8 +213,8 @@ proof fn true_ends_point_in(model: Model, relationship: Int, ends: Set<Reach>, k
 
 // The target waits, or else each relationship that points at it is firm or has that end noted.
 spec fn is_settled(model: Model, target: Int, ends: Set<Reach>, kept: Kept) -> Bool {
-  kept.waiting.has(target) or every mention in model.members.all() {
-    if mention.target == target { is_noted(mention, is_firm(kept, target), ends, kept) }
+  kept.waiting.has(target) or every filed in model.catalog.mentions.all() {
+    if filed.key == target { is_noted(filed.item, is_firm(kept, target), ends, kept) }
   }
 }
 
@@ -318,9 +318,10 @@ proof fn all_ends_are_noted(
         }
       }
     } by {
-      model.is_indexed()
+      model.has_mentions_cataloged()
       prove is_settled(model, target, ends, kept)
-      prove model.members.all().has(Mention { target, relationship, position })
+      prove model.catalog.mentions.all()
+        .has(Filed { key: target, item: Mention { relationship, position } })
     }
 
     prove has_its_ends(model, relationship, ends)

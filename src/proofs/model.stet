@@ -32,29 +32,6 @@ spec fn are_labels_of(text: [u8], places: [Place], labels: [Label]) -> Bool {
     }
 }
 
-// The mentions are all those that the records at these places make in one role, and no others.
-spec fn are_mentions_of(
-  text: [u8],
-  rules: Table,
-  places: [Place],
-  role: Role,
-  mentions: [Mention],
-) -> Bool {
-  (every mention in mentions {
-    any place in places { makes(text, rules, place, role, mention) }
-  })
-    and every place in places {
-      every mention: Mention {
-        if makes(text, rules, place, role, mention) { mentions.has(mention) }
-      }
-    }
-}
-
-spec fn makes(text: [u8], rules: Table, place: Place, role: Role, mention: Mention) -> Bool {
-  outline_at(text, place.start) is some(outline)
-    and is_made_by(mention, place.number, outline, positions_of(outline, text, rules, role))
-}
-
 spec fn positions_of(outline: Outline, text: [u8], rules: Table, role: Role) -> [Position] {
   rule = rule_of(outline, text, rules) else return []
   match role {
@@ -64,18 +41,6 @@ spec fn positions_of(outline: Outline, text: [u8], rules: Table, role: Role) -> 
     :set => if rule.set is some(position) { [position] } else { [] }
     :gives => if rule.gives is some(position) { [position] } else { [] }
   }
-}
-
-// The numbers are those of all the records at these places that always come, and of no others.
-spec fn are_always_of(text: [u8], rules: Table, places: [Place], numbers: [Int]) -> Bool {
-  (every number in numbers {
-    any place in places {
-      place.number == number and always_comes_at(text, rules, place.start)
-    }
-  })
-    and every place in places {
-      if always_comes_at(text, rules, place.start) { numbers.has(place.number) }
-    }
 }
 
 spec fn always_comes_at(text: [u8], rules: Table, start: Size) -> Bool {
@@ -133,8 +98,6 @@ spec fn Survey.is_of(self, text: [u8], rules: Table) -> Bool {
   (every place in @places { is_record_at(text, rules, place) })
     and are_plain(text, @header, @sections)
     and are_labels_of(text, @places, @labels)
-    and are_mentions_of(text, rules, @places, :member, @members)
-    and are_always_of(text, rules, @places, @always)
     and @catalog.is_of(text)
     and (every fact: Fact {
       @catalog.has(fact, text) == is_stated(text, rules, @places, fact)
@@ -175,10 +138,23 @@ pub proof fn Model.labels_are_ids(self) {
 
 spec fn Model.outline(self, number: Int) -> Outline? { outline_at(@text, try @start_of(number)) }
 
-// The indexes have a mention just if a relationship makes it.
-pub proof fn Model.is_indexed(self) { claim @are_all_mentions(@members.all(), :member) }
-
 // The catalog knows just what the records say.
+pub proof fn Model.has_mentions_cataloged(self) {
+  claim every target: Int, relationship: Int, position: Position {
+    @catalog.mentions.all().has(Filed { key: target, item: Mention { relationship, position } })
+      == (@positions(relationship, :member).has(position)
+        and @targets(relationship, position).has(target))
+  } by {
+    @states_just(:mention(Filed { key: target, item: Mention { relationship, position } }))
+  }
+}
+
+pub proof fn Model.has_always_cataloged(self) {
+  claim every number: Int { @catalog.always.has(number) == @always_comes(number) } by {
+    @states_just(:always(number))
+  }
+}
+
 pub proof fn Model.has_marks_cataloged(self) {
   claim @catalog.is_of(@text)
   claim every number: Int, mark: List<u8> {
@@ -280,20 +256,6 @@ pub proof fn Model.has_one_order(self, ours: List<Int>, theirs: List<Int>) {
 pub proof fn Model.numbers_are_records(self) {
   claim @numbers().strictly_sorted((a, b) => a < b)
   claim every number: Int { @numbers().has(number) == (@start_of(number) is not none) }
-}
-
-pub spec fn Model.are_all_mentions(self, mentions: [Mention], role: Role) -> Bool {
-  (every mention in mentions {
-    @positions(mention.relationship, role).has(mention.position)
-      and @targets(mention.relationship, mention.position).has(mention.target)
-  })
-    and every relationship: Int {
-      every position in @positions(relationship, role) {
-        every target in @targets(relationship, position) {
-          mentions.has(Mention { target, relationship, position })
-        }
-      }
-    }
 }
 
 spec fn is_outline_at(text: [u8], start: Size, outline: Outline) -> Bool {
