@@ -144,7 +144,7 @@ spec fn has_its_ends_in(relationship: Record, records: [Record]) -> Bool {
 
   (any part in relationship.parts { is_end(part) }) and every part in relationship.parts {
     match part {
-      :text(_) | :need(_) | :hardware(_) => true
+      :text(_) | :need(_, _) => true
       :member(member) => member is some(number) and has_number(records, number)
       :members(numbers) => any number in numbers { has_number(records, number) }
     }
@@ -204,14 +204,14 @@ fn Kept.add_needs(edit self, model: Model, record: Record) fails LiftError {
     invariant has_just_needs(self, old self, record)
     invariant every i in 0..at { is_met(self, record.parts[i]) }
 
-    :need(to) | :hardware(to) = part else continue
+    :need(to, standing) = part else continue
     prove has_need(record, to)
     if not @has(to) {
       needed = model.record(to) else fail :dangling(DanglingReference { from: record.number, to })
       proof extends_by_one(model, old @records, @records, needed)
       @add(needed)
-      if part is :hardware(_) { @hardware.add(to) }
-    } else if part is :need(_) {
+      if standing is :hardware { @hardware.add(to) }
+    } else if standing is :firm {
       @make_firm(to)
     }
   }
@@ -327,7 +327,7 @@ fn Kept.reaches_its_ends(self, relationship: Record) -> Bool {
 
   has_ends = relationship.parts.any(part => part is :member(_) | :members(_))
   has_ends and relationship.parts.all(part => match part {
-    :text(_) | :need(_) | :hardware(_) => true
+    :text(_) | :need(_, _) => true
     :member(member) => member is some(number) and @has(number)
     :members(numbers) => numbers.any(number => @has(number))
   })

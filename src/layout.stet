@@ -27,7 +27,7 @@ pub spec fn record_text(model: Model, sources: [Int], number: Int) -> [u8] {
 pub spec fn part_text(model: Model, sources: [Int], part: Part) -> [u8] {
   match part {
     :text(span) => copied(model, span)
-    :need(number) | :hardware(number) => reference_to(sources, number)
+    :need(number, _) => reference_to(sources, number)
     :member(some(number)) if sources.has(number) => reference_to(sources, number)
     :member(_) => "$"
     :members(numbers) => {

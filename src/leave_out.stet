@@ -63,7 +63,7 @@ pub fn check_none_left_out(records: [Record], left_out: Set<Int>) fails LiftErro
   at = records.find_where(record => left_out.has(record.number)) else return
   number = records[at].number
   user = records[..at].first_where(record => {
-    record.parts.has(:need(number)) or record.parts.has(:hardware(number))
+    record.parts.any(part => part is :need(to, _) and to == number)
   })
 
   fail :still_needed(StillNeeded { number, by: user?.number })

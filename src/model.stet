@@ -285,7 +285,7 @@ pub spec fn Model.follows_table(self, record: Record) -> Bool {
     and record.needs_firm_member == @needs_firm_member(record.number)
     and (every to: Int { has_need(record, to) == @depends_on(record.number, to) })
     and (every to: Int {
-      record.parts.has(:need(to)) == @depends_firmly_on(record.number, to)
+      record.parts.has(:need(to, :firm)) == @depends_firmly_on(record.number, to)
     })
     and (every part in record.parts {
       if is_end(part) {

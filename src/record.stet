@@ -7,12 +7,15 @@ import ./reader { Span, is_reference }
 import ./rules { Position }
 import ./tokens { has_none }
 
+// A record is hardware if only the attributes that the table's `hardware` names lead to it, and is
+// firm if it has any other reason to come.
+pub type Standing = firm | hardware
+
 pub type Part =
-  | text(Span)          // Bytes of the model that hold no reference.
-  | need(Int)           // A reference to a record that this one depends on.
-  | hardware(Int)       // The same, in an attribute that the table's `hardware` names.
-  | member(Int?)        // One end of a relationship, which is a reference or $.
-  | members(List<Int>)  // One end of a relationship, which is a list of references.
+  | text(Span)           // Bytes of the model that hold no reference.
+  | need(Int, Standing)  // A reference to a record that this one depends on, even as hardware.
+  | member(Int?)         // One end of a relationship, which is a reference or $.
+  | members(List<Int>)   // One end of a relationship, which is a list of references.
 
 // `start` is where it stands in the model. Its parts are all that follows its number.
 // `needs_every_end` is false for a relationship that the table marks with `ends=any`.
@@ -26,7 +29,7 @@ pub data Record {
 }
 
 pub spec fn has_need(record: Record, number: Int) -> Bool {
-  record.parts.has(:need(number)) or record.parts.has(:hardware(number))
+  record.parts.has(:need(number, :firm)) or record.parts.has(:need(number, :hardware))
 }
 
 pub spec fn has_number(records: [Record], number: Int) -> Bool {
@@ -47,7 +50,7 @@ pub spec fn has_no_repeats(records: [Record]) -> Bool {
 
 pub spec fn has_needs_of(records: [Record], record: Record) -> Bool {
   every part in record.parts {
-    if part is :need(number) | :hardware(number) { has_number(records, number) }
+    if part is :need(number, _) { has_number(records, number) }
   }
 }
 
@@ -65,7 +68,7 @@ pub spec fn resolves_within(records: [Record]) -> Bool {
 pub spec fn refers_up_to(part: Part, last: Int) -> Bool {
   match part {
     :text(_) | :member(none) => true
-    :need(number) | :hardware(number) | :member(some(number)) => 1 <= number <= last
+    :need(number, _) | :member(some(number)) => 1 <= number <= last
     :members(numbers) => every number in numbers { 1 <= number <= last }
   }
 }
@@ -81,7 +84,7 @@ pub fn Record.members(self) -> List<Int> {
     match part {
       :member(some(number)) => all.push(number)
       :members(numbers) => all.extend(numbers)
-      :text(_) | :need(_) | :hardware(_) | :member(none) => {}
+      :text(_) | :need(_, _) | :member(none) => {}
     }
   }
 
@@ -112,7 +115,7 @@ pub spec fn covers(parts: [Part], text: [u8], body: Span, ends: [Attribute]) -> 
 spec fn stands_for(part: Part, text: [u8], span: Span, ends: [Attribute]) -> Bool {
   match part {
     :text(_) => false
-    :need(number) | :hardware(number) => is_reference(text, span, number)
+    :need(number, _) => is_reference(text, span, number)
     :member(_) | :members(_) => has_none(text, span.start, span.end, :value)
       and (any end in ends {
         end.span == span and (end.shape is :reference_list) == (part is :members(_))
@@ -134,10 +137,10 @@ pub spec fn comes_from(
   hardware: [Position],
 ) -> Bool {
   part is :text(_) or any position in 1..outline.attributes.size + 1 {
-    if part is :need(to) | :hardware(to) {
+    if part is :need(to, standing) {
       not ends.has(position)
         and outline.targets(position).has(to)
-        and (part is :hardware(_)) == hardware.has(position)
+        and standing == standing_at(position, hardware)
     } else {
       ends.has(position) and members_of(part) == outline.targets(position)
     }
@@ -157,17 +160,17 @@ pub spec fn has_attribute(
       is_end(part) and members_of(part) == outline.targets(position)
     }
   } else {
-    every to in outline.targets(position) { has_reference(parts, to, hardware.has(position)) }
+    every to in outline.targets(position) { parts.has(:need(to, standing_at(position, hardware))) }
   }
 }
 
-spec fn has_reference(parts: [Part], to: Int, is_hardware: Bool) -> Bool {
-  if is_hardware { parts.has(:hardware(to)) } else { parts.has(:need(to)) }
+spec fn standing_at(position: Int, hardware: [Position]) -> Standing {
+  if hardware.has(position) { :hardware } else { :firm }
 }
 
 pub spec fn members_of(part: Part) -> [Int] {
   match part {
-    :text(_) | :need(_) | :hardware(_) | :member(none) => []
+    :text(_) | :need(_, _) | :member(none) => []
     :member(some(number)) => [number]
     :members(numbers) => numbers
   }
@@ -218,7 +221,7 @@ pub fn parts_of(
       parts.push(end)
       done = attribute.span.end
     } else {
-      is_hardware = hardware.has(index + 1)
+      standing: Standing = if hardware.has(index + 1) { :hardware } else { :firm }
       for at, reference in references {
         invariant has_none(text, done, end_of(references, at, attribute.span.start), :reference)
         invariant covers_up_to(parts, text, body.start, done, end_attributes)
@@ -227,9 +230,9 @@ pub fn parts_of(
           has_attribute(parts, outline, ends, hardware, position)
         }
 
-        invariant every i in 0..at { has_reference(parts, references[i].number, is_hardware) }
+        invariant every i in 0..at { parts.has(:need(references[i].number, standing)) }
 
-        need: Part = if is_hardware { :hardware(reference.number) } else { :need(reference.number) }
+        need: Part = :need(reference.number, standing)
         prove outline.targets(index + 1)[at] == reference.number
         proof covers_one_more(parts, text, body.start, done, need, reference.span, end_attributes)
         parts.push(:text(Span { start: done, end: reference.span.start }))

@@ -40,13 +40,13 @@ pub fn renumber(records: [Record]) -> List<Record> {
 
 fn renumber_part(part: Part, new_numbers: Map<Int, Int>, records: ProofOnly<List<Record>>) -> Part {
   proved require is_numbering_of(records, new_numbers)
-  proved require if part is :need(number) | :hardware(number) { has_number(records, number) }
+  proved require if part is :need(number, _) { has_number(records, number) }
   claim means_the_same(part, result, records)
   claim refers_up_to(result, records.size)
 
   match part {
     :text(_) | :member(none) => part
-    :need(number) | :hardware(number) => :need(new_numbers[number])
+    :need(number, standing) => :need(new_numbers[number], standing)
     :member(some(number)) => :member(new_numbers.get(number))
     :members(numbers) => :members(numbers.filter_map(number => new_numbers.get(number)))
   }
@@ -64,7 +64,7 @@ spec fn is_same_record(before: Record, after: Record, records: [Record]) -> Bool
 spec fn means_the_same(before: Part, after: Part, records: [Record]) -> Bool {
   match before {
     :text(_) | :member(none) => after == before
-    :need(was) | :hardware(was) => after is :need(now) and source_of(now, records) == was
+    :need(was, _) => after is :need(now, _) and source_of(now, records) == was
     :member(some(was)) => if has_number(records, was) {
       after is :member(some(now)) and source_of(now, records) == was
     } else {

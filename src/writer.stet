@@ -69,7 +69,7 @@ pub spec fn printed_record(model: Model, number: Int, record: Record) -> [u8] {
 pub spec fn printed(model: Model, part: Part) -> [u8] {
   match part {
     :text(span) => copied(model, span)
-    :need(number) | :hardware(number) | :member(some(number)) => printed_reference(number)
+    :need(number, _) | :member(some(number)) => printed_reference(number)
     :member(none) => "$"
     :members(numbers) => "(" + numbers.map(number => printed_reference(number)).join(",") + ")"
   }
@@ -112,7 +112,7 @@ fn write_part(edit out: List<u8>, part: Part, model: Model) {
 
   match part {
     :text(span) => out.extend(span.of(model.text))
-    :need(number) | :hardware(number) | :member(some(number)) => write_reference(edit out, number)
+    :need(number, _) | :member(some(number)) => write_reference(edit out, number)
     :member(none) => out.push('$')
     :members(numbers) => {
       out.push('(')

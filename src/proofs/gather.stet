@@ -32,7 +32,7 @@ proof fn needs_are_needed(model: Model, pieces: [Int], record: Record) {
   }
 
   claim every to: Int {
-    if record.parts.has(:need(to)) { is_firmly_needed(model, pieces, to) }
+    if record.parts.has(:need(to, :firm)) { is_firmly_needed(model, pieces, to) }
   }
 }
 
@@ -95,8 +95,8 @@ spec fn follows(after: Kept, before: Kept) -> Bool {
 }
 
 spec fn is_met(kept: Kept, part: Part) -> Bool {
-  (if part is :need(to) { is_firm(kept, to) })
-    and if part is :hardware(to) { has_number(kept.records, to) }
+  (if part is :need(to, :firm) { is_firm(kept, to) })
+    and if part is :need(to, :hardware) { has_number(kept.records, to) }
 }
 
 spec fn has_all_needs(kept: Kept, record: Record) -> Bool {
@@ -108,7 +108,10 @@ spec fn has_just_needs(after: Kept, before: Kept, record: Record) -> Bool {
   every number: Int {
     (if has_number(after.records, number) {
       has_number(before.records, number) or has_need(record, number)
-    }) and if is_firm(after, number) { is_firm(before, number) or record.parts.has(:need(number)) }
+    })
+      and if is_firm(after, number) {
+        is_firm(before, number) or record.parts.has(:need(number, :firm))
+      }
   }
 }
 
@@ -442,7 +445,7 @@ proof fn ends_agree(model: Model, relationship: Record, records: [Record]) {
 
   prove every part in relationship.parts {
     (any target in members_of(part) { has_number(records, target) }) == match part {
-      :text(_) | :need(_) | :hardware(_) => false
+      :text(_) | :need(_, _) => false
       :member(member) => member is some(number) and has_number(records, number)
       :members(numbers) => any number in numbers { has_number(records, number) }
     }
