@@ -1,4 +1,5 @@
-// Decides which records a lift takes.
+// Decides which records a lift takes. `Kept.calls_for` says when a relationship comes, and
+// `Kept.visit` what each record brings, as hardware and once it's firm.
 
 must only panic explicitly
 
@@ -10,8 +11,8 @@ import ./lift_error { DanglingReference, LiftError }
 import ./meaning { comes_for, includes, is_closed, points_at, points_into }
 import ./model { Model }
 import ./record {
-  Part, Record, has_need, has_no_repeats, has_number, is_end, is_self_contained, members_of,
-  numbers_in,
+  Part, Record, Standing, has_need, has_no_repeats, has_number, is_end, is_self_contained,
+  members_of, numbers_in,
 }
 import ./rules { Position }
 
@@ -34,10 +35,6 @@ pub fn gather(model: Model, pieces: [Int]) -> List<Record> fails LiftError {
     any firm: List<Int> { is_least(model, pieces, numbers_in(result), firm) }
   }
 
-  claim if succeeds {
-    every record in result { is_needed(model, pieces, record.number) }
-  }
-
   claim if fails {
     any number: Int {
       is_needed(model, pieces, number) and model.start_of(number) is none
@@ -55,42 +52,221 @@ pub fn gather(model: Model, pieces: [Int]) -> List<Record> fails LiftError {
 
   var kept = Kept {}
   for piece in pieces {
+    invariant kept.hardware.is_empty() and kept.reached.is_empty()
+    invariant every i in 0..kept.records.size { kept.queue.has(:new(i)) }
+
     if not kept.has(piece) {
-      kept.add(model.record(piece) else panic("each piece has been found"))
+      kept.add(model.record(piece) else panic("each piece has been found"), :firm)
     }
   }
 
-  var done = 0, reached_ends = Set<Reach>()
-  proof none_are_reached(model, reached_ends, kept)
+  proof none_are_reached(model, kept)
   proof pieces_are_needed(model, pieces, kept)
-  while done < kept.records.size {
-    decreases model.record_count() - done
-
-    // The list is its own queue. The records before `done` have all that they need.
-    invariant every i in 0..done { has_all_needs(kept, kept.records[i]) }
-    invariant every i in 0..done {
-      is_settled(model, kept.records[i].number, reached_ends, kept)
-    }
+  proof model.has_room_for(kept.records)
+  while kept.queue.pop_front() is some(visit) {
+    decreases 2 * model.record_count() + work_left(kept)
+    invariant kept.records.size <= model.record_count()
+    invariant every piece in pieces { is_firm(kept, piece) }
+    invariant every i in 0..kept.records.size { is_tended(model, kept, i) }
 
     // Records are only added at the end, so the earlier ones keep their reasons.
     invariant all_belong(kept.records, pieces) and are_read(model, kept.records)
-    invariant are_all_needed(model, pieces, kept) and are_reached(model, reached_ends, kept)
+    invariant are_all_needed(model, pieces, kept) and are_reached(model, kept)
 
-    record = copy kept.records[done]
-    prove has_number(kept.records, record.number)
-    proof needs_are_needed(model, pieces, record)
-    proof model.has_room_for(kept.records)
     spec before = kept
-    kept.add_needs(model, record)
-    proof all_stays(model, reached_ends, before, reached_ends, kept)
-    prove are_all_needed(model, pieces, kept)
-
-    kept.add_all_relationships(model, record.number, edit reached_ends, proof_only(pieces))
-    done += 1
+    prove every i in 0..kept.records.size { is_tended_but_for(model, kept, i, visit) }
+    kept.visit(model, visit, proof_only(pieces))
+    proof one_more_visited(model, before, kept, visit)
+    proof model.has_room_for(kept.records)
   }
 
-  proof all_done_is_closed(model, pieces, reached_ends, kept)
+  proof all_done_is_closed(model, pieces, kept)
   kept.records
+}
+
+// A lift that's being gathered. Each of its records is firm, unless it's in `hardware`.
+type Kept {
+  records: List<Record> = [],
+  numbers: Set<Int> = Set(),
+  hardware: Set<Int> = Set(),
+  reached: Set<Reach> = Set(),
+  queue: Deque<Visit> = Deque(),
+}
+  claim every number: Int { @numbers.has(number) == has_number(@records, number) }
+  claim has_no_repeats(@records)
+  claim every number in @hardware { @numbers.has(number) }
+  claim every visit: Visit {
+    if @queue.has(visit) { can_visit(@records, visit) }
+  }
+
+// One of a relationship's ends has a member in the lift, which was firm or else hardware.
+data Reach { relationship: Int, position: Position, is_firm: Bool }
+
+// `new` holds a position in `records`, and `made_firm` a record's number.
+type Visit = new(Size) | made_firm(Int)
+
+fn Kept.has(self, number: Int) -> Bool { @numbers.has(number) }
+
+fn Kept.is_firm(self, number: Int) -> Bool { @has(number) and not @hardware.has(number) }
+
+// Each record is visited once, to bring what it needs and its relationships. Hardware that turns
+// out to be firm is visited again, for the relationships that it wasn't enough to bring.
+fn Kept.visit(edit self, model: Model, visit: Visit, pieces: ProofOnly<[Int]>) fails LiftError {
+  proved require can_visit(@records, visit) and are_read(model, @records)
+  proved require are_all_needed(model, pieces, self) and are_reached(model, self)
+  claim if succeeds {
+    extends(@records, old @records, model) and has_grown(self, old self)
+  }
+
+  claim if succeeds {
+    are_all_needed(model, pieces, self) and are_reached(model, self)
+  }
+
+  claim if succeeds { is_visited(model, self, visit) }
+  claim if fails { fails :dangling(_) }
+  claim if fails {
+    any number: Int {
+      is_needed(model, pieces, number) and model.start_of(number) is none
+    }
+  }
+
+  match visit {
+    :new(at) => {
+      record = copy @records[at]
+      prove has_number(@records, record.number)
+      proof needs_are_needed(model, pieces, record)
+      @add_needs(model, record)
+      proof all_stays(model, old self, self)
+      prove are_all_needed(model, pieces, self)
+
+      spec with_needs = self
+      @add_relationships(model, record.number, pieces)
+      proof extends_twice(model, old @records, with_needs.records, @records)
+    }
+    :made_firm(number) => @add_relationships(model, number, pieces)
+  }
+}
+
+// A relationship comes once the lift reaches its ends. One that has `whole` or `hardware` also
+// needs a member that's firm.
+fn Kept.calls_for(self, relationship: Record) -> Bool {
+  claim result
+    == (has_its_ends_in(relationship, @records) and not has_no_firm_member(relationship, self))
+
+  @reaches_its_ends(relationship)
+    and (not relationship.needs_firm_member
+      or relationship.members().any(number => @is_firm(number)))
+}
+
+// A joint between two beams has two ends, and so it's left out unless the lift has both.
+fn Kept.reaches_its_ends(self, relationship: Record) -> Bool {
+  claim result == has_its_ends_in(relationship, @records)
+
+  if not relationship.needs_every_end { return relationship.members().any(number => @has(number)) }
+
+  has_ends = relationship.parts.any(part => part is :member(_) | :members(_))
+  has_ends and relationship.parts.all(part => match part {
+    :text(_) | :need(_, _) => true
+    :member(member) => member is some(number) and @has(number)
+    :members(numbers) => numbers.any(number => @has(number))
+  })
+}
+
+fn Kept.add(edit self, take record: Record, standing: Standing) {
+  proved require not @has(record.number)
+  claim @records == old @records + [record] and has_grown(self, old self)
+  claim identical(@reached, old @reached) and every number: Int {
+    @hardware.has(number)
+      == ((old @hardware).has(number) or (number == record.number and standing is :hardware))
+  }
+
+  if standing is :hardware { @hardware.add(record.number) }
+  @queue.push_back(:new(@records.size))
+  @numbers.add(record.number)
+  @records.push(record)
+}
+
+// Hardware stops being hardware as soon as anything else calls for it. Its second visit goes ahead
+// of the new records' first, and that order decides which fault a lift's error names.
+fn Kept.make_firm(edit self, number: Int) {
+  proved require @has(number)
+  claim @records == old @records and has_grown(self, old self)
+  claim identical(@reached, old @reached) and every other: Int {
+    @hardware.has(other) == ((old @hardware).has(other) and other != number)
+  }
+
+  if @hardware.swap_remove(number) { @queue.push_front(:made_firm(number)) }
+}
+
+fn Kept.add_needs(edit self, model: Model, record: Record) fails LiftError {
+  proved require @records.has(record)
+  claim extends(@records, old @records, model) and has_grown(self, old self)
+  claim has_just_needs(self, old self, record) and identical(@reached, old @reached)
+  claim if succeeds { has_all_needs(self, record) }
+  claim if fails { fails :dangling(_) }
+  claim if fails {
+    any to: Int { has_need(record, to) and model.start_of(to) is none }
+  }
+
+  for at, part in record.parts {
+    invariant extends(@records, old @records, model) and has_grown(self, old self)
+    invariant has_just_needs(self, old self, record) and identical(@reached, old @reached)
+    invariant every i in 0..at { is_met(self, record.parts[i]) }
+
+    :need(to, standing) = part else continue
+    prove has_need(record, to)
+    if not @has(to) {
+      needed = model.record(to) else fail :dangling(DanglingReference { from: record.number, to })
+      proof extends_by_one(model, old @records, @records, needed)
+      @add(needed, standing)
+    } else if standing is :firm {
+      @make_firm(to)
+    }
+  }
+}
+
+// Adds the relationships that point at a record, if the lift now calls for them. One is only read
+// when an end is first reached by hardware, or by a firm record. Otherwise one with a long list
+// that never qualifies would be read again for each member in the lift.
+fn Kept.add_relationships(edit self, model: Model, target: Int, pieces: ProofOnly<[Int]>) {
+  proved require @has(target)
+  proved require are_all_needed(model, pieces, self) and are_reached(model, self)
+  claim extends(@records, old @records, model) and has_grown(self, old self)
+  claim are_all_needed(model, pieces, self) and are_reached(model, self)
+  claim is_settled(model, target, self)
+
+  is_target_firm = @is_firm(target)
+  mentions = model.catalog.mentions.at(target)
+  proof model.has_mentions_cataloged()
+  for at, filed in mentions {
+    invariant extends(@records, old @records, model) and has_grown(self, old self)
+    invariant are_all_needed(model, pieces, self) and are_reached(model, self)
+    invariant every i in 0..at { is_noted(mentions[i].item, is_target_firm, self) }
+
+    Mention { relationship: number, position } = filed.item
+    if @is_firm(number) { continue }
+
+    spec before = self
+    reach = Reach { relationship: number, position, is_firm: is_target_firm }
+    if not @reached.add(reach) { continue }
+
+    prove model.targets(number, position).has(target)
+    relationship = model.record(number) else panic("a mention comes from a record")
+    prove has_number(@records, target) and (is_firm(self, target) or not is_target_firm)
+    prove is_true(model, reach, before)
+    spec record = relationship
+    if @calls_for(relationship) {
+      proof relationship_is_needed(model, pieces, self, relationship)
+      if @has(number) {
+        @make_firm(number)
+      } else {
+        proof extends_by_one(model, old @records, @records, relationship)
+        @add(relationship, :firm)
+      }
+    }
+
+    proof one_more_reached(model, before, self, reach, record)
+  }
 }
 
 // Whether no lift in which the pieces are firm can be closed without this record.
@@ -149,192 +325,4 @@ spec fn has_its_ends_in(relationship: Record, records: [Record]) -> Bool {
       :members(numbers) => any number in numbers { has_number(records, number) }
     }
   }
-}
-
-// A record is firm unless it's in `hardware`. Those in `waiting` have yet to bring their
-// relationships, and hardware waits a second time if it turns out to be firm.
-type Kept {
-  records: List<Record> = [],
-  numbers: Set<Int> = Set(),
-  hardware: Set<Int> = Set(),
-  waiting: List<Int> = [],
-}
-  claim every number: Int { @numbers.has(number) == has_number(@records, number) }
-  claim has_no_repeats(@records)
-  claim every number in @hardware { @numbers.has(number) }
-  claim every number in @waiting { @numbers.has(number) }
-
-fn Kept.has(self, number: Int) -> Bool { @numbers.has(number) }
-
-fn Kept.is_firm(self, number: Int) -> Bool { @has(number) and not @hardware.has(number) }
-
-fn Kept.make_firm(edit self, number: Int) {
-  proved require @has(number)
-  claim @records == old @records and follows(self, old self)
-  claim @numbers == old @numbers and every other: Int {
-    @hardware.has(other) == ((old @hardware).has(other) and other != number)
-  }
-
-  claim @hardware.size + @waiting.size == old @hardware.size + old @waiting.size
-
-  if @hardware.swap_remove(number) { @waiting.push(number) }
-}
-
-fn Kept.add(edit self, take record: Record) {
-  proved require not @numbers.has(record.number)
-  claim @records == old @records + [record] and follows(self, old self)
-  claim identical(@hardware, old @hardware) and @waiting == old @waiting
-
-  @numbers.add(record.number)
-  @records.push(record)
-}
-
-fn Kept.add_needs(edit self, model: Model, record: Record) fails LiftError {
-  proved require @records.has(record)
-  claim extends(@records, old @records, model) and follows(self, old self)
-  claim has_just_needs(self, old self, record)
-  claim if succeeds { has_all_needs(self, record) }
-  claim if fails { fails :dangling(_) }
-  claim if fails {
-    any to: Int { has_need(record, to) and model.start_of(to) is none }
-  }
-
-  for at, part in record.parts {
-    invariant extends(@records, old @records, model) and follows(self, old self)
-    invariant has_just_needs(self, old self, record)
-    invariant every i in 0..at { is_met(self, record.parts[i]) }
-
-    :need(to, standing) = part else continue
-    prove has_need(record, to)
-    if not @has(to) {
-      needed = model.record(to) else fail :dangling(DanglingReference { from: record.number, to })
-      proof extends_by_one(model, old @records, @records, needed)
-      @add(needed)
-      if standing is :hardware { @hardware.add(to) }
-    } else if standing is :firm {
-      @make_firm(to)
-    }
-  }
-}
-
-// One of a relationship's ends has a member in the lift, which was firm or else hardware.
-data Reach { relationship: Int, position: Position, is_firm: Bool }
-
-// Adds the relationships that come for one record, and for any hardware that has become firm.
-fn Kept.add_all_relationships(
-  edit self,
-  model: Model,
-  first: Int,
-  edit reached_ends: Set<Reach>,
-  pieces: ProofOnly<[Int]>,
-) {
-  proved require @has(first)
-  proved require are_all_needed(model, pieces, self) and are_reached(model, reached_ends, self)
-  claim extends(@records, old @records, model) and stays_firm(self, old self)
-  claim are_all_needed(model, pieces, self) and are_reached(model, reached_ends, self)
-  claim @waiting.is_empty() and is_settled(model, first, reached_ends, self)
-  claim stay_settled(model, old reached_ends, old self, reached_ends, self)
-
-  @waiting.push(first)
-  proof all_stays(model, reached_ends, old self, reached_ends, self)
-  while @waiting.pop() is some(target) {
-    decreases @hardware.size + @waiting.size
-    invariant extends(@records, old @records, model) and stays_firm(self, old self)
-    invariant are_all_needed(model, pieces, self) and are_reached(model, reached_ends, self)
-    invariant is_settled(model, first, reached_ends, self)
-    invariant stay_settled(model, old reached_ends, old self, reached_ends, self)
-
-    spec before = self
-    spec ends_before = reached_ends
-    @add_relationships(model, target, edit reached_ends, pieces)
-    proof all_stays(model, ends_before, before, reached_ends, self)
-    prove every number in old @numbers {
-      if is_settled(model, number, old reached_ends, old self) {
-        number == target or is_settled(model, number, ends_before, before)
-      }
-    }
-
-    prove first == target or is_settled(model, first, ends_before, before)
-    proof extends_twice(model, old @records, before.records, @records)
-  }
-}
-
-// A relationship is only read when one of its ends is first reached by hardware, or by a firm
-// record. Otherwise one with a long list that never qualifies would be read again for each member
-// in the lift.
-fn Kept.add_relationships(
-  edit self,
-  model: Model,
-  target: Int,
-  edit reached_ends: Set<Reach>,
-  pieces: ProofOnly<[Int]>,
-) {
-  proved require @has(target)
-  proved require are_all_needed(model, pieces, self) and are_reached(model, reached_ends, self)
-  claim extends(@records, old @records, model) and follows(self, old self)
-  claim every end in old reached_ends { reached_ends.has(end) }
-  claim are_all_needed(model, pieces, self) and are_reached(model, reached_ends, self)
-  claim is_settled(model, target, reached_ends, self)
-  claim @hardware.size + @waiting.size == old @hardware.size + old @waiting.size
-
-  is_target_firm = @is_firm(target)
-  mentions = model.catalog.mentions.at(target)
-  proof model.has_mentions_cataloged()
-  for at, filed in mentions {
-    invariant extends(@records, old @records, model) and follows(self, old self)
-    invariant are_all_needed(model, pieces, self) and are_reached(model, reached_ends, self)
-    invariant every i in 0..at {
-      is_noted(mentions[i].item, is_target_firm, reached_ends, self)
-    }
-
-    mention = filed.item
-    if @is_firm(mention.relationship) { continue }
-
-    spec before = self
-    spec ends_before = reached_ends
-    reach = Reach {
-      relationship: mention.relationship,
-      position: mention.position,
-      is_firm: is_target_firm,
-    }
-
-    if not reached_ends.add(reach) { continue }
-
-    relationship = model.record(mention.relationship) else panic("a mention comes from a record")
-    prove model.targets(reach.relationship, reach.position).has(target)
-    prove has_number(@records, target) and (is_firm(self, target) or not is_target_firm)
-    prove is_true(model, reach, self)
-    spec record = relationship
-    if @reaches_its_ends(relationship) and not @lacks_firm_member(relationship) {
-      proof relationship_is_needed(model, pieces, self, relationship)
-      if @has(relationship.number) {
-        @make_firm(relationship.number)
-      } else {
-        proof extends_by_one(model, old @records, @records, relationship)
-        @add(relationship)
-      }
-    }
-
-    proof one_more_reached(model, ends_before, before, reached_ends, self, reach, record)
-  }
-}
-
-// A joint between two beams has two ends, and so it's left out unless the lift has both.
-fn Kept.reaches_its_ends(self, relationship: Record) -> Bool {
-  claim result == has_its_ends_in(relationship, @records)
-
-  if not relationship.needs_every_end { return relationship.members().any(number => @has(number)) }
-
-  has_ends = relationship.parts.any(part => part is :member(_) | :members(_))
-  has_ends and relationship.parts.all(part => match part {
-    :text(_) | :need(_, _) => true
-    :member(member) => member is some(number) and @has(number)
-    :members(numbers) => numbers.any(number => @has(number))
-  })
-}
-
-fn Kept.lacks_firm_member(self, relationship: Record) -> Bool {
-  claim result == has_no_firm_member(relationship, self)
-
-  relationship.needs_firm_member and not relationship.members().any(number => @is_firm(number))
 }

@@ -87,11 +87,63 @@ spec fn stays_firm(after: Kept, before: Kept) -> Bool {
   }
 }
 
-// Nothing has stopped waiting either, and hardware that has become firm waits.
-spec fn follows(after: Kept, before: Kept) -> Bool {
+// Nothing is lost, not even from the queue, and each record that's new or newly firm is queued.
+spec fn has_grown(after: Kept, before: Kept) -> Bool {
   stays_firm(after, before)
-    and (every number in before.waiting { after.waiting.has(number) })
-    and every number in before.hardware { after.hardware.has(number) or after.waiting.has(number) }
+    and work_left(after) <= work_left(before)
+    and (every end in before.reached { after.reached.has(end) })
+    and (every visit: Visit {
+      if before.queue.has(visit) { after.queue.has(visit) }
+    })
+    and (every i in before.records.size..after.records.size { after.queue.has(:new(i)) })
+    and every number in before.hardware {
+      after.hardware.has(number) or after.queue.has(:made_firm(number))
+    }
+}
+
+// A new record adds two visits at most, so this falls with each one, which shows that they end.
+spec fn work_left(kept: Kept) -> Int {
+  kept.queue.size + kept.hardware.size - 2 * kept.records.size
+}
+
+spec fn can_visit(records: [Record], visit: Visit) -> Bool {
+  match visit {
+    :new(at) => at < records.size
+    :made_firm(number) => has_number(records, number)
+  }
+}
+
+spec fn is_visited(model: Model, kept: Kept, visit: Visit) -> Bool {
+  match visit {
+    :new(at) => at < kept.records.size
+      and has_all_needs(kept, kept.records[at])
+      and is_settled(model, kept.records[at].number, kept)
+    :made_firm(number) => is_settled(model, number, kept)
+  }
+}
+
+// The record at this position has had its first visit, or is queued for it.
+spec fn is_tended(model: Model, kept: Kept, at: Size) -> Bool {
+  kept.queue.has(:new(at)) or is_visited(model, kept, :new(at))
+}
+
+// The same, while a visit that has left the queue is still to be made.
+spec fn is_tended_but_for(model: Model, kept: Kept, at: Size, visit: Visit) -> Bool {
+  is_tended(model, kept, at) or match visit {
+    :new(other) => other == at
+    :made_firm(number) => at < kept.records.size
+      and kept.records[at].number == number
+      and has_all_needs(kept, kept.records[at])
+  }
+}
+
+proof fn one_more_visited(model: Model, before: Kept, after: Kept, visit: Visit) {
+  require every i in 0..before.records.size { is_tended_but_for(model, before, i, visit) }
+  require extends(after.records, before.records, model) and has_grown(after, before)
+  require is_visited(model, after, visit)
+  claim every i in 0..after.records.size { is_tended(model, after, i) }
+
+  all_stays(model, before, after)
 }
 
 spec fn is_met(kept: Kept, part: Part) -> Bool {
@@ -115,11 +167,11 @@ spec fn has_just_needs(after: Kept, before: Kept, record: Record) -> Bool {
   }
 }
 
-// Each of these ends was reached as it says, and a relationship is firm once the ends that it needs
-// are here.
-spec fn are_reached(model: Model, ends: Set<Reach>, kept: Kept) -> Bool {
-  (every end in ends { is_true(model, end, kept) }) and every relationship: Int {
-    is_firm(kept, relationship) or not has_enough_ends(model, relationship, ends)
+// Each end was reached as it says, and a relationship is firm once the ends that it needs have
+// been reached.
+spec fn are_reached(model: Model, kept: Kept) -> Bool {
+  (every end in kept.reached { is_true(model, end, kept) }) and every relationship: Int {
+    is_firm(kept, relationship) or not has_enough_ends(model, relationship, kept.reached)
   }
 }
 
@@ -129,10 +181,11 @@ spec fn is_true(model: Model, end: Reach, kept: Kept) -> Bool {
   }
 }
 
-proof fn none_are_reached(model: Model, ends: Set<Reach>, kept: Kept) {
-  require ends.is_empty()
-  claim are_reached(model, ends, kept)
+proof fn none_are_reached(model: Model, kept: Kept) {
+  require kept.reached.is_empty()
+  claim are_reached(model, kept)
 
+  ends = kept.reached
   prove every relationship: Int { not has_enough_ends(model, relationship, ends) } by {
     prove if model.positions(relationship, :member).first() is some(first) {
       not has_end(ends, relationship, first)
@@ -142,21 +195,23 @@ proof fn none_are_reached(model: Model, ends: Set<Reach>, kept: Kept) {
 
 proof fn one_more_reached(
   model: Model,
-  ends_before: Set<Reach>,
   before: Kept,
-  ends: Set<Reach>,
   after: Kept,
   reach: Reach,
   relationship: Record,
 ) {
-  require are_reached(model, ends_before, before) and is_true(model, reach, before)
+  spec ends_before = before.reached
+  spec ends = after.reached
+
+  require are_reached(model, before) and is_true(model, reach, before)
   require every end: Reach { ends.has(end) == (ends_before.has(end) or end == reach) }
   require stays_firm(after, before)
   require relationship.number == reach.relationship and model.follows_table(relationship)
   require is_firm(after, relationship.number)
     or not has_its_ends_in(relationship, before.records)
     or has_no_firm_member(relationship, before)
-  claim are_reached(model, ends, after)
+
+  claim are_reached(model, after)
 
   ends_agree(model, relationship, before.records)
   members_agree(model, relationship, before)
@@ -214,65 +269,55 @@ proof fn true_ends_point_in(model: Model, relationship: Int, ends: Set<Reach>, k
   }
 }
 
-// The target waits, or else each relationship that points at it is firm or has that end noted.
-spec fn is_settled(model: Model, target: Int, ends: Set<Reach>, kept: Kept) -> Bool {
-  kept.waiting.has(target) or every filed in model.catalog.mentions.all() {
-    if filed.key == target { is_noted(filed.item, is_firm(kept, target), ends, kept) }
+// The target is queued as newly firm, or else each relationship that points at it is firm or has
+// that end noted.
+spec fn is_settled(model: Model, target: Int, kept: Kept) -> Bool {
+  kept.queue.has(:made_firm(target)) or every filed in model.catalog.mentions.all() {
+    if filed.key == target { is_noted(filed.item, is_firm(kept, target), kept) }
   }
 }
 
-spec fn is_noted(mention: Mention, was_firm: Bool, ends: Set<Reach>, kept: Kept) -> Bool {
-  is_firm(kept, mention.relationship) or ends.has(Reach {
+spec fn is_noted(mention: Mention, was_firm: Bool, kept: Kept) -> Bool {
+  is_firm(kept, mention.relationship) or kept.reached.has(Reach {
     relationship: mention.relationship,
     position: mention.position,
     is_firm: was_firm,
   })
 }
 
-spec fn stay_settled(
-  model: Model,
-  ends_before: Set<Reach>,
-  before: Kept,
-  ends: Set<Reach>,
-  after: Kept,
-) -> Bool {
-  every number: Int {
-    if has_number(before.records, number) and is_settled(model, number, ends_before, before) {
-      is_settled(model, number, ends, after)
+proof fn all_stays(model: Model, before: Kept, after: Kept) {
+  require has_grown(after, before)
+  claim every number: Int {
+    if has_number(before.records, number) and is_settled(model, number, before) {
+      is_settled(model, number, after)
     }
   }
+
+  claim if are_reached(model, before) and identical(after.reached, before.reached) {
+    are_reached(model, after)
+  }
 }
 
-proof fn all_stays(
-  model: Model,
-  ends_before: Set<Reach>,
-  before: Kept,
-  ends: Set<Reach>,
-  after: Kept,
-) {
-  require follows(after, before) and every end in ends_before { ends.has(end) }
-  claim stay_settled(model, ends_before, before, ends, after)
-  claim if are_reached(model, ends_before, before) { are_reached(model, ends_before, after) }
-}
-
-proof fn all_done_is_closed(model: Model, pieces: [Int], ends: Set<Reach>, kept: Kept) {
+proof fn all_done_is_closed(model: Model, pieces: [Int], kept: Kept) {
   spec numbers = numbers_in(kept.records)
 
-  require kept.waiting.is_empty() and every piece in pieces { is_firm(kept, piece) }
+  require kept.queue.is_empty() and every piece in pieces { is_firm(kept, piece) }
   require are_read(model, kept.records)
-  require are_all_needed(model, pieces, kept) and are_reached(model, ends, kept)
-  require every record in kept.records {
-    has_all_needs(kept, record) and is_settled(model, record.number, ends, kept)
-  }
+  require are_all_needed(model, pieces, kept) and are_reached(model, kept)
+  require every i in 0..kept.records.size { is_tended(model, kept, i) }
 
   claim any firm: List<Int> { is_least(model, pieces, numbers, firm) }
+
+  prove every record in kept.records {
+    has_all_needs(kept, record) and is_settled(model, record.number, kept)
+  }
 
   spec firm_ones = numbers.filter(number => not kept.hardware.has(number))
   prove every number: Int { firm_ones.has(number) == is_firm(kept, number) }
   prove every relationship: Int {
     if comes_for(model, relationship, numbers, firm_ones) { firm_ones.has(relationship) }
   } by {
-    all_ends_are_noted(model, relationship, ends, kept, firm_ones)
+    all_ends_are_noted(model, relationship, kept, firm_ones)
   }
 
   prove every record in kept.records {
@@ -299,18 +344,15 @@ proof fn needs_are_kept(model: Model, kept: Kept, record: Record) {
   }
 }
 
-proof fn all_ends_are_noted(
-  model: Model,
-  relationship: Int,
-  ends: Set<Reach>,
-  kept: Kept,
-  firm: [Int],
-) {
-  require kept.waiting.is_empty()
-  require every record in kept.records { is_settled(model, record.number, ends, kept) }
+proof fn all_ends_are_noted(model: Model, relationship: Int, kept: Kept, firm: [Int]) {
+  spec ends = kept.reached
+
+  require kept.queue.is_empty()
+  require every record in kept.records { is_settled(model, record.number, kept) }
   require every number in firm { is_firm(kept, number) }
   require comes_for(model, relationship, numbers_in(kept.records), firm)
   require Int.min_value() <= relationship <= Int.max_value()
+
   claim is_firm(kept, relationship) or has_enough_ends(model, relationship, ends)
 
   if not is_firm(kept, relationship) {
@@ -322,7 +364,7 @@ proof fn all_ends_are_noted(
       }
     } by {
       model.has_mentions_cataloged()
-      prove is_settled(model, target, ends, kept)
+      prove is_settled(model, target, kept)
       prove model.catalog.mentions.all()
         .has(Filed { key: target, item: Mention { relationship, position } })
     }
