@@ -17,7 +17,8 @@ import ./src/meaning {
   is_named_in, is_nothing_chosen, is_piece_list, is_refused, is_why_refused, points_into,
   stops_at_hardware,
 }
-import ./src/model { Model, ModelError }
+import ./src/model { Model }
+import ./src/model_error { ModelError }
 import ./src/piece_list { Entry, list_pieces }
 import ./src/record { numbers_in }
 import ./src/renumber { prints_as_promised, renumber }

@@ -8,43 +8,18 @@ part proofs/model
 import ./catalog {
   Catalog, Draft, Fact, Listing, Mention, has_link, has_part, states, states_mark, states_property,
 }
+import ./gap { find_gap, has_gap, is_gap_of }
 import ./index { Filed }
 import ./lift_error { DanglingReference }
 import ./meaning { is_gap, is_part_of, points_at }
+import ./model_error { Misfit, ModelError, Nul, SecondModel }
 import ./outline { Outline }
+import ./places { Place, Places }
 import ./reader { Reader, Span, SyntaxError, is_reference, line_at }
 import ./record { Record, covers, has_need, has_no_repeats, is_end, members_of, parts_of }
 import ./rules { Position, Rule, Table }
 import ./search { Property }
 import ./tokens { has_none }
-
-pub data DuplicateRecord { number: Int, line: Int }
-pub data Misfit { number: Int, line: Int, reason: Text }
-pub data SecondModel { line: Int }
-pub data Nul { line: Int }
-
-pub type ModelError =
-  | syntax(SyntaxError)
-  | duplicate(DuplicateRecord)
-  | misfit(Misfit)
-  | second_model(SecondModel)
-  | nul(Nul)
-
-ModelError is Shown {
-  fn text(self) -> Text {
-    match self {
-      :syntax(error) => "{error}"
-      :duplicate(record) => "line {record.line}: there's already a record #{record.number}"
-      :misfit(record) =>
-        "line {record.line}: the table doesn't fit #{record.number}: {record.reason}"
-      :second_model(model) => "line {model.line}: the file holds a second model, which begins here"
-      :nul(nul) => "line {nul.line}: there's a NUL, so the model is damaged"
-    }
-  }
-}
-
-// Where in the text a record starts.
-data Place { number: Int, start: Size }
 
 // A record's first attribute, if that's a string. The span leaves out the quotes.
 pub data Label { number: Int, span: Span }
@@ -61,18 +36,17 @@ pub type Model {
   pub readonly catalog: Catalog,
   pub readonly gap: DanglingReference?,  // To a set or a property that's given, but is missing.
   rules: Table,
-  places: List<Place>,
+  places: Places,
 }
-  claim @places.strictly_sorted((a, b) => a.number < b.number)
-  claim every place in @places { is_record_at(@text, @rules, place) }
-  claim every place in @places { is_in(@sections, place.start) }
+  claim every place in @places.all { is_record_at(@text, @rules, place) }
+  claim every place in @places.all { is_in(@sections, place.start) }
   claim are_plain(@text, @header, @sections)
-  claim are_labels_of(@text, @places, @labels)
+  claim are_labels_of(@text, @places.all, @labels)
   claim @labels.all_distinct(label => label.number)
   claim is_gap_of(@catalog, @places, @gap)
   claim @catalog.is_of(@text)
   claim every fact: Fact {
-    @catalog.has(fact, @text) == is_stated(@text, @rules, @places, fact)
+    @catalog.has(fact, @text) == is_stated(@text, @rules, @places.all, fact)
   }
 
 // What one pass over the text finds, in the order that it's written.
@@ -106,16 +80,9 @@ pub fn Model.new(file: [u8], rules: Table) -> Model fails ModelError {
   }
 
   refuse_second_model(Reader.new(file, survey.end))
-  survey.places.sort_by_int(place => place.number)
-  for i in 1..survey.places.size {
-    Place { number, start } = survey.places[i]
-    if number == survey.places[i - 1].number {
-      fail :duplicate(DuplicateRecord { number, line: line_at(text, start) })
-    }
-  }
-
+  places = Places.new(take survey.places, text)
   catalog = Catalog.new(take survey.catalog, proof_only(text))
-  gap = find_gap(catalog, survey.places)
+  gap = find_gap(catalog, places)
   Model {
     text: copy text,
     header: survey.header,
@@ -124,53 +91,8 @@ pub fn Model.new(file: [u8], rules: Table) -> Model fails ModelError {
     catalog,
     gap,
     rules,
-    places: take survey.places,
+    places,
   }
-}
-
-// Looks for a set that a relationship gives, or a property of such a set, that the model lacks.
-// This is done once, since it would take a search many times longer than the rest of its work.
-fn find_gap(catalog: Catalog, places: [Place]) -> DanglingReference? {
-  proved require places.strictly_sorted((a, b) => a.number < b.number)
-  claim is_gap_of(catalog, places, result)
-
-  is_taken = taken_numbers(places)
-  for link in catalog.givers.by_key {
-    if not is_placed(places, is_taken, link.key) {
-      return DanglingReference { from: link.item, to: link.key }
-    }
-  }
-
-  for link in catalog.sets {
-    if not is_placed(places, is_taken, link.key) and catalog.givers.at(link.item) is [giver, ..] {
-      prove has_link(catalog.givers.all(), link.item, giver.item)
-      return DanglingReference { from: link.item, to: link.key }
-    }
-  }
-
-  none
-}
-
-// Says which of the lower numbers are a record's, and in most models that covers them all.
-// Searching `places` for each property instead could make parsing a quarter slower.
-fn taken_numbers(places: [Place]) -> List<Bool> {
-  claim are_taken(places, result)
-
-  var is_taken = List.filled(4 * places.size, false)
-  for place in places {
-    if 0 <= place.number < is_taken.size { is_taken[place.number] = true }
-  }
-
-  is_taken
-}
-
-fn is_placed(places: [Place], is_taken: [Bool], number: Int) -> Bool {
-  proved require places.strictly_sorted((a, b) => a.number < b.number)
-    and are_taken(places, is_taken)
-  claim result == has_place(places, number)
-
-  is_taken.get(number) == true
-    or places.get(places.partition_point(place => place.number < number))?.number == number
 }
 
 // Whether it was made from just this file, up to its first NUL, and this table.
@@ -181,18 +103,20 @@ pub spec fn Model.is_of(self, file: [u8], rules: Table) -> Bool {
 // An extract copies the header and the sections' headings, which have no reference to renumber.
 pub spec fn Model.has_plain_headings(self) -> Bool { are_plain(@text, @header, @sections) }
 
-pub fn Model.record_count(self) -> Size { @places.size }
+pub fn Model.record_count(self) -> Size { @places.all.size }
 
 // The number of each record, from the lowest up.
-pub spec fn Model.numbers(self) -> [Int] { @places.map(place => place.number) }
+pub spec fn Model.numbers(self) -> [Int] { @places.all.map(place => place.number) }
 
 // Returns where the record with this number starts.
 pub fn Model.start_of(self, number: Int) -> Size? {
-  claim every start: Size { (result == start) == @places.has(Place { number, start }) }
+  claim every start: Size {
+    (result == start) == @places.all.has(Place { number, start })
+  }
+
   claim if result is some(start) { is_in(@sections, start) }
 
-  place = try @places.get(@places.partition_point(place => place.number < number))
-  if place.number == number { place.start } else { none }
+  @places.start_of(number)
 }
 
 // Whether one record is written before another.
@@ -309,7 +233,7 @@ pub fn Model.record(self, number: Int) -> Record? {
   claim if result is some(record) { @is_all_of(record) and @follows_table(record) }
 
   start = try @start_of(number)
-  prove @places.has(Place { number, start })
+  prove @places.all.has(Place { number, start })
   prove is_record_at(@text, @rules, Place { number, start })
   prove outline_at(@text, start) is not none
   outline = outline_at(@text, start) else panic("a record that was parsed once parses again")

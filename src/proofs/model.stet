@@ -60,34 +60,6 @@ spec fn is_stated_at(text: [u8], rules: Table, place: Place, fact: Fact) -> Bool
     and states(fact, place.number, outline, rule, text)
 }
 
-spec fn has_place(places: [Place], number: Int) -> Bool {
-  any place in places { place.number == number }
-}
-
-spec fn are_taken(places: [Place], is_taken: [Bool]) -> Bool {
-  every number in 0..is_taken.size {
-    if is_taken[number] { has_place(places, number) }
-  }
-}
-
-spec fn is_given(catalog: Catalog, set: Int) -> Bool {
-  any giver: Int { has_link(catalog.givers.all(), set, giver) }
-}
-
-// Whether it's one of the catalog's gaps, or else is none and there are none.
-spec fn is_gap_of(catalog: Catalog, places: [Place], gap: DanglingReference?) -> Bool {
-  opaque
-
-  if gap is some(found) { return has_gap(catalog, places, found.from, found.to) }
-  every from: Int, to: Int { not has_gap(catalog, places, from, to) }
-}
-
-spec fn has_gap(catalog: Catalog, places: [Place], from: Int, to: Int) -> Bool {
-  not has_place(places, to)
-    and (has_link(catalog.givers.all(), to, from)
-      or (has_link(catalog.sets, to, from) and is_given(catalog, from)))
-}
-
 pub spec fn is_in(sections: [Section], start: Int) -> Bool {
   any section in sections { start < section.end }
 }
@@ -122,7 +94,7 @@ pub proof fn Model.has_room_for(self, records: [Record]) {
     and every record in records { @start_of(record.number) is not none }
   claim records.size <= @record_count()
 
-  pigeonhole(records, record => record.number, @places.map(place => place.number))
+  pigeonhole(records, record => record.number, @places.all.map(place => place.number))
 }
 
 // Looking through the labels finds each record that has an identifier, and finds it once.
@@ -200,7 +172,7 @@ pub proof fn Model.has_gap_noted(self) {
   @has_givers_cataloged()
   @has_properties_cataloged()
   @numbers_are_records()
-  prove every number: Int { has_place(@places, number) == @numbers().has(number) }
+  prove every number: Int { @places.has(number) == @numbers().has(number) }
 
   prove every from: Int, to: Int {
     has_gap(@catalog, @places, from, to) == is_gap(self, from, to)
