@@ -5,12 +5,12 @@ must only panic explicitly
 import ./catalog { Listing }
 import ./lift_error { AmbiguousId, DanglingReference, IdOrMark, LiftError }
 import ./meaning {
-  are_names_there, finds, has_its_parts, includes, is_inside, is_named, is_part_of, is_why_refused,
-  names,
+  are_names_there, has_its_parts, includes, is_inside, is_named, is_part_of, is_why_refused, names,
 }
-import ./model { Label, Model }
+import ./model { Model }
 import ./parts { add_with_parts, has_parts_in }
 import ./search { Matches, Search }
+import ./survey { Label }
 
 // A piece is named by its record's number, or by its permanent identifier. That's the string in a
 // record's first attribute, such as an IFC GlobalId, exactly as it's written between the quotes.

@@ -6,26 +6,25 @@ must only panic explicitly
 part proofs/model
 
 import ./catalog {
-  Catalog, Draft, Fact, Listing, Mention, has_link, has_part, states, states_mark, states_property,
+  Catalog, Fact, Listing, Mention, has_link, has_part, states, states_mark, states_property,
 }
+import ./damage { before_any_nul, blame, refuse_second_model }
 import ./gap { find_gap, has_gap, is_gap_of }
 import ./index { Filed }
 import ./lift_error { DanglingReference }
 import ./meaning { is_gap, is_part_of, points_at }
-import ./model_error { Misfit, ModelError, Nul, SecondModel }
-import ./outline { Outline }
+import ./model_error { ModelError }
+import ./outline { Outline, outline_at }
 import ./places { Place, Places }
-import ./reader { Reader, Span, SyntaxError, is_reference, line_at }
+import ./reader { Reader, Span, SyntaxError }
 import ./record { Record, covers, has_need, has_no_repeats, is_end, members_of, parts_of }
-import ./rules { Position, Rule, Table }
+import ./rules { Position, Table, rule_of }
 import ./search { Property }
-import ./tokens { has_none }
-
-// A record's first attribute, if that's a string. The span leaves out the quotes.
-pub data Label { number: Int, span: Span }
-
-// A DATA section. Its records lie between its heading and `end`.
-pub data Section { heading: Span, end: Size }
+import ./survey {
+  Label, Section, Survey, are_labels_of, are_plain, has_number_at, is_in, is_record_at, is_stated,
+  label_at,
+}
+import ./tokens
 
 // A parsed model, which has its own copy of the text and the table.
 pub type Model {
@@ -49,16 +48,6 @@ pub type Model {
     @catalog.has(fact, @text) == is_stated(@text, @rules, @places.all, fact)
   }
 
-// What one pass over the text finds, in the order that it's written.
-type Survey {
-  header: Span,
-  end: Size = 0,
-  sections: List<Section> = [],
-  places: List<Place> = [],
-  labels: List<Label> = [],
-  catalog: Draft = Draft.new(),
-}
-
 // What a rule says an attribute is: one of its `members`, or its `whole`, `hardware`, `set` or
 // `gives`.
 pub spec type Role = member | whole | hardware | set | gives
@@ -68,18 +57,9 @@ pub spec type Role = member | whole | hardware | set | gives
 pub fn Model.new(file: [u8], rules: Table) -> Model fails ModelError {
   claim if succeeds { result.is_of(file, rules) }
 
-  // A model has to end before its file's first NUL. Otherwise a block of zeros that began in one
-  // string and ended in another would hide the records that it wiped out.
-  text = file[..file.find_or_end(0)]
-  var survey = read_file(text, rules) catch SyntaxError(error) {
-    if error.is_cut_short and text.size < file.size {
-      fail :nul(Nul { line: line_at(file, text.size) })
-    }
-
-    fail :syntax(error)
-  }
-
-  refuse_second_model(Reader.new(file, survey.end))
+  text = before_any_nul(file)
+  var survey = Survey.new(text, rules) catch SyntaxError(error) { fail blame(error, file) }
+  refuse_second_model(file, survey.end)
   places = Places.new(take survey.places, text)
   catalog = Catalog.new(take survey.catalog, proof_only(text))
   gap = find_gap(catalog, places)
@@ -281,151 +261,4 @@ fn mark_of(outline: Outline, text: [u8], rules: Table) -> Span? {
   proved require outline.is_of(text)
 
   outline.value_at(try rule_of(outline, text, rules)?.mark, text)
-}
-
-// Reads the record whose number starts here.
-fn outline_at(text: [u8], start: Size) -> Outline? {
-  claim never panics
-  claim terminates
-  claim if result is some(outline) {
-    start <= text.size
-      and outline.is_of(text)
-      and has_none(text, tokens.next(text, start).end, outline.span.start, :reference)
-  }
-
-  if start > text.size { return none }
-  var reader = Reader.new(text, start)
-  reader.advance()  // The number.
-  if reader.accept(:equals) { Outline.of(reader) } else { none }
-}
-
-const byte_order_mark: [u8; 3] = [0xEF, 0xBB, 0xBF]
-
-fn read_file(text: [u8], rules: Table) -> Survey {
-  claim if succeeds { result.is_of(text, rules) and result.is_in_sections() }
-  claim if succeeds { result.end <= text.size }
-
-  var reader = Reader.new(text, if text.starts_with(byte_order_mark) { 3 } else { 0 })
-  var outline = Outline.new()
-
-  proof reader.blanks_hold_nothing()
-  start = reader.token.start
-  reader.consume_statement("ISO-10303-21")
-  reader.consume_statement("HEADER")
-  while not reader.is_at("ENDSEC") {
-    decreases text.size - reader.position
-    invariant has_none(text, start, reader.position, :reference)
-
-    read_heading(edit reader, edit outline)
-  }
-
-  reader.consume_statement("ENDSEC")
-
-  var survey = Survey { header: Span { start, end: reader.position } }
-  loop {
-    decreases text.size - reader.position
-
-    survey.read_section(edit reader, edit outline, rules)
-    if not reader.is_at("DATA") { break }
-  }
-
-  // Without this, a download that was cut short could pass for a whole model. What comes after it,
-  // such as padding or a signature, is no part of the model.
-  reader.consume_statement("END-ISO-10303-21")
-  survey.end = reader.position
-  survey
-}
-
-// A second model may be a later revision, so the first one's pieces would be a guess. Files that
-// are joined keep their byte order marks, which may then stand among the blanks and comments.
-fn refuse_second_model(after_end: Reader) {
-  text = after_end.text
-  var reader = after_end
-  while text[reader.token.start..].starts_with(byte_order_mark) {
-    decreases text.size - reader.position
-
-    reader = Reader.new(text, reader.token.start + byte_order_mark.size)
-  }
-
-  if reader.is_at("ISO-10303-21") {
-    fail ModelError.second_model(SecondModel { line: line_at(text, reader.token.start) })
-  }
-}
-
-fn Survey.read_section(edit self, edit reader: Reader, edit outline: Outline, rules: Table) {
-  proved require @is_of(reader.text, rules) and @is_in_sections()
-  claim reader.text == old reader.text
-  claim if succeeds { reader.position > old reader.position }
-  claim if succeeds { @is_of(reader.text, rules) and @is_in_sections() }
-
-  proof reader.blanks_hold_nothing()
-  start = reader.token.start
-  if reader.is_at("DATA") and reader.peek().kind is :open {
-    read_heading(edit reader, edit outline)
-  } else {
-    reader.consume_statement("DATA")
-  }
-
-  heading = Span { start, end: reader.position }
-  while not reader.is_at("ENDSEC") {
-    decreases reader.text.size - reader.position
-    invariant reader.text == old reader.text and reader.position > old reader.position
-    invariant @is_of(reader.text, rules)
-    invariant every place in @places {
-      place.start < reader.position or is_in(@sections, place.start)
-    }
-
-    proof tokens.reads_again(reader.text, reader.position)
-    place = Place { start: reader.token.start, number: reader.number() }
-    reader.consume(:equals, "'='")
-    spec after_equals = reader
-    outline.fill(edit reader)
-    proof parses_again(after_equals, place.start, outline)
-    @add_record(place, outline, reader.text, rules)
-  }
-
-  reader.consume_statement("ENDSEC")
-  @sections.push(Section { heading, end: reader.position })
-}
-
-fn Survey.add_record(edit self, place: Place, outline: Outline, text: [u8], rules: Table) {
-  proved require @is_of(text, rules)
-    and outline.is_of(text)
-    and is_outline_at(text, place.start, outline)
-    and has_number_at(text, place)
-  claim if succeeds { @is_of(text, rules) }
-  claim never panics
-  claim @places == old @places + [place] and @sections == old @sections
-
-  @places.push(place)
-  if outline.label() is some(span) { @labels.push(Label { number: place.number, span }) }
-
-  rule = rule_of(outline, text, rules) else return
-  if rule.misfit(outline) is some(reason) {
-    fail ModelError.misfit(Misfit {
-      number: place.number,
-      line: line_at(text, place.start),
-      reason,
-    })
-  }
-
-  @catalog.add_record(place.number, outline, rule, text)
-}
-
-// Returns none if the table has no line for the record's entity.
-inline fn rule_of(outline: Outline, text: [u8], rules: Table) -> read Rule? {
-  rules.rule_for((try outline.entity).of(text))
-}
-
-// An extract copies headings as they are, so a reference in one would be left dangling.
-fn read_heading(edit reader: Reader, edit outline: Outline) {
-  claim if succeeds {
-    has_none(reader.text, old reader.position, reader.position, :reference)
-  }
-
-  claim if succeeds { reader.position > old reader.token.start }
-
-  before = reader
-  outline.fill(edit reader)
-  if not outline.references.is_empty() { fail before.error("a heading without references") }
 }

@@ -63,6 +63,22 @@ pub fn Outline.of(from: Reader) -> Outline? {
   outline
 }
 
+// Reads the record whose number starts here.
+pub fn outline_at(text: [u8], start: Size) -> Outline? {
+  claim never panics
+  claim terminates
+  claim if result is some(outline) {
+    start <= text.size
+      and outline.is_of(text)
+      and has_none(text, tokens.next(text, start).end, outline.span.start, :reference)
+  }
+
+  if start > text.size { return none }
+  var reader = Reader.new(text, start)
+  reader.advance()  // The number.
+  if reader.accept(:equals) { Outline.of(reader) } else { none }
+}
+
 pub inline fn Outline.references_in(self, attribute: Attribute) -> [Reference] {
   @references.slice(attribute.first_reference, attribute.end_reference)
     else panic("an attribute is used with its own outline")

@@ -126,6 +126,11 @@ pub fn Table.rule_for(self, entity: [u8]) -> read Rule? {
   }
 }
 
+// Returns none if the table has no line for the record's entity.
+pub inline fn rule_of(outline: Outline, text: [u8], rules: Table) -> read Rule? {
+  rules.rule_for((try outline.entity).of(text))
+}
+
 fn is_name(word: [u8]) -> Bool {
   word.all(c => c.is_letter() or c.is_digit() or c is '_' | '-' | '!')
 }
