@@ -2,23 +2,6 @@
 
 part of model
 
-spec fn positions_of(outline: Outline, text: [u8], rules: Table, role: Role) -> [Position] {
-  rule = rule_of(outline, text, rules) else return []
-  match role {
-    :member => rule.members
-    :whole => rule.whole
-    :hardware => rule.hardware
-    :set => if rule.set is some(position) { [position] } else { [] }
-    :gives => if rule.gives is some(position) { [position] } else { [] }
-  }
-}
-
-spec fn always_comes_at(text: [u8], rules: Table, start: Size) -> Bool {
-  outline_at(text, start) is some(outline)
-    and rule_of(outline, text, rules) is some(rule)
-    and rule.always_comes
-}
-
 pub proof fn Model.has_room_for(self, records: [Record]) {
   require has_no_repeats(records)
     and every record in records { @start_of(record.number) is not none }
@@ -37,8 +20,6 @@ pub proof fn Model.labels_are_ids(self) {
     }
   }
 }
-
-spec fn Model.outline(self, number: Int) -> Outline? { outline_at(@text, try @start_of(number)) }
 
 // The catalog knows just what the records say.
 pub proof fn Model.has_mentions_cataloged(self) {
