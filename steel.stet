@@ -5,7 +5,6 @@ must only panic explicitly
 
 import ./src/choose { Piece }
 import ./src/layout { section_of, text_of }
-import ./src/leave_out { Name }
 import ./src/lift {
   Lift, all_are_firm, all_named_are_chosen, ask_for_the_same, insides_are_asked_for,
   insides_are_left_out, lift_of, lifts_agree, no_pieces_ask_for_nothing, order_is_ignored,
@@ -19,6 +18,7 @@ import ./src/meaning {
 }
 import ./src/model { Model }
 import ./src/model_error { ModelError }
+import ./src/name { Name }
 import ./src/piece_list { Entry, list_pieces }
 import ./src/record { numbers_in }
 import ./src/renumber { prints_as_promised, renumber }

@@ -3,19 +3,26 @@
 must only panic explicitly
 
 import ./catalog { Listing }
-import ./lift_error { AmbiguousId, DanglingReference, IdOrMark, LiftError }
+import ./lift_error { DanglingReference, LiftError }
 import ./meaning {
   are_names_there, has_its_parts, includes, is_inside, is_named, is_part_of, is_why_refused, names,
 }
 import ./model { Model }
+import ./name { Name, look_up }
 import ./parts { add_with_parts, has_parts_in }
 import ./search { Matches, Search }
-import ./survey { Label }
 
-// A piece is named by its record's number, or by its permanent identifier. That's the string in a
-// record's first attribute, such as an IFC GlobalId, exactly as it's written between the quotes.
-// A search stands for every record that it finds.
+// A piece to choose is a `Name`, or a search that stands for every record that it finds. A name's
+// two cases are spelled out here because C callers fill them in directly.
 pub type Piece = number(Int) | id(List<u8>) | search(Search)
+
+fn Piece.name(self) -> Name? {
+  match self {
+    :number(number) => :number(number)
+    :id(id) => :id(id)
+    :search(_) => none
+  }
+}
 
 // Returns each named piece's number, and then those of the records that the searches find.
 pub fn numbers_of(model: Model, pieces: [Piece]) -> List<Int> fails LiftError {
@@ -50,29 +57,7 @@ pub fn numbers_of(model: Model, pieces: [Piece]) -> List<Int> fails LiftError {
     pieces.has(:number(number)) and model.start_of(number) is none
   }
 
-  owners = owners_of_ids(model, pieces)
-  var numbers = List<Int>()
-  for at, piece in pieces {
-    invariant every number in numbers {
-      is_named(model, pieces, number) and model.start_of(number) is not none
-    }
-
-    invariant every i in 0..at {
-      pieces[i] is :search(_) or any number in numbers { names(model, pieces[i], number) }
-    }
-
-    match piece {
-      :number(number) if model.start_of(number) is none => fail LiftError.unknown_record(number)
-      :number(number) => numbers.push(number)
-      :id(id) => {
-        owner = owners.get(id) else fail LiftError.unknown_id(id.utf8_lossy())
-        check_is_no_mark(model, id, owner)
-        numbers.push(owner)
-      }
-      :search(_) => {}
-    }
-  }
-
+  var numbers = look_up(model, pieces.filter_map(piece => piece.name()))
   matches = Matches.new(model, pieces.flat_map(piece => {
     if piece is :search(search) { search.conditions } else { [] }
   }))
@@ -95,17 +80,6 @@ pub fn numbers_of(model: Model, pieces: [Piece]) -> List<Int> fails LiftError {
   }
 
   numbers
-}
-
-// A grid axis or a layer may be named like a piece's mark, and whoever gave that text probably
-// meant the piece.
-fn check_is_no_mark(model: Model, id: [u8], owner: Int) fails LiftError {
-  claim fails == any other: Int { other != owner and model.has_mark(other, id) }
-  claim if fails { fails :id_or_mark(_) }
-
-  proof model.has_marks_cataloged()
-  marked = model.catalog.marked(id, model.text).first_where(other => other != owner) else return
-  fail :id_or_mark(IdOrMark { text: id.utf8_lossy(), owner, marked })
 }
 
 spec fn has_piece(model: Model, piece: Piece, numbers: [Int]) -> Bool {
@@ -176,60 +150,4 @@ proof fn insides_come_too(model: Model, pieces: [Int]) {
       if is_inside(model, number, whole) { comes_with(model, pieces, number) }
     }
   }
-}
-
-// Finds all of a lift's identifiers in one pass over the model's.
-fn owners_of_ids(model: Model, pieces: [Piece]) -> Map<List<u8>, Int> fails LiftError {
-  claim if succeeds {
-    every piece in pieces {
-      if piece is :id(id) {
-        every number: Int { model.has_id(number, id) == (result.get(id) == number) }
-      }
-    }
-  }
-
-  claim if fails {
-    any piece in pieces {
-      every number: Int { not names(model, piece, number) }
-    }
-  }
-
-  claim if fails { fails :ambiguous_id(_) }
-
-  proof model.labels_are_ids()
-  var wanted = Set<List<u8>>(), owners = Map<List<u8>, Int>()
-  for at, piece in pieces {
-    invariant every id: List<u8> { wanted.has(id) == pieces[..at].has(:id(id)) }
-
-    if piece is :id(id) { wanted.add(id) }
-  }
-
-  if wanted.is_empty() { return owners }
-  for at, label in model.labels {
-    invariant every id, number in owners {
-      any i in 0..at {
-        model.labels[i].number == number and spells(model, model.labels[i], id)
-      }
-    }
-
-    invariant every i in 0..at {
-      every id in wanted {
-        if spells(model, model.labels[i], id) { owners.get(id) == model.labels[i].number }
-      }
-    }
-
-    id = label.span.of(model.text)
-    if wanted.has(id) and owners.put(copy id, label.number) is some(first) {
-      prove model.has_id(first, id) and model.has_id(label.number, id) and first != label.number
-
-      // Copying a piece in a careless tool does this, and a guess could send up the wrong beam.
-      fail :ambiguous_id(AmbiguousId { id: id.utf8_lossy(), first, second: label.number })
-    }
-  }
-
-  owners
-}
-
-spec fn spells(model: Model, label: Label, id: [u8]) -> Bool {
-  model.text.slice(label.span.start, label.span.end) == id
 }

@@ -1,3 +1,4 @@
+import ./lift_error { AmbiguousId }
 import ./rules { Table }
 import ./samples { file_of, idle_table }
 

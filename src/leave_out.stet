@@ -2,24 +2,12 @@
 
 must only panic explicitly
 
-part proofs/leave_out
-
-import ./choose { Piece, numbers_of }
 import ./lift_error { LiftError, StillNeeded }
-import ./meaning { all_fit, is_left_out, is_name_of, is_named, is_named_in, names }
+import ./meaning { all_fit, is_left_out }
 import ./model { Model }
+import ./name { Name, look_up }
 import ./parts { add_with_parts, has_parts_in }
 import ./record { Record, has_number }
-
-// A piece to leave out, by its record's number or its permanent identifier.
-pub type Name = number(Int) | id(List<u8>)
-
-pub fn Name.piece(self) -> Piece {
-  match self {
-    :number(number) => :number(number)
-    :id(id) => :id(id)
-  }
-}
 
 // Returns the records with these names, and their parts at any depth.
 pub fn left_out_by(model: Model, without: [Name]) -> Set<Int> fails LiftError {
@@ -40,9 +28,7 @@ pub fn left_out_by(model: Model, without: [Name]) -> Set<Int> fails LiftError {
     every whole in result { has_parts_in(model, whole, result) }
   }
 
-  pieces = without.map(name => name.piece())
-  proof pieces_name_the_same(model, without, pieces)
-  wholes = numbers_of(model, pieces)
+  wholes = look_up(model, without)
 
   // A part that the model lacks is no fault here, since the lift won't need it.
   var left_out = Set<Int>()

@@ -8,7 +8,7 @@ import ./choose { Piece, comes_with, numbers_of, with_parts }
 import ./gather {
   firm_has_a_reason, gather, is_least, is_needed, needed_has_a_reason, stays_closed,
 }
-import ./leave_out { Name, check_none_left_out, left_out_by }
+import ./leave_out { check_none_left_out, left_out_by }
 import ./lift_error { LiftError }
 import ./meaning {
   all_fit, are_all_there, are_names_there, comes_for, has_a_reason, has_all_chosen, has_its_parts,
@@ -17,6 +17,7 @@ import ./meaning {
   is_nothing_chosen, is_part_of, is_why_refused, names, points_at, points_into, stops_at_hardware,
 }
 import ./model { Model }
+import ./name { Name }
 import ./record { Record, has_no_repeats, has_number, is_self_contained, numbers_in }
 
 // Its records are in the order that the model has them. `chosen` are the pieces and their parts,

@@ -2,9 +2,9 @@
 // finds or writes a lift. It knows the model only as the parser reads each record.
 
 import ./choose { Piece }
-import ./leave_out { Name }
 import ./lift_error { DanglingReference, Refusal }
 import ./model { Model, Role }
+import ./name { Name }
 import ./piece_list { Entry }
 import ./search { Condition, Property, Search }
 
@@ -220,8 +220,8 @@ pub spec fn is_more_than_hardware(
 // A search names all that it finds, unless it's refused.
 pub spec fn names(model: Model, piece: Piece, number: Int) -> Bool {
   match piece {
-    :number(chosen) => number == chosen
-    :id(id) => is_only_one_with(model, id, number)
+    :number(chosen) => is_name_of(model, :number(chosen), number)
+    :id(id) => is_name_of(model, :id(id), number)
     :search(search) => finds(model, search, number) and not is_refused(model, search)
   }
 }

@@ -1,5 +1,5 @@
-// A parsed model, and the reading of its records. The values stay in the text, and only the records
-// that a lift needs are read a second time.
+// Parses a model, and reads its records. The values stay in the text, and only the records that a
+// lift needs are read a second time.
 
 must only panic explicitly
 
@@ -26,7 +26,7 @@ import ./survey {
 }
 import ./tokens
 
-// It has its own copy of the text and the table.
+// A parsed model, which has its own copy of the text and the table.
 pub type Model {
   pub readonly text: List<u8>,
   pub readonly header: Span,

@@ -4,9 +4,9 @@ must only panic explicitly
 
 import ./catalog { has_part }
 import ./choose { Piece }
-import ./leave_out { Name }
 import ./meaning { is_chosen, is_named, is_part_of, is_piece_list }
 import ./model { Model }
+import ./name { Name }
 
 // A record that was chosen. `number` is the one that it has in the extract, and `is_part` says
 // whether it's a part of another record that was chosen.

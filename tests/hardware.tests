@@ -2,7 +2,8 @@
 // with the library.
 
 import ../steel { Extract, extract, extract_without }
-import ../src/leave_out { Name }
+import ../src/choose { Piece }
+import ../src/name { Name }
 import ./find { ifc_table, listed, stand_with }
 
 const base: List<Int> = [10, 11, 12, 13, 14, 15, 21]
@@ -33,7 +34,7 @@ const gusseted = """
 fn names(ids: Str) -> List<Name> { ids.words().map(id => Name.id(copy id.bytes)) }
 
 fn lift(records: Str, chosen: Str, without: Str = "") -> Extract {
-  pieces = names(chosen).map(name => name.piece())
+  pieces = chosen.words().map(id => Piece.id(copy id.bytes))
   extract_without(stand_with(records), pieces, names(without))
 }
 

@@ -4,13 +4,13 @@
 import random
 import ../steel { extract, extract_without, parse_model, parse_table }
 import ../src/choose { Piece }
-import ../src/leave_out { Name }
 import ../src/lift_error { DanglingReference, LiftError, Miscount, Refusal }
+import ../src/name { Name }
 import ../src/piece_list { Entry }
 import ../src/search { Condition, Property, Search }
 import ./models {
-  Chunk, End, Entity, File, Item, Section, ids, jointed, missing_number, pick, random_file,
-  random_value, rules, searchable,
+  Chunk, Entity, File, Item, Section, ids, jointed, missing_number, pick, random_file, random_value,
+  rules, searchable,
 }
 
 fn needs_of(item: Item) -> List<Int> {

@@ -2,7 +2,7 @@
 
 import ../steel { Extract, extract_without }
 import ../src/choose { Piece }
-import ../src/leave_out { Name }
+import ../src/name { Name }
 import ./find { erection, find, listed, mark, named, property, stand_with }
 
 fn name_of(word: Str) -> Name {
@@ -10,7 +10,12 @@ fn name_of(word: Str) -> Name {
   :id(copy word.bytes)
 }
 
-fn pieces(words: Str) -> List<Piece> { words.words().map(word => name_of(word).piece()) }
+fn pieces(words: Str) -> List<Piece> {
+  words.words().map(word => match name_of(word) {
+    :number(number) => Piece.number(number)
+    :id(id) => Piece.id(id)
+  })
+}
 
 fn lift(chosen: [Piece], without: Str, records: Str = erection) -> Extract {
   extract_without(stand_with(records), chosen, without.words().map(word => name_of(word)))

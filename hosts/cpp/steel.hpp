@@ -149,34 +149,35 @@ inline steel_Condition lend_condition(const Condition &condition) {
   return lent;
 }
 
-// The result borrows the piece's texts, and a list of conditions that this adds to `lists`.
-inline steel_Piece lend(const Piece &piece, std::deque<std::vector<steel_Condition>> &lists) {
-  steel_Piece lent{};
+// Lends a number or an identifier as a steel_Name or a steel_Piece, which both have those cases.
+template <class Lent, int number_kind, int id_kind>
+Lent lend_number_or_id(const Piece &piece) {
+  Lent lent{};
   if (auto id = std::get_if<std::string>(&piece)) {
-    lent.kind = steel_Piece_id;
+    lent.kind = id_kind;
     lent.id = lend_text(*id);
-  } else if (auto search = std::get_if<Search>(&piece)) {
-    auto &list = lists.emplace_back();
-    for (const Condition &condition : search->conditions) list.push_back(lend_condition(condition));
-    lent.kind = steel_Piece_search;
-    lent.search.expected = {search->expected.has_value(), search->expected.value_or(0)};
-    lent.search.conditions = {list.data(), list.size(), 0};
   } else {
-    lent.kind = steel_Piece_number;
+    lent.kind = number_kind;
     lent.number = std::get<std::int64_t>(piece);
   }
   return lent;
 }
 
 inline steel_Name lend_name(const PieceName &name) {
-  steel_Name lent{};
-  if (auto id = std::get_if<std::string>(&name.piece())) {
-    lent.kind = steel_Name_id;
-    lent.id = lend_text(*id);
-  } else {
-    lent.kind = steel_Name_number;
-    lent.number = std::get<std::int64_t>(name.piece());
-  }
+  return lend_number_or_id<steel_Name, steel_Name_number, steel_Name_id>(name.piece());
+}
+
+// The result borrows the piece's texts, and a list of conditions that this adds to `lists`.
+inline steel_Piece lend(const Piece &piece, std::deque<std::vector<steel_Condition>> &lists) {
+  auto search = std::get_if<Search>(&piece);
+  if (!search) return lend_number_or_id<steel_Piece, steel_Piece_number, steel_Piece_id>(piece);
+
+  auto &list = lists.emplace_back();
+  for (const Condition &condition : search->conditions) list.push_back(lend_condition(condition));
+  steel_Piece lent{};
+  lent.kind = steel_Piece_search;
+  lent.search.expected = {search->expected.has_value(), search->expected.value_or(0)};
+  lent.search.conditions = {list.data(), list.size(), 0};
   return lent;
 }
 
