@@ -5,7 +5,8 @@ must only panic explicitly
 import ./catalog { Listing }
 import ./lift_error { DanglingReference, LiftError }
 import ./meaning {
-  are_names_there, has_its_parts, includes, is_inside, is_named, is_part_of, is_why_refused, names,
+  are_names_there, has_its_parts, includes, is_inside, is_name_of, is_named, is_part_of,
+  is_why_refused, names,
 }
 import ./model { Model }
 import ./name { Name, look_up }
@@ -57,7 +58,22 @@ pub fn numbers_of(model: Model, pieces: [Piece]) -> List<Int> fails LiftError {
     pieces.has(:number(number)) and model.start_of(number) is none
   }
 
-  var numbers = look_up(model, pieces.filter_map(piece => piece.name()))
+  named = pieces.filter_map(piece => piece.name())
+  prove every name in named {
+    any piece in pieces { piece.name() == name }
+  }
+
+  prove every piece in pieces {
+    every name in named {
+      every number: Int {
+        if piece.name() == name {
+          names(model, piece, number) == is_name_of(model, name, number)
+        }
+      }
+    }
+  }
+
+  var numbers = look_up(model, named)
   matches = Matches.new(model, pieces.flat_map(piece => {
     if piece is :search(search) { search.conditions } else { [] }
   }))

@@ -60,6 +60,8 @@ pub fn gather(model: Model, pieces: [Int]) -> List<Record> fails LiftError {
     }
   }
 
+  prove every piece in pieces { has_number(kept.records, piece) }
+  prove every piece in pieces { is_firm(kept, piece) }
   proof none_are_reached(model, kept)
   proof pieces_are_needed(model, pieces, kept)
   proof model.has_room_for(kept.records)
@@ -76,6 +78,7 @@ pub fn gather(model: Model, pieces: [Int]) -> List<Record> fails LiftError {
     spec before = kept
     prove every i in 0..kept.records.size { is_tended_but_for(model, kept, i, visit) }
     kept.visit(model, visit, proof_only(pieces))
+    prove stays_firm(kept, before) and every piece in pieces { is_firm(before, piece) }
     proof one_more_visited(model, before, kept, visit)
     proof model.has_room_for(kept.records)
   }

@@ -96,6 +96,10 @@ pub proof fn Model.has_parts_cataloged(self) {
   }
 
   @has_listings_cataloged()
+  prove every filed in @catalog.parts.all() {
+    points_at(self, filed.item.relationship, :whole, filed.key)
+      and points_at(self, filed.item.relationship, :member, filed.item.part)
+  }
 }
 
 proof fn Model.has_listings_cataloged(self) {
