@@ -139,9 +139,9 @@ for byte in '\t' '\r' '\n'; do
   done
 done
 
-# The sample stand, with the records from tests/find.tests and a tab in the mark of #711.
+# The sample stand, with the records from tests/erection.txt and a tab in the mark of #711.
 tab=$(printf '\t')
-sed -n "s/'B50'/'B${tab}50'/; s/^  #7/#7/p" tests/find.tests > "$out/records"
+sed "s/'B50'/'B${tab}50'/" tests/erection.txt > "$out/records"
 sed "/^#560=/r $out/records" examples/stand.ifc > "$out/erection.ifc"
 refuses 1 "lift: can't list #711: its identifier or mark holds a tab or a line break" \
   "$out/erection.ifc" tables/ifc.txt '#711' --list

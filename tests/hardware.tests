@@ -1,12 +1,8 @@
 // Lifts beams whose joints' bolts and plates are parts of other pieces, with the table that comes
 // with the library.
 
-import ../steel { Extract, extract, extract_without }
-import ../src/choose { Piece }
-import ../src/name { Name }
-import ./find { ifc_table, listed, stand_with }
-
-const base: List<Int> = [10, 11, 12, 13, 14, 15, 21]
+import ../steel { extract }
+import ./helpers { base, ifc_table, lift, lift_error, listed, parse, pieces, stand_with }
 
 const bolted = """
   #801=IFCBEAM('a',$,$,$,$,#21,$,$,$);
@@ -31,15 +27,8 @@ const gusseted = """
   #860=IFCRELCONTAINEDINSPATIALSTRUCTURE('in',$,$,$,(#841),#23);
   """
 
-fn names(ids: Str) -> List<Name> { ids.words().map(id => Name.id(copy id.bytes)) }
-
-fn lift(records: Str, chosen: Str, without: Str = "") -> Extract {
-  pieces = chosen.words().map(id => Piece.id(copy id.bytes))
-  extract_without(stand_with(records), pieces, names(without))
-}
-
 fn sources(records: Str, chosen: Str, without: Str = "") -> List<Int> {
-  lift(records, chosen, without).sources
+  lift(stand_with(records), pieces(chosen), without).sources
 }
 
 test "two beams bring their joint and its bolt, but not the beam that the bolt is a part of" {
@@ -47,7 +36,7 @@ test "two beams bring their joint and its bolt, but not the beam that the bolt i
 }
 
 test "a table without hardware follows the bolts on from beam to beam" {
-  model = stand_with(bolted, ifc_table.replace("hardware=8", "follow=8"))
+  model = parse(stand_with(bolted), ifc_table.replace("hardware=8", "follow=8"))
   expect extract(model, [:number(801), :number(802)]).sources
     == base + [801, 802, 803, 804, 811, 812, 821, 822, 831, 832]
 }
@@ -100,7 +89,7 @@ test "hardware comes without its parts, but with a joint between it that isn't b
 }
 
 test "a joint's kit brings its parts if it's chosen" {
-  found = lift(kitted, "a b kit")
+  found = lift(stand_with(kitted), pieces("a b kit"))
   expect found.sources == base + [801, 802, 811, 812, 813, 821, 822, 831]
   expect listed(found) == [
     "#8 | a | - | piece",
@@ -117,8 +106,8 @@ test "a gusset's hole isn't hardware, so it brings a beam that it's a part of" {
     #842=IFCRELVOIDSELEMENT('v',$,$,$,#812,#841);
     #843=IFCRELNESTS('n',$,$,$,#803,(#841));
     """
-  found = lift(records, "a b")
+  found = lift(stand_with(records), pieces("a b"))
   expect found.sources == base + [801, 802, 803, 811, 812, 822, 831, 841, 842, 843]
   expect listed(found) == ["#8 | a | - | piece", "#9 | b | - | piece"]
-  expect lift(records, "a b", "c") fails error and "{error}" == "#842 needs #841, which is left out"
+  expect lift_error(stand_with(records), pieces("a b"), "c") == "#842 needs #841, which is left out"
 }

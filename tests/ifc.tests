@@ -1,44 +1,31 @@
 // Lifts from the sample model, with the table that comes with the library.
 
 import random
-import ../steel { Extract, extract, parse_model, parse_table }
-import ../src/choose { Piece }
+import ../steel { extract }
 import ../src/lift_error { DanglingReference }
-import ../src/samples { closing, file_of }
-
-const ifc_table: [u8] = embed "../tables/ifc.txt"
-const stand: Str = embed "../examples/stand.ifc"
-const lift_b1: [u8] = embed "../examples/lift-b1.ifc"  // This was worked out by hand.
+import ../src/samples { file_of }
+import ./helpers {
+  ifc_table, lift, lift_b1, lift_records, parse, parse_error, pieces, stand, stand_with,
+}
 
 const b1 = "1Beam$0000000000000001"
 const b2 = "1Beam$0000000000000002"
 
-fn lift(text: [u8], ids: [Str]) -> Extract {
-  extract(parse_model(text, parse_table(ifc_table)), ids.map(id => Piece.id(copy id.bytes)))
-}
-
-fn lift_records(text: [u8], numbers: [Int]) -> Extract {
-  extract(parse_model(text, parse_table(ifc_table)), numbers.map(number => Piece.number(number)))
-}
-
-// Returns the sample model, with more records at the end of its DATA section.
-fn stand_with(records: Str) -> Text { stand.replace(closing, "{records}\n{closing}") }
-
 test "one beam comes with its units, storey, material, properties, hole and color" {
-  expect lift(stand, [b1]).text == lift_b1
+  expect lift(stand, pieces(b1)).text == lift_b1
 }
 
 test "an extract is a model too, and the same lift takes all of it" {
-  expect lift(lift_b1, [b1]).text == lift_b1
+  expect lift(lift_b1, pieces(b1)).text == lift_b1
 }
 
 test "two beams keep the joint between them, but not the one to the truss" {
-  sources = lift(stand, [b2, b1]).sources
+  sources = lift(stand, pieces("{b2} {b1}")).sources
   expect sources.has(540) and not sources.has(541) and not sources.has(310)
 }
 
 test "a truss brings its members and the roof, but no beam and no other storey" {
-  sources = lift(stand, ["2Truss0000000000000001"]).sources
+  sources = lift(stand, pieces("2Truss0000000000000001")).sources
   expect sources == [10, 11, 12, 13, 14, 15, 20, 21, 23, 30, 300, 310, 320, 500, 501, 502, 511, 520]
 }
 
@@ -52,7 +39,7 @@ test "a piece on a grid brings the grid, with just its own axes" {
     "#6=IFCGRIDAXIS('2',$,.T.);",
     "#7=IFCGRID('g',$,$,$,$,$,$,(#4),(#5,#6),$,$);",
   ])
-  expect lift(text, ["c"]).sources == [1, 2, 3, 4, 5, 7]
+  expect lift(text, pieces("c")).sources == [1, 2, 3, 4, 5, 7]
 }
 
 test "a piece on a triangular grid's V and W axes brings the grid" {
@@ -66,7 +53,7 @@ test "a piece on a triangular grid's V and W axes brings the grid" {
     "#7=IFCGRID('g',$,$,$,$,#8,$,(#4),(#5),(#6),.TRIANGULAR.);",
     "#8=IFCLOCALPLACEMENT($,$);",
   ])
-  expect lift(text, ["c"]).sources == [1, 2, 3, 5, 6, 7, 8]
+  expect lift(text, pieces("c")).sources == [1, 2, 3, 5, 6, 7, 8]
 }
 
 test "wherever two of a grid's axes cross, a piece brings that grid's placement and no other's" {
@@ -83,13 +70,13 @@ test "wherever two of a grid's axes cross, a piece brings that grid's placement 
     "#28=IFCLOCALPLACEMENT($,$);",
     "#29=IFCGRID('theirs',$,$,$,$,#28,$,(#21),(#22),(#23),.TRIANGULAR.);",
   ]
-  sources = lift(file_of(lines.map(line => line[..])), ["c"]).sources
+  sources = lift(file_of(lines.map(line => line[..])), pieces("c")).sources
   expect [first, second, 18, 19].all(number => sources.has(number))
   expect sources.all(number => number < 20)
 }
 
 test "the table still works if its lines end in a carriage return alone" {
-  model = parse_model(stand, parse_table(ifc_table.replace("\n", "\r")))
+  model = parse(stand, ifc_table.replace("\n", "\r"))
   expect extract(model, [:number(100)]).text == lift_b1
 }
 
@@ -123,7 +110,7 @@ test "any lift has the units or says what's missing, whatever else the model lac
   })
 
   numbers = records.filter_map(record => record[1..].cut('=').0.to_int())
-  model = parse_model(file_of(records), parse_table(ifc_table))
+  model = parse(file_of(records))
   for number in numbers {
     found = extract(model, [:number(number)]) catch error {
       expect error is :dangling(reference) and not numbers.has(reference.to)
@@ -179,10 +166,10 @@ test "in any frame, a lift has the joints between its beams, their bolts and no 
     + bolts.map(bolt => "#{bolt}=IFCMECHANICALFASTENER('f');")
     + joints.map(joint => joint.record())
 
-  pieces = some_of(edit rng, beams + bolts, rng.below(10))
-  ours = joints.filter(joint => joint.beams.all(beam => pieces.has(beam)))
-  expect Set.of(lift_records(file_of(records.map(record => record[..])), pieces).sources)
-    == Set.of(pieces + ours.flat_map(joint => joint.bolts + [joint.number]))
+  chosen = some_of(edit rng, beams + bolts, rng.below(10))
+  ours = joints.filter(joint => joint.beams.all(beam => chosen.has(beam)))
+  expect Set.of(lift_records(file_of(records.map(record => record[..])), chosen).sources)
+    == Set.of(chosen + ours.flat_map(joint => joint.bolts + [joint.number]))
 }
 
 test "whatever its bolts are parts of, a joint is at a piece of mine and brings just them" (
@@ -206,10 +193,10 @@ test "whatever its bolts are parts of, a joint is at a piece of mine and brings 
     })
 
   // `mine` is what the lift would have if the model had no joints.
-  pieces = some_of(edit rng, beams + bolts, rng.below(5))
-  mine = lift_records(file_of(unjoined.map(record => record[..])), pieces).sources
+  chosen = some_of(edit rng, beams + bolts, rng.below(5))
+  mine = lift_records(file_of(unjoined.map(record => record[..])), chosen).sources
   records = unjoined + joints.map(joint => joint.record())
-  sources = lift_records(file_of(records.map(record => record[..])), pieces).sources
+  sources = lift_records(file_of(records.map(record => record[..])), chosen).sources
 
   ours = joints.filter(joint => {
     joint.beams.all(beam => sources.has(beam)) and joint.beams.any(beam => mine.has(beam))
@@ -236,15 +223,11 @@ test "a truss has its steel's properties, but not those of a profile that it doe
     == lift_records(stand, [300]).sources + [620, 621]
 }
 
-fn complaint(text: [u8], rules: [u8] = ifc_table) -> Text {
-  _ = parse_model(text, parse_table(rules)) catch error { return "{error}" }
-  "none"
-}
-
 test "a model that's followed by its revision is refused" {
   revision = stand.replace("6096.", "6100.")
-  expect complaint(stand + revision) == "line 64: the file holds a second model, which begins here"
-  expect complaint("{stand}/* again */\n\u{FEFF}{revision}")
+  expect parse_error(stand + revision)
+    == "line 64: the file holds a second model, which begins here"
+  expect parse_error("{stand}/* again */\n\u{FEFF}{revision}")
     == "line 65: the file holds a second model, which begins here"
 }
 
@@ -257,8 +240,8 @@ fn zeroed(text: [u8], start: Int, size: Int) -> List<u8> {
 }
 
 test "a model with a block of zeros in it is refused at that line" {
-  expect complaint(zeroed(stand, 2028, 512)) == "line 45: there's a NUL, so the model is damaged"
-  expect complaint(stand.replace("Beam B2", "Beam\u{0}B2"))
+  expect parse_error(zeroed(stand, 2028, 512)) == "line 45: there's a NUL, so the model is damaged"
+  expect parse_error(stand.replace("Beam B2", "Beam\u{0}B2"))
     == "line 32: there's a NUL, so the model is damaged"
 }
 
@@ -268,16 +251,16 @@ test "zeros after the model are ignored" {
 
 test "a table with a block of zeros in it is refused at that line" {
   start = ifc_table.find_bytes("Where a piece stands") else panic("the table has that comment")
-  expect complaint(stand, zeroed(ifc_table, start, 512))
+  expect parse_error(stand, zeroed(ifc_table, start, 512))
     == "line 28 of the table: there's a NUL, so the table is damaged"
 }
 
 test "a table that names no entity is refused" {
-  expect complaint(stand, each("", "\u{FEFF}", "# Steel\r\n\n \t\n#IFCPROJECT always"))
+  expect parse_error(stand, each("", "\u{FEFF}", "# Steel\r\n\n \t\n#IFCPROJECT always"))
     == "line 1 of the table: it names no entity"
 }
 
 test "a table of one line is enough" {
-  model = parse_model(stand, parse_table("IFCPROJECT always"))
+  model = parse(stand, "IFCPROJECT always")
   expect extract(model, [:number(300)]).sources == [10, 11, 12, 13, 14, 15, 21, 300]
 }

@@ -1,11 +1,8 @@
 // Tries each rule of tables/ifc.txt on a record that's laid out as the IFC schema has it.
 
-import ../steel { Extract, extract, parse_model, parse_table }
-import ../src/choose { Piece }
+import ../steel { Extract }
 import ../src/samples { file_of }
-import ../src/search { Search }
-
-const ifc_table: Str = embed "../tables/ifc.txt"
+import ./helpers { find, ifc_table, lift, lift_records, mark }
 
 // A reference's number says what it is to the relationship. Each end has one of `ours`, and if it's
 // a list then also `theirs`, which stands for the rest of the stadium.
@@ -83,9 +80,8 @@ fn file_with(layout: Str, numbers: [Int]) -> Text {
   file_of(lines.map(line => line[..]))
 }
 
-fn lift(layout: Str, pieces: [Int]) -> Extract {
-  model = parse_model(file_with(layout, others()), parse_table(ifc_table))
-  extract(model, pieces.map(number => Piece.number(number)))
+fn lift_beside(layout: Str, pieces: [Int]) -> Extract {
+  lift_records(file_with(layout, others()), pieces)
 }
 
 test "the layouts are of just the relationships that the table has" {
@@ -101,24 +97,24 @@ test "a relationship comes trimmed, with what it needs, once the lift has each o
   var expected = file_with(layout.replace(",#{theirs}", ""), kept)
   for at, number in kept + [relationship] { expected = expected.replace("#{number}", "#{at + 1}") }
 
-  expect lift(layout, used(layout, ours)).text.utf8_lossy() == expected
+  expect lift_beside(layout, used(layout, ours)).text.utf8_lossy() == expected
 }
 
 test "a relationship brings nothing if the lift lacks any one of its ends" {
   layout = each(layouts.filter(text => not text.starts_with("IFCGRID(")))  // One end is enough.
   for absent in used(layout, ours) {
     pieces = used(layout, ours).filter(number => number != absent) + used(layout, needed)
-    expect lift(layout, pieces).sources == pieces
+    expect lift_beside(layout, pieces).sources == pieces
   }
 }
 
 test "only an assembly brings a relationship's members" {
   layout = each(layouts)
   if layout.contains("#{whole}") {
-    expect lift(layout, [whole]).sources == used(layout, others()) + [relationship]
+    expect lift_beside(layout, [whole]).sources == used(layout, others()) + [relationship]
   }
 
-  expect lift(layout, needed).sources == needed
+  expect lift_beside(layout, needed).sources == needed
 }
 
 test "each kind of piece is found by its tag, and not by its name" {
@@ -127,6 +123,5 @@ test "each kind of piece is found by its tag, and not by its name" {
     "#1={entity}('a',$,'B5','B5','B5',$,$,'B6',$);",
     "#2={entity}('b',$,'B6','B6','B6',$,$,'B5',$);",
   ])
-  search = Search { expected: 1, conditions: [:mark(copy "B5".bytes)] }
-  expect extract(parse_model(text, parse_table(ifc_table)), [:search(search)]).sources == [2]
+  expect lift(text, [find(1, [mark("B5")])]).sources == [2]
 }
