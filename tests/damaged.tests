@@ -1,10 +1,11 @@
-// Gives the library random models that were cut short, or had some bytes changed or zeroed.
+// Gives the library models and tables that were cut short, or had some bytes changed or zeroed.
 
 import random
 import ../steel { extract, parse_model, parse_table }
 import ../src/choose { Piece }
 import ../src/reader { SyntaxError }
 import ../src/samples { idle_table }
+import ./helpers { ifc_table, lift_b1, lift_records, parse, parse_error, stand }
 import ./models { random_file, rules }
 
 const meaningful: [u8] = "#$'\"\\/*(),;=. 07E"
@@ -69,4 +70,34 @@ test "whatever is lifted from a damaged model, each reference in it resolves" (s
       expect extract(parse_model(found.text, parse_table(idle_table)), all).text == found.text
     }
   }
+}
+
+fn zeroed(text: [u8], start: Int, size: Int) -> List<u8> {
+  concat([text[..start], List.filled(size, u8(0)), text[start + size..]])
+}
+
+test "a model with a block of zeros in it is refused at that line" {
+  expect parse_error(zeroed(stand, 2028, 512)) == "line 45: there's a NUL, so the model is damaged"
+  expect parse_error(stand.replace("Beam B2", "Beam\u{0}B2"))
+    == "line 32: there's a NUL, so the model is damaged"
+}
+
+test "zeros after the model are ignored" {
+  expect lift_records(concat([stand, List.filled(512, u8(0))]), [100]).text == lift_b1
+}
+
+test "a table with a block of zeros in it is refused at that line" {
+  start = ifc_table.find_bytes("Where a piece stands") else panic("the table has that comment")
+  expect parse_error(stand, zeroed(ifc_table, start, 512))
+    == "line 28 of the table: there's a NUL, so the table is damaged"
+}
+
+test "a table that names no entity is refused" {
+  expect parse_error(stand, each("", "\u{FEFF}", "# Steel\r\n\n \t\n#IFCPROJECT always"))
+    == "line 1 of the table: it names no entity"
+}
+
+test "a table of one line is enough" {
+  model = parse(stand, "IFCPROJECT always")
+  expect extract(model, [:number(300)]).sources == [10, 11, 12, 13, 14, 15, 21, 300]
 }

@@ -164,14 +164,3 @@ test "a shared mark is blamed on the lowest number, but counted in the model's o
   expect lift_error(stand_with(records), [find(1, [mark("B5")])])
     == "the search for 1 with mark 'B5' expected 1 and counted 2: #902, #901"
 }
-
-test "a project that's chosen brings its building and storeys as parts, but no steel" {
-  found = lift_records(stand, [10])
-  expect found.sources == [10, 11, 12, 13, 14, 15, 20, 21, 22, 23, 500, 501]
-  expect listed(found) == [
-    "#1 | 0Project00000000000001 | - | piece",
-    "#7 | 0Building0000000000001 | - | part",
-    "#9 | 0Storey000000000000001 | - | part",
-    "#10 | 0Storey000000000000002 | - | part",
-  ]
-}

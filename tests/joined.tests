@@ -1,7 +1,8 @@
-// Gives the library a random model with something after its end.
+// Gives the library a model with something after its end.
 
 import random
 import ../steel { parse_model, parse_table }
+import ./helpers { lift_b1, lift_records, parse_error, stand }
 import ./models { pick, random_file, rules }
 
 // Each filler has the number of lines that it ends. A CR has a space after it, so that it can't
@@ -64,4 +65,16 @@ test "anything else after a model's end is ignored" (seed: Int) {
   for other in others {
     expect parse_model(text + other, parse_table(rules)).record_count() == count
   }
+}
+
+test "a model that's followed by its revision is refused" {
+  revision = stand.replace("6096.", "6100.")
+  expect parse_error(stand + revision)
+    == "line 64: the file holds a second model, which begins here"
+  expect parse_error("{stand}/* again */\n\u{FEFF}{revision}")
+    == "line 65: the file holds a second model, which begins here"
+}
+
+test "a note after the model is ignored" {
+  expect lift_records(stand + "Sent by the detailer", [100]).text == lift_b1
 }
