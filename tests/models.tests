@@ -2,7 +2,7 @@
 
 import random
 
-pub const rules = """
+const other_rules = """
   GROUP members=2
   JOINT members=2,3
   BOLTED members=4,2,3
@@ -13,6 +13,14 @@ pub const rules = """
   FIXED members=2,3 hardware=4
   CLIP members=3,4 hardware=2 follow=5 ends=any
   PROJECT always
+  """
+
+// The table without the four settings that are for searches.
+pub const rules_without_searches = other_rules + "\n" + """
+  GIVES members=2,4 follow=3
+  """
+
+pub const rules = other_rules + "\n" + """
   GIVES members=2,4 follow=3 gives=3
   MARKED mark=2
   PROPERTY property=3,2
