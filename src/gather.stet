@@ -142,9 +142,7 @@ fn Kept.visit(edit self, model: Model, visit: Visit, pieces: ProofOnly<[Int]>) f
       proof all_stays(model, old self, self)
       prove are_all_needed(model, pieces, self)
 
-      spec with_needs = self
       @add_relationships(model, record.number, pieces)
-      proof extends_twice(model, old @records, with_needs.records, @records)
     }
     :made_firm(number) => @add_relationships(model, number, pieces)
   }
@@ -213,7 +211,6 @@ fn Kept.add_needs(edit self, model: Model, record: Record) fails LiftError {
 
   for at, part in record.parts {
     invariant extends(@records, old @records, model) and has_grown(self, old self)
-    invariant has_just_needs(self, old self, record) and identical(@reached, old @reached)
     invariant every i in 0..at { is_met(self, record.parts[i]) }
 
     :need(to, standing) = part else continue

@@ -168,7 +168,6 @@ fn match_of(model: Model, shortlist: Shortlist, condition: Condition) -> Match {
 
   claim is_match(model, condition, result)
 
-  proof model.has_marks_cataloged()
   match condition {
     :mark(mark) => :records(model.catalog.marked(mark, model.text))
     :property(wanted) =>
@@ -197,12 +196,6 @@ fn receivers_of(model: Model, givers: [Int], wanted: ProofOnly<Property>) -> Mat
   claim is_match(model, :property(wanted), result)
 
   proof model.has_receivers_cataloged()
-  prove every from in givers {
-    every to: Int {
-      has_link(model.catalog.receivers.all(), from, to) == points_at(model, from, :member, to)
-    }
-  }
-
   for at, from in givers {
     invariant every i in 0..at {
       every to: Int {

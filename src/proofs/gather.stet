@@ -75,11 +75,6 @@ proof fn extends_by_one(model: Model, first: [Record], records: [Record], record
   claim extends(records + [record], first, model)
 }
 
-proof fn extends_twice(model: Model, first: [Record], second: [Record], third: [Record]) {
-  require extends(second, first, model) and extends(third, second, model)
-  claim extends(third, first, model)
-}
-
 spec fn stays_firm(after: Kept, before: Kept) -> Bool {
   every number: Int {
     (if has_number(before.records, number) { has_number(after.records, number) })
@@ -307,10 +302,6 @@ proof fn all_done_is_closed(model: Model, pieces: [Int], kept: Kept) {
   require every i in 0..kept.records.size { is_tended(model, kept, i) }
 
   claim any firm: List<Int> { is_least(model, pieces, numbers, firm) }
-
-  prove every record in kept.records {
-    has_all_needs(kept, record) and is_settled(model, record.number, kept)
-  }
 
   spec firm_ones = numbers.filter(number => not kept.hardware.has(number))
   prove every number: Int { firm_ones.has(number) == is_firm(kept, number) }

@@ -377,6 +377,7 @@ pub proof fn no_pieces_ask_for_nothing(model: Model, pieces: [Piece]) {
     every number: Int { not is_asked_for(model, pieces, number) }
   }
 
+  // The empty list has all that no pieces ask for.
   if pieces.is_empty() {
     nothing = List<Int>()
     prove has_pieces(model, pieces, nothing) and has_its_parts(model, nothing)

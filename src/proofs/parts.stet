@@ -18,7 +18,6 @@ proof fn insides_are_seen(model: Model, seen: Set<Int>) {
     }
   }
 
-  prove has_its_parts(model, seen.keys())
   prove every whole in seen {
     every number: Int {
       if is_inside(model, number, whole) { seen.keys().has(number) }

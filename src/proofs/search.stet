@@ -30,7 +30,6 @@ proof fn are_counted(model: Model, search: Search, found: [Int], counted: [Int])
   prove every number in counted { model.numbers().has(number) }
   prove is_in_order(counted_by(model, search))
   prove every number in counted { counted_by(model, search).has(number) }
-  prove every number in counted_by(model, search) { counted.has(number) }
   same_members_sorted(counted, counted_by(model, search), (a, b) => a < b)
 }
 
